@@ -1,0 +1,85 @@
+// A Python text with its syntax tree, and the ways to find things in it.
+import ./python { Break, Kind, Python, Role, Span, Value }
+
+pub type Id = index of Tree.nodes
+
+pub data Node {
+  kind: Kind,
+  role: Role,
+  span: Span,
+  outer: Span,  // with any parentheses that only group it
+  text: Text,
+  value: Value?,
+  parent: Id,  // The root is its own parent.
+  children: List<Id>,
+  last_descendant: Id,  // Ids go in the order of the text, so the descendants are a range of them.
+  in_f_string: Bool,    // Such a node has no span of its own, so it's never edited.
+}
+
+pub data Tree {
+  source: Text,
+  nodes: List<Node>,
+  logical_lines: List<Span>,
+  comments: List<Span>,
+  long_strings: List<Span>,
+  breaks: List<Break>,
+}
+
+pub const root = Id(0)
+
+pub fn Tree.parse(take source: Text) -> Tree {
+  syntax = Python.parse(source)
+  var nodes = List<Node>()
+  for at, node in syntax.nodes {
+    if at > 0 { nodes[node.parent].children.push(Id(at)) }
+    nodes.push(Node {
+      kind: node.kind,
+      role: node.role,
+      span: node.span,
+      outer: node.outer,
+      text: node.text,
+      value: node.value,
+      parent: Id(node.parent),
+      children: [],
+      last_descendant: Id(at),
+      in_f_string: at > 0
+        and (nodes[node.parent].in_f_string or nodes[node.parent].kind == :f_string),
+    })
+  }
+
+  for at in reverse 0..nodes.size {
+    if nodes[at].children.last() is some(last) {
+      nodes[at].last_descendant = nodes[Int(last)].last_descendant
+    }
+  }
+
+  Tree {
+    source,
+    nodes,
+    logical_lines: syntax.logical_lines,
+    comments: syntax.comments,
+    long_strings: syntax.long_strings,
+    breaks: syntax.breaks,
+  }
+}
+
+pub fn Tree.slice(self, span: Span) -> Str { @source[span.start..span.end] }
+
+pub fn Tree.all(self, parent: Id, role: Role) -> List<Id> {
+  parent.children.filter(child => child.role == role)
+}
+
+pub fn Tree.first(self, parent: Id, role: Role) -> Id? {
+  at = try parent.children.find_where(child => child.role == role)
+  parent.children[at]
+}
+
+// Returns a child that Python's grammar requires.
+pub fn Tree.child(self, parent: Id, role: Role) -> Id {
+  @first(parent, role) else panic("the grammar requires this child")
+}
+
+// A node contains itself.
+pub fn Tree.contains(self, ancestor: Id, id: Id) -> Bool {
+  ancestor <= id <= ancestor.last_descendant
+}

@@ -1,0 +1,39 @@
+import ./python { InvalidPython }
+
+fn Tree.texts(self, kind: Kind) -> List<Text> {
+  @nodes.filter(node => node.kind == kind).map(node => "{@slice(node.outer)}")
+}
+
+test "positions count bytes, in ast's nodes and in tokenize's comments alike" {
+  tree = Tree.parse("a = 'é', b  # ü\r\nc = 1\n")
+  expect tree.texts(:identifier) == ["a", "b", "c"]
+  expect tree.comments.map(span => tree.slice(span)) == ["# ü"]
+  expect tree.logical_lines.map(span => tree.slice(span)) == ["a = 'é', b  # ü\r\n", "c = 1\n"]
+}
+
+test "a node's outer span has the parentheses that group it, and not a call's" {
+  tree = Tree.parse("f(a)(b)\nif ((c)) or (\n  d  # why\n): pass\n")
+  expect tree.texts(:identifier) == ["f", "a", "b", "((c))", "(\n  d  # why\n)"]
+  expect tree.breaks.size == 2
+}
+
+test "a function starts at its decorator, and a parameter has its default" {
+  tree = Tree.parse("@cached\ndef f(a, b=(1), *c, d=-2): pass\n")
+  expect tree.texts(:function) == ["@cached\ndef f(a, b=(1), *c, d=-2): pass"]
+  expect tree.texts(:parameter) == ["a", "b=(1)", "c", "d=-2"]
+  expect tree.nodes.filter_map(node => node.value) == [:number(1.0), :number(-2.0)]
+}
+
+test "children are in the order of the text" {
+  tree = Tree.parse("a if b else c\n")
+  choice = tree.child(tree.child(root, :body), :operand)
+  expect tree.texts(:identifier) == ["a", "b", "c"]
+  expect tree.contains(choice, tree.child(choice, :else_body)) and not tree.contains(choice, root)
+}
+
+test "what Python refuses is a failure" {
+  expect Tree.parse("a = 1\nb b\n") fails InvalidPython { line: 2, .. }
+  expect Tree.parse("def f():\n  nonlocal a\n") fails InvalidPython { line: 2, .. }
+  expect Tree.parse("a = 1\rb = 2\n") fails InvalidPython { .. }
+  expect Tree.parse("a = 1\0\n") fails InvalidPython { .. }
+}
