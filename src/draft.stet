@@ -1,6 +1,7 @@
 // A file's text while it's being rewritten. Every byte remembers where it came from, which is how
 // later rounds tell what the switches settled from what the authors wrote.
 import ./python { Span }
+import ./words { is_word_byte }
 
 pub type Source =
   | authored  // It's as the authors left it.
@@ -72,8 +73,4 @@ fn Draft.keep_apart(edit self, text: Str, place: Origin) {
     @text.push(' ')
     @origins.push(Origin { offset: place.offset, source: :written })
   }
-}
-
-pub fn is_word_byte(byte: u8) -> Bool {
-  byte.is_letter() or byte.is_digit() or byte == '_' or byte >= 0x80
 }

@@ -44,7 +44,7 @@ KINDS = by_class({
     Kind.call: "Call",
     Kind.conditional: "IfExp",
     Kind.comparison: "Compare",
-    Kind.operation: "BinOp UnaryOp",
+    Kind.operation: "BinOp UnaryOp Slice",
     Kind.sequence: "Tuple List Set",
     Kind.dictionary: "Dict",
     Kind.f_string: "JoinedStr FormattedValue",

@@ -39,7 +39,7 @@ pub type Kind =
   | negation
   | conditional
   | comparison
-  | operation  // any other unary or binary operator
+  | operation  // any other unary or binary operator, or a slice
   | sequence   // a tuple, a list or a set
   | dictionary
   | f_string
@@ -84,6 +84,15 @@ pub type Role =
 
 // Numbers that an F64 can't hold exactly, bytes and the like have no Value.
 pub type Value = boolean(Bool) | nothing | number(F64) | string(Text)
+
+pub fn Value.is_true(self) -> Bool {
+  match self {
+    :boolean(truth) => truth
+    :nothing => false
+    :number(number) => number != 0.0
+    :string(text) => not text.is_empty()
+  }
+}
 
 pub data Node {
   kind: Kind,

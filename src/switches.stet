@@ -5,6 +5,7 @@
 //     new_checkout = True
 import ./python { Value }
 import ./tree { Id, Tree, root }
+import ./words
 
 pub data Switch { value: Value, spelling: Text }
 
@@ -22,7 +23,7 @@ pub data Switches { by_name: Map<Text, Switch>, forms: List<Form> }
 
 pub table Problem | message: Str {
   bad_line        | "expected NAME = VALUE, or a line such as check is_enabled(SWITCH)"
-  bad_name        | "a switch's name can't be empty or have a space or a quote in it"
+  bad_name        | "a switch's name needs a letter or a digit, and can't have a space or a quote"
   bad_value       | "a final value is True, False, None, a string, or a number within 2**53"
   bad_form        | "a check is a call, an index or an attribute, with SWITCH where the switch is named"
   two_values      | "this switch already has another value"
@@ -55,7 +56,7 @@ fn Switches.add_line(edit self, line: Str) {
 
   (left, some(right)) = line.cut('=') else fail Problem.bad_line
   name = left.trim()
-  if name.is_empty() or name.find_in(not_in_name) is not none { fail Problem.bad_name }
+  if words.first(name) is none or name.find_in(not_in_name) is not none { fail Problem.bad_name }
 
   switch = parse_value(right.trim()) else fail Problem.bad_value
   if @by_name.get_or_insert(name, switch).value != switch.value { fail Problem.two_values }

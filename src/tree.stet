@@ -83,3 +83,8 @@ pub fn Tree.child(self, parent: Id, role: Role) -> Id {
 pub fn Tree.contains(self, ancestor: Id, id: Id) -> Bool {
   ancestor <= id <= ancestor.last_descendant
 }
+
+// Includes the node itself.
+pub fn Tree.descendants(self, id: Id) -> List<Id> {
+  List.filled_by(Int(id.last_descendant) - Int(id) + 1, at => Id(Int(id) + at))
+}

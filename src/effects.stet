@@ -1,0 +1,87 @@
+// Says what an expression might do besides giving a value.
+import ./tree { Id, Tree, root }
+
+pub type Effect =
+  | harmless
+  | may_fail  // It calls nothing, but the code may rely on an exception that it raises.
+  | may_act
+
+pub fn stronger(a: Effect, b: Effect) -> Effect {
+  if Int(a) < Int(b) { b } else { a }
+}
+
+pub type Effects { busy_properties: Set<Text> }
+
+pub fn Effects.new(tree: Tree) -> Effects {
+  // Any decorator may make a method run when it's only read.
+  properties = tree.descendants(root).filter(id => {
+    id.kind == :function
+      and id.parent.kind == :class_definition
+      and tree.first(id, :decorator) is not none
+  })
+
+  // One property may read another, so this goes on until it finds no more.
+  var effects = Effects { busy_properties: Set() }
+  while properties.find_where(id => effects.is_newly_busy(tree, id)) is some(at) {
+    effects.busy_properties.add(properties[at].text)
+  }
+
+  effects
+}
+
+fn Effects.is_newly_busy(self, tree: Tree, property: Id) -> Bool {
+  not @busy_properties.has(property.text) and tree.descendants(property).any(id => {
+    id.kind is :call | :global_declaration
+      or id.kind is :attribute | :subscript and id.role is :target | :deleted
+      or id.kind == :attribute and @busy_properties.has(id.text)
+  })
+}
+
+// Leaves out the effects of the node's children.
+pub fn Effects.own(self, tree: Tree, id: Id) -> Effect {
+  match id.kind {
+    :literal | :identifier | :keyword | :parameter | :lambda | :sequence | :dictionary => :harmless
+    :conjunction | :disjunction | :negation | :conditional | :f_string => :harmless
+    :attribute if id.role != :callee and @busy_properties.has(id.text) => :may_act
+    :attribute | :operation | :comparison => if is_guarded(tree, id) {
+      :may_fail
+    } else {
+      :harmless
+    }
+    :subscript => :may_fail
+    else => :may_act
+  }
+}
+
+pub fn Effects.of(self, tree: Tree, id: Id) -> Effect {
+  var effect = @own(tree, id)
+  for child in id.children {
+    if effect == :may_act { break }
+    if id.kind != :lambda or child.role != :body { effect = stronger(effect, @of(tree, child)) }
+  }
+
+  effect
+}
+
+// Says whether the same function is ready to catch an exception from this node.
+fn is_guarded(tree: Tree, id: Id) -> Bool {
+  var inner = id
+  while inner.kind is not :source_file | :function | :async_function {
+    outer = inner.parent
+    if inner.role == :body and catches(tree, outer) { return true }
+    inner = outer
+  }
+
+  false
+}
+
+fn catches(tree: Tree, statement: Id) -> Bool {
+  match statement.kind {
+    :try_statement => tree.first(statement, :handler) is not none
+    :with_statement => tree.all(statement, :context).any(context => {
+      text = tree.slice(context.span).lower_ascii()
+      text.contains("suppress") or text.contains("raises")
+    })
+    else => false
+  }
+}

@@ -1,0 +1,36 @@
+// Looks for names in plain text, without parsing it.
+
+pub fn is_word_byte(byte: u8) -> Bool {
+  byte.is_letter() or byte.is_digit() or byte == '_' or byte >= 0x80
+}
+
+pub fn each_in(text: [u8], visit: fn([u8])) {
+  var start = 0
+  for at in 0..=text.size {
+    if at < text.size and is_word_byte(text[at]) { continue }
+    if start < at { visit(text[start..at]) }
+    start = at + 1
+  }
+}
+
+pub fn first(text: [u8]) -> [u8]? {
+  rest = text[try text.find_where(is_word_byte)..]
+  rest[..rest.find_where(byte => not is_word_byte(byte)) else rest.size]
+}
+
+// Says whether the text has this name, other than as part of a longer one.
+pub fn mentions(text: [u8], name: [u8]) -> Bool {
+  var from = 0
+  while from <= text.size and text[from..].find_bytes(name) is some(found) {
+    start = from + found
+    if not is_word_at(text, start - 1) and not is_word_at(text, start + name.size) { return true }
+    from = start + 1
+  }
+
+  false
+}
+
+fn is_word_at(text: [u8], at: Int) -> Bool { text.get(at) is some(byte) and is_word_byte(byte) }
+
+expect mentions("renew, new-cart", "new-cart") and not mentions("new_cart renew", "new")
+expect first("--new-cart") == "new".bytes and first("--") is none
