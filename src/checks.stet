@@ -1,0 +1,92 @@
+// Finds the places where the code checks a switch.
+import ./python
+import ./switches { Form, Switches }
+import ./tree { Id, Tree }
+
+pub data Check {
+  whole: Id,  // with its await, if it has one
+  lookup: Id,
+  key: Id,  // what names the switch
+  is_negated: Bool,
+}
+
+// Returns the check that this node is, whether or not its switch is listed.
+pub fn check_at(tree: Tree, forms: [Form], id: Id) -> Check? {
+  is_awaited = id.kind == :await_expression
+  lookup = if is_awaited { tree.child(id, :operand) } else { id }
+  for form in forms {
+    if form.is_awaited == is_awaited and find_key(tree, form, lookup) is some(key) {
+      return Check { whole: id, lookup, key, is_negated: form.is_negated }
+    }
+  }
+
+  none
+}
+
+fn find_key(tree: Tree, form: Form, id: Id) -> Id? {
+  (kind, path_role) = match form.slot {
+    :position(_) | :keyword(_) => (python.Kind.call, python.Role.callee)
+    :index => (python.Kind.subscript, python.Role.operand)
+    :attribute => (python.Kind.attribute, python.Role.operand)
+  }
+
+  if id.kind != kind or not ends_with(tree, tree.child(id, path_role), form.path) { return none }
+
+  match form.slot {
+    :position(at) => {
+      leading = tree.all(id, :argument).first_items(at + 1).map(argument => argument)
+      if leading.any(argument => argument.kind is :keyword | :starred) { return none }
+      try leading.get(at)
+    }
+    :keyword(name) => {
+      argument = try id.children.first_where(child => child.kind == :keyword and child.text == name)
+      tree.child(argument, :operand)
+    }
+    :index => tree.child(id, :other)
+    :attribute => id
+  }
+}
+
+fn ends_with(tree: Tree, id: Id, path: [Text]) -> Bool {
+  if id.kind is not :identifier | :attribute or path.last() != id.text { return false }
+
+  path.size == 1
+    or id.kind == :attribute and ends_with(tree, tree.child(id, :operand), path[..path.size - 1])
+}
+
+// Returns the name of the switch that's checked, or none if that's only known as the code runs.
+pub fn switch_name(tree: Tree, check: Check) -> Text? {
+  key = check.key
+  if key.value is some(:string(name)) { return name }
+  if key == check.lookup or key.kind is :identifier | :attribute and is_constant_name(key.text) {
+    return key.text
+  }
+
+  none
+}
+
+pub fn is_constant_name(name: Str) -> Bool {
+  name == name.upper_ascii() and name != name.lower_ascii()
+}
+
+// Returns the literal that a check always gives now, or none if its switch isn't listed.
+pub fn final_spelling(tree: Tree, switches: Switches, check: Check) -> Text? {
+  switch = try switches.by_name.get(try switch_name(tree, check))
+  if check.is_negated { spell(not switch.value.is_true()) } else { switch.spelling }
+}
+
+pub table spell(truth: Bool) -> Str {
+  true  => "True"
+  false => "False"
+}
+
+// False where the code wants more of a check than its value, as it does of a decorator.
+pub fn is_plain_read(tree: Tree, id: Id) -> Bool {
+  is_taken_apart =
+    id.role == :operand and id.parent.kind is :attribute | :subscript | :await_expression
+
+  not id.in_f_string
+    and not is_taken_apart
+    and id.role is not :target | :deleted | :decorator | :context | :callee
+    and (id.parent.kind != :other or id.role == :filter)
+}

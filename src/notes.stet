@@ -1,0 +1,74 @@
+// Finds what's left for a person to decide, once a file has been rewritten.
+import ./checks
+import ./draft
+import ./rewrite { Round }
+import ./switches { Switches }
+import ./tree { Id, Tree }
+import ./words
+
+// The offset is in the file as it was read.
+pub data Note { offset: Size, message: Text }
+
+pub fn leftovers(round: Round, switches: Switches) -> List<Note> {
+  var found = List<Note>()
+  add_switch_uses(round.tree, switches, edit found)
+  add_written_code(round.tree, round.draft, edit found)
+  found.map(note => Note { ..note, offset: round.draft.origin(note.offset).offset })
+}
+
+fn add_switch_uses(tree: Tree, switches: Switches, edit found: List<Note>) {
+  names = switches.by_name.keys().filter(name => words.mentions(tree.source, name))
+  var keys = Set<Id>()
+  for id: Id, node in tree.nodes {
+    offset = node.span.start
+    if node.role != :callee and checks.check_at(tree, switches.forms, id) is some(check) {
+      name = checks.switch_name(tree, check)
+      if name is not none { keys.add(check.key) }
+      if describe_check(name, switches) is some(message) { found.push(Note { offset, message }) }
+    }
+
+    if keys.has(id) { continue }
+    for name in names {
+      if is_mention(tree, id, name) {
+        found.push(Note { offset, message: "{name} is named here, but not in a check" })
+      }
+    }
+  }
+
+  for comment in tree.comments {
+    for name in names {
+      if words.mentions(tree.slice(comment), name) {
+        found.push(Note { offset: comment.start, message: "this comment names {name}" })
+      }
+    }
+  }
+}
+
+fn describe_check(name: Text?, switches: Switches) -> Text? {
+  known = name else return "can't tell which switch this checks"
+  if not switches.by_name.has(known) { return none }
+  "this check of {known} can't be replaced safely"
+}
+
+// A function or a local variable that shares a switch's name isn't a use of the switch.
+fn is_mention(tree: Tree, id: Id, name: Str) -> Bool {
+  match id.kind {
+    :literal => words.mentions(id.text, name)
+    :attribute | :keyword => id.text == name and id.role != :callee
+    :imported_name => checks.is_constant_name(name) and words.mentions(id.text, name)
+    :identifier => {
+      is_setting = id.role == :target and id.parent.parent.kind is :source_file | :class_definition
+      id.text == name and (is_setting or checks.is_constant_name(name))
+    }
+    else => false
+  }
+}
+
+fn add_written_code(tree: Tree, draft: draft.Draft, edit found: List<Note>) {
+  for node in tree.nodes {
+    if node.kind == :literal and draft.origin(node.span.start).source == :written {
+      message = "this is now always {tree.slice(node.span)}, and the code around it may be simpler"
+      found.push(Note { offset: node.span.start, message })
+    }
+  }
+}

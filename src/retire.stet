@@ -1,0 +1,51 @@
+// Retires the switches in one file.
+import ./notes
+import ./python { InvalidPython }
+import ./rewrite { Round }
+import ./switches { Switches }
+
+// The line is in the file as it was read.
+pub data Decision { line: Int, message: Text }
+
+pub data Retired { text: Text, decisions: List<Decision> }
+
+// The file has to be left as it is.
+pub data Skipped { line: Int, reason: Text }
+
+const byte_order_mark = "\u{feff}"
+
+pub fn file(source: Str, switches: Frozen<Switches>) -> Retired {
+  // The rules take it that a file starts with its first line, and that its last line has an end.
+  mark = if source.starts_with(byte_order_mark) { byte_order_mark } else { "" }
+  ending = if source.ends_with("\n") { "" } else if source.contains("\r\n") { "\r\n" } else { "\n" }
+  text = "{source.trim_prefix(mark)}{ending}"
+
+  var round = Round.first(text, switches) catch InvalidPython(e) {
+    fail Skipped { line: e.line, reason: "it isn't valid Python: {e.message}" }
+  }
+
+  loop {
+    next = round.next() catch InvalidPython(e) {
+      fail Skipped { line: 0, reason: "a bug in retire would have broken it: {e.message}" }
+    }
+
+    round = next else break
+  }
+
+  Retired {
+    text: "{mark}{round.draft.text.trim_suffix(ending)}",
+    decisions: by_line(notes.leftovers(round, switches), text),
+  }
+}
+
+fn by_line(found: [notes.Note], text: Str) -> List<Decision> {
+  var decisions = List<Decision>(), line = 1, counted: Size = 0
+  for note in found.sorted_by(note => note.offset) {
+    line += text.bytes[counted..note.offset].count(byte => byte == '\n')
+    counted = note.offset
+    decision = Decision { line, message: note.message }
+    if decisions.last() != decision { decisions.push(decision) }
+  }
+
+  decisions
+}

@@ -1,0 +1,48 @@
+// One round of rewriting. Each rule looks at one node and proposes edits, and the round takes those
+// that don't overlap. The edited text is parsed again for the next round, so a rule only has to
+// take one small step.
+part rewrite/replacing
+
+import ./checks { Check }
+import ./draft { Draft, Edit, Piece }
+import ./effects { Effect, Effects }
+import ./switches { Switches }
+import ./tree { Id, Tree, root }
+
+pub type Round {
+  pub readonly draft: Draft,
+  pub readonly tree: Tree,
+  switches: Frozen<Switches>,
+  effects: Effects,
+}
+
+pub fn Round.first(take source: Text, take switches: Frozen<Switches>) -> Round {
+  Round.of(Draft(source), switches)
+}
+
+fn Round.of(take draft: Draft, take switches: Frozen<Switches>) -> Round {
+  tree = Tree.parse(draft.text)
+  effects = Effects(tree)
+  Round { draft, tree, switches, effects }
+}
+
+// Returns none if there's nothing left to do.
+pub fn Round.next(self) -> Round? {
+  edits = @plan()
+  if edits.is_empty() { none } else { Round.of(@draft.edited(edits), @switches) }
+}
+
+fn Round.plan(self) -> List<Edit> {
+  var taken = List<Edit>()
+  for id: Id, node in @tree.nodes {
+    if node.in_f_string { continue }
+    change = @proposal(id) else continue
+    at = taken.partition_point(other => other.span.end <= change.span.start)
+    if taken.get(at) is some(next) and next.span.start < change.span.end { continue }
+    taken.insert(at, change)
+  }
+
+  taken
+}
+
+fn Round.proposal(self, id: Id) -> Edit? { @replace_check(id) }
