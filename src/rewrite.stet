@@ -1,11 +1,12 @@
 // One round of rewriting. Each rule looks at one node and proposes edits, and the round takes those
 // that don't overlap. The edited text is parsed again for the next round, so a rule only has to
 // take one small step.
-part rewrite/replacing
+part rewrite/pieces, rewrite/replacing
 
 import ./checks { Check }
 import ./draft { Draft, Edit, Piece }
-import ./effects { Effect, Effects }
+import ./facts { Facts }
+import ./python { Span }
 import ./switches { Switches }
 import ./tree { Id, Tree, root }
 
@@ -13,7 +14,7 @@ pub type Round {
   pub readonly draft: Draft,
   pub readonly tree: Tree,
   switches: Frozen<Switches>,
-  effects: Effects,
+  facts: Facts,
 }
 
 pub fn Round.first(take source: Text, take switches: Frozen<Switches>) -> Round {
@@ -22,8 +23,8 @@ pub fn Round.first(take source: Text, take switches: Frozen<Switches>) -> Round 
 
 fn Round.of(take draft: Draft, take switches: Frozen<Switches>) -> Round {
   tree = Tree.parse(draft.text)
-  effects = Effects(tree)
-  Round { draft, tree, switches, effects }
+  facts = Facts(tree, draft)
+  Round { draft, tree, switches, facts }
 }
 
 // Returns none if there's nothing left to do.
@@ -45,4 +46,4 @@ fn Round.plan(self) -> List<Edit> {
   taken
 }
 
-fn Round.proposal(self, id: Id) -> Edit? { @replace_check(id) }
+fn Round.proposal(self, id: Id) -> Edit? { @replace_check(id) else @fold(id) }

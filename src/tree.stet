@@ -1,4 +1,6 @@
 // A Python text with its syntax tree, and the ways to find things in it.
+part layout
+
 import ./python { Break, Kind, Python, Role, Span, Value }
 
 pub type Id = index of Tree.nodes

@@ -1,0 +1,107 @@
+// Works out which expressions the switches have settled.
+import ./draft { Draft }
+import ./effects { Effect, Effects }
+import ./logic { Condition, Joint, Operand }
+import ./python { Value }
+import ./tree { Id, Tree }
+import ./values
+
+// `user and False` is known to be false, but its value isn't known.
+pub data Fact { truth: Bool, value: Value? }
+
+pub fn Fact.of(take value: Value) -> Fact { Fact { truth: value.is_true(), value } }
+
+pub type Facts { settled: Map<Id, Fact>, effects: Effects }
+
+pub fn Facts.new(tree: Tree, draft: Draft) -> Facts {
+  var facts = Facts { settled: Map(), effects: Effects(tree) }
+  for id: Id, node in tree.nodes {
+    value = node.value else continue
+    if not node.in_f_string and draft.origin(node.span.start).source != :authored {
+      facts.settled[id] = Fact.of(value)
+    }
+  }
+
+  // One fact may lead to another anywhere in the file, so this goes on until it finds no more.
+  loop {
+    known = facts.settled.size
+    for id: Id, _ in tree.nodes {
+      if not facts.settled.has(id) and facts.infer(tree, id) is some(fact) {
+        facts.settled[id] = fact
+      }
+    }
+
+    if facts.settled.size == known { return facts }
+  }
+}
+
+pub fn Facts.get(self, id: Id) -> read Fact? { @settled.get(id) }
+
+pub fn Facts.effect(self, tree: Tree, id: Id) -> Effect { @effects.of(tree, id) }
+
+pub fn Facts.own_effect(self, tree: Tree, id: Id) -> Effect { @effects.own(tree, id) }
+
+fn Facts.infer(self, tree: Tree, id: Id) -> Fact? {
+  match id.kind {
+    :negation => Fact.of(:boolean(try logic.truth(@condition(tree, id))))
+    :comparison => Fact.of(:boolean(try @compare(tree, id)))
+    else => none
+  }
+}
+
+// A literal that the authors wrote has a value too, though no switch settled it.
+fn Facts.value(self, tree: Tree, id: Id) -> Value? {
+  if @settled.get(id) is some(fact) { fact.value } else { id.value }
+}
+
+fn Facts.compare(self, tree: Tree, comparison: Id) -> Bool? {
+  [left, right] = comparison.children else return none
+  if not @settled.has(left) and not @settled.has(right) { return none }
+
+  value = try @value(tree, left)
+  if comparison.text is "In" | "NotIn" and right.kind == :sequence {
+    items = right.children.filter_map(item => @value(tree, item))
+    if items.size < right.children.size { return none }
+    return items.any(item => values.equal(value, item)) == (comparison.text == "In")
+  }
+
+  values.compare(value, comparison.text, try @value(tree, right))
+}
+
+pub fn is_logic(tree: Tree, id: Id) -> Bool {
+  id.kind is :negation | :conjunction | :disjunction | :conditional
+}
+
+pub fn Facts.condition(self, tree: Tree, id: Id) -> Condition {
+  match id.kind {
+    :negation => :negation(Int(id), @condition(tree, tree.child(id, :operand)))
+    :conjunction | :disjunction => {
+      last = id.children.size - 1
+      var rest = @condition(tree, id.children[last])
+      for position in reverse 0..last {
+        joint = Joint { id: Int(id), position, is_or: id.kind == :disjunction }
+        rest = :chain(joint, @condition(tree, id.children[position]), rest)
+      }
+
+      rest
+    }
+    :conditional => :choice(
+      Int(id),
+      @condition(tree, tree.child(id, :condition)),
+      @condition(tree, tree.child(id, :body)),
+      @condition(tree, tree.child(id, :else_body)),
+    )
+    else => :operand(Operand {
+      id: Int(id),
+      truth: @settled.get(id)?.truth,
+      has_effects: @effect(tree, id) != :harmless,
+      is_boolean: @is_boolean(tree, id),
+    })
+  }
+}
+
+// A class can make `==` or `<` give anything, as those for database queries do.
+fn Facts.is_boolean(self, tree: Tree, id: Id) -> Bool {
+  @value(tree, id) is some(:boolean(_))
+    or id.kind == :comparison and id.text is "Is" | "IsNot" | "In" | "NotIn"
+}

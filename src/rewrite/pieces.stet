@@ -1,0 +1,30 @@
+// Builds the text that replaces an expression, without losing a comment or breaking a line.
+part of rewrite
+
+fn span(start: Size, end: Size) -> Span { Span { start, end } }
+
+fn kept(start: Size, end: Size) -> Piece { :kept(Span { start, end }) }
+
+fn keeps(pieces: [Piece], offset: Size) -> Bool {
+  pieces.any(piece => piece is :kept(part) and part.has(offset))
+}
+
+// Puts each comment on a line of its own.
+fn Round.comment_lines(self, comments: [Span], indent: Str) -> List<Piece> {
+  var pieces = List<Piece>()
+  for comment in comments {
+    pieces.extend([Piece.written(indent), :kept(comment), :written(@tree.newline())])
+  }
+
+  pieces
+}
+
+// Replaces part of a statement. Any comments in what goes are moved to above the statement.
+fn Round.replacing(self, part: Span, take pieces: List<Piece>) -> Edit {
+  lost = @tree.comments_in(part).filter(comment => not keeps(pieces, comment.start))
+  if lost.is_empty() { return Edit { span: part, pieces } }
+
+  start = @tree.line_start(@tree.logical_line(part.start).start)
+  above = @comment_lines(lost, @tree.indent_at(start))
+  Edit { span: span(start, part.end), pieces: above + [kept(start, part.start)] + pieces }
+}
