@@ -1,11 +1,12 @@
 // One round of rewriting. Each rule looks at one node and proposes edits, and the round takes those
 // that don't overlap. The edited text is parsed again for the next round, so a rule only has to
 // take one small step.
-part rewrite/pieces, rewrite/replacing
+part rewrite/conditions, rewrite/pieces, rewrite/replacing
 
 import ./checks { Check }
 import ./draft { Draft, Edit, Piece }
 import ./facts { Facts }
+import ./logic { Condition, Joint }
 import ./python { Span }
 import ./switches { Switches }
 import ./tree { Id, Tree, root }
@@ -46,4 +47,6 @@ fn Round.plan(self) -> List<Edit> {
   taken
 }
 
-fn Round.proposal(self, id: Id) -> Edit? { @replace_check(id) else @fold(id) }
+fn Round.proposal(self, id: Id) -> Edit? {
+  @replace_check(id) else @drop_filter(id) else @fold(id) else @simplify(id)
+}

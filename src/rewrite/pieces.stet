@@ -9,6 +9,22 @@ fn keeps(pieces: [Piece], offset: Size) -> Bool {
   pieces.any(piece => piece is :kept(part) and part.has(offset))
 }
 
+fn parenthesized(take pieces: List<Piece>) -> List<Piece> {
+  pieces.insert(0, :written("("))
+  pieces.push(:written(")"))
+  pieces
+}
+
+// Says whether the pieces have a line break whose brackets are about to go. Those that open before
+// `from` are staying.
+fn Round.has_bare_break(self, pieces: [Piece], from: Size) -> Bool {
+  pieces.any(piece => {
+    piece is :kept(part)
+      and @tree.breaks_in(part)
+        .any(found => found.bracket >= from and not keeps(pieces, found.bracket))
+  })
+}
+
 // Puts each comment on a line of its own.
 fn Round.comment_lines(self, comments: [Span], indent: Str) -> List<Piece> {
   var pieces = List<Piece>()

@@ -1,0 +1,59 @@
+import ./examples { decisions, is_left_alone, retired }
+
+// In these tests, ON and OFF stand for checks.
+fn rewritten(source: Str) -> Text { retired(with_checks(source)) }
+
+fn with_checks(source: Str) -> Text {
+  source.replace("ON", "is_enabled('on')").replace("OFF", "is_enabled('off')")
+}
+
+// Conditions
+
+expect rewritten("if ON and a(): b") == "if a(): b"
+expect rewritten("if a() or OFF or b: c") == "if a() or b: c"
+expect rewritten("x = OFF and a()") == "x = False"
+expect rewritten("x = a() if not OFF else b()") == "x = a()"
+expect rewritten("x = a is None or OFF") == "x = a is None"
+expect rewritten("x = [a for a in b if ON if a or OFF]") == "x = [a for a in b if a]"
+expect rewritten("match a:\n case 1 if ON: b") == "match a:\n case 1: b"
+expect rewritten("x = ('a' if ON else 'b') == 'a'") == "x = True"
+expect is_left_alone("x = True and a, 1 if False else 2, [a for a in b if True]")
+
+test "an operand stays if its value or its side effects could be seen" {
+  expect rewritten("x = a and ON") == "x = a and True"
+  expect rewritten("x = a > 1 and ON") == "x = a > 1 and True"
+  expect rewritten("x = 1 if a() and OFF else 2") == "x = 1 if a() and False else 2"
+  expect decisions(with_checks("x = a and ON")).size == 1
+}
+
+test "parentheses stay where they're needed" {
+  expect rewritten("if(ON and a):b") == "if a:b"
+  expect rewritten("if (a or b or OFF) and (ON and c): d") == "if (a or b) and c: d"
+  expect rewritten("x = (a + b if ON else c) * (d if ON else e)") == "x = (a + b) * d"
+  expect rewritten("x = not (a or b if ON else c)") == "x = not (a or b)"
+  expect rewritten("x = (a if OFF else lambda: 1) or b") == "x = (lambda: 1) or b"
+  expect rewritten("x = (1 if ON else 2).real") == "x = (1).real"
+  expect rewritten("x = (ON and a\n  .b) or c") == "x = (a\n  .b or c)"
+}
+
+test "a condition on several lines keeps its layout and its comments" {
+  expect rewritten("""
+    if (
+        a  # first
+        and b  # second
+        and ON  # third
+    ):
+        c
+    """)
+    == """
+      # second
+      # third
+      if (
+          a  # first
+          and b
+      ):
+          c
+      """
+
+  expect rewritten("if (\n  ON\n  and a(\n    b)\n):\n  c") == "if a(\n    b):\n  c"
+}
