@@ -39,3 +39,90 @@ pub fn Tree.breaks_in(self, span: Span) -> [Break] {
   first = @breaks.partition_point(found => found.offset < span.start)
   @breaks[first..@breaks.partition_point(found => found.offset < span.end)]
 }
+
+// Says whether no other statement, and no header such as `if x:`, shares the statement's lines.
+pub fn Tree.owns_lines(self, statement: Id) -> Bool {
+  @starts_line(statement)
+    and not (@next_statement(statement) is some(next) and not @starts_line(next))
+}
+
+pub fn Tree.is_blank_line(self, start: Size) -> Bool {
+  start < @source.size and @source[start..@next_line_start(start)].is_blank()
+}
+
+// The nearest comes first.
+pub fn Tree.blank_lines_above(self, start: Size) -> List<Span> {
+  var lines = List<Span>(), end = start
+  while end > 0 and @is_blank_line(@line_start(end - 1)) {
+    lines.push(Span { start: @line_start(end - 1), end })
+    end = @line_start(end - 1)
+  }
+
+  lines
+}
+
+pub fn Tree.blank_lines_below(self, end: Size) -> List<Span> {
+  var lines = List<Span>(), start = end
+  while @is_blank_line(start) {
+    lines.push(Span { start, end: @next_line_start(start) })
+    start = @next_line_start(start)
+  }
+
+  lines
+}
+
+// Only for a line that's between logical lines, since one in a string may begin with a # too.
+fn Tree.is_comment_line(self, start: Size) -> Bool {
+  @source.get(start + @indent_at(start).size) == '#'
+}
+
+// Where the lines end that belong to a statement, in a clause with this indentation. They include
+// the comments after it that are indented further.
+pub fn Tree.block_end(self, last: Id, indent: Str) -> Size {
+  var end = @logical_line(last.span.end - 1).end
+  var line = end
+  while line < @source.size {
+    is_inside = @is_comment_line(line) and @indent_at(line).size > indent.size
+    if not is_inside and not @is_blank_line(line) { break }
+    line = @next_line_start(line)
+    if is_inside { end = line }
+  }
+
+  end
+}
+
+pub fn Tree.statement_end(self, statement: Id) -> Size {
+  line = @logical_line(statement.span.start)
+  if statement.span.end <= line.end {
+    line.end
+  } else {
+    @block_end(statement, @indent_at(line.start))
+  }
+}
+
+// Where a logical line starts, along with the comments that are directly above it. Those at the top
+// of a file are about the file.
+pub fn Tree.lead_start(self, offset: Size) -> Size {
+  own = @line_start(offset)
+  at = @logical_lines.partition_point(line => line.end <= offset)
+  limit = if at == 0 { 0 } else { @logical_lines[at - 1].end }
+  var start = own
+  while start > limit {
+    above = @line_start(start - 1)
+    if not @is_comment_line(above) or @indent_at(above) != @indent_at(own) { break }
+    start = above
+  }
+
+  if start == 0 { own } else { start }
+}
+
+// The logical line that opens the block with this first statement, such as `else:`.
+pub fn Tree.header(self, first: Id) -> Span {
+  at = @logical_lines.partition_point(line => line.end <= first.span.start)
+  @logical_lines[if @starts_line(first) { at - 1 } else { at }]
+}
+
+pub fn Tree.is_in_string(self, offset: Size) -> Bool {
+  at = @long_strings.partition_point(string => string.end <= offset)
+  @long_strings.get(at) is some(string) and string.start < offset
+}

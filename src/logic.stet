@@ -118,6 +118,17 @@ pub fn truth(condition: Condition) -> Bool? {
   }
 }
 
+pub fn is_touched(condition: Condition) -> Bool {
+  claim result == has_settled_operand(condition)
+
+  match condition {
+    :operand(operand) => operand.truth is not none
+    :negation(_, inner) => is_touched(inner)
+    :chain(_, left, right) => is_touched(left) or is_touched(right)
+    :choice(_, asked, yes, no) => is_touched(asked) or is_touched(yes) or is_touched(no)
+  }
+}
+
 pub fn is_harmless(condition: Condition) -> Bool {
   claim if result {
     every world: Set<Int> { calls(condition, world).size == 0 }

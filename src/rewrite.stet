@@ -1,7 +1,7 @@
 // One round of rewriting. Each rule looks at one node and proposes edits, and the round takes those
 // that don't overlap. The edited text is parsed again for the next round, so a rule only has to
 // take one small step.
-part rewrite/conditions, rewrite/pieces, rewrite/replacing
+part rewrite/conditions, rewrite/pieces, rewrite/removing, rewrite/replacing
 
 import ./checks { Check }
 import ./draft { Draft, Edit, Piece }
@@ -48,5 +48,10 @@ fn Round.plan(self) -> List<Edit> {
 }
 
 fn Round.proposal(self, id: Id) -> Edit? {
-  @replace_check(id) else @drop_filter(id) else @fold(id) else @simplify(id)
+  match id.kind {
+    :pass_statement => @delete_placeholder(id)
+    :assertion => @remove_assertion(id)
+    :expression_statement => @trim_expression(id)
+    else => @replace_check(id) else @drop_filter(id) else @fold(id) else @simplify(id)
+  }
 }

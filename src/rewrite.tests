@@ -57,3 +57,36 @@ test "a condition on several lines keeps its layout and its comments" {
 
   expect rewritten("if (\n  ON\n  and a(\n    b)\n):\n  c") == "if a(\n    b):\n  c"
 }
+
+// Removing statements
+
+expect rewritten("a\nassert ON, b()\nOFF and c()\nd") == "a\nd"
+expect rewritten("a; assert ON\nassert ON; b; ON  # why") == "a\nb  # why"
+expect rewritten("def f():\n  ON\n  OFF") == "def f():\n  pass"
+expect rewritten("a and b().c > 1 and OFF and d()") == "a and b().c > 1"
+expect rewritten("b().c > 1 and OFF and d()") == "b()"
+expect is_left_alone("pass\nassert True\nFalse and a()\nb and c")
+
+test "blank lines don't pile up where statements were" {
+  expect rewritten("a\n\n\nON\n\nOFF\n\nb") == "a\n\n\nb"
+  expect rewritten("def f():\n  ON\n\n  a\n\n  OFF\n\n\nb") == "def f():\n  a\n\n\nb"
+}
+
+test "a comment above a removed statement stays unless its whole paragraph goes" {
+  expect rewritten("a\n# both\nON  # one\nb\n\n# alone\nON\n\nc") == "a\n# both\nb\n\nc"
+  expect rewritten("#!/bin/python\nON\n\na") == "#!/bin/python\n\na"
+}
+
+test "calls inside a check still run, in their order" {
+  expect rewritten("x = not client().is_enabled('on', user, a().b, c=d(\n  1))")
+    == "client()\na()\nd(\n  1)\nx = False"
+
+  expect rewritten("if a: return is_enabled('on', b := c)") == "if a: (b := c); return True"
+  expect is_left_alone(
+    each(
+      "x = a and is_enabled('on', b())",
+      "while is_enabled('on', b()): c",
+      "x = is_enabled('on', *b)",
+    )
+  )
+}

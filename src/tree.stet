@@ -90,3 +90,22 @@ pub fn Tree.contains(self, ancestor: Id, id: Id) -> Bool {
 pub fn Tree.descendants(self, id: Id) -> List<Id> {
   List.filled_by(Int(id.last_descendant) - Int(id) + 1, at => Id(Int(id) + at))
 }
+
+pub fn Tree.is_statement(self, id: Id) -> Bool {
+  id.role is :body | :else_body | :finally_body and id.parent.kind is not :conditional | :lambda
+}
+
+// The statement before this one in its block.
+pub fn Tree.previous_statement(self, statement: Id) -> Id? { @neighbor(statement, -1) }
+
+pub fn Tree.next_statement(self, statement: Id) -> Id? { @neighbor(statement, 1) }
+
+fn Tree.neighbor(self, id: Id, step: Int) -> Id? {
+  siblings = id.parent.children
+  other = try siblings.get(siblings.partition_point(sibling => sibling < id) + step)
+  if other.role == id.role { other } else { none }
+}
+
+pub fn Tree.is_elif(self, id: Id) -> Bool {
+  id.kind == :if_statement and @slice(id.span).starts_with("elif")
+}

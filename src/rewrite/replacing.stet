@@ -4,15 +4,51 @@ part of rewrite
 fn Round.replace_check(self, id: Id) -> Edit? {
   check = try checks.check_at(@tree, @switches.forms, id)
   spelling = try checks.final_spelling(@tree, @switches, check)
-  if not checks.is_plain_read(@tree, id) or not @acting_parts(check).is_empty() { return none }
+  if not checks.is_plain_read(@tree, id) { return none }
 
   is_signed_operand = spelling.starts_with("-") and id.parent.kind == :operation
-  @replacing(id.span, [:written(if is_signed_operand { "({spelling})" } else { spelling })])
+  literal = Piece.written(if is_signed_operand { "({spelling})" } else { spelling })
+  parts = @acting_parts(check)
+  if parts.is_empty() { return @replacing(id.span, [literal]) }
+
+  // They become statements of their own, which only keeps the order if nothing runs before them.
+  statement = try @statement_that_starts_with(id)
+  if parts.any(part => part.kind == :starred) { return none }
+
+  calls = parts.flat_map(part => @argument_as_statement(part) + [@separator(statement)])
+  opening = kept(statement.span.start, id.span.start)
+  @replacing(span(statement.span.start, id.span.end), calls + [opening, literal])
 }
 
 // Returns what a check evaluates that might have side effects, such as a call among its arguments.
 fn Round.acting_parts(self, check: Check) -> List<Id> {
   check.lookup.children.filter(part => @facts.effect(@tree, part) == :may_act)
+}
+
+fn Round.argument_as_statement(self, part: Id) -> List<Piece> {
+  // A callee such as `client().is_enabled` may be in a `try`, but it's the check's own.
+  is_wrapper = part.kind == :keyword or part.role == :callee
+  @operand_as_statement(if is_wrapper { @tree.child(part, :operand) } else { part })
+}
+
+// What to put between a new statement and this one.
+fn Round.separator(self, statement: Id) -> Piece {
+  if not @tree.starts_line(statement) { return :written("; ") }
+  :written("{@tree.newline()}{@tree.indent_at(statement.span.start)}")
+}
+
+// Returns the statement that always evaluates this expression first, and just once.
+fn Round.statement_that_starts_with(self, id: Id) -> Id? {
+  parent = id.parent
+  match parent.kind {
+    :if_statement if id.role == :condition and not @tree.is_elif(parent) => parent
+    :assignment | :return_statement | :expression_statement if id.role == :operand => parent
+    :conditional if id.role == :condition => @statement_that_starts_with(parent)
+    :negation | :conjunction | :disjunction | :comparison if id == parent.children[0] => {
+      @statement_that_starts_with(parent)
+    }
+    else => none
+  }
 }
 
 // Replaces an expression that's always True, or always False, with that word.

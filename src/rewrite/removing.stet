@@ -1,0 +1,114 @@
+// Removes statements, in two steps. A statement first becomes `pass`, so that no set of edits can
+// leave a block empty. A later round deletes each such `pass` that its block can do without.
+part of rewrite
+
+fn Round.removal(self, statement: Id) -> Edit {
+  @removal_from(statement, @tree.line_start(statement.span.start))
+}
+
+// Also removes the lines from `start` to the statement.
+fn Round.removal_from(self, statement: Id, start: Size) -> Edit {
+  if not @tree.owns_lines(statement) { return @replacing(statement.span, [:written("pass")]) }
+
+  own_line = @tree.line_start(statement.span.start)
+  Edit {
+    span: span(start, @tree.statement_end(statement)),
+    pieces: [kept(own_line, statement.span.start), :written("pass{@tree.newline()}")],
+  }
+}
+
+fn Round.is_placeholder(self, id: Id) -> Bool {
+  id.kind == :pass_statement and @draft.origin(id.span.start).source == :written
+}
+
+fn Round.is_spare(self, id: Id) -> Bool {
+  @is_placeholder(id)
+    and (id.parent == root
+      or @tree.previous_statement(id) is not none
+      or not @tree.all(id.parent, id.role).all(statement => @is_placeholder(statement)))
+}
+
+fn Round.delete_placeholder(self, id: Id) -> Edit? {
+  if not @is_spare(id) { return none }
+  if @tree.owns_lines(id) { return @deletion_of_lines(id) }
+
+  if @tree.next_statement(id) is some(next) and not @tree.starts_line(next) {
+    return Edit { span: span(id.span.start, next.span.start), pieces: [] }
+  }
+
+  Edit { span: span((try @tree.previous_statement(id)).span.end, id.span.end), pieces: [] }
+}
+
+// Deletes a run of placeholders, and as many blank lines as would otherwise pile up.
+fn Round.deletion_of_lines(self, first: Id) -> Edit {
+  var last = first
+  while @tree.next_statement(last) is some(next)
+      and @is_placeholder(next)
+      and @tree.owns_lines(next)
+      and @tree.comments_in(span(last.span.end, next.span.start)).is_empty() {
+    last = next
+  }
+
+  // A comment above may be about the whole paragraph, so it only goes if the paragraph does.
+  var end = @tree.statement_end(last)
+  ends_block = @tree.next_statement(last) is none
+  var start = if ends_block or @tree.is_blank_line(end) {
+    @tree.lead_start(first.span.start)
+  } else {
+    @tree.line_start(first.span.start)
+  }
+
+  starts_block = if first.parent == root {
+    start == 0
+  } else {
+    @tree.previous_statement(first) is none and start == @tree.header(first).end
+  }
+
+  above = @tree.blank_lines_above(start)
+  below = @tree.blank_lines_below(end)
+  if starts_block and not ends_block {
+    end = below.last()?.end else end
+  } else {
+    surplus = if ends_block { above.size } else { min(above.size, below.size) }
+    start = above[..surplus].last()?.start else start
+  }
+
+  Edit { span: span(start, end), pieces: [] }
+}
+
+fn Round.remove_assertion(self, id: Id) -> Edit? {
+  if @settled_truth(@tree.child(id, :condition)) == true { @removal(id) } else { none }
+}
+
+// Cuts a statement such as `switch and send()` down to its side effects.
+fn Round.trim_expression(self, statement: Id) -> Edit? {
+  expression = @tree.child(statement, :operand)
+  condition = @facts.condition(@tree, expression)
+  if not logic.is_touched(condition) { return none }
+
+  rest = logic.side_effects(logic.simplified(condition, :truth)) else return @removal(statement)
+  if rest == condition { return none }
+
+  @replacing(expression.outer, @as_statement(rest, expression))
+}
+
+fn Round.as_statement(self, condition: Condition, expression: Id) -> List<Piece> {
+  if condition is :operand(operand) { return @operand_as_statement(Id(operand.id)) }
+
+  pieces = @write(condition, :conditional, expression)
+  if @has_bare_break(pieces, 0) { parenthesized(pieces) } else { pieces }
+}
+
+// Of `load().size > 1`, only `load()` has to run.
+fn Round.operand_as_statement(self, id: Id) -> List<Piece> {
+  runs_every_child = id.kind is :attribute | :operation | :sequence | :keyword
+    or id.kind == :comparison and id.children.size == 2
+
+  if runs_every_child and @facts.own_effect(@tree, id) == :harmless {
+    busy = id.children.filter(child => @facts.effect(@tree, child) != :harmless)
+    if busy is [child] and child.kind != :starred { return @operand_as_statement(child) }
+  }
+
+  pieces: List<Piece> = [:kept(id.span)]
+  if id.kind == :walrus or @has_bare_break(pieces, 0) { parenthesized(pieces) } else { pieces }
+}
