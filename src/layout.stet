@@ -126,3 +126,9 @@ pub fn Tree.is_in_string(self, offset: Size) -> Bool {
   at = @long_strings.partition_point(string => string.end <= offset)
   @long_strings.get(at) is some(string) and string.start < offset
 }
+
+// Says whether a logical line starts in this span.
+pub fn Tree.has_statement_at(self, span: Span) -> Bool {
+  at = @logical_lines.partition_point(line => line.start < span.start)
+  @logical_lines.get(at) is some(line) and line.start < span.end
+}

@@ -1,13 +1,13 @@
 // One round of rewriting. Each rule looks at one node and proposes edits, and the round takes those
 // that don't overlap. The edited text is parsed again for the next round, so a rule only has to
 // take one small step.
-part rewrite/conditions, rewrite/pieces, rewrite/removing, rewrite/replacing
+part rewrite/branches, rewrite/conditions, rewrite/pieces, rewrite/removing, rewrite/replacing
 
 import ./checks { Check }
 import ./draft { Draft, Edit, Piece }
 import ./facts { Facts }
 import ./logic { Condition, Joint }
-import ./python { Span }
+import ./python { Role, Span }
 import ./switches { Switches }
 import ./tree { Id, Tree, root }
 
@@ -49,6 +49,10 @@ fn Round.plan(self) -> List<Edit> {
 
 fn Round.proposal(self, id: Id) -> Edit? {
   match id.kind {
+    :if_statement => @resolve_if(id)
+    :while_loop => @resolve_while(id)
+    :for_loop => @drop_empty_clause(id, :else_body)
+    :try_statement => @resolve_try(id)
     :pass_statement => @delete_placeholder(id)
     :assertion => @remove_assertion(id)
     :expression_statement => @trim_expression(id)

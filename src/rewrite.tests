@@ -90,3 +90,82 @@ test "calls inside a check still run, in their order" {
     )
   )
 }
+
+// Branches
+
+test "the branch that survives is lifted, with its comments" {
+  source = """
+    def f():
+        # above
+        if switch:  # new way
+            # about a
+            a  # beside a
+            # after a
+
+        # before else
+        else:  # old way
+
+            b(1,
+              2)
+        # about c
+        c
+    """
+
+  expect rewritten(source.replace("switch", "ON")) == """
+    def f():
+        # above
+        # new way
+        # about a
+        a  # beside a
+        # after a
+        # about c
+        c
+    """
+
+  expect rewritten(source.replace("switch", "OFF")) == """
+    def f():
+        # above
+        # before else
+        # old way
+        b(1,
+          2)
+        # about c
+        c
+    """
+}
+
+expect rewritten("if ON:\n\ta = '''\n\tb\n'''\n\tif c:\n\t\td") == "a = '''\n\tb\n'''\nif c:\n\td"
+expect rewritten("if ON: a; b  # why\nelse: c") == "a; b  # why"
+expect rewritten("if OFF:\r\n  a\r\nelse:  # b\r\n  b\r\nc\r") == "# b\r\nb\r\nc\r"
+expect rewritten("a\nwhile OFF: b\nelse: c") == "a\nc"
+expect rewritten("while ON: b") == "while True: b"
+expect rewritten("try:\n  a = ON\nexcept E:\n  a = False") == "a = True"
+expect is_left_alone("if True: a\nelse: b\nwhile 0: c\nif d: pass\ntry: e = 1\nexcept E: pass")
+
+test "a chain of elifs loses just the clauses that can't run" {
+  expect rewritten("if OFF: a\n# two\nelif b: c\nelse: d") == "# two\nif b: c\nelse: d"
+  expect rewritten("if a: b\nelif ON: c  # yes\nelif d: e\nelse: f") == "if a: b\nelse: c  # yes"
+  expect rewritten("if a: b\n# no\nelif OFF: c\nelif d: e") == "if a: b\nelif d: e"
+  expect rewritten("if a: b\nelif OFF: c\n# rest\nelse: e") == "if a: b\n# rest\nelse: e"
+  expect rewritten("if a: b\nelif OFF: c\nelif OFF: d\ne") == "if a: b\ne"
+}
+
+test "a call in a settled condition still runs, just when it did" {
+  expect rewritten("if a() == 1 and OFF: b\nelse: c") == "a()\nc"
+  expect rewritten("if a and b() or ON: c") == "a and b()\nc"
+  expect rewritten("if OFF and a(): b\nc") == "c"
+  expect rewritten("while a() and OFF: b") == "a()"
+  expect rewritten("while a() or ON: b") == "while a() or True: b"
+  expect rewritten("if a:\n  b\nelif c() and OFF:\n  d\nelif e:\n  f")
+    == "if a:\n  b\nelse:\n  c()\n  if e:\n    f"
+
+  expect rewritten("if a: b\nelif is_enabled('on', c()): d") == "if a: b\nelse:\n    c()\n    d"
+}
+
+test "a clause that's left empty goes too" {
+  expect rewritten("if a:\n  if OFF: b\nc") == "c"
+  expect rewritten("if a():  # why\n  if OFF: b\nc") == "# why\na()\nc"
+  expect rewritten("if a: b\nelif c:\n  if OFF: d\nelse:\n  if OFF: e") == "if a: b"
+  expect rewritten("try: a\nexcept E: b\nfinally:\n  if OFF: c") == "try: a\nexcept E: b"
+  expect rewritten("for a in b:\n  if OFF: c\nelse:\n  if OFF: d") == "for a in b:\n  pass"
+}

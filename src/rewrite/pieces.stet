@@ -5,6 +5,8 @@ fn span(start: Size, end: Size) -> Span { Span { start, end } }
 
 fn kept(start: Size, end: Size) -> Piece { :kept(Span { start, end }) }
 
+fn deletion(start: Size, end: Size) -> Edit { Edit { span: span(start, end), pieces: [] } }
+
 fn keeps(pieces: [Piece], offset: Size) -> Bool {
   pieces.any(piece => piece is :kept(part) and part.has(offset))
 }

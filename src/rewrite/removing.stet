@@ -33,10 +33,10 @@ fn Round.delete_placeholder(self, id: Id) -> Edit? {
   if @tree.owns_lines(id) { return @deletion_of_lines(id) }
 
   if @tree.next_statement(id) is some(next) and not @tree.starts_line(next) {
-    return Edit { span: span(id.span.start, next.span.start), pieces: [] }
+    return deletion(id.span.start, next.span.start)
   }
 
-  Edit { span: span((try @tree.previous_statement(id)).span.end, id.span.end), pieces: [] }
+  deletion((try @tree.previous_statement(id)).span.end, id.span.end)
 }
 
 // Deletes a run of placeholders, and as many blank lines as would otherwise pile up.
@@ -73,7 +73,7 @@ fn Round.deletion_of_lines(self, first: Id) -> Edit {
     start = above[..surplus].last()?.start else start
   }
 
-  Edit { span: span(start, end), pieces: [] }
+  deletion(start, end)
 }
 
 fn Round.remove_assertion(self, id: Id) -> Edit? {
@@ -90,6 +90,12 @@ fn Round.trim_expression(self, statement: Id) -> Edit? {
   if rest == condition { return none }
 
   @replacing(expression.outer, @as_statement(rest, expression))
+}
+
+// Returns a statement with the side effects of an expression, or none if it has none.
+fn Round.side_effects(self, expression: Id) -> List<Piece>? {
+  simpler = logic.simplified(@facts.condition(@tree, expression), :truth)
+  @as_statement(try logic.side_effects(simpler), expression)
 }
 
 fn Round.as_statement(self, condition: Condition, expression: Id) -> List<Piece> {

@@ -13,7 +13,7 @@ fn Round.replace_check(self, id: Id) -> Edit? {
 
   // They become statements of their own, which only keeps the order if nothing runs before them.
   statement = try @statement_that_starts_with(id)
-  if parts.any(part => part.kind == :starred) { return none }
+  if @tree.is_elif(statement) or parts.any(part => part.kind == :starred) { return none }
 
   calls = parts.flat_map(part => @argument_as_statement(part) + [@separator(statement)])
   opening = kept(statement.span.start, id.span.start)
@@ -37,11 +37,21 @@ fn Round.separator(self, statement: Id) -> Piece {
   :written("{@tree.newline()}{@tree.indent_at(statement.span.start)}")
 }
 
+// Says whether an `elif` starts with a check whose calls could run before it, if it were an `if`.
+fn Round.starts_with_busy_check(self, statement: Id) -> Bool {
+  @tree.descendants(@tree.child(statement, :condition)).any(id => {
+    checks.check_at(@tree, @switches.forms, id) is some(check)
+      and checks.final_spelling(@tree, @switches, check) is not none
+      and @statement_that_starts_with(id) == statement
+      and not @acting_parts(check).is_empty()
+  })
+}
+
 // Returns the statement that always evaluates this expression first, and just once.
 fn Round.statement_that_starts_with(self, id: Id) -> Id? {
   parent = id.parent
   match parent.kind {
-    :if_statement if id.role == :condition and not @tree.is_elif(parent) => parent
+    :if_statement if id.role == :condition => parent
     :assignment | :return_statement | :expression_statement if id.role == :operand => parent
     :conditional if id.role == :condition => @statement_that_starts_with(parent)
     :negation | :conjunction | :disjunction | :comparison if id == parent.children[0] => {
