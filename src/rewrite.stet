@@ -3,9 +3,11 @@
 // take one small step.
 part rewrite/branches, rewrite/conditions, rewrite/pieces, rewrite/removing, rewrite/replacing
 
+import ./baseline { Baseline }
 import ./checks { Check }
 import ./draft { Draft, Edit, Piece }
 import ./facts { Facts }
+import ./flow
 import ./logic { Condition, Joint }
 import ./python { Role, Span }
 import ./switches { Switches }
@@ -15,23 +17,36 @@ pub type Round {
   pub readonly draft: Draft,
   pub readonly tree: Tree,
   switches: Frozen<Switches>,
+  baseline: Frozen<Baseline>,
   facts: Facts,
+  unreachable: Set<Id>,
 }
 
 pub fn Round.first(take source: Text, take switches: Frozen<Switches>) -> Round {
-  Round.of(Draft(source), switches)
+  tree = Tree.parse(source)
+  baseline = Frozen.of(Baseline(tree))
+  Round.of(Draft(source), tree, switches, baseline)
 }
 
-fn Round.of(take draft: Draft, take switches: Frozen<Switches>) -> Round {
-  tree = Tree.parse(draft.text)
+fn Round.of(
+  take draft: Draft,
+  take tree: Tree,
+  take switches: Frozen<Switches>,
+  take baseline: Frozen<Baseline>,
+) -> Round {
   facts = Facts(tree, draft)
-  Round { draft, tree, switches, facts }
+  unreachable = flow.unreachable(tree)
+  Round { draft, tree, switches, baseline, facts, unreachable }
 }
 
 // Returns none if there's nothing left to do.
 pub fn Round.next(self) -> Round? {
   edits = @plan()
-  if edits.is_empty() { none } else { Round.of(@draft.edited(edits), @switches) }
+  if edits.is_empty() { return none }
+
+  draft = @draft.edited(edits)
+  tree = Tree.parse(draft.text)
+  Round.of(draft, tree, @switches, @baseline)
 }
 
 fn Round.plan(self) -> List<Edit> {
@@ -48,6 +63,8 @@ fn Round.plan(self) -> List<Edit> {
 }
 
 fn Round.proposal(self, id: Id) -> Edit? {
+  if @remove_unreachable(id) is some(change) { return change }
+
   match id.kind {
     :if_statement => @resolve_if(id)
     :while_loop => @resolve_while(id)
@@ -59,3 +76,6 @@ fn Round.proposal(self, id: Id) -> Edit? {
     else => @replace_check(id) else @drop_filter(id) else @fold(id) else @simplify(id)
   }
 }
+
+// Where the node was in the file as it was read.
+fn Round.origin(self, id: Id) -> Size { @draft.origin(id.span.start).offset }

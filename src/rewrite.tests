@@ -169,3 +169,30 @@ test "a clause that's left empty goes too" {
   expect rewritten("try: a\nexcept E: b\nfinally:\n  if OFF: c") == "try: a\nexcept E: b"
   expect rewritten("for a in b:\n  if OFF: c\nelse:\n  if OFF: d") == "for a in b:\n  pass"
 }
+
+// Code that can no longer be reached
+
+test "what follows a lifted return goes, with its comments" {
+  expect rewritten("""
+    def f():
+        if ON:
+            return new()
+
+        # The old way
+
+        # First
+        a = old()
+        return a
+    """)
+    == "def f():\n    return new()"
+}
+
+expect rewritten("for a in b:\n  if ON: continue\n  c") == "for a in b:\n  continue"
+expect rewritten("if a: raise E\nelif ON: raise F\nb") == "if a: raise E\nelse: raise F"
+expect rewritten("try:\n  if ON: raise E\nexcept E: a\nb") == "try:\n  raise E\nexcept E: a\nb"
+expect rewritten("with a:\n  if ON: raise E\nb") == "with a:\n  raise E\nb"
+
+test "code that was already unreachable stays" {
+  expect rewritten("def f():\n  if ON:\n    return 1\n    a\n  return 2\n  if ON: b")
+    == "def f():\n  return 1\n  a\n  b"
+}

@@ -76,6 +76,14 @@ fn Round.deletion_of_lines(self, first: Id) -> Edit {
   deletion(start, end)
 }
 
+fn Round.remove_unreachable(self, id: Id) -> Edit? {
+  if not @unreachable.has(id) or @is_placeholder(id) or @baseline.was_unreachable(@origin(id)) {
+    return none
+  }
+
+  @removal_from(id, @tree.statement_end(try @tree.previous_statement(id)))
+}
+
 fn Round.remove_assertion(self, id: Id) -> Edit? {
   if @settled_truth(@tree.child(id, :condition)) == true { @removal(id) } else { none }
 }
