@@ -1,7 +1,12 @@
 // One round of rewriting. Each rule looks at one node and proposes edits, and the round takes those
 // that don't overlap. The edited text is parsed again for the next round, so a rule only has to
 // take one small step.
-part rewrite/branches, rewrite/conditions, rewrite/pieces, rewrite/removing, rewrite/replacing
+part rewrite/branches
+part rewrite/conditions
+part rewrite/pieces
+part rewrite/planning
+part rewrite/removing
+part rewrite/replacing
 
 import ./baseline { Baseline }
 import ./checks { Check }
@@ -9,6 +14,7 @@ import ./draft { Draft, Edit, Piece }
 import ./facts { Facts }
 import ./flow
 import ./logic { Condition, Joint }
+import ./names { Names }
 import ./python { Role, Span }
 import ./switches { Switches }
 import ./tree { Id, Tree, root }
@@ -18,6 +24,7 @@ pub type Round {
   pub readonly tree: Tree,
   switches: Frozen<Switches>,
   baseline: Frozen<Baseline>,
+  names: Names,
   facts: Facts,
   unreachable: Set<Id>,
 }
@@ -34,9 +41,10 @@ fn Round.of(
   take switches: Frozen<Switches>,
   take baseline: Frozen<Baseline>,
 ) -> Round {
+  names = Names(tree)
   facts = Facts(tree, draft)
   unreachable = flow.unreachable(tree)
-  Round { draft, tree, switches, baseline, facts, unreachable }
+  Round { draft, tree, switches, baseline, names, facts, unreachable }
 }
 
 // Returns none if there's nothing left to do.
@@ -47,19 +55,6 @@ pub fn Round.next(self) -> Round? {
   draft = @draft.edited(edits)
   tree = Tree.parse(draft.text)
   Round.of(draft, tree, @switches, @baseline)
-}
-
-fn Round.plan(self) -> List<Edit> {
-  var taken = List<Edit>()
-  for id: Id, node in @tree.nodes {
-    if node.in_f_string { continue }
-    change = @proposal(id) else continue
-    at = taken.partition_point(other => other.span.end <= change.span.start)
-    if taken.get(at) is some(next) and next.span.start < change.span.end { continue }
-    taken.insert(at, change)
-  }
-
-  taken
 }
 
 fn Round.proposal(self, id: Id) -> Edit? {

@@ -196,3 +196,26 @@ test "code that was already unreachable stays" {
   expect rewritten("def f():\n  if ON:\n    return 1\n    a\n  return 2\n  if ON: b")
     == "def f():\n  return 1\n  a\n  b"
 }
+
+// Dead code that still means something
+
+test "a dead branch stays, and is reported, if the rest would mean something else without it" {
+  source = each(
+    "def f():\n  if OFF: yield 1",
+    "def f():\n  return 1 if not OFF else (yield)",
+    "def f():\n  if OFF:\n    global a\n  a = 1",
+    "def f():\n  if OFF: a = 1\n  return a",
+    "def f():\n  if OFF: a = 1\n  def g():\n    nonlocal a",
+  )
+
+  expect rewritten(source) == source.replace("not OFF", "True").replace("OFF", "False")
+  expect decisions(with_checks(source)).size == 1
+}
+
+test "it goes if the rest doesn't need it" {
+  expect rewritten("def f():\n  if OFF: yield 1\n  yield 2") == "def f():\n  yield 2"
+  expect rewritten("def f():\n  if OFF: yield 1\n  if OFF: yield 2")
+    == "def f():\n  if False: yield 2"
+  expect rewritten("def f():\n  if OFF: a = g()\n  b\n  if OFF: h(a)") == "def f():\n  b"
+  expect rewritten("def f():\n  if OFF:\n    global a\n    a = 1\n  b") == "def f():\n  b"
+}

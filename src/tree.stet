@@ -91,6 +91,12 @@ pub fn Tree.descendants(self, id: Id) -> List<Id> {
   List.filled_by(Int(id.last_descendant) - Int(id) + 1, at => Id(Int(id) + at))
 }
 
+pub fn Tree.starting_in(self, span: Span) -> List<Id> {
+  first = @nodes.partition_point(node => node.span.start < span.start)
+  end = @nodes.partition_point(node => node.span.start < span.end)
+  List.filled_by(end - first, at => Id(first + at))
+}
+
 pub fn Tree.is_statement(self, id: Id) -> Bool {
   id.role is :body | :else_body | :finally_body and id.parent.kind is not :conditional | :lambda
 }

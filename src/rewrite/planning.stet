@@ -1,0 +1,86 @@
+// Chooses which edits go into a round. Code that never runs can still change what the rest means:
+// a `yield` makes a generator, and an assignment or a `global` decides whose variable a name is. So
+// an edit is refused if it would remove the last of those from code that stays.
+part of rewrite
+
+// Both lists are in the order of the text.
+type Plan { edits: List<Edit> = [], removed: List<Span> = [] }
+
+fn Round.plan(self) -> List<Edit> {
+  var plan = Plan {}
+  for id: Id, node in @tree.nodes {
+    if node.in_f_string or is_in(plan.removed, node.span.start) { continue }
+    change = @proposal(id) else continue
+    gaps = removed_by(change)
+    if not plan.overlaps(change.span) and @can_remove(gaps, plan.removed) { plan.add(change, gaps) }
+  }
+
+  plan.edits
+}
+
+fn Plan.overlaps(self, part: Span) -> Bool {
+  at = @edits.partition_point(other => other.span.end <= part.start)
+  @edits.get(at) is some(next) and next.span.start < part.end
+}
+
+fn Plan.add(edit self, take change: Edit, take gaps: List<Span>) {
+  start = change.span.start
+  at = @removed.partition_point(gap => gap.start < start)
+  @removed.replace_range(at, at, gaps)
+  @edits.insert(@edits.partition_point(other => other.span.start < start), change)
+}
+
+// Returns the parts of an edit's span that none of its pieces keeps.
+fn removed_by(change: Edit) -> List<Span> {
+  var gaps = List<Span>(), start = change.span.start
+  parts = change.pieces.filter_map(piece => if piece is :kept(part) { part } else { none })
+  for part in parts.sorted_by(part => part.start) {
+    if start < part.start { gaps.push(span(start, part.start)) }
+    start = max(start, part.end)
+  }
+
+  if start < change.span.end { gaps.push(span(start, change.span.end)) }
+  gaps
+}
+
+fn is_in(spans: [Span], offset: Size) -> Bool {
+  spans.get(spans.partition_point(part => part.end <= offset)) is some(part) and part.has(offset)
+}
+
+fn Round.can_remove(self, gaps: [Span], already: [Span]) -> Bool {
+  gaps.all(gap => {
+    @tree.starting_in(gap).all(id => {
+      not @is_needed(
+        id,
+        other => not is_in(gaps, other.span.start) and not is_in(already, other.span.start),
+      )
+    })
+  })
+}
+
+fn Round.is_needed(self, id: Id, stays: fn(Id) -> Bool) -> Bool {
+  scope = @names.scope(id)
+  if scope == root or not stays(scope) { return false }
+
+  // An await makes a generator expression asynchronous.
+  is_marker = id.kind == :yield_expression
+    or id.kind == :await_expression and @tree.slice(scope.span).starts_with("(")
+
+  if is_marker {
+    return not @tree.descendants(scope).any(other => {
+      other.kind == id.kind and @names.scope(other) == scope and stays(other)
+    })
+  }
+
+  variable = @names.variable(id) else return false
+  if id.kind == :declared_name {
+    return (variable.bindings + variable.reads).any(
+      use => @tree.contains(scope, use) and stays(use)
+    )
+  }
+
+  variable.scope == scope
+    and names.is_function(@tree, scope)
+    and not variable.bindings.any(other => @names.scope(other) == scope and stays(other))
+    and (variable.reads.any(stays) or variable.declarations.any(stays))
+}
