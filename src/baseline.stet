@@ -1,13 +1,19 @@
 // What was already so of a file as its authors left it. The rules act only on what the switches
 // have changed, so they ask here first. Offsets are in the file as it was read.
-import ./flow
-import ./python { Span }
-import ./tree { Tree }
+import ./draft { Draft }
+import ./python { Kind, Span }
+import ./tree { Id, Tree }
 
-pub type Baseline { unreachable: List<Span> }
+// Identifies a node from one round to the next.
+pub data Key { kind: Kind, name: Text, offset: Size }
 
-pub fn Baseline.new(tree: Tree) -> Baseline {
-  Baseline { unreachable: flow.unreachable(tree).map(id => id.span) }
+pub fn key(tree: Tree, draft: Draft, id: Id) -> Key {
+  Key { kind: id.kind, name: id.text, offset: draft.origin(id.span.start).offset }
+}
+
+pub data Baseline {
+  unreachable: List<Span> = [],
+  constant: Set<Key> = Set(),  // the reads whose answer was known
 }
 
 pub fn Baseline.was_unreachable(self, offset: Size) -> Bool {

@@ -1,5 +1,7 @@
 // Finds the places where the code checks a switch.
+import ./names { Names }
 import ./python
+import ./stores
 import ./switches { Form, Switches }
 import ./tree { Id, Tree }
 
@@ -55,14 +57,25 @@ fn ends_with(tree: Tree, id: Id, path: [Text]) -> Bool {
 }
 
 // Returns the name of the switch that's checked, or none if that's only known as the code runs.
-pub fn switch_name(tree: Tree, check: Check) -> Text? {
+pub fn switch_name(tree: Tree, names: Names, switches: Switches, check: Check) -> Text? {
   key = check.key
   if key.value is some(:string(name)) { return name }
-  if key == check.lookup or key.kind is :identifier | :attribute and is_constant_name(key.text) {
-    return key.text
-  }
 
-  none
+  is_name =
+    key == check.lookup or key.kind is :identifier | :attribute and is_constant_name(key.text)
+  if is_name and switches.by_name.has(key.text) { return key.text }
+  if key.kind == :identifier and assigned_string(tree, names, key) is some(name) { return name }
+  if is_name { key.text } else { none }
+}
+
+// Returns the string in `NEW_CART = "new_cart"`, if that's all that this variable is ever given.
+fn assigned_string(tree: Tree, names: Names, reader: Id) -> Text? {
+  variable = try names.variable(reader)
+  [binding] = variable.bindings else return none
+  if variable.scope.kind != :function and not is_constant_name(reader.text) { return none }
+
+  some(:string(text)) = (try stores.assigned_value(tree, binding)).value else return none
+  text
 }
 
 pub fn is_constant_name(name: Str) -> Bool {
@@ -70,8 +83,8 @@ pub fn is_constant_name(name: Str) -> Bool {
 }
 
 // Returns the literal that a check always gives now, or none if its switch isn't listed.
-pub fn final_spelling(tree: Tree, switches: Switches, check: Check) -> Text? {
-  switch = try switches.by_name.get(try switch_name(tree, check))
+pub fn final_spelling(tree: Tree, names: Names, switches: Switches, check: Check) -> Text? {
+  switch = try switches.by_name.get(try switch_name(tree, names, switches, check))
   if check.is_negated { spell(not switch.value.is_true()) } else { switch.spelling }
 }
 

@@ -1,5 +1,8 @@
 // Helpers for tests that give the code before and after.
+import ./privacy { Place }
+import ./project { File, Project }
 import ./retire { Retired }
+import ./rewrite { Job }
 import ./switches { Switches }
 
 pub const list = """
@@ -17,7 +20,25 @@ pub const list = """
   retries = -3
   """
 
-pub fn run(source: Str) -> Retired { retire.file("{source}\n", Frozen.of(Switches.parse(list))) }
+// Runs on shop.py, in a project that has one other file.
+pub fn run_beside(source: Str, other: Str) -> Retired {
+  project = Project([
+    File { name: "shop.py", contents: copy source.bytes },
+    File { name: "other.py", contents: copy other.bytes },
+  ])
+
+  place = Place { project: Frozen.of(project), file: 0 }
+  retire.file(source, Job { switches: Frozen.of(Switches.parse(list)), place })
+}
+
+fn run(source: Str) -> Retired { run_beside("{source}\n", "") }
+
+// ON and OFF stand for checks.
+pub fn with_checks(source: Str) -> Text {
+  source.replace("ON", "is_enabled('on')").replace("OFF", "is_enabled('off')")
+}
+
+pub fn rewritten(source: Str) -> Text { retired(with_checks(source)) }
 
 // Returns the code with its switches retired, and checks that a second run changes nothing.
 pub fn retired(source: Str) -> Text {

@@ -1,24 +1,42 @@
 // Works out which expressions the switches have settled.
+import ./baseline { Baseline }
 import ./draft { Draft }
 import ./effects { Effect, Effects }
 import ./logic { Condition, Joint, Operand }
+import ./names { Names }
+import ./privacy { Privacy }
 import ./python { Value }
+import ./stores { Stores }
 import ./tree { Id, Tree }
 import ./values
 
 // `user and False` is known to be false, but its value isn't known.
-pub data Fact { truth: Bool, value: Value? }
+pub data Fact {
+  truth: Bool,
+  value: Value?,
+  is_written: Bool = false,  // It comes from a literal that the authors didn't write.
+}
 
 pub fn Fact.of(take value: Value) -> Fact { Fact { truth: value.is_true(), value } }
 
-pub type Facts { settled: Map<Id, Fact>, effects: Effects }
+// What's known about a draft, besides its tree.
+pub data Clues {
+  draft: read Draft,
+  names: read Names,
+  stores: read Stores,
+  privacy: read Privacy,
+  baseline: read Baseline,
+}
 
-pub fn Facts.new(tree: Tree, draft: Draft) -> Facts {
+pub type Facts { pub readonly settled: Map<Id, Fact>, effects: Effects }
+
+pub fn Facts.new(tree: Tree, clues: Clues) -> Facts {
   var facts = Facts { settled: Map(), effects: Effects(tree) }
   for id: Id, node in tree.nodes {
     value = node.value else continue
-    if not node.in_f_string and draft.origin(node.span.start).source != :authored {
-      facts.settled[id] = Fact.of(value)
+    source = clues.draft.origin(node.span.start).source
+    if not node.in_f_string and source != :authored {
+      facts.settled[id] = Fact { ..Fact.of(value), is_written: source == :written }
     }
   }
 
@@ -26,7 +44,7 @@ pub fn Facts.new(tree: Tree, draft: Draft) -> Facts {
   loop {
     known = facts.settled.size
     for id: Id, _ in tree.nodes {
-      if not facts.settled.has(id) and facts.infer(tree, id) is some(fact) {
+      if not facts.settled.has(id) and facts.infer(tree, clues, id) is some(fact) {
         facts.settled[id] = fact
       }
     }
@@ -41,12 +59,51 @@ pub fn Facts.effect(self, tree: Tree, id: Id) -> Effect { @effects.of(tree, id) 
 
 pub fn Facts.own_effect(self, tree: Tree, id: Id) -> Effect { @effects.own(tree, id) }
 
-fn Facts.infer(self, tree: Tree, id: Id) -> Fact? {
+fn Facts.infer(self, tree: Tree, clues: Clues, id: Id) -> Fact? {
   match id.kind {
+    :identifier => @follow_variable(tree, clues, id)
     :negation => Fact.of(:boolean(try logic.truth(@condition(tree, id))))
     :comparison => Fact.of(:boolean(try @compare(tree, id)))
     else => none
   }
+}
+
+fn Facts.follow_variable(self, tree: Tree, clues: Clues, reader: Id) -> Fact? {
+  sources = try clues.stores.sources(reader)
+  if not sources.is_bound or reader.role is :target | :deleted { return none }
+
+  fact =
+    try agreed(sources.bindings, binding => @given(tree, try stores.assigned_value(tree, binding)))
+  if clues.baseline.constant.has(baseline.key(tree, clues.draft, reader)) { return none }
+
+  // Other code may assign to a variable that isn't local.
+  variable = try clues.names.variable(reader)
+  is_safe = names.is_function(tree, variable.scope)
+    or variable.scope.kind == :source_file and clues.privacy.is_in_sight(tree, variable)
+
+  if is_safe { fact } else { none }
+}
+
+// What's known of an expression whose value goes on to somewhere else.
+fn Facts.given(self, tree: Tree, id: Id) -> Fact? {
+  if @settled.get(id) is some(fact) { return fact }
+  if id.value is some(value) { return Fact.of(value) }
+  if not is_logic(tree, id) { return none }
+
+  Fact { truth: try logic.truth(@condition(tree, id)), value: none }
+}
+
+// Returns what's true of all of them, or none if there aren't any.
+fn agreed(ids: [Id], fact_of: fn(Id) -> Fact?) -> Fact? {
+  var common = try fact_of(try ids.first())
+  for id in ids[1..] {
+    fact = try fact_of(id)
+    if fact.truth != common.truth { return none }
+    if fact.value != common.value { common.value = none }
+    common.is_written = common.is_written and fact.is_written
+  }
+
+  common
 }
 
 // A literal that the authors wrote has a value too, though no switch settled it.

@@ -50,7 +50,7 @@ fn main() -> u8 {
 
   // A file that can't be read might use a helper, so nothing is safe to remove without it.
   project = read_project(options.folder.path()) catch e { return complain(exit_bad_input, "{e}") }
-  report = Report(project, switches)
+  report = Report(Frozen.of(project), switches)
   io.write_stdout(report.patch) catch e {
     return complain(exit_lost_output, "the patch is incomplete: {e}")
   }

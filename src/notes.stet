@@ -1,6 +1,7 @@
 // Finds what's left for a person to decide, once a file has been rewritten.
 import ./checks
 import ./draft
+import ./names { Names }
 import ./rewrite { Round }
 import ./switches { Switches }
 import ./tree { Id, Tree }
@@ -11,24 +12,24 @@ pub data Note { offset: Size, message: Text }
 
 pub fn leftovers(round: Round, switches: Switches) -> List<Note> {
   var found = List<Note>()
-  add_switch_uses(round.tree, switches, edit found)
+  add_switch_uses(round.tree, round.names, switches, edit found)
   add_written_code(round.tree, round.draft, edit found)
   found.map(note => Note { ..note, offset: round.draft.origin(note.offset).offset })
 }
 
-fn add_switch_uses(tree: Tree, switches: Switches, edit found: List<Note>) {
-  names = switches.by_name.keys().filter(name => words.mentions(tree.source, name))
+fn add_switch_uses(tree: Tree, names: Names, switches: Switches, edit found: List<Note>) {
+  named = switches.by_name.keys().filter(name => words.mentions(tree.source, name))
   var keys = Set<Id>()
   for id: Id, node in tree.nodes {
     offset = node.span.start
     if node.role != :callee and checks.check_at(tree, switches.forms, id) is some(check) {
-      name = checks.switch_name(tree, check)
+      name = checks.switch_name(tree, names, switches, check)
       if name is not none { keys.add(check.key) }
       if describe_check(name, switches) is some(message) { found.push(Note { offset, message }) }
     }
 
     if keys.has(id) { continue }
-    for name in names {
+    for name in named {
       if is_mention(tree, id, name) {
         found.push(Note { offset, message: "{name} is named here, but not in a check" })
       }
@@ -36,7 +37,7 @@ fn add_switch_uses(tree: Tree, switches: Switches, edit found: List<Note>) {
   }
 
   for comment in tree.comments {
-    for name in names {
+    for name in named {
       if words.mentions(tree.slice(comment), name) {
         found.push(Note { offset: comment.start, message: "this comment names {name}" })
       }

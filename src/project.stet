@@ -25,3 +25,16 @@ pub fn Project.files_naming(self, name: Str) -> List<Size> {
   if word.size == name.size { return holders }
   holders.filter(at => words.mentions(@files[at].contents, name))
 }
+
+// Says whether another file may use this file's top-level name. One that has the same word doesn't,
+// unless it also names the module, or has the word after a dot or a quote.
+pub fn Project.is_imported(self, name: Str, home: Size) -> Bool {
+  module_name = (@files[home].name.split('/').last() else "").trim_suffix(".py")
+  @files_naming(name).any(at => {
+    contents = @files[at].contents
+    at != home
+      and (module_name == "__init__"
+        or words.mentions(contents, module_name)
+        or [".", "'", "\""].any(mark => contents.contains("{mark}{name}")))
+  })
+}

@@ -1,7 +1,9 @@
 // Retires the switches in a whole project.
 import ./patch
+import ./privacy { Place }
 import ./project { File, Project }
 import ./retire { Skipped }
+import ./rewrite { Job }
 import ./switches { Switches }
 
 pub data Report {
@@ -10,7 +12,7 @@ pub data Report {
   is_complete: Bool = true,  // False if a file that may use a switch had to be skipped.
 }
 
-pub fn Report.new(project: Project, take switches: Switches) -> Report {
+pub fn Report.new(project: Frozen<Project>, take switches: Switches) -> Report {
   var report = Report {}, suspects = Set<Size>(), missing = List<Text>()
   for name, _ in switches.by_name {
     holders = project.files_naming(name)
@@ -28,7 +30,8 @@ pub fn Report.new(project: Project, take switches: Switches) -> Report {
   shared_switches = Frozen.of(switches)
   for at in suspects.keys().sorted() {
     file = project.files[at]
-    report.add_file(file, shared_switches) catch e { report.skip(file.name, e) }
+    job = Job { switches: shared_switches, place: Place { project, file: at } }
+    report.add_file(file, job) catch e { report.skip(file.name, e) }
   }
 
   for name in missing { report.messages.push("no file names the switch {name}") }
@@ -36,9 +39,9 @@ pub fn Report.new(project: Project, take switches: Switches) -> Report {
   report
 }
 
-fn Report.add_file(edit self, file: File, switches: Frozen<Switches>) {
+fn Report.add_file(edit self, file: File, job: Job) {
   source = file.contents.utf8() else fail Skipped { line: 0, reason: "it isn't UTF-8" }
-  retired = retire.file(source, switches)
+  retired = retire.file(source, job)
   @patch.append(patch.for_file(file.name, source, retired.text))
   for decision in retired.decisions {
     @messages.push("{file.name}:{decision.line}: {decision.message}")

@@ -1,8 +1,7 @@
 // Retires the switches in one file.
 import ./notes
 import ./python { InvalidPython }
-import ./rewrite { Round }
-import ./switches { Switches }
+import ./rewrite { Job, Round }
 
 // The line is in the file as it was read.
 pub data Decision { line: Int, message: Text }
@@ -14,13 +13,13 @@ pub data Skipped { line: Int, reason: Text }
 
 const byte_order_mark = "\u{feff}"
 
-pub fn file(source: Str, switches: Frozen<Switches>) -> Retired {
+pub fn file(source: Str, job: Job) -> Retired {
   // The rules take it that a file starts with its first line, and that its last line has an end.
   mark = if source.starts_with(byte_order_mark) { byte_order_mark } else { "" }
   ending = if source.ends_with("\n") { "" } else if source.contains("\r\n") { "\r\n" } else { "\n" }
   text = "{source.trim_prefix(mark)}{ending}"
 
-  var round = Round.first(text, switches) catch InvalidPython(e) {
+  var round = Round.first(text, job) catch InvalidPython(e) {
     fail Skipped { line: e.line, reason: "it isn't valid Python: {e.message}" }
   }
 
@@ -34,7 +33,7 @@ pub fn file(source: Str, switches: Frozen<Switches>) -> Retired {
 
   Retired {
     text: "{mark}{round.draft.text.trim_suffix(ending)}",
-    decisions: by_line(notes.leftovers(round, switches), text),
+    decisions: by_line(notes.leftovers(round, job.switches), text),
   }
 }
 

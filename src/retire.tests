@@ -1,4 +1,6 @@
-fn with_on(source: Str) -> Text { file(source, Frozen.of(Switches.parse("on = True"))).text }
+import ./examples { run_beside }
+
+fn with_on(source: Str) -> Text { run_beside(source, "").text }
 
 expect with_on("\u{feff}a = is_enabled('on')") == "\u{feff}a = True"
 expect with_on("") == ""

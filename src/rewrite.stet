@@ -8,43 +8,61 @@ part rewrite/planning
 part rewrite/removing
 part rewrite/replacing
 
-import ./baseline { Baseline }
+import ./baseline { Baseline, Key }
 import ./checks { Check }
 import ./draft { Draft, Edit, Piece }
-import ./facts { Facts }
+import ./facts { Clues, Facts }
 import ./flow
 import ./logic { Condition, Joint }
 import ./names { Names }
+import ./privacy { Place, Privacy }
 import ./python { Role, Span }
+import ./stores { Stores }
 import ./switches { Switches }
 import ./tree { Id, Tree, root }
 
 pub type Round {
   pub readonly draft: Draft,
   pub readonly tree: Tree,
-  switches: Frozen<Switches>,
+  pub readonly names: Names,
+  job: Job,
   baseline: Frozen<Baseline>,
-  names: Names,
+  stores: Stores,
+  privacy: Privacy,
   facts: Facts,
   unreachable: Set<Id>,
 }
 
-pub fn Round.first(take source: Text, take switches: Frozen<Switches>) -> Round {
+pub data Job { switches: Frozen<Switches>, place: Place }
+
+pub fn Round.first(take source: Text, take job: Job) -> Round {
   tree = Tree.parse(source)
-  baseline = Frozen.of(Baseline(tree))
-  Round.of(Draft(source), tree, switches, baseline)
+
+  // With an empty baseline, everything counts as new, so this finds all that's so already.
+  untouched = Round.of(Draft(source), tree, job, Frozen.of(Baseline {}))
+  before = Frozen.of(untouched.as_baseline())
+  Round.of(take untouched.draft, take untouched.tree, job, before)
 }
 
 fn Round.of(
   take draft: Draft,
   take tree: Tree,
-  take switches: Frozen<Switches>,
+  take job: Job,
   take baseline: Frozen<Baseline>,
 ) -> Round {
   names = Names(tree)
-  facts = Facts(tree, draft)
+  stores = Stores(tree, names)
+  privacy = Privacy(tree, job.place)
+  facts = Facts(tree, Clues { draft, names, stores, privacy, baseline: baseline.value })
   unreachable = flow.unreachable(tree)
-  Round { draft, tree, switches, baseline, names, facts, unreachable }
+  Round { draft, tree, names, job, baseline, stores, privacy, facts, unreachable }
+}
+
+fn Round.as_baseline(self) -> Baseline {
+  Baseline {
+    unreachable: @unreachable.map(id => id.span),
+    constant: Set.of(@facts.settled.keys().map(id => @key(id))),
+  }
 }
 
 // Returns none if there's nothing left to do.
@@ -54,7 +72,7 @@ pub fn Round.next(self) -> Round? {
 
   draft = @draft.edited(edits)
   tree = Tree.parse(draft.text)
-  Round.of(draft, tree, @switches, @baseline)
+  Round.of(draft, tree, @job, @baseline)
 }
 
 fn Round.proposal(self, id: Id) -> Edit? {
@@ -74,3 +92,5 @@ fn Round.proposal(self, id: Id) -> Edit? {
 
 // Where the node was in the file as it was read.
 fn Round.origin(self, id: Id) -> Size { @draft.origin(id.span.start).offset }
+
+fn Round.key(self, id: Id) -> Key { baseline.key(@tree, @draft, id) }

@@ -1,11 +1,4 @@
-import ./examples { decisions, is_left_alone, retired }
-
-// In these tests, ON and OFF stand for checks.
-fn rewritten(source: Str) -> Text { retired(with_checks(source)) }
-
-fn with_checks(source: Str) -> Text {
-  source.replace("ON", "is_enabled('on')").replace("OFF", "is_enabled('off')")
-}
+import ./examples { decisions, is_left_alone, rewritten, with_checks }
 
 // Conditions
 

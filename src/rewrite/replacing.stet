@@ -2,8 +2,8 @@
 part of rewrite
 
 fn Round.replace_check(self, id: Id) -> Edit? {
-  check = try checks.check_at(@tree, @switches.forms, id)
-  spelling = try checks.final_spelling(@tree, @switches, check)
+  check = try checks.check_at(@tree, @job.switches.forms, id)
+  spelling = try checks.final_spelling(@tree, @names, @job.switches, check)
   if not checks.is_plain_read(@tree, id) { return none }
 
   is_signed_operand = spelling.starts_with("-") and id.parent.kind == :operation
@@ -40,8 +40,8 @@ fn Round.separator(self, statement: Id) -> Piece {
 // Says whether an `elif` starts with a check whose calls could run before it, if it were an `if`.
 fn Round.starts_with_busy_check(self, statement: Id) -> Bool {
   @tree.descendants(@tree.child(statement, :condition)).any(id => {
-    checks.check_at(@tree, @switches.forms, id) is some(check)
-      and checks.final_spelling(@tree, @switches, check) is not none
+    checks.check_at(@tree, @job.switches.forms, id) is some(check)
+      and checks.final_spelling(@tree, @names, @job.switches, check) is not none
       and @statement_that_starts_with(id) == statement
       and not @acting_parts(check).is_empty()
   })
@@ -63,7 +63,11 @@ fn Round.statement_that_starts_with(self, id: Id) -> Id? {
 
 // Replaces an expression that's always True, or always False, with that word.
 fn Round.fold(self, id: Id) -> Edit? {
-  some(:boolean(truth)) = (try @facts.get(id)).value else return none
+  fact = try @facts.get(id)
+  some(:boolean(truth)) = fact.value else return none
+
+  // `show(is_wide)` says more than `show(True)`, unless the variable only stood for a switch.
+  if id.kind == :identifier and not fact.is_written { return none }
   if id.kind == :literal or @facts.effect(@tree, id) != :harmless { return none }
   if not checks.is_plain_read(@tree, id) { return none }
 

@@ -1,0 +1,71 @@
+// Says whether every use of a name is in plain sight in its own file. Only then is it safe to
+// follow its value or to remove it.
+import ./names { Variable }
+import ./project { Project }
+import ./tree { Id, Tree }
+import ./words
+
+// One file of a project.
+pub data Place { project: Frozen<Project>, file: Size }
+
+pub type Privacy {
+  place: Place,
+  quoted: Set<List<u8>>,  // the words in strings, which getattr or `__all__` may use
+  reflections: List<Id>,  // where the code looks at its own variables, as by locals()
+  has_computed_attribute: Bool,
+}
+
+pub fn Privacy.new(tree: Tree, take place: Place) -> Privacy {
+  var privacy = Privacy { place, quoted: Set(), reflections: [], has_computed_attribute: false }
+  for id: Id, node in tree.nodes {
+    if node.kind == :literal and node.parent.kind != :expression_statement {
+      words.each_in(node.text, word => { privacy.quoted.add(word) })
+    }
+
+    if node.kind != :identifier or node.role != :callee { continue }
+
+    arguments = tree.all(node.parent, :argument)
+    if node.text is "locals" | "globals" | "eval" | "exec"
+        or node.text == "vars" and arguments.is_empty() {
+      privacy.reflections.push(id)
+    }
+
+    if node.text is "getattr" | "setattr" | "hasattr" and arguments.get(1)?.kind != :literal {
+      privacy.has_computed_attribute = true
+    }
+  }
+
+  privacy
+}
+
+pub fn is_private_name(name: Str) -> Bool { name.starts_with("_") and not name.ends_with("__") }
+
+pub fn Privacy.is_in_sight(self, tree: Tree, variable: Variable) -> Bool {
+  name = variable.name
+  match variable.scope.kind {
+    :source_file => is_private_name(name)
+      and not @quoted.has(name.bytes)
+      and @reflections.all(id => id.text is "locals" | "vars" and is_in_function(tree, id))
+      and not @place.project.is_imported(name, @place.file)
+    :class_definition => is_private_name(name)
+      and not @quoted.has(name.bytes)
+      and not @has_computed_attribute
+      and not @is_named_elsewhere(name)
+      and @place.project.files_naming(mangled(variable.scope.text, name)).is_empty()
+    else => not @reflections.any(id => id.text != "globals" and tree.contains(variable.scope, id))
+  }
+}
+
+pub fn Privacy.is_named_elsewhere(self, name: Str) -> Bool {
+  @place.project.files_naming(name).any(file => file != @place.file)
+}
+
+// What code outside a class calls its `__name`.
+fn mangled(class_name: Str, name: Str) -> Text {
+  if name.starts_with("__") { "_{class_name.trim_start_chars("_")}{name}" } else { "" }
+}
+
+fn is_in_function(tree: Tree, id: Id) -> Bool {
+  id.kind is :function | :async_function
+    or id.kind != :source_file and is_in_function(tree, id.parent)
+}
