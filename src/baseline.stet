@@ -14,8 +14,14 @@ pub fn key(tree: Tree, draft: Draft, id: Id) -> Key {
 pub data Baseline {
   unreachable: List<Span> = [],
   constant: Set<Key> = Set(),  // the reads whose answer was known
+  used: Set<Key> = Set(),      // the bindings that something read
+  expression_statements: List<Span> = [],
 }
 
 pub fn Baseline.was_unreachable(self, offset: Size) -> Bool {
   @unreachable.any(span => span.has(offset))
+}
+
+pub fn Baseline.was_in_expression_statement(self, offset: Size) -> Bool {
+  python.is_in(@expression_statements, offset)
 }

@@ -67,7 +67,7 @@ test "a variable that was always constant isn't followed" {
 
 test "a file's variable is followed only if it's private and no other file may use it" {
   source = with_checks("_x = ON\ng(_x)\n")
-  expect run_beside(source, each("", "_x = 1")).text.ends_with("g(True)\n")
+  expect run_beside(source, each("", "_x = 1")).text == "g(True)\n"
   expect run_beside(source, each("from shop import _x", "m._x = 0", "patch('m._x')")).text
     .ends_with("g(_x)\n")
   expect rewritten("x = ON\ng(x)") == "x = True\ng(x)"

@@ -23,7 +23,11 @@ const cart_patch = """
 
   """
 
-const cart_note = "shop/cart.py:2: this is now always True, and the code around it may be simpler\n"
+const cart_note = """
+  shop/cart.py:1: flags is no longer used here, but may be needed for another reason
+  shop/cart.py:2: this is now always True, and the code around it may be simpler
+
+  """
 
 test "the patch goes to standard output, and the decisions to standard error" with scenarios {
   with_app(() => {

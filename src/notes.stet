@@ -1,6 +1,5 @@
 // Finds what's left for a person to decide, once a file has been rewritten.
 import ./checks
-import ./draft
 import ./names { Names }
 import ./rewrite { Round }
 import ./switches { Switches }
@@ -13,7 +12,12 @@ pub data Note { offset: Size, message: Text }
 pub fn leftovers(round: Round, switches: Switches) -> List<Note> {
   var found = List<Note>()
   add_switch_uses(round.tree, round.names, switches, edit found)
-  add_written_code(round.tree, round.draft, edit found)
+  for id: Id, node in round.tree.nodes {
+    if round.describe_leftover(id) is some(message) {
+      found.push(Note { offset: node.span.start, message })
+    }
+  }
+
   found.map(note => Note { ..note, offset: round.draft.origin(note.offset).offset })
 }
 
@@ -62,14 +66,5 @@ fn is_mention(tree: Tree, id: Id, name: Str) -> Bool {
       id.text == name and (is_setting or checks.is_constant_name(name))
     }
     else => false
-  }
-}
-
-fn add_written_code(tree: Tree, draft: draft.Draft, edit found: List<Note>) {
-  for node in tree.nodes {
-    if node.kind == :literal and draft.origin(node.span.start).source == :written {
-      message = "this is now always {tree.slice(node.span)}, and the code around it may be simpler"
-      found.push(Note { offset: node.span.start, message })
-    }
   }
 }

@@ -5,7 +5,10 @@ pub data Span { start: Size, end: Size } where start <= end
 
 pub fn Span.has(self, offset: Int) -> Bool { @start <= offset < @end }
 
-pub fn Span.covers(self, other: Span) -> Bool { @start <= other.start and other.end <= @end }
+// The spans are in order and don't overlap.
+pub fn is_in(spans: [Span], offset: Size) -> Bool {
+  spans.get(spans.partition_point(span => span.end <= offset)) is some(span) and span.has(offset)
+}
 
 pub type Kind =
   | source_file

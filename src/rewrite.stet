@@ -3,10 +3,12 @@
 // take one small step.
 part rewrite/branches
 part rewrite/conditions
+part rewrite/leftovers
 part rewrite/pieces
 part rewrite/planning
 part rewrite/removing
 part rewrite/replacing
+part rewrite/unused
 
 import ./baseline { Baseline, Key }
 import ./checks { Check }
@@ -16,7 +18,7 @@ import ./flow
 import ./logic { Condition, Joint }
 import ./names { Names }
 import ./privacy { Place, Privacy }
-import ./python { Role, Span }
+import ./python { Role, Span, is_in }
 import ./stores { Stores }
 import ./switches { Switches }
 import ./tree { Id, Tree, root }
@@ -62,6 +64,12 @@ fn Round.as_baseline(self) -> Baseline {
   Baseline {
     unreachable: @unreachable.map(id => id.span),
     constant: Set.of(@facts.settled.keys().map(id => @key(id))),
+    used: Set.of(@stores.seen.map(id => @key(id))),
+    expression_statements: @tree.nodes.filter_map(node => if node.kind == :expression_statement {
+      node.span
+    } else {
+      none
+    }),
   }
 }
 
@@ -83,6 +91,7 @@ fn Round.proposal(self, id: Id) -> Edit? {
     :while_loop => @resolve_while(id)
     :for_loop => @drop_empty_clause(id, :else_body)
     :try_statement => @resolve_try(id)
+    :assignment => @remove_assignment(id)
     :pass_statement => @delete_placeholder(id)
     :assertion => @remove_assertion(id)
     :expression_statement => @trim_expression(id)

@@ -212,3 +212,49 @@ test "it goes if the rest doesn't need it" {
   expect rewritten("def f():\n  if OFF: a = g()\n  b\n  if OFF: h(a)") == "def f():\n  b"
   expect rewritten("def f():\n  if OFF:\n    global a\n    a = 1\n  b") == "def f():\n  b"
 }
+
+// Variables that have lost their use
+
+expect rewritten("def f():\n  a = ON\n  b = c.d\n  e = b + 1\n  if not a: g(e)\n  h")
+  == "def f():\n  h"
+
+expect rewritten("def f():\n  a = 1\n  if ON: a = 2\n  g(a)") == "def f():\n  a = 2\n  g(a)"
+expect rewritten("_A = 1\nB = 2\ndef f():\n  if OFF: g(_A, B)\n  h") == "B = 2\ndef f():\n  h"
+
+test "a variable's calls stay when it goes, and are reported" {
+  source = "def f():\n  a = load().total  # slow\n  b = c[0]\n  if OFF: g(a, b)"
+  expect rewritten(source) == "def f():\n  load()  # slow\n  c[0]"
+  expect decisions(with_checks(source)) == [
+    "2: this is kept only in case it has side effects",
+    "3: this is kept only in case it has side effects",
+  ]
+}
+
+test "a variable that was already unused stays" {
+  expect rewritten("def f():\n  a = 1\n  b = a\n  c = ON\n  if OFF: g(a)")
+    == "def f():\n  a = 1\n  b = a\n  c = True"
+
+  expect rewritten("def f():\n  a = 1\n  if ON: a = 2\n  else: a = 3\n  g(a)")
+    == "def f():\n  a = 1\n  a = 2\n  g(a)"
+}
+
+expect rewritten("def f():\n  a = ON\n  if a: g(locals())") == "def f():\n  a = True\n  g(locals())"
+
+test "what can't be removed is reported" {
+  expect decisions(with_checks("""
+    import old, idle
+    def legacy(): pass
+    def f(a):
+        if OFF:
+            old.run(legacy, a)
+    """))
+    == [
+      "1: old is no longer used here, but may be needed for another reason",
+      "2: legacy is no longer used here, but may be needed for another reason",
+      "3: a is no longer used here, but may be needed for another reason",
+      "4: this block is now empty",
+    ]
+
+  expect decisions(with_checks("def f():\n  if ON: return\n  yield"))
+    == ["3: this can't run now, but removing it would change the rest"]
+}

@@ -9,7 +9,7 @@ pub data Sources {
   is_bound: Bool,  // The variable is sure to have one of their values.
 }
 
-pub type Stores { sources: Map<Id, Sources>, seen: Set<Id> }
+pub type Stores { sources: Map<Id, Sources>, pub readonly seen: Set<Id> }
 
 pub fn Stores.new(tree: Tree, names: Names) -> Stores {
   var stores = Stores { sources: Map(), seen: Set() }

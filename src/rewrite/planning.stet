@@ -43,10 +43,6 @@ fn removed_by(change: Edit) -> List<Span> {
   gaps
 }
 
-fn is_in(spans: [Span], offset: Size) -> Bool {
-  spans.get(spans.partition_point(part => part.end <= offset)) is some(part) and part.has(offset)
-}
-
 fn Round.can_remove(self, gaps: [Span], already: [Span]) -> Bool {
   gaps.all(gap => {
     @tree.starting_in(gap).all(id => {

@@ -76,10 +76,12 @@ fn Round.deletion_of_lines(self, first: Id) -> Edit {
   deletion(start, end)
 }
 
+fn Round.is_newly_unreachable(self, id: Id) -> Bool {
+  @unreachable.has(id) and not @is_placeholder(id) and not @baseline.was_unreachable(@origin(id))
+}
+
 fn Round.remove_unreachable(self, id: Id) -> Edit? {
-  if not @unreachable.has(id) or @is_placeholder(id) or @baseline.was_unreachable(@origin(id)) {
-    return none
-  }
+  if not @is_newly_unreachable(id) { return none }
 
   @removal_from(id, @tree.statement_end(try @tree.previous_statement(id)))
 }
