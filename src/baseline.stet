@@ -15,6 +15,7 @@ pub data Baseline {
   unreachable: List<Span> = [],
   constant: Set<Key> = Set(),  // the reads whose answer was known
   used: Set<Key> = Set(),      // the bindings that something read
+  idle: Set<Key> = Set(),      // the helpers that nothing used, or only other such helpers
   expression_statements: List<Span> = [],
 }
 
@@ -24,4 +25,8 @@ pub fn Baseline.was_unreachable(self, offset: Size) -> Bool {
 
 pub fn Baseline.was_in_expression_statement(self, offset: Size) -> Bool {
   python.is_in(@expression_statements, offset)
+}
+
+pub fn Baseline.was_idle(self, tree: Tree, draft: Draft, helper: Id) -> Bool {
+  @idle.has(key(tree, draft, helper))
 }

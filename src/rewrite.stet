@@ -15,6 +15,7 @@ import ./checks { Check }
 import ./draft { Draft, Edit, Piece }
 import ./facts { Clues, Facts }
 import ./flow
+import ./helpers { Helper, Helpers }
 import ./logic { Condition, Joint }
 import ./names { Names }
 import ./privacy { Place, Privacy }
@@ -31,6 +32,8 @@ pub type Round {
   baseline: Frozen<Baseline>,
   stores: Stores,
   privacy: Privacy,
+  helpers: Helpers,
+  used_helpers: Set<Id>,
   facts: Facts,
   unreachable: Set<Id>,
 }
@@ -55,16 +58,36 @@ fn Round.of(
   names = Names(tree)
   stores = Stores(tree, names)
   privacy = Privacy(tree, job.place)
+  helpers = Helpers(tree, names, privacy)
+
+  // A helper that was already unused stays, and so must all that it uses.
+  used_helpers = helpers.used(
+    tree,
+    helper => not helper.is_removable() or baseline.was_idle(tree, draft, helper.definition),
+  )
   facts = Facts(tree, Clues { draft, names, stores, privacy, baseline: baseline.value })
   unreachable = flow.unreachable(tree)
-  Round { draft, tree, names, job, baseline, stores, privacy, facts, unreachable }
+  Round {
+    draft,
+    tree,
+    names,
+    job,
+    baseline,
+    stores,
+    privacy,
+    helpers,
+    used_helpers,
+    facts,
+    unreachable,
+  }
 }
 
 fn Round.as_baseline(self) -> Baseline {
   Baseline {
     unreachable: @unreachable.map(id => id.span),
     constant: Set.of(@facts.settled.keys().map(id => @key(id))),
-    used: Set.of(@stores.seen.map(id => @key(id))),
+    used: Set.of(@stores.seen.union(@used_helpers).filter(id => @is_used(id)).map(id => @key(id))),
+    idle: Set.of(@helpers.by_definition.keys().filter(id => not @is_used(id)).map(id => @key(id))),
     expression_statements: @tree.nodes.filter_map(node => if node.kind == :expression_statement {
       node.span
     } else {
@@ -92,6 +115,7 @@ fn Round.proposal(self, id: Id) -> Edit? {
     :for_loop => @drop_empty_clause(id, :else_body)
     :try_statement => @resolve_try(id)
     :assignment => @remove_assignment(id)
+    :function | :async_function => @remove_helper(id)
     :pass_statement => @delete_placeholder(id)
     :assertion => @remove_assertion(id)
     :expression_statement => @trim_expression(id)

@@ -19,10 +19,10 @@ pub fn Round.describe_leftover(self, id: Id) -> Text? {
 }
 
 fn Round.describe_unused(self, id: Id) -> Text? {
+  variable = try @names.variable(id)
   if not @has_lost_its_use(id) { return none }
 
   // A public name that another file has is probably still needed.
-  variable = try @names.variable(id)
   is_export = variable.scope == root
     and id.kind != :imported_name
     and not privacy.is_private_name(variable.name)

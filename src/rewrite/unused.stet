@@ -1,9 +1,17 @@
 // Removes what only the dropped code used.
 part of rewrite
 
-// Says whether something read this binding in the file as it was, and nothing does now.
+fn Round.is_used(self, binding: Id) -> Bool {
+  if @helpers.by_definition.has(binding) {
+    @used_helpers.has(binding)
+  } else {
+    @stores.is_read(binding)
+  }
+}
+
+// Says whether something used this binding in the file as it was, and nothing does now.
 fn Round.has_lost_its_use(self, binding: Id) -> Bool {
-  not @stores.is_read(binding) and @baseline.used.has(@key(binding))
+  not @is_used(binding) and @baseline.used.has(@key(binding))
 }
 
 fn Round.remove_assignment(self, statement: Id) -> Edit? {
@@ -18,4 +26,15 @@ fn Round.remove_assignment(self, statement: Id) -> Edit? {
 
   calls = @side_effects(value) else return @removal(statement)
   @replacing(statement.span, calls)
+}
+
+fn Round.remove_helper(self, definition: Id) -> Edit? {
+  helper = try @helpers.by_definition.get(definition)
+  if not helper.is_removable() or not @has_lost_its_use(definition) { return none }
+
+  // A default or an annotation runs when the function is defined.
+  heading = definition.children.filter(child => child.role != :body)
+  if heading.any(child => @facts.effect(@tree, child) == :may_act) { return none }
+
+  @removal_from(definition, @tree.lead_start(definition.span.start))
 }

@@ -1,0 +1,157 @@
+// Finds a file's private helpers and their uses: functions and methods whose names begin with an
+// underscore, and functions inside functions.
+import ./names { Names, Variable }
+import ./privacy { Privacy, is_private_name }
+import ./tree { Id, Tree, root }
+
+pub type Style = function | method | class_method | static_method | property
+
+pub data Helper {
+  definition: Id,
+  style: Style,
+  references: List<Id>,  // Any attribute with a method's name counts, whoever's it may be.
+  is_in_sight: Bool,     // No other code replaces it, or uses it by name.
+  may_be_hook: Bool,     // It may override a method of a class from another file, which calls it.
+}
+
+pub type Helpers { pub readonly by_definition: Map<Id, Helper> }
+
+pub fn Helpers.new(tree: Tree, names: Names, privacy: Privacy) -> Helpers {
+  members = Members(tree, names)
+  var by_definition = Map<Id, Helper>()
+  for _, variable in names.variables {
+    [definition] = variable.bindings else continue
+    if definition.kind is not :function | :async_function { continue }
+
+    is_nested = variable.scope.kind is :function | :async_function
+    if not is_nested and not is_private_name(variable.name) { continue }
+
+    style = style_of(tree, variable, definition) else continue
+    var helper = Helper {
+      definition,
+      style,
+      references: variable.reads,
+      is_in_sight: privacy.is_in_sight(tree, variable) and variable.declarations.is_empty(),
+      may_be_hook: false,
+    }
+
+    if style != :function {
+      attributes = members.attributes.get(variable.name) else []
+      helper.references.extend(attributes)
+      helper.may_be_hook = members.may_have_foreign_base(tree, names, variable.scope)
+      helper.is_in_sight = helper.is_in_sight
+        and members.definition_counts[variable.name] == 1
+        and attributes.all(id => id.role is not :target | :deleted)
+    }
+
+    by_definition[definition] = helper
+  }
+
+  Helpers { by_definition }
+}
+
+// Returns none for any other decorator, which may register the function or change what it does.
+fn style_of(tree: Tree, variable: Variable, definition: Id) -> Style? {
+  decorators = tree.all(definition, :decorator)
+  if variable.scope.kind != :class_definition {
+    return if decorators.is_empty() { :function } else { none }
+  }
+
+  if decorators.is_empty() { return :method }
+
+  [only] = decorators else return none
+  match tree.slice(only.span) {
+    "classmethod" => :class_method
+    "staticmethod" => :static_method
+    "property" => :property
+    else => none
+  }
+}
+
+// What the file's classes define, and what its attributes name.
+type Members {
+  attributes: Map<Text, List<Id>> = Map(),
+  definition_counts: Map<Text, Int> = Map(),
+  subclasses: Map<Id, List<Id>> = Map(),
+}
+
+fn Members.new(tree: Tree, names: Names) -> Members {
+  var members = Members {}
+  for id: Id, node in tree.nodes {
+    if node.kind == :attribute and is_private_name(node.text) {
+      members.attributes.get_or_insert(node.text, []).push(id)
+    }
+
+    if node.role == :base and class_named(tree, names, id) is some(base) {
+      members.subclasses.get_or_insert(base, []).push(node.parent)
+    }
+  }
+
+  for _, variable in names.variables {
+    if variable.scope.kind == :class_definition {
+      members.definition_counts.increment(variable.name)
+    }
+  }
+
+  members
+}
+
+// Looks at all the classes that are related to this one, since a mixin's methods override those of
+// the classes that it's mixed with.
+fn Members.may_have_foreign_base(self, tree: Tree, names: Names, class: Id) -> Bool {
+  var family = Set.of([class]), at = 0
+  while at < family.size {
+    member = family.key_at(at)
+    if tree.first(member, :argument) is not none { return true }  // such as a metaclass
+
+    for base in tree.all(member, :base) {
+      if tree.slice(base.span) != "object" {
+        family.add(class_named(tree, names, base) else return true)
+      }
+    }
+
+    family.extend(@subclasses.get(member) else [])
+    at += 1
+  }
+
+  false
+}
+
+fn class_named(tree: Tree, names: Names, reader: Id) -> Id? {
+  [binding] = (try names.variable(reader)).bindings else return none
+  if binding.kind == :class_definition { binding } else { none }
+}
+
+// Returns the helpers that code outside the helpers uses, directly or through others. Those that
+// `is_kept` picks count as outside code.
+pub fn Helpers.used(self, tree: Tree, is_kept: fn(Helper) -> Bool) -> Set<Id> {
+  var used = Set<Id>(), callees = Map<Id, List<Id>>()
+  for definition, helper in @by_definition {
+    for reference in helper.references {
+      match @enclosing(tree, reference) {
+        some(caller) if caller == definition => {}
+        some(caller) if not is_kept(@by_definition[caller]) => {
+          callees.get_or_insert(caller, []).push(definition)
+        }
+        else => { used.add(definition) }
+      }
+    }
+  }
+
+  var at = 0
+  while at < used.size {
+    caller = used.key_at(at)
+    used.extend(callees.get(caller) else [])
+    at += 1
+  }
+
+  used
+}
+
+fn Helpers.enclosing(self, tree: Tree, id: Id) -> Id? {
+  var outer = id.parent
+  while outer != root and not @by_definition.has(outer) { outer = outer.parent }
+  if outer == root { none } else { outer }
+}
+
+pub fn Helper.is_removable(self) -> Bool { @is_in_sight and not @may_be_hook }
