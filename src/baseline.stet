@@ -14,6 +14,7 @@ pub fn key(tree: Tree, draft: Draft, id: Id) -> Key {
 pub data Baseline {
   unreachable: List<Span> = [],
   constant: Set<Key> = Set(),  // the reads whose answer was known
+  harmless: Set<Key> = Set(),  // the calls that had no side effects
   used: Set<Key> = Set(),      // the bindings that something read
   idle: Set<Key> = Set(),      // the helpers that nothing used, or only other such helpers
   expression_statements: List<Span> = [],

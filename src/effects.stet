@@ -10,7 +10,7 @@ pub fn stronger(a: Effect, b: Effect) -> Effect {
   if Int(a) < Int(b) { b } else { a }
 }
 
-pub type Effects { busy_properties: Set<Text> }
+pub type Effects { busy_properties: Set<Text>, pub readonly harmless_calls: Set<Id> = Set() }
 
 pub fn Effects.new(tree: Tree) -> Effects {
   // Any decorator may make a method run when it's only read.
@@ -37,8 +37,20 @@ fn Effects.is_newly_busy(self, tree: Tree, property: Id) -> Bool {
   })
 }
 
+// Records that a call only returns a value. Its arguments may still have effects.
+pub fn Effects.mark_harmless(edit self, tree: Tree, call: Id) {
+  @harmless_calls.add(call)
+  match call.kind {
+    :await_expression => @mark_harmless(tree, tree.child(call, :operand))
+    :call => { @harmless_calls.add(tree.child(call, :callee)) }
+    else => {}
+  }
+}
+
 // Leaves out the effects of the node's children.
 pub fn Effects.own(self, tree: Tree, id: Id) -> Effect {
+  if @harmless_calls.has(id) { return :harmless }
+
   match id.kind {
     :literal | :identifier | :keyword | :parameter | :lambda | :sequence | :dictionary => :harmless
     :conjunction | :disjunction | :negation | :conditional | :f_string => :harmless

@@ -2,6 +2,8 @@
 import ./baseline { Baseline }
 import ./draft { Draft }
 import ./effects { Effect, Effects }
+import ./helpers { Helpers }
+import ./flow
 import ./logic { Condition, Joint, Operand }
 import ./names { Names }
 import ./privacy { Privacy }
@@ -25,14 +27,17 @@ pub data Clues {
   names: read Names,
   stores: read Stores,
   privacy: read Privacy,
+  helpers: read Helpers,
   baseline: read Baseline,
 }
 
-pub type Facts { pub readonly settled: Map<Id, Fact>, effects: Effects }
+pub type Facts { pub readonly settled: Map<Id, Fact>, pub readonly effects: Effects }
 
 pub fn Facts.new(tree: Tree, clues: Clues) -> Facts {
   var facts = Facts { settled: Map(), effects: Effects(tree) }
   for id: Id, node in tree.nodes {
+    if is_call_of_bool(tree, clues, id) { facts.effects.mark_harmless(tree, id) }
+
     value = node.value else continue
     source = clues.draft.origin(node.span.start).source
     if not node.in_f_string and source != :authored {
@@ -44,7 +49,11 @@ pub fn Facts.new(tree: Tree, clues: Clues) -> Facts {
   loop {
     known = facts.settled.size
     for id: Id, _ in tree.nodes {
-      if not facts.settled.has(id) and facts.infer(tree, clues, id) is some(fact) {
+      if facts.settled.has(id) { continue }
+
+      if clues.helpers.by_call.get(id) is some(definition) {
+        facts.follow_call(tree, clues, id, definition)
+      } else if facts.infer(tree, clues, id) is some(fact) {
         facts.settled[id] = fact
       }
     }
@@ -62,6 +71,9 @@ pub fn Facts.own_effect(self, tree: Tree, id: Id) -> Effect { @effects.own(tree,
 fn Facts.infer(self, tree: Tree, clues: Clues, id: Id) -> Fact? {
   match id.kind {
     :identifier => @follow_variable(tree, clues, id)
+    :call if is_call_of_bool(tree, clues, id) => {
+      Fact.of(:boolean(try logic.truth(@condition(tree, tree.child(id, :argument)))))
+    }
     :negation => Fact.of(:boolean(try logic.truth(@condition(tree, id))))
     :comparison => Fact.of(:boolean(try @compare(tree, id)))
     else => none
@@ -82,6 +94,52 @@ fn Facts.follow_variable(self, tree: Tree, clues: Clues, reader: Id) -> Fact? {
     or variable.scope.kind == :source_file and clues.privacy.is_in_sight(tree, variable)
 
   if is_safe { fact } else { none }
+}
+
+fn is_call_of_bool(tree: Tree, clues: Clues, id: Id) -> Bool {
+  [callee, argument] = id.children else return false
+  id.kind == :call
+    and callee.kind == :identifier
+    and callee.text == "bool"
+    and clues.stores.sources(callee) is none
+    and argument.kind is not :keyword | :starred
+}
+
+fn Facts.follow_call(edit self, tree: Tree, clues: Clues, call: Id, definition: Id) {
+  fact = @result(tree, clues, definition) else return
+  is_harmless = @only_returns(tree, definition)
+
+  // A helper that always returned None may be new in that it no longer does anything.
+  key = baseline.key(tree, clues.draft, call)
+  is_news =
+    not clues.baseline.constant.has(key) or is_harmless and not clues.baseline.harmless.has(key)
+  if not is_news { return }
+
+  @settled[call] = fact
+  if is_harmless { @effects.mark_harmless(tree, call) }
+}
+
+// What's known of all that a function may return.
+fn Facts.result(self, tree: Tree, clues: Clues, definition: Id) -> Fact? {
+  var exits = tree.descendants(definition).filter(id => {
+    id.kind is :return_statement | :yield_expression and clues.names.scope(id) == definition
+  })
+
+  if exits.any(id => id.kind == :yield_expression) { return none }
+  if not flow.block_ends(tree, definition, :body) { exits.push(definition) }
+
+  agreed(exits, exit => {
+    if tree.first(exit, :operand) is some(value) { @given(tree, value) } else { Fact.of(:nothing) }
+  })
+}
+
+fn Facts.only_returns(self, tree: Tree, definition: Id) -> Bool {
+  tree.all(definition, :body).all(statement => match statement.kind {
+    :pass_statement => true
+    :expression_statement => statement.children[0].kind == :literal  // a docstring
+    :return_statement => statement.children.all(value => @effect(tree, value) == :harmless)
+    else => false
+  })
 }
 
 // What's known of an expression whose value goes on to somewhere else.

@@ -10,15 +10,19 @@ pub data Helper {
   definition: Id,
   style: Style,
   references: List<Id>,  // Any attribute with a method's name counts, whoever's it may be.
-  is_in_sight: Bool,     // No other code replaces it, or uses it by name.
-  may_be_hook: Bool,     // It may override a method of a class from another file, which calls it.
+  calls: List<Id> = [],
+  is_in_sight: Bool,  // No other code replaces it, or uses it by name.
+  may_be_hook: Bool,  // It may override a method of a class from another file, which calls it.
 }
 
-pub type Helpers { pub readonly by_definition: Map<Id, Helper> }
+pub type Helpers {
+  pub readonly by_definition: Map<Id, Helper>,
+  pub readonly by_call: Map<Id, Id>,  // the definition that each call is sure to run
+}
 
 pub fn Helpers.new(tree: Tree, names: Names, privacy: Privacy) -> Helpers {
   members = Members(tree, names)
-  var by_definition = Map<Id, Helper>()
+  var by_definition = Map<Id, Helper>(), by_call = Map<Id, Id>()
   for _, variable in names.variables {
     [definition] = variable.bindings else continue
     if definition.kind is not :function | :async_function { continue }
@@ -44,10 +48,15 @@ pub fn Helpers.new(tree: Tree, names: Names, privacy: Privacy) -> Helpers {
         and attributes.all(id => id.role is not :target | :deleted)
     }
 
+    if helper.is_in_sight {
+      helper.calls = helper.references.filter_map(id => helper.call_at(tree, names, id))
+    }
+
+    for call in helper.calls { by_call[call] = definition }
     by_definition[definition] = helper
   }
 
-  Helpers { by_definition }
+  Helpers { by_definition, by_call }
 }
 
 // Returns none for any other decorator, which may register the function or change what it does.
@@ -120,6 +129,39 @@ fn Members.may_have_foreign_base(self, tree: Tree, names: Names, class: Id) -> B
 fn class_named(tree: Tree, names: Names, reader: Id) -> Id? {
   [binding] = (try names.variable(reader)).bindings else return none
   if binding.kind == :class_definition { binding } else { none }
+}
+
+// Returns the expression that runs the helper and gives its result, if this reference is sure to be
+// one. That's the call, with its await if it needs one, or the read of a property.
+fn Helper.call_at(self, tree: Tree, names: Names, reference: Id) -> Id? {
+  if @style != :function and not @is_own_member(tree, names, reference) { return none }
+  if @style == :function and names.variable(reference)?.scope != names.scope(@definition) {
+    return none
+  }
+
+  if @style != :property and reference.role != :callee { return none }
+
+  call = if @style == :property { reference } else { reference.parent }
+  if @definition.kind == :function { return call }
+  if call.parent.kind == :await_expression { call.parent } else { none }
+}
+
+// Says whether this is `self._name`, in a method of the helper's own class.
+fn Helper.is_own_member(self, tree: Tree, names: Names, reference: Id) -> Bool {
+  if reference.kind != :attribute { return false }
+
+  receiver = names.variable(tree.child(reference, :operand)) else return false
+  [parameter] = receiver.bindings else return false
+  caller = parameter.parent
+  if parameter.kind != :parameter or tree.first(caller, :positional) != parameter { return false }
+  if caller.kind == :lambda or names.scope(caller) != names.scope(@definition) { return false }
+
+  decorators = tree.all(caller, :decorator).map(id => tree.slice(id.span))
+  is_on_class = decorators.has("classmethod")
+    or caller.text is "__new__" | "__init_subclass__" | "__class_getitem__"
+
+  not decorators.has("staticmethod")
+    and (not is_on_class or @style is :class_method | :static_method)
 }
 
 // Returns the helpers that code outside the helpers uses, directly or through others. Those that

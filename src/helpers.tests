@@ -1,4 +1,4 @@
-import ./examples { decisions, rewritten, run_beside, with_checks }
+import ./examples { decisions, is_left_alone, rewritten, run_beside, with_checks }
 
 test "helpers that only dropped code used go, with their comments" {
   expect rewritten("""
@@ -80,4 +80,59 @@ test "a method stays if other code might call it" {
   expect run_beside(with_method("class A:"), "a._old()").text.contains("def _old")
   expect run_beside(with_method("class A:").replace("_old", "__old"), "a._A__old").text
     .contains("def __old")
+}
+
+// Following a helper's result
+
+test "a helper that only checked a switch is replaced by its answer" {
+  helper = each(
+    "def _new(user):\n  'Says which.'\n  return ON",
+    "def _new(user):\n  if ON: return True\n  return user.is_staff",
+    "def _new(user): return not _old()\ndef _old(): return bool(OFF)",
+  )
+
+  expect rewritten("{helper}\nif _new(a): g(_new(b))") == "g(True)"
+}
+
+test "so is a method, a property or a coroutine" {
+  (helper, call) = each(
+    ("def _new(self)", "self._new()"),
+    ("async def _new(self)", "await self._new()"),
+    ("@property\n  def _new(self)", "self._new"),
+    ("@staticmethod\n  def _new()", "self._new()"),
+  )
+
+  expect rewritten(
+    "class A:\n  {helper}: return ON\n  async def f(self): return 1 if {call} else 2"
+  ) == "class A:\n  async def f(self): return 1"
+}
+
+expect rewritten("def _track(a):\n  if OFF: send(a)\n_track(1)\n_track(load())\nb") == "load()\nb"
+
+expect rewritten("def _size(): return 5 if ON else 1\ng(_size())")
+  == "def _size(): return 5\ng(_size())"
+
+expect is_left_alone("def _yes(): return True\ndef _idle(): pass\nif _yes(): _idle()\nbool(a)")
+
+test "a helper's side effects still happen" {
+  expect rewritten("def _new():\n  log()\n  return ON\nif _new(): a\nelse: b")
+    == "def _new():\n  log()\n  return True\n_new()\na"
+
+  expect rewritten("def _new(a): return ON\nif _new(load()): b") == "load()\nb"
+}
+
+test "a call that might give something else isn't followed" {
+  source = each(
+    "def new(): return ON\nif new(): a",
+    "@cache\ndef _new(): return ON\nif _new(): a",
+    "async def _new(): return OFF\nif _new(): a",
+    "def _new():\n  yield\n  return OFF\nif _new(): a",
+    "def _new():\n  if b: return ON\nif _new(): a",
+    "def _new(): return ON\n_new = b\nif _new(): a",
+    "class A:\n def _new(s): return ON\n def f(s, b):\n  if b._new(): a",
+    "class A:\n def _new(s): return ON\n def f(s):\n  if s._new(): s._new = b",
+    "class A:\n def _new(s): return ON\n def f(s):\n  if s._new(): a\nclass B(A):\n _new = b",
+  )
+
+  expect rewritten(source) == source.replace("ON", "True").replace("OFF", "False")
 }

@@ -65,7 +65,7 @@ fn Round.of(
     tree,
     helper => not helper.is_removable() or baseline.was_idle(tree, draft, helper.definition),
   )
-  facts = Facts(tree, Clues { draft, names, stores, privacy, baseline: baseline.value })
+  facts = Facts(tree, Clues { draft, names, stores, privacy, helpers, baseline: baseline.value })
   unreachable = flow.unreachable(tree)
   Round {
     draft,
@@ -86,6 +86,7 @@ fn Round.as_baseline(self) -> Baseline {
   Baseline {
     unreachable: @unreachable.map(id => id.span),
     constant: Set.of(@facts.settled.keys().map(id => @key(id))),
+    harmless: Set.of(@facts.effects.harmless_calls.map(id => @key(id))),
     used: Set.of(@stores.seen.union(@used_helpers).filter(id => @is_used(id)).map(id => @key(id))),
     idle: Set.of(@helpers.by_definition.keys().filter(id => not @is_used(id)).map(id => @key(id))),
     expression_statements: @tree.nodes.filter_map(node => if node.kind == :expression_statement {

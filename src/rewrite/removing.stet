@@ -97,9 +97,12 @@ fn Round.trim_expression(self, statement: Id) -> Edit? {
   if not logic.is_touched(condition) { return none }
 
   rest = logic.side_effects(logic.simplified(condition, :truth)) else return @removal(statement)
-  if rest == condition { return none }
+  pieces = @as_statement(rest, expression)
+  if rest == condition and (rest is not :operand(_) or keeps(pieces, expression.span.end - 1)) {
+    return none
+  }
 
-  @replacing(expression.outer, @as_statement(rest, expression))
+  @replacing(expression.outer, pieces)
 }
 
 // Returns a statement with the side effects of an expression, or none if it has none.
@@ -117,7 +120,7 @@ fn Round.as_statement(self, condition: Condition, expression: Id) -> List<Piece>
 
 // Of `load().size > 1`, only `load()` has to run.
 fn Round.operand_as_statement(self, id: Id) -> List<Piece> {
-  runs_every_child = id.kind is :attribute | :operation | :sequence | :keyword
+  runs_every_child = id.kind is :attribute | :operation | :sequence | :keyword | :call
     or id.kind == :comparison and id.children.size == 2
 
   if runs_every_child and @facts.own_effect(@tree, id) == :harmless {
