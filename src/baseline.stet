@@ -11,12 +11,14 @@ pub fn key(tree: Tree, draft: Draft, id: Id) -> Key {
   Key { kind: id.kind, name: id.text, offset: draft.origin(id.span.start).offset }
 }
 
+// What's known of an expression, besides whether it's true.
+pub data Knowledge { has_value: Bool, is_harmless: Bool }
+
 pub data Baseline {
   unreachable: List<Span> = [],
-  constant: Set<Key> = Set(),  // the reads whose answer was known
-  harmless: Set<Key> = Set(),  // the calls that had no side effects
-  used: Set<Key> = Set(),      // the bindings that something read
-  idle: Set<Key> = Set(),      // the helpers that nothing used, or only other such helpers
+  known: Map<Key, Knowledge> = Map(),
+  used: Set<Key> = Set(),  // the bindings that something read
+  idle: Set<Key> = Set(),  // the helpers that nothing used, or only other such helpers
   expression_statements: List<Span> = [],
 }
 
@@ -30,4 +32,9 @@ pub fn Baseline.was_in_expression_statement(self, offset: Size) -> Bool {
 
 pub fn Baseline.was_idle(self, tree: Tree, draft: Draft, helper: Id) -> Bool {
   @idle.has(key(tree, draft, helper))
+}
+
+pub fn Baseline.is_news(self, place: Key, now: Knowledge) -> Bool {
+  before = @known.get(place) else return true
+  now.has_value and not before.has_value or now.is_harmless and not before.is_harmless
 }

@@ -1,5 +1,6 @@
 // Works out which expressions the switches have settled.
-import ./baseline { Baseline }
+import ./arguments
+import ./baseline { Baseline, Knowledge }
 import ./draft { Draft }
 import ./effects { Effect, Effects }
 import ./helpers { Helpers }
@@ -31,7 +32,7 @@ pub data Clues {
   baseline: read Baseline,
 }
 
-pub type Facts { pub readonly settled: Map<Id, Fact>, pub readonly effects: Effects }
+pub type Facts { pub readonly settled: Map<Id, Fact>, effects: Effects }
 
 pub fn Facts.new(tree: Tree, clues: Clues) -> Facts {
   var facts = Facts { settled: Map(), effects: Effects(tree) }
@@ -70,6 +71,10 @@ pub fn Facts.own_effect(self, tree: Tree, id: Id) -> Effect { @effects.own(tree,
 
 fn Facts.infer(self, tree: Tree, clues: Clues, id: Id) -> Fact? {
   match id.kind {
+    :parameter => {
+      passed = try arguments.passed_to(tree, clues.helpers, id)
+      agreed(passed.values, value => @given(tree, value))
+    }
     :identifier => @follow_variable(tree, clues, id)
     :call if is_call_of_bool(tree, clues, id) => {
       Fact.of(:boolean(try logic.truth(@condition(tree, tree.child(id, :argument)))))
@@ -84,9 +89,14 @@ fn Facts.follow_variable(self, tree: Tree, clues: Clues, reader: Id) -> Fact? {
   sources = try clues.stores.sources(reader)
   if not sources.is_bound or reader.role is :target | :deleted { return none }
 
-  fact =
-    try agreed(sources.bindings, binding => @given(tree, try stores.assigned_value(tree, binding)))
-  if clues.baseline.constant.has(baseline.key(tree, clues.draft, reader)) { return none }
+  fact = try agreed(sources.bindings, binding => {
+    @given(
+      tree,
+      if binding.kind == :parameter { binding } else { try stores.assigned_value(tree, binding) },
+    )
+  })
+
+  if not is_news(tree, clues, reader, fact, is_harmless: false) { return none }
 
   // Other code may assign to a variable that isn't local.
   variable = try clues.names.variable(reader)
@@ -94,6 +104,18 @@ fn Facts.follow_variable(self, tree: Tree, clues: Clues, reader: Id) -> Fact? {
     or variable.scope.kind == :source_file and clues.privacy.is_in_sight(tree, variable)
 
   if is_safe { fact } else { none }
+}
+
+fn is_news(tree: Tree, clues: Clues, id: Id, fact: Fact, is_harmless: Bool) -> Bool {
+  now = Knowledge { has_value: fact.value is not none, is_harmless }
+  clues.baseline.is_news(baseline.key(tree, clues.draft, id), now)
+}
+
+pub fn Facts.knowledge(self, id: Id) -> Knowledge {
+  Knowledge {
+    has_value: @settled[id].value is not none,
+    is_harmless: @effects.harmless_calls.has(id),
+  }
 }
 
 fn is_call_of_bool(tree: Tree, clues: Clues, id: Id) -> Bool {
@@ -110,10 +132,7 @@ fn Facts.follow_call(edit self, tree: Tree, clues: Clues, call: Id, definition: 
   is_harmless = @only_returns(tree, definition)
 
   // A helper that always returned None may be new in that it no longer does anything.
-  key = baseline.key(tree, clues.draft, call)
-  is_news =
-    not clues.baseline.constant.has(key) or is_harmless and not clues.baseline.harmless.has(key)
-  if not is_news { return }
+  if not is_news(tree, clues, call, fact, is_harmless) { return }
 
   @settled[call] = fact
   if is_harmless { @effects.mark_harmless(tree, call) }

@@ -2,6 +2,7 @@
 part of tree
 
 const indentation = ascii_set(" \t")
+const between_tokens = ascii_set(" \t\r\n\\\u{c}")
 
 pub fn Tree.line_start(self, offset: Size) -> Size {
   if @source.bytes[..offset].find_last('\n') is some(at) { at + 1 } else { 0 }
@@ -131,4 +132,37 @@ pub fn Tree.is_in_string(self, offset: Size) -> Bool {
 pub fn Tree.has_statement_at(self, span: Span) -> Bool {
   at = @logical_lines.partition_point(line => line.start < span.start)
   @logical_lines.get(at) is some(line) and line.start < span.end
+}
+
+// Lists in parentheses
+
+// Skips spaces, line breaks and comments.
+pub fn Tree.next_token(self, offset: Size) -> Size {
+  var at = offset
+  loop {
+    at = @source.bytes.skip(at, between_tokens)
+    if @source.get(at) != '#' { return at }
+    at = @next_line_start(at)
+  }
+}
+
+// Where the previous token ends.
+pub fn Tree.previous_token(self, offset: Size) -> Size {
+  var at = offset
+  loop {
+    while between_tokens.has(@source[at - 1]) { at -= 1 }
+    earlier = @comments[..@comments.partition_point(comment => comment.start < at)]
+    comment = earlier.last() else return at
+    if comment.end < at { return at }
+    at = comment.start
+  }
+}
+
+// Where the next item of a list starts, given where one ends.
+pub fn Tree.item_after(self, end: Size) -> Size? {
+  comma = @next_token(end)
+  if @source[comma] != ',' { return none }
+
+  next = @next_token(comma + 1)
+  if @source[next] == ')' { none } else { next }
 }

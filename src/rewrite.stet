@@ -4,12 +4,14 @@
 part rewrite/branches
 part rewrite/conditions
 part rewrite/leftovers
+part rewrite/parameters
 part rewrite/pieces
 part rewrite/planning
 part rewrite/removing
 part rewrite/replacing
 part rewrite/unused
 
+import ./arguments
 import ./baseline { Baseline, Key }
 import ./checks { Check }
 import ./draft { Draft, Edit, Piece }
@@ -85,8 +87,7 @@ fn Round.of(
 fn Round.as_baseline(self) -> Baseline {
   Baseline {
     unreachable: @unreachable.map(id => id.span),
-    constant: Set.of(@facts.settled.keys().map(id => @key(id))),
-    harmless: Set.of(@facts.effects.harmless_calls.map(id => @key(id))),
+    known: Map.of(@facts.settled.keys(), id => (@key(id), @facts.knowledge(id))),
     used: Set.of(@stores.seen.union(@used_helpers).filter(id => @is_used(id)).map(id => @key(id))),
     idle: Set.of(@helpers.by_definition.keys().filter(id => not @is_used(id)).map(id => @key(id))),
     expression_statements: @tree.nodes.filter_map(node => if node.kind == :expression_statement {
@@ -107,7 +108,13 @@ pub fn Round.next(self) -> Round? {
   Round.of(draft, tree, @job, @baseline)
 }
 
-fn Round.proposal(self, id: Id) -> Edit? {
+// The edits are made together or not at all.
+fn Round.proposal(self, id: Id) -> List<Edit>? {
+  if @single_edit(id) is some(change) { return [change] }
+  if @helpers.by_definition.has(id) { @remove_parameter(id) } else { none }
+}
+
+fn Round.single_edit(self, id: Id) -> Edit? {
   if @remove_unreachable(id) is some(change) { return change }
 
   match id.kind {

@@ -10,9 +10,11 @@ fn Round.plan(self) -> List<Edit> {
   var plan = Plan {}
   for id: Id, node in @tree.nodes {
     if node.in_f_string or is_in(plan.removed, node.span.start) { continue }
-    change = @proposal(id) else continue
-    gaps = removed_by(change)
-    if not plan.overlaps(change.span) and @can_remove(gaps, plan.removed) { plan.add(change, gaps) }
+    edits = (@proposal(id) else continue).sorted_by(change => change.span.start)
+    if edits.any(change => plan.overlaps(change.span)) or overlap_each_other(edits) { continue }
+    if not @can_remove(edits.flat_map(removed_by), plan.removed) { continue }
+
+    for change in edits { plan.add(change) }
   }
 
   plan.edits
@@ -23,10 +25,14 @@ fn Plan.overlaps(self, part: Span) -> Bool {
   @edits.get(at) is some(next) and next.span.start < part.end
 }
 
-fn Plan.add(edit self, take change: Edit, take gaps: List<Span>) {
+fn overlap_each_other(edits: [Edit]) -> Bool {
+  any at in 1..edits.size { edits[at].span.start < edits[at - 1].span.end }
+}
+
+fn Plan.add(edit self, take change: Edit) {
   start = change.span.start
   at = @removed.partition_point(gap => gap.start < start)
-  @removed.replace_range(at, at, gaps)
+  @removed.replace_range(at, at, removed_by(change))
   @edits.insert(@edits.partition_point(other => other.span.start < start), change)
 }
 

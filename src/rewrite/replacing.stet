@@ -68,7 +68,7 @@ fn Round.fold(self, id: Id) -> Edit? {
 
   // `show(is_wide)` says more than `show(True)`, unless the variable only stood for a switch.
   if id.kind == :identifier and not fact.is_written { return none }
-  if id.kind == :literal or @facts.effect(@tree, id) != :harmless { return none }
+  if id.kind is :literal | :parameter or @facts.effect(@tree, id) != :harmless { return none }
   if not checks.is_plain_read(@tree, id) { return none }
 
   @replacing(id.outer, [:written(checks.spell(truth))])
