@@ -1,4 +1,5 @@
 // Retires the switches in one file.
+import ./audit
 import ./notes
 import ./python { InvalidPython }
 import ./rewrite { Job, Round }
@@ -14,6 +15,11 @@ pub data Skipped { line: Int, reason: Text }
 const byte_order_mark = "\u{feff}"
 
 pub fn file(source: Str, job: Job) -> Retired {
+  // No text is returned unless it has passed both checks.
+  claim if succeeds {
+    audit.keeps_comments returned true and Round.is_stable returned true
+  }
+
   // The rules take it that a file starts with its first line, and that its last line has an end.
   mark = if source.starts_with(byte_order_mark) { byte_order_mark } else { "" }
   ending = if source.ends_with("\n") { "" } else if source.contains("\r\n") { "\r\n" } else { "\n" }
@@ -23,18 +29,26 @@ pub fn file(source: Str, job: Job) -> Retired {
     fail Skipped { line: e.line, reason: "it isn't valid Python: {e.message}" }
   }
 
+  original = copy round.tree
   loop {
     next = round.next() catch InvalidPython(e) {
-      fail Skipped { line: 0, reason: "a bug in retire would have broken it: {e.message}" }
+      fail our_fault("left invalid Python: {e.message}")
     }
 
     round = next else break
   }
 
+  if not audit.keeps_comments(original, round.draft) { fail our_fault("lost a comment") }
+  if not round.is_stable() { fail our_fault("left work for a second run") }
+
   Retired {
     text: "{mark}{round.draft.text.trim_suffix(ending)}",
     decisions: by_line(notes.leftovers(round, job.switches), text),
   }
+}
+
+fn our_fault(outcome: Str) -> Skipped {
+  Skipped { line: 0, reason: "a bug in retire would have {outcome}" }
 }
 
 fn by_line(found: [notes.Note], text: Str) -> List<Decision> {

@@ -42,11 +42,18 @@ pub type Round {
 
 pub data Job { switches: Frozen<Switches>, place: Place }
 
-pub fn Round.first(take source: Text, take job: Job) -> Round {
-  tree = Tree.parse(source)
+pub fn Round.first(source: Str, take job: Job) -> Round {
+  Round.starting_from(Tree.parse(source), job)
+}
+
+// Says whether a new run on this text would find nothing to do.
+pub fn Round.is_stable(self) -> Bool { Round.starting_from(@tree, @job).plan().is_empty() }
+
+fn Round.starting_from(take tree: Tree, take job: Job) -> Round {
+  draft = Draft(tree.source)
 
   // With an empty baseline, everything counts as new, so this finds all that's so already.
-  untouched = Round.of(Draft(source), tree, job, Frozen.of(Baseline {}))
+  untouched = Round.of(draft, tree, job, Frozen.of(Baseline {}))
   before = Frozen.of(untouched.as_baseline())
   Round.of(take untouched.draft, take untouched.tree, job, before)
 }

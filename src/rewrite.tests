@@ -146,6 +146,7 @@ test "a chain of elifs loses just the clauses that can't run" {
 test "a call in a settled condition still runs, just when it did" {
   expect rewritten("if a() == 1 and OFF: b\nelse: c") == "a()\nc"
   expect rewritten("if a and b() or ON: c") == "a and b()\nc"
+  expect rewritten("if a() and OFF:  # why\n  b") == "# why\na()"
   expect rewritten("if OFF and a(): b\nc") == "c"
   expect rewritten("while a() and OFF: b") == "a()"
   expect rewritten("while a() or ON: b") == "while a() or True: b"

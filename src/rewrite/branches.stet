@@ -64,9 +64,7 @@ fn Round.hoist_from_header(self, id: Id) -> Edit? {
   if answer is none or id.kind == :while_loop and answer == true { return none }
 
   calls = try @side_effects(asked)
-  opening = kept(id.span.start, asked.outer.start)
-  literal = Piece.written(checks.spell(try answer))
-  @replacing(span(id.span.start, asked.outer.end), calls + [@separator(id), opening, literal])
+  @hoisting(calls + [@separator(id)], id, asked.outer, :written(checks.spell(try answer)))
 }
 
 // Turns `elif` into `else:` and `if`, which makes room for a statement between them.

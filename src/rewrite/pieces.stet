@@ -46,3 +46,28 @@ fn Round.replacing(self, part: Span, take pieces: List<Piece>) -> Edit {
   above = @comment_lines(lost, @tree.indent_at(start))
   Edit { span: span(start, part.end), pieces: above + [kept(start, part.start)] + pieces }
 }
+
+// Replaces an expression with a literal, and runs some calls before its statement. The statement
+// may go later, so its comments move up to the calls.
+fn Round.hoisting(
+  self,
+  calls: List<Piece>,
+  statement: Id,
+  expression: Span,
+  literal: Piece,
+) -> Edit {
+  end = @tree.logical_line(statement.span.start).end
+  before = @without_comments(span(statement.span.start, expression.start))
+  after = @without_comments(span(expression.end, end))
+  @replacing(span(statement.span.start, end), calls + before + [literal] + after)
+}
+
+fn Round.without_comments(self, part: Span) -> List<Piece> {
+  var pieces = List<Piece>(), start = part.start
+  for comment in @tree.comments_in(part) {
+    pieces.push(kept(start, start + @tree.slice(span(start, comment.start)).trim_end().size))
+    start = comment.end
+  }
+
+  pieces + [kept(start, part.end)]
+}

@@ -16,8 +16,7 @@ fn Round.replace_check(self, id: Id) -> Edit? {
   if @tree.is_elif(statement) or parts.any(part => part.kind == :starred) { return none }
 
   calls = parts.flat_map(part => @argument_as_statement(part) + [@separator(statement)])
-  opening = kept(statement.span.start, id.span.start)
-  @replacing(span(statement.span.start, id.span.end), calls + [opening, literal])
+  @hoisting(calls, statement, id.span, literal)
 }
 
 // Returns what a check evaluates that might have side effects, such as a call among its arguments.
