@@ -206,6 +206,12 @@ test "a dead branch stays, and is reported, if the rest would mean something els
   expect decisions(with_checks(source)).size == 1
 }
 
+test "a statement that has to stay keeps its comments" {
+  expect rewritten(
+    "def f():\n  if not is_enabled('off', a()): return\n  # why\n  if is_enabled('on', b()) and c: yield"
+  ) == "def f():\n  a()\n  return\n  # why\n  b()\n  if c: yield"
+}
+
 test "it goes if the rest doesn't need it" {
   expect rewritten("def f():\n  if OFF: yield 1\n  yield 2") == "def f():\n  yield 2"
   expect rewritten("def f():\n  if OFF: yield 1\n  if OFF: yield 2")

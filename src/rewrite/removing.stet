@@ -81,9 +81,20 @@ fn Round.is_newly_unreachable(self, id: Id) -> Bool {
 }
 
 fn Round.remove_unreachable(self, id: Id) -> Edit? {
-  if not @is_newly_unreachable(id) { return none }
+  // Calls that were moved out of a statement have its comments, so they go only after it has.
+  if not @is_newly_unreachable(id) or @is_hoisted(id) { return none }
 
   @removal_from(id, @tree.statement_end(try @tree.previous_statement(id)))
+}
+
+fn Round.is_hoisted(self, id: Id) -> Bool {
+  var statement = id
+  while statement.kind == :expression_statement and @tree.next_statement(statement) is some(next) {
+    if @origin(next) < @origin(id) and not @is_placeholder(next) { return true }
+    statement = next
+  }
+
+  false
 }
 
 fn Round.remove_assertion(self, id: Id) -> Edit? {
