@@ -15,10 +15,10 @@ pub fn key(tree: Tree, draft: Draft, id: Id) -> Key {
 pub data Knowledge { has_value: Bool, is_harmless: Bool }
 
 pub data Baseline {
+  is_recorded: Bool = false,
   unreachable: List<Span> = [],
   known: Map<Key, Knowledge> = Map(),
-  used: Set<Key> = Set(),  // the bindings that something read
-  idle: Set<Key> = Set(),  // the helpers that nothing used, or only other such helpers
+  used: Set<Key> = Set(),  // the bindings that something used
   expression_statements: List<Span> = [],
 }
 
@@ -30,8 +30,9 @@ pub fn Baseline.was_in_expression_statement(self, offset: Size) -> Bool {
   python.is_in(@expression_statements, offset)
 }
 
+// Says whether nothing used a helper, or only other such helpers did.
 pub fn Baseline.was_idle(self, tree: Tree, draft: Draft, helper: Id) -> Bool {
-  @idle.has(key(tree, draft, helper))
+  @is_recorded and not @used.has(key(tree, draft, helper))
 }
 
 pub fn Baseline.is_news(self, place: Key, now: Knowledge) -> Bool {

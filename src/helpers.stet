@@ -1,5 +1,6 @@
 // Finds a file's private helpers and their uses: functions and methods whose names begin with an
 // underscore, and functions inside functions.
+import ./effects { Effects }
 import ./names { Names, Variable }
 import ./privacy { Privacy, is_private_name }
 import ./tree { Id, Tree, root }
@@ -11,8 +12,9 @@ pub data Helper {
   style: Style,
   references: List<Id>,  // Any attribute with a method's name counts, whoever's it may be.
   calls: List<Id> = [],
-  is_in_sight: Bool,  // No other code replaces it, or uses it by name.
-  may_be_hook: Bool,  // It may override a method of a class from another file, which calls it.
+  is_in_sight: Bool,       // No other code replaces it, or uses it by name.
+  has_busy_heading: Bool,  // A default or an annotation makes a call as the function is defined.
+  may_be_hook: Bool,       // It may override a method of a class from another file, which calls it.
 }
 
 pub type Helpers {
@@ -22,6 +24,7 @@ pub type Helpers {
 
 pub fn Helpers.new(tree: Tree, names: Names, privacy: Privacy) -> Helpers {
   members = Members(tree, names)
+  effects = Effects(tree)
   var by_definition = Map<Id, Helper>(), by_call = Map<Id, Id>()
   for _, variable in names.variables {
     [definition] = variable.bindings else continue
@@ -36,6 +39,9 @@ pub fn Helpers.new(tree: Tree, names: Names, privacy: Privacy) -> Helpers {
       style,
       references: variable.reads,
       is_in_sight: privacy.is_in_sight(tree, variable) and variable.declarations.is_empty(),
+      has_busy_heading: definition.children.any(
+        id => id.role != :body and effects.of(tree, id) == :may_act
+      ),
       may_be_hook: false,
     }
 
@@ -196,4 +202,6 @@ fn Helpers.enclosing(self, tree: Tree, id: Id) -> Id? {
   if outer == root { none } else { outer }
 }
 
-pub fn Helper.is_removable(self) -> Bool { @is_in_sight and not @may_be_hook }
+pub fn Helper.is_removable(self) -> Bool {
+  @is_in_sight and not @has_busy_heading and not @may_be_hook
+}

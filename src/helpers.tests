@@ -56,6 +56,18 @@ test "a helper that might be needed stays, and is reported" {
     == ["1: _old is no longer used here, but may be needed for another reason"]
 }
 
+test "a helper that stays keeps the helpers that it uses" {
+  kept = each(
+    "def _load(): pass\ndef _old(a=_load()): pass\n",
+    "def _load(): pass\n@route\ndef _old(): _load()\n",
+  )
+
+  expect rewritten("{kept}if OFF: _old()\ng") == "{kept}g"
+  expect rewritten(
+    "def _a(): pass\nclass A:\n  if ON:\n    def _b(s): _a()\n  else:\n    def _b(s): _a()"
+  ) == "def _a(): pass\nclass A:\n  def _b(s): _a()"
+}
+
 test "a helper that another file imports stays" {
   source = with_checks("def _old(): pass\nif OFF: _old()\n")
   expect run_beside(source, "from shop import _old").text == "def _old(): pass\n"

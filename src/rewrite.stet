@@ -19,7 +19,7 @@ import ./facts { Clues, Facts }
 import ./flow
 import ./helpers { Helper, Helpers }
 import ./logic { Condition, Joint }
-import ./names { Names }
+import ./names { Names, is_function }
 import ./privacy { Place, Privacy }
 import ./python { Role, Span, is_in }
 import ./stores { Stores }
@@ -69,10 +69,13 @@ fn Round.of(
   privacy = Privacy(tree, job.place)
   helpers = Helpers(tree, names, privacy)
 
-  // A helper that was already unused stays, and so must all that it uses.
+  // A helper that stays needs all that it uses. One inside a function may have to stay, as the last
+  // binding of its name.
   used_helpers = helpers.used(
     tree,
-    helper => not helper.is_removable() or baseline.was_idle(tree, draft, helper.definition),
+    helper => not helper.is_removable()
+      or is_function(tree, names.scope(helper.definition))
+      or baseline.was_idle(tree, draft, helper.definition),
   )
   facts = Facts(tree, Clues { draft, names, stores, privacy, helpers, baseline: baseline.value })
   unreachable = flow.unreachable(tree)
@@ -93,10 +96,10 @@ fn Round.of(
 
 fn Round.as_baseline(self) -> Baseline {
   Baseline {
+    is_recorded: true,
     unreachable: @unreachable.map(id => id.span),
     known: Map.of(@facts.settled.keys(), id => (@key(id), @facts.knowledge(id))),
     used: Set.of(@stores.seen.union(@used_helpers).filter(id => @is_used(id)).map(id => @key(id))),
-    idle: Set.of(@helpers.by_definition.keys().filter(id => not @is_used(id)).map(id => @key(id))),
     expression_statements: @tree.nodes.filter_map(node => if node.kind == :expression_statement {
       node.span
     } else {

@@ -265,3 +265,5 @@ test "what can't be removed is reported" {
   expect decisions(with_checks("def f():\n  if ON: return\n  yield"))
     == ["3: this can't run now, but removing it would change the rest"]
 }
+
+expect decisions("f'\{[a for a in b]}'").is_empty()

@@ -82,7 +82,7 @@ fn Round.is_needed(self, id: Id, stays: fn(Id) -> Bool) -> Bool {
   }
 
   variable.scope == scope
-    and names.is_function(@tree, scope)
+    and is_function(@tree, scope)
     and not variable.bindings.any(other => @names.scope(other) == scope and stays(other))
     and (variable.reads.any(stays) or variable.declarations.any(stays))
 }

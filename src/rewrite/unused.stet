@@ -11,7 +11,7 @@ fn Round.is_used(self, binding: Id) -> Bool {
 
 // Says whether something used this binding in the file as it was, and nothing does now.
 fn Round.has_lost_its_use(self, binding: Id) -> Bool {
-  not @is_used(binding) and @baseline.used.has(@key(binding))
+  not binding.in_f_string and not @is_used(binding) and @baseline.used.has(@key(binding))
 }
 
 fn Round.remove_assignment(self, statement: Id) -> Edit? {
@@ -31,10 +31,6 @@ fn Round.remove_assignment(self, statement: Id) -> Edit? {
 fn Round.remove_helper(self, definition: Id) -> Edit? {
   helper = try @helpers.by_definition.get(definition)
   if not helper.is_removable() or not @has_lost_its_use(definition) { return none }
-
-  // A default or an annotation runs when the function is defined.
-  heading = definition.children.filter(child => child.role != :body)
-  if heading.any(child => @facts.effect(@tree, child) == :may_act) { return none }
 
   @removal_from(definition, @tree.lead_start(definition.span.start))
 }
