@@ -55,6 +55,7 @@ pub fn Effects.own(self, tree: Tree, id: Id) -> Effect {
     :literal | :identifier | :keyword | :parameter | :lambda | :sequence | :dictionary => :harmless
     :conjunction | :disjunction | :negation | :conditional | :f_string => :harmless
     :attribute if id.role != :callee and @busy_properties.has(id.text) => :may_act
+    :attribute | :operation if is_whole_statement(tree, id) => :may_act
     :attribute | :operation | :comparison => if is_guarded(tree, id) {
       :may_fail
     } else {
@@ -73,6 +74,17 @@ pub fn Effects.of(self, tree: Tree, id: Id) -> Effect {
   }
 
   effect
+}
+
+// Nobody writes `switch and first >> second` as a statement unless the operator does something.
+fn is_whole_statement(tree: Tree, id: Id) -> Bool {
+  match id.parent.kind {
+    :expression_statement => true
+    :conjunction | :disjunction =>
+      id.parent.children.last() == id and is_whole_statement(tree, id.parent)
+    :conditional => id.role != :condition and is_whole_statement(tree, id.parent)
+    else => false
+  }
 }
 
 // Says whether the same function is ready to catch an exception from this node.

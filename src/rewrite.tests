@@ -54,6 +54,7 @@ test "a condition on several lines keeps its layout and its comments" {
 // Removing statements
 
 expect rewritten("a\nassert ON, b()\nOFF and c()\nd") == "a\nd"
+expect rewritten("ON and a >> b") == "a >> b"
 expect rewritten("a; assert ON\nassert ON; b; ON  # why") == "a\nb  # why"
 expect rewritten("def f():\n  ON\n  OFF") == "def f():\n  pass"
 expect rewritten("a and b().c > 1 and OFF and d()") == "a and b().c > 1"
