@@ -1,0 +1,49 @@
+#!/usr/bin/env python3
+"""Runs the built program on a million lines, a few hundred switches, and some files of extreme shapes."""
+import os
+import subprocess
+from pathlib import Path
+
+SWITCHES = 300
+ORDINARY = "".join(f"def view_{n}(request):\n    items = load(request, {n})\n    return render(items)\n\n\n" for n in range(40))
+
+
+def check(n):
+    return f"flags.is_enabled('switch_{n % SWITCHES}')"
+
+
+def lines(template, count):
+    return "".join(template(n) for n in range(count))
+
+
+# Each file's text before and after. Every switch is off.
+files = {f"plain_{n}.py": (ORDINARY, ORDINARY) for n in range(5000)}
+for n in range(30):
+    files[f"view_{n}.py"] = (
+        f"{ORDINARY}def _old_{n}():\n    pass\n\n\ndef page():\n    old = {check(n)}\n    if old:\n        return _old_{n}()\n    return new()\n",
+        f"{ORDINARY}def page():\n    return new()\n",
+    )
+files["long_function.py"] = (
+    "def f():\n" + lines(lambda n: f"    old = {check(n)}\n    if old:\n        a({n})\n    b({n})\n", 1500),
+    "def f():\n" + lines(lambda n: f"    b({n})\n", 1500),
+)
+files["long_chain.py"] = ("if a:\n    b\n" + lines(lambda n: f"elif {check(n)}:\n    c\n", 300), "if a:\n    b\n")
+files["long_condition.py"] = (
+    "if " + lines(lambda n: f"{check(n)} or a({n}) or ", 500) + "b:\n    c\n",
+    "if " + lines(lambda n: f"a({n}) or ", 500) + "b:\n    c\n",
+)
+files["deep.py"] = (lines(lambda n: f"{' ' * n}if not {check(n)}:\n", 90) + " " * 90 + "a\n", "a\n")
+files["helper_chain.py"] = (
+    lines(lambda n: f"def _h{n}():\n    return _h{n + 1}()\n", 200) + f"def _h200():\n    return {check(0)}\nshow(_h0())\n",
+    "show(False)\n",
+)
+
+Path("list").write_text(lines(lambda n: f"switch_{n} = False\n", SWITCHES))
+Path("app").mkdir()
+for name, (before, _) in files.items():
+    Path("app", name).write_text(before)
+
+patch = subprocess.run([os.environ["PROGRAM"], "list", "app"], capture_output=True, check=True).stdout
+subprocess.run(["patch", "-s", "-p1", "-d", "app"], input=patch, check=True)
+for name, (_, after) in files.items():
+    assert Path("app", name).read_text() == after, name
