@@ -101,5 +101,5 @@ pub fn is_plain_read(tree: Tree, id: Id) -> Bool {
   not id.in_f_string
     and not is_taken_apart
     and id.role is not :target | :deleted | :decorator | :context | :callee
-    and (id.parent.kind != :other or id.role == :filter)
+    and id.parent.kind != :value_pattern
 }

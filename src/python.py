@@ -4,7 +4,6 @@ import bisect
 import io
 import itertools
 import keyword
-import symtable
 import tokenize
 import warnings
 
@@ -30,6 +29,7 @@ KINDS = by_class({
     Kind.for_loop: "For AsyncFor",
     Kind.try_statement: "Try TryStar",
     Kind.with_statement: "With AsyncWith",
+    Kind.match_statement: "Match",
     Kind.return_statement: "Return",
     Kind.jump: "Raise Break Continue",
     Kind.assertion: "Assert",
@@ -58,6 +58,8 @@ KINDS = by_class({
     Kind.keyword: "keyword",
     Kind.imported_name: "alias",
     Kind.capture: "ExceptHandler MatchAs MatchStar MatchMapping",
+    Kind.value_pattern: "MatchValue MatchSingleton",
+    Kind.or_pattern: "MatchOr",
     Kind.for_clause: "comprehension",
 })
 
@@ -92,7 +94,8 @@ def parse(source):
     try:
         module = ast.parse(source)
         # This finds what the grammar allows and Python doesn't, such as a nonlocal with no variable.
-        symtable.symtable(source, "<source>", "exec")
+        # The code is never run.
+        compile(source, "<source>", "exec", ast.PyCF_ALLOW_TOP_LEVEL_AWAIT, dont_inherit=True)
         tokens = Tokens(source)
     except SyntaxError as error:
         raise InvalidPython(error.lineno or 0, error.msg)
@@ -242,7 +245,7 @@ def describe(node):
         case ast.Constant(value=str(text)):
             encodable = text.encode(errors="replace").decode()
             return kind, encodable, Value.string(text) if encodable == text else None
-        case ast.Constant(value=constant):
+        case ast.Constant(value=constant) | ast.MatchSingleton(value=constant):
             return kind, "", value_of(constant)
         case ast.UnaryOp(op=ast.USub(), operand=ast.Constant(value=int(number) | float(number))):
             return Kind.literal, "", value_of(-number)

@@ -23,6 +23,7 @@ pub type Kind =
   | for_loop
   | try_statement
   | with_statement
+  | match_statement
   | return_statement
   | jump  // raise, break or continue
   | assertion
@@ -58,6 +59,8 @@ pub type Kind =
   | imported_name
   | declared_name  // in a global or nonlocal statement
   | capture        // an except clause or a pattern, which may bind a name
+  | value_pattern  // It has a child, unless it's True, False or None.
+  | or_pattern
   | for_clause
   | other
 

@@ -4,6 +4,7 @@
 part rewrite/branches
 part rewrite/conditions
 part rewrite/leftovers
+part rewrite/matching
 part rewrite/parameters
 part rewrite/pieces
 part rewrite/planning
@@ -21,10 +22,11 @@ import ./helpers { Helper, Helpers }
 import ./logic { Condition, Joint }
 import ./names { Names, is_function }
 import ./privacy { Place, Privacy }
-import ./python { Role, Span, is_in }
+import ./python { Role, Span, Value, is_in }
 import ./stores { Stores }
 import ./switches { Switches }
 import ./tree { Id, Tree, root }
+import ./values
 
 pub type Round {
   pub readonly draft: Draft,
@@ -134,6 +136,7 @@ fn Round.single_edit(self, id: Id) -> Edit? {
     :try_statement => @resolve_try(id)
     :assignment => @remove_assignment(id)
     :function | :async_function => @remove_helper(id)
+    :match_statement => @resolve_match(id)
     :pass_statement => @delete_placeholder(id)
     :assertion => @remove_assertion(id)
     :expression_statement => @trim_expression(id)

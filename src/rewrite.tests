@@ -9,6 +9,10 @@ expect rewritten("x = a() if not OFF else b()") == "x = a()"
 expect rewritten("x = a is None or OFF") == "x = a is None"
 expect rewritten("x = [a for a in b if ON if a or OFF]") == "x = [a for a in b if a]"
 expect rewritten("match a:\n case 1 if ON: b") == "match a:\n case 1: b"
+
+expect rewritten("match a:\n case b if ON: c\n case _: d")
+  == "match a:\n case b if True: c\n case _: d"
+
 expect rewritten("x = ('a' if ON else 'b') == 'a'") == "x = True"
 expect is_left_alone("x = True and a, 1 if False else 2, [a for a in b if True]")
 
@@ -75,7 +79,7 @@ test "calls inside a check still run, in their order" {
   expect rewritten("x = not client().is_enabled('on', user, a().b, c=d(\n  1))")
     == "client()\na()\nd(\n  1)\nx = False"
 
-  expect rewritten("if a: return is_enabled('on', b := c)") == "if a: (b := c); return True"
+  expect rewritten("def f(): return is_enabled('on', b := c)") == "def f(): (b := c); return True"
   expect is_left_alone(
     each(
       "x = a and is_enabled('on', b())",
@@ -163,6 +167,19 @@ test "a clause that's left empty goes too" {
   expect rewritten("if a: b\nelif c:\n  if OFF: d\nelse:\n  if OFF: e") == "if a: b"
   expect rewritten("try: a\nexcept E: b\nfinally:\n  if OFF: c") == "try: a\nexcept E: b"
   expect rewritten("for a in b:\n  if OFF: c\nelse:\n  if OFF: d") == "for a in b:\n  pass"
+}
+
+test "the case that a switch always takes is lifted" {
+  opening = "match is_enabled('layout'):\n  case None | 1: a\n"
+  expect rewritten("{opening}  # new\n  case ('list' | 'grid'):\n    b\n    # end\n  case _: c\nd")
+    == "# new\nb\n# end\nd"
+
+  expect rewritten("{opening}  case 'grid' if OFF: b\n  case _: c") == "c"
+  expect rewritten("{opening}d") == "d"
+  expect rewritten("match ON:\n  case 1: a\n  case True: b") == "a"
+
+  undecided = each("case name: b", "case Layout.GRID: b", "case 'grid' if c: b", "case str(): b")
+  expect rewritten("{opening}  {undecided}") == "match \"grid\":\n  case None | 1: a\n  {undecided}"
 }
 
 // Code that can no longer be reached

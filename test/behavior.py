@@ -111,6 +111,11 @@ class Author:
             header = self.pick(lambda: "for _ in 'ab'", lambda: f"while ({self.expression(1)}) and more()")
             return clause(header, looping=True) + clause("else", 0.3)
 
+        def cases():
+            patterns = self.random.sample(["'grid'", "True", "0 | None", "(2 | 'list')", "y if a"], 2) + ["_"] * self.chance(0.5)
+            clauses = "".join(self.clause(f"case {pattern}", indent + self.step, depth, in_loop) for pattern in patterns)
+            return f"{indent}match {self.expression(0)}:{self.comment()}\n{clauses}"
+
         def guarded():
             return self.pick(
                 lambda: clause("try") + clause("except KeyError") + clause("else", 0.3) + clause("finally", 0.3),
@@ -120,7 +125,7 @@ class Author:
         above = self.random.choice(["", "", "", "\n", f"{indent}# remark\n", "# remark\n\n"])
         if depth == 0:
             return above + self.pick(marked, simple, simple)
-        return above + self.pick(marked, simple, simple, branches, branches, branches, loop, guarded)
+        return above + self.pick(marked, simple, simple, branches, branches, branches, loop, cases, guarded)
 
     def block(self, indent, depth, in_loop=False):
         return "".join(self.statement(indent, depth, in_loop) for _ in range(self.random.randint(1, 3)))

@@ -107,17 +107,19 @@ fn Round.turn_into_else(self, id: Id) -> Edit {
 
 // Replaces a statement with one of its blocks.
 fn Round.lift(self, id: Id, role: Role) -> Edit? {
-  first = @tree.child(id, role)
+  @lift_clause(id, @tree.child(id, role), span(@clause_start(id, role), @clause_end(id, role)))
+}
+
+fn Round.lift_clause(self, id: Id, first: Id, clause: Span) -> Edit? {
   header = @tree.header(first)
   indent = @tree.indent_at(id.span.start)
-  end = @clause_end(id, role)
   is_inline = not @tree.starts_line(first)
-  heading = span(@clause_start(id, role), if is_inline { first.span.start } else { header.end })
+  heading = span(clause.start, if is_inline { first.span.start } else { header.end })
   var pieces = @comment_lines(@tree.comments_in(heading), indent)
   if is_inline {
-    pieces.extend([Piece.written(indent), kept(first.span.start, end)])
+    pieces.extend([Piece.written(indent), kept(first.span.start, clause.end)])
   } else {
-    lines = span(@past_blank_lines(header.end), end)
+    lines = span(@past_blank_lines(header.end), clause.end)
     pieces += try @reindented(lines, @tree.indent_at(first.span.start), indent)
   }
 

@@ -127,11 +127,22 @@ fn Round.drop_filter(self, id: Id) -> Edit? {
 
   previous = id.parent.children[(try id.parent.children.find(id)) - 1]
 
+  // Python refuses a case that matches everything, unless it's the last or has a guard.
+  is_case = id.parent.kind != :for_clause
+  if is_case and id.parent != id.parent.parent.children.last() and @may_match_anything(previous) {
+    return none
+  }
+
   // A pattern's span leaves out its parentheses, so the `if` is what says where to cut.
   before = @tree.slice(span(previous.outer.end, id.outer.start))
-  if not before.trim().starts_with("if") and id.parent.kind != :for_clause { return none }
+  if is_case and not before.trim().starts_with("if") { return none }
 
   @replacing(span(previous.outer.end, id.outer.end), [])
+}
+
+fn Round.may_match_anything(self, pattern: Id) -> Bool {
+  pattern.kind == :capture
+    or pattern.kind == :or_pattern and pattern.children.any(choice => @may_match_anything(choice))
 }
 
 // Returns none unless the expression could be dropped, as well as being known.
