@@ -3,7 +3,7 @@
 ## Open questions
 - **What does a check look like?** The spec names no switch library, so the list of switches also says how the code checks them. If it doesn't, a check is a call of `is_enabled`.
 - **Is a check in code that was already unused retired?** Yes, since the switch is going away. "Left alone" is taken to mean that such code isn't removed for being unused.
-- **Is reading an attribute "a call that might have side effects"?** Only if the same file defines it with a decorator, as a property is, or if the read is in the body of a `try`. A property in another file that has side effects can be dropped with the condition that reads it.
+- **Is reading an attribute "a call that might have side effects"?** Only if the same file defines it with a decorator, as a property is, and it calls or assigns something, if the read is a whole statement, or if its errors are caught. A property in another file that has side effects can be dropped with the condition that reads it.
 
 ## Rules that must always hold
 1. The patched code does what the old code did with the switches at their final values.
@@ -13,3 +13,18 @@
 5. A second run changes nothing.
 6. Every use of a listed switch is either retired or reported.
 7. The command changes no file. Its patch applies cleanly, and leaves valid Python.
+
+## Other rules
+- Any call might have side effects, apart from a listed check, `bool`, and a private helper that only returns a settled value. So might an index, a comprehension, unpacking, `await`, `yield` and `:=`.
+- Testing a value's truth is taken to have no side effects. So are operators and attributes, unless they're a whole statement or their errors are caught, by a `try` or by a `with` that has "suppress" or "raises" in it.
+- A call among a check's arguments moves to just before its statement. If something else would have run first, or the check is in a `while`, the check stays and is reported.
+- A check in an f-string, or one that's used as more than a value (a decorator, a `with`, a target, `check.reason`), stays and is reported.
+- `x and True` stays where its value is used, unless x is sure to be True or False.
+- A variable or a helper that was constant before the run, such as `debug = False`, isn't followed.
+- A variable's name is replaced only if it stood for a switch's True or False, and a helper's call only if it always gives True or False. Other settled values are used in conditions, and keep their names elsewhere.
+- A private helper is a function inside a function, or a function, method or top-level variable whose name starts with an underscore. It's neither followed nor removed if another file may use it, a string names it, the file looks names up as it runs, or it has a decorator other than `property`, `staticmethod` or `classmethod`.
+- A private method isn't removed, and nor are its parameters, if its class has a base from another file, since that base may call it.
+- Imports, classes, public names and their parameters are never removed for having lost their last use. They're reported, apart from class attributes, public methods, and public names that another file has.
+- Dead code stays, and is reported, if it has the last `yield` of a function, a `global` or `nonlocal` that's still needed, or the only assignment of a local that's still read.
+- A comment inside a part of a statement that goes is moved to above the statement. A comment above a removed statement stays if another statement follows directly, since it may be about both.
+- Also reported: a final value or an empty block that's left in the code, a string or a comment that names a switch, a check whose switch is only known as the code runs, and a listed switch that no file names.
