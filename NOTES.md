@@ -3,7 +3,7 @@
 ## Open questions
 - **What does a check look like?** The spec names no switch library, so the list of switches also says how the code checks them. If it doesn't, a check is a call of `is_enabled`.
 - **Is a check in code that was already unused retired?** Yes, since the switch is going away. "Left alone" is taken to mean that such code isn't removed for being unused.
-- **Is reading an attribute "a call that might have side effects"?** Only if the same file defines it with a decorator, as a property is, and it calls or assigns something, if the read is a whole statement, or if its errors are caught. A property in another file that has side effects can be dropped with the condition that reads it.
+- **Is reading an attribute "a call that might have side effects"?** Only if it's a property in the same file that calls or assigns something, or if the read is a whole statement or has its errors caught. A property in another file that has side effects can be dropped with the condition that reads it.
 
 ## Rules that must always hold
 1. The patched code does what the old code did with the switches at their final values.
