@@ -74,3 +74,88 @@ test "a patch that can't be written is an error" with scenarios {
     expect process.wait_for_exit(1m) == 3
   })
 }
+
+// Runs on an app that has just these files.
+fn expect_run(list: Str, files: [(Str, Str)], expected: CommandResult) {
+  listed: [(Str, [u8]); 1] = [("list", list)]
+  scenarios.run(main, autostart: false, files: listed, () => {
+    for (name, text) in files { write_file("app/{name}", text) }
+    expect run_command("list app") == expected
+  })
+}
+
+test "a check through another file's constant is reported at its own line" with scenarios {
+  (value, imported, key) = each(
+    ("NEW_CHECKOUT = \"new_checkout\"", "NEW_CHECKOUT", "NEW_CHECKOUT"),
+    ("CHECKOUT = Switch(\"new_checkout\")", "CHECKOUT as NEW", "NEW"),
+  )
+
+  views = "from names import {imported}\n\nif is_enabled({key}):\n    pay()\n"
+  stderr = """
+    names.py:1: new_checkout is named here, but not in a check
+    views.py:3: this may check new_checkout
+
+    """
+
+  expect_run(
+    "new_checkout = True\n",
+    [("names.py", "{value}\n"), ("views.py", views)],
+    CommandResult { stderr },
+  )
+}
+
+test "so is a check through a class's constant" with scenarios {
+  views = """
+    class Flags:
+        CHECKOUT = "new_checkout"
+
+    if is_enabled(Flags.CHECKOUT):
+        pay()
+
+    """
+
+  stderr = """
+    views.py:2: new_checkout is named here, but not in a check
+    views.py:4: this may check new_checkout
+
+    """
+
+  expect_run("new_checkout = True\n", [("views.py", views)], CommandResult { stderr })
+}
+
+test "a constant that's set twice gets a decision for each switch" with scenarios {
+  views = """
+    KEY = "new_checkout"
+    if beta():
+        KEY = "beta_checkout"
+    if is_enabled(KEY):
+        pay()
+
+    """
+
+  stderr = """
+    views.py:1: new_checkout is named here, but not in a check
+    views.py:3: beta_checkout is named here, but not in a check
+    views.py:4: this may check beta_checkout
+    views.py:4: this may check new_checkout
+
+    """
+
+  expect_run("new_checkout = True\nbeta_checkout = False\n", [("views.py", views)], CommandResult {
+    stderr,
+  })
+}
+
+test "a parameter in capitals is no constant" with scenarios {
+  stderr = """
+    views.py:2: can't tell which switch this checks
+    no file names the switch new_checkout
+
+    """
+
+  expect_run(
+    "new_checkout = True\n",
+    [("views.py", "def gate(NAME):\n    return is_enabled(NAME)\n")],
+    CommandResult { stderr },
+  )
+}
