@@ -1,0 +1,122 @@
+// These tests run on a whole project.
+import ./examples
+
+fn report_on(files: [(Str, Str)]) -> Report {
+  project = Project(files.map(((name, text)) => File { name, contents: concat([text, "\n"]) }))
+  Report(Frozen.of(project), Switches.parse(examples.list))
+}
+
+// Returns the decisions about the last line of shop.py, without their place.
+fn last_line_decisions(shop: Str, others: [(Str, Str)] = []) -> List<Text> {
+  report = report_on([("shop.py", shop)] + others)
+  expect report.is_complete and report.patch.is_empty()
+
+  place = "shop.py:{shop.lines().size}: "
+  report.messages.filter_map(message => message.strip_prefix(place).map(rest => "{rest}"))
+}
+
+test "a check through a constant is reported just if the folder sets it to a listed switch" {
+  setting = each(
+    "KEY = VALUE",
+    "KEY: Final = Switch(name=VALUE)",
+    "OTHER = KEY = VALUE if a else 'live'",
+    "[OTHER, (KEY, _)] = 1, (VALUE, 2)",
+    "KEY = 'live'\nif a:\n  KEY = VALUE",
+    "KEY = 'live'\nKEY += VALUE",
+    "class Flags(Enum):\n  KEY = VALUE",
+    "def load():\n  Flags.KEY = VALUE",
+    "load(KEY := VALUE)",
+  )
+
+  (value, expected) = each<(Str, List<Text>)>(
+    ("'off'", ["this may check off"]),
+    ("pick('on', 'layout', 'live')", ["this may check layout", "this may check on"]),
+    ("'off-peak'", []),
+    ("f'\{a}off'", []),
+  )
+
+  (start, key) = each(
+    ("from names import KEY", "KEY"),
+    ("from names import *", "KEY"),
+    ("from names import KEY as NEW", "NEW"),
+    ("from flags import NEW", "NEW"),
+    ("from api import NEWEST as LAST", "LAST"),
+    ("import names", "names.Flags.KEY"),
+    ("import api", "api.NEWEST"),
+    ("KEY = 'live'", "KEY"),
+  )
+
+  names = setting.replace("VALUE", value)
+  others: [(Str, Str); 3] = [
+    ("api.py", "from flags import (\n  NEW as  NEWEST,\n)"),
+    ("flags/__init__.py", "from names import KEY as NEW"),
+    ("names.py", names),
+  ]
+
+  expect last_line_decisions("{start}\nshow(is_enabled({key}))", others) == expected
+}
+
+test "that goes for every check that takes a constant, wherever it stands" {
+  statement = each(
+    "show(not flags.is_disabled(Flags.KEY, user))",
+    "async def f(): await fetch_flag(Flags.KEY)",
+    "flag_is_active(request, Flags.KEY)",
+    "lookup(name=Flags.KEY)",
+    "FEATURES[Flags.KEY] = 1",
+    "FEATURES[Flags.KEY]()",
+    "show(f'\{is_enabled(Flags.KEY)}')",
+  )
+
+  expect last_line_decisions("class Flags:\n  KEY = 'on'\n{statement}") == ["this may check on"]
+}
+
+test "a variable that gets its values as the code runs is no constant, whatever its name" {
+  shop = each(
+    "def f(KEY):\n  is_enabled(KEY)",
+    "def f(*, KEY='live'):\n  def g(): is_enabled(KEY)",
+    "lambda KEY: is_enabled(KEY)",
+    "for KEY in keys:\n  is_enabled(KEY)",
+    "KEY = 'live'\nfor _, (KEY, *_) in rows:\n  is_enabled(KEY)",
+    "[is_enabled(KEY) for KEY in keys]",
+    "with pick() as KEY:\n  is_enabled(KEY)",
+    "match pick():\n  case KEY: is_enabled(KEY)",
+  )
+
+  // KEY is another file's constant, and ON is listed.
+  found =
+    last_line_decisions(shop.replace("KEY", each("NAME", "KEY", "ON")), [("a.py", "KEY = 'on'")])
+  expect found.filter(message => not message.starts_with("ON is named here"))
+    == ["can't tell which switch this checks"]
+}
+
+test "checks through other constants stay unreported" {
+  shop = each(
+    "from names import LIVE\nis_enabled(LIVE)",
+    "from names import LIVE as KEY\nis_enabled(KEY)",
+    "from names import NEW\nis_enabled(NEW)",
+    "NEWEST = 'live'\nis_enabled(NEWEST)",
+    "def f(LIVE): pass\nis_enabled(LIVE)",
+    "is_enabled(TABLE)",
+    "show(settings.KEY)",
+  )
+
+  others: [(Str, Str); 3] = [
+    ("names.py", "KEY = 'on'\nLIVE: Literal['on'] = pick()\nNEW = 'live'\nTABLE[LIVE] = 'on'"),
+    ("page.py", "from names import KEY as NEW"),
+    ("flags/__init__.py", "from names import KEY as NEWEST"),
+  ]
+
+  expect last_line_decisions(shop, others).is_empty()
+}
+
+test "a listed constant that's imported under another name is reported" {
+  expect last_line_decisions("from names import ON as NEW\nis_enabled(NEW)")
+    == ["this may check ON"]
+}
+
+test "listing a constant retires its checks" {
+  report =
+    report_on([("names.py", "ON = 'on'"), ("shop.py", "from names import ON\na = is_enabled(ON)")])
+  expect report.patch.contains("+a = True\n")
+  expect not report.messages.any(message => message.contains("may check"))
+}
