@@ -27,4 +27,5 @@
 - Imports, classes, public names and their parameters are never removed for having lost their last use. They're reported, apart from class attributes, public methods, and public names that another file has.
 - Dead code stays, and is reported, if it has the last `yield` of a function, a `global` or `nonlocal` that's still needed, or the only assignment of a local that's still read.
 - A comment inside a part of a statement that goes is moved to above the statement. A comment above a removed statement stays if another statement follows directly, since it may be about both.
+- A constant is a name in capitals, bare or after a dot. A parameter, or a variable that a loop, a `with` or a `case` binds, is none, even if its name is listed. A check through one stays, and gets `can't tell which switch this checks`.
 - Also reported: a final value or an empty block that's left in the code, a string or a comment that names a switch, a check whose switch is only known as the code runs, and a listed switch that no file names.

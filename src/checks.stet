@@ -61,11 +61,29 @@ pub fn switch_name(tree: Tree, names: Names, switches: Switches, check: Check) -
   key = check.key
   if key.value is some(:string(name)) { return name }
 
-  is_name =
-    key == check.lookup or key.kind is :identifier | :attribute and is_constant_name(key.text)
+  is_name = key == check.lookup or is_by_constant(tree, names, check)
   if is_name and switches.by_name.has(key.text) { return key.text }
   if key.kind == :identifier and assigned_string(tree, names, key) is some(name) { return name }
   if is_name { key.text } else { none }
+}
+
+// Says whether the check names its switch by a constant, bare or after a dot.
+pub fn is_by_constant(tree: Tree, names: Names, check: Check) -> Bool {
+  has_capitals(tree, check)
+    and not (names.variable(check.key) is some(variable)
+      and variable.bindings.any(binding => varies(tree, binding)))
+}
+
+pub fn has_capitals(tree: Tree, check: Check) -> Bool {
+  key = check.key
+  key != check.lookup and key.kind is :identifier | :attribute and is_constant_name(key.text)
+}
+
+// Says whether a binding gets its values as the code runs, as a parameter or a loop's variable
+// does.
+fn varies(tree: Tree, binding: Id) -> Bool {
+  binding.kind is :parameter | :capture
+    or stores.binder(tree, binding).kind is :for_loop | :for_clause | :with_statement
 }
 
 // Returns the string in `NEW_CART = "new_cart"`, if that's all that this variable is ever given.

@@ -43,6 +43,12 @@ pub fn assigned_value(tree: Tree, binding: Id) -> Id? {
   if binding.parent.kind == :assignment { tree.first(binding.parent, :operand) } else { none }
 }
 
+// Returns the statement or clause that binds a target, even one inside `a, (b, *c)`.
+pub fn binder(tree: Tree, target: Id) -> Id {
+  outer = target.parent
+  if outer.kind is :sequence | :starred { binder(tree, outer) } else { outer }
+}
+
 // False if the variable can change in the middle of a statement.
 fn runs_in_order(tree: Tree, names: Names, variable: Variable) -> Bool {
   variable.scope.kind is :function | :async_function
