@@ -1,8 +1,7 @@
 # Notes
 
 ## Open questions
-- **What does a check look like?** The spec names no switch library, so the list of switches also says how the code checks them. If it doesn't, a check is a call of `is_enabled`.
-- **Is a check in code that was already unused retired?** Yes, since the switch is going away. "Left alone" is taken to mean that such code isn't removed for being unused.
+- **Should `ALIAS = NEW_CHECKOUT` make ALIAS stand for the switch too?** It doesn't now, since that value has no string in it. So a check through ALIAS isn't reported.
 - **Is reading an attribute "a call that might have side effects"?** Only if it's a property in the same file that calls or assigns something, or if the read is a whole statement or has its errors caught. A property in another file that has side effects can be dropped with the condition that reads it.
 
 ## Rules that must always hold
@@ -11,10 +10,11 @@
 3. Code that was already unused is left alone.
 4. Comments on surviving statements are kept.
 5. A second run changes nothing.
-6. Every use of a listed switch is either retired or reported.
+6. Every use of a listed switch is either retired or reported. A check through a constant that the folder sets to a listed switch's name is retired, or reported at its own line.
 7. The command changes no file. Its patch applies cleanly, and leaves valid Python.
 
 ## Other rules
+- A check in code that was already unused is retired too. "Left alone" means that such code isn't removed for being unused.
 - Any call might have side effects, apart from a listed check, `bool`, and a private helper that only returns a settled value. So might an index, a comprehension, unpacking, `await`, `yield` and `:=`.
 - Testing a value's truth is taken to have no side effects. So are operators and attributes, unless they're a whole statement or their errors are caught, by a `try` or by a `with` that has "suppress" or "raises" in it.
 - A call among a check's arguments moves to just before its statement. If something else would have run first, or the check is in a `while`, the check stays and is reported.
@@ -28,4 +28,6 @@
 - Dead code stays, and is reported, if it has the last `yield` of a function, a `global` or `nonlocal` that's still needed, or the only assignment of a local that's still read.
 - A comment inside a part of a statement that goes is moved to above the statement. A comment above a removed statement stays if another statement follows directly, since it may be about both.
 - A constant is a name in capitals, bare or after a dot. A parameter, or a variable that a loop, a `with` or a `case` binds, is none, even if its name is listed. A check through one stays, and gets `can't tell which switch this checks`.
+- A check through a constant gets a decision for each listed switch that it may stand for, and none if there's no such switch. In `A, B = "a", "b"`, both names may stand for both.
+- A constant that's imported under another name counts as the one imported, even through several files. If that one is listed, the check is reported, and not retired.
 - Also reported: a final value or an empty block that's left in the code, a string or a comment that names a switch, a check whose switch is only known as the code runs, and a listed switch that no file names.

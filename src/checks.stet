@@ -68,7 +68,7 @@ pub fn switch_name(tree: Tree, names: Names, switches: Switches, check: Check) -
 }
 
 // Says whether the check names its switch by a constant, bare or after a dot.
-pub fn is_by_constant(tree: Tree, names: Names, check: Check) -> Bool {
+fn is_by_constant(tree: Tree, names: Names, check: Check) -> Bool {
   has_capitals(tree, check)
     and not (names.variable(check.key) is some(variable)
       and variable.bindings.any(binding => varies(tree, binding)))

@@ -1,4 +1,5 @@
 // Helpers for tests that give the code before and after.
+import ./constants { Constants }
 import ./privacy { Place }
 import ./project { File, Project }
 import ./retire { Retired }
@@ -28,7 +29,9 @@ pub fn run_beside(source: Str, other: Str) -> Retired {
   ])
 
   place = Place { project: Frozen.of(project), file: 0 }
-  retire.file(source, Job { switches: Frozen.of(Switches.parse(list)), place })
+  job = Job { switches: Frozen.of(Switches.parse(list)), place }
+  var constants = Constants(place.project, job.switches)
+  retire.file(source, job, edit constants)
 }
 
 fn run(source: Str) -> Retired { run_beside("{source}\n", "") }

@@ -1,5 +1,6 @@
 // Finds what's left for a person to decide, once a file has been rewritten.
 import ./checks
+import ./constants { Constants }
 import ./names { Names }
 import ./rewrite { Round }
 import ./switches { Switches }
@@ -9,9 +10,9 @@ import ./words
 // The offset is in the file as it was read.
 pub data Note { offset: Size, message: Text }
 
-pub fn leftovers(round: Round, switches: Switches) -> List<Note> {
+pub fn leftovers(round: Round, switches: Switches, edit constants: Constants) -> List<Note> {
   var found = List<Note>()
-  add_switch_uses(round.tree, round.names, switches, edit found)
+  add_switch_uses(round.tree, round.names, switches, edit constants, edit found)
   for id: Id, node in round.tree.nodes {
     if round.describe_leftover(id) is some(message) {
       found.push(Note { offset: node.span.start, message })
@@ -21,15 +22,28 @@ pub fn leftovers(round: Round, switches: Switches) -> List<Note> {
   found.map(note => Note { ..note, offset: round.draft.origin(note.offset).offset })
 }
 
-fn add_switch_uses(tree: Tree, names: Names, switches: Switches, edit found: List<Note>) {
+fn add_switch_uses(
+  tree: Tree,
+  names: Names,
+  switches: Switches,
+  edit constants: Constants,
+  edit found: List<Note>,
+) {
   named = switches.by_name.keys().filter(name => words.mentions(tree.source, name))
   var keys = Set<Id>()
   for id: Id, node in tree.nodes {
     offset = node.span.start
-    if node.role != :callee and checks.check_at(tree, switches.forms, id) is some(check) {
+    if checks.check_at(tree, switches.forms, id) is some(check)
+        and (node.role != :callee or checks.has_capitals(tree, check)) {
       name = checks.switch_name(tree, names, switches, check)
       if name is not none { keys.add(check.key) }
-      if describe_check(name, switches) is some(message) { found.push(Note { offset, message }) }
+      if describe_check(name, switches) is some(message) {
+        found.push(Note { offset, message })
+      } else if checks.has_capitals(tree, check) {
+        for switch in constants.switches_for(tree, names, check.key) {
+          found.push(Note { offset, message: "this may check {switch}" })
+        }
+      }
     }
 
     if keys.has(id) { continue }

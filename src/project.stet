@@ -1,8 +1,18 @@
 // All the Python files in the folder, and which of them have each word.
+import ./tree { Tree }
 import ./words
 
 // The name is the file's path below the folder.
 pub data File { name: Text, contents: List<u8> }
+
+// Parses a file just to see what it defines, so its encoding needn't be UTF-8. Returns none if it
+// isn't valid Python.
+pub fn File.parse(self) -> Tree? {
+  Tree.parse("{@contents.utf8_lossy().trim_prefix("\u{feff}")}\n") catch _ { return none }
+}
+
+// What an import calls the file.
+fn File.module_name(self) -> Str { (@name.split('/').last() else "").trim_suffix(".py") }
 
 pub type Project { pub readonly files: List<File>, files_by_word: Map<List<u8>, List<Size>> }
 
@@ -26,10 +36,16 @@ pub fn Project.files_naming(self, name: Str) -> List<Size> {
   holders.filter(at => words.mentions(@files[at].contents, name))
 }
 
+// Says whether another file may import anything from this one.
+pub fn Project.may_be_imported(self, home: Size) -> Bool {
+  module_name = @files[home].module_name()
+  module_name == "__init__" or @files_naming(module_name).any(at => at != home)
+}
+
 // Says whether another file may use this file's top-level name. One that has the same word doesn't,
 // unless it also names the module, or has the word after a dot or a quote.
 pub fn Project.is_imported(self, name: Str, home: Size) -> Bool {
-  module_name = (@files[home].name.split('/').last() else "").trim_suffix(".py")
+  module_name = @files[home].module_name()
   @files_naming(name).any(at => {
     contents = @files[at].contents
     at != home

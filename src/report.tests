@@ -114,6 +114,18 @@ test "a listed constant that's imported under another name is reported" {
     == ["this may check ON"]
 }
 
+test "a constant is seen in a file that has to be skipped for its encoding" {
+  report = Report(
+    Frozen.of(Project([
+      File { name: "names.py", contents: concat(["KEY = 'on'  # ", [0xe9]]) },
+      File { name: "shop.py", contents: concat(["is_enabled(names.KEY)"]) },
+    ])),
+    Switches.parse("on = True"),
+  )
+
+  expect report.messages == ["names.py: skipped, as it isn't UTF-8", "shop.py:1: this may check on"]
+}
+
 test "listing a constant retires its checks" {
   report =
     report_on([("names.py", "ON = 'on'"), ("shop.py", "from names import ON\na = is_enabled(ON)")])

@@ -1,5 +1,6 @@
 // Retires the switches in one file.
 import ./audit
+import ./constants { Constants }
 import ./notes
 import ./python { InvalidPython }
 import ./rewrite { Job, Round }
@@ -14,7 +15,7 @@ pub data Skipped { line: Int, reason: Text }
 
 const byte_order_mark = "\u{feff}"
 
-pub fn file(source: Str, job: Job) -> Retired {
+pub fn file(source: Str, job: Job, edit constants: Constants) -> Retired {
   // No text is returned unless it has passed both checks.
   claim if succeeds {
     audit.keeps_comments returned true and Round.is_stable returned true
@@ -43,7 +44,7 @@ pub fn file(source: Str, job: Job) -> Retired {
 
   Retired {
     text: "{mark}{round.draft.text.trim_suffix(ending)}",
-    decisions: by_line(notes.leftovers(round, job.switches), text),
+    decisions: by_line(notes.leftovers(round, job.switches, edit constants), text),
   }
 }
 

@@ -30,7 +30,21 @@ pub fn mentions(text: [u8], name: [u8]) -> Bool {
   false
 }
 
+// Says whether the name may directly follow this keyword. It may be wrong about a yes.
+pub fn comes_after(text: [u8], keyword: [u8], name: [u8]) -> Bool {
+  var from = 0
+  while from <= text.size and text[from..].find_bytes(name) is some(found) {
+    if text[..from + found].trim_end_chars(spacing).ends_with(keyword) { return true }
+    from += found + 1
+  }
+
+  false
+}
+
+const spacing = ascii_set(" \t\r\n\\")
+
 fn is_word_at(text: [u8], at: Int) -> Bool { text.get(at) is some(byte) and is_word_byte(byte) }
 
 expect mentions("renew, new-cart", "new-cart") and not mentions("new_cart renew", "new")
+expect comes_after("import b as \\\n a", "as", "a") and not comes_after("a as b", "as", "a")
 expect first("--new-cart") == "new".bytes and first("--") is none
