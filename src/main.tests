@@ -159,3 +159,82 @@ test "a parameter in capitals is no constant" with scenarios {
     CommandResult { stderr },
   )
 }
+
+const sessions = """
+  class Session:
+      @property
+      def token(self):
+          return self.refresh()
+
+  """
+
+test "a read of another file's property stays if the property makes a call" with scenarios {
+  views = """
+    def home(session):
+        if session.token and is_enabled("holiday"):
+            banner()
+        return page()
+
+    """
+
+  stdout = """
+    --- a/views.py
+    +++ b/views.py
+    @@ -1,4 +1,3 @@
+     def home(session):
+    -    if session.token and is_enabled("holiday"):
+    -        banner()
+    +    session.token
+         return page()
+
+    """
+
+  expect_run("holiday = False\n", [("sessions.py", sessions), ("views.py", views)], CommandResult {
+    stdout,
+    stderr: "views.py:2: this is kept only in case it has side effects\n",
+  })
+}
+
+test "so does one that reads such a property, while a harmless one goes" with scenarios {
+  accounts = """
+    class Account:
+        @property
+        def key(self):
+            return self.session.token
+
+        @property
+        def title(self):
+            return self.label
+
+    """
+
+  views = """
+    def home(account):
+        if account.title and is_enabled("holiday"):
+            banner()
+        if is_enabled("holiday", account.key):
+            snow()
+        return page()
+
+    """
+
+  stdout = """
+    --- a/views.py
+    +++ b/views.py
+    @@ -1,6 +1,3 @@
+     def home(account):
+    -    if account.title and is_enabled("holiday"):
+    -        banner()
+    -    if is_enabled("holiday", account.key):
+    -        snow()
+    +    account.key
+         return page()
+
+    """
+
+  expect_run(
+    "holiday = False\n",
+    [("accounts.py", accounts), ("sessions.py", sessions), ("views.py", views)],
+    CommandResult { stdout, stderr: "views.py:4: this is kept only in case it has side effects\n" },
+  )
+}
