@@ -2,11 +2,10 @@
 
 ## Open questions
 - **Should `ALIAS = NEW_CHECKOUT` make ALIAS stand for the switch too?** It doesn't now, since that value has no string in it. So a check through ALIAS isn't reported.
-- **Is reading an attribute "a call that might have side effects"?** Only if it's a property in the same file that calls or assigns something, or if the read is a whole statement or has its errors caught. A property in another file that has side effects can be dropped with the condition that reads it.
 
 ## Rules that must always hold
 1. The patched code does what the old code did with the switches at their final values.
-2. A call that might have side effects is never dropped if it would still have run.
+2. A call that might have side effects is never dropped if it would still have run. Moving a class to another file of the folder never causes a read of its property to be dropped.
 3. Code that was already unused is left alone.
 4. Comments on surviving statements are kept.
 5. A second run changes nothing.
@@ -16,7 +15,9 @@
 ## Other rules
 - A check in code that was already unused is retired too. "Left alone" means that such code isn't removed for being unused.
 - Any call might have side effects, apart from a listed check, `bool`, and a private helper that only returns a settled value. So might an index, a comprehension, unpacking, `await`, `yield` and `:=`.
-- Testing a value's truth is taken to have no side effects. So are operators and attributes, unless they're a whole statement or their errors are caught, by a `try` or by a `with` that has "suppress" or "raises" in it.
+- Reading a property counts as a call if any property with that name, in any file of the folder, calls or assigns something, or reads another that does. Assigning its own local variable doesn't count. If its file isn't valid Python, it's taken to make a call.
+- Any decorated method is taken for a property, apart from another file's static and class methods.
+- Testing a value's truth is taken to have no side effects. So are operators and other attributes, unless they're a whole statement or their errors are caught, by a `try` or by a `with` that has "suppress" or "raises" in it.
 - A call among a check's arguments moves to just before its statement. If something else would have run first, or the check is in a `while`, the check stays and is reported.
 - A check in an f-string, or one that's used as more than a value (a decorator, a `with`, a target, `check.reason`), stays and is reported.
 - `x and True` stays where its value is used, unless x is sure to be True or False.

@@ -73,4 +73,4 @@ Those proofs are about a model of Python's operators, in src/logic.stet. Finding
 
 **Only tested:** all the rest, including that anything gets simplified at all, lifting branches, following variables and helpers, leaving unused code alone, the decisions and the patch. test/behavior.py generates programs, and has Python run each before and after its patch to compare their calls and results. test/large.py runs a million lines, few of which have switches, in about 3 seconds. The time goes on files that change, at about 4,000 of their lines a second.
 
-NOTES.md says what's assumed about side effects, and what's left to a person.
+Reading a property that calls or assigns something counts as a call, in whichever file of the folder it's defined. Properties from outside the folder, such as a library's, aren't seen, so a read of one can be dropped with its condition. NOTES.md says what else is assumed about side effects, and what's left to a person.

@@ -3,7 +3,7 @@ import ./names { Names }
 import ./python
 import ./stores
 import ./switches { Form, Switches }
-import ./tree { Id, Tree }
+import ./tree { Id, Tree, root }
 
 pub data Check {
   whole: Id,  // with its await, if it has one
@@ -104,6 +104,13 @@ pub fn is_constant_name(name: Str) -> Bool {
 pub fn final_spelling(tree: Tree, names: Names, switches: Switches, check: Check) -> Text? {
   switch = try switches.by_name.get(try switch_name(tree, names, switches, check))
   if check.is_negated { spell(not switch.value.is_true()) } else { switch.spelling }
+}
+
+pub fn has_listed_check(tree: Tree, names: Names, switches: Switches) -> Bool {
+  tree.descendants(root).any(id => {
+    check_at(tree, switches.forms, id) is some(check)
+      and final_spelling(tree, names, switches, check) is not none
+  })
 }
 
 pub table spell(truth: Bool) -> Str {

@@ -1,5 +1,6 @@
 // Says what an expression might do besides giving a value.
-import ./tree { Id, Tree, root }
+import ./properties { Properties }
+import ./tree { Id, Tree }
 
 pub type Effect =
   | harmless
@@ -12,29 +13,10 @@ pub fn stronger(a: Effect, b: Effect) -> Effect {
 
 pub type Effects { busy_properties: Set<Text>, pub readonly harmless_calls: Set<Id> = Set() }
 
-pub fn Effects.new(tree: Tree) -> Effects {
-  // Any decorator may make a method run when it's only read.
-  properties = tree.descendants(root).filter(id => {
-    id.kind == :function
-      and id.parent.kind == :class_definition
-      and tree.first(id, :decorator) is not none
-  })
-
-  // One property may read another, so this goes on until it finds no more.
-  var effects = Effects { busy_properties: Set() }
-  while properties.find_where(id => effects.is_newly_busy(tree, id)) is some(at) {
-    effects.busy_properties.add(properties[at].text)
-  }
-
-  effects
-}
-
-fn Effects.is_newly_busy(self, tree: Tree, property: Id) -> Bool {
-  not @busy_properties.has(property.text) and tree.descendants(property).any(id => {
-    id.kind is :call | :global_declaration
-      or id.kind is :attribute | :subscript and id.role is :target | :deleted
-      or id.kind == :attribute and @busy_properties.has(id.text)
-  })
+pub fn Effects.new(tree: Tree, elsewhere: Properties) -> Effects {
+  var properties = copy elsewhere
+  properties.add_defined_in(tree)
+  Effects { busy_properties: properties.busy_names() }
 }
 
 // Records that a call only returns a value. Its arguments may still have effects.

@@ -3,7 +3,7 @@ fn effect_in(source: Str) -> Effect {
   tree = Tree.parse("{source}\n")
   at = tree.nodes.find_last_where(node => node.kind == :expression_statement)
     else panic("no statement")
-  Effects(tree).of(tree, tree.child(Id(at), :operand))
+  Effects(tree, Properties.empty()).of(tree, tree.child(Id(at), :operand))
 }
 
 expect effect_in(each("a.b > c + 1", "[a, not b]", "lambda: f()", "f'\{a}'")) == :harmless

@@ -1,8 +1,7 @@
 // Helpers for tests that give the code before and after.
-import ./constants { Constants }
 import ./privacy { Place }
 import ./project { File, Project }
-import ./retire { Retired }
+import ./retire { Definitions, Retired }
 import ./rewrite { Job }
 import ./switches { Switches }
 
@@ -30,8 +29,8 @@ pub fn run_beside(source: Str, other: Str) -> Retired {
 
   place = Place { project: Frozen.of(project), file: 0 }
   job = Job { switches: Frozen.of(Switches.parse(list)), place }
-  var constants = Constants(place.project, job.switches)
-  retire.file(source, job, edit constants)
+  var definitions = Definitions(place.project, job.switches)
+  retire.file(source, job, edit definitions)
 }
 
 fn run(source: Str) -> Retired { run_beside("{source}\n", "") }

@@ -34,8 +34,8 @@ pub data Clues {
 
 pub type Facts { pub readonly settled: Map<Id, Fact>, effects: Effects }
 
-pub fn Facts.new(tree: Tree, clues: Clues) -> Facts {
-  var facts = Facts { settled: Map(), effects: Effects(tree) }
+pub fn Facts.new(tree: Tree, clues: Clues, take effects: Effects) -> Facts {
+  var facts = Facts { settled: Map(), effects }
   for id: Id, node in tree.nodes {
     if is_call_of_bool(tree, clues, id) { facts.effects.mark_harmless(tree, id) }
 

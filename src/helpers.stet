@@ -22,9 +22,8 @@ pub type Helpers {
   pub readonly by_call: Map<Id, Id>,  // the definition that each call is sure to run
 }
 
-pub fn Helpers.new(tree: Tree, names: Names, privacy: Privacy) -> Helpers {
+pub fn Helpers.new(tree: Tree, names: Names, privacy: Privacy, effects: Effects) -> Helpers {
   members = Members(tree, names)
-  effects = Effects(tree)
   var by_definition = Map<Id, Helper>(), by_call = Map<Id, Id>()
   for _, variable in names.variables {
     [definition] = variable.bindings else continue

@@ -1,9 +1,8 @@
 // Retires the switches in a whole project.
-import ./constants { Constants }
 import ./patch
 import ./privacy { Place }
 import ./project { File, Project }
-import ./retire { Skipped }
+import ./retire { Definitions, Skipped }
 import ./rewrite { Job }
 import ./switches { Switches }
 
@@ -29,11 +28,11 @@ pub fn Report.new(project: Frozen<Project>, take switches: Switches) -> Report {
   }
 
   shared_switches = Frozen.of(switches)
-  var constants = Constants(project, shared_switches)
+  var definitions = Definitions(project, shared_switches)
   for at in suspects.keys().sorted() {
     file = project.files[at]
     job = Job { switches: shared_switches, place: Place { project, file: at } }
-    report.add_file(file, job, edit constants) catch e { report.skip(file.name, e) }
+    report.add_file(file, job, edit definitions) catch e { report.skip(file.name, e) }
   }
 
   for name in missing { report.messages.push("no file names the switch {name}") }
@@ -41,9 +40,9 @@ pub fn Report.new(project: Frozen<Project>, take switches: Switches) -> Report {
   report
 }
 
-fn Report.add_file(edit self, file: File, job: Job, edit constants: Constants) {
+fn Report.add_file(edit self, file: File, job: Job, edit definitions: Definitions) {
   source = file.contents.utf8() else fail Skipped { line: 0, reason: "it isn't UTF-8" }
-  retired = retire.file(source, job, edit constants)
+  retired = retire.file(source, job, edit definitions)
   @patch.append(patch.for_file(file.name, source, retired.text))
   for decision in retired.decisions {
     @messages.push("{file.name}:{decision.line}: {decision.message}")

@@ -1,9 +1,22 @@
 // Retires the switches in one file.
 import ./audit
+import ./checks
 import ./constants { Constants }
+import ./names { Names }
 import ./notes
+import ./project { Project }
+import ./properties { PropertyFinder }
 import ./python { InvalidPython }
 import ./rewrite { Job, Round }
+import ./switches { Switches }
+import ./tree { Tree }
+
+// What the folder's files define, as far as anything has asked.
+pub data Definitions { constants: Constants, properties: PropertyFinder }
+
+pub fn Definitions.new(project: Frozen<Project>, switches: Frozen<Switches>) -> Definitions {
+  Definitions { constants: Constants(project, switches), properties: PropertyFinder(project) }
+}
 
 // The line is in the file as it was read.
 pub data Decision { line: Int, message: Text }
@@ -15,7 +28,7 @@ pub data Skipped { line: Int, reason: Text }
 
 const byte_order_mark = "\u{feff}"
 
-pub fn file(source: Str, job: Job, edit constants: Constants) -> Retired {
+pub fn file(source: Str, take job: Job, edit definitions: Definitions) -> Retired {
   // No text is returned unless it has passed both checks.
   claim if succeeds {
     audit.keeps_comments returned true and Round.is_stable returned true
@@ -26,11 +39,16 @@ pub fn file(source: Str, job: Job, edit constants: Constants) -> Retired {
   ending = if source.ends_with("\n") { "" } else if source.contains("\r\n") { "\r\n" } else { "\n" }
   text = "{source.trim_prefix(mark)}{ending}"
 
-  var round = Round.first(text, job) catch InvalidPython(e) {
+  original = Tree.parse(text) catch InvalidPython(e) {
     fail Skipped { line: e.line, reason: "it isn't valid Python: {e.message}" }
   }
 
-  original = copy round.tree
+  // Nothing is dropped from a file that has no check to retire.
+  if checks.has_listed_check(original, Names(original), job.switches) {
+    job.elsewhere = definitions.properties.read_by(original, job.place.file)
+  }
+
+  var round = Round.first(original, job)
   loop {
     next = round.next() catch InvalidPython(e) {
       fail our_fault("left invalid Python: {e.message}")
@@ -44,7 +62,7 @@ pub fn file(source: Str, job: Job, edit constants: Constants) -> Retired {
 
   Retired {
     text: "{mark}{round.draft.text.trim_suffix(ending)}",
-    decisions: by_line(notes.leftovers(round, job.switches, edit constants), text),
+    decisions: by_line(notes.leftovers(round, job.switches, edit definitions.constants), text),
   }
 }
 

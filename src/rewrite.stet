@@ -16,12 +16,14 @@ import ./arguments
 import ./baseline { Baseline, Key }
 import ./checks { Check }
 import ./draft { Draft, Edit, Piece }
+import ./effects { Effects }
 import ./facts { Clues, Facts }
 import ./flow
 import ./helpers { Helper, Helpers }
 import ./logic { Condition, Joint }
 import ./names { Names, is_function }
 import ./privacy { Place, Privacy }
+import ./properties { Properties }
 import ./python { Role, Span, Value, is_in }
 import ./stores { Stores }
 import ./switches { Switches }
@@ -42,16 +44,16 @@ pub type Round {
   unreachable: Set<Id>,
 }
 
-pub data Job { switches: Frozen<Switches>, place: Place }
-
-pub fn Round.first(source: Str, take job: Job) -> Round {
-  Round.starting_from(Tree.parse(source), job)
+pub data Job {
+  switches: Frozen<Switches>,
+  place: Place,
+  elsewhere: Properties = Properties.empty(),  // those of other files that this one may read
 }
 
 // Says whether a new run on this text would find nothing to do.
-pub fn Round.is_stable(self) -> Bool { Round.starting_from(@tree, @job).plan().is_empty() }
+pub fn Round.is_stable(self) -> Bool { Round.first(@tree, @job).plan().is_empty() }
 
-fn Round.starting_from(take tree: Tree, take job: Job) -> Round {
+pub fn Round.first(take tree: Tree, take job: Job) -> Round {
   draft = Draft(tree.source)
 
   // With an empty baseline, everything counts as new, so this finds all that's so already.
@@ -69,7 +71,8 @@ fn Round.of(
   names = Names(tree)
   stores = Stores(tree, names)
   privacy = Privacy(tree, job.place)
-  helpers = Helpers(tree, names, privacy)
+  effects = Effects(tree, job.elsewhere)
+  helpers = Helpers(tree, names, privacy, effects)
 
   // A helper that stays needs all that it uses. One inside a function may have to stay, as the last
   // binding of its name.
@@ -79,7 +82,8 @@ fn Round.of(
       or is_function(tree, names.scope(helper.definition))
       or baseline.was_idle(tree, draft, helper.definition),
   )
-  facts = Facts(tree, Clues { draft, names, stores, privacy, helpers, baseline: baseline.value })
+  facts =
+    Facts(tree, Clues { draft, names, stores, privacy, helpers, baseline: baseline.value }, effects)
   unreachable = flow.unreachable(tree)
   Round {
     draft,

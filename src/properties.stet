@@ -1,0 +1,140 @@
+// Says what reading a property does, in whichever file of the folder it's defined. A property is
+// known by its name alone.
+import ./project { Project }
+import ./tree { Id, Tree, root }
+import ./words
+
+// All the properties with one name count as one.
+pub data Property {
+  acts: Bool = false,  // It calls or assigns something.
+  reads: Set<Text> = Set(),
+}
+
+fn Property.include(edit self, other: Property) {
+  @acts = @acts or other.acts
+  @reads.add_all(other.reads)
+}
+
+pub type Properties { by_name: Map<Text, Property> = Map() }
+
+pub fn Properties.empty() -> Properties { Properties {} }
+
+pub fn Properties.add_defined_in(edit self, tree: Tree) {
+  for id: Id, node in tree.nodes {
+    // Any decorator may make a method run when it's only read.
+    if node.kind == :function
+        and node.parent.kind == :class_definition
+        and tree.first(id, :decorator) is not none {
+      @by_name.get_or_insert(node.text, Property {}).include(running(tree, id))
+    }
+  }
+}
+
+fn running(tree: Tree, getter: Id) -> Property {
+  acts = tree.descendants(getter).any(id => {
+    id.kind is :call | :global_declaration
+      or id.kind is :attribute | :subscript and id.role is :target | :deleted
+  })
+
+  Property { acts, reads: attributes_read(tree, getter) }
+}
+
+// Leaves out those that are called or assigned, which have side effects whatever they are.
+fn attributes_read(tree: Tree, code: Id) -> Set<Text> {
+  attributes = tree.descendants(code).filter(id => {
+    id.kind == :attribute and id.role is not :callee | :target | :deleted
+  })
+
+  Set.of(attributes.map(id => id.text))
+}
+
+// Returns the names of those that act, or that read another that does.
+pub fn Properties.busy_names(self) -> Set<Text> {
+  var busy = Set<Text>(), readers = Map<Text, List<Text>>()
+  for name, property in @by_name {
+    if property.acts { busy.add(name) }
+    for other in property.reads { readers.get_or_insert(other, []).push(name) }
+  }
+
+  var at = 0
+  while at < busy.size {
+    name = busy.key_at(at)
+    busy.extend(readers.get(name) else [])
+    at += 1
+  }
+
+  busy
+}
+
+// Finds the properties of the folder. Parsing is slow, so a file is only parsed once some code
+// reads an attribute that it may define.
+pub type PropertyFinder {
+  project: Frozen<Project>,
+  files_by_name: Map<List<u8>, List<Size>>,
+  by_file: Map<Size, Properties?> = Map(),  // none for a file that isn't valid Python
+}
+
+pub fn PropertyFinder.new(take project: Frozen<Project>) -> PropertyFinder {
+  var files_by_name = Map<List<u8>, List<Size>>()
+  for at, file in project.files {
+    each_likely_name(file.contents, name => files_by_name.get_or_insert(name, []).push(at))
+  }
+
+  PropertyFinder { project, files_by_name }
+}
+
+// Visits the name of each property in a text that hasn't been parsed, and perhaps other names.
+fn each_likely_name(text: [u8], visit: fn([u8])) {
+  var is_decorated = false
+  for padded in text.split_in(line_ends) {
+    line = padded.trim_start()
+    if line.starts_with("@") {
+      is_decorated = is_decorated or words.first(line) is not some("staticmethod" | "classmethod")
+    } else if is_decorated and line.words().first() is some("def") {
+      words.each_in(line.cut('(').0, visit)
+      is_decorated = false
+    }
+  }
+}
+
+const line_ends = ascii_set("\r\n")
+
+// Returns the properties of the other files that this one may read, even through one another.
+pub fn PropertyFinder.read_by(edit self, tree: Tree, home: Size) -> Properties {
+  var found = Properties {}, names = attributes_read(tree, root), at = 0
+  while at < names.size {
+    name = names.key_at(at)
+    property = @find(name, home)
+    found.by_name[name] = property
+    if not property.acts { names.add_all(property.reads) }
+    at += 1
+  }
+
+  found
+}
+
+fn PropertyFinder.find(edit self, name: Str, home: Size) -> Property {
+  var found = Property {}
+  for at in @files_by_name.get(name) else [] {
+    if at == home { continue }
+
+    if not @by_file.has(at) {
+      @by_file[at] = @project.files[at].parse().map(tree => Properties.of_file(tree))
+    }
+
+    // There's no telling what a property does in a file that can't be parsed.
+    properties = @by_file[at] else return Property { acts: true }
+    if properties.by_name.get(name) is some(property) { found.include(property) }
+    if found.acts { break }
+  }
+
+  found
+}
+
+// A property that's busy through others of its own file counts as acting, which saves a search.
+fn Properties.of_file(tree: Tree) -> Properties {
+  var properties = Properties {}
+  properties.add_defined_in(tree)
+  for name in properties.busy_names() { properties.by_name[name].acts = true }
+  properties
+}
