@@ -20,19 +20,62 @@ pub type Properties { by_name: Map<Text, Property> = Map() }
 pub fn Properties.empty() -> Properties { Properties {} }
 
 pub fn Properties.add_defined_in(edit self, tree: Tree) {
+  var functions = Map<Text, List<Id>>()
   for id: Id, node in tree.nodes {
+    if node.kind is not :function | :async_function { continue }
+    functions.get_or_insert(node.text, []).push(id)
+
     // Any decorator may make a method run when it's only read.
-    if node.kind == :function
-        and node.parent.kind == :class_definition
-        and tree.first(id, :decorator) is not none {
-      @by_name.get_or_insert(node.text, Property {}).include(running(tree, id))
+    if tree.first(id, :decorator) is not none and is_in_class_body(tree, id) {
+      @add(node.text, running(tree, id))
+    }
+  }
+
+  for id: Id, node in tree.nodes {
+    if node.kind != :assignment or not is_in_class_body(tree, id) { continue }
+
+    for call in tree.descendants(id).filter(part => is_call_of_property(tree, part)) {
+      for target in tree.all(id, :target) { @add(target.text, made_by(tree, functions, call)) }
     }
   }
 }
 
+fn Properties.add(edit self, name: Str, property: Property) {
+  @by_name.get_or_insert(name, Property {}).include(property)
+}
+
+// The statement may be under an `if` or a `try` there.
+fn is_in_class_body(tree: Tree, statement: Id) -> Bool {
+  match statement.parent.kind {
+    :class_definition => true
+    :source_file | :function | :async_function => false
+    else => is_in_class_body(tree, statement.parent)
+  }
+}
+
+// That includes cached_property and the like.
+fn is_call_of_property(tree: Tree, id: Id) -> Bool {
+  id.kind == :call and tree.child(id, :callee).text.ends_with("property")
+}
+
+// What `property(getter)` does. A getter that isn't in this file may do anything.
+fn made_by(tree: Tree, functions: Map<Text, List<Id>>, call: Id) -> Property {
+  argument = tree.all(call, :argument).first_where(id => id.kind != :keyword or id.text == "fget")
+    else return Property { acts: true }
+
+  getter = if argument.kind == :keyword { tree.child(argument, :operand) } else { argument }
+  if getter.kind == :lambda { return running(tree, getter) }
+  if getter.kind != :identifier { return Property { acts: true } }
+
+  definitions = functions.get(getter.text) else return Property { acts: true }
+  var property = Property {}
+  for definition in definitions { property.include(running(tree, definition)) }
+  property
+}
+
 fn running(tree: Tree, getter: Id) -> Property {
   acts = tree.descendants(getter).any(id => {
-    id.kind is :call | :global_declaration
+    id.kind is :call | :global_declaration | :nonlocal_declaration
       or id.kind is :attribute | :subscript and id.role is :target | :deleted
   })
 
@@ -85,15 +128,25 @@ pub fn PropertyFinder.new(take project: Frozen<Project>) -> PropertyFinder {
 
 // Visits the name of each property in a text that hasn't been parsed, and perhaps other names.
 fn each_likely_name(text: [u8], visit: fn([u8])) {
-  var is_decorated = false
+  var is_decorated = false, assignment = text[..0]
   for padded in text.split_in(line_ends) {
     line = padded.trim_start()
     if line.starts_with("@") {
       is_decorated = is_decorated or words.first(line) is not some("staticmethod" | "classmethod")
-    } else if is_decorated and line.words().first() is some("def") {
+    } else if is_decorated and line.words().first() is some("def" | "async") {
       words.each_in(line.cut('(').0, visit)
       is_decorated = false
     }
+
+    // In `name = property(getter)`, the name may be on an earlier line.
+    (start, rest) = if line.contains("property (") {
+      line.cut_bytes("property (")
+    } else {
+      line.cut_bytes("property(")
+    }
+
+    if start.has('=') { assignment = start }
+    if rest is not none { words.each_in(assignment, visit) }
   }
 }
 

@@ -22,6 +22,28 @@ test "a busy property is found however its file is written" {
   )
 }
 
+test "a property counts however it's defined, in the same file or another" {
+  definition = each(
+    "class A:\n try:\n  @property\n  def token(self): return BODY\n except E: pass\n",
+    "class A:\n @property\n async def token(self): return BODY\n",
+    "class A:\n token = key = cached_property(lambda self: BODY)\n",
+    "def get(self): return BODY\nclass A:\n token = property(get, print)\n",
+  )
+
+  (body, is_busy) = each(("load()", true), ("self.label", false))
+  source = definition.replace("BODY", body)
+  expect is_read_kept(source) == is_busy and is_read_kept("", source) == is_busy
+}
+
+test "a property is busy if it assigns an outer variable, or its getter is out of sight" {
+  source = each(
+    "def f(n):\n class A:\n  @property\n  def token(self):\n   nonlocal n\n   n += 1\n",
+    "class A:\n token = property({each("imported", "Base.get", "attrgetter('b')")})\n",
+  )
+
+  expect is_read_kept(source) and is_read_kept("", source)
+}
+
 test "a property in a file that can't be parsed is taken to make a call" {
   expect is_read_kept(busy.replace("load()", "1 1"))
   expect is_read_kept(busy.replace("\n", "\r"))
