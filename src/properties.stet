@@ -166,6 +166,11 @@ pub fn PropertyFinder.read_by(edit self, tree: Tree, home: Size) -> Properties {
   found
 }
 
+// Records what a file's properties do once it's patched. A patch never adds a property.
+pub fn PropertyFinder.update(edit self, at: Size, take properties: Properties) {
+  @by_file[at] = properties
+}
+
 fn PropertyFinder.find(edit self, name: Str, home: Size) -> Property {
   var found = Property {}
   for at in @files_by_name.get(name) else [] {
@@ -185,7 +190,7 @@ fn PropertyFinder.find(edit self, name: Str, home: Size) -> Property {
 }
 
 // A property that's busy through others of its own file counts as acting, which saves a search.
-fn Properties.of_file(tree: Tree) -> Properties {
+pub fn Properties.of_file(tree: Tree) -> Properties {
   var properties = Properties {}
   properties.add_defined_in(tree)
   for name in properties.busy_names() { properties.by_name[name].acts = true }

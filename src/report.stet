@@ -2,7 +2,7 @@
 import ./patch
 import ./privacy { Place }
 import ./project { File, Project }
-import ./retire { Definitions, Skipped }
+import ./retire { Definitions, Retired, Skipped }
 import ./rewrite { Job }
 import ./switches { Switches }
 
@@ -27,12 +27,11 @@ pub fn Report.new(project: Frozen<Project>, take switches: Switches) -> Report {
     }
   }
 
-  shared_switches = Frozen.of(switches)
-  var definitions = Definitions(project, shared_switches)
-  for at in suspects.keys().sorted() {
-    file = project.files[at]
-    job = Job { switches: shared_switches, place: Place { project, file: at } }
-    report.add_file(file, job, edit definitions) catch e { report.skip(file.name, e) }
+  for at, outcome in retire_files(project, Frozen.of(switches), suspects.keys().sorted()) {
+    match outcome {
+      :retired(retired) => report.add_file(project.files[at], retired)
+      :skipped(why) => report.skip(project.files[at].name, why)
+    }
   }
 
   for name in missing { report.messages.push("no file names the switch {name}") }
@@ -40,10 +39,53 @@ pub fn Report.new(project: Frozen<Project>, take switches: Switches) -> Report {
   report
 }
 
-fn Report.add_file(edit self, file: File, job: Job, edit definitions: Definitions) {
-  source = file.contents.utf8() else fail Skipped { line: 0, reason: "it isn't UTF-8" }
-  retired = retire.file(source, job, edit definitions)
-  @patch.append(patch.for_file(file.name, source, retired.text))
+type Outcome = retired(Retired) | skipped(Skipped)
+
+fn attempt(work: fn() -> Retired fails Skipped) -> Outcome {
+  :retired(work() catch why { return :skipped(why) })
+}
+
+fn retire_files(
+  project: Frozen<Project>,
+  switches: Frozen<Switches>,
+  files: [Size],
+) -> Map<Size, Outcome> {
+  var definitions = Definitions(project, switches), outcomes = Map<Size, Outcome>()
+  for at in files {
+    outcomes[at] = attempt(() => {
+      source = project.files[at].contents.utf8()
+        else fail Skipped { line: 0, reason: "it isn't UTF-8" }
+      retire.file(source, Job { switches, place: Place { project, file: at } }, edit definitions)
+    })
+  }
+
+  // A check may have had to stay for a property's call, which the patch of another file removes. A
+  // second run would then retire it, so this run has to.
+  while resume_files(edit outcomes, edit definitions) {}
+
+  outcomes
+}
+
+// Returns whether any file has changed further.
+fn resume_files(edit outcomes: Map<Size, Outcome>, edit definitions: Definitions) -> Bool {
+  for at, outcome in outcomes {
+    if outcome is :retired(retired) { definitions.properties.update(at, retired.properties) }
+  }
+
+  var has_changed = false
+  for _, edit outcome in outcomes {
+    :retired(before) = outcome else continue
+    progress = before.unfinished else continue
+    after = attempt(() => retire.resume(progress, edit definitions))
+    if after is :retired(retired) and retired.text != before.text { has_changed = true }
+    outcome = after
+  }
+
+  has_changed
+}
+
+fn Report.add_file(edit self, file: File, retired: Retired) {
+  @patch.append(patch.for_file(file.name, file.contents, retired.text))
   for decision in retired.decisions {
     @messages.push("{file.name}:{decision.line}: {decision.message}")
   }

@@ -132,3 +132,18 @@ test "listing a constant retires its checks" {
   expect report.patch.contains("+a = True\n")
   expect not report.messages.any(message => message.contains("may check"))
 }
+
+test "a check goes in the same run as the call of the property that held it back" {
+  class = "class A:\n @property\n def NAME(self): return [1, is_enabled('on', USER)]"
+  report = report_on([
+    ("a.py", "while is_enabled('off', a.first): f()"),
+    ("b.py", class.replace("NAME", "first").replace("USER", "a.second")),
+    ("c.py", class.replace("NAME", "second").replace("USER", "a.plain")),
+  ])
+
+  expect report.patch.contains("-while is_enabled('off', a.first): f()\n")
+  decisions = report.messages.filter(message => not message.starts_with("no file names"))
+  expect decisions == ["b.py:3", "c.py:3"].map(place => {
+    "{place}: this is now always True, and the code around it may be simpler"
+  })
+}

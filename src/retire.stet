@@ -5,7 +5,7 @@ import ./constants { Constants }
 import ./names { Names }
 import ./notes
 import ./project { Project }
-import ./properties { PropertyFinder }
+import ./properties { Properties, PropertyFinder }
 import ./python { InvalidPython }
 import ./rewrite { Job, Round }
 import ./switches { Switches }
@@ -21,7 +21,14 @@ pub fn Definitions.new(project: Frozen<Project>, switches: Frozen<Switches>) -> 
 // The line is in the file as it was read.
 pub data Decision { line: Int, message: Text }
 
-pub data Retired { text: Text, decisions: List<Decision> }
+pub data Retired {
+  text: Text,
+  decisions: List<Decision>,
+  properties: Properties,  // as they are in that text
+  unfinished: Progress?,   // if a listed check had to stay
+}
+
+pub type Progress { mark: Text, ending: Text, original: Tree, round: Round }
 
 // The file has to be left as it is.
 pub data Skipped { line: Int, reason: Text }
@@ -48,21 +55,43 @@ pub fn file(source: Str, take job: Job, edit definitions: Definitions) -> Retire
     job.elsewhere = definitions.properties.read_by(original, job.place.file)
   }
 
-  var round = Round.first(original, job)
+  round = Round.first(original, job)
+  finish(Progress { mark, ending, original, round }, edit definitions)
+}
+
+// Goes on with a file, now that other files' properties may do less.
+pub fn resume(take progress: Progress, edit definitions: Definitions) -> Retired {
+  claim if succeeds {
+    audit.keeps_comments returned true and Round.is_stable returned true
+  }
+
+  elsewhere = definitions.properties.read_by(progress.round.tree, progress.round.job.place.file)
+  progress.round = progress.round.knowing(elsewhere)
+  finish(progress, edit definitions)
+}
+
+fn finish(take progress: Progress, edit definitions: Definitions) -> Retired {
   loop {
-    next = round.next() catch InvalidPython(e) {
+    next = progress.round.next() catch InvalidPython(e) {
       fail our_fault("left invalid Python: {e.message}")
     }
 
-    round = next else break
+    progress.round = next else break
   }
 
+  Progress { mark, ending, original, round } = progress
   if not audit.keeps_comments(original, round.draft) { fail our_fault("lost a comment") }
   if not round.is_stable() { fail our_fault("left work for a second run") }
 
+  has_check_left = checks.has_listed_check(round.tree, round.names, round.job.switches)
   Retired {
     text: "{mark}{round.draft.text.trim_suffix(ending)}",
-    decisions: by_line(notes.leftovers(round, job.switches, edit definitions.constants), text),
+    decisions: by_line(
+      notes.leftovers(round, round.job.switches, edit definitions.constants),
+      original.source,
+    ),
+    properties: Properties.of_file(round.tree),
+    unfinished: if has_check_left { progress } else { none },
   }
 }
 

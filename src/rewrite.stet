@@ -34,7 +34,7 @@ pub type Round {
   pub readonly draft: Draft,
   pub readonly tree: Tree,
   pub readonly names: Names,
-  job: Job,
+  pub readonly job: Job,
   baseline: Frozen<Baseline>,
   stores: Stores,
   privacy: Privacy,
@@ -48,6 +48,11 @@ pub data Job {
   switches: Frozen<Switches>,
   place: Place,
   elsewhere: Properties = Properties.empty(),  // those of other files that this one may read
+}
+
+// Returns the same round, with what's now known of the other files' properties.
+pub fn Round.knowing(take self, take elsewhere: Properties) -> Round {
+  Round.of(take @draft, take @tree, Job { ..@job, elsewhere }, @baseline)
 }
 
 // Says whether a new run on this text would find nothing to do.
