@@ -133,7 +133,7 @@ fn each_likely_name(text: [u8], visit: fn([u8])) {
     line = padded.trim_start()
     if line.starts_with("@") {
       is_decorated = is_decorated or words.first(line) is not some("staticmethod" | "classmethod")
-    } else if is_decorated and line.words().first() is some("def" | "async") {
+    } else if is_decorated and line.words().first() is some("def" | "async" | "class") {
       words.each_in(line.cut('(').0, visit)
       is_decorated = false
     }

@@ -58,6 +58,7 @@ test "other attributes are still dropped" {
       busy.replace("@property", each("", "@staticmethod", "@classmethod")),
       "'''\n{busy}'''",
       "@cached\ndef token(): return load()",
+      "@dataclass\n{busy.replace("@property", "@staticmethod")}",
       "token token",
     )
   )
