@@ -12,12 +12,16 @@ def check(n):
     return f"flags.is_enabled('switch_{n % SWITCHES}')"
 
 
+def model(name, value):
+    return f"class Model:\n    @property\n    def {name}(self):\n        return {value}\n"
+
+
 def lines(template, count):
     return "".join(template(n) for n in range(count))
 
 
 # Each file's text before and after. Every switch is off.
-files = {f"plain_{n}.py": (ORDINARY, ORDINARY) for n in range(5000)}
+files = {f"plain_{n}.py": (ORDINARY + model(f"size_{n}", "load()"),) * 2 for n in range(5000)}
 for n in range(30):
     files[f"view_{n}.py"] = (
         f"{ORDINARY}def _old_{n}():\n    pass\n\n\ndef page():\n    old = {check(n)}\n    if old:\n        return _old_{n}()\n    return new()\n",
@@ -37,13 +41,19 @@ files["helper_chain.py"] = (
     lines(lambda n: f"def _h{n}():\n    return _h{n + 1}()\n", 200) + f"def _h200():\n    return {check(0)}\nshow(_h0())\n",
     "show(False)\n",
 )
+for n in range(1000):
+    files[f"link_{n}.py"] = (model(f"link_{n}", f"self.link_{n + 1}" if n < 999 else "self.size_7"),) * 2
+files["property_chain.py"] = (f"if a.link_0 and {check(0)}:\n    b\n", "a.link_0\n")
+files["keys.py"] = (lines(lambda n: f"KEY_{n} = 'switch_{n}'\n", 10 * SWITCHES),) * 2
+files["key_checks.py"] = (lines(lambda n: f"is_enabled(keys.KEY_{n})\n", 10 * SWITCHES),) * 2
 
 Path("list").write_text(lines(lambda n: f"switch_{n} = False\n", SWITCHES))
 Path("app").mkdir()
 for name, (before, _) in files.items():
     Path("app", name).write_text(before)
 
-patch = subprocess.run([os.environ["PROGRAM"], "list", "app"], capture_output=True, check=True).stdout
-subprocess.run(["patch", "-s", "-p1", "-d", "app"], input=patch, check=True)
+result = subprocess.run([os.environ["PROGRAM"], "list", "app"], capture_output=True, check=True)
+assert result.stderr.count(b"this may check") == SWITCHES
+subprocess.run(["patch", "-s", "-p1", "-d", "app"], input=result.stdout, check=True)
 for name, (_, after) in files.items():
     assert Path("app", name).read_text() == after, name
