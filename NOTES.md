@@ -2,6 +2,7 @@
 
 ## Open questions
 - **Should `ALIAS = NEW_CHECKOUT` make ALIAS stand for the switch too?** It doesn't now, since that value has no string in it. So a check through ALIAS isn't reported.
+- **Is it right that a parameter with a listed name isn't retired?** With `ONE_TAP = True` listed, the check in `def gate(ONE_TAP)` stays and is reported, since the caller may pass any switch.
 
 ## Rules that must always hold
 1. The patched code does what the old code did with the switches at their final values.
