@@ -196,8 +196,19 @@ def problem(before, after, decisions):
             return f"log({number}) has lost a comment"
     if "def _idle" not in after or "idle = 1" not in after:
         return "code that was already unused has gone"
-    if "is_enabled" in after and "can't be replaced safely" not in decisions:
-        return "a check is left, and isn't reported"
+    return unreported_check(before, after, decisions)
+
+
+def unreported_check(before, after, decisions):
+    """Only a check with a call among its arguments may stay, and the call's number says which it was."""
+    left = set()
+    for check in re.finditer(r"is_enabled\('(\w+)'(, log\(\d+\))?", after):
+        if not check[2]:
+            return f"a plain check of {check[1]} is left"
+        left.add((before.count("\n", 0, before.index(check[0])) + 1, check[1]))
+    reported = re.findall(r":(\d+): this check of (\w+) can't be replaced safely", decisions)
+    if left != {(int(line), name) for line, name in reported}:
+        return f"the checks left are {sorted(left)}, but those reported are {reported}"
 
 
 def retire():
