@@ -1,0 +1,145 @@
+"""Writes the Python programs that behavior.py patches and runs."""
+import itertools
+import random
+
+VARIABLES = ["x", "y", "z"]
+
+
+class Author:
+    """Writes one file. Each log(n) is a call with side effects, and each n is used once."""
+
+    def __init__(self, seed):
+        self.seed = seed
+        self.random = random.Random(seed)
+        self.numbers = itertools.count(1)
+        self.step = self.random.choice(["    ", "  ", "\t"])
+        self.helpers = []
+
+    def pick(self, *makers):
+        return self.random.choice(makers)()
+
+    def chance(self, odds):
+        return self.random.random() < odds
+
+    def private(self, word):
+        """Each program has private names of its own, so that none seems to use another's."""
+        return f"_{word}_{self.seed}"
+
+    def log(self):
+        return f"log({next(self.numbers)})"
+
+    def comment(self):
+        return "  # remark" if self.chance(0.2) else ""
+
+    def check(self):
+        name = self.random.choice(["on", "off", "on", "off", "layout", "retries"])
+        return f"is_enabled('{name}', {self.log()})" if self.chance(0.1) else f"is_enabled('{name}')"
+
+    def helper_call(self):
+        if not self.helpers:
+            return self.log()
+        first, second = self.expression(0), self.pick(self.check, lambda: self.expression(0))
+        joint = self.random.choice([", ", ", b=", ",  # remark\n b="])
+        return f"{self.random.choice(self.helpers)}({first}{joint}{second})"
+
+    def expression(self, depth=2):
+        if depth == 0 or self.chance(0.3):
+            constant = lambda: self.random.choice(["True", "False", "None", "0", "2", "'grid'", self.private("state")])
+            variable = lambda: self.random.choice(VARIABLES + ["a", "b"])
+            return self.pick(self.check, self.check, self.log, variable, variable, constant)
+
+        inner = lambda: self.expression(depth - 1)
+        grouped = lambda: f"({inner()})"
+        joined = lambda word, gap: f"{gap}{word} ".join(inner() for _ in range(self.random.randint(2, 3)))
+        word = self.random.choice(["and", "or"])
+        return self.pick(
+            lambda: joined(word, " "),
+            lambda: "(\n " + joined(word, self.comment() + "\n ") + self.comment() + "\n)",
+            lambda: joined(word, " \\\n "),
+            lambda: f"not{grouped()}",
+            lambda: f"({inner()} if {grouped()} else {inner()})",
+            lambda: f"{grouped()} {self.random.choice(['==', '!='])} {grouped()}",
+            lambda: f"{grouped()} is None",
+            lambda: f"bool({inner()})",
+            lambda: f"[{self.log()} for _ in 'ab' if {grouped()}]",
+            lambda: f"(lambda: {inner()})()",
+            self.helper_call,
+        )
+
+    def simple(self, in_loop):
+        assignment = lambda: f"{self.random.choice(VARIABLES)} = {self.expression(self.random.randint(0, 2))}"
+        rare = lambda: self.pick(
+            lambda: f"assert {self.expression()}, {self.log()}",
+            lambda: "raise KeyError",
+            lambda: self.random.choice(["break", "continue"]) if in_loop else "pass",
+            lambda: f"yield {self.expression(1)}" if self.chance(0.3) else "pass",
+            lambda: f"show((z := {self.expression(1)}))",
+            lambda: f"show('''\n{self.step * 3}text\n''')",
+        )
+        return self.pick(
+            assignment, assignment, assignment, rare, self.expression, self.helper_call,
+            lambda: f"show({self.expression(1)})",
+            lambda: f"return {self.expression(1)}",
+        )
+
+    def clause(self, header, indent, depth, in_loop):
+        if self.chance(0.1):
+            return f"{indent}{header}: {self.simple(in_loop)}{self.comment()}\n"
+        return f"{indent}{header}:{self.comment()}\n" + self.block(indent + self.step, depth - 1, in_loop)
+
+    def statement(self, indent, depth, in_loop):
+        def marked():
+            number = next(self.numbers)
+            return f"{indent}# above {number}.\n{indent}log({number})  # beside {number}.\n"
+
+        def simple():
+            statements = [self.simple(in_loop) for _ in range(2 if self.chance(0.1) else 1)]
+            return f"{indent}{'; '.join(statements)}{self.comment()}\n"
+
+        def clause(header, odds=1, looping=in_loop):
+            return self.clause(header, indent, depth, looping) if self.chance(odds) else ""
+
+        def branches():
+            others = "".join(clause(f"elif {self.expression(1)}", 0.25) for _ in range(2))
+            return clause(f"if {self.expression(self.random.randint(0, 2))}") + others + clause("else", 0.5)
+
+        def loop():
+            header = self.pick(lambda: "for _ in 'ab'", lambda: f"while ({self.expression(1)}) and more()")
+            return clause(header, looping=True) + clause("else", 0.3)
+
+        def cases():
+            patterns = self.random.sample(["'grid'", "True", "0 | None", "(2 | 'list')", "y if a"], 2) + ["_"] * self.chance(0.5)
+            clauses = "".join(self.clause(f"case {pattern}", indent + self.step, depth, in_loop) for pattern in patterns)
+            return f"{indent}match {self.expression(0)}:{self.comment()}\n{clauses}"
+
+        def guarded():
+            return self.pick(
+                lambda: clause("try") + clause("except KeyError") + clause("else", 0.3) + clause("finally", 0.3),
+                lambda: clause("with Swallow()"),
+            )
+
+        above = self.random.choice(["", "", "", "\n", f"{indent}# remark\n", "# remark\n\n"])
+        if depth == 0:
+            return above + self.pick(marked, simple, simple)
+        return above + self.pick(marked, simple, simple, branches, branches, branches, loop, cases, guarded)
+
+    def block(self, indent, depth, in_loop=False):
+        return "".join(self.statement(indent, depth, in_loop) for _ in range(self.random.randint(1, 3)))
+
+    def function(self, name, depth):
+        helpers, self.helpers = self.helpers, []
+        starts = "".join(f"{self.step}{variable} = {self.pick(self.check, lambda: 'a', lambda: '1')}\n" for variable in VARIABLES)
+        self.helpers = helpers
+        body = self.pick(lambda: self.block(self.step, depth), lambda: f"{self.step}return {self.expression(1)}\n")
+        if name == "main":
+            starts += f"{self.step}idle = 1\n"
+            body = self.block(self.step, depth) + self.block(self.step, depth)
+        return f"def {name}(a, b):\n{starts}{body}\n\n"
+
+    def file(self):
+        text = f"{self.private('state')} = {self.check()}\n\n\ndef {self.private('idle')}():\n{self.step}return 1\n\n\n"
+        for name in map(self.private, ["first", "second"]):
+            text += self.function(name, 1)
+            self.helpers.append(name)
+        text += self.function("main", 2)
+        return text.replace("\n", "\r\n") if self.chance(0.1) else text
