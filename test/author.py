@@ -15,6 +15,7 @@ class Helper(NamedTuple):
 class Scope(NamedTuple):
     """What the code that's being written may use. A helper is added once it's complete, so none recurses."""
     helpers: tuple = ()
+    values: tuple = ()   # besides its variables and parameters
     assignable: tuple = ()
     depth: int = 0  # how many functions it's inside
 
@@ -28,6 +29,7 @@ class Author:
         self.numbers = itertools.count(1)
         self.step = self.random.choice(["    ", "  ", "\t"])
         self.scope = Scope()
+        self.classes = {}  # each one's private methods
 
     @contextlib.contextmanager
     def inside(self, **changes):
@@ -35,8 +37,8 @@ class Author:
         yield
         self.scope = outer
 
-    def offer(self, helper):
-        self.scope = self.scope._replace(helpers=self.scope.helpers + (helper,))
+    def offer(self, helpers=(), values=()):
+        self.scope = self.scope._replace(helpers=(*self.scope.helpers, *helpers), values=(*self.scope.values, *values))
 
     def pick(self, *makers):
         return self.random.choice(makers)()
@@ -69,9 +71,10 @@ class Author:
 
     def expression(self, depth=2):
         if depth == 0 or self.chance(0.3):
-            constant = lambda: self.random.choice(["True", "False", "None", "0", "2", "'grid'", self.private("state")])
+            constant = lambda: self.random.choice(["True", "False", "None", "0", "2", "'grid'"])
+            value = lambda: self.random.choice(self.scope.values)
             variable = lambda: self.random.choice(VARIABLES + ("a", "b"))
-            return self.pick(self.check, self.check, self.log, variable, variable, constant)
+            return self.pick(self.check, self.check, self.log, variable, variable, constant, value)
 
         inner = lambda: self.expression(depth - 1)
         grouped = lambda: f"({inner()})"
@@ -178,11 +181,68 @@ class Author:
             return f"{header}{indent}{self.step}return {result}\n"
         return header + self.body(indent + self.step, write)
 
-    def helper(self, name, indent):
+    def helper(self, name, indent, receiver="", through=""):
         default = self.pick(self.check, self.log, lambda: "True") if self.chance(0.3) else None
-        text = self.function(name, f"a, b={default}" if default else "a, b", indent, self.short_block)
-        self.offer(Helper(name, bool(default)))
+        text = self.function(name, receiver + (f"a, b={default}" if default else "a, b"), indent, self.short_block)
+        self.offer([Helper(through + name, bool(default))])
         return text
+
+    def member(self, name, class_name, outside):
+        """A method that has no `self` can't use the members before it."""
+        def without_self(decorator, receiver):
+            with self.inside(**outside._asdict()):
+                text = self.helper(name, self.step, receiver, self.random.choice(["self.", "self.", f"{class_name}."]))
+                helper = self.scope.helpers[-1]
+            self.offer([helper])
+            return f"{self.step}@{decorator}\n{text}"
+
+        def getter():
+            indent = self.step * 2
+            body = self.pick(
+                lambda: f"{indent}return {self.check()}\n",
+                lambda: f"{indent}return {self.random.choice(self.scope.values)}\n",
+                lambda: f"{indent}a = b = 1\n" + self.body(indent, self.short_block),
+            )
+            self.offer(values=[f"self.{name}"])
+            return f"{self.step}@property\n{self.step}def {name}(self):\n{body}"
+
+        def attribute():
+            self.offer(values=[f"self.{name}"])
+            return f"{self.step}{name} = {self.check()}\n"
+
+        method = lambda: self.helper(name, self.step, "self, ", "self.")
+        return self.pick(
+            method, method, getter, attribute,
+            lambda: without_self("staticmethod", ""), lambda: without_self("classmethod", "cls, "),
+        )
+
+    def class_definition(self, base=None):
+        """Its public method uses its private members, which may replace those of its base."""
+        name = f"Class{next(self.numbers)}"
+        inherited = self.classes[base] if base else []
+        names = [self.private(f"member{next(self.numbers)}") for _ in range(self.random.randint(1, 3))]
+        names = [f"_{member}" if self.chance(0.15) else member for member in names]
+
+        outside = self.scope
+        with self.inside():
+            parts = [self.override(helper) for helper in inherited if self.chance(0.5)]
+            self.offer(inherited)
+            parts += [self.member(member, name, outside) for member in names]
+            parts.append(self.function(f"run{name}", "self, a, b", self.step, lambda indent: self.block(indent, 1)))
+            methods = [helper for helper in self.scope.helpers if helper.callee.startswith("self._m")]
+
+        self.classes[name] = methods
+        self.offer([Helper(f"{name}().run{owner}") for owner in [base, name] if owner])
+        self.offer(helper._replace(callee=helper.callee.replace("self", f"{name}()")) for helper in methods if self.chance(0.1))
+        return f"class {name}({base or ''}):\n" + "\n".join(parts)
+
+    def override(self, helper):
+        name = helper.callee.removeprefix("self.")
+        return self.pick(
+            lambda: self.function(name, "self, a, b=1", self.step, self.short_block),
+            lambda: f"{self.step}{name} = lambda self, a, b=1: {self.expression(1)}\n",
+            lambda: f"{self.step}def __init__(self): self.{name} = lambda a, b=1: {self.expression(1)}\n",
+        )
 
     def main(self):
         write = lambda indent: f"{indent}idle = 1\n" + self.block(indent, 2) + self.block(indent, 2)
@@ -190,6 +250,9 @@ class Author:
 
     def file(self):
         parts = [f"{self.private('state')} = {self.check()}\n", f"def {self.private('idle')}():\n{self.step}return 1\n"]
+        self.offer(values=[self.private("state")])
         parts += [self.helper(self.private(word), "") for word in ["first", "second"]]
+        while len(self.classes) < 2 and self.chance(0.5):
+            parts.append(self.class_definition(self.random.choice([None, *self.classes, *self.classes])))
         text = "\n\n".join(parts + [self.main()])
         return text.replace("\n", "\r\n") if self.chance(0.1) else text

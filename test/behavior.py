@@ -41,15 +41,24 @@ def run(source, seed):
     world = {
         "is_enabled": lambda name, *_: SWITCHES[name],
         "show": lambda value: trace.append(plain(value)),
-        "log": log, "more": more, "Swallow": Swallow,
+        "log": log, "more": more, "Swallow": Swallow, "x": "global", "y": None, "z": 0,
     }
-    try:
-        exec(source, world)
-        result = world["main"](answers.choice([0, 1, "grid"]), answers.choice([False, True]))
-        trace.append([plain(item) for item in result] if hasattr(result, "send") else plain(result))
-    except (KeyError, AssertionError) as error:
-        trace.append(type(error).__name__)
+    exec(source, world)
+    for entry in entries(world):
+        try:
+            result = entry(answers.choice([0, 1, "grid"]), answers.choice([False, True]))
+            trace.append([plain(item) for item in result] if hasattr(result, "send") else plain(result))
+        except (KeyError, AssertionError) as error:
+            trace.append(type(error).__name__)
     return trace
+
+
+def entries(world):
+    """Yields the public functions and methods."""
+    yield world["main"]
+    for name, found in world.items():
+        if name.startswith("Class"):
+            yield from (getattr(found(), method) for method in dir(found) if method.startswith("run"))
 
 
 def problem(before, after, decisions):
