@@ -10,6 +10,7 @@ VARIABLES = ("x", "y", "z")
 class Helper(NamedTuple):
     callee: str
     has_default: bool = False
+    is_async: bool = False
 
 
 class Scope(NamedTuple):
@@ -18,6 +19,8 @@ class Scope(NamedTuple):
     values: tuple = ()   # besides its variables and parameters
     assignable: tuple = ()
     depth: int = 0  # how many functions it's inside
+    is_async: bool = False
+    is_stream: bool = False  # An async function may yield or return a value, but not both.
 
 
 class Author:
@@ -28,6 +31,7 @@ class Author:
         self.random = random.Random(seed)
         self.numbers = itertools.count(1)
         self.step = self.random.choice(["    ", "  ", "\t"])
+        self.async_odds = self.random.choice([0, 0, 0.3, 0.8])
         self.scope = Scope()
         self.classes = {}  # each one's private methods
 
@@ -53,12 +57,19 @@ class Author:
     def log(self):
         return f"log({next(self.numbers)})"
 
+    def effect(self):
+        return f"(await pause({next(self.numbers)}))" if self.scope.is_async and self.chance(0.4) else self.log()
+
+    def maybe_async(self, header):
+        return f"async {header}" if self.scope.is_async and self.chance(0.5) else header
+
     def comment(self):
         return "  # remark" if self.chance(0.2) else ""
 
     def check(self):
         name = self.random.choice(["on", "off", "on", "off", "layout", "retries"])
-        return f"is_enabled('{name}', {self.log()})" if self.chance(0.1) else f"is_enabled('{name}')"
+        arguments = f"'{name}', {self.log()}" if self.chance(0.1) else f"'{name}'"
+        return f"await fetch_flag({arguments})" if self.scope.is_async and self.chance(0.4) else f"is_enabled({arguments})"
 
     def helper_call(self):
         if not self.scope.helpers:
@@ -67,14 +78,26 @@ class Author:
         arguments = self.expression(0)
         if not helper.has_default or self.chance(0.5):
             arguments += self.random.choice([", ", ", b=", ",  # remark\n b="]) + self.pick(self.check, lambda: self.expression(0))
-        return f"{helper.callee}({arguments})"
+        call = f"{helper.callee}({arguments})"
+        if not helper.is_async or self.chance(0.1):
+            return call
+        return f"await {call}" if self.scope.is_async else f"finish({call})"
+
+    def plain_expression(self, depth):
+        """One that has no await."""
+        with self.inside(is_async=False):
+            return self.expression(depth)
+
+    def loop_header(self):
+        header = self.maybe_async("for")
+        return f"{header} _ in {'turns()' if header != 'for' else repr('ab')}"
 
     def expression(self, depth=2):
         if depth == 0 or self.chance(0.3):
             constant = lambda: self.random.choice(["True", "False", "None", "0", "2", "'grid'"])
             value = lambda: self.random.choice(self.scope.values)
             variable = lambda: self.random.choice(VARIABLES + ("a", "b"))
-            return self.pick(self.check, self.check, self.log, variable, variable, constant, value)
+            return self.pick(self.check, self.check, self.effect, variable, variable, constant, value)
 
         inner = lambda: self.expression(depth - 1)
         grouped = lambda: f"({inner()})"
@@ -89,8 +112,8 @@ class Author:
             lambda: f"{grouped()} {self.random.choice(['==', '!='])} {grouped()}",
             lambda: f"{grouped()} is None",
             lambda: f"bool({inner()})",
-            lambda: f"[{self.log()} for _ in 'ab' if {grouped()}]",
-            lambda: f"(lambda: {inner()})()",
+            lambda: f"[{self.log()} {self.loop_header()} if {grouped()}]",
+            lambda: f"(lambda: {self.plain_expression(depth - 1)})()",
             self.helper_call,
         )
 
@@ -100,15 +123,18 @@ class Author:
             lambda: f"assert {self.expression()}, {self.log()}",
             lambda: "raise KeyError",
             lambda: self.random.choice(["break", "continue"]) if in_loop else "pass",
-            lambda: f"yield {self.expression(1)}" if self.chance(0.3) else "pass",
+            lambda: f"yield {self.expression(1)}" if self.may_yield() else "pass",
             lambda: f"show(({self.scope.assignable[-1]} := {self.expression(1)}))",
             lambda: f"show('''\n{self.step * 3}text\n''')",
         )
         return self.pick(
             assignment, assignment, assignment, rare, self.expression, self.helper_call,
             lambda: f"show({self.expression(1)})",
-            lambda: f"return {self.expression(1)}",
+            lambda: "return" if self.scope.is_stream else f"return {self.expression(1)}",
         )
+
+    def may_yield(self):
+        return self.scope.is_stream if self.scope.is_async else self.chance(0.3)
 
     def clause(self, header, indent, depth, in_loop):
         if self.chance(0.1):
@@ -132,7 +158,7 @@ class Author:
             return clause(f"if {self.expression(self.random.randint(0, 2))}") + others + clause("else", 0.5)
 
         def loop():
-            header = self.pick(lambda: "for _ in 'ab'", lambda: f"while ({self.expression(1)}) and more()")
+            header = self.pick(self.loop_header, lambda: f"while ({self.expression(1)}) and more()")
             return clause(header, looping=True) + clause("else", 0.3)
 
         def cases():
@@ -144,7 +170,7 @@ class Author:
         def guarded():
             return self.pick(
                 lambda: clause("try") + clause("except KeyError") + clause("else", 0.3) + clause("finally", 0.3),
-                lambda: clause("with Swallow()"),
+                lambda: clause(self.maybe_async("with Swallow()")),
             )
 
         above = self.random.choice(["", "", "", "\n", f"{indent}# remark\n", "# remark\n\n"])
@@ -173,18 +199,24 @@ class Author:
     def short_block(self, indent):
         return self.pick(lambda: self.block(indent, 1), lambda: f"{indent}return {self.expression(1)}\n")
 
-    def function(self, name, parameters, indent, write):
+    def function(self, name, parameters, indent, write, is_async=False):
         """Some are nothing but a result, as those that wrap a check often are."""
-        header = f"{indent}def {name}({parameters}):{self.comment()}\n"
-        if name != "main" and self.chance(0.3):
-            result = self.pick(self.check, lambda: f"not {self.check()}", lambda: f"b and {self.check()}")
-            return f"{header}{indent}{self.step}return {result}\n"
-        return header + self.body(indent + self.step, write)
+        header = f"{indent}{'async ' * is_async}def {name}({parameters}):{self.comment()}\n"
+        with self.inside(is_async=is_async, is_stream=is_async and name == "main" and self.chance(0.3)):
+            if name != "main" and self.chance(0.3):
+                result = self.pick(self.check, lambda: f"not {self.check()}", lambda: f"b and {self.check()}")
+                return f"{header}{indent}{self.step}return {result}\n"
+            return header + self.body(indent + self.step, write)
+
+    def wants_async(self):
+        return self.chance(self.async_odds)
 
     def helper(self, name, indent, receiver="", through=""):
         default = self.pick(self.check, self.log, lambda: "True") if self.chance(0.3) else None
-        text = self.function(name, receiver + (f"a, b={default}" if default else "a, b"), indent, self.short_block)
-        self.offer([Helper(through + name, bool(default))])
+        helper = Helper(through + name, bool(default), self.wants_async())
+        parameters = receiver + (f"a, b={default}" if default else "a, b")
+        text = self.function(name, parameters, indent, self.short_block, helper.is_async)
+        self.offer([helper])
         return text
 
     def member(self, name, class_name, outside):
@@ -223,30 +255,31 @@ class Author:
         names = [self.private(f"member{next(self.numbers)}") for _ in range(self.random.randint(1, 3))]
         names = [f"_{member}" if self.chance(0.15) else member for member in names]
 
-        outside = self.scope
+        outside, is_async = self.scope, self.wants_async()
         with self.inside():
             parts = [self.override(helper) for helper in inherited if self.chance(0.5)]
             self.offer(inherited)
             parts += [self.member(member, name, outside) for member in names]
-            parts.append(self.function(f"run{name}", "self, a, b", self.step, lambda indent: self.block(indent, 1)))
+            parts.append(self.function(f"run{name}", "self, a, b", self.step, lambda indent: self.block(indent, 1), is_async))
             methods = [helper for helper in self.scope.helpers if helper.callee.startswith("self._m")]
 
         self.classes[name] = methods
-        self.offer([Helper(f"{name}().run{owner}") for owner in [base, name] if owner])
+        self.offer([Helper(f"{name}().run{name}", is_async=is_async)])
         self.offer(helper._replace(callee=helper.callee.replace("self", f"{name}()")) for helper in methods if self.chance(0.1))
         return f"class {name}({base or ''}):\n" + "\n".join(parts)
 
     def override(self, helper):
         name = helper.callee.removeprefix("self.")
-        return self.pick(
-            lambda: self.function(name, "self, a, b=1", self.step, self.short_block),
+        method = lambda: self.function(name, "self, a, b=1", self.step, self.short_block, helper.is_async)
+        return method() if helper.is_async else self.pick(
+            method,
             lambda: f"{self.step}{name} = lambda self, a, b=1: {self.expression(1)}\n",
             lambda: f"{self.step}def __init__(self): self.{name} = lambda a, b=1: {self.expression(1)}\n",
         )
 
     def main(self):
         write = lambda indent: f"{indent}idle = 1\n" + self.block(indent, 2) + self.block(indent, 2)
-        return self.function("main", "a, b", "", write)
+        return self.function("main", "a, b", "", write, self.wants_async())
 
     def file(self):
         parts = [f"{self.private('state')} = {self.check()}\n", f"def {self.private('idle')}():\n{self.step}return 1\n"]

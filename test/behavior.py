@@ -7,11 +7,13 @@ import random
 import re
 import subprocess
 import sys
+import types
 import warnings
 from pathlib import Path
 
 from author import Author
 
+FORMS = "check is_enabled(SWITCH)\ncheck await fetch_flag(SWITCH)\n"
 SWITCHES = {"on": True, "off": False, "layout": "grid", "retries": 0}
 
 
@@ -22,13 +24,19 @@ class Swallow:
     def __exit__(self, kind, *_):
         return kind is KeyError
 
+    async def __aenter__(self):
+        pass
+
+    async def __aexit__(self, kind, *_):
+        return kind is KeyError
+
 
 def run(source, seed):
     """Returns all that can be seen of one run."""
-    trace, answers, turns = [], random.Random(seed), itertools.count()
+    trace, answers, count = [], random.Random(seed), itertools.count()
 
     def plain(value):
-        return "generator" if hasattr(value, "send") else repr(value)
+        return type(value).__name__ if hasattr(value, "send") else repr(value)
 
     def log(number):
         trace.append(number)
@@ -36,18 +44,51 @@ def run(source, seed):
 
     def more():
         trace.append("more")
-        return next(turns) < 5
+        return next(count) < 5
+
+    @types.coroutine
+    def pause(number):
+        yield
+        return log(number)
+
+    async def turns():
+        for turn in "ab":
+            yield await pause(turn)
+
+    async def fetch_flag(name, *_):
+        return SWITCHES[name]
+
+    def finish(coroutine):
+        try:
+            while True:
+                coroutine.send(None)
+                trace.append("paused")
+        except StopIteration as end:
+            return end.value
+
+    async def gather(stream):
+        return [plain(item) async for item in stream]
+
+    def outcome(result):
+        match result:
+            case types.GeneratorType():
+                return "generator", [plain(item) for item in result]
+            case types.AsyncGeneratorType():
+                return "stream", finish(gather(result))
+            case types.CoroutineType():
+                return "coroutine", plain(finish(result))
+        return plain(result)
 
     world = {
         "is_enabled": lambda name, *_: SWITCHES[name],
         "show": lambda value: trace.append(plain(value)),
         "log": log, "more": more, "Swallow": Swallow, "x": "global", "y": None, "z": 0,
+        "pause": pause, "turns": turns, "fetch_flag": fetch_flag, "finish": finish,
     }
     exec(source, world)
     for entry in entries(world):
         try:
-            result = entry(answers.choice([0, 1, "grid"]), answers.choice([False, True]))
-            trace.append([plain(item) for item in result] if hasattr(result, "send") else plain(result))
+            trace.append(outcome(entry(answers.choice([0, 1, "grid"]), answers.choice([False, True]))))
         except (KeyError, AssertionError) as error:
             trace.append(type(error).__name__)
     return trace
@@ -56,7 +97,7 @@ def run(source, seed):
 def entries(world):
     """Yields the public functions and methods."""
     yield world["main"]
-    for name, found in world.items():
+    for name, found in list(world.items()):
         if name.startswith("Class"):
             yield from (getattr(found(), method) for method in dir(found) if method.startswith("run"))
 
@@ -77,7 +118,7 @@ def problem(before, after, decisions):
 def unreported_check(before, after, decisions):
     """Only a check with a call among its arguments may stay, and the call's number says which it was."""
     left = set()
-    for check in re.finditer(r"is_enabled\('(\w+)'(, log\(\d+\))?", after):
+    for check in re.finditer(r"(?:is_enabled|fetch_flag)\('(\w+)'(, log\(\d+\))?", after):
         if not check[2]:
             return f"a plain check of {check[1]} is left"
         left.add((before.count("\n", 0, before.index(check[0])) + 1, check[1]))
@@ -102,7 +143,7 @@ def is_python(source):
 
 def main(count=300, first_seed=0):
     warnings.simplefilter("ignore")
-    Path("list").write_text("".join(f"{name} = {value!r}\n" for name, value in SWITCHES.items()))
+    Path("list").write_text(FORMS + "".join(f"{name} = {value!r}\n" for name, value in SWITCHES.items()))
 
     Path("app").mkdir()
     sources = (Author(seed).file() for seed in itertools.count(first_seed))
