@@ -13,6 +13,13 @@ class Helper(NamedTuple):
     is_async: bool = False
 
 
+class Library(NamedTuple):
+    name: str
+    helpers: list
+    values: list
+    classes: dict
+
+
 class Scope(NamedTuple):
     """What the code that's being written may use. A helper is added once it's complete, so none recurses."""
     helpers: tuple = ()
@@ -24,7 +31,7 @@ class Scope(NamedTuple):
 
 
 class Author:
-    """Writes one file. Each log(n) is a call with side effects, and each n is used once."""
+    """Writes one program. Each log(n) is a call with side effects, and each n is used once."""
 
     def __init__(self, seed):
         self.seed = seed
@@ -33,7 +40,8 @@ class Author:
         self.step = self.random.choice(["    ", "  ", "\t"])
         self.async_odds = self.random.choice([0, 0, 0.3, 0.8])
         self.scope = Scope()
-        self.classes = {}  # each one's private methods
+        self.classes = {}  # those in the file that's being written or imported, with their private methods
+        self.state = None  # that file's private variable
 
     @contextlib.contextmanager
     def inside(self, **changes):
@@ -190,6 +198,9 @@ class Author:
         own = self.random.sample(VARIABLES, self.random.randint(1, 3)) if outer.depth else list(VARIABLES)
         shared = [name for name in VARIABLES if outer.depth and name not in own and self.chance(0.4)]
         text = f"{indent}nonlocal {', '.join(shared)}\n" if shared else ""
+        if self.chance(0.05):
+            text += f"{indent}global {self.state}\n"
+            shared.append(self.state)
         text += "".join(f"{indent}{name} = {self.pick(self.check, lambda: 'a', lambda: '1')}\n" for name in own)
         with self.inside(assignable=tuple(own + shared), depth=outer.depth + 1):
             if not outer.depth and self.chance(0.3):
@@ -277,15 +288,73 @@ class Author:
             lambda: f"{self.step}def __init__(self): self.{name} = lambda a, b=1: {self.expression(1)}\n",
         )
 
-    def main(self):
-        write = lambda indent: f"{indent}idle = 1\n" + self.block(indent, 2) + self.block(indent, 2)
+    def main(self, depth):
+        write = lambda indent: f"{indent}idle = 1\n" + self.block(indent, depth) + self.block(indent, depth)
         return self.function("main", "a, b", "", write, self.wants_async())
 
-    def file(self):
-        parts = [f"{self.private('state')} = {self.check()}\n", f"def {self.private('idle')}():\n{self.step}return 1\n"]
-        self.offer(values=[self.private("state")])
-        parts += [self.helper(self.private(word), "") for word in ["first", "second"]]
-        while len(self.classes) < 2 and self.chance(0.5):
+    def imports(self, library):
+        """Takes up some of another file's private names, each in one of the ways that Python has."""
+        def reach(name):
+            alias = self.private(f"alias{next(self.numbers)}")
+            return self.random.choice([
+                (f"import {library.name}", f"{library.name}.{name}"),
+                (f"import {library.name} as {alias}", f"{alias}.{name}"),
+                (f"import {library.name}", f"getattr({library.name}, '{name}')"),
+                (f"from {library.name} import {name} as {alias}", alias),
+                (f"from {library.name} import (\n{self.step}{name},\n)", name),
+            ])
+
+        lines = []
+        for helper in library.helpers:
+            if self.chance(0.4):
+                line, callee = reach(helper.callee)
+                lines.append(line)
+                self.offer([helper._replace(callee=callee)])
+            elif not helper.is_async and self.chance(0.1):
+                lines.append(f"import {library.name}; {library.name}.{helper.callee} = lambda a, b=1: {self.log()}")
+        for name in library.values:
+            if self.chance(0.4):
+                line, value = reach(name)
+                lines.append(line)
+                self.offer(values=[value])
+            elif self.chance(0.2):
+                lines.append(f"import {library.name}; {library.name}.{name} = {self.log()}")
+        for name, methods in library.classes.items():
+            if self.chance(0.7):
+                lines.append(f"from {library.name} import {name}")
+                self.classes[name] = methods
+        return "".join(f"{line}\n" for line in lines)
+
+    def file(self, name, libraries, is_last):
+        """Returns its text, and what the next files may import. That includes what it has imported itself."""
+        self.scope, self.classes = Scope(), {}
+        parts = ["".join(self.imports(library) for library in libraries)]
+
+        # Now and then, two files have a private name in common.
+        def own(word):
+            shared = self.private(word)
+            return shared if shared not in parts[0] and self.chance(0.3) else self.private(f"{word}{next(self.numbers)}")
+
+        self.state = own("state")
+        parts += [f"{self.state} = {self.check()}\n", f"def {own('idle')}():\n{self.step}return 1\n"]
+        self.offer(values=[self.state])
+        parts += [self.helper(own(word), "") for word in ["first", "second"]]
+        for _ in range(self.random.choice([0, 0, 1, 2])):
             parts.append(self.class_definition(self.random.choice([None, *self.classes, *self.classes])))
-        text = "\n\n".join(parts + [self.main()])
-        return text.replace("\n", "\r\n") if self.chance(0.1) else text
+        parts.append(self.main(2 if is_last else 1))
+
+        text = "\n\n".join(filter(None, parts))
+        helpers = [helper for helper in self.scope.helpers if helper.callee.isidentifier()]
+        library = Library(name, helpers, list(filter(str.isidentifier, self.scope.values)), self.classes)
+        return text.replace("\n", "\r\n") if self.chance(0.1) else text, library
+
+    def program(self):
+        """Returns each file's path and text. A file only imports those before it."""
+        files, libraries, count = {}, [], self.random.choice([1, 1, 2, 3])
+        for at in range(count):
+            name = f"module{self.seed}_{at}"
+            path = f"{name}/__init__.py" if self.chance(0.1) else f"{name}.py"
+            imported = [library for library in libraries if library is libraries[-1] or self.chance(0.5)]
+            files[path], library = self.file(name, imported, at == count - 1)
+            libraries.append(library)
+        return files

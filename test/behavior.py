@@ -1,6 +1,8 @@
 #!/usr/bin/env python3
-"""Generates Python files full of switches, patches them with the built program, and has Python itself
-run each one before and after. Usage: behavior.py [FILES [SEED]]"""
+"""Generates Python programs full of switches, patches them with the built program, and has Python itself
+run each one before and after. Usage: behavior.py [PROGRAMS [SEED]]"""
+import builtins
+import collections
 import itertools
 import os
 import random
@@ -31,7 +33,7 @@ class Swallow:
         return kind is KeyError
 
 
-def run(source, seed):
+def run(program, seed):
     """Returns all that can be seen of one run."""
     trace, answers, count = [], random.Random(seed), itertools.count()
 
@@ -79,14 +81,20 @@ def run(source, seed):
                 return "coroutine", plain(finish(result))
         return plain(result)
 
-    world = {
+    modules = {}
+    world = vars(builtins) | {
+        "__import__": lambda name, *_: modules.get(name) or __import__(name),
         "is_enabled": lambda name, *_: SWITCHES[name],
         "show": lambda value: trace.append(plain(value)),
         "log": log, "more": more, "Swallow": Swallow, "x": "global", "y": None, "z": 0,
         "pause": pause, "turns": turns, "fetch_flag": fetch_flag, "finish": finish,
     }
-    exec(source, world)
-    for entry in entries(world):
+    for path, code in program.items():
+        name = path.removesuffix(".py").removesuffix("/__init__")
+        modules[name] = types.ModuleType(name)
+        modules[name].__builtins__ = world
+        exec(code, vars(modules[name]))
+    for entry in [entry for module in modules.values() for entry in entries(module)]:
         try:
             trace.append(outcome(entry(answers.choice([0, 1, "grid"]), answers.choice([False, True]))))
         except (KeyError, AssertionError) as error:
@@ -94,25 +102,35 @@ def run(source, seed):
     return trace
 
 
-def entries(world):
+def entries(module):
     """Yields the public functions and methods."""
-    yield world["main"]
-    for name, found in list(world.items()):
-        if name.startswith("Class"):
+    yield module.main
+    for name, found in vars(module).items():
+        if name.startswith("Class") and found.__module__ == module.__name__:
             yield from (getattr(found(), method) for method in dir(found) if method.startswith("run"))
 
 
-def problem(before, after, decisions):
-    old, new = compile(before, "before", "exec"), compile(after, "after", "exec")
+def changed_behavior(before, after):
+    old, new = ({path: compile(text, path, "exec") for path, text in program.items()} for program in (before, after))
     for seed in range(12):
-        if run(old, seed) != run(new, seed):
-            return f"run {seed} differs:\n{run(old, seed)}\n{run(new, seed)}"
+        expected = run(old, seed)
+        try:
+            found = run(new, seed)
+        except Exception as error:
+            found = error
+        if found != expected:
+            return f"run {seed} differs:\n{expected}\n{found!r}"
+
+
+def lost_comment(before, after):
     for number in re.findall(r"# beside (\d+)\.", before):
         if f"log({number})" in after and not (f"# above {number}." in after and f"# beside {number}." in after):
             return f"log({number}) has lost a comment"
+
+
+def lost_idle_code(after):
     if "def _idle" not in after or "idle = 1" not in after:
         return "code that was already unused has gone"
-    return unreported_check(before, after, decisions)
 
 
 def unreported_check(before, after, decisions):
@@ -127,38 +145,45 @@ def unreported_check(before, after, decisions):
         return f"the checks left are {sorted(left)}, but those reported are {reported}"
 
 
+def problem(before, after, decisions):
+    for path, text in before.items():
+        own = "\n".join(decisions[path])
+        if found := lost_comment(text, after[path]) or lost_idle_code(after[path]) or unreported_check(text, after[path], own):
+            return f"{path}: {found}"
+    return changed_behavior(before, after)
+
+
 def retire():
+    """Returns the patch, and each file's decisions."""
     result = subprocess.run([os.environ["PROGRAM"], "list", "app"], capture_output=True)
-    skipped = [line for line in result.stderr.decode().splitlines() if "skipped" in line]
-    assert result.returncode == 0, skipped or result.stderr
-    return result.stdout, result.stderr.decode()
+    lines = result.stderr.decode().splitlines()
+    assert result.returncode == 0, [line for line in lines if "skipped" in line] or result.stderr
+    decisions = collections.defaultdict(list)
+    for line in lines:
+        decisions[line.partition(":")[0]].append(line)
+    return result.stdout, decisions
 
 
-def is_python(source):
-    try:
-        return compile(source, "generated", "exec")
-    except SyntaxError:
-        return None
+def listing(program):
+    return "".join(f"# --- {path}\n{text}" for path, text in program.items())
 
 
 def main(count=300, first_seed=0):
     warnings.simplefilter("ignore")
     Path("list").write_text(FORMS + "".join(f"{name} = {value!r}\n" for name, value in SWITCHES.items()))
-
-    Path("app").mkdir()
-    sources = (Author(seed).file() for seed in itertools.count(first_seed))
-    files = {f"file{at}.py": text for at, text in zip(range(count), filter(is_python, sources))}
-    for name, text in files.items():
-        Path("app", name).write_bytes(text.encode())
+    programs = {seed: Author(seed).program() for seed in range(first_seed, first_seed + count)}
+    for program in programs.values():
+        for path, text in program.items():
+            Path("app", path).parent.mkdir(parents=True, exist_ok=True)
+            Path("app", path).write_bytes(text.encode())
 
     patch, decisions = retire()
     subprocess.run(["patch", "-s", "-p1", "--binary", "-d", "app"], input=patch, check=True)
-    for name, before in files.items():
-        after = Path("app", name).read_bytes().decode()
-        own = "\n".join(re.findall(rf"^{name}:.*", decisions, re.MULTILINE))
-        if found := problem(before, after, own):
-            sys.exit(f"{before}\n--- became ---\n{after}\n{name}: {found}")
-    assert retire()[0] == b"", "a second run changed something"
+    for seed, before in programs.items():
+        after = {path: Path("app", path).read_bytes().decode() for path in before}
+        if found := problem(before, after, decisions):
+            sys.exit(f"{listing(before)}\n--- became ---\n{listing(after)}\nprogram {seed}: {found}")
+    assert (again := retire()[0]) == b"", f"a second run changed something:\n{again.decode()}"
 
 
 main(*map(int, sys.argv[1:]))
