@@ -35,6 +35,15 @@ test "helpers that only dropped code used go, with their comments" {
       """
 }
 
+test "so do helpers that call one another through a nested function" {
+  helpers = each(
+    "def _old():\n  def step(): _old()\n  step()\ndef f():\n",
+    "def f():\n  def _old(): step()\n  def step(): _old()\n",
+  )
+
+  expect rewritten("{helpers}  if OFF: _old()\n  g") == "def f():\n  g"
+}
+
 test "a helper that was already unused stays, with all that it uses" {
   idle = "def _a(): _b()\ndef _b(): _a()\ndef _idle(): _old()\ndef _old(): pass\n"
   expect rewritten("{idle}if OFF: _old()\ng") == "{idle}g"

@@ -79,13 +79,10 @@ fn Round.of(
   effects = Effects(tree, job.elsewhere)
   helpers = Helpers(tree, names, privacy, effects)
 
-  // A helper that stays needs all that it uses. One inside a function may have to stay, as the last
-  // binding of its name.
+  // A helper that stays needs all that it uses.
   used_helpers = helpers.used(
     tree,
-    helper => not helper.is_removable()
-      or is_function(tree, names.scope(helper.definition))
-      or baseline.was_idle(tree, draft, helper.definition),
+    helper => not helper.is_removable() or baseline.was_idle(tree, draft, helper.definition),
   )
   facts =
     Facts(tree, Clues { draft, names, stores, privacy, helpers, baseline: baseline.value }, effects)

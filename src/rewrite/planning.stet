@@ -81,6 +81,9 @@ fn Round.is_needed(self, id: Id, stays: fn(Id) -> Bool) -> Bool {
     )
   }
 
+  // Only other spare helpers can still name it, and they all go.
+  if @is_spare_helper(id) { return false }
+
   variable.scope == scope
     and is_function(@tree, scope)
     and not variable.bindings.any(other => @names.scope(other) == scope and stays(other))

@@ -28,9 +28,12 @@ fn Round.remove_assignment(self, statement: Id) -> Edit? {
   @replacing(statement.span, calls)
 }
 
+fn Round.is_spare_helper(self, id: Id) -> Bool {
+  @helpers.by_definition.get(id) is some(helper) and helper.is_removable() and @has_lost_its_use(id)
+}
+
 fn Round.remove_helper(self, definition: Id) -> Edit? {
-  helper = try @helpers.by_definition.get(definition)
-  if not helper.is_removable() or not @has_lost_its_use(definition) { return none }
+  if not @is_spare_helper(definition) { return none }
 
   @removal_from(definition, @tree.lead_start(definition.span.start))
 }
