@@ -44,6 +44,11 @@ test "so do helpers that call one another through a nested function" {
   expect rewritten("{helpers}  if OFF: _old()\n  g") == "def f():\n  g"
 }
 
+test "a variable and a helper that name each other stay" {
+  cycle = "def _old(): _TABLE[0]()\n_TABLE = [_old]\n"
+  expect rewritten("{cycle}if OFF: _old()\ng") == "{cycle}g"
+}
+
 test "a helper that was already unused stays, with all that it uses" {
   idle = "def _a(): _b()\ndef _b(): _a()\ndef _idle(): _old()\ndef _old(): pass\n"
   expect rewritten("{idle}if OFF: _old()\ng") == "{idle}g"

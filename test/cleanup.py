@@ -1,0 +1,275 @@
+#!/usr/bin/env python3
+"""Generates programs together with what each has to become, and expects just that of the built program:
+no dead branch is left, nor a variable or a helper that only dropped code used, and nothing else has gone.
+Usage: cleanup.py [PROGRAMS [SEED]]"""
+import ast
+import difflib
+import itertools
+import os
+import random
+import subprocess
+import sys
+import textwrap
+from pathlib import Path
+from typing import NamedTuple
+
+LIST = "on = True\noff = False\nlayout = 'grid'\nretries = 0\n"
+VALUES = ("variable", "property")
+CHECKS = {
+    True: ["is_enabled('on')", "is_enabled('layout') == 'grid'", "is_enabled('retries') < 1"],
+    False: ["is_enabled('off')", "is_enabled('layout') in ('list', None)", "is_enabled('retries')"],
+}
+
+
+class Code(NamedTuple):
+    before: str = ""
+    after: str = ""
+    uses: tuple = ()  # the definitions that `after` names
+
+
+def code(template, *parts):
+    """Puts a part in place of each {}."""
+    before, after = template.format(*(part.before for part in parts)), template.format(*(part.after for part in parts))
+    return Code(before, after, tuple(use for part in parts for use in part.uses))
+
+
+def becomes(old, new=Code()):
+    return new._replace(before=old.before)
+
+
+def indented(part):
+    return part._replace(before=textwrap.indent(part.before, "    "), after=textwrap.indent(part.after, "    "))
+
+
+class Definition:
+    """A file, a class, a function or a variable."""
+
+    def __init__(self, kind, name, home):
+        self.kind, self.name, self.home = kind, name, home
+        self.header = self.body = Code()
+        self.members = []
+        self.is_root = False  # It stays though nothing in its file uses it.
+        self.remains = Code()  # what has to stay even if it goes
+        self.truth = None  # if it only stands for a switch
+        self.named = []  # all that it names, even in code that's dropped
+
+    def scopes(self):
+        return [self] + (self.home.scopes() if self.home else [])
+
+    def needs(self):
+        yield from self.body.uses
+        for member in self.members:
+            yield from [member] if member.is_root else member.remains.uses
+
+    def written(self, staying):
+        whole = code("{}" * (len(self.members) + 1), *(member.written(staying) for member in self.members), self.body)
+        if self.header.before:
+            whole = code("{}{}", self.header, indented(whole))
+        return whole if self in staying else becomes(whole, self.remains)
+
+
+def reachable(start, neighbors):
+    found = [start]
+    for definition in found:
+        found += [other for other in dict.fromkeys(neighbors(definition)) if other not in found]
+    return found
+
+
+class Author:
+    """Writes from the public code down, and defines each private name when it's first wanted."""
+
+    def __init__(self, seed):
+        self.seed, self.random, self.numbers = seed, random.Random(seed), itertools.count(1)
+        self.is_async = self.chance(0.3)
+        self.file = Definition("file", f"shop{seed}", None)
+        self.open = [self.file]  # the definitions that are being written
+        self.known = []
+        self.room = self.random.randint(1, 12)  # for more definitions
+
+    def chance(self, odds):
+        return self.random.random() < odds
+
+    def pick(self, *makers):
+        return self.random.choice(makers)()
+
+    def log(self):
+        return code(f"log({next(self.numbers)})\n")
+
+    def define(self, kind, home, write, prefix="_"):
+        definition = Definition(kind, f"{prefix}{kind}{self.seed}_{next(self.numbers)}", home)
+        definition.is_root = not prefix
+        self.open.append(definition)
+        write(definition)
+        self.open.pop()
+        home.members.append(definition)
+        return definition
+
+    def define_private(self, write_function, write_variable):
+        self.room -= 1
+        home = self.random.choice([scope for scope in self.open[-1].scopes() if scope.truth is None and scope.kind not in VALUES])
+        if self.chance(0.5):
+            return self.define("function", home, write_function)
+        return self.define("property" if home.kind == "class" else "variable", home, write_variable)
+
+    def heading(self, function, parameters=()):
+        receiver = ["self"] * (function.home.kind == "class")
+        return code(f"{'async ' * self.is_async}def {function.name}({', '.join([*receiver, *parameters])}):\n")
+
+    def give_value(self, variable, value):
+        if variable.kind == "property":
+            variable.header, variable.body = code(f"@property\ndef {variable.name}(self):\n"), code("return {}\n", value)
+        else:
+            variable.body = code(f"{variable.name} = {{}}\n", value)
+
+    def variable(self, variable):
+        value = code("[{}, {}]", self.use(), self.use()) if self.chance(0.5) else code("1")
+        if variable.kind == "variable" and self.chance(0.2):
+            value = code("load({})", value)
+            variable.remains = code("{}\n", value)
+        self.give_value(variable, value)
+
+    def function(self, function):
+        self.known += [function] * (not function.is_root)  # It may recurse.
+        function.header = self.heading(function)
+        function.body = self.block(2 if function.is_root else 1)
+        if self.chance(0.2):
+            ending = code("{}return 1\n", self.block(0))
+            whole = code("if {}:\n{}{}", self.condition(True), indented(ending), self.block(0))
+            function.body = code("{}{}", function.body, becomes(whole, ending))
+
+    def name(self, definition):
+        """Calls a function, if this is a place for that."""
+        self.open[-1].named.append(definition)
+        text = ("self." if definition.home.kind == "class" else "") + definition.name
+        if definition.kind == "function" and self.open[-1].kind == "function":
+            text = f"{'await ' * self.is_async}{text}()"
+        return Code(text, text, (definition,))
+
+    def in_sight(self, truth):
+        """A cycle through a variable stays, as NOTES.md says, so this closes none."""
+        def closes_cycle(definition):
+            return any(other in self.open for other in reachable(definition, lambda other: other.named))
+
+        scopes, is_in_variable = self.open[-1].scopes(), any(outer.kind == "variable" for outer in self.open)
+        visible = [found for found in self.known if found.truth is truth and found.home in scopes]
+        return [found for found in visible if not (is_in_variable and closes_cycle(found))]
+
+    def use(self):
+        if self.room > 0 and self.chance(0.6):
+            self.known.append(self.define_private(self.function, self.variable))
+            return self.name(self.known[-1])
+        known = self.in_sight(None)
+        return self.name(self.random.choice(known)) if known else code("user")
+
+    def stand_in(self, truth):
+        """A variable or a helper that only stands for a switch. Such a helper is nothing but a `return`."""
+        def function(definition):
+            definition.truth = truth
+            definition.header, definition.body = self.heading(definition), code("return {}\n", self.condition(truth))
+
+        if self.open[-1].kind != "function":
+            known = [found for found in self.in_sight(truth) if found.kind != "function"]
+        elif self.room > 0 and self.chance(0.5):
+            known = [self.define_private(function, lambda variable: self.give_value(variable, self.condition(truth)))]
+            known[0].truth = truth
+            self.known += known
+        else:
+            known = self.in_sight(truth)
+        return self.name(self.random.choice(known)) if known else self.check(truth)
+
+    def check(self, truth):
+        return code(f"({self.random.choice(CHECKS[truth])})")
+
+    def condition(self, truth):
+        """One that the switches settle. Only its `before` is of use."""
+        if self.chance(0.7):
+            return self.check(truth) if self.chance(0.5) else self.stand_in(truth)
+        return self.pick(
+            lambda: code("(not {})", self.condition(not truth)),
+            lambda: code("bool({})", self.condition(truth)),
+            lambda: code("({} and {})", self.condition(True), self.condition(truth)),
+            lambda: code("({} or {})", self.condition(False), self.condition(truth)),
+            lambda: code("({} or {})" if truth else "({} and {})", code("user.is_staff"), self.condition(truth)),
+            lambda: code("(user if {} else {})", self.condition(False), self.condition(truth)),
+        )
+
+    def block(self, depth):
+        statements = [self.statement(depth) for _ in range(self.random.randint(1, 2))]
+        return code("{}" * (len(statements) + 1), self.log(), *statements)
+
+    def statement(self, depth):
+        truth = self.chance(0.5)
+        asked = lambda: self.condition(truth)
+        block = lambda: self.block(depth - 1)
+        show = lambda: code("show({})\n", self.use())
+
+        def either(template, write, place=indented):
+            """The template has a condition and both of its sides. Returns it, and the side that's taken."""
+            yes, no = write(), write()
+            return code(template, asked(), place(yes), place(no)), yes if truth else no
+
+        def conditional():
+            whole, taken = either("show({1} if {0} else {2})\n", self.use, lambda side: side)
+            return becomes(whole, code("show({})\n", taken))
+
+        def guarded():
+            call = show()
+            return becomes(code("{} and {}", asked(), call), call if truth else Code())
+
+        def only_if():
+            body = block()
+            return becomes(code("if {}:\n{}", asked(), indented(body)), body if truth else Code())
+
+        def chain():
+            first, (whole, taken) = indented(block()), either("elif {}:\n{}else:\n{}", block)
+            return code("if ask():\n{}{}", first, becomes(whole, code("else:\n{}", indented(taken))))
+
+        def cases():
+            dead, taken = block(), block()
+            clauses = code("case 'list':\n{}case 'grid' | 1:\n{}", indented(dead), indented(taken))
+            return becomes(code("match is_enabled('layout'):\n{}", indented(clauses)), taken)
+
+        if depth == 0:
+            return self.pick(show, conditional, conditional, guarded)
+        return self.pick(
+            show, conditional, guarded, only_if, only_if, chain, cases,
+            lambda: becomes(*either("if {}:\n{}else:\n{}", block)),
+            lambda: becomes(code("while {}:\n{}", self.condition(False), indented(block()))),
+            lambda: code(self.random.choice(["if ask():\n{}", "for _ in rows:\n{}", "with lock:\n{}"]), indented(block())),
+        )
+
+    def public_class(self, definition):
+        definition.header = code(f"class {definition.name}:\n")
+        self.define("function", definition, self.function, prefix="")
+
+    def program(self):
+        """Returns each file's name, with its text before and after."""
+        for _ in range(self.random.randint(1, 2)):
+            kind, write = self.random.choice([("function", self.function), ("class", self.public_class)])
+            self.define(kind, self.file, write, prefix="")
+        return {f"{self.file.name}.py": self.file.written(reachable(self.file, Definition.needs))}
+
+
+def retire():
+    result = subprocess.run([os.environ["PROGRAM"], "list", "app"], capture_output=True)
+    assert result.returncode == 0, [line for line in result.stderr.decode().splitlines() if "skipped" in line]
+    return result.stdout
+
+
+def main(count=300, first_seed=0):
+    Path("list").write_text(LIST)
+    Path("app").mkdir()
+    files = {name: text for seed in range(first_seed, first_seed + count) for name, text in Author(seed).program().items()}
+    for name, text in files.items():
+        Path("app", name).write_text(text.before)
+
+    subprocess.run(["patch", "-s", "-p1", "-d", "app"], input=retire(), check=True)
+    for name, text in sorted(files.items(), key=lambda file: len(file[1].before)):
+        expected, found = (ast.unparse(ast.parse(source)).split("\n") for source in (text.after, Path("app", name).read_text()))
+        if found != expected:
+            changes = "\n".join(difflib.unified_diff(expected, found, "expected", "found", lineterm=""))
+            sys.exit(f"{text.before}\n{changes}\n{name} isn't as expected")
+    assert (again := retire()) == b"", f"a second run changed something:\n{again.decode()}"
+
+
+main(*map(int, sys.argv[1:]))
