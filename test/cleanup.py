@@ -83,7 +83,8 @@ class Author:
         self.is_async = self.chance(0.3)
         self.file = Definition("file", f"shop{seed}", None)
         self.open = [self.file]  # the definitions that are being written
-        self.known = []
+        self.public, self.known = [], []
+        self.is_idle = False  # whether it's writing code that was already unused
         self.room = self.random.randint(1, 12)  # for more definitions
 
     def chance(self, odds):
@@ -131,11 +132,34 @@ class Author:
     def function(self, function):
         self.known += [function] * (not function.is_root)  # It may recurse.
         function.header = self.heading(function)
+        if self.is_idle:
+            function.body = self.idle_body()
+            return
         function.body = self.block(2 if function.is_root else 1)
         if self.chance(0.2):
             ending = code("{}return 1\n", self.block(0))
             whole = code("if {}:\n{}{}", self.condition(True), indented(ending), self.block(0))
             function.body = code("{}{}", function.body, becomes(whole, ending))
+
+    def idle_body(self):
+        """Its checks are retired too. Nothing is defined just for its dead branches, as the spec could go either way."""
+        uses = code("show({}, {})\n", self.use(), self.use())
+        return code("{}{}", uses, self.defining_nothing(lambda: self.block(1)))
+
+    def defining_nothing(self, write):
+        room, self.room = self.room, 0
+        written = write()
+        self.room = room
+        return written
+
+    def add_idle_code(self, place):
+        """Defines private names that nothing uses. They have to stay, with all that they use."""
+        self.is_idle, self.open = True, [place]
+        while self.chance(0.5):
+            self.room = self.random.randint(1, 4)
+            known = list(self.known)
+            self.define_private(self.function, self.variable).is_root = True
+            self.known = known  # If the next one named any of this, it would no longer be plainly unused.
 
     def name(self, definition):
         """Calls a function, if this is a place for that."""
@@ -161,21 +185,30 @@ class Author:
         known = self.in_sight(None)
         return self.name(self.random.choice(known)) if known else code("user")
 
-    def stand_in(self, truth):
-        """A variable or a helper that only stands for a switch. Such a helper is nothing but a `return`."""
+    def define_returning(self, value, truth):
+        """A variable, or a helper that's nothing but a `return`."""
         def function(definition):
             definition.truth = truth
-            definition.header, definition.body = self.heading(definition), code("return {}\n", self.condition(truth))
+            definition.header, definition.body = self.heading(definition), code("return {}\n", value())
 
-        if self.open[-1].kind != "function":
-            known = [found for found in self.in_sight(truth) if found.kind != "function"]
-        elif self.room > 0 and self.chance(0.5):
-            known = [self.define_private(function, lambda variable: self.give_value(variable, self.condition(truth)))]
-            known[0].truth = truth
-            self.known += known
-        else:
-            known = self.in_sight(truth)
+        definition = self.define_private(function, lambda variable: self.give_value(variable, value()))
+        definition.truth = truth
+        return definition
+
+    def stand_in(self, truth):
+        """A variable or a helper that only stands for a switch."""
+        is_in_function = self.open[-1].kind == "function"
+        if is_in_function and self.room > 0 and self.chance(0.5):
+            self.known.append(self.define_returning(lambda: self.condition(truth), truth))
+            return self.name(self.known[-1])
+        known = [found for found in self.in_sight(truth) if is_in_function or found.kind != "function"]
         return self.name(self.random.choice(known)) if known else self.check(truth)
+
+    def always_false(self):
+        """No switch has made it so."""
+        if self.room <= 0 or self.chance(0.3):
+            return code("False")
+        return self.name(self.define_returning(lambda: code("False"), False))
 
     def check(self, truth):
         return code(f"({self.random.choice(CHECKS[truth])})")
@@ -229,10 +262,18 @@ class Author:
             clauses = code("case 'list':\n{}case 'grid' | 1:\n{}", indented(dead), indented(taken))
             return becomes(code("match is_enabled('layout'):\n{}", indented(clauses)), taken)
 
+        def already_dead():
+            return self.pick(
+                lambda: code(self.random.choice(["if {}:\n{}", "while {}:\n{}"]), self.always_false(), indented(block())),
+                lambda: code("if True:\n{}else:\n{}", indented(block()), indented(block())),
+                lambda: code("if ask():\n    return\n{}", indented(self.defining_nothing(show))),
+                lambda: code("False and {}", show()),
+            )
+
         if depth == 0:
             return self.pick(show, conditional, conditional, guarded)
         return self.pick(
-            show, conditional, guarded, only_if, only_if, chain, cases,
+            show, conditional, guarded, only_if, only_if, chain, cases, already_dead,
             lambda: becomes(*either("if {}:\n{}else:\n{}", block)),
             lambda: becomes(code("while {}:\n{}", self.condition(False), indented(block()))),
             lambda: code(self.random.choice(["if ask():\n{}", "for _ in rows:\n{}", "with lock:\n{}"]), indented(block())),
@@ -240,13 +281,16 @@ class Author:
 
     def public_class(self, definition):
         definition.header = code(f"class {definition.name}:\n")
-        self.define("function", definition, self.function, prefix="")
+        self.public.append(self.define("function", definition, self.function, prefix=""))
 
     def program(self):
         """Returns each file's name, with its text before and after."""
         for _ in range(self.random.randint(1, 2)):
             kind, write = self.random.choice([("function", self.function), ("class", self.public_class)])
-            self.define(kind, self.file, write, prefix="")
+            self.public.append(self.define(kind, self.file, write, prefix=""))
+        for place in self.public:
+            if place.kind == "function":
+                self.add_idle_code(place)
         return {f"{self.file.name}.py": self.file.written(reachable(self.file, Definition.needs))}
 
 
