@@ -42,7 +42,7 @@ def indented(part):
 
 
 class Definition:
-    """A file, a class, a function or a variable."""
+    """A file, a class, a function, a parameter or a variable."""
 
     def __init__(self, kind, name, home):
         self.kind, self.name, self.home = kind, name, home
@@ -52,6 +52,7 @@ class Definition:
         self.remains = Code()  # what has to stay even if it goes
         self.truth = None  # if it only stands for a switch
         self.named = []  # all that it names, even in code that's dropped
+        self.parameter = None  # one that every call gives a switch
 
     def scopes(self):
         return [self] + (self.home.scopes() if self.home else [])
@@ -135,11 +136,25 @@ class Author:
         if self.is_idle:
             function.body = self.idle_body()
             return
-        function.body = self.block(2 if function.is_root else 1)
+        if not function.is_root and self.open[-2].kind == "function" and self.chance(0.3):
+            self.add_parameter(function)
+        function.body = code("{}{}", function.body, self.block(2 if function.is_root else 1))
         if self.chance(0.2):
             ending = code("{}return 1\n", self.block(0))
             whole = code("if {}:\n{}{}", self.condition(True), indented(ending), self.block(0))
             function.body = code("{}{}", function.body, becomes(whole, ending))
+
+    def add_parameter(self, function):
+        parameter = function.parameter = Definition("parameter", f"new{next(self.numbers)}", function)
+        parameter.truth = self.chance(0.5)
+        self.known.append(parameter)
+        function.header = becomes(self.heading(function, [parameter.name]), function.header)
+        function.body = Code(f"show(True if {parameter.name} else False)\n", f"show({parameter.truth})\n")
+
+    def argument(self, parameter):
+        if not parameter:
+            return ""
+        return self.random.choice(["", f"{parameter.name}="]) + self.check(parameter.truth).before
 
     def idle_body(self):
         """Its checks are retired too. Nothing is defined just for its dead branches, as the spec could go either way."""
@@ -166,7 +181,8 @@ class Author:
         self.open[-1].named.append(definition)
         text = ("self." if definition.home.kind == "class" else "") + definition.name
         if definition.kind == "function" and self.open[-1].kind == "function":
-            text = f"{'await ' * self.is_async}{text}()"
+            callee = "await " * self.is_async + text
+            return Code(f"{callee}({self.argument(definition.parameter)})", f"{callee}()", (definition,))
         return Code(text, text, (definition,))
 
     def in_sight(self, truth):
@@ -176,6 +192,8 @@ class Author:
 
         scopes, is_in_variable = self.open[-1].scopes(), any(outer.kind == "variable" for outer in self.open)
         visible = [found for found in self.known if found.truth is truth and found.home in scopes]
+        if self.open[-1].kind != "function":  # A parameter stays if its function is passed around.
+            visible = [found for found in visible if not found.parameter]
         return [found for found in visible if not (is_in_variable and closes_cycle(found))]
 
     def use(self):
@@ -283,6 +301,23 @@ class Author:
         definition.header = code(f"class {definition.name}:\n")
         self.public.append(self.define("function", definition, self.function, prefix=""))
 
+    def other_file(self):
+        """Uses some private names, which then have to stay, or only has names of its own that are the same."""
+        module, lines = self.file.name, []
+        names = [found for found in dict.fromkeys(self.known) if found.truth is None and not found.parameter and self.chance(0.3)]
+        if self.chance(0.3):
+            return code("".join(f"{found.name} = 1\nshow({found.name})\n" for found in names if found.home is self.file))
+        for found in names:
+            if found.home is self.file:
+                uses = [f"from {module} import {found.name} as alias", f"{module}.{found.name}", f"getattr({module}, '{found.name}')"]
+            elif found.home.kind == "class":
+                uses = [f"user.{found.name}", f"class Child({module}.{found.home.name}):\n    {found.name} = None"]
+            else:
+                continue
+            found.is_root = True
+            lines.append(self.random.choice(uses))
+        return code("".join(f"{line}\n" for line in [f"import {module}", *lines]))
+
     def program(self):
         """Returns each file's name, with its text before and after."""
         for _ in range(self.random.randint(1, 2)):
@@ -291,7 +326,8 @@ class Author:
         for place in self.public:
             if place.kind == "function":
                 self.add_idle_code(place)
-        return {f"{self.file.name}.py": self.file.written(reachable(self.file, Definition.needs))}
+        others = {f"other{self.seed}.py": self.other_file()} if self.chance(0.4) else {}
+        return others | {f"{self.file.name}.py": self.file.written(reachable(self.file, Definition.needs))}
 
 
 def retire():
