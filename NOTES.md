@@ -17,7 +17,7 @@
 - A check in code that was already unused is retired too. "Left alone" means that such code isn't removed for being unused.
 - A helper was already unused if only such helpers named it. A name in a variable's value counts as a use, even if that variable was unused.
 - Any call might have side effects, apart from a listed check, `bool`, and a private helper that only returns a settled value. So might an index, a comprehension, unpacking, `await`, `yield` and `:=`.
-- Reading a property counts as a call if any property with that name, in any file of the folder, calls or assigns something, or reads another that does. Assigning its own local variable doesn't count. If its file isn't valid Python, it's taken to make a call.
+- Reading a property counts as a call if any property with that name, in any file of the folder, calls, assigns, raises or asserts something, or reads another that does. Assigning its own local variable doesn't count. If its file isn't valid Python, it's taken to make a call.
 - A check that stays only for a property's call is retired in the same run, if the patch takes that call away.
 - Any decorated method is taken for a property, apart from another file's static and class methods. So is `name = property(getter)` in a class, which is taken to make a call if the getter isn't defined in that file.
 - Testing a value's truth is taken to have no side effects. So are operators and other attributes, unless they're a whole statement or their errors are caught, by a `try` or by a `with` that has "suppress" or "raises" in it.

@@ -73,4 +73,4 @@ Those proofs are about a model of Python's operators, in src/logic.stet. Finding
 
 **Only tested:** all the rest, including that anything gets simplified at all, lifting branches, following variables and helpers, leaving unused code alone, finding constants and properties in other files, that one file's patch leaves no work for a second run in another, the decisions and the patch. test/behavior.py generates programs, and has Python run each before and after its patch to compare their calls and results. test/properties.py does the same with classes that are spread over several files. test/large.py runs a million lines, few of which have switches, in about 3 seconds. The time goes on files that change, at about 4,000 of their lines a second, and on files that define a property whose name those read, at about 25,000.
 
-Reading a property that calls or assigns something counts as a call, in whichever file of the folder it's defined. Properties from outside the folder, such as a library's, aren't seen, so a read of one can be dropped with its condition. NOTES.md says what else is assumed about side effects, and what's left to a person.
+Reading a property that calls, assigns, raises or asserts something counts as a call, in whichever file of the folder it's defined. Properties from outside the folder, such as a library's, aren't seen, so a read of one can be dropped with its condition. NOTES.md says what else is assumed about side effects, and what's left to a person.

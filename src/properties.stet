@@ -6,7 +6,7 @@ import ./words
 
 // All the properties with one name count as one.
 pub data Property {
-  acts: Bool = false,  // It calls or assigns something.
+  acts: Bool = false,  // It calls, assigns or raises something.
   reads: Set<Text> = Set(),
 }
 
@@ -75,7 +75,8 @@ fn made_by(tree: Tree, functions: Map<Text, List<Id>>, call: Id) -> Property {
 
 fn running(tree: Tree, getter: Id) -> Property {
   acts = tree.descendants(getter).any(id => {
-    id.kind is :call | :global_declaration | :nonlocal_declaration
+    id.kind is :call | :assertion | :global_declaration | :nonlocal_declaration
+      or id.kind == :jump and tree.slice(id.span).starts_with("raise")
       or id.kind is :attribute | :subscript and id.role is :target | :deleted
   })
 

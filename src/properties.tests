@@ -44,6 +44,11 @@ test "a property is busy if it assigns an outer variable, or its getter is out o
   expect is_read_kept(source) and is_read_kept("", source)
 }
 
+test "a property is busy if it raises, even with no call" {
+  source = busy.replace("return load()", each("raise Denied", "assert self.user"))
+  expect is_read_kept(source) and is_read_kept("", source)
+}
+
 test "a property in a file that can't be parsed is taken to make a call" {
   expect is_read_kept(busy.replace("load()", "1 1"))
   expect is_read_kept(busy.replace("\n", "\r"))
@@ -54,6 +59,7 @@ test "other attributes are still dropped" {
     each(
       busy.replace("load()", "self.label"),
       busy.replace("load()", "self.token"),
+      busy.replace("return load()", "\n  for _ in self.rows: break"),
       busy.replace("token", "tokens"),
       busy.replace("@property", each("", "@staticmethod", "@classmethod")),
       "'''\n{busy}'''",

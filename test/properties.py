@@ -32,6 +32,8 @@ BODIES = [
     "return log('NAME')",
     "state.count += 1; return 1",
     "state.seen['NAME'] = 1",
+    "raise KeyError",
+    "assert state.count",
     "return ON",
     "return log('NAME') if OFF else 1",
 ]
@@ -88,6 +90,8 @@ def run(sources):
             world[f"use{use}"]()
         except RecursionError:
             return None
+        except (KeyError, AssertionError) as error:
+            trace.append(type(error).__name__)
         traces.append((trace, state.count, state.seen))
     return traces
 
