@@ -98,8 +98,14 @@ test "a private method goes too" {
 }
 
 test "a method stays if other code might call it" {
-  header =
-    each("class A(View):", "class A(metaclass=M):", "getattr(a, b)\nclass A:", "a._old\nclass A:")
+  header = each(
+    "class A(View):",
+    "class A(metaclass=M):",
+    "getattr(a, b)\nclass A:",
+    "a._old\nclass A:",
+    "match a:\n  case A(size=1, _old=2): pass\nclass A:",
+  )
+
   expect run_beside(with_method(header), "").text.contains("def _old")
   expect run_beside(with_method("class A:") + "class B(A, View): pass", "").text
     .contains("def _old")

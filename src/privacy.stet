@@ -10,7 +10,7 @@ pub data Place { project: Frozen<Project>, file: Size }
 
 pub type Privacy {
   place: Place,
-  quoted: Set<List<u8>>,  // the words in strings, which getattr or `__all__` may use
+  quoted: Set<List<u8>>,  // the words in class patterns and strings, as for getattr or `__all__`
   reflections: List<Id>,  // where the code looks at its own variables, as by locals()
   has_computed_attribute: Bool,
 }
@@ -18,7 +18,7 @@ pub type Privacy {
 pub fn Privacy.new(tree: Tree, take place: Place) -> Privacy {
   var privacy = Privacy { place, quoted: Set(), reflections: [], has_computed_attribute: false }
   for id: Id, node in tree.nodes {
-    if node.kind == :literal and node.parent.kind != :expression_statement {
+    if node.kind is :literal | :class_pattern and node.parent.kind != :expression_statement {
       words.each_in(node.text, word => { privacy.quoted.add(word) })
     }
 

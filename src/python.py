@@ -60,6 +60,7 @@ KINDS = by_class({
     Kind.capture: "ExceptHandler MatchAs MatchStar MatchMapping",
     Kind.value_pattern: "MatchValue MatchSingleton",
     Kind.or_pattern: "MatchOr",
+    Kind.class_pattern: "MatchClass",
     Kind.for_clause: "comprehension",
 })
 
@@ -261,6 +262,8 @@ def describe(node):
             return kind, f"{name} as {alias}", None
         case ast.Dict(keys=keys) if None in keys:
             return kind, "**", None
+        case ast.MatchClass(kwd_attrs=names):
+            return kind, " ".join(names), None
         case ast.arg(arg=name) | ast.keyword(arg=name) | ast.MatchMapping(rest=name):
             return kind, name or "", None
     name = getattr(node, "name", None)

@@ -61,6 +61,7 @@ pub type Kind =
   | capture        // an except clause or a pattern, which may bind a name
   | value_pattern  // It has a child, unless it's True, False or None.
   | or_pattern
+  | class_pattern  // Its text is the attributes that it reads by name.
   | for_clause
   | other
 
