@@ -22,7 +22,7 @@
 - Any decorated method is taken for a property, apart from another file's static and class methods. So is `name = property(getter)` in a class, which is taken to make a call if the getter isn't defined in that file.
 - Testing a value's truth is taken to have no side effects. So are operators and other attributes, unless they're a whole statement or their errors are caught, by a `try` or by a `with` that has "suppress" or "raises" in it.
 - A call among a check's arguments moves to just before its statement. If something else would have run first, or the check is in a `while`, the check stays and is reported.
-- A check in an f-string, or one that's used as more than a value (a decorator, a `with`, a target, `check.reason`), stays and is reported.
+- A check in an f-string, or one that's used as more than a value (a decorator, a `with`, a target, `check.reason`), stays and is reported. So does one that's the last `await` in a generator expression.
 - `x and True` stays where its value is used, unless x is sure to be True or False.
 - A variable or a helper that was constant before the run, such as `debug = False`, isn't followed.
 - A variable's name is replaced only if it stood for a switch's True or False, and a helper's call only if it always gives True or False. Other settled values are used in conditions, and keep their names elsewhere.
@@ -30,7 +30,7 @@
 - A private variable and a helper that name each other, as a table of handlers and a handler that reads it do, keep each other. They stay, and aren't reported.
 - A private method isn't removed, and nor are its parameters, if its class has a base from another file, since that base may call it.
 - Imports, classes, public names and their parameters are never removed for having lost their last use. They're reported, apart from class attributes, public methods, and public names that another file has.
-- Dead code stays, and is reported, if it has the last `yield` of a function, a `global` or `nonlocal` that's still needed, or the only assignment of a local that's still read.
+- Dead code stays, and is reported, if it has the last `yield` of a function, the last `await` or `async for` in a generator expression, a `global` or `nonlocal` that's still needed, or the only assignment of a local that's still read.
 - A comment inside a part of a statement that goes is moved to above the statement. A comment above a removed statement stays if another statement follows directly, since it may be about both.
 - A constant is a name in capitals, bare or after a dot. A parameter, or a variable that a loop, a `with` or a `case` binds, is none, even if its name is listed. A check through one stays, and gets `can't tell which switch this checks`.
 - A check through a constant gets a decision for each listed switch that it may stand for, and none if there's no such switch. In `A, B = "a", "b"`, both names may stand for both.

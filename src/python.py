@@ -262,6 +262,8 @@ def describe(node):
             return kind, f"{name} as {alias}", None
         case ast.Dict(keys=keys) if None in keys:
             return kind, "**", None
+        case ast.comprehension(is_async=1):
+            return kind, "async", None
         case ast.MatchClass(kwd_attrs=names):
             return kind, " ".join(names), None
         case ast.arg(arg=name) | ast.keyword(arg=name) | ast.MatchMapping(rest=name):

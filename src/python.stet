@@ -62,7 +62,7 @@ pub type Kind =
   | value_pattern  // It has a child, unless it's True, False or None.
   | or_pattern
   | class_pattern  // Its text is the attributes that it reads by name.
-  | for_clause
+  | for_clause     // Its text is "async" if it is.
   | other
 
 // What a node is to its parent.

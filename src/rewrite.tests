@@ -215,6 +215,9 @@ test "a dead branch stays, and is reported, if the rest would mean something els
   source = each(
     "def f():\n  if OFF: yield 1",
     "def f():\n  return 1 if not OFF else (yield)",
+    "async def f(): return (await a if OFF else 1 for a in b)",
+    "async def f(): return ([await c for c in a] if OFF else 1 for a in b)",
+    "async def f(): return (a for a in b if not OFF or [c async for c in a])",
     "def f():\n  if OFF:\n    global a\n  a = 1",
     "def f():\n  if OFF: a = 1\n  return a",
     "def f():\n  if OFF: a = 1\n  def g():\n    nonlocal a",
@@ -222,6 +225,12 @@ test "a dead branch stays, and is reported, if the rest would mean something els
 
   expect rewritten(source) == source.replace("not OFF", "True").replace("OFF", "False")
   expect decisions(with_checks(source)).size == 1
+}
+
+test "so does a check that's all that makes a generator expression asynchronous" {
+  source = "async def f(): return (a for a in b if await fetch_flag('on'))"
+  expect is_left_alone(source)
+  expect decisions(source) == ["1: this check of on can't be replaced safely"]
 }
 
 test "a statement that has to stay keeps its comments" {
@@ -234,6 +243,8 @@ test "it goes if the rest doesn't need it" {
   expect rewritten("def f():\n  if OFF: yield 1\n  yield 2") == "def f():\n  yield 2"
   expect rewritten("def f():\n  if OFF: yield 1\n  if OFF: yield 2")
     == "def f():\n  if False: yield 2"
+  expect rewritten("async def f(): return (await a if OFF else 1 async for a in b)")
+    == "async def f(): return (1 async for a in b)"
   expect rewritten("def f():\n  if OFF: a = g()\n  b\n  if OFF: h(a)") == "def f():\n  b"
   expect rewritten("def f():\n  if OFF:\n    global a\n    a = 1\n  b") == "def f():\n  b"
 }

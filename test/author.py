@@ -27,6 +27,7 @@ class Scope(NamedTuple):
     assignable: tuple = ()
     depth: int = 0  # how many functions it's inside
     is_async: bool = False
+    in_generator: bool = False  # that is, in a generator expression
     is_stream: bool = False  # An async function may yield or return a value, but not both.
 
 
@@ -77,7 +78,9 @@ class Author:
     def check(self):
         name = self.random.choice(["on", "off", "on", "off", "layout", "retries"])
         arguments = f"'{name}', {self.log()}" if self.chance(0.1) else f"'{name}'"
-        return f"await fetch_flag({arguments})" if self.scope.is_async and self.chance(0.4) else f"is_enabled({arguments})"
+        if not (self.scope.is_async and self.chance(0.4)):
+            return f"is_enabled({arguments})"
+        return f"await fetch_flag({arguments}, {next(self.numbers)})" if self.scope.in_generator else f"await fetch_flag({arguments})"
 
     def helper_call(self):
         if not self.scope.helpers:
@@ -99,6 +102,11 @@ class Author:
     def loop_header(self):
         header = self.maybe_async("for")
         return f"{header} _ in {'turns()' if header != 'for' else repr('ab')}"
+
+    def generator(self):
+        """An await may be all that makes it asynchronous."""
+        with self.inside(in_generator=True):
+            return f"({self.expression()} {self.loop_header()} if ({self.expression()}))"
 
     def expression(self, depth=2):
         if depth == 0 or self.chance(0.3):
@@ -133,6 +141,7 @@ class Author:
             lambda: self.random.choice(["break", "continue"]) if in_loop else "pass",
             lambda: f"yield {self.expression(1)}" if self.may_yield() else "pass",
             lambda: f"show(({self.scope.assignable[-1]} := {self.expression(1)}))",
+            lambda: f"show(type({self.generator()}))",
             lambda: f"show('''\n{self.step * 3}text\n''')",
         )
         return self.pick(
@@ -223,7 +232,7 @@ class Author:
         return self.chance(self.async_odds)
 
     def helper(self, name, indent, receiver="", through=""):
-        default = self.pick(self.check, self.log, lambda: "True") if self.chance(0.3) else None
+        default = self.pick(self.check, self.log, lambda: "True", lambda: self.random.choice(VARIABLES)) if self.chance(0.3) else None
         helper = Helper(through + name, bool(default), self.wants_async())
         parameters = receiver + (f"a, b={default}" if default else "a, b")
         text = self.function(name, parameters, indent, self.short_block, helper.is_async)

@@ -134,9 +134,10 @@ def lost_idle_code(after):
 
 
 def unreported_check(before, after, decisions):
-    """Only a check with a call among its arguments may stay, and the call's number says which it was."""
+    """A check may only stay for a call among its arguments, or as the await of a generator expression.
+    Each of those has a number, which says which it was."""
     left = set()
-    for check in re.finditer(r"(?:is_enabled|fetch_flag)\('(\w+)'(, log\(\d+\))?", after):
+    for check in re.finditer(r"(?:is_enabled|fetch_flag)\('(\w+)'(, log\(\d+\)|, \d+\))?", after):
         if not check[2]:
             return f"a plain check of {check[1]} is left"
         left.add((before.count("\n", 0, before.index(check[0])) + 1, check[1]))

@@ -61,18 +61,13 @@ fn Round.can_remove(self, gaps: [Span], already: [Span]) -> Bool {
 }
 
 fn Round.is_needed(self, id: Id, stays: fn(Id) -> Bool) -> Bool {
+  if @marked_by(id) is some(marked) {
+    return stays(marked)
+      and not @tree.descendants(marked).any(other => @marked_by(other) == marked and stays(other))
+  }
+
   scope = @names.scope(id)
   if scope == root or not stays(scope) { return false }
-
-  // An await makes a generator expression asynchronous.
-  is_marker = id.kind == :yield_expression
-    or id.kind == :await_expression and @tree.slice(scope.span).starts_with("(")
-
-  if is_marker {
-    return not @tree.descendants(scope).any(other => {
-      other.kind == id.kind and @names.scope(other) == scope and stays(other)
-    })
-  }
 
   variable = @names.variable(id) else return false
   if id.kind == :declared_name {
@@ -88,4 +83,21 @@ fn Round.is_needed(self, id: Id, stays: fn(Id) -> Bool) -> Bool {
     and is_function(@tree, scope)
     and not variable.bindings.any(other => @names.scope(other) == scope and stays(other))
     and (variable.reads.any(stays) or variable.declarations.any(stays))
+}
+
+// Returns the function that a `yield` makes a generator, or the generator expression that an
+// `await` or an `async for` makes asynchronous, even from inside another kind of comprehension.
+fn Round.marked_by(self, id: Id) -> Id? {
+  var scope = @names.scope(id)
+  if id.kind == :yield_expression { return scope }
+  if id.kind != :await_expression and not (id.kind == :for_clause and id.text == "async") {
+    return none
+  }
+
+  while scope.kind == :comprehension {
+    if @tree.slice(scope.span).starts_with("(") { return scope }
+    scope = @names.scope(scope)
+  }
+
+  none
 }
