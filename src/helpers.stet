@@ -145,10 +145,17 @@ fn Helper.call_at(self, tree: Tree, names: Names, reference: Id) -> Id? {
   }
 
   if @style != :property and reference.role != :callee { return none }
+  if not @is_defined_for(tree, names, reference) { return none }
 
   call = if @style == :property { reference } else { reference.parent }
   if @definition.kind == :function { return call }
   if call.parent.kind == :await_expression { call.parent } else { none }
+}
+
+// A definition under an `if` or the like may not have run, except for the code in its own block.
+fn Helper.is_defined_for(self, tree: Tree, names: Names, reference: Id) -> Bool {
+  @definition.parent == names.scope(@definition)
+    or tree.all(@definition.parent, @definition.role).any(id => tree.contains(id, reference))
 }
 
 // Says whether this is `self._name`, in a method of the helper's own class.

@@ -139,6 +139,8 @@ test "so is a method, a property or a coroutine" {
   ) == "class A:\n  async def f(self): return 1"
 }
 
+expect rewritten("if b:\n  def _new(): return ON\n  if _new(): a") == "if b:\n  a"
+
 expect rewritten("def _track(a):\n  if OFF: send(a)\n_track(1)\n_track(load())\nb") == "load()\nb"
 
 expect rewritten("def _size(): return 5 if ON else 1\ng(_size())")
@@ -161,6 +163,9 @@ test "a call that might give something else isn't followed" {
     "def _new():\n  yield\n  return OFF\nif _new(): a",
     "def _new():\n  if b: return ON\nif _new(): a",
     "def _new(): return ON\n_new = b\nif _new(): a",
+    "if b:\n  def _new(): return ON\nif _new(): a",
+    "if b:\n  def _new(): return ON\nelif _new(): a",
+    "class A(View):\n if b:\n  def _new(s): return ON\n def f(s):\n  if s._new(): a",
     "class A:\n def _new(s): return ON\n def f(s, b):\n  if b._new(): a",
     "class A:\n def _new(s): return ON\n def f(s):\n  if s._new(): s._new = b",
     "class A:\n def _new(s): return ON\n def f(s):\n  if s._new(): a\nclass B(A):\n _new = b",
