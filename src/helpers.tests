@@ -62,6 +62,7 @@ test "a helper that might be needed stays, and is reported" {
     "def _old(a=load()): pass",
     "def _old(): pass\n__all__ = ['_old']",
     "def _old(): pass\nglobals()[a]()",
+    "def _old(): pass\ndef f(a): getattr(sys.modules[__name__], '_' + a)()",
   )
 
   source = "{helper}\nif OFF: _old()"

@@ -12,14 +12,19 @@ pub type Privacy {
   place: Place,
   quoted: Set<List<u8>>,  // the words in class patterns and strings, as for getattr or `__all__`
   reflections: List<Id>,  // where the code looks at its own variables, as by locals()
-  has_computed_attribute: Bool,
+  has_computed_attribute: Bool = false,
+  has_own_module: Bool = false,  // as an object, from sys.modules
 }
 
 pub fn Privacy.new(tree: Tree, take place: Place) -> Privacy {
-  var privacy = Privacy { place, quoted: Set(), reflections: [], has_computed_attribute: false }
+  var privacy = Privacy { place, quoted: Set(), reflections: [] }
   for id: Id, node in tree.nodes {
     if node.kind is :literal | :class_pattern and node.parent.kind != :expression_statement {
       words.each_in(node.text, word => { privacy.quoted.add(word) })
+    }
+
+    if node.kind == :subscript and tree.slice(node.span).ends_with("modules[__name__]") {
+      privacy.has_own_module = true
     }
 
     if node.kind != :identifier or node.role != :callee { continue }
@@ -45,6 +50,7 @@ pub fn Privacy.is_in_sight(self, tree: Tree, variable: Variable) -> Bool {
   match variable.scope.kind {
     :source_file => is_private_name(name)
       and not @quoted.has(name.bytes)
+      and not @has_own_module
       and @reflections.all(id => id.text is "locals" | "vars" and is_in_function(tree, id))
       and not @place.project.is_imported(name, @place.file)
     :class_definition => is_private_name(name)
