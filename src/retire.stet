@@ -80,7 +80,10 @@ fn finish(take progress: Progress, edit definitions: Definitions) -> Retired {
   }
 
   Progress { mark, ending, original, round } = progress
-  if not audit.keeps_comments(original, round.draft) { fail our_fault("lost a comment") }
+  if not audit.keeps_comments(original, round.tree, round.draft) {
+    fail our_fault("lost a comment")
+  }
+
   if not round.is_stable() { fail our_fault("left work for a second run") }
 
   has_check_left = checks.has_listed_check(round.tree, round.names, round.job.switches)

@@ -175,6 +175,8 @@ test "the case that a switch always takes is lifted" {
     == "# new\nb\n# end\nd"
 
   expect rewritten("{opening}  case 'grid' if OFF: b\n  case _: c") == "c"
+  expect rewritten("{opening}    # old\n# new\n  case 'grid': b") == "# new\nb"
+  expect rewritten("match ON:\n\n  # why\n\n  case True: b") == "# why\nb"
   expect rewritten("{opening}d") == "d"
   expect rewritten("match ON:\n  case 1: a\n  case True: b") == "a"
 

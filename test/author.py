@@ -75,6 +75,10 @@ class Author:
     def comment(self):
         return "  # remark" if self.chance(0.2) else ""
 
+    def lines_above(self, indent):
+        lines = ["\n", f"{indent}# remark\n", f"{indent}# remark\n", "# remark\n", f"{indent}{self.step}# remark\n"]
+        return "".join(self.random.choices(lines, k=self.random.randint(1, 2)))
+
     def check(self):
         name = self.random.choice(["on", "off", "on", "off", "layout", "retries"])
         arguments = f"'{name}', {self.log()}" if self.chance(0.1) else f"'{name}'"
@@ -154,9 +158,10 @@ class Author:
         return self.scope.is_stream if self.scope.is_async else self.chance(0.3)
 
     def clause(self, header, indent, depth, in_loop):
+        start = self.lines_above(indent) * self.chance(0.3) + indent + header
         if self.chance(0.1):
-            return f"{indent}{header}: {self.simple(in_loop)}{self.comment()}\n"
-        return f"{indent}{header}:{self.comment()}\n" + self.block(indent + self.step, depth - 1, in_loop)
+            return f"{start}: {self.simple(in_loop)}{self.comment()}\n"
+        return f"{start}:{self.comment()}\n" + self.block(indent + self.step, depth - 1, in_loop)
 
     def statement(self, indent, depth, in_loop):
         def marked():
@@ -190,7 +195,7 @@ class Author:
                 lambda: clause(self.maybe_async("with Swallow()")),
             )
 
-        above = self.random.choice(["", "", "", "\n", f"{indent}# remark\n", "# remark\n\n"])
+        above = self.lines_above(indent) * self.chance(0.5)
         if self.scope.depth < 3 and self.chance(0.12 / self.scope.depth):
             return above + self.helper(f"inner{next(self.numbers)}", indent)
         if depth == 0:

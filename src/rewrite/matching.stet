@@ -20,10 +20,23 @@ fn Round.resolve_match(self, id: Id) -> Edit? {
     first = @tree.child(clause, :body)
     header = @tree.header(first)
     end = @tree.block_end(clause, @tree.indent_at(header.start))
-    return @lift_clause(id, first, span(@tree.lead_start(header.start), end))
+    return @lift_clause(id, first, span(@case_start(clause, header), end))
   }
 
   @removal(id)
+}
+
+// As with any clause, the comments between two cases belong to the second.
+fn Round.case_start(self, clause: Id, header: Span) -> Size {
+  siblings = clause.parent.children
+  previous_end = if clause == siblings[1] {
+    @tree.logical_line(clause.parent.span.start).end
+  } else {
+    previous = siblings[siblings.partition_point(other => other < clause) - 1]
+    @tree.block_end(previous, @tree.indent_at(header.start))
+  }
+
+  @past_blank_lines(previous_end)
 }
 
 // Returns none for a pattern that binds a name, or that depends on more than literals.
