@@ -21,32 +21,61 @@ pub fn Definitions.new(project: Frozen<Project>, switches: Frozen<Switches>) -> 
 // The line is in the file as it was read.
 pub data Decision { line: Int, message: Text }
 
-pub data Retired {
-  text: Text,
-  decisions: List<Decision>,
-  properties: Properties,  // as they are in that text
-  unfinished: Progress?,   // if a listed check had to stay
+// No other module can make one, or change its text.
+pub type Retired {
+  pub readonly text: Text,
+  pub readonly decisions: List<Decision>,
+  pub readonly properties: Properties,  // as they are in that text
+  pub readonly unfinished: Progress?,   // if a listed check had to stay
 }
 
-pub type Progress { mark: Text, ending: Text, original: Tree, round: Round }
+pub type Progress { source: Text, frame: Frame, original: Tree, round: Round }
+  claim @frame == Frame(@source) and @original.source == @frame.for_rules(@source)
 
 // The file has to be left as it is.
 pub data Skipped { line: Int, reason: Text }
 
+// The rules take it that a file starts with its first line, and that its last line has an end. So
+// this is what's taken off its start, and put on its end, while they work.
+data Frame { mark: Text, ending: Text }
+
 const byte_order_mark = "\u{feff}"
 
-pub fn file(source: Str, take job: Job, edit definitions: Definitions) -> Retired {
-  // No text is returned unless it has passed both checks.
-  claim if succeeds {
-    audit.keeps_comments returned true and Round.is_stable returned true
-  }
-
-  // The rules take it that a file starts with its first line, and that its last line has an end.
+fn Frame.new(source: Str) -> Frame {
   mark = if source.starts_with(byte_order_mark) { byte_order_mark } else { "" }
   ending = if source.ends_with("\n") { "" } else if source.contains("\r\n") { "\r\n" } else { "\n" }
-  text = "{source.trim_prefix(mark)}{ending}"
+  Frame { mark, ending }
+}
 
-  original = Tree.parse(text) catch InvalidPython(e) {
+fn Frame.for_rules(self, source: Str) -> Text { "{source.trim_prefix(@mark)}{@ending}" }
+
+fn Frame.for_file(self, text: Str) -> Text { "{@mark}{text.trim_suffix(@ending)}" }
+
+pub proof fn framing_loses_nothing(source: Str) {
+  claim Frame(source).for_file(Frame(source).for_rules(source)) == source
+}
+
+spec fn Frame.gives(self, text: Str, file: Str) -> Bool {
+  file.bytes == @mark.bytes + text.trim_suffix(@ending).bytes
+}
+
+// Both checks were given the text of this very file and passed it, and the first compared it with
+// this original.
+spec fn has_passed(file: Str, original: Str, frame: Frame) -> Bool {
+  (any audit.keeps_comments(before, after, draft) returned true {
+    before.source == original and after.source == draft.text and frame.gives(after.source, file)
+  }) and any Round.is_stable(round) returned true { frame.gives(round.tree.source, file) }
+}
+
+pub fn file(source: Str, take job: Job, edit definitions: Definitions) -> Retired {
+  claim if succeeds {
+    has_passed(result.text, Frame(source).for_rules(source), Frame(source))
+  }
+
+  claim if succeeds and result.unfinished is some(rest) { rest.source == source }
+
+  frame = Frame(source)
+  original = Tree.parse(frame.for_rules(source)) catch InvalidPython(e) {
     fail Skipped { line: e.line, reason: "it isn't valid Python: {e.message}" }
   }
 
@@ -56,14 +85,16 @@ pub fn file(source: Str, take job: Job, edit definitions: Definitions) -> Retire
   }
 
   round = Round.first(original, job)
-  finish(Progress { mark, ending, original, round }, edit definitions)
+  finish(Progress { source, frame, original, round }, edit definitions)
 }
 
 // Goes on with a file, now that other files' properties may do less.
 pub fn resume(take progress: Progress, edit definitions: Definitions) -> Retired {
   claim if succeeds {
-    audit.keeps_comments returned true and Round.is_stable returned true
+    has_passed(result.text, old progress.original.source, old progress.frame)
   }
+
+  claim if succeeds and result.unfinished is some(rest) { rest.source == old progress.source }
 
   elsewhere = definitions.properties.read_by(progress.round.tree, progress.round.job.place.file)
   progress.round = progress.round.knowing(elsewhere)
@@ -79,7 +110,7 @@ fn finish(take progress: Progress, edit definitions: Definitions) -> Retired {
     progress.round = next else break
   }
 
-  Progress { mark, ending, original, round } = progress
+  Progress { frame, original, round, .. } = progress
   if not audit.keeps_comments(original, round.tree, round.draft) {
     fail our_fault("lost a comment")
   }
@@ -88,7 +119,7 @@ fn finish(take progress: Progress, edit definitions: Definitions) -> Retired {
 
   has_check_left = checks.has_listed_check(round.tree, round.names, round.job.switches)
   Retired {
-    text: "{mark}{round.draft.text.trim_suffix(ending)}",
+    text: frame.for_file(round.draft.text),
     decisions: by_line(
       notes.leftovers(round, round.job.switches, edit definitions.constants),
       original.source,

@@ -43,6 +43,7 @@ pub type Round {
   facts: Facts,
   unreachable: Set<Id>,
 }
+  claim @tree.source == @draft.text
 
 pub data Job {
   switches: Frozen<Switches>,
@@ -73,6 +74,8 @@ fn Round.of(
   take job: Job,
   take baseline: Frozen<Baseline>,
 ) -> Round {
+  proved require tree.source == draft.text
+
   names = Names(tree)
   stores = Stores(tree, names)
   privacy = Privacy(tree, job.place)
