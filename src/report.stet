@@ -50,7 +50,24 @@ fn retire_files(
   switches: Frozen<Switches>,
   files: [Size],
 ) -> Map<Size, Outcome> {
-  var definitions = Definitions(project, switches), outcomes = Map<Size, Outcome>()
+  var definitions = Definitions(project, switches)
+  var outcomes = retire_each(project, switches, files, edit definitions)
+
+  // A check may have had to stay for a property's call, which the patch of another file removes. A
+  // second run would then retire it, so this run has to.
+  while resume_files(edit outcomes, edit definitions) {}
+
+  skip_unstable_files(edit outcomes, project, switches)
+  outcomes
+}
+
+fn retire_each(
+  project: Frozen<Project>,
+  switches: Frozen<Switches>,
+  files: [Size],
+  edit definitions: Definitions,
+) -> Map<Size, Outcome> {
+  var outcomes = Map<Size, Outcome>()
   for at in files {
     outcomes[at] = attempt(() => {
       source = project.files[at].contents.utf8()
@@ -58,10 +75,6 @@ fn retire_files(
       retire.file(source, Job { switches, place: Place { project, file: at } }, edit definitions)
     })
   }
-
-  // A check may have had to stay for a property's call, which the patch of another file removes. A
-  // second run would then retire it, so this run has to.
-  while resume_files(edit outcomes, edit definitions) {}
 
   outcomes
 }
@@ -82,6 +95,37 @@ fn resume_files(edit outcomes: Map<Size, Outcome>, edit definitions: Definitions
   }
 
   has_changed
+}
+
+// Makes a second run, from scratch, on the folder as the patch would leave it. Every rewrite starts
+// from a listed check, so this only looks at the files that still have one.
+fn skip_unstable_files(
+  edit outcomes: Map<Size, Outcome>,
+  project: Frozen<Project>,
+  switches: Frozen<Switches>,
+) {
+  unfinished = outcomes.filter_map((at, outcome) => {
+    if outcome is :retired(retired) and retired.unfinished is not none { at } else { none }
+  })
+
+  if unfinished.is_empty() { return }
+
+  patched = Frozen.of(patched_project(project, outcomes))
+  var definitions = Definitions(patched, switches)
+  for at, again in retire_each(patched, switches, unfinished, edit definitions) {
+    if not (again is :retired(retired) and retired.text.bytes == patched.files[at].contents) {
+      outcomes[at] = :skipped(retire.our_fault("left work for a second run on the folder"))
+    }
+  }
+}
+
+fn patched_project(project: Project, outcomes: Map<Size, Outcome>) -> Project {
+  var files = copy project.files
+  for at, outcome in outcomes {
+    if outcome is :retired(retired) { files[at].contents = copy retired.text.bytes }
+  }
+
+  Project(files)
 }
 
 fn Report.add_file(edit self, file: File, retired: Retired) {

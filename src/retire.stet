@@ -129,7 +129,7 @@ fn finish(take progress: Progress, edit definitions: Definitions) -> Retired {
   }
 }
 
-fn our_fault(outcome: Str) -> Skipped {
+pub fn our_fault(outcome: Str) -> Skipped {
   Skipped { line: 0, reason: "a bug in retire would have {outcome}" }
 }
 
