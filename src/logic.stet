@@ -85,6 +85,30 @@ spec fn has_settled_operand(condition: Condition) -> Bool {
   }
 }
 
+// The switches settle every operand, and none has side effects.
+spec fn is_decided(condition: Condition) -> Bool {
+  match condition {
+    :operand(operand) => operand.truth is not none and not operand.has_effects
+    :negation(_, inner) => is_decided(inner)
+    :chain(_, left, right) => is_decided(left) and is_decided(right)
+    :choice(_, asked, yes, no) => is_decided(asked) and is_decided(yes) and is_decided(no)
+  }
+}
+
+// Somewhere in it, a decided condition chooses what runs next.
+spec fn has_pointless_test(condition: Condition) -> Bool {
+  match condition {
+    :operand(_) => false
+    :negation(_, inner) => has_pointless_test(inner)
+    :chain(_, left, right) =>
+      is_decided(left) or has_pointless_test(left) or has_pointless_test(right)
+    :choice(_, asked, yes, no) => is_decided(asked)
+      or has_pointless_test(asked)
+      or has_pointless_test(yes)
+      or has_pointless_test(no)
+  }
+}
+
 // Returns none unless it's the same in every world.
 pub fn truth(condition: Condition) -> Bool? {
   claim if result is some(known) {
@@ -92,6 +116,7 @@ pub fn truth(condition: Condition) -> Bool? {
   }
 
   claim has_settled_operand(condition) or result is none
+  claim if is_decided(condition) { result is not none }
 
   match condition {
     :operand(operand) => operand.truth
@@ -134,6 +159,8 @@ pub fn is_harmless(condition: Condition) -> Bool {
     every world: Set<Int> { calls(condition, world).size == 0 }
   }
 
+  claim if is_decided(condition) { result }
+
   match condition {
     :operand(operand) => not operand.has_effects
     :negation(_, inner) => is_harmless(inner)
@@ -168,6 +195,9 @@ pub fn simplified(condition: Condition, need: Need) -> Condition {
   // A condition that no switch touches is left alone.
   claim has_settled_operand(condition) or result == condition
 
+  // No dead branch is left.
+  claim not has_pointless_test(result)
+
   match condition {
     :operand(_) => condition
     :negation(id, inner) => :negation(id, simplified(inner, :truth))
@@ -198,6 +228,24 @@ fn joined(joint: Joint, take left: Condition, take right: Condition, need: Need)
   }
 
   :chain(joint, left, right)
+}
+
+pub proof fn once_is_enough(condition: Condition, need: Need) {
+  claim simplified(simplified(condition, need), need) == simplified(condition, need)
+
+  match condition {
+    :operand(_) => {}
+    :negation(_, inner) => once_is_enough(inner, :truth)
+    :chain(_, left, right) => {
+      once_is_enough(left, need)
+      once_is_enough(right, need)
+    }
+    :choice(_, asked, yes, no) => {
+      once_is_enough(asked, :truth)
+      once_is_enough(yes, need)
+      once_is_enough(no, need)
+    }
+  }
 }
 
 // Returns what still has to run if nothing looks at the answer.

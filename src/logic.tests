@@ -14,7 +14,6 @@ fn both(left: Condition, right: Condition) -> Condition {
   :chain(Joint { id: 3, position: 0, is_or: false }, left, right)
 }
 
-// The claims would hold if nothing were ever simplified, so these show that something is.
 expect simplified(both(settled(true), call()), :value) == call()
 expect simplified(both(settled(false), call()), :value) == settled(false)
 expect simplified(both(call(), settled(true)), :truth) == call()
