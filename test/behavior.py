@@ -17,6 +17,7 @@ from author import Author
 
 FORMS = "check is_enabled(SWITCH)\ncheck await fetch_flag(SWITCH)\n"
 SWITCHES = {"on": True, "off": False, "layout": "grid", "retries": 0}
+CHECK = re.compile(r"(await )?(is_enabled|fetch_flag)\('(?P<switch>\w+)'(?P<numbered>(, log\(\d+\))?(, \d+)?)\)?")
 
 
 class Swallow:
@@ -137,10 +138,10 @@ def unreported_check(before, after, decisions):
     """A check may only stay for a call among its arguments, or as the await of a generator expression.
     Each of those has a number, which says which it was."""
     left = set()
-    for check in re.finditer(r"(?:is_enabled|fetch_flag)\('(\w+)'(, log\(\d+\)|, \d+\))?", after):
-        if not check[2]:
-            return f"a plain check of {check[1]} is left"
-        left.add((before.count("\n", 0, before.index(check[0])) + 1, check[1]))
+    for check in CHECK.finditer(after):
+        if not check["numbered"]:
+            return f"a plain check of {check['switch']} is left"
+        left.add((before.count("\n", 0, before.index(check[0])) + 1, check["switch"]))
     reported = re.findall(r":(\d+): this check of (\w+) can't be replaced safely", decisions)
     if left != {(int(line), name) for line, name in reported}:
         return f"the checks left are {sorted(left)}, but those reported are {reported}"
@@ -154,9 +155,9 @@ def problem(before, after, decisions):
     return changed_behavior(before, after)
 
 
-def retire():
+def retire(folder):
     """Returns the patch, and each file's decisions."""
-    result = subprocess.run([os.environ["PROGRAM"], "list", "app"], capture_output=True)
+    result = subprocess.run([os.environ["PROGRAM"], "list", folder], capture_output=True)
     lines = result.stderr.decode().splitlines()
     assert result.returncode == 0, [line for line in lines if "skipped" in line] or result.stderr
     decisions = collections.defaultdict(list)
@@ -165,26 +166,55 @@ def retire():
     return result.stdout, decisions
 
 
+def patched(folder, files):
+    """Returns each file's new text, and its decisions."""
+    for path, text in files.items():
+        Path(folder, path).parent.mkdir(parents=True, exist_ok=True)
+        Path(folder, path).write_bytes(text.encode())
+    patch, decisions = retire(folder)
+    subprocess.run(["patch", "-s", "-p1", "--binary", "-d", folder], input=patch, check=True)
+    return {path: Path(folder, path).read_bytes().decode() for path in files}, decisions
+
+
+def all_files(programs):
+    return {path: text for program in programs for path, text in program.items()}
+
+
 def listing(program):
     return "".join(f"# --- {path}\n{text}" for path, text in program.items())
+
+
+def expect_same_behavior(programs):
+    texts, decisions = patched("app", all_files(programs.values()))
+    for seed, before in programs.items():
+        after = {path: texts[path] for path in before}
+        if found := problem(before, after, decisions):
+            sys.exit(f"{listing(before)}\n--- became ---\n{listing(after)}\nprogram {seed}: {found}")
+    assert (again := retire("app")[0]) == b"", f"a second run changed something:\n{again.decode()}"
+
+
+def expect_old_code_left_alone(programs):
+    """With its checks already written as literals, a file is full of code that's dead or unused. Retiring one
+    more check, above it all, mustn't change another byte or ask for any decision."""
+    def with_literals(text):
+        return CHECK.sub(lambda check: repr(SWITCHES[check["switch"]]), text)
+
+    def with_new_check(text):
+        return "if is_enabled('off'): show(0)" + ("\r\n" if "\r\n" in text else "\n") + text
+
+    old = {path: with_literals(text) for path, text in all_files(programs).items()}
+    texts, decisions = patched("old", {path: with_new_check(text) for path, text in old.items()})
+    for path, text in old.items():
+        if texts[path] != text or decisions[path]:
+            sys.exit(f"{text}\n--- became ---\n{texts[path]}\n{path} wasn't left alone: {decisions[path]}")
 
 
 def main(count=300, first_seed=0):
     warnings.simplefilter("ignore")
     Path("list").write_text(FORMS + "".join(f"{name} = {value!r}\n" for name, value in SWITCHES.items()))
     programs = {seed: Author(seed).program() for seed in range(first_seed, first_seed + count)}
-    for program in programs.values():
-        for path, text in program.items():
-            Path("app", path).parent.mkdir(parents=True, exist_ok=True)
-            Path("app", path).write_bytes(text.encode())
-
-    patch, decisions = retire()
-    subprocess.run(["patch", "-s", "-p1", "--binary", "-d", "app"], input=patch, check=True)
-    for seed, before in programs.items():
-        after = {path: Path("app", path).read_bytes().decode() for path in before}
-        if found := problem(before, after, decisions):
-            sys.exit(f"{listing(before)}\n--- became ---\n{listing(after)}\nprogram {seed}: {found}")
-    assert (again := retire()[0]) == b"", f"a second run changed something:\n{again.decode()}"
+    expect_same_behavior(programs)
+    expect_old_code_left_alone(list(programs.values())[::3])
 
 
 main(*map(int, sys.argv[1:]))
