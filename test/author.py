@@ -93,6 +93,9 @@ class Author:
         arguments = self.expression(0)
         if not helper.has_default or self.chance(0.5):
             arguments += self.random.choice([", ", ", b=", ",  # remark\n b="]) + self.pick(self.check, lambda: self.expression(0))
+        return self.call(helper, arguments)
+
+    def call(self, helper, arguments):
         call = f"{helper.callee}({arguments})"
         if not helper.is_async or self.chance(0.1):
             return call
@@ -285,13 +288,21 @@ class Author:
             parts = [self.override(helper) for helper in inherited if self.chance(0.5)]
             self.offer(inherited)
             parts += [self.member(member, name, outside) for member in names]
-            parts.append(self.function(f"run{name}", "self, a, b", self.step, lambda indent: self.block(indent, 1), is_async))
             methods = [helper for helper in self.scope.helpers if helper.callee.startswith("self._m")]
+            write = lambda indent: self.questions(methods, indent) + self.block(indent, 1)
+            parts.append(self.function(f"run{name}", "self, a, b", self.step, write, is_async))
 
         self.classes[name] = methods
         self.offer([Helper(f"{name}().run{name}", is_async=is_async)])
         self.offer(helper._replace(callee=helper.callee.replace("self", f"{name}()")) for helper in methods if self.chance(0.1))
+        if methods and self.chance(0.3):
+            parts.append(f"class {name}Child({name}):\n{self.override(self.random.choice(methods))}")
         return f"class {name}({base or ''}):\n" + "\n".join(parts)
+
+    def questions(self, methods, indent):
+        """Shows the truth of some of their answers, which an override may change."""
+        calls = [self.call(method, "a, b") for method in methods if self.chance(0.5)]
+        return "".join(f"{indent}show(not {call})\n" for call in calls)
 
     def override(self, helper):
         name = helper.callee.removeprefix("self.")
