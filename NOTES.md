@@ -28,6 +28,7 @@
 - A variable's name is replaced only if it stood for a switch's True or False, and a helper's call only if it always gives True or False. Other settled values are used in conditions, and keep their names elsewhere.
 - A private helper is a function inside a function, or a function, method or top-level variable whose name starts with an underscore. It's neither followed nor removed if another file may use it, a string or a class pattern names it, the file looks names up as it runs, or it has a decorator other than `property`, `staticmethod` or `classmethod`.
 - A file looks names up as it runs if it has `globals()`, `locals()`, `vars()`, `eval`, `exec` or `sys.modules[__name__]`, or for methods, a `getattr` or the like with a computed name. A name that another file computes isn't seen.
+- A name such as `_A__old` is neither followed nor removed, since class A may spell it `__old`.
 - A helper that's defined under an `if`, a loop or the like is followed only in that block.
 - A private variable and a helper that name each other, as a table of handlers and a handler that reads it do, keep each other. They stay, and aren't reported.
 - A private method isn't removed, and nor are its parameters, if its class has a base from another file, since that base may call it.

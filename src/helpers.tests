@@ -83,6 +83,11 @@ test "a helper that stays keeps the helpers that it uses" {
   ) == "def _a(): pass\nclass A:\n  def _b(s): _a()"
 }
 
+test "a helper stays if a class may call it by a mangled name" {
+  kept = "def _A__old(): pass\nclass A:\n  def f(self): __old()\n"
+  expect rewritten("{kept}if OFF: _A__old()\ng") == "{kept}g"
+}
+
 test "a helper that another file imports stays" {
   source = with_checks("def _old(): pass\nif OFF: _old()\n")
   expect run_beside(source, "from shop import _old").text == "def _old(): pass\n"

@@ -47,6 +47,8 @@ pub fn is_private_name(name: Str) -> Bool { name.starts_with("_") and not name.e
 
 pub fn Privacy.is_in_sight(self, tree: Tree, variable: Variable) -> Bool {
   name = variable.name
+  if may_be_mangled(name) { return false }
+
   match variable.scope.kind {
     :source_file => is_private_name(name)
       and not @quoted.has(name.bytes)
@@ -69,6 +71,11 @@ pub fn Privacy.is_named_elsewhere(self, name: Str) -> Bool {
 // What code outside a class calls its `__name`.
 fn mangled(class_name: Str, name: Str) -> Text {
   if name.starts_with("__") { "_{class_name.trim_start_chars("_")}{name}" } else { "" }
+}
+
+// Inside class A, `__name` means `_A__name`.
+fn may_be_mangled(name: Str) -> Bool {
+  name.starts_with("_") and not name.starts_with("__") and name.contains("__")
 }
 
 fn is_in_function(tree: Tree, id: Id) -> Bool {
