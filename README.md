@@ -66,11 +66,33 @@ A check may name its switch by a constant that the same file sets to a string. A
 - It's true just when it was before, and gives the same value if that's asked for.
 - If it's taken to be always true or always false, it is.
 - It's left as it is if no switch settles any of its operands.
+- No `and`, `or` or `if` is left in it that starts by testing only operands that are settled and have no side effects.
+- Simplifying it again changes nothing.
 
 Those proofs are about a model of Python's operators, in src/logic.stet. Finding which operands are settled or have side effects, and writing the result back as text, are only tested.
 
-**Checked on every run,** for each file: that the result is valid Python, that comments on and directly above surviving lines of code are kept, and that a second run on it would change nothing. A file that fails is skipped and reported. The runtime lets the command read only its two arguments, and write no file.
+**Checked on every run.** A file that fails one of these is skipped and reported:
+1. Its new text is valid Python.
+2. Each comment on or directly above a surviving line of code is still there, whole. The check has its own code for finding a comment's line, but it trusts the rewriter's record of where each byte came from.
+3. A second run on that text, with the rest of the folder as this run saw it, would change nothing.
+4. If it still has a listed check, a real second run on the whole patched folder doesn't change it. That no other file can have work left is only tested.
 
-**Only tested:** all the rest, including that anything gets simplified at all, lifting branches, following variables and helpers, leaving unused code alone, finding constants and properties in other files, that one file's patch leaves no work for a second run in another, the decisions and the patch. test/behavior.py generates programs, and has Python run each before and after its patch to compare their calls and results. test/properties.py does the same with classes that are spread over several files. test/large.py runs a million lines, few of which have switches, in about 3 seconds. The time goes on files that change, at about 4,000 of their lines a second, and on files that define a property whose name those read, at about 25,000.
+It's proved that a file gets no new text unless checks 2 and 3 were given that very text and passed it, with check 2 comparing it to the file as it was read. They see it without its byte order mark, and with an end to its last line. That proof stops at the text: that the checks are right, that files pass them, and that the patch has that text are only tested.
+
+The runtime lets the command read only its two arguments, and write no file.
+
+**Only tested:** all the rest, including lifting branches, following and removing variables and helpers, leaving unused code alone, finding constants and properties in other files, the decisions and the patch. Besides the examples in src/*.tests, these scripts run the built program:
+
+| Script | What it asks |
+|-|-|
+| test/behavior.py | Python runs generated programs before and after the patch, and their calls, pauses and results have to match. They have classes, private methods, nested functions, async code, and files that use one another's private names. Each check that stays has to be reported at its own line. With their checks already written as literals, they have to keep every byte. |
+| test/cleanup.py | Each generated program comes with what it has to become. Dead branches have to be gone, with the variables, helpers and parameters that only they used. Code that was already unused, or that another file uses, has to stay. |
+| test/properties.py | Python runs classes whose properties read one another, in one file and spread over several, before and after the patch. |
+| test/run.sh | Both `git apply` and `patch` take the patch, even with odd file names and line endings. |
+| test/large.py | A million lines, few of which have switches, and some files of extreme shapes come out as expected. |
+
+The first four also ask that a second run changes nothing. The first three draw 300 programs each, and take a count and a first seed for a longer run.
+
+The million lines take about 3 to 5 seconds. The time goes on files that change, at about 4,000 of their lines a second, and on files that define a property whose name those read, at about 25,000.
 
 Reading a property that calls, assigns, raises or asserts something counts as a call, in whichever file of the folder it's defined. Properties from outside the folder, such as a library's, aren't seen, so a read of one can be dropped with its condition. NOTES.md says what else is assumed about side effects, and what's left to a person.
