@@ -60,6 +60,11 @@ test "a variable that might have another value isn't followed" {
   ) == " return 1 if x else 2"
 }
 
+test "an except clause's name has the error, whatever it had before" {
+  guarded = " try: g()\n except E as x:\n  if x: alert(x)"
+  expect rewritten("def f():\n x = OFF\n{guarded}") == "def f():\n x = False\n{guarded}"
+}
+
 test "a variable that was always constant isn't followed" {
   expect last_line(" debug = False\n return 1 if debug or OFF else 2")
     == " return 1 if debug else 2"
