@@ -2,9 +2,29 @@
 import contextlib
 import itertools
 import random
+import textwrap
 from typing import NamedTuple
 
 VARIABLES = ("x", "y", "z")
+
+# Each binds NAME, reads it, and leaves it bound.
+BINDINGS = [
+    "NAME, _ = 'ab'\nREAD",
+    "[*NAME] = 'ab'\nREAD",
+    "_ = NAME = 2\nREAD",
+    "NAME *= 2\nREAD",
+    "if NAME := 2:\n\tREAD",
+    "from math import pi as NAME\nREAD",
+    "def NAME(): pass\nREAD\nNAME = a",
+    "class NAME: pass\nREAD\nNAME = a",
+    "for NAME in 'ab':\n\tREAD",
+    "[READ for NAME in 'ab']",
+    "with Swallow() as NAME:\n\tREAD",
+    "match [2]:\n\tcase [2 as NAME]:\n\t\tREAD",
+    "match {}:\n\tcase {**NAME}:\n\t\tREAD",
+    "try:\n\traise KeyError\nexcept KeyError as NAME:\n\tREAD\nNAME = a",
+    "try:\n\traise KeyError\nexcept* KeyError as NAME:\n\tif a: READ\nNAME = a",
+]
 
 
 class Helper(NamedTuple):
@@ -198,12 +218,18 @@ class Author:
                 lambda: clause(self.maybe_async("with Swallow()")),
             )
 
+        def rebound():
+            """Gives a variable a switch, and then something else, in each way that Python has to bind a name."""
+            name = self.random.choice(self.scope.assignable)
+            lines = f"NAME = {self.check()}\n{self.random.choice(BINDINGS)}".replace("READ", "show(NAME in (True, False, 'grid'))")
+            return textwrap.indent(lines.replace("NAME", name).replace("\t", self.step) + "\n", indent)
+
         above = self.lines_above(indent) * self.chance(0.5)
         if self.scope.depth < 3 and self.chance(0.12 / self.scope.depth):
             return above + self.helper(f"inner{next(self.numbers)}", indent)
         if depth == 0:
             return above + self.pick(marked, simple, simple)
-        return above + self.pick(marked, simple, simple, branches, branches, branches, loop, cases, guarded)
+        return above + self.pick(marked, simple, simple, branches, branches, branches, loop, cases, guarded, rebound)
 
     def block(self, indent, depth, in_loop=False):
         with self.inside():  # A function that's defined in a block is only called there.
