@@ -87,7 +87,10 @@ fn walk_back(tree: Tree, variable: Variable, reader: Id) -> Sources {
     } else if outer.kind != :if_statement
         and not (outer.kind == :assignment and inner.role == :operand) {
       first = if tree.is_statement(inner) { tree.child(outer, inner.role) } else { inner }
-      found.extend(bindings_in(tree, variable, outer).filter(id => outer < id < first))
+
+      // An `except` binds its own name before its parts run, and a `def` or a `class` after.
+      found.extend(bindings_in(tree, variable, outer)
+        .filter(id => { id < first and (id != outer or outer.kind == :capture) }))
     }
 
     inner = outer
