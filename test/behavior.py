@@ -2,18 +2,16 @@
 """Generates Python programs full of switches, patches them with the built program, and has Python itself
 run each one before and after. Usage: behavior.py [PROGRAMS [SEED]]"""
 import builtins
-import collections
 import itertools
-import os
 import random
 import re
-import subprocess
 import sys
 import types
 import warnings
 from pathlib import Path
 
 from author import Author
+from patching import all_files, listing, patched, retire
 
 FORMS = "check is_enabled(SWITCH)\ncheck await fetch_flag(SWITCH)\n"
 SWITCHES = {"on": True, "off": False, "layout": "grid", "retries": 0}
@@ -153,35 +151,6 @@ def problem(before, after, decisions):
         if found := lost_comment(text, after[path]) or lost_idle_code(after[path]) or unreported_check(text, after[path], own):
             return f"{path}: {found}"
     return changed_behavior(before, after)
-
-
-def retire(folder):
-    """Returns the patch, and each file's decisions."""
-    result = subprocess.run([os.environ["PROGRAM"], "list", folder], capture_output=True)
-    lines = result.stderr.decode().splitlines()
-    assert result.returncode == 0, [line for line in lines if "skipped" in line] or result.stderr
-    decisions = collections.defaultdict(list)
-    for line in lines:
-        decisions[line.partition(":")[0]].append(line)
-    return result.stdout, decisions
-
-
-def patched(folder, files):
-    """Returns each file's new text, and its decisions."""
-    for path, text in files.items():
-        Path(folder, path).parent.mkdir(parents=True, exist_ok=True)
-        Path(folder, path).write_bytes(text.encode())
-    patch, decisions = retire(folder)
-    subprocess.run(["patch", "-s", "-p1", "--binary", "-d", folder], input=patch, check=True)
-    return {path: Path(folder, path).read_bytes().decode() for path in files}, decisions
-
-
-def all_files(programs):
-    return {path: text for program in programs for path, text in program.items()}
-
-
-def listing(program):
-    return "".join(f"# --- {path}\n{text}" for path, text in program.items())
 
 
 def expect_same_behavior(programs):
