@@ -15,6 +15,11 @@ test "a comparison with a switch is folded" {
   ) == "True"
 }
 
+test "it's folded where errors are caught too, as it can't fail" {
+  expect retired("try:\n if is_enabled('layout') == 'grid': a()\nexcept E: b")
+    == "try:\n a()\nexcept E: b"
+}
+
 test "a comparison that might go either way, or fail, is kept" {
   rest = each("in ('list', other)", "< 3", "== other", "== 'grid' == other")
   expect folded("is_enabled('layout') {rest}") == "\"grid\" {rest}"
