@@ -86,6 +86,7 @@ class Author:
         self.open = [self.file]  # the definitions that are being written
         self.public, self.known = [], []
         self.is_idle = False  # whether it's writing code that was already unused
+        self.unknown = "user.is_staff"  # an operand that can be dropped, though no switch settles it
         self.room = self.random.randint(1, 12)  # for more definitions
 
     def chance(self, odds):
@@ -240,7 +241,7 @@ class Author:
             lambda: code("bool({})", self.condition(truth)),
             lambda: code("({} and {})", self.condition(True), self.condition(truth)),
             lambda: code("({} or {})", self.condition(False), self.condition(truth)),
-            lambda: code("({} or {})" if truth else "({} and {})", code("user.is_staff"), self.condition(truth)),
+            lambda: code("({} or {})" if truth else "({} and {})", code(self.unknown), self.condition(truth)),
             lambda: code("(user if {} else {})", self.condition(False), self.condition(truth)),
         )
 
@@ -280,6 +281,12 @@ class Author:
             clauses = code("case 'list':\n{}case 'grid' | 1:\n{}", indented(dead), indented(taken))
             return becomes(code("match is_enabled('layout'):\n{}", indented(clauses)), taken)
 
+        def caught():
+            """Here a read of an attribute would have to stay, for its error."""
+            outer, self.unknown = self.unknown, "user"
+            body, self.unknown = indented(block()), outer
+            return code(self.random.choice(["with suppress(Exception):\n{}", "try:\n{}except Exception:\n    retry()\n"]), body)
+
         def already_dead():
             return self.pick(
                 lambda: code(self.random.choice(["if {}:\n{}", "while {}:\n{}"]), self.always_false(), indented(block())),
@@ -291,7 +298,7 @@ class Author:
         if depth == 0:
             return self.pick(show, conditional, conditional, guarded)
         return self.pick(
-            show, conditional, guarded, only_if, only_if, chain, cases, already_dead,
+            show, conditional, guarded, only_if, only_if, chain, cases, caught, already_dead,
             lambda: becomes(*either("if {}:\n{}else:\n{}", block)),
             lambda: becomes(code("while {}:\n{}", self.condition(False), indented(block()))),
             lambda: code(self.random.choice(["if ask():\n{}", "for _ in rows:\n{}", "with lock:\n{}"]), indented(block())),
