@@ -11,7 +11,7 @@ pub fn stronger(a: Effect, b: Effect) -> Effect {
   if Int(a) < Int(b) { b } else { a }
 }
 
-pub type Effects { busy_properties: Set<Text>, pub readonly harmless_calls: Set<Id> = Set() }
+pub type Effects { busy_properties: Set<Text>, pub readonly known_harmless: Set<Id> = Set() }
 
 pub fn Effects.new(tree: Tree, elsewhere: Properties) -> Effects {
   var properties = copy elsewhere
@@ -19,19 +19,19 @@ pub fn Effects.new(tree: Tree, elsewhere: Properties) -> Effects {
   Effects { busy_properties: properties.busy_names() }
 }
 
-// Records that a call only returns a value. Its arguments may still have effects.
-pub fn Effects.mark_harmless(edit self, tree: Tree, call: Id) {
-  @harmless_calls.add(call)
-  match call.kind {
-    :await_expression => @mark_harmless(tree, tree.child(call, :operand))
-    :call => { @harmless_calls.add(tree.child(call, :callee)) }
+// Records that a call or a comparison only gives a value. Its operands may still have effects.
+pub fn Effects.mark_harmless(edit self, tree: Tree, id: Id) {
+  @known_harmless.add(id)
+  match id.kind {
+    :await_expression => @mark_harmless(tree, tree.child(id, :operand))
+    :call => { @known_harmless.add(tree.child(id, :callee)) }
     else => {}
   }
 }
 
 // Leaves out the effects of the node's children.
 pub fn Effects.own(self, tree: Tree, id: Id) -> Effect {
-  if @harmless_calls.has(id) { return :harmless }
+  if @known_harmless.has(id) { return :harmless }
 
   match id.kind {
     :literal | :identifier | :keyword | :parameter | :lambda | :sequence | :dictionary => :harmless

@@ -56,6 +56,7 @@ pub fn Facts.new(tree: Tree, clues: Clues, take effects: Effects) -> Facts {
         facts.follow_call(tree, clues, id, definition)
       } else if facts.infer(tree, clues, id) is some(fact) {
         facts.settled[id] = fact
+        if id.kind == :comparison { facts.effects.mark_harmless(tree, id) }
       }
     }
 
@@ -114,7 +115,7 @@ fn is_news(tree: Tree, clues: Clues, id: Id, fact: Fact, is_harmless: Bool) -> B
 pub fn Facts.knowledge(self, id: Id) -> Knowledge {
   Knowledge {
     has_value: @settled[id].value is not none,
-    is_harmless: @effects.harmless_calls.has(id),
+    is_harmless: @effects.known_harmless.has(id),
   }
 }
 
