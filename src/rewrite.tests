@@ -1,4 +1,4 @@
-import ./examples { decisions, is_left_alone, rewritten, with_checks }
+import ./examples { decisions, is_left_alone, retired, rewritten, with_checks }
 
 // Conditions
 
@@ -87,6 +87,28 @@ test "calls inside a check still run, in their order" {
       "x = is_enabled('on', *b)",
     )
   )
+}
+
+test "what a check is given still runs, if its error is caught" {
+  handler = "\nexcept KeyError:\n  log_in()"
+  expect rewritten("try:\n  x = is_enabled('on', session['user']){handler}")
+    == "try:\n  session['user']\n  x = True{handler}"
+
+  expect rewritten("try:\n  x = clients[region].flags.is_enabled('on'){handler}")
+    == "try:\n  clients[region]\n  x = True{handler}"
+
+  expect retired("try:\n  x = self.flags.lookup(user, name=Flags.ON){handler}") == "x = True"
+}
+
+test "so does a name that the code only tries out" {
+  expect rewritten("try: _text = unicode\nexcept NameError: a\nif OFF: g(_text)")
+    == "try: unicode\nexcept NameError: a"
+}
+
+test "an annotation's call, unpacking, and a comparison that's a whole statement aren't dropped" {
+  expect rewritten("_a: register() = 1\nif OFF: g(_a)") == "_a: register() = 1"
+  expect rewritten("_a = \{**b}\nif OFF: g(_a)") == "\{**b}"
+  expect rewritten("ON and job > output") == "job > output"
 }
 
 // Branches
