@@ -1,7 +1,11 @@
 """Patches programs with the built program, for the scripts beside this file."""
+import builtins
 import collections
 import os
+import re
 import subprocess
+import sys
+import types
 from pathlib import Path
 
 
@@ -32,3 +36,44 @@ def all_files(programs):
 
 def listing(program):
     return "".join(f"# --- {path}\n{text}" for path, text in program.items())
+
+
+def logged(program):
+    """Runs the files in order. Returns what they pass to `log`, and then any error that ends them."""
+    def is_enabled(name, *_, **__):
+        return name == "on"
+
+    log, modules = [], {}
+    world = vars(builtins) | {
+        "__import__": lambda name, *_: modules.get(name) or __import__(name),
+        "is_enabled": is_enabled, "flags": types.SimpleNamespace(is_enabled=is_enabled), "log": log.append,
+    }
+    for path, text in program.items():
+        name = path.removesuffix(".py")
+        modules[name] = types.ModuleType(name)
+        modules[name].__builtins__ = world
+        try:
+            exec(text.encode(), vars(modules[name]))
+        except Exception as error:
+            return log, repr(error)
+    return log, None
+
+
+def expect_same_logs(templates):
+    """Each is a program's paths and texts. ON and OFF stand for checks, and ID for the program's number."""
+    def filled(text, number):
+        return re.sub(r"\b(ON|OFF)\b", lambda word: f"is_enabled('{word[0].lower()}')", text).replace("ID", f"{number:04}")
+
+    programs = [{filled(path, at): filled(text, at) for path, text in files.items()} for at, files in enumerate(templates)]
+    Path("list").write_text("on = True\noff = False\n")
+    texts, _ = patched("app", all_files(programs))
+    wrong = []
+    for before in programs:
+        after = {path: texts[path] for path in before}
+        expected, found = logged(before), logged(after)
+        assert expected[1] is None, f"{listing(before)}\nfails before it's patched: {expected}"
+        if found != expected:
+            wrong.append(f"{listing(before)}\n--- became ---\n{listing(after)}\n{expected}\n{found}")
+    if wrong:
+        sys.exit(f"{wrong[0]}\n{len(wrong)} of {len(programs)} programs differ")
+    assert (again := retire("app")[0]) == b"", f"a second run changed something:\n{again.decode()}"
