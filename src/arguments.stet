@@ -22,7 +22,7 @@ pub fn passed_to(tree: Tree, helpers: Helpers, parameter: Id) -> Passed? {
   for whole in helper.calls {
     call = if whole.kind == :call { whole } else { tree.child(whole, :operand) }
     arguments = tree.all(call, :argument)
-    if whole.in_f_string or arguments.any(id => is_unpacked(tree, id)) { return none }
+    if whole.in_f_string or arguments.any(id => tree.is_unpacked(id)) { return none }
 
     if find_argument(tree, arguments, position, parameter.text) is some(argument) {
       passed.arguments.push(argument)
@@ -41,10 +41,6 @@ fn find_argument(tree: Tree, arguments: [Id], position: Int?, name: Str) -> Id? 
   }
 
   try arguments.first_where(id => id.kind == :keyword and id.text == name)
-}
-
-fn is_unpacked(tree: Tree, argument: Id) -> Bool {
-  argument.kind == :starred or argument.kind == :keyword and argument.text.is_empty()
 }
 
 // Before a slash, a parameter's name isn't one that a call can use.

@@ -4,8 +4,8 @@ import ./tree { Id, Tree }
 
 pub type Effect =
   | harmless
-  | may_fail  // It calls nothing, but the code may rely on an exception that it raises.
-  | may_act
+  | looks_up  // It only reads from a table, by an index or `**`, and no error of that is caught.
+  | may_act   // That includes raising an error that's caught.
 
 pub fn stronger(a: Effect, b: Effect) -> Effect {
   if Int(a) < Int(b) { b } else { a }
@@ -32,20 +32,24 @@ pub fn Effects.mark_harmless(edit self, tree: Tree, id: Id) {
 // Leaves out the effects of the node's children.
 pub fn Effects.own(self, tree: Tree, id: Id) -> Effect {
   if @known_harmless.has(id) { return :harmless }
+  if @reads_busy_property(tree, id) { return :may_act }
 
   match id.kind {
+    :attribute | :operation | :comparison if is_whole_statement(tree, id) => :may_act
+    :attribute | :operation | :comparison | :f_string => unless_caught(tree, id, :harmless)
+    :subscript => unless_caught(tree, id, :looks_up)
+    :keyword if tree.is_unpacked(id) => unless_caught(tree, id, :looks_up)
+    :dictionary if id.text == "**" => unless_caught(tree, id, :looks_up)
+    :dictionary | :sequence if may_be_unhashable(tree, id) => unless_caught(tree, id, :harmless)
+    :identifier if is_tried_out(tree, id) => :may_act
     :literal | :identifier | :keyword | :parameter | :lambda | :sequence | :dictionary => :harmless
-    :conjunction | :disjunction | :negation | :conditional | :f_string => :harmless
-    :attribute if id.role != :callee and @busy_properties.has(id.text) => :may_act
-    :attribute | :operation if is_whole_statement(tree, id) => :may_act
-    :attribute | :operation | :comparison => if is_guarded(tree, id) {
-      :may_fail
-    } else {
-      :harmless
-    }
-    :subscript => :may_fail
+    :conjunction | :disjunction | :negation | :conditional => :harmless
     else => :may_act
   }
+}
+
+pub fn Effects.reads_busy_property(self, tree: Tree, id: Id) -> Bool {
+  id.kind == :attribute and id.role != :callee and @busy_properties.has(id.text)
 }
 
 pub fn Effects.of(self, tree: Tree, id: Id) -> Effect {
@@ -69,25 +73,42 @@ fn is_whole_statement(tree: Tree, id: Id) -> Bool {
   }
 }
 
-// Says whether the same function is ready to catch an exception from this node.
-fn is_guarded(tree: Tree, id: Id) -> Bool {
-  var inner = id
-  while inner.kind is not :source_file | :function | :async_function {
+// Says whether a set's item or a dictionary's key is more than a literal.
+fn may_be_unhashable(tree: Tree, id: Id) -> Bool {
+  tree.slice(id.span).starts_with("\{") and tree.all(id, :other).any(key => key.kind != :literal)
+}
+
+fn unless_caught(tree: Tree, id: Id, effect: Effect) -> Effect {
+  if catchers(tree, id).is_empty() { effect } else { :may_act }
+}
+
+// Says whether the code expects that a name may not exist.
+fn is_tried_out(tree: Tree, name: Id) -> Bool {
+  catchers(tree, name).any(catcher => {
+    heading = tree.slice(tree.logical_line(catcher.span.start))
+    heading.contains("NameError") or heading.contains("UnboundLocalError")
+  })
+}
+
+// Returns the except clauses and contexts, in the same function, that may catch this node's error.
+fn catchers(tree: Tree, id: Id) -> List<Id> {
+  var found = List<Id>(), inner = id
+  while inner.kind != :source_file {
     outer = inner.parent
-    if inner.role == :body and catches(tree, outer) { return true }
+    if inner.role == :body {
+      match outer.kind {
+        :function | :async_function => break
+        :try_statement => found.extend(tree.all(outer, :handler))
+        :with_statement => found.extend(tree.all(outer, :context).filter(context => {
+          text = tree.slice(context.span).lower_ascii()
+          text.contains("suppress") or text.contains("raises")
+        }))
+        else => {}
+      }
+    }
+
     inner = outer
   }
 
-  false
-}
-
-fn catches(tree: Tree, statement: Id) -> Bool {
-  match statement.kind {
-    :try_statement => tree.first(statement, :handler) is not none
-    :with_statement => tree.all(statement, :context).any(context => {
-      text = tree.slice(context.span).lower_ascii()
-      text.contains("suppress") or text.contains("raises")
-    })
-    else => false
-  }
+  found
 }

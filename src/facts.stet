@@ -32,7 +32,7 @@ pub data Clues {
   baseline: read Baseline,
 }
 
-pub type Facts { pub readonly settled: Map<Id, Fact>, effects: Effects }
+pub type Facts { pub readonly settled: Map<Id, Fact>, pub readonly effects: Effects }
 
 pub fn Facts.new(tree: Tree, clues: Clues, take effects: Effects) -> Facts {
   var facts = Facts { settled: Map(), effects }

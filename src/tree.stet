@@ -112,6 +112,11 @@ fn Tree.neighbor(self, id: Id, step: Int) -> Id? {
   if other.role == id.role { other } else { none }
 }
 
+// Says whether an item or an argument starts with `*` or `**`.
+pub fn Tree.is_unpacked(self, id: Id) -> Bool {
+  id.kind == :starred or id.kind == :keyword and id.text.is_empty()
+}
+
 pub fn Tree.is_elif(self, id: Id) -> Bool {
   id.kind == :if_statement and @slice(id.span).starts_with("elif")
 }

@@ -136,7 +136,7 @@ fn Round.operand_as_statement(self, id: Id) -> List<Piece> {
 
   if runs_every_child and @facts.own_effect(@tree, id) == :harmless {
     busy = id.children.filter(child => @facts.effect(@tree, child) != :harmless)
-    if busy is [child] and child.kind != :starred { return @operand_as_statement(child) }
+    if busy is [child] and not @tree.is_unpacked(child) { return @operand_as_statement(child) }
   }
 
   pieces: List<Piece> = [:kept(id.span)]

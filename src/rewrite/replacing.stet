@@ -13,21 +13,37 @@ fn Round.replace_check(self, id: Id) -> Edit? {
 
   // They become statements of their own, which only keeps the order if nothing runs before them.
   statement = try @statement_that_starts_with(id)
-  if @tree.is_elif(statement) or parts.any(part => part.kind == :starred) { return none }
+  if @tree.is_elif(statement) or parts.any(part => @tree.is_unpacked(part)) { return none }
 
-  calls = parts.flat_map(part => @argument_as_statement(part) + [@separator(statement)])
+  calls = parts.flat_map(part => @operand_as_statement(part) + [@separator(statement)])
   @hoisting(calls, statement, id.span, literal)
 }
 
 // Returns what a check evaluates that might have side effects, such as a call among its arguments.
 fn Round.acting_parts(self, check: Check) -> List<Id> {
-  check.lookup.children.filter(part => @facts.effect(@tree, part) == :may_act)
+  parts = check.lookup.children.filter_map(child => {
+    part = if child.kind == :keyword and not @tree.is_unpacked(child) {
+      @tree.child(child, :operand)
+    } else {
+      child
+    }
+
+    if child.role != :argument or part == check.key { @before_names(part) } else { part }
+  })
+
+  parts.filter(part => @facts.effect(@tree, part) == :may_act)
 }
 
-fn Round.argument_as_statement(self, part: Id) -> List<Piece> {
-  // A callee such as `client().is_enabled` may be in a `try`, but it's the check's own.
-  is_wrapper = part.kind == :keyword or part.role == :callee
-  @operand_as_statement(if is_wrapper { @tree.child(part, :operand) } else { part })
+// Returns the `client()` of `client().flags.is_enabled`. The names are the check's own, so they go
+// with it even from a `try`.
+fn Round.before_names(self, id: Id) -> Id? {
+  match id.kind {
+    :identifier => none
+    :attribute if not @facts.effects.reads_busy_property(@tree, id) => {
+      @before_names(@tree.child(id, :operand))
+    }
+    else => id
+  }
 }
 
 // What to put between a new statement and this one.

@@ -24,6 +24,10 @@ fn Round.remove_assignment(self, statement: Id) -> Edit? {
     return none
   }
 
+  if @tree.all(statement, :annotation).any(id => @facts.effect(@tree, id) == :may_act) {
+    return none
+  }
+
   calls = @side_effects(value) else return @removal(statement)
   @replacing(statement.span, calls)
 }
