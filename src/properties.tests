@@ -49,6 +49,16 @@ test "a property is busy if it raises, even with no call" {
   expect is_read_kept(source) and is_read_kept("", source)
 }
 
+test "a property is busy if its getter is wrapped, or it's a busy one under another name" {
+  source = each(
+    "class A:\n @property\n @audited\n def token(self): return 1\n",
+    "{busy.replace("token", "key")} token = key\n",
+    "class A: pass\nA.token = property(load)\n",
+  )
+
+  expect is_read_kept(source) and is_read_kept("", source)
+}
+
 test "a property in a file that can't be parsed is taken to make a call" {
   expect is_read_kept(busy.replace("load()", "1 1"))
   expect is_read_kept(busy.replace("\n", "\r"))
