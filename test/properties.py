@@ -20,6 +20,12 @@ DEFINITIONS = [
     "if True:\n    @property\n    def NAME(self): BODY",
     "def get_NAME(self):\n    BODY\nNAME = property(get_NAME)",
     "def get_NAME(self):\n    BODY\nNAME = (\n    property (doc='text', fget=get_NAME)\n)",
+    "@property\n@audited\ndef NAME(self):\n    BODY",
+    "@audited_property\ndef NAME(self):\n    BODY",
+    "def get_NAME(self):\n    BODY\nNAME = audited_property(get_NAME)",
+    "@audited\ndef get_NAME(self):\n    BODY\nNAME = property(get_NAME)",
+    "@property\ndef new_NAME(self):\n    BODY\nold_NAME = new_NAME\nNAME: int = old_NAME  # remark",
+    "def get_NAME(self):\n    BODY\nBase.NAME = property(get_NAME)",
 ]
 
 # READ is a read of any of the program's properties.
@@ -68,7 +74,7 @@ def program(seed):
     def member(at):
         return fill(choose(DEFINITIONS).replace("BODY", choose(BODIES)).replace("NAME", f"p{seed}_{at}"))
 
-    classes = [f"class C{at}:\n{indented(member(at))}" for at in range(CLASSES)]
+    classes = [f"class C{at}(Base):\n{indented(member(at))}" for at in range(CLASSES)]
     return classes + ["".join(f"def use{at}():\n{indented(fill(choose(USES)))}" for at in range(3))]
 
 
@@ -78,10 +84,12 @@ def run(sources):
     for use in range(3):
         trace = []
         state = type("State", (), {"count": 0, "seen": {}})
+        audited = lambda getter: lambda self: trace.append("audit") or getter(self)
         world = {
             "is_enabled": lambda name, *_, **__: name == "on",
             "log": lambda value: trace.append(value) or 1,
-            "state": state, "functools": functools, "lazy": property,
+            "state": state, "functools": functools, "lazy": property, "Base": type("Base", (), {}),
+            "audited": audited, "audited_property": lambda getter: property(audited(getter)),
         }
         for source in sources:
             exec(source, world)
