@@ -32,10 +32,20 @@ pub fn Properties.add_defined_in(edit self, tree: Tree) {
   }
 
   for id: Id, node in tree.nodes {
-    if node.kind != :assignment or not is_in_class_body(tree, id) { continue }
+    if node.kind != :assignment { continue }
 
-    for call in tree.descendants(id).filter(part => is_call_of_property(tree, part)) {
-      for target in tree.all(id, :target) { @add(target.text, made_by(tree, functions, call)) }
+    for target in tree.all(id, :target) {
+      if target.kind != :attribute and not is_in_class_body(tree, id) { continue }
+
+      for call in tree.descendants(id).filter(part => is_call_of_property(tree, part)) {
+        @add(target.text, made_by(tree, functions, call))
+      }
+
+      // `old_name = name` is the same property.
+      value = tree.first(id, :operand) else continue
+      if value.kind == :identifier and is_in_class_body(tree, id) and @by_name.has(value.text) {
+        @add(target.text, Property { reads: Set.of([value.text]) })
+      }
     }
   }
 }
@@ -60,6 +70,8 @@ fn is_call_of_property(tree: Tree, id: Id) -> Bool {
 
 // What `property(getter)` does. A getter that isn't in this file may do anything.
 fn made_by(tree: Tree, functions: Map<Text, List<Id>>, call: Id) -> Property {
+  if may_add_code(tree, tree.child(call, :callee)) { return Property { acts: true } }
+
   argument = tree.all(call, :argument).first_where(id => id.kind != :keyword or id.text == "fget")
     else return Property { acts: true }
 
@@ -76,11 +88,18 @@ fn made_by(tree: Tree, functions: Map<Text, List<Id>>, call: Id) -> Property {
 fn running(tree: Tree, getter: Id) -> Property {
   acts = tree.descendants(getter).any(id => {
     id.kind is :call | :assertion | :global_declaration | :nonlocal_declaration
+      or id.role == :decorator and may_add_code(tree, id)
       or id.kind == :jump and tree.slice(id.span).starts_with("raise")
       or id.kind is :attribute | :subscript and id.role is :target | :deleted
   })
 
   Property { acts, reads: attributes_read(tree, getter) }
+}
+
+// Any decorator but Python's own may run more than the getter.
+fn may_add_code(tree: Tree, decorator: Id) -> Bool {
+  decorator.text is not "property" | "cached_property" | "getter" | "setter" | "deleter"
+    and decorator.text is not "staticmethod" | "classmethod" | "abstractmethod" | "override"
 }
 
 // Leaves out those that are called or assigned, which have side effects whatever they are.
@@ -121,21 +140,21 @@ pub type PropertyFinder {
 pub fn PropertyFinder.new(take project: Frozen<Project>) -> PropertyFinder {
   var files_by_name = Map<List<u8>, List<Size>>()
   for at, file in project.files {
-    each_likely_name(file.contents, name => files_by_name.get_or_insert(name, []).push(at))
+    for name in likely_names(file.contents) { files_by_name.get_or_insert(name, []).push(at) }
   }
 
   PropertyFinder { project, files_by_name }
 }
 
-// Visits the name of each property in a text that hasn't been parsed, and perhaps other names.
-fn each_likely_name(text: [u8], visit: fn([u8])) {
-  var is_decorated = false, assignment = text[..0]
+// Returns the name of each property in a text that hasn't been parsed, and perhaps other names.
+fn likely_names(text: [u8]) -> Set<List<u8>> {
+  var is_decorated = false, assignment = text[..0], found = Set<List<u8>>()
   for padded in text.split_in(line_ends) {
     line = padded.trim_start()
     if line.starts_with("@") {
       is_decorated = is_decorated or words.first(line) is not some("staticmethod" | "classmethod")
     } else if is_decorated and line.words().first() is some("def" | "async" | "class") {
-      words.each_in(line.cut('(').0, visit)
+      words.each_in(line.cut('(').0, name => { found.add(name) })
       is_decorated = false
     }
 
@@ -147,8 +166,13 @@ fn each_likely_name(text: [u8], visit: fn([u8])) {
     }
 
     if start.has('=') { assignment = start }
-    if rest is not none { words.each_in(assignment, visit) }
+    is_renaming = line.cut('#').0.cut_last('=').1 is some(value) and found.has(value.trim())
+    if rest is not none or is_renaming {
+      words.each_in(assignment, name => { found.add(name) })
+    }
   }
+
+  found
 }
 
 const line_ends = ascii_set("\r\n")
