@@ -52,4 +52,12 @@ test "a parameter stays if an argument has side effects" {
   expect rewritten("def _f(a): g(a if OFF else 1)\n_f(load())") == "def _f(a): g(1)\n_f(load())"
 }
 
+test "a helper that nothing here calls keeps its parameters" {
+  expect rewritten("class A:\n def _repr_pretty_(self, p, cycle): p.text(cycle if OFF else 1)")
+    == "class A:\n def _repr_pretty_(self, p, cycle): p.text(1)"
+
+  expect rewritten("def _walk(top): _walk(OFF) if top else g()")
+    == "def _walk(top): _walk(False) if top else g()"
+}
+
 expect is_left_alone("def _f(new, unused): g(1 if new else 2)\n_f(True, 1)")
