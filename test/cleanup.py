@@ -136,6 +136,8 @@ class Author:
         function.header = self.heading(function)
         if self.is_idle:
             function.body = self.idle_body()
+            if function is self.open[1]:  # A deeper one may be named by a variable, which counts as a use.
+                self.add_idle_parameter(function)
             return
         if not function.is_root and self.open[-2].kind == "function" and self.chance(0.3):
             self.add_parameter(function)
@@ -151,6 +153,11 @@ class Author:
         self.known.append(parameter)
         function.header = becomes(self.heading(function, [parameter.name]), function.header)
         function.body = Code(f"show(True if {parameter.name} else False)\n", f"show({parameter.truth})\n")
+
+    def add_idle_parameter(self, function):
+        """It has to stay, though only dead code reads it."""
+        function.header = self.heading(function, ["old=None"])
+        function.body = code("{}{}", function.body, Code(f"{self.check(False).before} and show(old)\n"))
 
     def argument(self, parameter):
         if not parameter:
