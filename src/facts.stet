@@ -72,7 +72,7 @@ pub fn Facts.own_effect(self, tree: Tree, id: Id) -> Effect { @effects.own(tree,
 
 fn Facts.infer(self, tree: Tree, clues: Clues, id: Id) -> Fact? {
   match id.kind {
-    :parameter => {
+    :parameter if not clues.baseline.was_idle(tree, clues.draft, id.parent) => {
       passed = try arguments.passed_to(tree, clues.helpers, id)
       agreed(passed.values, value => @given(tree, value))
     }

@@ -3,6 +3,8 @@ part of rewrite
 
 // Takes one parameter in a round, since two that are next to each other share a comma.
 fn Round.remove_parameter(self, definition: Id) -> List<Edit>? {
+  if @baseline.was_idle(@tree, @draft, definition) { return none }
+
   for child in definition.children {
     if child.kind == :parameter and @removal_of_parameter(child) is some(edits) { return edits }
   }
