@@ -184,3 +184,13 @@ test "a second run changes nothing, though the patch ends another file's use of 
   again = Report(Frozen.of(patched), switches)
   expect again.is_complete and again.patch.is_empty()
 }
+
+fn patch_of(shop: Str, forms: [Str]) -> List<u8> {
+  list = forms.map(form => "check {form}\n").join("")
+  Report(project_of([("shop.py", shop)]), Switches.parse("{list}on = True")).patch
+}
+
+test "a check line isn't hidden by a shorter one above it" {
+  expect patch_of("a = kill.enabled('on')", ["enabled(SWITCH)", "not kill.enabled(SWITCH)"])
+    .contains("+a = False\n")
+}

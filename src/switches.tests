@@ -41,3 +41,8 @@ expect Switches.parse("a = True\na = True\na = False") fails InvalidList {
   line: 3,
   problem: :two_values,
 }
+
+expect Switches.parse("check f(SWITCH)\ncheck f(SWITCH)\ncheck not f(SWITCH)") fails InvalidList {
+  line: 3,
+  ..,
+}
