@@ -194,3 +194,21 @@ test "a check line isn't hidden by a shorter one above it" {
   expect patch_of("a = kill.enabled('on')", ["enabled(SWITCH)", "not kill.enabled(SWITCH)"])
     .contains("+a = False\n")
 }
+
+const overlapping_forms: List<Text> = [
+  "get(SWITCH)",
+  "not get(_, SWITCH)",
+  "not get(name=SWITCH)",
+  "not kill.get(SWITCH)",
+  "kill.get(_, name=SWITCH)",
+  "eu.kill.get(SWITCH)",
+  "get[SWITCH]",
+  "not kill.get[SWITCH]",
+]
+
+test "code that's written just like a check line gives the final value, whatever else is listed" {
+  first = overlapping_forms[each(0..overlapping_forms.size)]
+  second = overlapping_forms[each(0..overlapping_forms.size)]
+  code = each(first, second).replace("SWITCH", "'on'")
+  expect patch_of("a = {code}", [first, second]).contains("+a = True\n")
+}
