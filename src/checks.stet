@@ -12,17 +12,24 @@ pub data Check {
   is_negated: Bool,
 }
 
-// Returns the check that this node is, whether or not its switch is listed.
-pub fn check_at(tree: Tree, forms: [Form], id: Id) -> Check? {
+// Returns the check that this node is, whether or not its switch is listed. Of the forms that it
+// matches, the one with the longest name counts, and then one that finds a listed switch.
+pub fn check_at(tree: Tree, switches: Switches, id: Id) -> Check? {
   is_awaited = id.kind == :await_expression
   lookup = if is_awaited { tree.child(id, :operand) } else { id }
-  for form in forms {
-    if form.is_awaited == is_awaited and find_key(tree, form, lookup) is some(key) {
-      return Check { whole: id, lookup, key, is_negated: form.is_negated }
+  var best: Check? = none, best_rank = (0, false)
+  for form in switches.forms {
+    if form.is_awaited != is_awaited { continue }
+
+    key = find_key(tree, form, lookup) else continue
+    rank = (form.path.size, switches.by_name.has(key.text))
+    if rank > best_rank {
+      best = Check { whole: id, lookup, key, is_negated: form.is_negated }
+      best_rank = rank
     }
   }
 
-  none
+  best
 }
 
 fn find_key(tree: Tree, form: Form, id: Id) -> Id? {
@@ -108,7 +115,7 @@ pub fn final_spelling(tree: Tree, names: Names, switches: Switches, check: Check
 
 pub fn has_listed_check(tree: Tree, names: Names, switches: Switches) -> Bool {
   tree.descendants(root).any(id => {
-    check_at(tree, switches.forms, id) is some(check)
+    check_at(tree, switches, id) is some(check)
       and final_spelling(tree, names, switches, check) is not none
   })
 }

@@ -33,7 +33,7 @@ fn add_switch_uses(
   var keys = Set<Id>()
   for id: Id, node in tree.nodes {
     offset = node.span.start
-    if checks.check_at(tree, switches.forms, id) is some(check)
+    if checks.check_at(tree, switches, id) is some(check)
         and (node.role != :callee or checks.has_capitals(tree, check)) {
       name = checks.switch_name(tree, names, switches, check)
       if name is not none { keys.add(check.key) }

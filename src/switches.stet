@@ -27,6 +27,7 @@ pub table Problem | message: Str {
   bad_value       | "a final value is True, False, None, a string, or a number within 2**53"
   bad_form        | "a check is a call, an index or an attribute, with SWITCH where the switch is named"
   two_values      | "this switch already has another value"
+  two_meanings    | "an earlier line gives this check the opposite meaning"
 }
 
 pub data InvalidList { line: Int, problem: Problem }
@@ -49,8 +50,10 @@ pub fn Switches.parse(text: Str) -> Switches {
 
 fn Switches.add_line(edit self, line: Str) {
   if line.is_empty() or line.starts_with("#") { return }
-  if line.strip_prefix("check ") is some(form) and not form.trim().starts_with("=") {
-    @forms.push(parse_form(form.trim()) else fail Problem.bad_form)
+  if line.strip_prefix("check ") is some(rest) and not rest.trim().starts_with("=") {
+    form = parse_form(rest.trim()) else fail Problem.bad_form
+    if @forms.has(Form { ..form, is_negated: not form.is_negated }) { fail Problem.two_meanings }
+    @forms.push(form)
     return
   }
 

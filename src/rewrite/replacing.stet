@@ -2,7 +2,7 @@
 part of rewrite
 
 fn Round.replace_check(self, id: Id) -> Edit? {
-  check = try checks.check_at(@tree, @job.switches.forms, id)
+  check = try checks.check_at(@tree, @job.switches, id)
   spelling = try checks.final_spelling(@tree, @names, @job.switches, check)
   if not checks.is_plain_read(@tree, id) { return none }
 
@@ -55,7 +55,7 @@ fn Round.separator(self, statement: Id) -> Piece {
 // Says whether an `elif` starts with a check whose calls could run before it, if it were an `if`.
 fn Round.starts_with_busy_check(self, statement: Id) -> Bool {
   @tree.descendants(@tree.child(statement, :condition)).any(id => {
-    checks.check_at(@tree, @job.switches.forms, id) is some(check)
+    checks.check_at(@tree, @job.switches, id) is some(check)
       and checks.final_spelling(@tree, @names, @job.switches, check) is not none
       and @statement_that_starts_with(id) == statement
       and not @acting_parts(check).is_empty()
