@@ -86,3 +86,8 @@ test "a file's variable is followed only if it's private and no other file may u
 
 expect retired("KEY = 'on'\ng(is_enabled(KEY))") == "KEY = 'on'\ng(True)"
 expect is_left_alone("KEY = 'on'\nKEY = 'other'\ng(is_enabled(KEY))")
+
+test "a local variable may name the switch, in any kind of function" {
+  header = each("def f():", "async def f():")
+  expect retired("{header}\n key = 'on'\n g(is_enabled(key))") == "{header}\n g(True)"
+}
