@@ -1,5 +1,5 @@
 // Finds the places where the code checks a switch.
-import ./names { Names }
+import ./names { Names, is_function }
 import ./python
 import ./stores
 import ./switches { Form, Switches }
@@ -97,7 +97,7 @@ fn varies(tree: Tree, binding: Id) -> Bool {
 fn assigned_string(tree: Tree, names: Names, reader: Id) -> Text? {
   variable = try names.variable(reader)
   [binding] = variable.bindings else return none
-  if variable.scope.kind != :function and not is_constant_name(reader.text) { return none }
+  if not is_function(tree, variable.scope) and not is_constant_name(reader.text) { return none }
 
   some(:string(text)) = (try stores.assigned_value(tree, binding)).value else return none
   text
