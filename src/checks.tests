@@ -66,3 +66,8 @@ test "other uses are reported, by their lines before the patch" {
       "6: on is named here, but not in a check",
     ]
 }
+
+test "a setting that's imported or called is reported" {
+  expect decisions("from settings import layout") == ["1: layout is named here, but not in a check"]
+  expect decisions("settings.layout()") == ["1: this check of layout can't be replaced safely"]
+}
