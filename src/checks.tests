@@ -71,3 +71,32 @@ test "a setting that's imported or called is reported" {
   expect decisions("from settings import layout") == ["1: layout is named here, but not in a check"]
   expect decisions("settings.layout()") == ["1: this check of layout can't be replaced safely"]
 }
+
+test "however code reads or sets a switch, that line is changed or reported" {
+  use = each(
+    "g(settings.NAME)",
+    "settings.NAME(user)",
+    "settings.NAME.value",
+    "settings.NAME += 1",
+    "g(config.NAME)",
+    "from settings import NAME",
+    "from settings import NAME as other",
+    "g(NAME)",
+    "g(f'\{NAME}')",
+    "NAME = 1",
+    "NAME: bool = 1",
+    "other, NAME = 1, 2",
+    "g(NAME := 1)",
+    "override(NAME=1)",
+    "FEATURES['NAME']()",
+    "getattr(settings, 'NAME')",
+    "cache.get(b'flags:NAME')",
+  )
+
+  opening = each("a\n", "if a:\n ", "class A:\n ", "def f():\n global NAME\n ")
+  source = "{opening}{use}".replace("NAME", each("layout", "ON"))
+  if source.contains("global") and source.contains(": bool") { return }  // Python refuses that.
+
+  line = "{source.lines().size}: "
+  expect not is_left_alone(source) or decisions(source).any(found => found.starts_with(line))
+}
