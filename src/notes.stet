@@ -33,8 +33,7 @@ fn add_switch_uses(
   var keys = Set<Id>()
   for id: Id, node in tree.nodes {
     offset = node.span.start
-    if checks.check_at(tree, switches, id) is some(check)
-        and (node.role != :callee or checks.has_capitals(tree, check)) {
+    if checks.check_at(tree, switches, id) is some(check) {
       name = checks.switch_name(tree, names, switches, check)
       if name is not none { keys.add(check.key) }
       if describe_check(name, switches) is some(message) {
@@ -48,7 +47,7 @@ fn add_switch_uses(
 
     if keys.has(id) { continue }
     for name in named {
-      if is_mention(tree, id, name) {
+      if is_mention(tree, names, switches, id, name) {
         found.push(Note { offset, message: "{name} is named here, but not in a check" })
       }
     }
@@ -70,15 +69,16 @@ fn describe_check(name: Text?, switches: Switches) -> Text? {
 }
 
 // A function or a local variable that shares a switch's name isn't a use of the switch.
-fn is_mention(tree: Tree, id: Id, name: Str) -> Bool {
+fn is_mention(tree: Tree, names: Names, switches: Switches, id: Id, name: Str) -> Bool {
   match id.kind {
     :literal => words.mentions(id.text, name)
     :attribute | :keyword => id.text == name and id.role != :callee
-    :imported_name => checks.is_constant_name(name) and words.mentions(id.text, name)
-    :identifier => {
-      is_setting = id.role == :target and id.parent.parent.kind is :source_file | :class_definition
-      id.text == name and (is_setting or checks.is_constant_name(name))
-    }
+    :imported_name =>
+      words.mentions(id.text, name) and (checks.is_constant_name(name) or switches.are_settings())
+    :identifier if id.text == name => checks.is_constant_name(name)
+      or names.variable(id) is some(variable)
+        and variable.scope.kind is :source_file | :class_definition
+        and (id.role == :target or id.role != :callee and switches.are_settings())
     else => false
   }
 }

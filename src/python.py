@@ -246,6 +246,8 @@ def describe(node):
         case ast.Constant(value=str(text)):
             encodable = text.encode(errors="replace").decode()
             return kind, encodable, Value.string(text) if encodable == text else None
+        case ast.Constant(value=bytes(content)):
+            return kind, content.decode(errors="replace"), None
         case ast.Constant(value=constant) | ast.MatchSingleton(value=constant):
             return kind, "", value_of(constant)
         case ast.UnaryOp(op=ast.USub(), operand=ast.Constant(value=int(number) | float(number))):

@@ -21,6 +21,9 @@ pub data Form {
 
 pub data Switches { by_name: Map<Text, Switch>, forms: List<Form> }
 
+// With a line such as `check settings.SWITCH`, a switch is a variable of a module or a class.
+pub fn Switches.are_settings(self) -> Bool { @forms.any(form => form.slot == :attribute) }
+
 pub table Problem | message: Str {
   bad_line        | "expected NAME = VALUE, or a line such as check is_enabled(SWITCH)"
   bad_name        | "a switch's name needs a letter or a digit, and can't have a space or a quote"
