@@ -1,6 +1,6 @@
 #!/bin/sh
 # Checks that both git and patch accept what the built program, $PROGRAM, prints, even for odd file
-# names and line endings.
+# names and line endings, and that it says when output was lost.
 set -eu
 
 fill() {
@@ -23,3 +23,11 @@ for apply in 'git apply --whitespace=nowarn' 'patch -s -p1 --binary'; do
   "$PROGRAM" list app > second.patch 2> decisions
   test ! -s second.patch
 done
+
+# The decisions are as much a part of the answer as the patch is.
+if [ -w /dev/full ]; then
+  fill app "is_enabled('new')"
+  status=0
+  "$PROGRAM" list app > third.patch 2> /dev/full || status=$?
+  test "$status" = 3
+fi
