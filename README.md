@@ -33,7 +33,7 @@ Give it the top of the code, tests included, since a helper is only safe to remo
 | 0 | The patch is complete. It may be empty, and there may be decisions. |
 | 1 | A file that may use a switch was skipped, as it isn't UTF-8 or valid Python, or it failed a check below. The patch has the other files. |
 | 2 | The command line or the list is wrong, or a file can't be read. There's no patch. |
-| 3 | The patch couldn't be written. |
+| 3 | The patch or the decisions couldn't be written. |
 
 ## The list of switches
 

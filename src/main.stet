@@ -55,7 +55,9 @@ fn main() -> u8 {
     return complain(exit_lost_output, "the patch is incomplete: {e}")
   }
 
-  for message in report.messages { io.print_error("{system.unquoted_line(message)}") }
+  for message in report.messages {
+    if Stderr.write("{system.unquoted_line(message)}\n") is not :done { return exit_lost_output }
+  }
 
   if report.is_complete { 0 } else { exit_skipped_file }
 }
