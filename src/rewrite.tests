@@ -223,6 +223,18 @@ test "what follows a lifted return goes, with its comments" {
     == "def f():\n    return new()"
 }
 
+test "a comment that runs on below a statement stays when the next statement goes" {
+  expect rewritten("def f():\n  if ON:\n    return a  # one\n              # two\n  return b")
+    == "def f():\n  return a  # one\n            # two"
+
+  expect rewritten("if ON:\n  a\n  # after a\nif OFF: b") == "a\n# after a"
+  expect rewritten("if ON:\n  a\n  # after a\ndef _b(): c\nif OFF: _b()") == "a\n# after a"
+}
+
+test "a comment that's half indented stays with the statement below it" {
+  expect rewritten("if ON:\n    if OFF:\n        a\n  # about b\n    b") == "# about b\nb"
+}
+
 expect rewritten("for a in b:\n  if ON: continue\n  c") == "for a in b:\n  continue"
 expect rewritten("if a: raise E\nelif ON: raise F\nb") == "if a: raise E\nelse: raise F"
 expect rewritten("try:\n  if ON: raise E\nexcept E: a\nb") == "try:\n  raise E\nexcept E: a\nb"
