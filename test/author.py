@@ -97,6 +97,7 @@ class Author:
 
     def lines_above(self, indent):
         lines = ["\n", f"{indent}# remark\n", f"{indent}# remark\n", "# remark\n", f"{indent}{self.step}# remark\n"]
+        lines.append(f"{indent[:-1]}# remark\n")
         return "".join(self.random.choices(lines, k=self.random.randint(1, 2)))
 
     def check(self):
@@ -180,16 +181,23 @@ class Author:
     def may_yield(self):
         return self.scope.is_stream if self.scope.is_async else self.chance(0.3)
 
+    def marked(self, indent, below):
+        """A call whose comments have to stay as long as it does. `below` is the indentation of one after it."""
+        number = next(self.numbers)
+        ending = "; raise KeyError" * self.chance(0.3 if below else 0)
+        text = f"{indent}# above {number}.\n{indent}log({number}){ending}  # beside {number}.\n"
+        return f"{text}{below}# below {number}.\n" if below else text
+
     def clause(self, header, indent, depth, in_loop):
         start = self.lines_above(indent) * self.chance(0.3) + indent + header
         if self.chance(0.1):
             return f"{start}: {self.simple(in_loop)}{self.comment()}\n"
-        return f"{start}:{self.comment()}\n" + self.block(indent + self.step, depth - 1, in_loop)
+        inner = indent + self.step
+        return f"{start}:{self.comment()}\n" + self.block(inner, depth - 1, in_loop) + self.marked(inner, inner) * self.chance(0.1)
 
     def statement(self, indent, depth, in_loop):
         def marked():
-            number = next(self.numbers)
-            return f"{indent}# above {number}.\n{indent}log({number})  # beside {number}.\n"
+            return self.marked(indent, indent + self.step if self.chance(0.3) else None)
 
         def simple():
             statements = [self.simple(in_loop) for _ in range(2 if self.chance(0.1) else 1)]

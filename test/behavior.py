@@ -122,8 +122,8 @@ def changed_behavior(before, after):
 
 
 def lost_comment(before, after):
-    for number in re.findall(r"# beside (\d+)\.", before):
-        if f"log({number})" in after and not (f"# above {number}." in after and f"# beside {number}." in after):
+    for comment, number in re.findall(r"(# (?:above|beside|below) (\d+)\.)", before):
+        if f"log({number})" in after and comment not in after:
             return f"log({number}) has lost a comment"
 
 
