@@ -72,8 +72,8 @@ pub fn Tree.blank_lines_below(self, end: Size) -> List<Span> {
   lines
 }
 
-// Only for a line that's between logical lines, since one in a string may begin with a # too.
-fn Tree.is_comment_line(self, start: Size) -> Bool {
+// Only for a line that isn't in a string, since one there may begin with a # too.
+pub fn Tree.is_comment_line(self, start: Size) -> Bool {
   @source.get(start + @indent_at(start).size) == '#'
 }
 
@@ -115,6 +115,14 @@ pub fn Tree.lead_start(self, offset: Size) -> Size {
   }
 
   if start == 0 { own } else { start }
+}
+
+// Says whether a comment is about the code before it, as it's indented further than the code after.
+pub fn Tree.is_afterword(self, comment: Span) -> Bool {
+  at = @logical_lines.partition_point(line => line.end <= comment.start)
+  @logical_lines.get(at) is some(next)
+    and comment.start < next.start
+    and @indent_at(comment.start).size > @indent_at(next.start).size
 }
 
 // The logical line that opens the block with this first statement, such as `else:`.

@@ -111,6 +111,9 @@ fn Round.as_baseline(self) -> Baseline {
     unreachable: @unreachable.map(id => id.span),
     known: Map.of(@facts.settled.keys(), id => (@key(id), @facts.knowledge(id))),
     used: Set.of(@stores.seen.union(@used_helpers).filter(id => @is_used(id)).map(id => @key(id))),
+    afterwords: Set.of(
+      @tree.comments.filter(found => @tree.is_afterword(found)).map(found => found.start)
+    ),
     expression_statements: @tree.nodes.filter_map(node => if node.kind == :expression_statement {
       node.span
     } else {

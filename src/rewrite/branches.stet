@@ -138,6 +138,9 @@ fn Round.reindented(self, lines: Span, from: Str, to: Str) -> List<Piece>? {
       pieces.extend([Piece.written(to), kept(line + from.size, next)])
     } else if @tree.has_statement_at(span(line, next)) {
       return none
+    } else if @tree.is_comment_line(line) and indent.size > to.size {
+      // Left where it is, it would seem to be about the code before it.
+      pieces.extend([Piece.written(to), kept(line + indent.size, next)])
     } else {
       pieces.push(kept(line, next))
     }

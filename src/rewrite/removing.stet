@@ -12,9 +12,19 @@ fn Round.removal_from(self, statement: Id, start: Size) -> Edit {
 
   own_line = @tree.line_start(statement.span.start)
   Edit {
-    span: span(start, @tree.statement_end(statement)),
+    span: span(@past_afterwords(start, statement), @tree.statement_end(statement)),
     pieces: [kept(own_line, statement.span.start), :written("pass{@tree.newline()}")],
   }
+}
+
+// Returns where the lines from `start` to a statement stop being about the code before it. Lifting
+// changes a comment's indentation, so that goes by the file as it was read.
+fn Round.past_afterwords(self, start: Size, statement: Id) -> Size {
+  last = @tree.comments_in(span(start, statement.span.start)).last_where(comment => {
+    @baseline.afterwords.has(@draft.origin(comment.start).offset)
+  }) else return start
+
+  @tree.next_line_start(last.start)
 }
 
 fn Round.is_placeholder(self, id: Id) -> Bool {
@@ -53,7 +63,7 @@ fn Round.deletion_of_lines(self, first: Id) -> Edit {
   var end = @tree.statement_end(last)
   ends_block = @tree.next_statement(last) is none
   var start = if ends_block or @tree.is_blank_line(end) {
-    @tree.lead_start(first.span.start)
+    @past_afterwords(@tree.lead_start(first.span.start), first)
   } else {
     @tree.line_start(first.span.start)
   }
