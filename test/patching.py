@@ -9,23 +9,23 @@ import types
 from pathlib import Path
 
 
-def retire(folder):
+def retire(folder, exit_code=0):
     """Returns the patch, and each file's decisions."""
     result = subprocess.run([os.environ["PROGRAM"], "list", folder], capture_output=True)
     lines = result.stderr.decode().splitlines()
-    assert result.returncode == 0, [line for line in lines if "skipped" in line] or result.stderr
+    assert result.returncode == exit_code, [line for line in lines if "skipped" in line] or result.stderr
     decisions = collections.defaultdict(list)
     for line in lines:
         decisions[line.partition(":")[0]].append(line)
     return result.stdout, decisions
 
 
-def patched(folder, files):
+def patched(folder, files, exit_code=0):
     """Returns each file's new text, and its decisions."""
     for path, text in files.items():
         Path(folder, path).parent.mkdir(parents=True, exist_ok=True)
         Path(folder, path).write_bytes(text.encode())
-    patch, decisions = retire(folder)
+    patch, decisions = retire(folder, exit_code)
     subprocess.run(["patch", "-s", "-p1", "--binary", "-d", folder], input=patch, check=True)
     return {path: Path(folder, path).read_bytes().decode() for path in files}, decisions
 
@@ -59,14 +59,14 @@ def logged(program):
     return log, None
 
 
-def expect_same_logs(templates):
+def expect_same_logs(templates, folder="app", exit_code=0):
     """Each is a program's paths and texts. ON and OFF stand for checks, and ID for the program's number."""
     def filled(text, number):
         return re.sub(r"\b(ON|OFF)\b", lambda word: f"is_enabled('{word[0].lower()}')", text).replace("ID", f"{number:04}")
 
     programs = [{filled(path, at): filled(text, at) for path, text in files.items()} for at, files in enumerate(templates)]
     Path("list").write_text("on = True\noff = False\n")
-    texts, _ = patched("app", all_files(programs))
+    texts, _ = patched(folder, all_files(programs), exit_code)
     wrong = []
     for before in programs:
         after = {path: texts[path] for path in before}
@@ -76,4 +76,4 @@ def expect_same_logs(templates):
             wrong.append(f"{listing(before)}\n--- became ---\n{listing(after)}\n{expected}\n{found}")
     if wrong:
         sys.exit(f"{wrong[0]}\n{len(wrong)} of {len(programs)} programs differ")
-    assert (again := retire("app")[0]) == b"", f"a second run changed something:\n{again.decode()}"
+    assert (again := retire(folder, exit_code)[0]) == b"", f"a second run changed something:\n{again.decode()}"
