@@ -18,6 +18,15 @@ pub fn Tree.indent_at(self, offset: Size) -> Str {
   @source[start..@source.bytes.skip(start, indentation)]
 }
 
+// Says whether a logical line has a form feed or a backslash in its indentation, which `indent_at`
+// would measure wrongly, or runs on to a line that looks blank.
+pub fn Tree.has_odd_edge(self, line: Span) -> Bool {
+  start = @line_start(line.start)
+  start + @indent_at(start).size != line.start
+    or start > 0 and @source[@line_start(start - 1)..start].trim() == "\\"
+    or @is_blank_line(@line_start(line.end - 1))
+}
+
 pub fn Tree.newline(self) -> Str {
   if @source[..@next_line_start(0)].ends_with("\r\n") { "\r\n" } else { "\n" }
 }

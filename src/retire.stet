@@ -81,11 +81,21 @@ pub fn file(source: Str, take job: Job, edit definitions: Definitions) -> Retire
 
   // Nothing is dropped from a file that has no check to retire.
   if checks.has_listed_check(original, Names(original), job.switches) {
+    refuse_odd_lines(original)
     job.elsewhere = definitions.properties.read_by(original, job.place.file)
   }
 
   round = Round.first(original, job)
   finish(Progress { source, frame, original, round }, edit definitions)
+}
+
+// The rules would put statements in the wrong block.
+fn refuse_odd_lines(tree: Tree) {
+  odd = tree.logical_lines.first_where(line => tree.has_odd_edge(line)) else return
+  fail Skipped {
+    line: tree.source[..odd.start].count("\n") + 1,
+    reason: "this line has a stray form feed or backslash",
+  }
 }
 
 // Goes on with a file, now that other files' properties may do less.
