@@ -13,3 +13,9 @@ test "a file is skipped if a form feed or a backslash hides a statement's indent
   unlisted = "def f():\n{indent}is_enabled('live')\n"
   expect with_on(unlisted) == unlisted
 }
+
+test "a file is skipped if a comment would move to where it names the file's encoding" {
+  comment = each("# new encoding: compact", "# coding=latin-1")
+  expect with_on("if is_enabled('on'):  {comment}\n  a = 'é'\n") fails Skipped { .. }
+  expect with_on("# coding=latin-1\na = is_enabled('on')\n") == "# coding=latin-1\na = True\n"
+}
