@@ -8,7 +8,8 @@ pub data File { name: Text, contents: List<u8> }
 // Parses a file just to see what it defines, so its encoding needn't be UTF-8. Returns none if it
 // isn't valid Python.
 pub fn File.parse(self) -> Tree? {
-  Tree.parse("{@contents.utf8_lossy().trim_prefix("\u{feff}")}\n") catch _ { return none }
+  // Python only takes a file's encoding from its first two lines.
+  Tree.parse("\n\n{@contents.utf8_lossy().trim_prefix("\u{feff}")}\n") catch _ { return none }
 }
 
 // What an import calls the file.

@@ -93,6 +93,9 @@ def parse(source):
     if "\r" in source.replace("\r\n", "\n"):
         raise InvalidPython(0, "a line ends in a lone carriage return")
     try:
+        encoding, _ = tokenize.detect_encoding(io.BytesIO(source.encode()).readline)
+        if source.encode().decode(encoding) != source:
+            raise SyntaxError(f"it's UTF-8, but a comment at its top says {encoding}")
         module = ast.parse(source)
         # This finds what the grammar allows and Python doesn't, such as a nonlocal with no variable.
         # The code is never run.
@@ -100,7 +103,7 @@ def parse(source):
         tokens = Tokens(source)
     except SyntaxError as error:
         raise InvalidPython(error.lineno or 0, error.msg)
-    except (tokenize.TokenError, ValueError, RecursionError, MemoryError) as error:
+    except (tokenize.TokenError, ValueError, LookupError, RecursionError, MemoryError) as error:
         raise InvalidPython(0, str(error) or "it's nested too deeply")
     return Syntax(flatten(module, tokens), tokens.logical_lines, tokens.comments, tokens.long_strings, tokens.breaks)
 

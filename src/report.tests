@@ -120,7 +120,7 @@ test "a listed constant that's imported under another name is reported" {
 test "a constant is seen in a file that has to be skipped for its encoding" {
   report = Report(
     Frozen.of(Project([
-      File { name: "names.py", contents: concat(["KEY = 'on'  # ", [0xe9]]) },
+      File { name: "names.py", contents: concat(["# coding: latin-1\nKEY = 'on'  # ", [0xe9]]) },
       File { name: "shop.py", contents: concat(["is_enabled(names.KEY)"]) },
     ])),
     Switches.parse("on = True"),

@@ -36,4 +36,5 @@ test "what Python refuses is a failure" {
   expect Tree.parse("def f():\n  nonlocal a\n") fails InvalidPython { line: 2, .. }
   expect Tree.parse("a = 1\rb = 2\n") fails InvalidPython { .. }
   expect Tree.parse("a = 1\0\n") fails InvalidPython { .. }
+  expect Tree.parse("# coding: {each("ascii", "hex", "none")}\n'é'\n") fails InvalidPython { .. }
 }
