@@ -94,6 +94,12 @@ test "a helper that another file imports stays" {
   expect run_beside(source, "def _old(): pass").text == ""
 }
 
+test "a helper stays if another file computes its name" {
+  source = with_checks("def _on_pay(): pass\nif OFF: _on_pay()\n")
+  expect run_beside(source, "import shop\ngetattr(shop, '_on_' + event)()").text
+    == "def _on_pay(): pass\n"
+}
+
 fn with_method(header: Str) -> Text {
   with_checks("{header}\n  def _old(self): pass\n  def f(self): return OFF and self._old()\n")
 }
