@@ -100,6 +100,34 @@ test "a helper stays if another file computes its name" {
     == "def _on_pay(): pass\n"
 }
 
+test "a private name is left as it is just if some lookup may compute it" {
+  (before, after) = each(
+    ("def _on_pay(): pass\nif OFF: _on_pay()\n", "def _on_pay(): pass\n"),
+    ("_on_pay = ON\ng(_on_pay)\n", "_on_pay = True\ng(_on_pay)\n"),
+    (
+      "class A:\n def _on_pay(s, a): g(a)\n def f(s): s._on_pay(ON)\n",
+      "class A:\n def _on_pay(s, a): g(a)\n def f(s): s._on_pay(True)\n",
+    ),
+  )
+
+  (name, may_match) = each(
+    ("'_on_' + event", true),
+    ("f\"_on\{event}\"", true),
+    ("'_%s_pay' % event", true),
+    ("'_\{}'.format(event)", true),
+    ("'_'  + event", true),
+    ("next(n for n in names if n.startswith('_on_'))", true),
+    ("'_off_' + event", false),
+    ("'_'.join(words)", false),
+  )
+
+  lookup =
+    each("builtins.getattr(a, NAME)", "methodcaller(NAME)(a)", "vars(a)[NAME]", "a.__dict__[NAME]")
+  code = "import shop\n{lookup.replace("NAME", name)}\n"
+  (own, other) = each((code[..], ""), ("", code[..]))
+  expect (run_beside(with_checks(before) + own, other).text == "{after}{own}") == may_match
+}
+
 fn with_method(header: Str) -> Text {
   with_checks("{header}\n  def _old(self): pass\n  def f(self): return OFF and self._old()\n")
 }
