@@ -55,10 +55,12 @@ pub fn Privacy.is_in_sight(self, tree: Tree, variable: Variable) -> Bool {
       and not @has_own_module
       and @reflections.all(id => id.text is "locals" | "vars" and is_in_function(tree, id))
       and not @place.project.is_imported(name, @place.file)
+      and not @place.project.may_compute(name, @place.file)
     :class_definition => is_private_name(name)
       and not @quoted.has(name.bytes)
       and not @has_computed_attribute
       and not @is_named_elsewhere(name)
+      and not @place.project.may_compute(name, @place.file)
       and @place.project.files_naming(mangled(variable.scope.text, name)).is_empty()
     else => not @reflections.any(id => id.text != "globals" and tree.contains(variable.scope, id))
   }

@@ -1,4 +1,5 @@
 // All the Python files in the folder, and which of them have each word.
+import ./lookups
 import ./tree { Tree }
 import ./words
 
@@ -15,7 +16,11 @@ pub fn File.parse(self) -> Tree? {
 // What an import calls the file.
 fn File.module_name(self) -> Str { (@name.split('/').last() else "").trim_suffix(".py") }
 
-pub type Project { pub readonly files: List<File>, files_by_word: Map<List<u8>, List<Size>> }
+pub type Project {
+  pub readonly files: List<File>,
+  files_by_word: Map<List<u8>, List<Size>>,
+  files_by_stem: Map<List<u8>, Set<Size>>,
+}
 
 pub fn Project.new(take files: List<File>) -> Project {
   var files_by_word = Map<List<u8>, List<Size>>()
@@ -26,7 +31,14 @@ pub fn Project.new(take files: List<File>) -> Project {
     })
   }
 
-  Project { files, files_by_word }
+  var files_by_stem = Map<List<u8>, Set<Size>>()
+  for at in Set.of(lookups.tools.flat_map(tool => files_by_word.get(tool) else [])) {
+    lookups.each_stem(files[at].contents, stem => {
+      files_by_stem.get_or_insert(stem, Set()).add(at)
+    })
+  }
+
+  Project { files, files_by_word, files_by_stem }
 }
 
 // Returns their positions in `files`, in order.
@@ -54,4 +66,18 @@ pub fn Project.is_imported(self, name: Str, home: Size) -> Bool {
         or words.mentions(contents, module_name)
         or [".", "'", "\""].any(mark => contents.contains("{mark}{name}")))
   })
+}
+
+// Says whether any file may compute this name and look it up. An underscore alone starts every
+// private name, so that only counts in the name's own file, or one that names its module.
+pub fn Project.may_compute(self, name: Str, home: Size) -> Bool {
+  module_name = @files[home].module_name()
+  for size in 1..name.size {
+    stem = name.bytes[..size]
+    holders = @files_by_stem.get(stem) else continue
+    if not lookups.is_bare(stem) or holders.has(home) or module_name == "__init__" { return true }
+    if @files_naming(module_name).any(at => holders.has(at)) { return true }
+  }
+
+  false
 }
