@@ -154,6 +154,16 @@ test "a method stays if other code might call it" {
     .contains("def __old")
 }
 
+test "a method stays if another file mixes its class with a library's" {
+  expect run_beside(with_method("class A:"), "class B(shop.A, View): pass").text
+    .contains("def _old")
+}
+
+test "so does one that's named like a library's hook" {
+  source = with_method("class A:").replace("_old", "_repr_html_")
+  expect run_beside(source, "").text.contains("def _repr_html_")
+}
+
 // Following a helper's result
 
 test "a helper that only checked a switch is replaced by its answer" {
