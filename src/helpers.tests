@@ -164,6 +164,27 @@ test "so does one that's named like a library's hook" {
   expect run_beside(source, "").text.contains("def _repr_html_")
 }
 
+test "whether a method may override a library's doesn't depend on the file that its subclass is in" {
+  (start, base) = each(
+    ("", "A"),
+    ("class B(A): pass\n", "B"),
+    ("class B(A): pass\nif b:\n  class  C (B): pass\n", "C"),
+    ("from shop import Z, A as B\n", "B"),
+  )
+
+  (bases, is_mixed) = each(
+    ("BASE, View", true),
+    ("\n  make(),  # type: ignore\n  BASE\n", true),
+    ("BASE, metaclass=M", true),
+    ("BASE", false),
+    ("Other, View", false),
+  )
+
+  subclass = "{start}class D({bases.replace("BASE", base)}): g(A, 1)\n"
+  (own, other) = each((subclass[..], ""), ("", subclass[..]))
+  expect run_beside(with_method("class A:") + own, other).text.contains("def _old") == is_mixed
+}
+
 // Following a helper's result
 
 test "a helper that only checked a switch is replaced by its answer" {
