@@ -14,7 +14,7 @@ pub data Helper {
   calls: List<Id> = [],
   is_in_sight: Bool,       // No other code replaces it, or uses it by name.
   has_busy_heading: Bool,  // A default or an annotation makes a call as the function is defined.
-  may_be_hook: Bool,       // It may override a method of a class from another file, which calls it.
+  may_be_hook: Bool,       // A library, or a base class from another file, may call it.
 }
 
 pub type Helpers {
@@ -47,7 +47,9 @@ pub fn Helpers.new(tree: Tree, names: Names, privacy: Privacy, effects: Effects)
     if style != :function {
       attributes = members.attributes.get(variable.name) else []
       helper.references.extend(attributes)
-      helper.may_be_hook = members.may_have_foreign_base(tree, names, variable.scope)
+      helper.may_be_hook = may_have_foreign_base(tree, names, variable.scope)
+        or privacy.is_mixin(variable.scope.text)
+        or variable.name.ends_with("_")  // as `_repr_html_` does
       helper.is_in_sight = helper.is_in_sight
         and members.definition_counts[variable.name] == 1
         and attributes.all(id => id.role is not :target | :deleted)
@@ -83,21 +85,13 @@ fn style_of(tree: Tree, variable: Variable, definition: Id) -> Style? {
 }
 
 // What the file's classes define, and what its attributes name.
-type Members {
-  attributes: Map<Text, List<Id>> = Map(),
-  definition_counts: Map<Text, Int> = Map(),
-  subclasses: Map<Id, List<Id>> = Map(),
-}
+type Members { attributes: Map<Text, List<Id>> = Map(), definition_counts: Map<Text, Int> = Map() }
 
 fn Members.new(tree: Tree, names: Names) -> Members {
   var members = Members {}
   for id: Id, node in tree.nodes {
     if node.kind == :attribute and is_private_name(node.text) {
       members.attributes.get_or_insert(node.text, []).push(id)
-    }
-
-    if node.role == :base and class_named(tree, names, id) is some(base) {
-      members.subclasses.get_or_insert(base, []).push(node.parent)
     }
   }
 
@@ -110,9 +104,7 @@ fn Members.new(tree: Tree, names: Names) -> Members {
   members
 }
 
-// Looks at all the classes that are related to this one, since a mixin's methods override those of
-// the classes that it's mixed with.
-fn Members.may_have_foreign_base(self, tree: Tree, names: Names, class: Id) -> Bool {
+fn may_have_foreign_base(tree: Tree, names: Names, class: Id) -> Bool {
   var family = Set.of([class]), at = 0
   while at < family.size {
     member = family.key_at(at)
@@ -124,7 +116,6 @@ fn Members.may_have_foreign_base(self, tree: Tree, names: Names, class: Id) -> B
       }
     }
 
-    family.extend(@subclasses.get(member) else [])
     at += 1
   }
 

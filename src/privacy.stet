@@ -70,6 +70,10 @@ pub fn Privacy.is_named_elsewhere(self, name: Str) -> Bool {
   @place.project.files_naming(name).any(file => file != @place.file)
 }
 
+pub fn Privacy.is_mixin(self, class_name: Str) -> Bool {
+  @place.project.mixins.has(class_name.bytes)
+}
+
 // What code outside a class calls its `__name`.
 fn mangled(class_name: Str, name: Str) -> Text {
   if name.starts_with("__") { "_{class_name.trim_start_chars("_")}{name}" } else { "" }

@@ -1,5 +1,6 @@
 // All the Python files in the folder, and which of them have each word.
 import ./lookups
+import ./mixins { Mixins }
 import ./tree { Tree }
 import ./words
 
@@ -20,11 +21,13 @@ pub type Project {
   pub readonly files: List<File>,
   files_by_word: Map<List<u8>, List<Size>>,
   files_by_stem: Map<List<u8>, Set<Size>>,
+  pub readonly mixins: Set<List<u8>>,
 }
 
 pub fn Project.new(take files: List<File>) -> Project {
-  var files_by_word = Map<List<u8>, List<Size>>()
+  var files_by_word = Map<List<u8>, List<Size>>(), found = Mixins()
   for at, file in files {
+    found.add_file(file.contents)
     words.each_in(file.contents, word => {
       edit holders = files_by_word.get_or_insert(word, [])
       if holders.last() != at { holders.push(at) }
@@ -38,7 +41,7 @@ pub fn Project.new(take files: List<File>) -> Project {
     })
   }
 
-  Project { files, files_by_word, files_by_stem }
+  Project { files, files_by_word, files_by_stem, mixins: found.names() }
 }
 
 // Returns their positions in `files`, in order.

@@ -13,6 +13,12 @@ pub fn each_in(text: [u8], visit: fn([u8])) {
   }
 }
 
+pub fn all_in(text: [u8]) -> List<List<u8>> {
+  var found = List<List<u8>>()
+  each_in(text, word => found.push(word))
+  found
+}
+
 pub fn first(text: [u8]) -> [u8]? {
   rest = text[try text.find_where(is_word_byte)..]
   rest[..rest.find_where(byte => not is_word_byte(byte)) else rest.size]
