@@ -257,6 +257,7 @@ test "a dead branch stays, and is reported, if the rest would mean something els
     "def f():\n  if OFF:\n    global a\n  a = 1",
     "def f():\n  if OFF: a = 1\n  return a",
     "def f():\n  if OFF: a = 1\n  def g():\n    nonlocal a",
+    "def f(a):\n  class A:\n    if OFF: a = 1\n    b = a",
   )
 
   expect rewritten(source) == source.replace("not OFF", "True").replace("OFF", "False")
