@@ -3,7 +3,7 @@
 before and after the patch."""
 import itertools
 
-from patching import expect_same_logs
+from patching import expect_same_logs, is_valid
 
 PROGRAMS = [
     "if ON:\n    log('é')\nelse:\n    log(2)\nlog(3)",
@@ -20,13 +20,6 @@ REFUSED = [
     "\f{0}{1}", "  \f{0}{1}", "{0}\\\n{1}", "{0}\\\r\n {1}", "\\\n{0}{1}", "{0}{1} \\\n\n",
     "{0}{1}  # decoding: fast", "{0}{1}  # coding=latin-1", "{0}# coding: ascii\n{0}{1}", "{0}# coding: latin-1\n{0}{1}",
 ]
-
-
-def is_valid(text):
-    try:
-        return compile(text.encode(), "", "exec")
-    except SyntaxError:
-        return False
 
 
 def respelled(spellings):

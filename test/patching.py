@@ -38,6 +38,13 @@ def listing(program):
     return "".join(f"# --- {path}\n{text}" for path, text in program.items())
 
 
+def is_valid(text):
+    try:
+        return compile(text.encode(), "", "exec")
+    except SyntaxError:
+        return False
+
+
 def logged(program):
     """Runs the files in order. Returns what they pass to `log`, and then any error that ends them."""
     def is_enabled(name, *_, **__):
