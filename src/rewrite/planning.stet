@@ -79,8 +79,10 @@ fn Round.is_needed(self, id: Id, stays: fn(Id) -> Bool) -> Bool {
   // Only other spare helpers can still name it, and they all go.
   if @is_spare_helper(id) { return false }
 
+  // Without its binding, a class reads a function's variable in place of the file's.
   variable.scope == scope
-    and is_function(@tree, scope)
+    and (is_function(@tree, scope)
+      or scope.kind == :class_definition and @names.scope(scope) != root)
     and not variable.bindings.any(other => @names.scope(other) == scope and stays(other))
     and (variable.reads.any(stays) or variable.declarations.any(stays))
 }
