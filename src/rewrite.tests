@@ -162,6 +162,11 @@ expect rewritten("while ON: b") == "while True: b"
 expect rewritten("try:\n  a = ON\nexcept E:\n  a = False") == "a = True"
 expect is_left_alone("if True: a\nelse: b\nwhile 0: c\nif d: pass\ntry: e = 1\nexcept E: pass")
 
+test "an f-string is only text, even in a Python that splits it into tokens" {
+  string = each("f'\{a})'", "f'\{a}]'", "f'''\{a\n  =}'''")
+  expect rewritten("if ON:\n  x = {string}") == "x = {string}"
+}
+
 test "a chain of elifs loses just the clauses that can't run" {
   expect rewritten("if OFF: a\n# two\nelif b: c\nelse: d") == "# two\nif b: c\nelse: d"
   expect rewritten("if a: b\nelif ON: c  # yes\nelif d: e\nelse: f") == "if a: b\nelse: c  # yes"
