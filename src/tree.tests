@@ -31,6 +31,27 @@ test "children are in the order of the text" {
   expect tree.contains(choice, tree.child(choice, :else_body)) and not tree.contains(choice, root)
 }
 
+test "nothing inside an f-string is part of the layout" {
+  pieces = [
+    "(",
+    ")",
+    "]",
+    "\{\{",
+    "}}",
+    "#",
+    "\n",
+    "\{(b,\n c)}",
+    "\{b:(>3}",
+    "\{f'\{b})'}",
+    "é\né",
+  ]
+  text = "{pieces[each(0..pieces.size)]}\{a}{pieces[each(0..pieces.size)]}"
+  formatted = Tree.parse("g(f'''{text}''',  # why\n 1)\nh\n")
+  plain = Tree.parse(formatted.source.replace("f'''", "r'''"))
+  expect formatted.logical_lines == plain.logical_lines and formatted.comments == plain.comments
+  expect formatted.breaks == plain.breaks and formatted.long_strings == plain.long_strings
+}
+
 test "what Python refuses is a failure" {
   expect Tree.parse("a = 1\nb b\n") fails InvalidPython { line: 2, .. }
   expect Tree.parse("def f():\n  nonlocal a\n") fails InvalidPython { line: 2, .. }

@@ -2,11 +2,14 @@
 """Nests functions and classes in every way, with live or dead bindings of one name in each. The name has
 to mean the same variable before and after the patch."""
 import itertools
+import sys
 import textwrap
 
 from patching import expect_same_logs, is_valid
 
 SCOPES = ["def f():\n{}\nf()", "class A:\n{}"]
+if sys.version_info >= (3, 12):
+    SCOPES += ["def f[_nameID]():\n{}\nf()", "class A[_nameID]:\n{}"]
 
 BINDINGS = [
     "pass", "_nameID = ON", "_nameID = DEPTH", "if OFF: _nameID = DEPTH", "if OFF: import _nameID",
