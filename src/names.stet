@@ -38,8 +38,21 @@ pub fn Names.new(tree: Tree) -> Names {
   }
 
   for id: Id, _ in tree.nodes { names.add(tree, owners, id) }
+  for id: Id, node in tree.nodes {
+    if node.kind == :type_parameter { names.hide_behind(tree, id) }
+  }
 
   names
+}
+
+// A read that may mean a type parameter still counts as a use of the variable outside, but isn't
+// known to be that variable.
+fn Names.hide_behind(edit self, tree: Tree, parameter: Id) {
+  for id in tree.descendants(parameter.parent) {
+    if id.kind == :identifier and id.text == parameter.text and bound_name(tree, id) is none {
+      _ = @positions.swap_remove(id)
+    }
+  }
 }
 
 // Whose variable a name is, in a scope that binds or declares it.

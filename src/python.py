@@ -14,7 +14,8 @@ warnings.simplefilter("ignore")
 
 
 def by_class(table):
-    return {getattr(ast, name): result for result, names in table.items() for name in names.split()}
+    """Leaves out the classes that this Python is too old for."""
+    return {getattr(ast, name): result for result, names in table.items() for name in names.split() if hasattr(ast, name)}
 
 
 KINDS = by_class({
@@ -47,7 +48,7 @@ KINDS = by_class({
     Kind.operation: "BinOp UnaryOp Slice",
     Kind.sequence: "Tuple List Set",
     Kind.dictionary: "Dict",
-    Kind.f_string: "JoinedStr FormattedValue",
+    Kind.f_string: "JoinedStr FormattedValue TemplateStr Interpolation",
     Kind.lambda_: "Lambda",
     Kind.comprehension: "ListComp SetComp DictComp GeneratorExp",
     Kind.walrus: "NamedExpr",
@@ -55,6 +56,7 @@ KINDS = by_class({
     Kind.yield_expression: "Yield YieldFrom",
     Kind.starred: "Starred",
     Kind.parameter: "arg",
+    Kind.type_parameter: "TypeVar TypeVarTuple ParamSpec",
     Kind.keyword: "keyword",
     Kind.imported_name: "alias",
     Kind.capture: "ExceptHandler MatchAs MatchStar MatchMapping",
@@ -87,6 +89,8 @@ ROLES = {
 
 NOT_CHILDREN = (ast.expr_context, ast.operator, ast.boolop, ast.unaryop, ast.cmpop, ast.type_ignore)
 LAYOUT_TOKENS = (tokenize.INDENT, tokenize.DEDENT, tokenize.ENDMARKER)
+STRING_STARTS = {kind for kind, name in tokenize.tok_name.items() if name.endswith("STRING_START")}
+STRING_ENDS = {kind for kind, name in tokenize.tok_name.items() if name.endswith("STRING_END")}
 
 
 def parse(source):
@@ -119,7 +123,7 @@ class Tokens:
 
         brackets, line_start, previous = [], None, None
         previous_end, after_opening = 0, False
-        for token in tokenize.generate_tokens(iter(self.lines).__next__):
+        for token in whole_tokens(self.lines):
             if token.type in LAYOUT_TOKENS:
                 continue
             start, end = self.offset(*token.start), self.offset(*token.end)
@@ -174,6 +178,21 @@ class Tokens:
         elif getattr(node, "default", None):
             end = self.with_parentheses(self.span_of(node.default)).end
         return Span(start, end)
+
+
+def whole_tokens(lines):
+    """Yields an f-string as one token, as Python did until 3.12."""
+    openings = []
+    for token in tokenize.generate_tokens(iter(lines).__next__):
+        if token.type in STRING_STARTS:
+            openings.append(token)
+        elif token.type in STRING_ENDS:
+            token = openings.pop()._replace(type=tokenize.STRING, end=token.end)
+        elif token.type == tokenize.STRING and "\n" in token.string:
+            # Some releases of 3.12 miscount this column.
+            token = token._replace(end=(token.end[0], len(token.string.rpartition("\n")[2])))
+        if not openings:
+            yield token
 
 
 def is_callable(token):

@@ -55,6 +55,7 @@ pub type Kind =
   | starred
   // Parts of those
   | parameter
+  | type_parameter
   | keyword
   | imported_name
   | declared_name  // in a global or nonlocal statement

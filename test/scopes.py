@@ -26,4 +26,9 @@ def nested(depth):
         yield f"{binding.replace('DEPTH', str(depth + 2))}\n{rest}"
 
 
-expect_same_logs({"shopID.py": f"{text}\n"} for text in nested(2) if is_valid(text))
+def is_allowed(text):
+    """The language forbids a nonlocal type parameter, though the compiler misses some in a class."""
+    return is_valid(text) and not ("\nclass A[" in text and "nonlocal" in text)
+
+
+expect_same_logs({"shopID.py": f"{text}\n"} for text in nested(2) if is_allowed(text))
