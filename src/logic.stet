@@ -109,6 +109,26 @@ spec fn has_pointless_test(condition: Condition) -> Bool {
   }
 }
 
+spec fn has_busy_operand(condition: Condition) -> Bool {
+  match condition {
+    :operand(operand) => operand.has_effects
+    :negation(_, inner) => has_busy_operand(inner)
+    :chain(_, left, right) => has_busy_operand(left) or has_busy_operand(right)
+    :choice(_, asked, yes, no) =>
+      has_busy_operand(asked) or has_busy_operand(yes) or has_busy_operand(no)
+  }
+}
+
+// Its last operand has side effects, or one side of its last choice does.
+spec fn ends_with_effect(condition: Condition) -> Bool {
+  match condition {
+    :operand(operand) => operand.has_effects
+    :negation(_, _) => false
+    :chain(_, _, right) => ends_with_effect(right)
+    :choice(_, _, yes, no) => has_busy_operand(yes) or has_busy_operand(no)
+  }
+}
+
 // Returns none unless it's the same in every world.
 pub fn truth(condition: Condition) -> Bool? {
   claim if result is some(known) {
@@ -160,6 +180,7 @@ pub fn is_harmless(condition: Condition) -> Bool {
   }
 
   claim if is_decided(condition) { result }
+  claim result != has_busy_operand(condition)
 
   match condition {
     :operand(operand) => not operand.has_effects
@@ -257,6 +278,10 @@ pub fn side_effects(condition: Condition) -> Condition? {
       calls(condition, world).size == 0
     }
   }
+
+  // Nothing stays just for its answer.
+  claim (result is none) != has_busy_operand(condition)
+  claim if result is some(rest) { ends_with_effect(rest) }
 
   if is_harmless(condition) { return none }
 
