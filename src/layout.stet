@@ -19,12 +19,11 @@ pub fn Tree.indent_at(self, offset: Size) -> Str {
 }
 
 // Says whether a logical line has a form feed or a backslash in its indentation, which `indent_at`
-// would measure wrongly, or runs on to a line that looks blank.
-pub fn Tree.has_odd_edge(self, line: Span) -> Bool {
+// would measure wrongly.
+pub fn Tree.is_oddly_indented(self, line: Span) -> Bool {
   start = @line_start(line.start)
   start + @indent_at(start).size != line.start
     or start > 0 and @source[@line_start(start - 1)..start].trim() == "\\"
-    or @is_blank_line(@line_start(line.end - 1))
 }
 
 pub fn Tree.newline(self) -> Str {
@@ -60,10 +59,12 @@ pub fn Tree.is_blank_line(self, start: Size) -> Bool {
   start < @source.size and @source[start..@next_line_start(start)].is_blank()
 }
 
-// The nearest comes first.
+// The nearest comes first. One that a backslash joins to a statement doesn't count.
 pub fn Tree.blank_lines_above(self, start: Size) -> List<Span> {
   var lines = List<Span>(), end = start
-  while end > 0 and @is_blank_line(@line_start(end - 1)) {
+  while end > 0
+      and @is_blank_line(@line_start(end - 1))
+      and not python.is_in(@logical_lines, end - 1) {
     lines.push(Span { start: @line_start(end - 1), end })
     end = @line_start(end - 1)
   }

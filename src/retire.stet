@@ -81,7 +81,7 @@ pub fn file(source: Str, take job: Job, edit definitions: Definitions) -> Retire
 
   // Nothing is dropped from a file that has no check to retire.
   if checks.has_listed_check(original, Names(original), job.switches) {
-    refuse_odd_lines(original)
+    refuse_odd_indentation(original)
     job.elsewhere = definitions.properties.read_by(original, job.place.file)
   }
 
@@ -90,11 +90,11 @@ pub fn file(source: Str, take job: Job, edit definitions: Definitions) -> Retire
 }
 
 // The rules would put statements in the wrong block.
-fn refuse_odd_lines(tree: Tree) {
-  odd = tree.logical_lines.first_where(line => tree.has_odd_edge(line)) else return
+fn refuse_odd_indentation(tree: Tree) {
+  odd = tree.logical_lines.first_where(line => tree.is_oddly_indented(line)) else return
   fail Skipped {
     line: tree.source[..odd.start].count("\n") + 1,
-    reason: "this line has a stray form feed or backslash",
+    reason: "this line's indentation has a form feed or a backslash",
   }
 }
 

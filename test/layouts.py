@@ -15,9 +15,12 @@ PROGRAMS = [
 ]
 
 # The first {} is a line's indentation, and the second is its code. Only the second list may get a file skipped.
-HANDLED = ["\f\n{0}{1}", "\f# remark\n{0}{1}", "{0}{1}\f", "{0}{1};", "{0}{1}\r", "{0}{1}  # \\", "{0}{1}  # coding: utf8"]
+HANDLED = [
+    "\f\n{0}{1}", "\f# remark\n{0}{1}", "{0}{1}\f", "{0}{1};", "{0}{1}\r", "{0}{1}  # \\", "{0}{1} \\\n\n",
+    "{0}{1}  # coding: utf8",
+]
 REFUSED = [
-    "\f{0}{1}", "  \f{0}{1}", "{0}\\\n{1}", "{0}\\\r\n {1}", "\\\n{0}{1}", "{0}{1} \\\n\n",
+    "\f{0}{1}", "  \f{0}{1}", "{0}\\\n{1}", "{0}\\\r\n {1}", "\\\n{0}{1}",
     "{0}{1}  # decoding: fast", "{0}{1}  # coding=latin-1", "{0}# coding: ascii\n{0}{1}", "{0}# coding: latin-1\n{0}{1}",
 ]
 
