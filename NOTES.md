@@ -3,6 +3,11 @@
 ## Open questions
 - **Should `ALIAS = NEW_CHECKOUT` make ALIAS stand for the switch too?** It doesn't now, since that value has no string in it. So a check through ALIAS isn't reported.
 - **Is it right that a parameter with a listed name isn't retired?** With `ONE_TAP = True` listed, the check in `def gate(ONE_TAP)` stays and is reported, since the caller may pass any switch.
+- **Should a read through a descriptor or `__getattr__` count as a call?** Only properties do now, so `order.customer and OFF` goes even if that read would query a database. So does the first read of a `cached_property` that makes no call. Counting every attribute would leave many lines such as `user.is_staff` for a person.
+- **Should an index or `**` among a check's arguments stay?** It goes with the check now, as in `is_enabled("a", session["user"])`, unless its error is caught. Anywhere else it stays.
+- **Should a variable stay if it may keep an object alive?** `folder = TemporaryDirectory()` becomes `TemporaryDirectory()` once only dead code reads it, which ends the folder at once. That line is reported, but only for its side effects.
+- **Should a helper stay if another file looks up names that come wholly from data?** Now `getattr(shop, name)` in another file doesn't keep shop's helpers, though `getattr(shop, "_on_" + name)` does. Nor is a library seen that reads its caller's variables, as pandas does for `"@limit"`. Keeping them all would stop most cleanup in a large folder.
+- **Should names that only keep one another be removed, or reported?** A table of handlers and a handler that reads it stay now, unreported. So does a counter that's only added to. They do no harm, but are pointless.
 
 ## Rules that must always hold
 1. The patched code does what the old code did with the switches at their final values.
@@ -15,28 +20,28 @@
 
 ## Other rules
 - A check in code that was already unused is retired too. "Left alone" means that such code isn't removed for being unused.
-- A helper was already unused if only such helpers named it. A name in a variable's value counts as a use, even if that variable was unused.
+- A helper was already unused if only such helpers named it. A name in a variable's value counts as a use, even if that variable was unused. The parameters of an unused helper are neither followed nor removed.
 - Any call might have side effects, apart from a listed check, `bool`, and a private helper that only returns a settled value. So might an index, a comprehension, unpacking, `await`, `yield` and `:=`.
 - Reading a property counts as a call if any property with that name, in any file of the folder, calls, assigns, raises or asserts something, or reads another that does. Assigning its own local variable doesn't count. If its file isn't valid Python, it's taken to make a call.
 - A check that stays only for a property's call is retired in the same run, if the patch takes that call away.
-- Any decorated method is taken for a property, apart from another file's static and class methods. So is `name = property(getter)` in a class, which is taken to make a call if the getter isn't defined in that file.
-- Testing a value's truth is taken to have no side effects. So are operators and other attributes, unless they're a whole statement or their errors are caught, by a `try` or by a `with` that has "suppress" or "raises" in it.
+- Any decorated method is taken for a property, apart from another file's static and class methods. So is `name = property(getter)` in or on a class, which is taken to make a call if the getter isn't defined in that file, and so is `old_name = name`. A decorator that isn't Python's own is taken to make a call.
+- Testing a value's truth is taken to have no side effects, and to give the same answer each time. Operators and other attributes have none either, unless they're a whole statement.
+- What may fail counts as a call if its error is caught in the same function, by a `try` or by a `with` that has "suppress" or "raises" in it. That goes for a check's arguments, but not its own dotted name. A bare name only counts where `NameError` or `UnboundLocalError` is caught by name.
 - A call among a check's arguments moves to just before its statement. If something else would have run first, or the check is in a `while`, the check stays and is reported.
 - A check in an f-string, or one that's used as more than a value (a decorator, a `with`, a target, `check.reason`), stays and is reported. So does one that's the last `await` in a generator expression.
 - `x and True` stays where its value is used, unless x is sure to be True or False.
 - A variable or a helper that was constant before the run, such as `debug = False`, isn't followed.
 - A variable's name is replaced only if it stood for a switch's True or False, and a helper's call only if it always gives True or False. Other settled values are used in conditions, and keep their names elsewhere.
 - A private helper is a function inside a function, or a function, method or top-level variable whose name starts with an underscore. It's neither followed nor removed if another file may use it, a string or a class pattern names it, the file looks names up as it runs, or it has a decorator other than `property`, `staticmethod` or `classmethod`.
-- A file looks names up as it runs if it has `globals()`, `locals()`, `vars()`, `eval`, `exec` or `sys.modules[__name__]`, or for methods, a `getattr` or the like with a computed name. A name that another file computes isn't seen.
+- A file looks names up as it runs if it has `globals()`, `locals()`, `vars()`, `eval`, `exec` or `sys.modules[__name__]`, or for methods, a `getattr` or the like with a computed name. A name is also out of reach if any file that has `getattr` or the like builds on its start, as `"_on_" + event` does. A start of just `"_"` only counts in its own file, or one that names its module.
 - A name such as `_A__old` is neither followed nor removed, since class A may spell it `__old`.
 - A helper that's defined under an `if`, a loop or the like is followed only in that block.
-- A private variable and a helper that name each other, as a table of handlers and a handler that reads it do, keep each other. They stay, and aren't reported.
-- A private method isn't removed, and nor are its parameters, if its class has a base from another file, since that base may call it.
+- A private method isn't removed, and nor are its parameters, if a library may call it: its class has a base from another file, any file mixes the class or a subclass with another, or its name ends in an underscore.
 - Imports, classes, public names and their parameters are never removed for having lost their last use. They're reported, apart from class attributes, public methods, and public names that another file has.
-- Dead code stays, and is reported, if it has the last `yield` of a function, the last `await` or `async for` in a generator expression, a `global` or `nonlocal` that's still needed, or the only assignment of a local that's still read.
-- A statement's comments are those on its lines, and those above it with no blank line between, unless they're indented further than it is. Those between two clauses belong to the second.
+- Dead code stays, and is reported, if it has the last `yield` of a function, the last `await` or `async for` in a generator expression, a `global` or `nonlocal` that's still needed, or the only assignment of a name that a function or a nested class still reads.
+- A statement's comments are those on its lines, and those above it with no blank line between, unless they're indented further than it is, in which case they belong to the code before and aren't removed with it. Those between two clauses belong to the second.
 - A comment inside a part of a statement that goes is moved to above the statement. A comment above a removed statement stays if another statement follows directly, since it may be about both.
 - A constant is a name in capitals, bare or after a dot. A parameter, or a variable that a loop, a `with` or a `case` binds, is none, even if its name is listed. A check through one stays, and gets `can't tell which switch this checks`.
 - A check through a constant gets a decision for each listed switch that it may stand for, and none if there's no such switch. In `A, B = "a", "b"`, both names may stand for both.
 - A constant that's imported under another name counts as the one imported, even through several files. If that one is listed, the check is reported, and not retired.
-- Also reported: a final value or an empty block that's left in the code, a string or a comment that names a switch, a check whose switch is only known as the code runs, and a listed switch that no file names.
+- Also reported: a final value or an empty block that's left in the code, a string or a comment that names a switch, an import or a bare read of one if the list has a line like `check settings.SWITCH`, a check whose switch is only known as the code runs, and a listed switch that no file names.

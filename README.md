@@ -31,7 +31,7 @@ Give it the top of the code, tests included, since a helper is only safe to remo
 | Exit code | Meaning |
 |-|-|
 | 0 | The patch is complete. It may be empty, and there may be decisions. |
-| 1 | A file that may use a switch was skipped, as it isn't UTF-8 or valid Python, or it failed a check below. The patch has the other files. |
+| 1 | A file that may use a switch was skipped, as it isn't UTF-8 or valid Python, a statement's indentation has a form feed or a backslash, or it failed a check below. The patch has the other files. |
 | 2 | The command line or the list is wrong, or a file can't be read. There's no patch. |
 | 3 | The patch or the decisions couldn't be written. |
 
@@ -57,6 +57,8 @@ A final value is `True`, `False`, `None`, a number or a string. Each `check` lin
 | `check FEATURES[SWITCH]` | `FEATURES["a"]` |
 | `check settings.SWITCH` | `settings.a` |
 
+If several lines find the same check, the one whose name has the most parts counts.
+
 A check may name its switch by a constant that the same file sets to a string. A check through any other constant, such as `Flags.ONE_TAP`, stays. It gets the decision `this may check one_tap_checkout` if any assignment to that name in the folder has the switch's name as a whole string in its value. To retire those checks, list `ONE_TAP = True` as well. A constant that's computed, even just from another constant, or that's set outside the folder, isn't recognized, and its checks aren't reported.
 
 ## What's proved, and what isn't
@@ -68,11 +70,12 @@ A check may name its switch by a constant that the same file sets to a string. A
 - It's left as it is if no switch settles any of its operands.
 - No `and`, `or` or `if` is left in it that starts by testing only operands that are settled and have no side effects.
 - Simplifying it again changes nothing.
+- When only its side effects are needed, nothing is left if it has none. Otherwise what's left ends with an operand that has some, or with an `if` that has some on one side.
 
 Those proofs are about a model of Python's operators, in src/logic.stet. Finding which operands are settled or have side effects, and writing the result back as text, are only tested.
 
 **Checked on every run.** A file that fails one of these is skipped and reported:
-1. Its new text is valid Python.
+1. Its new text is valid Python, and no comment at its top names an encoding that would change it.
 2. Each comment on or directly above a surviving line of code is still there, whole. The check has its own code for finding a comment's line, but it trusts the rewriter's record of where each byte came from.
 3. A second run on that text, with the rest of the folder as this run saw it, would change nothing.
 4. If it still has a listed check, a real second run on the whole patched folder doesn't change it. That no other file can have work left is only tested.
@@ -81,18 +84,21 @@ It's proved that a file gets no new text unless checks 2 and 3 were given that v
 
 The runtime lets the command read only its two arguments, and write no file.
 
-**Only tested:** all the rest, including lifting branches, following and removing variables and helpers, leaving unused code alone, finding constants and properties in other files, the decisions and the patch. Besides the examples in src/*.tests, these scripts run the built program:
+**Only tested:** all the rest, including lifting branches, following and removing variables and helpers, leaving unused code alone, keeping the comments below a statement, finding constants and properties in other files, the decisions and the patch. Besides the examples in src/*.tests, these scripts run the built program:
 
 | Script | What it asks |
 |-|-|
 | test/behavior.py | Python runs generated programs before and after the patch, and their calls, pauses and results have to match. They have classes, private methods, nested functions, async code, and files that use one another's private names. Each check that stays has to be reported at its own line. With their checks already written as literals, they have to keep every byte. |
 | test/cleanup.py | Each generated program comes with what it has to become. Dead branches have to be gone, with the variables, helpers and parameters that only they used. Code that was already unused, or that another file uses, has to stay. |
 | test/properties.py | Python runs classes whose properties read one another, in one file and spread over several, before and after the patch. |
-| test/run.sh | Both `git apply` and `patch` take the patch, even with odd file names and line endings. |
+| test/dropping.py | Python runs each kind of call or caught error, in each place that a rule drops code from, before and after the patch. |
+| test/scopes.py | The same, for live and dead bindings of one name in nested functions and classes. |
+| test/layouts.py | The same, for odd spellings of each line of some programs. |
+| test/run.sh | Both `git apply` and `patch` take the patch, even with odd file names and line endings. Losing the decisions is an error. |
 | test/large.py | A million lines, few of which have switches, and some files of extreme shapes come out as expected. |
 
-The first four also ask that a second run changes nothing. The first three draw 300 programs each, and take a count and a first seed for a longer run.
+All but the last also ask that a second run changes nothing. The first three draw 300 programs each, and take a count and a first seed for a longer run. `slow/pythons.sh FOLDER...` runs all the tests with other Pythons, and they pass with 3.11, 3.12 and 3.13.
 
-The million lines take about 3 to 5 seconds. The time goes on files that change, at about 4,000 of their lines a second, and on files that define a property whose name those read, at about 25,000.
+The million lines take about 3 to 5 seconds. The time goes on files that change, at about 4,000 of their lines a second, and on files that check any other switch or define a property whose name those read, at about 25,000. It grows with the square of a few things: 8,000 reads of a variable in one block take 10 seconds, 20,000 operands in one condition take 6, and three private helpers whose names 1,000 files with checks share add 4.
 
 Reading a property that calls, assigns, raises or asserts something counts as a call, in whichever file of the folder it's defined. Properties from outside the folder, such as a library's, aren't seen, so a read of one can be dropped with its condition. NOTES.md says what else is assumed about side effects, and what's left to a person.
