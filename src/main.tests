@@ -238,3 +238,96 @@ test "so does one that reads such a property, while a harmless one goes" with sc
     CommandResult { stdout, stderr: "views.py:4: this is kept only in case it has side effects\n" },
   )
 }
+
+test "a read through a descriptor stays, while one of a plain attribute goes" with scenarios {
+  fields = """
+    class Lazy:
+        def __get__(self, row, kind):
+            return query(row)
+
+    class Fetch(Lazy):
+        pass
+
+    class Money:
+        pass
+
+    """
+
+  models = """
+    import fields
+
+    class Order:
+        customer = fields.Fetch()
+        total = fields.Money()
+
+    """
+
+  views = """
+    def home(order):
+        if order.total and is_enabled("holiday"):
+            snow()
+        if order.customer and is_enabled("holiday"):
+            banner()
+        return page()
+
+    """
+
+  stdout = """
+    --- a/views.py
+    +++ b/views.py
+    @@ -1,6 +1,3 @@
+     def home(order):
+    -    if order.total and is_enabled("holiday"):
+    -        snow()
+    -    if order.customer and is_enabled("holiday"):
+    -        banner()
+    +    order.customer
+         return page()
+
+    """
+
+  expect_run(
+    "holiday = False\n",
+    [("fields.py", fields), ("models.py", models), ("views.py", views)],
+    CommandResult { stdout, stderr: "views.py:4: this is kept only in case it has side effects\n" },
+  )
+}
+
+test "a read of a cached property stays, though it makes no call" with scenarios {
+  models = """
+    from functools import cached_property
+
+    class Cart:
+        @cached_property
+        def first_total(self):
+            return self.total
+
+    """
+
+  views = """
+    def add(cart):
+        if cart.first_total and is_enabled("holiday"):
+            banner()
+        cart.total += 5
+        return cart.first_total
+
+    """
+
+  stdout = """
+    --- a/views.py
+    +++ b/views.py
+    @@ -1,5 +1,4 @@
+     def add(cart):
+    -    if cart.first_total and is_enabled("holiday"):
+    -        banner()
+    +    cart.first_total
+         cart.total += 5
+         return cart.first_total
+
+    """
+
+  expect_run("holiday = False\n", [("models.py", models), ("views.py", views)], CommandResult {
+    stdout,
+    stderr: "views.py:2: this is kept only in case it has side effects\n",
+  })
+}
