@@ -66,12 +66,16 @@ def logged(program):
     return log, None
 
 
-def expect_same_logs(templates, folder="app", exit_code=0):
+def numbered(templates):
     """Each is a program's paths and texts. ON and OFF stand for checks, and ID for the program's number."""
     def filled(text, number):
         return re.sub(r"\b(ON|OFF)\b", lambda word: f"is_enabled('{word[0].lower()}')", text).replace("ID", f"{number:04}")
 
-    programs = [{filled(path, at): filled(text, at) for path, text in files.items()} for at, files in enumerate(templates)]
+    return [{filled(path, at): filled(text, at) for path, text in files.items()} for at, files in enumerate(templates)]
+
+
+def expect_same_logs(templates, folder="app", exit_code=0):
+    programs = numbered(templates)
     Path("list").write_text("on = True\noff = False\n")
     texts, _ = patched(folder, all_files(programs), exit_code)
     wrong = []
