@@ -3,7 +3,6 @@
 ## Open questions
 - **Should `ALIAS = NEW_CHECKOUT` make ALIAS stand for the switch too?** It doesn't now, since that value has no string in it. So a check through ALIAS isn't reported.
 - **Is it right that a parameter with a listed name isn't retired?** With `ONE_TAP = True` listed, the check in `def gate(ONE_TAP)` stays and is reported, since the caller may pass any switch.
-- **Should a read through a descriptor or `__getattr__` count as a call?** Only properties do now, so `order.customer and OFF` goes even if that read would query a database. So does the first read of a `cached_property` that makes no call. Counting every attribute would leave many lines such as `user.is_staff` for a person.
 - **Should an index or `**` among a check's arguments stay?** It goes with the check now, as in `is_enabled("a", session["user"])`, unless its error is caught. Anywhere else it stays.
 - **Should a variable stay if it may keep an object alive?** `folder = TemporaryDirectory()` becomes `TemporaryDirectory()` once only dead code reads it, which ends the folder at once. That line is reported, but only for its side effects.
 - **Should a helper stay if another file looks up names that come wholly from data?** Now `getattr(shop, name)` in another file doesn't keep shop's helpers, though `getattr(shop, "_on_" + name)` does. Nor is a library seen that reads its caller's variables, as pandas does for `"@limit"`. Keeping them all would stop most cleanup in a large folder.
@@ -23,6 +22,7 @@
 - A helper was already unused if only such helpers named it. A name in a variable's value counts as a use, even if that variable was unused. The parameters of an unused helper are neither followed nor removed.
 - Any call might have side effects, apart from a listed check, `bool`, and a private helper that only returns a settled value. So might an index, a comprehension, unpacking, `await`, `yield` and `:=`.
 - Reading a property counts as a call if any property with that name, in any file of the folder, calls, assigns, raises or asserts something, or reads another that does. Assigning its own local variable doesn't count. If its file isn't valid Python, it's taken to make a call.
+- Any `cached_property` counts as a property that calls. So does a name that a class's body sets to an instance of one of the folder's classes, if that class has a `__get__` or inherits one within the folder, whatever it does. That goes by names alone, through imports under other names and top-level variables.
 - A check that stays only for a property's call is retired in the same run, if the patch takes that call away.
 - Any decorated method is taken for a property, apart from another file's static and class methods. So is `name = property(getter)` in or on a class, which is taken to make a call if the getter isn't defined in that file, and so is `old_name = name`. A decorator that isn't Python's own is taken to make a call.
 - Testing a value's truth is taken to have no side effects, and to give the same answer each time. Operators and other attributes have none either, unless they're a whole statement.

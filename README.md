@@ -91,6 +91,7 @@ The runtime lets the command read only its two arguments, and write no file.
 | test/behavior.py | Python runs generated programs before and after the patch, and their calls, pauses and results have to match. They have classes, private methods, nested functions, async code, and files that use one another's private names. Each check that stays has to be reported at its own line. With their checks already written as literals, they have to keep every byte. |
 | test/cleanup.py | Each generated program comes with what it has to become. Dead branches have to be gone, with the variables, helpers and parameters that only they used. Code that was already unused, or that another file uses, has to stay. |
 | test/properties.py | Python runs classes whose properties read one another, in one file and spread over several, before and after the patch. |
+| test/descriptors.py | The same, for each way to give a class a descriptor or a cached property. Without the `__get__`, the read has to go. |
 | test/dropping.py | Python runs each kind of call or caught error, in each place that a rule drops code from, before and after the patch. |
 | test/scopes.py | The same, for live and dead bindings of one name in nested functions and classes. |
 | test/layouts.py | The same, for odd spellings of each line of some programs. |
@@ -101,4 +102,4 @@ All but the last also ask that a second run changes nothing. The first three dra
 
 The million lines take about 3 to 5 seconds. The time goes on files that change, at about 4,000 of their lines a second, and on files that check any other switch or define a property whose name those read, at about 25,000. It grows with the square of a few things: 8,000 reads of a variable in one block take 10 seconds, 20,000 operands in one condition take 6, and three private helpers whose names 1,000 files with checks share add 4.
 
-Reading a property that calls, assigns, raises or asserts something counts as a call, in whichever file of the folder it's defined. Properties from outside the folder, such as a library's, aren't seen, so a read of one can be dropped with its condition. NOTES.md says what else is assumed about side effects, and what's left to a person.
+Reading a property that calls, assigns, raises or asserts something counts as a call, in whichever file of the folder it's defined. So does reading a `cached_property`, or a name that a class's body sets to one of the folder's descriptors, as in `customer = Fetch()` where `Fetch` has a `__get__`. These aren't seen, so a read of one can be dropped with its condition: `__getattr__`, a library's properties and descriptors, and a descriptor that a function returns or that's put on a class from outside its body. NOTES.md says what else is assumed about side effects, and what's left to a person.

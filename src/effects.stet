@@ -16,7 +16,7 @@ pub type Effects { busy_properties: Set<Text>, pub readonly known_harmless: Set<
 pub fn Effects.new(tree: Tree, elsewhere: Properties) -> Effects {
   var properties = copy elsewhere
   properties.add_defined_in(tree)
-  Effects { busy_properties: properties.busy_names() }
+  Effects { busy_properties: properties.busy_attributes() }
 }
 
 // Records that a call or a comparison only gives a value. Its operands may still have effects.

@@ -1,13 +1,23 @@
 // Says what reading a property does, in whichever file of the folder it's defined. A property is
-// known by its name alone.
+// known by its name alone. An attribute that holds a descriptor counts as one too.
+import ./descriptors
 import ./project { Project }
+import ./stores
 import ./tree { Id, Tree, root }
 import ./words
 
+// An attribute may get its descriptor from a class or a top-level variable, so those are followed
+// from file to file just as one property's read of another is.
+pub data Name { sort: Sort, text: Text }
+
+pub type Sort = attribute | class | variable
+
+fn attribute(text: Str) -> Name { Name { sort: :attribute, text } }
+
 // All the properties with one name count as one.
 pub data Property {
-  acts: Bool = false,  // It calls, assigns or raises something.
-  reads: Set<Text> = Set(),
+  acts: Bool = false,        // It calls, assigns or raises something, or has a `__get__`.
+  reads: Set<Name> = Set(),  // It acts if any of these does.
 }
 
 fn Property.include(edit self, other: Property) {
@@ -15,11 +25,13 @@ fn Property.include(edit self, other: Property) {
   @reads.add_all(other.reads)
 }
 
-pub type Properties { by_name: Map<Text, Property> = Map() }
+pub type Properties { by_name: Map<Name, Property> = Map() }
 
 pub fn Properties.empty() -> Properties { Properties {} }
 
 pub fn Properties.add_defined_in(edit self, tree: Tree) {
+  @add_descriptors(tree)
+
   var functions = Map<Text, List<Id>>()
   for id: Id, node in tree.nodes {
     if node.kind is not :function | :async_function { continue }
@@ -27,7 +39,7 @@ pub fn Properties.add_defined_in(edit self, tree: Tree) {
 
     // Any decorator may make a method run when it's only read.
     if tree.first(id, :decorator) is not none and is_in_class_body(tree, id) {
-      @add(node.text, running(tree, id))
+      @add(attribute(node.text), running(tree, id))
     }
   }
 
@@ -38,30 +50,75 @@ pub fn Properties.add_defined_in(edit self, tree: Tree) {
       if target.kind != :attribute and not is_in_class_body(tree, id) { continue }
 
       for call in tree.descendants(id).filter(part => is_call_of_property(tree, part)) {
-        @add(target.text, made_by(tree, functions, call))
+        @add(attribute(target.text), made_by(tree, functions, call))
       }
 
       // `old_name = name` is the same property.
       value = tree.first(id, :operand) else continue
-      if value.kind == :identifier and is_in_class_body(tree, id) and @by_name.has(value.text) {
-        @add(target.text, Property { reads: Set.of([value.text]) })
+      if value.kind == :identifier
+          and is_in_class_body(tree, id)
+          and @by_name.has(attribute(value.text)) {
+        @add_reads(attribute(target.text), [attribute(value.text)])
       }
     }
   }
 }
 
-fn Properties.add(edit self, name: Str, property: Property) {
+fn Properties.add_descriptors(edit self, tree: Tree) {
+  @add(Name { sort: :class, text: "cached_property" }, Property { acts: true })
+  for id: Id, node in tree.nodes {
+    if node.text == "__get__" and (node.kind == :function or node.role == :target) {
+      class = owner(tree, id)
+      if class.kind == :class_definition {
+        @add(Name { sort: :class, text: class.text }, Property { acts: true })
+      }
+    }
+
+    if node.role == :base {
+      @add_reads(Name { sort: :class, text: node.parent.text }, sources(tree, id, :class))
+    } else if node.kind == :imported_name {
+      (original, some(alias)) = node.text.cut_text(" as ") else continue
+      for sort in [Sort.class, Sort.variable] {
+        @add_reads(Name { sort, text: alias }, [Name { sort, text: original }])
+      }
+    } else if node.kind == :identifier and stores.value_given(tree, id) is some(value) {
+      match owner(tree, id).kind {
+        :class_definition => @add_reads(attribute(node.text), sources(tree, value, :variable))
+        :source_file => for sort in [Sort.class, Sort.variable] {
+          @add_reads(Name { sort, text: node.text }, sources(tree, value, sort))
+        }
+        else => {}
+      }
+    }
+  }
+}
+
+// Returns the names that an expression gets a class from, or else an object.
+fn sources(tree: Tree, value: Id, sort: Sort) -> List<Name> {
+  tree.choices(value).flat_map(id => match id.kind {
+    :identifier | :attribute => [Name { sort, text: id.text }]
+    :subscript if sort == :class => sources(tree, tree.child(id, :operand), :class)
+    :call if sort == :variable => sources(tree, tree.child(id, :callee), :class)
+    else => []
+  })
+}
+
+fn Properties.add(edit self, name: Name, property: Property) {
   @by_name.get_or_insert(name, Property {}).include(property)
 }
 
-// The statement may be under an `if` or a `try` there.
-fn is_in_class_body(tree: Tree, statement: Id) -> Bool {
-  match statement.parent.kind {
-    :class_definition => true
-    :source_file | :function | :async_function => false
-    else => is_in_class_body(tree, statement.parent)
-  }
+fn Properties.add_reads(edit self, name: Name, others: [Name]) {
+  if not others.is_empty() { @add(name, Property { reads: Set.of(others) }) }
 }
+
+// The class, function or file that has this node. It may be under an `if` or a `try` there.
+fn owner(tree: Tree, id: Id) -> Id {
+  outer = id.parent
+  if outer.kind is :class_definition | :source_file | :function | :async_function { return outer }
+  owner(tree, outer)
+}
+
+fn is_in_class_body(tree: Tree, id: Id) -> Bool { owner(tree, id).kind == :class_definition }
 
 // That includes cached_property and the like.
 fn is_call_of_property(tree: Tree, id: Id) -> Bool {
@@ -96,24 +153,28 @@ fn running(tree: Tree, getter: Id) -> Property {
   Property { acts, reads: attributes_read(tree, getter) }
 }
 
-// Any decorator but Python's own may run more than the getter.
+// Any decorator but these may run more than the getter. cached_property stores its result.
 fn may_add_code(tree: Tree, decorator: Id) -> Bool {
-  decorator.text is not "property" | "cached_property" | "getter" | "setter" | "deleter"
+  decorator.text is not "property" | "getter" | "setter" | "deleter"
     and decorator.text is not "staticmethod" | "classmethod" | "abstractmethod" | "override"
 }
 
 // Leaves out those that are called or assigned, which have side effects whatever they are.
-fn attributes_read(tree: Tree, code: Id) -> Set<Text> {
+fn attributes_read(tree: Tree, code: Id) -> Set<Name> {
   attributes = tree.descendants(code).filter(id => {
     id.kind == :attribute and id.role is not :callee | :target | :deleted
   })
 
-  Set.of(attributes.map(id => id.text))
+  Set.of(attributes.map(id => attribute(id.text)))
+}
+
+pub fn Properties.busy_attributes(self) -> Set<Text> {
+  Set.of(@busy_names().filter_map(name => if name.sort == :attribute { name.text } else { none }))
 }
 
 // Returns the names of those that act, or that read another that does.
-pub fn Properties.busy_names(self) -> Set<Text> {
-  var busy = Set<Text>(), readers = Map<Text, List<Text>>()
+fn Properties.busy_names(self) -> Set<Name> {
+  var busy = Set<Name>(), readers = Map<Name, List<Name>>()
   for name, property in @by_name {
     if property.acts { busy.add(name) }
     for other in property.reads { readers.get_or_insert(other, []).push(name) }
@@ -139,16 +200,19 @@ pub type PropertyFinder {
 
 pub fn PropertyFinder.new(take project: Frozen<Project>) -> PropertyFinder {
   var files_by_name = Map<List<u8>, List<Size>>()
+  by_descriptors = descriptors.likely_names(project)
   for at, file in project.files {
-    for name in likely_names(file.contents) { files_by_name.get_or_insert(name, []).push(at) }
+    for name in likely_names(file.contents, by_descriptors.get(at) else Set()) {
+      files_by_name.get_or_insert(name, []).push(at)
+    }
   }
 
   PropertyFinder { project, files_by_name }
 }
 
 // Returns the name of each property in a text that hasn't been parsed, and perhaps other names.
-fn likely_names(text: [u8]) -> Set<List<u8>> {
-  var is_decorated = false, assignment = text[..0], found = Set<List<u8>>()
+fn likely_names(text: [u8], take known: Set<List<u8>>) -> Set<List<u8>> {
+  var is_decorated = false, assignment = text[..0], found = known
   for padded in text.split_in(line_ends) {
     line = padded.trim_start()
     if line.starts_with("@") {
@@ -179,12 +243,16 @@ const line_ends = ascii_set("\r\n")
 
 // Returns the properties of the other files that this one may read, even through one another.
 pub fn PropertyFinder.read_by(edit self, tree: Tree, home: Size) -> Properties {
+  var own = Properties {}
+  own.add_defined_in(tree)
+
   var found = Properties {}, names = attributes_read(tree, root), at = 0
   while at < names.size {
-    name = names.key_at(at)
+    name = copy names.key_at(at)
     property = @find(name, home)
     found.by_name[name] = property
     if not property.acts { names.add_all(property.reads) }
+    if own.by_name.get(name) is some(local) { names.add_all(local.reads) }
     at += 1
   }
 
@@ -196,9 +264,9 @@ pub fn PropertyFinder.update(edit self, at: Size, take properties: Properties) {
   @by_file[at] = properties
 }
 
-fn PropertyFinder.find(edit self, name: Str, home: Size) -> Property {
+fn PropertyFinder.find(edit self, name: Name, home: Size) -> Property {
   var found = Property {}
-  for at in @files_by_name.get(name) else [] {
+  for at in @files_by_name.get(name.text) else [] {
     if at == home { continue }
 
     if not @by_file.has(at) {

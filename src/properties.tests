@@ -26,7 +26,7 @@ test "a property counts however it's defined, in the same file or another" {
   definition = each(
     "class A:\n try:\n  @property\n  def token(self): return BODY\n except E: pass\n",
     "class A:\n @property\n async def token(self): return BODY\n",
-    "class A:\n token = key = cached_property(lambda self: BODY)\n",
+    "class A:\n token = key = property(lambda self: BODY)\n",
     "def get(self): return BODY\nclass A:\n token = property(get, print)\n",
   )
 
@@ -57,6 +57,42 @@ test "a property is busy if its getter is wrapped, or it's a busy one under anot
   )
 
   expect is_read_kept(source) and is_read_kept("", source)
+}
+
+test "a cached property is busy whatever it does" {
+  source = each(
+    "class A:\n token = key = cached_property(lambda self: BODY)\n",
+    "class A:\n @functools.cached_property\n def token(self): return BODY\n",
+  ).replace("BODY", each("load()", "self.label"))
+
+  expect is_read_kept(source) and is_read_kept("", source)
+}
+
+const lazy = "class Lazy:\n def __get__(self, row, kind): pass\nclass Plain: pass\n"
+
+test "a descriptor counts just where a class's body sets a name to one" {
+  (source, is_busy) = each(
+    ("class A:\n token = Lazy()\n", true),
+    ("class A:\n key, token = Plain(), Lazy()\n", true),
+    ("class A:\n key, token = Lazy(), Plain()\n", false),
+    ("class A:\n token = Lazy\n", false),
+    ("class A:\n token: Lazy\n", false),
+    ("class A:\n token = Plain(Lazy())\n", false),
+    ("class A:\n token = [Lazy()]\n", false),
+    ("class A:\n token = library.Field()\n", false),
+    ("class B(List[Lazy]): pass\nclass A:\n token = B()\n", false),
+    ("class A:\n def f(self): token = self.token = Lazy()\n", false),
+    ("token = Lazy()\n", false),
+  )
+
+  expect is_read_kept("{lazy}{source}") == is_busy
+  expect is_read_kept(lazy, source) == is_busy
+  expect is_read_kept(source, lazy) == is_busy
+}
+
+test "a descriptor's class counts in a file that can't be parsed" {
+  expect is_read_kept("{lazy}1 1", "class A:\n token = Lazy()\n")
+  expect not is_read_kept("{lazy}1 1", "class A:\n token = Plain()\n")
 }
 
 test "a property in a file that can't be parsed is taken to make a call" {

@@ -151,6 +151,16 @@ test "a check goes in the same run as the call of the property that held it back
   })
 }
 
+test "so does one that a descriptor held back" {
+  report = report_on([
+    ("a.py", "while is_enabled('off', a.first): f()"),
+    ("b.py", "class A:\n first = Lazy()"),
+    ("c.py", "class Lazy:\n if is_enabled('off'):\n  def __get__(self, row, kind): pass"),
+  ])
+
+  expect report.is_complete and report.patch.contains("-while is_enabled('off', a.first): f()\n")
+}
+
 test "a file is skipped if another's patch would leave it work for a second run" {
   (argument, is_work_left) = each(("user", true), ("load()", false))
   project = project_of([

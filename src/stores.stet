@@ -43,6 +43,18 @@ pub fn assigned_value(tree: Tree, binding: Id) -> Id? {
   if binding.parent.kind == :assignment { tree.first(binding.parent, :operand) } else { none }
 }
 
+// Returns what an assignment or a `:=` gives a target, even the `b` of `a, b = 1, 2`.
+pub fn value_given(tree: Tree, target: Id) -> Id? {
+  outer = target.parent
+  if target.role != :target { return none }
+  if outer.kind is :assignment | :walrus { return tree.first(outer, :operand) }
+  if outer.kind != :sequence { return none }
+
+  whole = try value_given(tree, outer)
+  if whole.kind != :sequence or whole.children.size != outer.children.size { return none }
+  whole.children[outer.children.partition_point(item => item < target)]
+}
+
 // Returns the statement or clause that binds a target, even one inside `a, (b, *c)`.
 pub fn binder(tree: Tree, target: Id) -> Id {
   outer = target.parent

@@ -117,6 +117,14 @@ pub fn Tree.is_unpacked(self, id: Id) -> Bool {
   id.kind == :starred or id.kind == :keyword and id.text.is_empty()
 }
 
+// Returns the expressions whose value this one may have, such as the two sides of `a or b`.
+pub fn Tree.choices(self, id: Id) -> List<Id> {
+  if id.kind is not :conditional | :conjunction | :disjunction | :walrus { return [id] }
+
+  sides = id.children.filter(child => child.role is not :condition | :target)
+  sides.flat_map(side => @choices(side))
+}
+
 pub fn Tree.is_elif(self, id: Id) -> Bool {
   id.kind == :if_statement and @slice(id.span).starts_with("elif")
 }
