@@ -331,3 +331,69 @@ test "a read of a cached property stays, though it makes no call" with scenarios
     stderr: "views.py:2: this is kept only in case it has side effects\n",
   })
 }
+
+test "a variable that may keep an object alive stays" with scenarios {
+  jobs = """
+    def export(rows, path):
+        lock = Lock(path)
+        size = rows.size
+        old = ready() and is_enabled("holiday")
+        if old:
+            log(lock, size)
+        write(rows, path)
+
+    """
+
+  stdout = """
+    --- a/jobs.py
+    +++ b/jobs.py
+    @@ -1,7 +1,4 @@
+     def export(rows, path):
+         lock = Lock(path)
+    -    size = rows.size
+    -    old = ready() and is_enabled("holiday")
+    -    if old:
+    -        log(lock, size)
+    +    ready()
+         write(rows, path)
+
+    """
+
+  stderr = """
+    jobs.py:2: this is kept only in case it has side effects
+    jobs.py:4: this is kept only in case it has side effects
+
+    """
+
+  expect_run("holiday = False\n", [("jobs.py", jobs)], CommandResult { stdout, stderr })
+}
+
+test "so does a private one at the top of a file" with scenarios {
+  jobs = """
+    _watcher = Watcher()
+
+    def run():
+        if is_enabled("holiday"):
+            log(_watcher)
+        work()
+
+    """
+
+  stdout = """
+    --- a/jobs.py
+    +++ b/jobs.py
+    @@ -1,6 +1,4 @@
+     _watcher = Watcher()
+    {" "}
+     def run():
+    -    if is_enabled("holiday"):
+    -        log(_watcher)
+         work()
+
+    """
+
+  expect_run("holiday = False\n", [("jobs.py", jobs)], CommandResult {
+    stdout,
+    stderr: "jobs.py:1: this is kept only in case it has side effects\n",
+  })
+}
