@@ -63,7 +63,7 @@ def logged(program):
             exec(text.encode(), vars(modules[name]))
         except Exception as error:
             return log, repr(error)
-    return log, None
+    return list(log), None  # Objects that are still alive may log later, as they're destroyed.
 
 
 def numbered(templates):
