@@ -4,7 +4,7 @@
 - **Should `ALIAS = NEW_CHECKOUT` make ALIAS stand for the switch too?** It doesn't now, since that value has no string in it. So a check through ALIAS isn't reported.
 - **Is it right that a parameter with a listed name isn't retired?** With `ONE_TAP = True` listed, the check in `def gate(ONE_TAP)` stays and is reported, since the caller may pass any switch.
 - **Should an index or `**` among a check's arguments stay?** It goes with the check now, as in `is_enabled("a", session["user"])`, unless its error is caught. Anywhere else it stays.
-- **Should a variable stay if it may keep an object alive?** `folder = TemporaryDirectory()` becomes `TemporaryDirectory()` once only dead code reads it, which ends the folder at once. That line is reported, but only for its side effects.
+- **Should an assignment stay if it only changes how long an object lives?** One without side effects goes, as the ticket says. But `held = lock` may keep a lock that `lock` later lets go of, and `lock = None` may release one. Likewise `lock = Lock() or ON` counts as settled, so only `Lock()` stays. Rule 1 holds only apart from these.
 - **Should a helper stay if another file looks up names that come wholly from data?** Now `getattr(shop, name)` in another file doesn't keep shop's helpers, though `getattr(shop, "_on_" + name)` does. Nor is a library seen that reads its caller's variables, as pandas does for `"@limit"`. Keeping them all would stop most cleanup in a large folder.
 - **Should names that only keep one another be removed, or reported?** A table of handlers and a handler that reads it stay now, unreported. So does a counter that's only added to. They do no harm, but are pointless.
 
@@ -32,6 +32,7 @@
 - `x and True` stays where its value is used, unless x is sure to be True or False.
 - A variable or a helper that was constant before the run, such as `debug = False`, isn't followed.
 - A variable's name is replaced only if it stood for a switch's True or False, and a helper's call only if it always gives True or False. Other settled values are used in conditions, and keep their names elsewhere.
+- When a variable loses its last read, an assignment whose value has side effects stays whole, since the variable may keep an object alive. It gets `this is kept only in case it has side effects`. If the switches settle the value's truth, or choose a literal for it, only the side effects stay.
 - A private helper is a function inside a function, or a function, method or top-level variable whose name starts with an underscore. It's neither followed nor removed if another file may use it, a string or a class pattern names it, the file looks names up as it runs, or it has a decorator other than `property`, `staticmethod` or `classmethod`.
 - A file looks names up as it runs if it has `globals()`, `locals()`, `vars()`, `eval`, `exec` or `sys.modules[__name__]`, or for methods, a `getattr` or the like with a computed name. A name is also out of reach if any file that has `getattr` or the like builds on its start, as `"_on_" + event` does. A start of just `"_"` only counts in its own file, or one that names its module.
 - A name such as `_A__old` is neither followed nor removed, since class A may spell it `__old`.

@@ -93,6 +93,7 @@ The runtime lets the command read only its two arguments, and write no file.
 | test/properties.py | Python runs classes whose properties read one another, in one file and spread over several, before and after the patch. |
 | test/descriptors.py | The same, for each way to give a class a descriptor or a cached property. Without the `__get__`, the read has to go. |
 | test/dropping.py | Python runs each kind of call or caught error, in each place that a rule drops code from, before and after the patch. |
+| test/lifetimes.py | The same, for the moment when an object is destroyed, once its variable has lost its last read. |
 | test/scopes.py | The same, for live and dead bindings of one name in nested functions and classes. |
 | test/layouts.py | The same, for odd spellings of each line of some programs. |
 | test/run.sh | Both `git apply` and `patch` take the patch, even with odd file names and line endings. Losing the decisions is an error. |

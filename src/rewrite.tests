@@ -102,12 +102,12 @@ test "what a check is given still runs, if its error is caught" {
 
 test "so does a name that the code only tries out" {
   expect rewritten("try: _text = unicode\nexcept NameError: a\nif OFF: g(_text)")
-    == "try: unicode\nexcept NameError: a"
+    == "try: _text = unicode\nexcept NameError: a"
 }
 
 test "an annotation's call, unpacking, and a comparison that's a whole statement aren't dropped" {
   expect rewritten("_a: register() = 1\nif OFF: g(_a)") == "_a: register() = 1"
-  expect rewritten("_a = \{**b}\nif OFF: g(_a)") == "\{**b}"
+  expect rewritten("_a = \{**b}\nif OFF: g(_a)") == "_a = \{**b}"
   expect rewritten("ON and job > output") == "job > output"
 }
 
@@ -299,14 +299,33 @@ expect rewritten("def f():\n  a = ON\n  b = c.d\n  e = b + 1\n  if not a: g(e)\n
 expect rewritten("def f():\n  a = 1\n  if ON: a = 2\n  g(a)") == "def f():\n  a = 2\n  g(a)"
 expect rewritten("_A = 1\nB = 2\ndef f():\n  if OFF: g(_A, B)\n  h") == "B = 2\ndef f():\n  h"
 
-test "a variable's calls stay when it goes, and are reported" {
+test "an assignment stays whole if its value has side effects, and is reported" {
   source = "def f():\n  a = load().total  # slow\n  b = c[0]\n  if OFF: g(a, b)"
-  expect rewritten(source) == "def f():\n  load()  # slow\n  c[0]"
+  expect rewritten(source) == "def f():\n  a = load().total  # slow\n  b = c[0]"
   expect decisions(with_checks(source)) == [
     "2: this is kept only in case it has side effects",
     "3: this is kept only in case it has side effects",
   ]
 }
+
+test "only the calls stay of a value that the switches settle" {
+  value = each(
+    "ready() and OFF",
+    "not (ready() or ON)",
+    "ready() and OFF or None",
+    "'a' if ready() and OFF else 'b'",
+    "ready() and is_enabled('layout') == 'list'",
+  )
+
+  source = "def f():\n  a = {value}\n  if OFF: g(a)"
+  expect rewritten(source) == "def f():\n  ready()"
+  expect decisions(with_checks(source)) == ["2: this is kept only in case it has side effects"]
+}
+
+expect rewritten("_a = 1 if ready() and OFF else Lock()\nif OFF: g(_a)")
+  == "_a = 1 if ready() and False else Lock()"
+
+expect rewritten("_a = Lock() if OFF else b\nif OFF: g(_a)\nc") == "c"
 
 test "a variable that was already unused stays" {
   expect rewritten("def f():\n  a = 1\n  b = a\n  c = ON\n  if OFF: g(a)")

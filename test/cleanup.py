@@ -128,7 +128,7 @@ class Author:
         value = code("[{}, {}]", self.use(), self.use()) if self.chance(0.5) else code("1")
         if variable.kind == "variable" and self.chance(0.2):
             value = code("load({})", value)
-            variable.remains = code("{}\n", value)
+            variable.remains = code(f"{variable.name} = {{}}\n", value)
         self.give_value(variable, value)
 
     def function(self, function):

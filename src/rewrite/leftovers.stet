@@ -1,6 +1,8 @@
 // Says where the rules have had to stop, once there are no more rounds.
 part of rewrite
 
+const kept_for_effects = "this is kept only in case it has side effects"
+
 pub fn Round.describe_leftover(self, id: Id) -> Text? {
   if @is_newly_unreachable(id) {
     return "this can't run now, but removing it would change the rest"
@@ -12,7 +14,10 @@ pub fn Round.describe_leftover(self, id: Id) -> Text? {
     }
     :pass_statement if @is_placeholder(id) => "this block is now empty"
     :expression_statement if not @baseline.was_in_expression_statement(@origin(id)) => {
-      "this is kept only in case it has side effects"
+      kept_for_effects
+    }
+    :identifier if @unwanted_value(id) is some(value) and @side_effects(value) is not none => {
+      kept_for_effects
     }
     else => @describe_unused(id)
   }

@@ -15,9 +15,19 @@ fn Round.has_lost_its_use(self, binding: Id) -> Bool {
 }
 
 fn Round.remove_assignment(self, statement: Id) -> Edit? {
-  value = try @tree.first(statement, :operand)
   [target] = @tree.all(statement, :target) else return none
+  value = try @unwanted_value(target)
+  calls = @side_effects(value) else return @removal(statement)
+
+  // Any other value may be an object, such as a lock, that only the variable keeps alive.
+  if @is_settled(@facts.condition(@tree, value)) { @replacing(statement.span, calls) } else { none }
+}
+
+// Returns the `value` of `name = value`, given the name, if only its side effects are still needed.
+fn Round.unwanted_value(self, target: Id) -> Id? {
+  statement = target.parent
   if target.kind != :identifier or not @has_lost_its_use(target) { return none }
+  if @tree.all(statement, :target) != [target] { return none }
 
   variable = try @names.variable(target)
   if variable.scope.kind == :class_definition or not @privacy.is_in_sight(@tree, variable) {
@@ -28,8 +38,18 @@ fn Round.remove_assignment(self, statement: Id) -> Edit? {
     return none
   }
 
-  calls = @side_effects(value) else return @removal(statement)
-  @replacing(statement.span, calls)
+  stores.assigned_value(@tree, target)
+}
+
+// Says whether the switches settle a value's truth, or choose a literal for it.
+fn Round.is_settled(self, value: Condition) -> Bool {
+  logic.truth(value) is not none or match value {
+    :operand(operand) => Id(operand.id).kind == :literal
+    :negation(_, _) => false
+    :chain(joint, left, right) => logic.truth(left) == (not joint.is_or) and @is_settled(right)
+    :choice(_, asked, yes, no) =>
+      logic.truth(asked) is some(answer) and @is_settled(if answer { yes } else { no })
+  }
 }
 
 fn Round.is_spare_helper(self, id: Id) -> Bool {
