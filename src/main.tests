@@ -397,3 +397,68 @@ test "so does a private one at the top of a file" with scenarios {
     stderr: "jobs.py:1: this is kept only in case it has side effects\n",
   })
 }
+
+test "a helper stays if another file looks its module's names up by data" with scenarios {
+  routes = """
+    import mail
+    from store import shop as s
+
+    def go(name):
+        mail.send()
+        return getattr(s, name)()
+
+    """
+
+  mail = """
+    def _card():
+        return 1
+    def send():
+        if is_enabled("holiday"):
+            _card()
+        return 2
+
+    """
+
+  shop = """
+    def _old():
+        return 1
+    def pay():
+        if is_enabled("holiday"):
+            _old()
+        return 2
+
+    """
+
+  stdout = """
+    --- a/mail.py
+    +++ b/mail.py
+    @@ -1,6 +1,2 @@
+    -def _card():
+    -    return 1
+     def send():
+    -    if is_enabled("holiday"):
+    -        _card()
+         return 2
+    --- a/store/shop.py
+    +++ b/store/shop.py
+    @@ -1,6 +1,4 @@
+     def _old():
+         return 1
+     def pay():
+    -    if is_enabled("holiday"):
+    -        _old()
+         return 2
+
+    """
+
+  stderr = """
+    store/shop.py:1: _old is no longer used here, but may be needed for another reason
+
+    """
+
+  expect_run(
+    "holiday = False\n",
+    [("routes.py", routes), ("mail.py", mail), ("store/shop.py", shop)],
+    CommandResult { stdout, stderr },
+  )
+}
