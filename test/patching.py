@@ -20,11 +20,15 @@ def retire(folder, exit_code=0):
     return result.stdout, decisions
 
 
-def patched(folder, files, exit_code=0):
-    """Returns each file's new text, and its decisions."""
+def write(folder, files):
     for path, text in files.items():
         Path(folder, path).parent.mkdir(parents=True, exist_ok=True)
         Path(folder, path).write_bytes(text.encode())
+
+
+def patched(folder, files, exit_code=0):
+    """Returns each file's new text, and its decisions."""
+    write(folder, files)
     patch, decisions = retire(folder, exit_code)
     subprocess.run(["patch", "-s", "-p1", "--binary", "-d", folder], input=patch, check=True)
     return {path: Path(folder, path).read_bytes().decode() for path in files}, decisions
