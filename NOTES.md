@@ -5,7 +5,6 @@
 - **Is it right that a parameter with a listed name isn't retired?** With `ONE_TAP = True` listed, the check in `def gate(ONE_TAP)` stays and is reported, since the caller may pass any switch.
 - **Should an index or `**` among a check's arguments stay?** It goes with the check now, as in `is_enabled("a", session["user"])`, unless its error is caught. Anywhere else it stays.
 - **Should an assignment stay if it only changes how long an object lives?** One without side effects goes, as the ticket says. But `held = lock` may keep a lock that `lock` later lets go of, and `lock = None` may release one. Likewise `lock = Lock() or ON` counts as settled, so only `Lock()` stays. Rule 1 holds only apart from these.
-- **Should a helper stay if another file looks up names that come wholly from data?** Now `getattr(shop, name)` in another file doesn't keep shop's helpers, though `getattr(shop, "_on_" + name)` does. Nor is a library seen that reads its caller's variables, as pandas does for `"@limit"`. Keeping them all would stop most cleanup in a large folder.
 - **Should names that only keep one another be removed, or reported?** A table of handlers and a handler that reads it stay now, unreported. So does a counter that's only added to. They do no harm, but are pointless.
 
 ## Rules that must always hold
@@ -35,6 +34,8 @@
 - When a variable loses its last read, an assignment whose value has side effects stays whole, since the variable may keep an object alive. It gets `this is kept only in case it has side effects`. If the switches settle the value's truth, or choose a literal for it, only the side effects stay.
 - A private helper is a function inside a function, or a function, method or top-level variable whose name starts with an underscore. It's neither followed nor removed if another file may use it, a string or a class pattern names it, the file looks names up as it runs, or it has a decorator other than `property`, `staticmethod` or `classmethod`.
 - A file looks names up as it runs if it has `globals()`, `locals()`, `vars()`, `eval`, `exec` or `sys.modules[__name__]`, or for methods, a `getattr` or the like with a computed name. A name is also out of reach if any file that has `getattr` or the like builds on its start, as `"_on_" + event` does. A start of just `"_"` only counts in its own file, or one that names its module.
+- A module's top-level helpers are out of reach too if any file gives that module to `getattr` or the like with a computed name, or to `vars`, or reads its `__dict__`. If the name's start or end is written out, as in `kind + "_view"`, that only goes for the helpers that fit it. The module may come from any import, even through another file, or by way of a variable, a default or a loop over a written list. A file that isn't valid Python is taken to look into every module that it names, if it seems to look into any.
+- An import means each file whose path ends that way, or just those below a folder that has the importer, if there are any. An import of one name that no file has may mean the folder's own `__init__.py`.
 - A name such as `_A__old` is neither followed nor removed, since class A may spell it `__old`.
 - A helper that's defined under an `if`, a loop or the like is followed only in that block.
 - A private method isn't removed, and nor are its parameters, if a library may call it: its class has a base from another file, any file mixes the class or a subclass with another, or its name ends in an underscore.

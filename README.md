@@ -28,6 +28,8 @@ The decisions go to standard error. Their lines are those of the files before th
 
 Give it the top of the code, tests included, since a helper is only safe to remove if no other file uses it. It reads the .py files, and passes over symbolic links, hidden folders, site-packages and node_modules. So search templates and configuration yourself.
 
+A module's top-level helpers stay if any file looks that module's names up by data, as `getattr(shop, name)`, `vars(shop)` and `shop.__dict__` do after `import shop`. Other lookups by data aren't seen, such as one on an object, or on a module that was passed to a function. Nor is a library that reads its caller's variables, as pandas does for `"@limit"`.
+
 | Exit code | Meaning |
 |-|-|
 | 0 | The patch is complete. It may be empty, and there may be decisions. |
@@ -94,6 +96,7 @@ The runtime lets the command read only its two arguments, and write no file.
 | test/descriptors.py | The same, for each way to give a class a descriptor or a cached property. Without the `__get__`, the read has to go. |
 | test/dropping.py | Python runs each kind of call or caught error, in each place that a rule drops code from, before and after the patch. |
 | test/lifetimes.py | The same, for the moment when an object is destroyed, once its variable has lost its last read. |
+| test/lookups.py | The same, for each way to get hold of a module and look its names up by data. The other modules have to be cleaned up. |
 | test/scopes.py | The same, for live and dead bindings of one name in nested functions and classes. |
 | test/layouts.py | The same, for odd spellings of each line of some programs. |
 | test/run.sh | Both `git apply` and `patch` take the patch, even with odd file names and line endings. Losing the decisions is an error. |

@@ -128,6 +128,35 @@ test "a private name is left as it is just if some lookup may compute it" {
   expect (run_beside(with_checks(before) + own, other).text == "{after}{own}") == may_match
 }
 
+test "a helper stays just if a name from data may be looked up in its module" {
+  (other, stays) = each(
+    ("import shop\ngetattr(shop, name)", true),
+    ("from app import shop as s\ngetattr(s, name + '_pay')", true),
+    ("def f(s=None):\n import shop as s\n return vars(s)", true),
+    ("import shop\ndef f(s=shop): return s.__dict__", true),
+    ("import shop\nprint getattr(shop, name)", true),
+    ("import shop\ngetattr(shop, 'pay' if a else 'refund')", false),
+    ("import shop\ngetattr(shop, 'on_' + name)", false),
+    ("import shop\ngetattr(shop, f'\{name}_view')", false),
+    ("import shop\ngetattr(shop.Cart, name)", false),
+    ("import shop\ngetattr(a, name, shop)", false),
+    ("import shop\ngetattr(self.shop, name)", false),
+    ("import shop\ndef f(shop): getattr(shop, name)", false),
+    ("import shop, mail as s\ns = s.next\nvars(s)", false),
+    ("import shop  # getattr(shop, name)", false),
+  )
+
+  source = with_checks("def _on_pay(): pass\nif OFF: _on_pay()\n")
+  expect run_beside(source, other).text == if stays { "def _on_pay(): pass\n" } else { "" }
+}
+
+test "that module's methods and nested functions still go" {
+  other = "import shop\ngetattr(shop, name)"
+  expect not run_beside(with_method("class A:"), other).text.contains("def _old")
+  expect run_beside(with_checks("def f():\n def _old(): pass\n if OFF: _old()\n g\n"), other).text
+    == "def f():\n g\n"
+}
+
 fn with_method(header: Str) -> Text {
   with_checks("{header}\n  def _old(self): pass\n  def f(self): return OFF and self._old()\n")
 }

@@ -1,4 +1,7 @@
-// Finds the starts of private names that code computes as it runs, without parsing it.
+// Finds where code looks up names that it computes as it runs.
+import ./imports
+import ./outline
+import ./tree { Id, Tree }
 import ./words
 
 // A file that has none of these words is taken not to look a name up.
@@ -7,7 +10,8 @@ pub const tools: List<Text> = [
   "methodcaller", "getmembers",
 ]
 
-// Visits the `_on_` of `'_on_' + event`, `f'_on_{event}'` or `name.startswith('_on_')`.
+// Visits the `_on_` of `'_on_' + event`, `f'_on_{event}'` or `name.startswith('_on_')`, in a text
+// that hasn't been parsed.
 pub fn each_stem(text: [u8], visit: fn([u8])) {
   for start in 1..text.size {
     if text[start] != '_' or text[start - 1] is not '\'' | '"' { continue }
@@ -25,3 +29,110 @@ pub fn each_stem(text: [u8], visit: fn([u8])) {
 }
 
 pub fn is_bare(stem: [u8]) -> Bool { stem.all(byte => byte == '_') }
+
+// What's written out of a computed name.
+pub data Pattern { start: Text = "", end: Text = "" }
+
+pub fn Pattern.fits(self, name: Str) -> Bool { name.starts_with(@start) and name.ends_with(@end) }
+
+// Returns each object that a computed name is looked up in.
+pub fn all_in(tree: Tree) -> List<(Id, Pattern)> {
+  var found = List<(Id, Pattern)>()
+  for id: Id, node in tree.nodes {
+    if node.kind is not :identifier | :attribute or not tools.has(node.text) { continue }
+
+    (objects, name) = operands(tree, id)
+    patterns: List<Pattern> = match name {
+      some(given) => tree.choices(given).filter_map(choice => pattern_of(tree, choice))
+      none => [Pattern {}]
+    }
+
+    for object in objects { found.extend(patterns.map(pattern => (object, pattern))) }
+  }
+
+  found
+}
+
+// Returns what a tool may look into, and the name, unless it may give any.
+fn operands(tree: Tree, tool: Id) -> (List<Id>, Id?) {
+  if tool.text == "__dict__" { return (tool.children, none) }
+
+  call = tool.parent
+  arguments = tree.all(call, :argument)
+  if tool.role == :argument { return (arguments, none) }  // as in `reduce(getattr, names, shop)`
+  if tool.role != :callee { return ([], none) }
+
+  match (tool.text[..], arguments[..]) {
+    ("attrgetter" | "methodcaller", [name, ..]) => (tree.all(call.parent, :argument), name)
+    ("__getattribute__", [name]) => (tool.children, name)
+    ("getmembers", [object, ..]) | (_, [object]) => ([object], none)
+    (_, [object, name, ..]) => ([object], name)
+    else => ([], none)
+  }
+}
+
+// Returns none if the name isn't computed.
+fn pattern_of(tree: Tree, name: Id) -> Pattern? {
+  if name.kind == :literal { return none }
+
+  is_joined = name.kind is :operation | :f_string and not tree.slice(name.span).has('%')
+  end = if is_joined and name.children.last() is some(last) and last.kind == :literal {
+    last.text
+  } else {
+    ""
+  }
+
+  Pattern { start: written_start(tree, name), end }
+}
+
+fn written_start(tree: Tree, id: Id) -> Text {
+  first = id.children.first() else {
+    return if id.kind == :literal { id.text.cut('%').0.cut('{').0 } else { "" }
+  }
+
+  is_built = id.kind is :operation | :f_string
+    or id.text == "format"
+    or id.kind == :call and first.text == "format"
+  if is_built { written_start(tree, first) } else { "" }
+}
+
+// Says whether a text is worth parsing: some statement has a computed lookup, and a name that an
+// import may have given a module.
+pub fn may_look_into_module(text: [u8]) -> Bool {
+  var imported = Set<List<u8>>(), asked = Set<List<u8>>(), has_star = false
+  imported.extend(imports.importers.map(word => copy word.bytes))
+  outline.each_statement(text, statement => {
+    all = words.all_in(statement.text)
+    if all.find(copy "import".bytes) is some(at) {
+      imported.extend(all[at + 1..].filter(word => word != "as".bytes))
+      has_star = has_star or statement.text.has('*')
+    } else if all.any(word => imported.has(word)) {
+      imported.extend(if all[0] == "for".bytes { [all[1]] } else { statement.targets() })
+    }
+
+    if tools.any(tool => may_compute_name(statement.text, tool)) { asked.extend(all) }
+  })
+
+  asked.has_any(imported) or has_star and not asked.is_empty()
+}
+
+// False if each use of the tool is like `getattr(a, "b")`.
+fn may_compute_name(text: [u8], tool: [u8]) -> Bool {
+  var rest = text
+  while rest.cut_bytes(tool).1 is some(after) {
+    (object, name) = after.cut(',')
+    is_plain = object.find_last('(') == 0
+      and not object.has(')')
+      and starts_with_quoted_word((name else "").trim_start())
+    if not is_plain { return words.mentions(text, tool) }
+    rest = after
+  }
+
+  false
+}
+
+fn starts_with_quoted_word(text: [u8]) -> Bool {
+  some('\'' | '"') = text.first() else return false
+  (word, rest) = text[1..].cut(text[0])
+  word.all(words.is_word_byte) and rest?.first() is some(',' | ')')
+}

@@ -42,7 +42,12 @@ pub fn Statement.starts_with(self, keyword: [u8]) -> Bool {
 
 // Returns the words of an assignment's targets, and of their annotation.
 pub fn Statement.targets(self) -> List<List<u8>> {
-  first = @text.find('=') else return []
-  before_call = @text[..first + @text[first..].find_or_end('(')]
-  words.all_in(before_call.cut_last('=').0)
+  var found = List<List<u8>>()
+  for part in @text.split(';') {
+    first = part.find('=') else continue
+    before_call = part[..first + part[first..].find_or_end('(')]
+    found += words.all_in(before_call.cut_last('=').0)
+  }
+
+  found
 }

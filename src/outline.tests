@@ -20,3 +20,4 @@ fn targets_of(text: Str) -> List<Text> {
 }
 
 expect targets_of("(a, b) = c = f(d=1)") == ["a", "b", "c"] and targets_of("f(a)").is_empty()
+expect targets_of("a = f(); b = c") == ["a", "b"]

@@ -55,6 +55,7 @@ pub fn Privacy.is_in_sight(self, tree: Tree, variable: Variable) -> Bool {
       and not @has_own_module
       and @reflections.all(id => id.text is "locals" | "vars" and is_in_function(tree, id))
       and not @place.project.is_imported(name, @place.file)
+      and not @place.project.may_look_up(name, @place.file)
       and not @place.project.may_compute(name, @place.file)
     :class_definition => is_private_name(name)
       and not @quoted.has(name.bytes)

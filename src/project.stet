@@ -1,6 +1,7 @@
 // All the Python files in the folder, and which of them have each word.
-import ./lookups
+import ./lookups { Pattern }
 import ./mixins { Mixins }
+import ./modules
 import ./tree { Tree }
 import ./words
 
@@ -21,6 +22,7 @@ pub type Project {
   pub readonly files: List<File>,
   files_by_word: Map<List<u8>, List<Size>>,
   files_by_stem: Map<List<u8>, Set<Size>>,
+  computed_names: Map<Size, Set<Pattern>>,  // those that may be looked up in each file's module
   pub readonly mixins: Set<List<u8>>,
 }
 
@@ -35,13 +37,15 @@ pub fn Project.new(take files: List<File>) -> Project {
   }
 
   var files_by_stem = Map<List<u8>, Set<Size>>()
-  for at in Set.of(lookups.tools.flat_map(tool => files_by_word.get(tool) else [])) {
+  with_tools = Set.of(lookups.tools.flat_map(tool => files_by_word.get(tool) else [])).keys()
+  for at in with_tools {
     lookups.each_stem(files[at].contents, stem => {
       files_by_stem.get_or_insert(stem, Set()).add(at)
     })
   }
 
-  Project { files, files_by_word, files_by_stem, mixins: found.names() }
+  computed_names = modules.looked_into(files, with_tools)
+  Project { files, files_by_word, files_by_stem, computed_names, mixins: found.names() }
 }
 
 // Returns their positions in `files`, in order.
@@ -69,6 +73,11 @@ pub fn Project.is_imported(self, name: Str, home: Size) -> Bool {
         or words.mentions(contents, module_name)
         or [".", "'", "\""].any(mark => contents.contains("{mark}{name}")))
   })
+}
+
+// Says whether any file may find this top-level name by data, in the file's module.
+pub fn Project.may_look_up(self, name: Str, home: Size) -> Bool {
+  @computed_names.get(home) is some(patterns) and patterns.any(pattern => pattern.fits(name))
 }
 
 // Says whether any file may compute this name and look it up. An underscore alone starts every

@@ -284,6 +284,8 @@ def describe(node):
             return kind, name, None
         case ast.alias(name=name, asname=alias):
             return kind, f"{name} as {alias}", None
+        case ast.ImportFrom(module=module, level=dots):
+            return kind, "." * dots + (module or ""), None
         case ast.Dict(keys=keys) if None in keys:
             return kind, "**", None
         case ast.comprehension(is_async=1):

@@ -31,7 +31,7 @@ pub type Kind =
   | nonlocal_declaration
   | expression_statement
   | pass_statement
-  | other_statement
+  | other_statement  // The text of a `from` import is its module, with any dots before it.
   // Expressions
   | literal
   | identifier

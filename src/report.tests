@@ -195,6 +195,28 @@ test "a second run changes nothing, though the patch ends another file's use of 
   expect again.is_complete and again.patch.is_empty()
 }
 
+test "a lookup by data keeps the helpers of the module that its import means" {
+  (path, start, stays) = each(
+    ("store/__init__.py", "import store as s", true),
+    ("store/__init__.py", "from .. import store as s", true),
+    ("store/__init__.py", "from store import shop as s", false),
+    ("store/shop.py", "import store as s", false),
+    ("src/store/shop.py", "from store import shop as s", true),
+    ("store/shop.py", "from app.store import shop as s", true),
+    ("store/shop.py", "from other import shop as s", false),
+    ("store/shop.py", "from . import shop as s", false),
+    ("__init__.py", "import app as s", true),
+    ("__init__.py", "from app import Cart as s", false),
+  )
+
+  report = report_on([
+    (path, "def _old(): pass\nif is_enabled('off'): _old()"),
+    ("web/routes.py", "{start}\ngetattr(s, name)"),
+  ])
+
+  expect report.patch.contains("-def _old") != stays
+}
+
 fn patch_of(shop: Str, forms: [Str]) -> List<u8> {
   list = forms.map(form => "check {form}\n").join("")
   Report(project_of([("shop.py", shop)]), Switches.parse("{list}on = True")).patch

@@ -1,0 +1,74 @@
+// Goes back from an expression to the imports that it may come from, within one file.
+import ./names { Names }
+import ./stores
+import ./tree { Id, Tree, root }
+
+// Returns dotted paths, such as "store.shop" for `s.shop` after `import store as s`. A relative
+// one starts with its dots.
+pub fn behind(tree: Tree, names: Names, value: Id) -> Set<Text> {
+  var trace = Trace {}
+  trace.follow(tree, names, value, "")
+  trace.paths
+}
+
+pub fn behind_top_level(tree: Tree, names: Names, name: Str) -> Set<Text> {
+  var trace = Trace {}
+  trace.follow_variable(tree, names, root, name, "")
+  trace.paths
+}
+
+type Trace { paths: Set<Text> = Set(), seen: Set<(Id, Text)> = Set() }
+
+// `rest` is the attributes that are then read from the value, such as ".shop".
+fn Trace.follow(edit self, tree: Tree, names: Names, value: Id, rest: Str) {
+  for id in tree.choices(value) {
+    if id.kind == :attribute {
+      @follow(tree, names, tree.child(id, :operand), ".{id.text}{rest}")
+    } else if id.kind == :identifier and names.variable(id) is some(variable) {
+      @follow_variable(tree, names, variable.scope, id.text, rest)
+    } else if id.kind is :call | :subscript
+        and id.children is [importer, path, ..]
+        and importers.has(importer.text)
+        and path.kind == :literal {
+      @paths.add("{path.text}{rest}")
+    }
+  }
+}
+
+// Each gives a module for a string.
+pub const importers: List<Text> = ["import_module", "__import__", "modules"]
+
+fn Trace.follow_variable(edit self, tree: Tree, names: Names, scope: Id, name: Str, rest: Str) {
+  // `a = a.b` would make the rest longer for ever, so only its end tells two visits apart.
+  if not @seen.add((scope, "{name}.{rest.split('.').last() else ""}")) { return }
+
+  bindings = names.variables.get((scope, "{name}"))?.bindings else []
+  if bindings.is_empty() {
+    for star in names.variables.get((root, "*"))?.bindings else [] {
+      @paths.add(joined(star.parent.text, "{name}{rest}"))
+    }
+  }
+
+  for binding in bindings {
+    if binding.kind == :imported_name {
+      (original, alias) = binding.text.cut_text(" as ")
+      @paths.add(joined(binding.parent.text, "{if alias is none { name } else { original }}{rest}"))
+    } else {
+      for value in values_of(tree, binding) { @follow(tree, names, value, rest) }
+    }
+  }
+}
+
+pub fn joined(package: Str, name: Str) -> Text {
+  if package.is_empty() or package.ends_with(".") { "{package}{name}" } else { "{package}.{name}" }
+}
+
+// Returns what a binding may get from an assignment, a default, or a loop over a written list.
+fn values_of(tree: Tree, binding: Id) -> List<Id> {
+  if (stores.value_given(tree, binding) else tree.first(binding, :default_value)) is some(value) {
+    return [value]
+  }
+
+  items = tree.first(binding.parent, :iterable) else return []
+  if items.kind == :sequence { items.children } else { [] }
+}
