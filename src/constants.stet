@@ -10,7 +10,7 @@ import ./words
 pub type Constants {
   project: Frozen<Project>,
   switches: Frozen<Switches>,
-  holders: Set<Size>,                       // the files that name a listed switch
+  pub readonly holders: Set<Size>,          // the files that name a listed switch
   assigned: Map<Text, Set<Text>> = Map(),   // the listed switches in each name's values
   originals: Map<Text, Set<Text>> = Map(),  // what's imported under each name
   asked: Set<Text> = Set(),

@@ -28,7 +28,7 @@ fn Trace.follow(edit self, tree: Tree, names: Names, value: Id, rest: Str) {
       @follow_variable(tree, names, variable.scope, id.text, rest)
     } else if id.kind is :call | :subscript
         and id.children is [importer, path, ..]
-        and importers.has(importer.text)
+        and is_importer(importer.text)
         and path.kind == :literal {
       @paths.add("{path.text}{rest}")
     }
@@ -36,7 +36,7 @@ fn Trace.follow(edit self, tree: Tree, names: Names, value: Id, rest: Str) {
 }
 
 // Each gives a module for a string.
-pub const importers: List<Text> = ["import_module", "__import__", "modules"]
+pub fn is_importer(name: [u8]) -> Bool { name is "import_module" | "__import__" | "modules" }
 
 fn Trace.follow_variable(edit self, tree: Tree, names: Names, scope: Id, name: Str, rest: Str) {
   // `a = a.b` would make the rest longer for ever, so only its end tells two visits apart.

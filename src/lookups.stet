@@ -1,6 +1,4 @@
 // Finds where code looks up names that it computes as it runs.
-import ./imports
-import ./outline
 import ./tree { Id, Tree }
 import ./words
 
@@ -94,45 +92,4 @@ fn written_start(tree: Tree, id: Id) -> Text {
     or id.text == "format"
     or id.kind == :call and first.text == "format"
   if is_built { written_start(tree, first) } else { "" }
-}
-
-// Says whether a text is worth parsing: some statement has a computed lookup, and a name that an
-// import may have given a module.
-pub fn may_look_into_module(text: [u8]) -> Bool {
-  var imported = Set<List<u8>>(), asked = Set<List<u8>>(), has_star = false
-  imported.extend(imports.importers.map(word => copy word.bytes))
-  outline.each_statement(text, statement => {
-    all = words.all_in(statement.text)
-    if all.find(copy "import".bytes) is some(at) {
-      imported.extend(all[at + 1..].filter(word => word != "as".bytes))
-      has_star = has_star or statement.text.has('*')
-    } else if all.any(word => imported.has(word)) {
-      imported.extend(if all[0] == "for".bytes { [all[1]] } else { statement.targets() })
-    }
-
-    if tools.any(tool => may_compute_name(statement.text, tool)) { asked.extend(all) }
-  })
-
-  asked.has_any(imported) or has_star and not asked.is_empty()
-}
-
-// False if each use of the tool is like `getattr(a, "b")`.
-fn may_compute_name(text: [u8], tool: [u8]) -> Bool {
-  var rest = text
-  while rest.cut_bytes(tool).1 is some(after) {
-    (object, name) = after.cut(',')
-    is_plain = object.find_last('(') == 0
-      and not object.has(')')
-      and starts_with_quoted_word((name else "").trim_start())
-    if not is_plain { return words.mentions(text, tool) }
-    rest = after
-  }
-
-  false
-}
-
-fn starts_with_quoted_word(text: [u8]) -> Bool {
-  some('\'' | '"') = text.first() else return false
-  (word, rest) = text[1..].cut(text[0])
-  word.all(words.is_word_byte) and rest?.first() is some(',' | ')')
 }

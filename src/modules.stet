@@ -1,17 +1,24 @@
 // Finds the modules of the folder whose names some file looks up by data, as `getattr(shop, name)`
 // does.
+import ./heirs { Heirs }
 import ./imports
 import ./lookups { Pattern }
 import ./names { Names }
-import ./project { File }
+import ./outline
+import ./project { File, Project }
+import ./sieve
 import ./tree { Tree }
 import ./words
 
-// Returns the names that may be looked up in each file. Only the suspects can look any up.
-pub fn looked_into(files: [File], suspects: [Size]) -> Map<Size, Set<Pattern>> {
-  var search = Search { files, by_path: by_path(files) }
-  for at in suspects {
-    if lookups.may_look_into_module(files[at].contents) { search.add_file(at) }
+// Returns the names that may be looked up in each file. That's only complete for those `wanted`.
+pub fn looked_into(project: Project, wanted: [Size]) -> Map<Size, Set<Pattern>> {
+  var search = Search { files: project.files, by_path: by_path(project.files) }
+  modules = Heirs(project, wanted.flat_map(at => search.names_of(at)), :same).names
+  naming = Set.of(modules.keys().flat_map(name => project.files_naming(name.utf8_lossy())))
+  for at in project.files_with_lookups {
+    if naming.has(at) and sieve.may_look_into(project.files[at].contents, modules) {
+      search.add_file(at)
+    }
   }
 
   search.found
@@ -25,6 +32,26 @@ type Search {
   sources: Map<Size, Frozen<Source>?> = Map(),  // none for a file that isn't valid Python
   seen: Set<(Size, Text, Pattern)> = Set(),
   found: Map<Size, Set<Pattern>> = Map(),
+}
+
+// Returns the names of a file's module and of its packages.
+fn Search.names_of(self, at: Size) -> List<Text> {
+  path = dotted_path(@files[at])
+  if not path.is_empty() { return path.split('.').map(part => "{part}") }
+
+  // The folder's own name isn't known, so it may be any that's imported and that no file has.
+  var names = Set<Text>()
+  for file in @files {
+    outline.each_statement(file.contents, statement => {
+      if statement.at(0) == "import" {
+        names.extend(
+          statement.tokens.filter(token => token.is_word()).map(token => token.text.utf8_lossy())
+        )
+      }
+    })
+  }
+
+  names.keys().filter(name => not @by_path.has(name) and name is not "import" | "as")
 }
 
 fn Search.add_file(edit self, at: Size) {

@@ -1,53 +1,116 @@
-// Splits a text into statements by its indentation, without parsing it. That's only good for
-// choosing which files to parse: it may run two statements together, or take a string for code.
+// Splits a text into statements and tokens. That's far quicker than parsing it, and is only used
+// to choose which files to parse.
 import ./words
 
-pub data Statement { indent: Size, text: [u8] }
+pub data Token {
+  text: [u8],       // a word, a string with its quotes, or a sign
+  is_nested: Bool,  // It's inside a call's arguments, an index or braces.
+}
+
+pub fn Token.is_word(self) -> Bool { words.is_word_byte(@text[0]) }
+
+pub fn Token.is_string(self) -> Bool { @text[0] is '\'' | '"' }
+
+pub type Owner = file | function | class(List<u8>)
+
+// A header such as `if a:` is a statement of its own.
+pub data Statement { tokens: [Token], owner: read Owner }
+
+// Returns an empty text if there's no such token.
+pub fn Statement.at(self, position: Int) -> [u8] { @tokens.get(position)?.text else "" }
+
+pub fn Statement.is_import(self) -> Bool { @at(0) is "import" | "from" }
+
+pub fn Statement.is_function(self) -> Bool { @at(0) == "def" or @at(1) == "def" }
 
 pub fn each_statement(text: [u8], visit: fn(Statement)) {
-  var start: Size = 0, end: Size = 0, indent: Size = 0, previous = text[..0]
-  for line in text.split_in(line_ends) {
-    code = line.trim()
-    if not code.is_empty() and not code.starts_with("#") {
-      depth = line.size - line.trim_start().size
-      if previous.is_empty() or not goes_on(previous, code, is_deeper: depth > indent) {
-        if not previous.is_empty() { visit(Statement { indent, text: text[start..end] }) }
-        start = end + depth
-        indent = depth
-      }
+  var blocks: List<(Int, Owner)> = [(-1, :file)]  // the open definitions, with their columns
+  each_run(text.strip_prefix("\u{feff}") else text, (column, tokens) => {
+    blocks.retain(block => block.0 < column)
+    statement = Statement { tokens, owner: blocks[blocks.size - 1].1 }
+    visit(statement)
+    if statement.at(0) == "class" {
+      blocks.push((column, :class(statement.at(1))))
+    } else if statement.is_function() {
+      blocks.push((column, :function))
+    }
+  })
+}
 
-      previous = code
+// Visits each statement's column and tokens.
+fn each_run(text: [u8], visit: fn(Int, [Token])) {
+  var tokens = List<Token>(), brackets = List<Bool>()  // whether what's inside each is nested
+  var start: Size = 0, line_start: Size = 0, column = 0
+  while start < text.size {
+    token = text[start..token_end(text, start)]
+    if token is "class" | "def" and not brackets.is_empty() {
+      // An f-string has hidden a bracket, or the text isn't Python.
+      brackets.clear()
+      tokens.clear()
     }
 
-    end += line.size + 1
+    is_nested = brackets.last() == true
+    if token is "\n" | "\r" | ";" or token == ":" and starts_block(tokens) {
+      if brackets.is_empty() and not tokens.is_empty() {
+        visit(column, tokens)
+        tokens.clear()
+      }
+    } else if token[0] is not ' ' | '\t' | '\u{c}' | '#' | '\\' {
+      if tokens.is_empty() { column = start - line_start }
+      if token is "(" | "[" | "\{" {
+        brackets.push(is_nested or token == "\{" or ends_in_value(tokens))
+      }
+
+      if token is ")" | "]" | "}" { _ = brackets.pop() }
+      tokens.push(Token { text: token, is_nested })
+    }
+
+    start += token.size
+    if token is "\n" | "\r" { line_start = start }
   }
 
-  if not previous.is_empty() { visit(Statement { indent, text: text[start..] }) }
+  if not tokens.is_empty() { visit(column, tokens) }
+}
+
+fn starts_block(tokens: [Token]) -> Bool {
+  first = tokens.first()?.text else return false
+  first is "class" | "def" | "async" | "if" | "elif" | "else" | "for" | "while" | "with" | "case"
+    or first is "try" | "except" | "finally"
+}
+
+fn ends_in_value(tokens: [Token]) -> Bool {
+  last = tokens.last() else return false
+  last.text is ")" | "]" or last.is_word() and last.text is not "and" | "or" | "else" | "in"
 }
 
 const line_ends = ascii_set("\r\n")
+const spaces = ascii_set(" \t")
 
-// Says whether a line belongs to the statement of the line before it.
-fn goes_on(previous: [u8], line: [u8], is_deeper: Bool) -> Bool {
-  match previous.cut('#').0.trim_end().last() {
-    some(':') => false
-    some('\\' | '(' | '[' | '{' | ',') => true
-    else => is_deeper or line[0] is ')' | ']' | '}'
+fn token_end(text: [u8], start: Size) -> Size {
+  rest = text[start..]
+  start + match rest[0] {
+    ' ' | '\t' => rest.skip(0, spaces)
+    '#' => rest.find_in(line_ends) else rest.size
+    '\'' | '"' => string_size(rest)
+    '\\' => escape_size(rest)
+    '=' | '!' | '<' | '>' | ':' if rest.get(1) == '=' => 2
+    else => max(rest.find_where(byte => not words.is_word_byte(byte)) else rest.size, 1)
   }
 }
 
-pub fn Statement.starts_with(self, keyword: [u8]) -> Bool {
-  @text.starts_with(keyword) and words.first(@text) == keyword
-}
-
-// Returns the words of an assignment's targets, and of their annotation.
-pub fn Statement.targets(self) -> List<List<u8>> {
-  var found = List<List<u8>>()
-  for part in @text.split(';') {
-    first = part.find('=') else continue
-    before_call = part[..first + part[first..].find_or_end('(')]
-    found += words.all_in(before_call.cut_last('=').0)
+// One that's never closed ends with its line, or with the text.
+fn string_size(text: [u8]) -> Size {
+  quotes = if text.starts_with([text[0], text[0], text[0]]) { text[..3] } else { text[..1] }
+  var size = quotes.size
+  while size < text.size {
+    if text[size] == text[0] and text[size..].starts_with(quotes) { return size + quotes.size }
+    if quotes.size == 1 and line_ends.has(text[size]) { break }
+    size += if text[size] == '\\' { escape_size(text[size..]) } else { 1 }
   }
 
-  found
+  size
+}
+
+fn escape_size(text: [u8]) -> Size {
+  if text.starts_with("\\\r\n") { 3 } else { min(text.size, 2) }
 }

@@ -1,23 +1,35 @@
-fn statements(text: Str) -> List<Text> {
+// Returns each statement's tokens, without the nested ones.
+fn statements(text: [u8]) -> List<Text> {
   var found = List<Text>()
   each_statement(text, statement => {
-    found.push("{statement.indent} {statement.text.trim().utf8_lossy()}")
+    tokens = statement.tokens.filter(token => not token.is_nested)
+    found.push(tokens.map(token => token.text.utf8_lossy()).join(" "))
   })
 
   found
 }
 
-expect statements("").is_empty() and statements("\n# a\n").is_empty()
-expect statements("if a:  # b\r\n\r\n  c\r\nd") == ["0 if a:  # b", "2 c", "0 d"]
+expect statements("\u{feff}\n# a\n").is_empty()
+expect statements("if a == 1: b; c: d = e  # f\r\n\r\ng") == ["if a == 1", "b", "c : d = e", "g"]
 
-test "a statement goes on over several lines" {
-  long = each("a = (\n  b\n  or c\n)", "a = \\\nb", "a = f(b,  # c\n# d\ne)", "class A(\n  B\n):")
-  expect statements("{long}\nz\n") == ["0 {long}", "0 z"]
+expect statements("a = (\n  b(c=1)  # (\n  or (d)\n)\ne = \\\r\nf")
+  == ["a = ( b ( or ( d ) )", "e = f"]
+
+expect statements("'#(\\'' '''\n'a\n'''\nb") == ["'#(\\'' '''\n'a\n'''", "b"]
+expect statements("f'\{a['(']}'\nclass A: b") == ["class A", "b"]
+
+test "each statement belongs to the class, function or file around it" {
+  var owners = List<Owner>()
+  each_statement("class A:\n if a:\n  async def f(): b\n c\nd", statement => {
+    owners.push(statement.owner)
+  })
+
+  class = Owner.class(copy "A".bytes)
+  expect owners == [:file, class, class, :function, class, :file]
 }
 
-fn targets_of(text: Str) -> List<Text> {
-  Statement { indent: 0, text }.targets().map(word => word.utf8_lossy())
+test "any text can be split" (pieces: List<u8>) {
+  signs = "a'\"\\\r\n#([\{)]:;= ".bytes
+  _ = statements(pieces)
+  _ = statements(pieces.map(byte => signs[byte % signs.size]))
 }
-
-expect targets_of("(a, b) = c = f(d=1)") == ["a", "b", "c"] and targets_of("f(a)").is_empty()
-expect targets_of("a = f(); b = c") == ["a", "b"]

@@ -1,12 +1,17 @@
 // Says whether every use of a name is in plain sight in its own file. Only then is it safe to
 // follow its value or to remove it.
+import ./lookups { Pattern }
 import ./names { Variable }
 import ./project { Project }
 import ./tree { Id, Tree }
 import ./words
 
 // One file of a project.
-pub data Place { project: Frozen<Project>, file: Size }
+pub data Place {
+  project: Frozen<Project>,
+  file: Size,
+  looked_up: Set<Pattern> = Set(),  // the names that any file may look up by data in its module
+}
 
 pub type Privacy {
   place: Place,
@@ -55,7 +60,7 @@ pub fn Privacy.is_in_sight(self, tree: Tree, variable: Variable) -> Bool {
       and not @has_own_module
       and @reflections.all(id => id.text is "locals" | "vars" and is_in_function(tree, id))
       and not @place.project.is_imported(name, @place.file)
-      and not @place.project.may_look_up(name, @place.file)
+      and not @place.looked_up.any(pattern => pattern.fits(name))
       and not @place.project.may_compute(name, @place.file)
     :class_definition => is_private_name(name)
       and not @quoted.has(name.bytes)

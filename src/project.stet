@@ -1,7 +1,6 @@
 // All the Python files in the folder, and which of them have each word.
-import ./lookups { Pattern }
+import ./lookups
 import ./mixins { Mixins }
-import ./modules
 import ./tree { Tree }
 import ./words
 
@@ -22,7 +21,7 @@ pub type Project {
   pub readonly files: List<File>,
   files_by_word: Map<List<u8>, List<Size>>,
   files_by_stem: Map<List<u8>, Set<Size>>,
-  computed_names: Map<Size, Set<Pattern>>,  // those that may be looked up in each file's module
+  pub readonly files_with_lookups: List<Size>,
   pub readonly mixins: Set<List<u8>>,
 }
 
@@ -37,15 +36,15 @@ pub fn Project.new(take files: List<File>) -> Project {
   }
 
   var files_by_stem = Map<List<u8>, Set<Size>>()
-  with_tools = Set.of(lookups.tools.flat_map(tool => files_by_word.get(tool) else [])).keys()
-  for at in with_tools {
+  files_with_lookups =
+    Set.of(lookups.tools.flat_map(tool => files_by_word.get(tool) else [])).keys()
+  for at in files_with_lookups {
     lookups.each_stem(files[at].contents, stem => {
       files_by_stem.get_or_insert(stem, Set()).add(at)
     })
   }
 
-  computed_names = modules.looked_into(files, with_tools)
-  Project { files, files_by_word, files_by_stem, computed_names, mixins: found.names() }
+  Project { files, files_by_word, files_by_stem, files_with_lookups, mixins: found.names() }
 }
 
 // Returns their positions in `files`, in order.
@@ -73,11 +72,6 @@ pub fn Project.is_imported(self, name: Str, home: Size) -> Bool {
         or words.mentions(contents, module_name)
         or [".", "'", "\""].any(mark => contents.contains("{mark}{name}")))
   })
-}
-
-// Says whether any file may find this top-level name by data, in the file's module.
-pub fn Project.may_look_up(self, name: Str, home: Size) -> Bool {
-  @computed_names.get(home) is some(patterns) and patterns.any(pattern => pattern.fits(name))
 }
 
 // Says whether any file may compute this name and look it up. An underscore alone starts every

@@ -1,6 +1,6 @@
 // Says what reading a property does, in whichever file of the folder it's defined. A property is
 // known by its name alone. An attribute that holds a descriptor counts as one too.
-import ./descriptors
+import ./heirs { Heirs }
 import ./project { Project }
 import ./stores
 import ./tree { Id, Tree, root }
@@ -200,9 +200,9 @@ pub type PropertyFinder {
 
 pub fn PropertyFinder.new(take project: Frozen<Project>) -> PropertyFinder {
   var files_by_name = Map<List<u8>, List<Size>>()
-  by_descriptors = descriptors.likely_names(project)
+  descriptors = Heirs(project, ["__get__", "cached_property"], :derived)
   for at, file in project.files {
-    for name in likely_names(file.contents, by_descriptors.get(at) else Set()) {
+    for name in likely_names(file.contents, descriptors.by_file.get(at) else Set()) {
       files_by_name.get_or_insert(name, []).push(at)
     }
   }

@@ -2,6 +2,8 @@
 import ./audit
 import ./checks
 import ./constants { Constants }
+import ./lookups { Pattern }
+import ./modules
 import ./names { Names }
 import ./notes
 import ./project { Project }
@@ -12,10 +14,16 @@ import ./switches { Switches }
 import ./tree { Tree }
 
 // What the folder's files define, as far as anything has asked.
-pub data Definitions { constants: Constants, properties: PropertyFinder }
+pub data Definitions {
+  constants: Constants,
+  properties: PropertyFinder,
+  looked_up: Map<Size, Set<Pattern>>,
+}
 
 pub fn Definitions.new(project: Frozen<Project>, switches: Frozen<Switches>) -> Definitions {
-  Definitions { constants: Constants(project, switches), properties: PropertyFinder(project) }
+  constants = Constants(project, switches)
+  looked_up = modules.looked_into(project, constants.holders.keys())
+  Definitions { constants, properties: PropertyFinder(project), looked_up }
 }
 
 // The line is in the file as it was read.
@@ -83,6 +91,7 @@ pub fn file(source: Str, take job: Job, edit definitions: Definitions) -> Retire
   if checks.has_listed_check(original, Names(original), job.switches) {
     refuse_odd_indentation(original)
     job.elsewhere = definitions.properties.read_by(original, job.place.file)
+    job.place.looked_up = definitions.looked_up.get(job.place.file) else Set()
   }
 
   round = Round.first(original, job)

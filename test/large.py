@@ -44,6 +44,12 @@ files["helper_chain.py"] = (
 for n in range(1000):
     files[f"link_{n}.py"] = (model(f"link_{n}", f"self.link_{n + 1}" if n < 999 else "self.size_7"),) * 2
 files["property_chain.py"] = (f"if a.link_0 and {check(0)}:\n    b\n", "a.link_0\n")
+for n in range(1000):
+    files[f"field_{n}.py"] = (f"class Field{n}(Field{n + 1}):\n    pass\n" if n < 999 else "class Field999:\n    __get__ = query\n",) * 2
+    files[f"table_{n}.py"] = (f"import view_0\n{ORDINARY}class Table:\n    column_{n} = Field0()\n    get = getattr(row, name)\n",) * 2
+files["descriptor_chain.py"] = (f"if a.column_0 and {check(0)}:\n    b\n", "a.column_0\n")
+files["routes.py"] = ("import view_1\n" + lines(lambda n: f"getattr(view_1, name_{n})\n", 3000),) * 2
+files["view_1.py"] = (files["view_1.py"][0], f"{ORDINARY}def _old_1():\n    pass\n\n\ndef page():\n    return new()\n")
 files["keys.py"] = (lines(lambda n: f"KEY_{n} = 'switch_{n}'\n", 10 * SWITCHES),) * 2
 files["key_checks.py"] = (lines(lambda n: f"is_enabled(keys.KEY_{n})\n", 10 * SWITCHES),) * 2
 

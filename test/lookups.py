@@ -30,13 +30,14 @@ IMPORTS = [
     ("from . import store; from .store import shop", "store.shop"),
     ("try:\n    import missing as s\nexcept ImportError:\n    from .store import shop as s", "s"),
     ("from .store import shop\nfirst = shop\n_, second = 1, first", "second"),
-    ("from .store import shop", "(None or shop if ON else None)"),
+    ("from .store import shop", "(None or shop if name else None)"),
     ("from .store import shop\nfor each in [shop]: pass", "each"),
     ("from .api import renamed", "renamed"),
     ("from .api import *", "renamed"),
     ("from . import api", "api.assigned"),
-    ("import importlib", "importlib.import_module('appID.store.shop')"),
-    ("import sys, appID.store.shop", "sys.modules['appID.store.shop']"),
+    ("from .api import loaded", "loaded"),
+    ("import importlib", "importlib.import_module(\"appID.store.shop\")"),
+    ("import sys, appID.store.shop", "sys.modules[\"appID.store.shop\"]"),
 ]
 
 LOOKUPS = [
@@ -46,6 +47,7 @@ LOOKUPS = [
     "getattr(MODULE, '{}'.format(name))",
     "getattr(MODULE, ''.join(name))",
     "getattr(MODULE, *[name])",
+    "f'{getattr(MODULE, name) is None}'",
     "hasattr(MODULE, name)",
     "setattr(MODULE, name, lambda: False)",
     "vars(MODULE)[name]",
@@ -77,7 +79,8 @@ def program(start, module, lookup):
     code = lookup.replace("MODULE", module)
     return {
         "appID/routes.py": f"import builtins, functools, inspect, operator\n{start}\ndef find(name):\n    return {code}\n",
-        "appID/api.py": "from .store import shop as renamed\nassigned = renamed\n",
+        "appID/api.py": "from .store import shop as renamed\nassigned = renamed\n"
+                        "import importlib\nloaded = importlib.import_module('appID.store.shop')\n",
         "appID/store/shop.py": SHOP.replace("NAME", "ID"),
         "appID/store/mail.py": SHOP.replace("NAME", "MailID"),
         "appID/other/shop.py": SHOP.replace("NAME", "OtherID"),
