@@ -462,3 +462,69 @@ test "a helper stays if another file looks its module's names up by data" with s
     CommandResult { stdout, stderr },
   )
 }
+
+test "a string that's lifted doesn't become a docstring" with scenarios {
+  views = """
+    def pay():
+        if not is_enabled("holiday"):
+            "Internal: ask billing first."
+            charge()
+
+    """
+
+  stdout = """
+    --- a/views.py
+    +++ b/views.py
+    @@ -1,4 +1,4 @@
+     def pay():
+    -    if not is_enabled("holiday"):
+    -        "Internal: ask billing first."
+    -        charge()
+    +    pass
+    +    "Internal: ask billing first."
+    +    charge()
+
+    """
+
+  expect_run("holiday = False\n", [("views.py", views)], CommandResult { stdout })
+}
+
+test "nor does one when the code above it goes" with scenarios {
+  views = """
+    class Page:
+        if is_enabled("holiday"):
+            snow = 1
+        # An old note.
+        "Not for the help page."
+
+    def show():
+        "Shows the page."
+        if is_enabled("holiday"):
+            banner()
+        "Nor is this."
+        return page()
+
+    """
+
+  stdout = """
+    --- a/views.py
+    +++ b/views.py
+    @@ -1,12 +1,9 @@
+     class Page:
+    -    if is_enabled("holiday"):
+    -        snow = 1
+    +    pass
+         # An old note.
+         "Not for the help page."
+    {" "}
+     def show():
+         "Shows the page."
+    -    if is_enabled("holiday"):
+    -        banner()
+         "Nor is this."
+         return page()
+
+    """
+
+  expect_run("holiday = False\n", [("views.py", views)], CommandResult { stdout })
+}
