@@ -8,7 +8,7 @@
 - **Should names that only keep one another be removed, or reported?** A table of handlers and a handler that reads it stay now, unreported. So does a counter that's only added to. They do no harm, but are pointless.
 
 ## Rules that must always hold
-1. The patched code does what the old code did with the switches at their final values.
+1. The patched code does what the old code did with the switches at their final values, and has the same docstrings.
 2. A call that might have side effects is never dropped if it would still have run. Moving a class to another file of the folder never causes a read of its property to be dropped.
 3. Code that was already unused is left alone.
 4. Comments on surviving statements are kept.
@@ -43,6 +43,7 @@
 - Dead code stays, and is reported, if it has the last `yield` of a function, the last `await` or `async for` in a generator expression, a `global` or `nonlocal` that's still needed, or the only assignment of a name that a function or a nested class still reads.
 - A statement's comments are those on its lines, and those above it with no blank line between, unless they're indented further than it is, in which case they belong to the code before and aren't removed with it. Those between two clauses belong to the second.
 - A comment inside a part of a statement that goes is moved to above the statement. A comment above a removed statement stays if another statement follows directly, since it may be about both.
+- A bare string that would become the docstring of its function, class or file gets a `pass` above it and the comments that are then directly above it, with no decision. The comments at the top of a file, such as `#!`, stay above the `pass`.
 - A constant is a name in capitals, bare or after a dot. A parameter, or a variable that a loop, a `with` or a `case` binds, is none, even if its name is listed. A check through one stays, and gets `can't tell which switch this checks`.
 - A check through a constant gets a decision for each listed switch that it may stand for, and none if there's no such switch. In `A, B = "a", "b"`, both names may stand for both.
 - A constant that's imported under another name counts as the one imported, even through several files. If that one is listed, the check is reported, and not retired.

@@ -99,6 +99,7 @@ The runtime lets the command read only its two arguments, and write no file.
 | test/lookups.py | The same, for each way to get hold of a module and look its names up by data. The other modules have to be cleaned up. |
 | test/scopes.py | The same, for live and dead bindings of one name in nested functions and classes. |
 | test/layouts.py | The same, for odd spellings of each line of some programs. |
+| test/docstrings.py | Whichever rule brings a string to the top of a body, Python has to find the same docstrings, and no `pass` may be needless. |
 | test/run.sh | Both `git apply` and `patch` take the patch, even with odd file names and line endings. Losing the decisions is an error. |
 | test/large.py | A million lines, few of which have switches, and some files of extreme shapes come out as expected. |
 

@@ -20,6 +20,7 @@ pub data Baseline {
   known: Map<Key, Knowledge> = Map(),
   used: Set<Key> = Set(),  // the bindings that something used
   expression_statements: List<Span> = [],
+  docstrings: Set<Size> = Set(),
   afterwords: Set<Size> = Set(),  // the comments that are about the code before them
 }
 

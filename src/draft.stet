@@ -7,13 +7,14 @@ pub type Source =
   | authored  // It's as the authors left it.
   | chosen    // It's their literal, which a switch chose from several.
   | written   // It's new.
+  | spacer    // It's the `pass` that keeps a string from being a docstring.
 
 // For a written byte, the offset is that of the text that it replaced.
 pub data Origin { offset: Size, source: Source }
 
 pub type Draft { pub readonly text: Text, origins: List<Origin> }
 
-pub type Piece = kept(Span) | chosen(Span) | written(Text)
+pub type Piece = kept(Span) | chosen(Span) | written(Text) | spacer
 
 // Replaces a span with pieces, which may come from anywhere in the text.
 pub data Edit { span: Span, pieces: List<Piece> }
@@ -40,6 +41,7 @@ pub fn Draft.edited(self, edits: [Edit]) -> Draft {
         }
         :chosen(span) => next.add_new(@text[span.start..span.end], @origin(span.start), :chosen)
         :written(text) => next.add_new(text, @origin(replaced), :written)
+        :spacer => next.add_new("pass", @origin(replaced), :spacer)
       }
     }
 

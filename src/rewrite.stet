@@ -3,6 +3,7 @@
 // take one small step.
 part rewrite/branches
 part rewrite/conditions
+part rewrite/docstrings
 part rewrite/leftovers
 part rewrite/matching
 part rewrite/parameters
@@ -111,6 +112,9 @@ fn Round.as_baseline(self) -> Baseline {
     unreachable: @unreachable.map(id => id.span),
     known: Map.of(@facts.settled.keys(), id => (@key(id), @facts.knowledge(id))),
     used: Set.of(@stores.seen.union(@used_helpers).filter(id => @is_used(id)).map(id => @key(id))),
+    docstrings: Set.of(
+      @tree.descendants(root).filter(id => @tree.is_docstring(id)).map(id => id.span.start)
+    ),
     afterwords: Set.of(
       @tree.comments.filter(found => @tree.is_afterword(found)).map(found => found.start)
     ),
@@ -151,7 +155,7 @@ fn Round.single_edit(self, id: Id) -> Edit? {
     :match_statement => @resolve_match(id)
     :pass_statement => @delete_placeholder(id)
     :assertion => @remove_assertion(id)
-    :expression_statement => @trim_expression(id)
+    :expression_statement => @trim_expression(id) else @guard_string(id)
     else => @replace_check(id) else @drop_filter(id) else @fold(id) else @simplify(id)
   }
 }

@@ -211,6 +211,28 @@ test "the case that a switch always takes is lifted" {
   expect rewritten("{opening}  {undecided}") == "match \"grid\":\n  case None | 1: a\n  {undecided}"
 }
 
+// Strings that would become docstrings
+
+test "the pass goes above the string's comments, and needs no decision" {
+  source =
+    "def f():  # one\n          # two\n  if OFF: a\n\n  # far\n\n# margin\n  # near\n  'text'"
+  expect rewritten(source)
+    == "def f():  # one\n          # two\n\n  # far\n\n  pass\n# margin\n  # near\n  'text'"
+  expect decisions(with_checks(source)).is_empty()
+}
+
+test "it goes below the comments at the top of a file" {
+  expect rewritten("#!/bin/python\nif OFF: a\n# about\n'text'")
+    == "#!/bin/python\npass\n# about\n'text'"
+  expect rewritten("if ON:  # why\r\n  'text'\r") == "pass\r\n# why\r\n'text'\r"
+}
+
+expect rewritten("class A:  # one\n          # two\n  if ON: 'text'")
+  == "class A:  # one\n          # two\n  pass\n  'text'"
+
+expect rewritten("class A: assert ON; 'text'") == "class A: pass; 'text'"
+expect rewritten("if ON: 'text'\nif is_enabled('on', a()): b") == "pass\n'text'\na()\nb"
+
 // Code that can no longer be reached
 
 test "what follows a lifted return goes, with its comments" {

@@ -125,6 +125,20 @@ pub fn Tree.choices(self, id: Id) -> List<Id> {
   sides.flat_map(side => @choices(side))
 }
 
+pub fn Tree.is_docstring(self, id: Id) -> Bool {
+  if id.kind != :expression_statement or @previous_statement(id) is not none { return false }
+  if id.parent.kind is not :source_file | :class_definition | :function | :async_function {
+    return false
+  }
+
+  // A string that isn't valid Unicode has no Value, so this goes by how it's written.
+  literal = @child(id, :operand)
+  literal.kind == :literal
+    and @slice(literal.span).trim_start_chars(string_prefixes).get(0) is some('\'' | '"')
+}
+
+const string_prefixes = ascii_set("rRuU")
+
 pub fn Tree.is_elif(self, id: Id) -> Bool {
   id.kind == :if_statement and @slice(id.span).starts_with("elif")
 }
