@@ -528,3 +528,39 @@ test "nor does one when the code above it goes" with scenarios {
 
   expect_run("holiday = False\n", [("views.py", views)], CommandResult { stdout })
 }
+
+test "a check through a constant that's set to another is reported" with scenarios {
+  names = """
+    class Flags:
+        HOLIDAY = "holiday"
+
+    """
+
+  seasons = """
+    import names
+
+    WINTER = names.Flags.HOLIDAY
+    SEASON = WINTER
+
+    """
+
+  views = """
+    from seasons import SEASON
+
+    if is_enabled(SEASON):
+        banner()
+
+    """
+
+  stderr = """
+    names.py:2: holiday is named here, but not in a check
+    views.py:3: this may check holiday
+
+    """
+
+  expect_run(
+    "holiday = False\n",
+    [("names.py", names), ("seasons.py", seasons), ("views.py", views)],
+    CommandResult { stderr },
+  )
+}
