@@ -59,7 +59,58 @@ test "a check through a constant is reported just if the folder sets it to a lis
   expect last_line_decisions("{start}\nshow(is_enabled({key}))", others) == expected
 }
 
-test "that goes for every check that takes a constant, wherever it stands" {
+// Each passes the constant OLD of the module BEFORE on, as NEW.
+const handovers: List<Text> = [
+  "from BEFORE import OLD as NEW",
+  "from BEFORE import *\nNEW = OLD",
+  "from BEFORE import OLD as OWN_NEW\nNEW: Final = (\n  OWN_NEW\n)",
+  "import BEFORE\nNEW = _ = BEFORE.OLD",
+  "import BEFORE\n_, [NEW] = 1, [BEFORE.OLD]",
+  "import BEFORE\nclass Flags:\n  NEW = 'live'\n  if a: NEW \\\n  = BEFORE.OLD",
+  "import BEFORE\ndef load(): Flags.NEW = BEFORE.Flags.OLD",
+  "import BEFORE\nload(NEW := BEFORE.OLD)\nBEFORE.OLD = NEW",
+]
+
+fn handover(before: Str, old_name: Str, new_name: Str) -> Text {
+  handovers[each(0..handovers.size)]
+    .replace("BEFORE", before)
+    .replace("OLD", old_name)
+    .replace("NEW", new_name)
+}
+
+test "however a constant is passed on, a check through it gets the decisions of the first" {
+  (first, value, expected) = each<(Str, Str, List<Text>)>(
+    ("KEY", "'off' if a else 'on'", ["this may check off", "this may check on"]),
+    ("ON", "load()", ["this may check ON"]),
+    ("KEY", "'live'", []),
+  )
+
+  names = "{first} = {value}"
+  second = handover("names", first, "SECOND")
+  third = handover("second", "SECOND", "THIRD")
+  check = "is_enabled({if third.contains("Flags") { "Flags." } else { "" }}THIRD)"
+  others: [(Str, Str); 2] = [("names.py", names), ("second.py", second)]
+  expect last_line_decisions("{third}\n{check}", others) == expected
+  expect last_line_decisions("from third import *\n{check}", others + [("third.py", third)])
+    == expected
+}
+
+test "a constant that's set to anything more than another isn't followed" {
+  setting = each(
+    "NEXT = KEY + '_peak'",
+    "NEXT = after(KEY)",
+    "NEXT = KEY.value",
+    "NEXT = key",
+    "NEXT = 'live'\nNEXT += KEY",
+    "NEXT, _ = LIVE, KEY",
+    "def f(KEY):\n  global NEXT\n  NEXT = KEY",
+  )
+
+  expect last_line_decisions("{setting}\nis_enabled(NEXT)", [("names.py", "key = KEY = 'on'")])
+    .is_empty()
+}
+
+test "every check that takes a constant is reported, wherever it stands" {
   statement = each(
     "show(not flags.is_disabled(Flags.KEY, user))",
     "async def f(): await fetch_flag(Flags.KEY)",
