@@ -1,7 +1,6 @@
 # Notes
 
 ## Open questions
-- **Should `ALIAS = NEW_CHECKOUT` make ALIAS stand for the switch too?** It doesn't now, since that value has no string in it. So a check through ALIAS isn't reported.
 - **Is it right that a parameter with a listed name isn't retired?** With `ONE_TAP = True` listed, the check in `def gate(ONE_TAP)` stays and is reported, since the caller may pass any switch.
 - **Should an index or `**` among a check's arguments stay?** It goes with the check now, as in `is_enabled("a", session["user"])`, unless its error is caught. Anywhere else it stays.
 - **Should an assignment stay if it only changes how long an object lives?** One without side effects goes, as the ticket says. But `held = lock` may keep a lock that `lock` later lets go of, and `lock = None` may release one. Likewise `lock = Lock() or ON` counts as settled, so only `Lock()` stays. Rule 1 holds only apart from these.
@@ -13,7 +12,7 @@
 3. Code that was already unused is left alone.
 4. Comments on surviving statements are kept.
 5. A second run changes nothing.
-6. Every use of a listed switch is either retired or reported. A check through a constant that the folder sets to a listed switch's name is retired, or reported at its own line.
+6. Every use of a listed switch is either retired or reported. A check through a constant that the folder sets to a listed switch's name, or to another such constant, is retired, or reported at its own line.
 7. The command changes no file. Its patch applies cleanly, and leaves valid Python.
 
 ## Other rules
@@ -46,5 +45,6 @@
 - A bare string that would become the docstring of its function, class or file gets a `pass` above it and the comments that are then directly above it, with no decision. The comments at the top of a file, such as `#!`, stay above the `pass`.
 - A constant is a name in capitals, bare or after a dot. A parameter, or a variable that a loop, a `with` or a `case` binds, is none, even if its name is listed. A check through one stays, and gets `can't tell which switch this checks`.
 - A check through a constant gets a decision for each listed switch that it may stand for, and none if there's no such switch. In `A, B = "a", "b"`, both names may stand for both.
+- A constant that's set to just another constant, bare or after a dot, may stand for whatever that one may, through any number of files. A check through it is reported and not retired, even if the other is listed.
 - A constant that's imported under another name counts as the one imported, even through several files. If that one is listed, the check is reported, and not retired.
 - Also reported: a final value or an empty block that's left in the code, a string or a comment that names a switch, an import or a bare read of one if the list has a line like `check settings.SWITCH`, a check whose switch is only known as the code runs, and a listed switch that no file names.

@@ -61,7 +61,7 @@ A final value is `True`, `False`, `None`, a number or a string. Each `check` lin
 
 If several lines find the same check, the one whose name has the most parts counts.
 
-A check may name its switch by a constant that the same file sets to a string. A check through any other constant, such as `Flags.ONE_TAP`, stays. It gets the decision `this may check one_tap_checkout` if any assignment to that name in the folder has the switch's name as a whole string in its value. To retire those checks, list `ONE_TAP = True` as well. A constant that's computed, even just from another constant, or that's set outside the folder, isn't recognized, and its checks aren't reported.
+A check may name its switch by a constant that the same file sets to a string. A check through any other constant, such as `Flags.ONE_TAP`, stays. It gets the decision `this may check one_tap_checkout` if any assignment to that name in the folder has the switch's name as a whole string in its value, or sets it to just another constant that may check it. To retire those checks, list `ONE_TAP = True` as well. A constant that's computed, as by `HOLIDAY + "_sale"`, or that's set outside the folder, isn't recognized, and its checks aren't reported.
 
 ## What's proved, and what isn't
 

@@ -76,14 +76,21 @@ pub fn switch_name(tree: Tree, names: Names, switches: Switches, check: Check) -
 
 // Says whether the check names its switch by a constant, bare or after a dot.
 fn is_by_constant(tree: Tree, names: Names, check: Check) -> Bool {
-  has_capitals(tree, check)
-    and not (names.variable(check.key) is some(variable)
+  check.key != check.lookup and is_constant(tree, names, check.key)
+}
+
+pub fn is_constant(tree: Tree, names: Names, id: Id) -> Bool {
+  is_in_capitals(tree, id)
+    and not (names.variable(id) is some(variable)
       and variable.bindings.any(binding => varies(tree, binding)))
 }
 
 pub fn has_capitals(tree: Tree, check: Check) -> Bool {
-  key = check.key
-  key != check.lookup and key.kind is :identifier | :attribute and is_constant_name(key.text)
+  check.key != check.lookup and is_in_capitals(tree, check.key)
+}
+
+fn is_in_capitals(tree: Tree, id: Id) -> Bool {
+  id.kind is :identifier | :attribute and is_constant_name(id.text)
 }
 
 // Says whether a binding gets its values as the code runs, as a parameter or a loop's variable

@@ -1,6 +1,8 @@
 // Works out which listed switches a constant may stand for, going by its name in the whole folder.
 // Parsing is slow, so a file is only parsed once a check asks about a name that it may define.
+import ./checks
 import ./names { Names }
+import ./outline
 import ./project { Project }
 import ./stores
 import ./switches { Switches }
@@ -12,8 +14,10 @@ pub type Constants {
   switches: Frozen<Switches>,
   pub readonly holders: Set<Size>,          // the files that name a listed switch
   assigned: Map<Text, Set<Text>> = Map(),   // the listed switches in each name's values
+  aliases: Map<Text, Set<Lead>> = Map(),    // the constants that each name is set to
   originals: Map<Text, Set<Text>> = Map(),  // what's imported under each name
   asked: Set<Text> = Set(),
+  likely_aliases: Map<Size, Set<List<u8>>> = Map(),
   parsed: Set<Size> = Set(),
 }
 
@@ -24,53 +28,83 @@ pub fn Constants.new(take project: Frozen<Project>, take switches: Frozen<Switch
 
 // Returns the listed switches that the constant at this node may stand for, sorted.
 pub fn Constants.switches_for(edit self, tree: Tree, names: Names, constant: Id) -> List<Text> {
-  bindings = names.variable(constant)?.bindings else []
-  var known_as = Set<Text>()
-  if bindings.is_empty() { known_as.add(constant.text) }
-  for binding in bindings {
-    if binding.kind == :imported_name { known_as.add(binding.text.cut_text(" as ").0) }
-  }
-
-  // The file that it comes from may have imported it under another name too.
-  var at = 0
+  var known_as = Set.of(leads(tree, names, constant)), found = Set<Text>(), at = 0
   while at < known_as.size {
-    name = known_as.key_at(at)
-    @look_up(name)
-    if @originals.get(name) is some(originals) { known_as.add_all(originals) }
-    at += 1
-  }
-
-  if bindings.any(binding => binding.kind != :imported_name) { known_as.add(constant.text) }
-
-  var found = Set<Text>()
-  for name in known_as {
+    Lead { name, is_imported } = copy known_as.key_at(at)
     @look_up(name)
     if @switches.by_name.has(name) { found.add(name) }
     if @assigned.get(name) is some(switches) { found.add_all(switches) }
+    if @aliases.get(name) is some(others) { known_as.add_all(others) }
+
+    // The file that it comes from may have imported it under another name too.
+    if is_imported and @originals.get(name) is some(originals) {
+      known_as.extend(originals.map(original => Lead { name: original, is_imported }))
+    }
+
+    at += 1
   }
 
   found.keys().sorted()
 }
 
-// Reads each file that may assign a listed switch to this name, or import something under it.
+// A name to look a constant up by.
+type Lead { name: Text, is_imported: Bool }
+
+fn leads(tree: Tree, names: Names, constant: Id) -> List<Lead> {
+  bindings = names.variable(constant)?.bindings else []
+  if bindings.is_empty() { return [Lead { name: constant.text, is_imported: true }] }
+
+  bindings.map(binding => {
+    Lead { name: binding.text.cut_text(" as ").0, is_imported: binding.kind == :imported_name }
+  })
+}
+
+// Reads each file that may assign a listed switch or a constant to this name, or import something
+// under it.
 fn Constants.look_up(edit self, name: Str) {
   if not @asked.add(name) { return }
 
   for at in @project.files_naming(name) {
-    may_define = @holders.has(at) or words.comes_after(@project.files[at].contents, "as", name)
+    contents = @project.files[at].contents
+    may_define = @holders.has(at)
+      or @likely_aliases.get_or_insert_by(at, () => likely_aliases(contents)).has(name.bytes)
+      or words.comes_after(contents, "as", name)
     if may_define and @parsed.add(at) { @add_file(at) }
   }
+}
+
+// Returns each name that a text sets to a constant, and perhaps others, without parsing it.
+fn likely_aliases(text: [u8]) -> Set<List<u8>> {
+  var found = Set<List<u8>>()
+  outline.each_statement(text, statement => {
+    tokens = statement.tokens
+    equals = tokens.find_last_where(
+      token => token.text == ":=" or token.text == "=" and not token.is_nested
+    ) else return
+    if tokens[equals..].any(
+      token => token.is_word() and checks.is_constant_name(token.text.utf8_lossy())
+    ) {
+      for token in tokens[..equals] { found.add(token.text) }
+    }
+  })
+
+  found
 }
 
 fn Constants.add_file(edit self, at: Size) {
   // One that names a switch and isn't valid Python is reported as skipped.
   tree = @project.files[at].parse() else return
+  names = Names(tree)
   is_importable = @project.may_be_imported(at)
   for id: Id, node in tree.nodes {
     if node.kind == :imported_name and is_importable {
       (original, some(alias)) = node.text.cut_text(" as ") else continue
       @originals.get_or_insert(alias, Set()).add(original)
     } else if node.role == :target and node.kind is :identifier | :attribute {
+      if stores.value_given(tree, id) is some(value) and checks.is_constant(tree, names, value) {
+        @aliases.get_or_insert(node.text, Set()).extend(leads(tree, names, value))
+      }
+
       for text in assigned_strings(tree, id) {
         if @switches.by_name.has(text) { @assigned.get_or_insert(node.text, Set()).add(text) }
       }

@@ -52,6 +52,9 @@ files["routes.py"] = ("import view_1\n" + lines(lambda n: f"getattr(view_1, name
 files["view_1.py"] = (files["view_1.py"][0], f"{ORDINARY}def _old_1():\n    pass\n\n\ndef page():\n    return new()\n")
 files["keys.py"] = (lines(lambda n: f"KEY_{n} = 'switch_{n}'\n", 10 * SWITCHES),) * 2
 files["key_checks.py"] = (lines(lambda n: f"is_enabled(keys.KEY_{n})\n", 10 * SWITCHES),) * 2
+for n in range(1000):
+    files[f"alias_{n}.py"] = (f"ALIAS_{n} = {f'ALIAS_{n + 1}' if n < 999 else 'KEY_0'}\n",) * 2
+files["alias_checks.py"] = (lines(lambda n: f"is_enabled(ALIAS_{n})\n", 1000),) * 2
 
 Path("list").write_text(lines(lambda n: f"switch_{n} = False\n", SWITCHES))
 Path("app").mkdir()
@@ -59,7 +62,7 @@ for name, (before, _) in files.items():
     Path("app", name).write_text(before)
 
 result = subprocess.run([os.environ["PROGRAM"], "list", "app"], capture_output=True, check=True)
-assert result.stderr.count(b"this may check") == SWITCHES
+assert result.stderr.count(b"this may check") == SWITCHES + 1000
 subprocess.run(["patch", "-s", "-p1", "-d", "app"], input=result.stdout, check=True)
 for name, (_, after) in files.items():
     assert Path("app", name).read_text() == after, name
