@@ -1,14 +1,12 @@
 # Notes
 
 ## Open questions
-- **Is it right that a parameter with a listed name isn't retired?** With `ONE_TAP = True` listed, the check in `def gate(ONE_TAP)` stays and is reported, since the caller may pass any switch.
-- **Should an index or `**` among a check's arguments stay?** It goes with the check now, as in `is_enabled("a", session["user"])`, unless its error is caught. Anywhere else it stays.
 - **Should an assignment stay if it only changes how long an object lives?** One without side effects goes, as the ticket says. But `held = lock` may keep a lock that `lock` later lets go of, and `lock = None` may release one. Likewise `lock = Lock() or ON` counts as settled, so only `Lock()` stays. Rule 1 holds only apart from these.
-- **Should names that only keep one another be removed, or reported?** A table of handlers and a handler that reads it stay now, unreported. So does a counter that's only added to. They do no harm, but are pointless.
+- **Should a constant that chooses between constants stand for both?** `KEY = NEW if beta else OLD` isn't "just another constant", so a check through KEY isn't reported. That's so even if the patch cuts it down to `KEY = NEW`, though a second run then reports it.
 
 ## Rules that must always hold
 1. The patched code does what the old code did with the switches at their final values, and has the same docstrings.
-2. A call that might have side effects is never dropped if it would still have run. Moving a class to another file of the folder never causes a read of its property to be dropped.
+2. A call that might have side effects is never dropped if it would still have run, within the limits that README.md gives. Moving a class to another file of the folder never causes a read of its property to be dropped.
 3. Code that was already unused is left alone.
 4. Comments on surviving statements are kept.
 5. A second run changes nothing.
@@ -25,6 +23,7 @@
 - Any decorated method is taken for a property, apart from another file's static and class methods. So is `name = property(getter)` in or on a class, which is taken to make a call if the getter isn't defined in that file, and so is `old_name = name`. A decorator that isn't Python's own is taken to make a call.
 - Testing a value's truth is taken to have no side effects, and to give the same answer each time. Operators and other attributes have none either, unless they're a whole statement.
 - What may fail counts as a call if its error is caught in the same function, by a `try` or by a `with` that has "suppress" or "raises" in it. That goes for a check's arguments, but not its own dotted name. A bare name only counts where `NameError` or `UnboundLocalError` is caught by name.
+- An index or `**` among a check's arguments goes with the check, unless its error is caught.
 - A call among a check's arguments moves to just before its statement. If something else would have run first, or the check is in a `while`, the check stays and is reported.
 - A check in an f-string, or one that's used as more than a value (a decorator, a `with`, a target, `check.reason`), stays and is reported. So does one that's the last `await` in a generator expression.
 - `x and True` stays where its value is used, unless x is sure to be True or False.

@@ -30,6 +30,10 @@ Give it the top of the code, tests included, since a helper is only safe to remo
 
 A module's top-level helpers stay if any file looks that module's names up by data, as `getattr(shop, name)`, `vars(shop)` and `shop.__dict__` do after `import shop`. Other lookups by data aren't seen, such as one on an object, or on a module that was passed to a function. Nor is a library that reads its caller's variables, as pandas does for `"@limit"`.
 
+Names that only keep one another stay, and aren't reported: a table of handlers and a handler that reads it, say, or a counter that's only added to.
+
+A variable that loses its last read keeps its assignment if the value has side effects, so `lock = Lock(path)` holds the lock as long as it did. An assignment without any goes, even if it's `held = lock` or `lock = None`, which can change when an object is destroyed.
+
 | Exit code | Meaning |
 |-|-|
 | 0 | The patch is complete. It may be empty, and there may be decisions. |
