@@ -28,7 +28,7 @@ The decisions go to standard error. Their lines are those of the files before th
 
 Give it the top of the code, tests included, since a helper is only safe to remove if no other file uses it. It reads the .py files, and passes over symbolic links, hidden folders, site-packages and node_modules. So search templates and configuration yourself.
 
-A module's top-level helpers stay if any file looks that module's names up by data, as `getattr(shop, name)`, `vars(shop)` and `shop.__dict__` do after `import shop`. Other lookups by data aren't seen, such as one on an object, or on a module that was passed to a function. Nor is a library that reads its caller's variables, as pandas does for `"@limit"`.
+A module's top-level helpers stay if any file looks that module's names up by data, as `getattr(shop, name)`, `vars(shop)` and `shop.__dict__` do after `import shop`. Other lookups by data aren't seen, such as one on an object, or on a module that was passed to a function or kept in an attribute. Nor is a library that reads its caller's variables, as pandas does for `"@limit"`.
 
 Names that only keep one another stay, and aren't reported: a table of handlers and a handler that reads it, say, or a counter that's only added to.
 
@@ -111,4 +111,4 @@ All but the last also ask that a second run changes nothing. The first three dra
 
 The million lines take about 3 to 5 seconds. The time goes on files that change, at about 4,000 of their lines a second, and on files that check any other switch or define a property whose name those read, at about 25,000. It grows with the square of a few things: 8,000 reads of a variable in one block take 10 seconds, 20,000 operands in one condition take 6, and three private helpers whose names 1,000 files with checks share add 4.
 
-Reading a property that calls, assigns, raises or asserts something counts as a call, in whichever file of the folder it's defined. So does reading a `cached_property`, or a name that a class's body sets to one of the folder's descriptors, as in `customer = Fetch()` where `Fetch` has a `__get__`. These aren't seen, so a read of one can be dropped with its condition: `__getattr__`, a library's properties and descriptors, and a descriptor that a function returns or that's put on a class from outside its body. NOTES.md says what else is assumed about side effects, and what's left to a person.
+Reading a property that calls, assigns, raises or asserts something counts as a call, in whichever file of the folder it's defined. So does reading a `cached_property`, or a name that a class's body sets to one of the folder's descriptors, as in `customer = Fetch()` where `Fetch` has a `__get__`. These aren't seen, so a read of one can be dropped with its condition: `__getattr__`, a library's properties and descriptors, and a descriptor that a plain function returns or that's put on a class from outside its body. NOTES.md says what else is assumed about side effects, and what's left to a person.

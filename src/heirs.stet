@@ -74,8 +74,9 @@ fn assignment_links(statement: Statement) -> List<Link> {
   for at in equals..tokens.size {
     if tokens[at].is_string() and imports.is_importer(statement.at(at - 2)) {
       sources += words.all_in(tokens[at].text).map(word => (word, Kinship.same))
-    } else if not tokens[at].is_nested and ends_name(statement, at) {
-      is_same = is_plain and statement.at(at + 1) != "("
+    } else if not tokens[at].is_nested
+        and (ends_name(statement, at) or has_method_call(statement, at)) {
+      is_same = is_plain and statement.at(at + 1) is not "(" | "."
       sources.push((tokens[at].text, if is_same { :same } else { :derived }))
     }
   }
@@ -84,6 +85,10 @@ fn assignment_links(statement: Statement) -> List<Link> {
   targets.flat_map(target => {
     sources.map(((source, kinship)) => Link { name: target.text, source, kinship, is_shared })
   })
+}
+
+fn has_method_call(statement: Statement, at: Size) -> Bool {
+  statement.tokens[at].is_word() and statement.at(at + 1) == "." and statement.at(at + 3) == "("
 }
 
 // Says whether this token is a name, or the last part of a dotted one.

@@ -67,7 +67,8 @@ pub fn Properties.add_defined_in(edit self, tree: Tree) {
 fn Properties.add_descriptors(edit self, tree: Tree) {
   @add(Name { sort: :class, text: "cached_property" }, Property { acts: true })
   for id: Id, node in tree.nodes {
-    if node.text == "__get__" and (node.kind == :function or node.role == :target) {
+    if node.text == "__get__"
+        and (node.kind is :function | :async_function or node.role == :target) {
       class = owner(tree, id)
       if class.kind == :class_definition {
         @add(Name { sort: :class, text: class.text }, Property { acts: true })
@@ -98,9 +99,18 @@ fn sources(tree: Tree, value: Id, sort: Sort) -> List<Name> {
   tree.choices(value).flat_map(id => match id.kind {
     :identifier | :attribute => [Name { sort, text: id.text }]
     :subscript if sort == :class => sources(tree, tree.child(id, :operand), :class)
-    :call if sort == :variable => sources(tree, tree.child(id, :callee), :class)
+    :call if sort == :variable => makers(tree, tree.child(id, :callee))
     else => []
   })
+}
+
+// A method of a class or of its instance may give an instance too, as `Fetch().required()` does.
+fn makers(tree: Tree, callee: Id) -> List<Name> {
+  classes = sources(tree, callee, :class)
+  if callee.kind != :attribute { return classes }
+
+  receiver = tree.child(callee, :operand)
+  classes + sources(tree, receiver, :class) + sources(tree, receiver, :variable)
 }
 
 fn Properties.add(edit self, name: Name, property: Property) {

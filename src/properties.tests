@@ -90,6 +90,8 @@ test "a descriptor counts just where a class's body sets a name to one" {
   expect is_read_kept(source, lazy) == is_busy
 }
 
+expect is_read_kept("{lazy.replace("def", "async def")}class A:\n token = Lazy().required()\n")
+
 test "a descriptor's class counts in a file that can't be parsed" {
   expect is_read_kept("{lazy}1 1", "class A:\n token = Lazy()\n")
   expect not is_read_kept("{lazy}1 1", "class A:\n token = Plain()\n")

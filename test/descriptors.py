@@ -8,6 +8,7 @@ from patching import all_files, expect_same_logs, listing, numbered, patched
 
 GET = "def __get__(self, *_): log('query')"
 BASE = "class BaseID:\n    def __init__(self, *_, **__): pass\n    def __class_getitem__(cls, _): return cls\n"
+BASE += "    def required(self): return self\n    make = classmethod(lambda cls: cls())\n"
 
 # Each defines LazyID.
 CLASSES = [
@@ -36,6 +37,7 @@ BODIES = [
     "if '#':\n    customerID = \\\n    FetchID()",
     "customerID = (\n    dict(a=1)\n    if False\n    else None or FetchID(column='a')\n)",
     "customerID = (FetchID if ON else dict)()",
+    "customerID = FetchID.make().required()",
     "customerID = sharedID",
     "oldID = FetchID()\ncustomerID = oldID",
 ]
