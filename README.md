@@ -90,7 +90,7 @@ It's proved that a file gets no new text unless checks 2 and 3 were given that v
 
 The runtime lets the command read only its two arguments, and write no file.
 
-**Only tested:** all the rest, including lifting branches, following and removing variables and helpers, leaving unused code alone, keeping the comments below a statement, finding constants and properties in other files, the decisions and the patch. Besides the examples in src/*.tests, these scripts run the built program:
+**Only tested:** all the rest, including lifting branches, following and removing variables and helpers, leaving unused code alone, keeping the comments below a statement, keeping the docstrings, finding constants, properties, descriptors and lookups in other files, the decisions and the patch. Besides the examples in src/*.tests, these scripts run the built program:
 
 | Script | What it asks |
 |-|-|
@@ -109,6 +109,6 @@ The runtime lets the command read only its two arguments, and write no file.
 
 All but the last also ask that a second run changes nothing. The first three draw 300 programs each, and take a count and a first seed for a longer run. `slow/pythons.sh FOLDER...` runs all the tests with other Pythons, and they pass with 3.11, 3.12 and 3.13.
 
-The million lines take about 3 to 5 seconds. The time goes on files that change, at about 4,000 of their lines a second, and on files that check any other switch or define a property whose name those read, at about 25,000. It grows with the square of a few things: 8,000 reads of a variable in one block take 10 seconds, 20,000 operands in one condition take 6, and three private helpers whose names 1,000 files with checks share add 4.
+The million lines take about 3 to 5 seconds. The time goes on files that change, at about 4,000 of their lines a second, and on files that check any other switch, define a property or a descriptor whose name those read, or may look into one of their modules, at about 25,000. Python's own library, with 860,000 lines and a check in 23 of its files, takes about 10 seconds. It grows with the square of a few things: 8,000 reads of a variable in one block take 10 seconds, 20,000 operands in one condition take 6, and three private helpers whose names 1,000 files with checks share add 4.
 
 Reading a property that calls, assigns, raises or asserts something counts as a call, in whichever file of the folder it's defined. So does reading a `cached_property`, or a name that a class's body sets to one of the folder's descriptors, as in `customer = Fetch()` where `Fetch` has a `__get__`. These aren't seen, so a read of one can be dropped with its condition: `__getattr__`, a library's properties and descriptors, and a descriptor that a plain function returns or that's put on a class from outside its body. NOTES.md says what else is assumed about side effects, and what's left to a person.
