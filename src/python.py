@@ -101,15 +101,22 @@ def parse(source):
         if source.encode().decode(encoding) != source:
             raise SyntaxError(f"it's UTF-8, but a comment at its top says {encoding}")
         module = ast.parse(source)
-        # This finds what the grammar allows and Python doesn't, such as a nonlocal with no variable.
-        # The code is never run.
-        compile(source, "<source>", "exec", ast.PyCF_ALLOW_TOP_LEVEL_AWAIT, dont_inherit=True)
+        try:
+            check_rules(source, optimize=0)
+        except UnicodeEncodeError:
+            # Python 3.13 refuses a lone surrogate in a docstring, which a bare string may be for one round.
+            check_rules(source, optimize=2)
         tokens = Tokens(source)
     except SyntaxError as error:
         raise InvalidPython(error.lineno or 0, error.msg)
     except (tokenize.TokenError, ValueError, LookupError, RecursionError, MemoryError) as error:
         raise InvalidPython(0, str(error) or "it's nested too deeply")
     return Syntax(flatten(module, tokens), tokens.logical_lines, tokens.comments, tokens.long_strings, tokens.breaks)
+
+
+def check_rules(source, optimize):
+    """Finds what the grammar allows and Python doesn't, such as a nonlocal with no variable. The code is never run."""
+    compile(source, "<source>", "exec", ast.PyCF_ALLOW_TOP_LEVEL_AWAIT, dont_inherit=True, optimize=optimize)
 
 
 class Tokens:

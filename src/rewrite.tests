@@ -230,6 +230,7 @@ test "it goes below the comments at the top of a file" {
 expect rewritten("class A:  # one\n          # two\n  if ON: 'text'")
   == "class A:  # one\n          # two\n  pass\n  'text'"
 
+expect rewritten("if ON: '\\ud800'") == "pass\n'\\ud800'"
 expect rewritten("class A: assert ON; 'text'") == "class A: pass; 'text'"
 expect rewritten("if ON: 'text'\nif is_enabled('on', a()): b") == "pass\n'text'\na()\nb"
 
