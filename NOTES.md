@@ -1,17 +1,18 @@
 # Notes
 
 ## Open questions
-- **Should an assignment stay if it only changes how long an object lives?** One without side effects goes, as the ticket says. But `held = lock` may keep a lock that `lock` later lets go of, and `lock = None` may release one. Likewise `lock = Lock() or ON` counts as settled, so only `Lock()` stays. Rule 1 holds only apart from these.
-- **Should a constant that chooses between constants stand for both?** `KEY = NEW if beta else OLD` isn't "just another constant", so a check through KEY isn't reported. That's so even if the patch cuts it down to `KEY = NEW`, though a second run then reports it.
+- **Should `--whole` retire a check through `KEY = NEW if is_enabled("on") else OLD`?** The ticket says that a constant that chooses is only reported. But the patch cuts this one down to `KEY = NEW`, which a second run would retire. Rule 5 wins, so the first run retires it.
+- **Should one `getattr(import_module(a), b)` shield the whole folder?** It may look up any name by data, so it does, and `--whole` then follows and removes nothing at the top level. With part of the module's name written out, it only shields the modules that fit.
 
 ## Rules that must always hold
-1. The patched code does what the old code did with the switches at their final values, and has the same docstrings.
+1. The patched code does what the old code did with the switches at their final values, whichever module is started and even while the folder's modules load, and has the same docstrings. Only the moment when an object is destroyed may change.
 2. A call that might have side effects is never dropped if it would still have run, within the limits that README.md gives. Moving a class to another file of the folder never causes a read of its property to be dropped.
 3. Code that was already unused is left alone.
 4. Comments on surviving statements are kept.
 5. A second run changes nothing.
-6. Every use of a listed switch is either retired or reported. A check through a constant that the folder sets to a listed switch's name, or to another such constant, is retired, or reported at its own line.
+6. Every use of a listed switch is either retired or reported. A check through a constant that the folder sets to a listed switch's name, or to another such constant or a choice of them, is retired, or reported at its own line.
 7. The command changes no file. Its patch applies cleanly, and leaves valid Python.
+8. No file, even a skipped one, is left importing or using a name that the patch removed.
 
 ## Other rules
 - A check in code that was already unused is retired too. "Left alone" means that such code isn't removed for being unused.
@@ -37,13 +38,28 @@
 - A name such as `_A__old` is neither followed nor removed, since class A may spell it `__old`.
 - A helper that's defined under an `if`, a loop or the like is followed only in that block.
 - A private method isn't removed, and nor are its parameters, if a library may call it: its class has a base from another file, any file mixes the class or a subclass with another, or its name ends in an underscore.
-- Imports, classes, public names and their parameters are never removed for having lost their last use. They're reported, apart from class attributes, public methods, and public names that another file has.
+- Classes and public functions' parameters are never removed for having lost their last use, and nor are imports and public names without `--whole`. They're reported, apart from class attributes, public methods, and public names that another file has.
 - Dead code stays, and is reported, if it has the last `yield` of a function, the last `await` or `async for` in a generator expression, a `global` or `nonlocal` that's still needed, or the only assignment of a name that a function or a nested class still reads.
 - A statement's comments are those on its lines, and those above it with no blank line between, unless they're indented further than it is, in which case they belong to the code before and aren't removed with it. Those between two clauses belong to the second.
 - A comment inside a part of a statement that goes is moved to above the statement. A comment above a removed statement stays if another statement follows directly, since it may be about both.
 - A bare string that would become the docstring of its function, class or file gets a `pass` above it and the comments that are then directly above it, with no decision. The comments at the top of a file, such as `#!`, stay above the `pass`.
 - A constant is a name in capitals, bare or after a dot. A parameter, or a variable that a loop, a `with` or a `case` binds, is none, even if its name is listed. A check through one stays, and gets `can't tell which switch this checks`.
 - A check through a constant gets a decision for each listed switch that it may stand for, and none if there's no such switch. In `A, B = "a", "b"`, both names may stand for both.
-- A constant that's set to just another constant, bare or after a dot, may stand for whatever that one may, through any number of files. A check through it is reported and not retired, even if the other is listed.
+- A constant that's set to just another constant, bare or after a dot, may stand for whatever that one may, through any number of files. Without `--whole`, a check through it is reported and not retired, even if the other is listed.
+- A constant that chooses between constants, by `if`, `and` or `or`, may stand for each. A check through it is reported and not retired.
 - A constant that's imported under another name counts as the one imported, even through several files. If that one is listed, the check is reported, and not retired.
 - Also reported: a final value or an empty block that's left in the code, a string or a comment that names a switch, an import or a bare read of one if the list has a line like `check settings.SWITCH`, a check whose switch is only known as the code runs, and a listed switch that no file names.
+
+## Other rules, with `--whole`
+- The rules go by the folder as it's patched, so a shield or a doubt that's only in a dead branch doesn't count.
+- An import is certain if it's relative, or if just one module fits it and that's found from the folder's top, from a folder above the importer that isn't a package, from a `src`, or as a whole package. It may start with the folder's own name, as the command line spells it. If any file has `sys.path`, being near the importer doesn't choose between modules.
+- A name is uncertain if two imports may give it different things, if it's only bound under an `if` or the like and is read outside that block, or if a library's `*` comes after it. What only such a name ever used stays.
+- A constant is followed if it or a name on the way is in capitals, or if it's an enum's member. It isn't followed through `self`, `cls`, a subclass or a decorated class. One that another file sets again isn't followed even in its own file.
+- A name isn't followed where it may be read before it's set, as modules that import one another load.
+- Public functions that only use one another were already unused, and so was what only they use.
+- A docstring only shields a name if it has `>>>`. An imported name is only shielded by a string of its own file, or by one such as `"views.json"`, or `"json"` in a file that names `views`. Likewise, a file that can't be parsed only shields it by naming its module.
+- A module that's used as a value, as in `register(shop)`, may be looked into, so all its names are shielded, even its private ones in their own file. So are the attributes of a class that's used that way, unless it's an enum. A name that starts with two underscores is always shielded.
+- An attribute of an unknown object, as in `backend.charge`, only shields a top-level `charge` if some file may get hold of its module by data.
+- A file that isn't UTF-8 counts as one that can't be parsed. One that's skipped for any other reason shields nothing, but keeps all that it uses.
+- An import also stays, with `this is kept only in case it has side effects`, if its error is caught, if it loads a submodule that a file reads without importing, or if it loads a cycle of imports in which one module reads another's names as it loads. So does a submodule that isn't quiet, in a statement that keeps other names.
+- An enum isn't quiet if it calls `auto()`, or has a method that runs as its members are made. A relative import of a module that the folder doesn't have isn't quiet either.
