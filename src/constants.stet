@@ -78,14 +78,13 @@ fn likely_aliases(text: [u8]) -> Set<List<u8>> {
   var found = Set<List<u8>>()
   outline.each_statement(text, statement => {
     tokens = statement.tokens
-    equals = tokens.find_last_where(
+    constant = tokens.find_last_where(
+      token => token.is_word() and checks.is_constant_name(token.text.utf8_lossy())
+    ) else return
+    equals = tokens[..constant].find_last_where(
       token => token.text == ":=" or token.text == "=" and not token.is_nested
     ) else return
-    if tokens[equals..].any(
-      token => token.is_word() and checks.is_constant_name(token.text.utf8_lossy())
-    ) {
-      for token in tokens[..equals] { found.add(token.text) }
-    }
+    for token in tokens[..equals] { found.add(token.text) }
   })
 
   found
@@ -101,8 +100,10 @@ fn Constants.add_file(edit self, at: Size) {
       (original, some(alias)) = node.text.cut_text(" as ") else continue
       @originals.get_or_insert(alias, Set()).add(original)
     } else if node.role == :target and node.kind is :identifier | :attribute {
-      if stores.value_given(tree, id) is some(value) and checks.is_constant(tree, names, value) {
-        @aliases.get_or_insert(node.text, Set()).extend(leads(tree, names, value))
+      for value in stores.value_given(tree, id).map(given => tree.choices(given)) else [] {
+        if checks.is_constant(tree, names, value) {
+          @aliases.get_or_insert(node.text, Set()).extend(leads(tree, names, value))
+        }
       }
 
       for text in assigned_strings(tree, id) {

@@ -69,6 +69,8 @@ const handovers: List<Text> = [
   "import BEFORE\nclass Flags:\n  NEW = 'live'\n  if a: NEW \\\n  = BEFORE.OLD",
   "import BEFORE\ndef load(): Flags.NEW = BEFORE.Flags.OLD",
   "import BEFORE\nload(NEW := BEFORE.OLD)\nBEFORE.OLD = NEW",
+  "import BEFORE\nNEW = LIVE if a else BEFORE.OLD",
+  "import BEFORE\nNEW = a and BEFORE.OLD or (b := 'live')",
 ]
 
 fn handover(before: Str, old_name: Str, new_name: Str) -> Text {
@@ -93,6 +95,13 @@ test "however a constant is passed on, a check through it gets the decisions of 
   expect last_line_decisions("{third}\n{check}", others) == expected
   expect last_line_decisions("from third import *\n{check}", others + [("third.py", third)])
     == expected
+}
+
+test "a constant that chooses between constants stands for each, but not for its condition" {
+  value = each("A if C else B", "A or B", "a and A or (B if C else LIVE)")
+  others: [(Str, Str); 1] = [("names.py", "A = 'on'\nB = 'off'\nC = 'layout'")]
+  expect last_line_decisions("KEY = {value}\nis_enabled(KEY)", others)
+    == ["this may check off", "this may check on"]
 }
 
 test "a constant that's set to anything more than another isn't followed" {
