@@ -1,0 +1,143 @@
+// Works out which of the folder's modules an import means, from the files' names alone. A module
+// goes by its path, such as "shop/names". That of the folder itself is empty.
+import ../project { Project }
+
+// `import module`, or `from module import name`. A relative one's module starts with its dots.
+pub data Import { module: Text, name: Text? = none }
+
+// A module, and the one that the first part of its dotted name means.
+pub data Target { first: Text, module: Text }
+
+pub data Targets { in_folder: List<Target>, may_be_library: Bool = false }
+
+pub type Paths {
+  project: Frozen<Project>,
+  pub readonly own_name: Text?,  // the folder's, if the command line gives it
+  is_search_path_edited: Bool,
+  files: Map<Text, List<Size>> = Map(),  // A folder without an __init__.py has none.
+  roots: Map<Text, Set<Text>> = Map(),   // the folders that have a module of each name
+}
+
+pub fn Paths.new(take project: Frozen<Project>, take own_name: Text?) -> Paths {
+  is_search_path_edited =
+    project.files_naming("sys").any(at => project.files[at].contents.contains("sys.path"))
+  var paths = Paths { project, own_name, is_search_path_edited }
+  for at in 0..paths.project.files.size {
+    var path = paths.of_file(at)
+    paths.files.get_or_insert(path, []).push(at)
+    while not path.is_empty() {
+      paths.roots.get_or_insert(last_part(path), Set()).add(parent(path))
+      path = parent(path)
+      _ = paths.files.get_or_insert(path, [])
+    }
+  }
+
+  paths
+}
+
+pub fn Paths.of_file(self, file: Size) -> Text {
+  name = @project.files[file].name
+  if @is_package_file(file) { parent(name) } else { name.trim_suffix(".py") }
+}
+
+pub fn Paths.is_package_file(self, file: Size) -> Bool {
+  last_part(@project.files[file].name) == "__init__.py"
+}
+
+pub fn Paths.has(self, module: Str) -> Bool { @files.has(module) }
+
+pub fn Paths.files_of(self, module: Str) -> List<Size> { @files.get(module) else [] }
+
+fn Paths.has_file(self, module: Str) -> Bool { not @files_of(module).is_empty() }
+
+fn Paths.is_package(self, module: Str) -> Bool {
+  @files_of(module).any(file => @is_package_file(file))
+}
+
+pub fn Paths.targets(self, wanted: Import, importer: Size) -> Targets {
+  rest = wanted.module.trim_start_chars(".")
+  path = rest.replace(".", "/")
+  if rest.size == wanted.module.size { return @absolute(path, wanted.name, importer) }
+
+  var base = copy @project.files[importer].name
+  for _ in rest.size..wanted.module.size {
+    if base.is_empty() {
+      // It leads out of the folder, and may lead back in.
+      outside = Target { first: "..", module: ".." }
+      return Targets { in_folder: @below_own_name(path, wanted.name) + [outside] }
+    }
+
+    base = parent(base)
+  }
+
+  Targets { in_folder: [Target { first: base, module: joined(base, path) }] }
+}
+
+fn Paths.absolute(self, path: Str, name: Text?, importer: Size) -> Targets {
+  first = path.cut('/').0
+  all = (@roots.get(first)?.keys() else []).map(root => {
+    Target { first: joined(root, first), module: joined(root, path) }
+  })
+
+  found = all.filter(target => @finds_file(target.module, name))
+  own = @below_own_name(path, name)
+  if not own.is_empty() and (found.is_empty() or @own_name == "{first}" and @is_package("")) {
+    return Targets { in_folder: own + found, may_be_library: @own_name != "{first}" }
+  }
+
+  if not found.is_empty() { return @choose(found, importer) }
+
+  // It may be a bare folder, or a package's module that isn't written in Python.
+  @choose(all.filter(target => @has(target.module) or @has_file(target.first)), importer)
+}
+
+fn Paths.finds_file(self, module: Str, name: Text?) -> Bool {
+  @has_file(module) or name is some(submodule) and @has_file(joined(module, submodule))
+}
+
+// Any folder may be on Python's path, but those that have the importer come first. A package is
+// only on it when one of its files is started as a script.
+fn Paths.choose(self, take all: List<Target>, importer: Size) -> Targets {
+  near = all.filter(target => is_within(@project.files[importer].name, parent(target.first)))
+  if near.any(target => @is_likely_root(parent(target.first))) {
+    return Targets { in_folder: if @is_search_path_edited { all } else { near } }
+  }
+
+  is_installed = all.any(target => {
+    root = parent(target.first)
+    @is_likely_root(root) and (last_part(root) == "src" or @is_package(target.first))
+  })
+
+  Targets { in_folder: all, may_be_library: not is_installed }
+}
+
+fn Paths.is_likely_root(self, folder: Str) -> Bool { folder.is_empty() or not @is_package(folder) }
+
+// The folder may itself be a package, whose name is a part of the path. A copy of a package may
+// have any name.
+fn Paths.below_own_name(self, path: Str, name: Text?) -> List<Target> {
+  may_have_any_name = @own_name is none or @is_package("")
+  parts = path.split('/').list()
+  for at, part in parts {
+    module = parts[at + 1..].join("/")
+    may_be_named = may_have_any_name and (at == 0 or not module.is_empty())
+    if @own_name == "{part}" and @has(module) or may_be_named and @finds_file(module, name) {
+      return [Target { first: "", module }]
+    }
+  }
+
+  []
+}
+
+pub fn joined(folder: Str, rest: Str) -> Text {
+  if folder.is_empty() or rest.is_empty() { "{folder}{rest}" } else { "{folder}/{rest}" }
+}
+
+pub fn parent(path: Str) -> Text { path[..path.find_last('/') else 0] }
+
+pub fn last_part(path: Str) -> Str { path.cut_last('/').1 else path }
+
+// A folder is within itself.
+pub fn is_within(path: Str, folder: Str) -> Bool {
+  folder.is_empty() or path.strip_prefix(folder) is some(rest) and rest.get(0) is none | some('/')
+}

@@ -1,0 +1,47 @@
+import ../project { File }
+
+// The first file is the importer. Returns the modules that it may mean, and "library" if it may.
+fn meant(files: Str, module: Str, own_name: Text? = "app", code: Str = "") -> Text {
+  project = Project(files.words().map(name => File { name, contents: copy code.bytes }))
+  targets = Paths(Frozen.of(project), own_name).targets(Import { module }, 0)
+  var found = targets.in_folder.map(target => target.module)
+  if targets.may_be_library { found.push("library") }
+  found.join(" ")
+}
+
+test "an absolute import means the module that's found from a folder above the importer" {
+  expect meant("views.py names.py lib/names.py", "names") == "names"
+  expect meant("a/views.py a/names.py b/names.py", "names") == "a/names"
+  expect meant("shop/views.py shop/names.py", "shop.names") == "shop/names"
+  expect meant("views.py shop/names.py", "shop") == "shop"
+  expect meant("views.py shop/__init__.py", "shop.compiled") == "shop/compiled"
+  expect meant("views.py names.py", "vendor.names") == "library"
+}
+
+test "or a package that's installed from elsewhere in the folder" {
+  expect meant("tests/shop/test.py lib/shop/__init__.py", "shop") == "lib/shop"
+  expect meant("tests/test.py src/names.py", "names") == "src/names"
+}
+
+test "anything else is uncertain" {
+  expect meant("views.py a/names.py b/names.py", "names") == "a/names b/names library"
+  expect meant("a/views.py a/names.py names.py", "names") == "a/names names"
+  expect meant("a/views.py a/__init__.py a/json.py", "json") == "a/json library"
+  expect meant("views.py names.py lib/names.py", "names", code: "sys.path.insert(0, 'lib')")
+    == "names lib/names"
+}
+
+test "a relative import starts from the importer's package" {
+  expect meant("a/b/views.py a/names.py names.py", "..names") == "a/names"
+  expect meant("a/__init__.py a/names.py", ".names") == "a/names"
+  expect meant("a/views.py", ".") == "a"
+  expect meant("views.py names.py", "..app.names") == "names .."
+}
+
+test "an import may start with the folder's own name" {
+  expect meant("views.py names.py", "app.names") == "names"
+  expect meant("views.py names.py app.py", "app.names") == "names"
+  expect meant("views.py app.py", "app") == "app"
+  expect meant("views.py names.py", "app.names", none) == "names library"
+  expect meant("views.py names.py __init__.py", "shop.names") == "names library"
+}
