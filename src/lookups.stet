@@ -70,7 +70,7 @@ fn operands(tree: Tree, tool: Id) -> (List<Id>, Id?) {
 }
 
 // Returns none if the name isn't computed.
-fn pattern_of(tree: Tree, name: Id) -> Pattern? {
+pub fn pattern_of(tree: Tree, name: Id) -> Pattern? {
   if name.kind == :literal { return none }
 
   is_joined = name.kind is :operation | :f_string and not tree.slice(name.span).has('%')

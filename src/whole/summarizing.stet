@@ -1,0 +1,228 @@
+// Reads a summary's parts from a file's tree.
+part of summary
+
+type Source {
+  tree: read Tree,
+  names: read Names,
+  draft: read Draft,
+  effects: Effects,
+  keys: Set<Id>,  // what names each check's switch
+  looked_into: Map<Id, Pattern>,
+}
+
+fn Source.new(tree: Tree, names: Names, draft: Draft, switches: Switches) -> Source {
+  keys = tree.descendants(root).filter_map(id => {
+    check = try checks.check_at(tree, switches, id)
+    if check.key == check.lookup { none } else { check.key }
+  })
+
+  var looked_into = Map<Id, Pattern>()
+  for (object, pattern) in lookups.all_in(tree) {
+    looked_into[object] = if looked_into.has(object) { Pattern {} } else { pattern }
+  }
+
+  effects = Effects(tree, Properties.empty())
+  Source { tree, names, draft, effects, keys: Set.of(keys), looked_into }
+}
+
+fn Source.origin(self, id: Id) -> Size { @draft.origin(id.span.start).offset }
+
+fn Source.local(self, variable: Variable) -> Local {
+  scope = if variable.scope == root { none } else { some(@origin(variable.scope)) }
+  Local { scope, name: variable.name }
+}
+
+// A module that's put in any other variable counts as used as a value.
+fn Source.is_tracked(self, variable: Variable) -> Bool {
+  if variable.scope == root { return variable.name != "*" }
+
+  variable.scope.kind == :class_definition and @names.scope(variable.scope) == root
+    or checks.is_constant_name(variable.name)
+    or variable.bindings.any(id => {
+      id.kind == :imported_name
+        or stores.assigned_value(@tree, id) is some(value) and @fetched(value) is not none
+    })
+}
+
+// References
+
+// Returns the first node of each reference, and whether it's bound.
+fn Source.starts(self) -> List<(Id, Start, Bool)> {
+  var found = List<(Id, Start, Bool)>()
+  for id: Id, node in @tree.nodes {
+    start = if node.kind == :imported_name { @imported(id) } else { @fetched(id) else continue }
+    found.push((id, start, true))
+  }
+
+  for _, variable in @names.variables {
+    if not @is_tracked(variable) { continue }
+    for id in variable.reads {
+      found.push((id, :variable(@local(variable)), @is_bound(variable, id)))
+    }
+  }
+
+  found
+}
+
+fn Source.import_at(self, id: Id) -> Import {
+  name = id.text.cut_text(" as ").0
+  if id.parent.text.is_empty() {
+    Import { module: name }
+  } else {
+    Import { module: id.parent.text, name }
+  }
+}
+
+fn Source.imported(self, id: Id) -> Start {
+  wanted = @import_at(id)
+  if wanted.module == "__main__" { return :some_module(Pattern {}) }
+  if wanted.name is none and not id.text.contains(" as ") {
+    :first_part(wanted)
+  } else {
+    :imported(wanted)
+  }
+}
+
+// Returns the module of `import_module(name)`, `sys.modules[name]` or the like.
+fn Source.fetched(self, id: Id) -> Start? {
+  [tool, name, ..] = id.children else return none
+  is_importer = imports.is_importer(tool.text)
+    or tool.text == "get" and tool.children.first()?.text == "modules"
+  if id.kind is not :call | :subscript or not is_importer { return none }
+
+  if name.kind == :identifier and name.text == "__name__" { return :own_module }
+  :some_module(if name.text == "__main__" { Pattern {} } else { @pattern_of(name) })
+}
+
+fn Source.pattern_of(self, name: Id) -> Pattern {
+  lookups.pattern_of(@tree, name) else Pattern { start: name.text, end: name.text }
+}
+
+fn Source.is_bound(self, variable: Variable, reader: Id) -> Bool {
+  if @names.variable(reader)?.scope != variable.scope { return false }
+  if @effects.own(@tree, reader) != :harmless { return false }
+
+  may_run_later = @running_function(@names.scope(reader)) != @running_function(variable.scope)
+  variable.bindings.is_empty() or variable.bindings.any(binding => {
+    statement = @statement_of(binding)
+    var sibling = reader
+    while sibling != root and sibling.parent != statement.parent { sibling = sibling.parent }
+    sibling != root and sibling.role == statement.role and (may_run_later or statement < sibling)
+  })
+}
+
+// The function that has this scope, or else the file.
+fn Source.running_function(self, scope: Id) -> Id {
+  if scope == root or is_function(@tree, scope) {
+    scope
+  } else {
+    @running_function(@names.scope(scope))
+  }
+}
+
+fn Source.statement_of(self, id: Id) -> Id {
+  if @tree.is_statement(id) { id } else { @statement_of(id.parent) }
+}
+
+// Returns the reference that starts at this node, with the node that's the whole of it.
+fn Source.reference(self, first: Id, take start: Start, is_bound: Bool) -> (Id, Reference) {
+  var whole = first, attributes = List<Text>()
+  if first.kind == :imported_name and first.text != "*" and @import_at(first).name is some(name) {
+    attributes.push(name)
+  }
+
+  while whole.parent.kind == :attribute and not opens_up(whole.parent.text) {
+    whole = whole.parent
+    attributes.push(whole.text)
+  }
+
+  site = Site { offset: @origin(first), dots: attributes.size }
+  (whole, Reference { site, start, attributes, usage: @usage(whole), is_bound })
+}
+
+// Says whether an attribute gives a way to all the others.
+fn opens_up(attribute: Str) -> Bool {
+  attribute is "__dict__" | "__getattribute__" | "__setattr__" | "__delattr__"
+}
+
+fn Source.usage(self, id: Id) -> Usage {
+  if id.kind == :imported_name {
+    return if id.text == "*" { :star } else { @handed_to(id) }
+  }
+
+  if id.role is :target | :deleted { return :set }
+  if id.role == :callee { return :call }
+  if @keys.has(id) { return :key }
+  if @looked_into.get(id) is some(pattern) { return :lookup(pattern) }
+
+  parent = id.parent
+  if parent.kind == :call
+      and parent.children is [tool, object, name, ..]
+      and tool.text is "getattr" | "hasattr" | "setattr" | "delattr" | "object" | "spy"
+      and object == id
+      and name.kind == :literal {
+    return :lookup(@pattern_of(name))
+  }
+
+  if id.role is :annotation | :base | :condition
+      or parent.kind is :comparison | :expression_statement {
+    return :mention
+  }
+
+  if parent.kind == :assignment
+      and @tree.all(parent, :target) is [target]
+      and @names.variable(target)?.bindings.size == 1 {
+    return @handed_to(target)
+  }
+
+  :value
+}
+
+// A class's attribute may be read through any of its instances.
+fn Source.handed_to(self, binding: Id) -> Usage {
+  variable = @names.variable(binding) else panic("a binding has a variable")
+  if variable.scope.kind == :class_definition or not @is_tracked(variable) { return :value }
+  :alias(@local(variable))
+}
+
+// Definitions
+
+fn Source.definition(self, variable: Variable, positions: Map<Id, Size>) -> Definition {
+  bindings = variable.bindings
+  Definition {
+    offsets: bindings.map(id => @origin(id)),
+    sort: @sort(bindings[0]),
+    values: bindings.map(id => @held(id, positions)),
+    is_unconditional: bindings.any(id => @statement_of(id).parent == variable.scope),
+  }
+}
+
+fn Source.sort(self, binding: Id) -> Sort {
+  match binding.kind {
+    :function | :async_function => :function
+    :imported_name => :imported
+    :identifier if stores.assigned_value(@tree, binding) is not none => :variable
+    else => :other
+  }
+}
+
+fn Source.held(self, binding: Id, positions: Map<Id, Size>) -> Held {
+  if binding.kind == :imported_name { return :same_as(positions[binding]) }
+  if binding.kind == :class_definition and @names.scope(binding) == root {
+    return :class(@class(binding, positions))
+  }
+
+  value = stores.assigned_value(@tree, binding) else return :other
+  if value.value is some(:string(text)) { return :string(text) }
+  if positions.get(value) is some(at) { :same_as(at) } else { :other }
+}
+
+fn Source.class(self, id: Id, positions: Map<Id, Size>) -> Class {
+  hooks = ["__new__", "__init__", "__init_subclass__", "__setattr__", "value"]
+  Class {
+    scope: @origin(id),
+    bases: @tree.all(id, :base).map(base => copy positions.get(base)),
+    has_hooks: @tree.first(id, :argument) is not none
+      or hooks.any(name => @names.variables.has((id, "{name}"))),
+  }
+}

@@ -1,0 +1,118 @@
+// What --whole needs to know of a file: the names that it defines, and its uses of them. It's far
+// smaller than the file's tree, and its offsets are those of the file as it was read.
+part summarizing
+
+import ../checks
+import ../draft { Draft }
+import ../effects { Effects }
+import ../imports
+import ../lookups { Pattern }
+import ../names { Names, Variable, is_function }
+import ../properties { Properties }
+import ../stores
+import ../switches { Switches }
+import ../tree { Id, Tree, root }
+import ./advice { Site }
+import ./paths { Import }
+
+// A variable of this file. The scope is where its class or function starts, or none at the top.
+pub data Local { scope: Size? = none, name: Text }
+
+pub data Definition {
+  offsets: List<Size>,  // of its bindings
+  sort: Sort,
+  values: List<Held>,
+  is_unconditional: Bool,  // Some binding isn't under an `if` or the like.
+}
+
+pub type Sort = function | variable | imported | other
+
+// What a binding gives its variable. A number is a position in `references`.
+pub type Held = same_as(Size) | string(Text) | class(Class) | other
+
+pub data Class {
+  scope: Size,
+  bases: List<Size?>,  // none for one that's more than a dotted name
+  has_hooks: Bool,     // If it's an enum, its own code has a say in its members.
+}
+
+// A name with all the attributes after it, or what an import fetches.
+pub data Reference {
+  site: Site,
+  start: Start,
+  attributes: List<Text>,
+  usage: Usage,
+  is_bound: Bool,  // The variable that it starts with is sure to be the one meant, and to be set.
+}
+
+pub type Start =
+  | variable(Local)
+  | imported(Import)
+  | first_part(Import)    // the `a` that `import a.b` binds
+  | own_module            // sys.modules[__name__]
+  | some_module(Pattern)  // one that's fetched by its name, as data
+
+pub type Usage =
+  | call
+  | key              // It names the switch of a check.
+  | mention          // Its value goes no further.
+  | value            // Its value may go anywhere.
+  | alias(Local)     // It's all that an import or an assignment gives this variable.
+  | star             // It's the module of a `*` import.
+  | set              // It's assigned or deleted.
+  | lookup(Pattern)  // Names that fit are looked up in it.
+
+// The name under which `by_name` has the `*` imports, and the modules that are fetched as data.
+pub const nameless = "*"
+
+pub type Summary {
+  pub readonly definitions: Map<Local, Definition> = Map(),
+  pub readonly references: List<Reference> = [],
+  by_name: Map<Text, Set<Size>> = Map(),
+}
+
+pub fn Summary.new(tree: Tree, draft: Draft, switches: Switches) -> Summary {
+  names = Names(tree)
+  source = Source(tree, names, draft, switches)
+  var summary = Summary {}
+  positions = summary.add_references(source)
+  for _, variable in names.variables {
+    if source.is_tracked(variable) and not variable.bindings.is_empty() {
+      summary.definitions[source.local(variable)] = source.definition(variable, positions)
+    }
+  }
+
+  summary
+}
+
+// Returns the position of the reference that each node is.
+fn Summary.add_references(edit self, source: Source) -> Map<Id, Size> {
+  var positions = Map<Id, Size>()
+  for (id, start, is_bound) in source.starts() {
+    (whole, reference) = source.reference(id, start, is_bound)
+    if is_bound or not positions.has(whole) { positions[whole] = @references.size }
+    for name in reference.names() { @by_name.get_or_insert(name, Set()).add(@references.size) }
+    @references.push(reference)
+  }
+
+  positions
+}
+
+// Returns the names that it's written with, in order.
+pub fn Reference.names(self) -> List<Text> {
+  first: Text = match @start {
+    :variable(local) => local.name
+    :imported(wanted) if @usage is not :star => wanted.module.cut_last('.').1 else wanted.module
+    :first_part(wanted) => wanted.module.cut('.').0
+    else => nameless
+  }
+
+  [first] + @attributes
+}
+
+// Returns the positions of the references that are written with this name.
+pub fn Summary.naming(self, name: Str) -> List<Size> { @by_name.get(name)?.keys() else [] }
+
+pub fn Summary.stars(self) -> List<Size> {
+  @naming(nameless).filter(at => @references[at].usage is :star)
+}
