@@ -75,6 +75,12 @@ spec fn has_passed(file: Str, original: Str, frame: Frame) -> Bool {
   }) and any Round.is_stable(round) returned true { frame.gives(round.tree.source, file) }
 }
 
+// Parses a file as the rules see it. Returns none if it would be skipped for that.
+pub fn parse(contents: [u8]) -> Tree? {
+  source = try contents.utf8()
+  Tree.parse(Frame(source).for_rules(source)) catch _ { return none }
+}
+
 pub fn file(source: Str, take job: Job, edit definitions: Definitions) -> Retired {
   claim if succeeds {
     has_passed(result.text, Frame(source).for_rules(source), Frame(source))

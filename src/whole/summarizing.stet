@@ -51,7 +51,7 @@ fn Source.starts(self) -> List<(Id, Start, Bool)> {
   var found = List<(Id, Start, Bool)>()
   for id: Id, node in @tree.nodes {
     start = if node.kind == :imported_name { @imported(id) } else { @fetched(id) else continue }
-    found.push((id, start, true))
+    found.push((id, start, node.text != "*" or node.parent.parent == root))
   }
 
   for _, variable in @names.variables {
@@ -86,12 +86,19 @@ fn Source.imported(self, id: Id) -> Start {
 // Returns the module of `import_module(name)`, `sys.modules[name]` or the like.
 fn Source.fetched(self, id: Id) -> Start? {
   [tool, name, ..] = id.children else return none
-  is_importer = imports.is_importer(tool.text)
-    or tool.text == "get" and tool.children.first()?.text == "modules"
-  if id.kind is not :call | :subscript or not is_importer { return none }
+  if id.kind is not :call | :subscript or not @is_importer(tool) { return none }
 
   if name.kind == :identifier and name.text == "__name__" { return :own_module }
   :some_module(if name.text == "__main__" { Pattern {} } else { @pattern_of(name) })
+}
+
+// Any table may be called `modules`, so that only counts if it comes from sys.
+fn Source.is_importer(self, tool: Id) -> Bool {
+  if tool.text == "get" and tool.children is [table] { return @is_importer(table) }
+  if tool.text != "modules" { return imports.is_importer(tool.text) }
+
+  bindings = @names.variable(tool)?.bindings else []
+  (tool.children + bindings.map(id => id.parent)).any(id => id.text.ends_with("sys"))
 }
 
 fn Source.pattern_of(self, name: Id) -> Pattern {
@@ -224,5 +231,17 @@ fn Source.class(self, id: Id, positions: Map<Id, Size>) -> Class {
     bases: @tree.all(id, :base).map(base => copy positions.get(base)),
     has_hooks: @tree.first(id, :argument) is not none
       or hooks.any(name => @names.variables.has((id, "{name}"))),
+  }
+}
+
+fn Source.exports(self) -> Exports {
+  variable = @names.variables.get((root, "__all__")) else return :public_names
+  [binding] = variable.bindings else return :computed
+  list = stores.assigned_value(@tree, binding) else return :computed
+  is_written = list.kind == :sequence and list.children.all(id => id.kind == :literal)
+  if is_written and variable.reads.is_empty() {
+    :listed(list.children.map(id => id.text))
+  } else {
+    :computed
   }
 }

@@ -65,7 +65,11 @@ pub type Usage =
 // The name under which `by_name` has the `*` imports, and the modules that are fetched as data.
 pub const nameless = "*"
 
+// The names that a `*` import of the file gives, by its `__all__`.
+pub type Exports = public_names | listed(List<Text>) | computed
+
 pub type Summary {
+  pub readonly exports: Exports,
   pub readonly definitions: Map<Local, Definition> = Map(),
   pub readonly references: List<Reference> = [],
   by_name: Map<Text, Set<Size>> = Map(),
@@ -74,7 +78,7 @@ pub type Summary {
 pub fn Summary.new(tree: Tree, draft: Draft, switches: Switches) -> Summary {
   names = Names(tree)
   source = Source(tree, names, draft, switches)
-  var summary = Summary {}
+  var summary = Summary { exports: source.exports() }
   positions = summary.add_references(source)
   for _, variable in names.variables {
     if source.is_tracked(variable) and not variable.bindings.is_empty() {

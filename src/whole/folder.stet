@@ -1,0 +1,64 @@
+// Answers questions about the folder as one program. Parsing is slow, so a file is only parsed once
+// a question needs it.
+part links
+
+import ../draft { Draft }
+import ../lookups { Pattern }
+import ../project { Project }
+import ../retire
+import ../switches { Switches }
+import ./paths { Import, Paths }
+import ./summary { Class, Definition, Local, Reference, Summary }
+
+// A variable of one of the files.
+pub data Name { file: Size, local: Local }
+
+pub fn top_level(file: Size, name: Str) -> Name { Name { file, local: Local { name } } }
+
+// One of a file's references, by its position.
+pub data Use { file: Size, at: Size }
+
+pub type Folder {
+  pub readonly project: Frozen<Project>,
+  pub readonly switches: Frozen<Switches>,
+  pub readonly paths: Paths,
+  originals: Map<Size, Frozen<Summary>?> = Map(),  // none for a file that can't be parsed
+  view: View = View {},
+}
+
+// The folder at one moment of the run, with the answers that have been worked out for it.
+type View {
+  patched: Map<Size, Frozen<Summary>> = Map(),
+  traces: Map<Use, Frozen<Trace>> = Map(),
+  lineages: Map<Name, Lineage> = Map(),
+}
+
+pub fn Folder.new(
+  take project: Frozen<Project>,
+  take switches: Frozen<Switches>,
+  take own_name: Text?,
+) -> Folder {
+  Folder { project, switches, paths: Paths(project, own_name) }
+}
+
+// Returns none if the file can't be parsed.
+pub fn Folder.summary(edit self, file: Size) -> Frozen<Summary>? {
+  if @view.patched.get(file) is some(summary) { return summary }
+  if not @originals.has(file) {
+    @originals[file] = retire.parse(@project.files[file].contents)
+      .map(tree => { Frozen.of(Summary(tree, Draft(tree.source), @switches)) })
+  }
+
+  @originals[file]
+}
+
+// For a file that a Name or a Use has come from.
+pub fn Folder.parsed(edit self, file: Size) -> Frozen<Summary> {
+  @summary(file) else panic("a file that can't be parsed has no names")
+}
+
+pub fn Folder.definition(edit self, name: Name) -> Definition? {
+  copy @parsed(name.file).definitions.get(name.local)
+}
+
+pub fn Folder.reference(edit self, use: Use) -> Reference { @parsed(use.file).references[use.at] }

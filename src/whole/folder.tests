@@ -1,0 +1,73 @@
+import ./samples
+
+fn folder_of(listing: Str) -> Folder {
+  Folder(samples.project_of(listing), samples.switches(), "app")
+}
+
+// Returns where the key of the first file's check is sure to be defined.
+fn origin_of_key(listing: Str) -> Text? {
+  var folder = folder_of(listing)
+  at = try folder.parsed(0).references.find_where(reference => reference.usage is :key)
+  some(:defined(name) | :enum_member(name)) =
+    folder.trace(Use { file: 0, at }).meaning() else return none
+  "{folder.project.files[name.file].name}: {name.local.name}"
+}
+
+const shop = """
+  --- shop/__init__.py
+  from .names import KEY as PASSED
+  from . import names
+  from .pay import pay
+  --- shop/pay.py
+  from .names import KEY as pay
+  --- shop/names.py
+  import enum
+  KEY = _KEY = 'on'
+  class Base(str, enum.Enum): pass
+  class Flag(Base): NEW = KEY
+  class Plain: NEW = KEY
+  --- api.py
+  from shop.names import *
+  from loop import *
+  import shop.names as held
+  --- loop.py
+  from api import *
+  --- live.py
+  __all__ = ['OTHER']
+  KEY = OTHER = 'live'
+  --- second.py
+  KEY = 'off'
+  """
+
+test "a name is followed through each kind of import and alias" {
+  code = each(
+    "import shop.pay, shop.names\nis_enabled(shop.names.KEY)",
+    "import shop.names as n\nis_enabled(n.KEY)",
+    "from app.shop import names\nis_enabled(names.KEY)",
+    "from . import PASSED as NEW\nis_enabled(NEW)",
+    "from shop import pay\nis_enabled(pay)",
+    "from vendor import *\nfrom loop import *\nfrom live import *\nis_enabled(KEY)",
+    "import api\nsame = api.held\nNEW = same.KEY\nis_enabled(NEW)",
+    "from live import KEY\ndef f():\n  from api import KEY\n  is_enabled(KEY)",
+    "from api import Flag\nNEW = Flag.NEW\nis_enabled(NEW.value)",
+    "from api import Plain\nis_enabled(Plain.NEW)",
+  )
+
+  expect origin_of_key("--- shop/views.py\n{code}\n{shop}") == "shop/names.py: KEY"
+}
+
+test "a name that may mean anything else is uncertain" {
+  code = each(
+    "try: from api import KEY\nexcept ImportError: from live import KEY\nis_enabled(KEY)",
+    "if a: from api import KEY\nis_enabled(KEY)",
+    "if a: from api import *\nis_enabled(KEY)",
+    "from api import KEY\nfrom vendor import *\nis_enabled(KEY)",
+    "from api import *\nfrom second import *\nis_enabled(KEY)",
+    "from api import *\nis_enabled(_KEY)",
+    "from names import KEY\nis_enabled(KEY)",
+    "from api import Plain\nis_enabled(Plain.NEW.value)",
+    "A = B\nB = A\nis_enabled(A)",
+  )
+
+  expect origin_of_key("--- shop/views.py\n{code}\n{shop}") is none
+}
