@@ -34,18 +34,31 @@ pub fn Privacy.new(tree: Tree, take place: Place) -> Privacy {
 
     if node.kind != :identifier or node.role != :callee { continue }
 
-    arguments = tree.all(node.parent, :argument)
-    if node.text is "locals" | "globals" | "eval" | "exec"
-        or node.text == "vars" and arguments.is_empty() {
-      privacy.reflections.push(id)
-    }
+    if is_reflection(tree, id) { privacy.reflections.push(id) }
 
+    arguments = tree.all(node.parent, :argument)
     if node.text is "getattr" | "setattr" | "hasattr" and arguments.get(1)?.kind != :literal {
       privacy.has_computed_attribute = true
     }
   }
 
   privacy
+}
+
+pub fn is_reflection(tree: Tree, id: Id) -> Bool {
+  if id.kind != :identifier or id.role != :callee { return false }
+
+  id.text is "locals" | "globals" | "eval" | "exec"
+    or id.text == "vars" and tree.first(id.parent, :argument) is none
+}
+
+// Says whether a reflection may see the variables of a file or a function.
+pub fn reflects(tree: Tree, reflection: Id, scope: Id) -> Bool {
+  if scope.kind == :source_file {
+    reflection.text is not "locals" | "vars" or not is_in_function(tree, reflection)
+  } else {
+    reflection.text != "globals" and tree.contains(scope, reflection)
+  }
 }
 
 pub fn is_private_name(name: Str) -> Bool { name.starts_with("_") and not name.ends_with("__") }
@@ -58,7 +71,7 @@ pub fn Privacy.is_in_sight(self, tree: Tree, variable: Variable) -> Bool {
     :source_file => is_private_name(name)
       and not @quoted.has(name.bytes)
       and not @has_own_module
-      and @reflections.all(id => id.text is "locals" | "vars" and is_in_function(tree, id))
+      and not @reflections.any(id => reflects(tree, id, variable.scope))
       and not @place.project.is_imported(name, @place.file)
       and not @place.looked_up.any(pattern => pattern.fits(name))
       and not @place.project.may_compute(name, @place.file)
@@ -68,7 +81,7 @@ pub fn Privacy.is_in_sight(self, tree: Tree, variable: Variable) -> Bool {
       and not @is_named_elsewhere(name)
       and not @place.project.may_compute(name, @place.file)
       and @place.project.files_naming(mangled(variable.scope.text, name)).is_empty()
-    else => not @reflections.any(id => id.text != "globals" and tree.contains(variable.scope, id))
+    else => not @reflections.any(id => reflects(tree, id, variable.scope))
   }
 }
 
@@ -86,7 +99,7 @@ fn mangled(class_name: Str, name: Str) -> Text {
 }
 
 // Inside class A, `__name` means `_A__name`.
-fn may_be_mangled(name: Str) -> Bool {
+pub fn may_be_mangled(name: Str) -> Bool {
   name.starts_with("_") and not name.starts_with("__") and name.contains("__")
 }
 

@@ -1,12 +1,16 @@
 // Answers questions about the folder as one program. Parsing is slow, so a file is only parsed once
 // a question needs it.
 part links
+part shields
+part uses
 
 import ../draft { Draft }
 import ../lookups { Pattern }
 import ../project { Project }
 import ../retire
+import ../sieve
 import ../switches { Switches }
+import ../words
 import ./paths { Import, Paths }
 import ./summary { Class, Definition, Local, Reference, Summary }
 
@@ -23,6 +27,8 @@ pub type Folder {
   pub readonly switches: Frozen<Switches>,
   pub readonly paths: Paths,
   originals: Map<Size, Frozen<Summary>?> = Map(),  // none for a file that can't be parsed
+  fetchers: List<Size>,                            // the files that may fetch a module by data
+  pub readonly in_the_way: Set<Size> = Set(),      // those that can't be parsed, and shield a name
   view: View = View {},
 }
 
@@ -31,6 +37,9 @@ type View {
   patched: Map<Size, Frozen<Summary>> = Map(),
   traces: Map<Use, Frozen<Trace>> = Map(),
   lineages: Map<Name, Lineage> = Map(),
+  audiences: Map<Meaning, Frozen<Audience>> = Map(),
+  uses: Map<Name, List<Use>> = Map(),
+  shields: Map<Name, Bool> = Map(),
 }
 
 pub fn Folder.new(
@@ -38,7 +47,7 @@ pub fn Folder.new(
   take switches: Frozen<Switches>,
   take own_name: Text?,
 ) -> Folder {
-  Folder { project, switches, paths: Paths(project, own_name) }
+  Folder { project, switches, paths: Paths(project, own_name), fetchers: fetchers(project) }
 }
 
 // Returns none if the file can't be parsed.

@@ -71,3 +71,80 @@ test "a name that may mean anything else is uncertain" {
 
   expect origin_of_key("--- shop/views.py\n{code}\n{shop}") is none
 }
+
+const gates = """
+  --- shop/gates.py
+  import json
+  def use_new(): return ON
+  --- api.py
+  from shop.gates import *
+  from shop import gates as held
+  """
+
+fn is_shielded_by(code: Str, name: Str = "use_new") -> Bool {
+  var folder = folder_of("{gates}\n--- other.py\n{code}")
+  folder.is_shielded(top_level(0, name))
+}
+
+test "a name is shielded if any file may set it or look it up, however it gets the module" {
+  (start, module) = each(
+    ("import shop.gates", "shop.gates"),
+    ("from api import held", "held"),
+    ("import api\nsame = api", "same"),
+    ("import sys", "sys.modules['shop.gates']"),
+    ("found = import_module('shop.' + name)", "found"),
+  )
+
+  code = each(
+    "MODULE.use_new = fake",
+    "del MODULE.use_new",
+    "getattr(MODULE, 'use_' + which)",
+    "vars(MODULE)",
+    "register(MODULE)",
+    "class A: backend = MODULE",
+    "MODULE.other(eval(text))",
+  )
+
+  expect is_shielded_by("{start}\n{code.replace("MODULE", module)}")
+  expect not is_shielded_by("{start}\n{module}.other = getattr({module}, 'old_' + which)")
+}
+
+test "a name is shielded by a string, or by a file that can't be parsed" {
+  expect is_shielded_by(
+    each(
+      "patch('shop.gates.use_new')",
+      "log(f'\{a}: use_new failed')",
+      "'>>> use_new()'",
+      "print use_new",
+      "from api import *\nglobals()[name]",
+    )
+  )
+
+  expect not is_shielded_by(each("'Calls use_new.'", "is_enabled('use_new')", "print gates"))
+}
+
+test "an unknown object's attribute only shields a name if its module may be that object" {
+  code = "def f(backend): backend.use_new()"
+  expect not is_shielded_by(code)
+
+  way = each(
+    "f(import_module(a))",
+    "import shop\nf(getattr(shop, a))",
+    "import api\nf(getattr(api, 'held'))",
+    "print gates",
+  )
+  expect is_shielded_by("{code}\n--- third.py\n{way}")
+}
+
+test "an imported name is only shielded by what may be about its own module" {
+  (code, is_shielded) = each(
+    ("patch('shop.gates.json.dumps')", true),
+    ("patch.object(gates, 'json')", true),
+    ("print gates.json", true),
+    ("render('json')", false),
+    ("import api\nopen('config.json')", false),
+    ("print json", false),
+  )
+
+  expect is_shielded_by(code, "json") == is_shielded
+}

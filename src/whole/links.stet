@@ -13,6 +13,7 @@ pub data Trace {
   meanings: List<Meaning> = [],
   steps: Set<Name> = Set(),    // the definitions that it passes, which it needs
   modules: Set<Text> = Set(),  // those that it finds as attributes of their packages
+  missing: Set<Text> = Set(),  // the names that it can't find
   is_forked: Bool = false,     // Somewhere on the way, it may mean several things.
   may_be_unbound: Bool = false,
 }
@@ -29,6 +30,11 @@ fn Search.distinct(edit self, meanings: [Meaning]) -> List<Meaning> {
   distinct = Set.of(meanings).into_list()
   if distinct.size > 1 { @trace.is_forked = true }
   distinct
+}
+
+fn Search.give_up(edit self, name: Str) -> List<Meaning> {
+  @trace.missing.add(name)
+  [:unknown]
 }
 
 pub fn Folder.trace(edit self, use: Use) -> Frozen<Trace> {
@@ -90,7 +96,7 @@ fn Folder.attribute(edit self, edit search: Search, owner: Meaning, name: Str) -
     else => []
   }
 
-  if found.is_empty() { [:unknown] } else { found }
+  if found.is_empty() { search.give_up(name) } else { found }
 }
 
 fn Folder.in_module(edit self, edit search: Search, path: Str, name: Str) -> List<Meaning> {
@@ -98,7 +104,7 @@ fn Folder.in_module(edit self, edit search: Search, path: Str, name: Str) -> Lis
   if files.is_empty() { return @submodule(edit search, path, name) }
 
   files.flat_map(file => {
-    if @summary(file) is none { return [Meaning.unknown] }
+    if @summary(file) is none { return search.give_up(name) }
     @read_from_outside(edit search, top_level(file, name))
     @in_file(edit search, file, name)
   })

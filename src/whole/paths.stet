@@ -1,5 +1,6 @@
 // Works out which of the folder's modules an import means, from the files' names alone. A module
 // goes by its path, such as "shop/names". That of the folder itself is empty.
+import ../lookups { Pattern }
 import ../project { Project }
 
 // `import module`, or `from module import name`. A relative one's module starts with its dots.
@@ -52,6 +53,17 @@ fn Paths.has_file(self, module: Str) -> Bool { not @files_of(module).is_empty() 
 
 fn Paths.is_package(self, module: Str) -> Bool {
   @files_of(module).any(file => @is_package_file(file))
+}
+
+// Says whether a dotted name that fits the pattern may mean this module.
+pub fn Paths.may_be_called(self, module: Str, pattern: Pattern) -> Bool {
+  wanted = Pattern {
+    start: pattern.start.trim_start_chars("."),
+    end: pattern.end.trim_start_chars("."),
+  }
+
+  parts = joined(@own_name else wanted.start.cut('.').0, module).split('/').map(part => "{part}")
+  any first in 0..parts.size { wanted.fits(parts[first..].join(".")) }
 }
 
 pub fn Paths.targets(self, wanted: Import, importer: Size) -> Targets {

@@ -5,9 +5,11 @@ type Source {
   tree: read Tree,
   names: read Names,
   draft: read Draft,
+  switches: read Switches,
   effects: Effects,
   keys: Set<Id>,  // what names each check's switch
   looked_into: Map<Id, Pattern>,
+  reflections: List<Id>,
 }
 
 fn Source.new(tree: Tree, names: Names, draft: Draft, switches: Switches) -> Source {
@@ -22,7 +24,8 @@ fn Source.new(tree: Tree, names: Names, draft: Draft, switches: Switches) -> Sou
   }
 
   effects = Effects(tree, Properties.empty())
-  Source { tree, names, draft, effects, keys: Set.of(keys), looked_into }
+  reflections = tree.descendants(root).filter(id => privacy.is_reflection(tree, id))
+  Source { tree, names, draft, switches, effects, keys: Set.of(keys), looked_into, reflections }
 }
 
 fn Source.origin(self, id: Id) -> Size { @draft.origin(id.span.start).offset }
@@ -201,6 +204,7 @@ fn Source.definition(self, variable: Variable, positions: Map<Id, Size>) -> Defi
     sort: @sort(bindings[0]),
     values: bindings.map(id => @held(id, positions)),
     is_unconditional: bindings.any(id => @statement_of(id).parent == variable.scope),
+    is_shielded: @is_shielded(variable),
   }
 }
 

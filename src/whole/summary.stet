@@ -1,5 +1,6 @@
 // What --whole needs to know of a file: the names that it defines, and its uses of them. It's far
 // smaller than the file's tree, and its offsets are those of the file as it was read.
+part hints
 part summarizing
 
 import ../checks
@@ -8,10 +9,12 @@ import ../effects { Effects }
 import ../imports
 import ../lookups { Pattern }
 import ../names { Names, Variable, is_function }
+import ../privacy
 import ../properties { Properties }
 import ../stores
 import ../switches { Switches }
 import ../tree { Id, Tree, root }
+import ../words
 import ./advice { Site }
 import ./paths { Import }
 
@@ -23,6 +26,7 @@ pub data Definition {
   sort: Sort,
   values: List<Held>,
   is_unconditional: Bool,  // Some binding isn't under an `if` or the like.
+  is_shielded: Bool,       // by its own file, whatever the others do
 }
 
 pub type Sort = function | variable | imported | other
@@ -70,8 +74,10 @@ pub type Exports = public_names | listed(List<Text>) | computed
 
 pub type Summary {
   pub readonly exports: Exports,
+  pub readonly hints: Hints = Hints {},
   pub readonly definitions: Map<Local, Definition> = Map(),
   pub readonly references: List<Reference> = [],
+  pub readonly classes: Map<Size, Text> = Map(),  // the name of each top-level one, by its scope
   by_name: Map<Text, Set<Size>> = Map(),
 }
 
@@ -80,9 +86,16 @@ pub fn Summary.new(tree: Tree, draft: Draft, switches: Switches) -> Summary {
   source = Source(tree, names, draft, switches)
   var summary = Summary { exports: source.exports() }
   positions = summary.add_references(source)
+  summary.hints = source.hints(positions)
   for _, variable in names.variables {
     if source.is_tracked(variable) and not variable.bindings.is_empty() {
       summary.definitions[source.local(variable)] = source.definition(variable, positions)
+    }
+  }
+
+  for id: Id, node in tree.nodes {
+    if node.kind == :class_definition and names.scope(id) == root {
+      summary.classes[source.origin(id)] = node.text
     }
   }
 

@@ -1,0 +1,82 @@
+// Finds the signs that a file uses a name in some way other than by a reference.
+part of summary
+
+pub data Hints {
+  quoted: Set<Text> = Set(),          // the words in its strings and class patterns
+  dotted: Set<(Text, Text)> = Set(),  // the pairs in a string such as "a.b", and ("", "a") for "a"
+  stray: Set<Text> = Set(),           // the attributes that aren't part of a reference
+  stray_sets: Set<Text> = Set(),      // those of them that it assigns or deletes
+  is_reflective: Bool = false,        // It may look its own top-level names up.
+  runs_strings: Bool = false,
+}
+
+fn Source.hints(self, references: Map<Id, Size>) -> Hints {
+  var hints = Hints {
+    is_reflective: @reflections.any(id => privacy.reflects(@tree, id, root)),
+    runs_strings: @reflections.any(id => id.text is "eval" | "exec"),
+  }
+
+  var in_references = Set.of(references.keys())
+  for id: Id, node in @tree.nodes {
+    if node.kind is :literal | :class_pattern and @may_name_something(id) {
+      hints.add_string(node.text)
+    }
+
+    if node.kind != :attribute { continue }
+
+    if in_references.has(id) {
+      in_references.extend(node.children)
+    } else {
+      hints.stray.add(node.text)
+      if node.role is :target | :deleted { hints.stray_sets.add(node.text) }
+    }
+  }
+
+  hints
+}
+
+// False for a docstring that no doctest runs, and for a switch's name in its check or constant.
+fn Source.may_name_something(self, string: Id) -> Bool {
+  statement = string.parent
+  if statement.kind == :expression_statement { return string.text.contains(">>>") }
+
+  is_constant = statement.kind == :assignment
+    and string.role == :operand
+    and @tree.all(statement, :target).all(target => {
+      target.kind == :identifier
+        and (@switches.by_name.has(string.text) or target.text == string.text)
+    })
+
+  not is_constant and not @keys.has(string)
+}
+
+const path_marks = ascii_set(".:")
+
+fn Hints.add_string(edit self, text: Str) {
+  words.each_in(text, word => { @quoted.add(word.utf8_lossy()) })
+  if text.has(' ') { return }
+
+  parts = text.split_in(path_marks).list()
+  if parts.size == 1 { @dotted.add(("", "{text}")) }
+  for at in 1..parts.size { @dotted.add(("{parts[at - 1]}", "{parts[at]}")) }
+}
+
+fn Source.is_shielded(self, variable: Variable) -> Bool {
+  scope = variable.scope
+  variable.name.starts_with("__")
+    or privacy.may_be_mangled(variable.name)
+    or @reflections.any(id => privacy.reflects(@tree, id, scope))
+    or variable.bindings.any(
+      id => @names.scope(id) != scope or @tree.first(id, :decorator) is not none
+    )
+    or variable.bindings[1..].any(id => not @imports_the_same(id, variable.bindings[0]))
+    or scope.kind == :class_definition
+      and @looked_into.any((id, _) => id.text == "cls" and @tree.contains(scope, id))
+}
+
+fn Source.imports_the_same(self, one: Id, other: Id) -> Bool {
+  if one.kind != :imported_name or other.kind != :imported_name { return false }
+
+  (first, second) = (@imported(one), @imported(other))
+  first == second or first is :first_part(_) and second is :first_part(_)
+}

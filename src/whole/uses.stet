@@ -1,0 +1,170 @@
+// Goes from a name to the references that use it, in any file.
+part of folder
+
+// Who can get at the names in a module or a class, and how.
+type Audience {
+  files: Set<Size> = Set(),
+  // the names that it goes by, and those of modules that pass it on by `*`
+  handles: Set<Text> = Set(),
+  holders: Set<Name> = Set(),  // the variables that hold it
+  looked_up: Set<Pattern> = Set(),
+  is_loose: Bool = false,  // It may get to a place that no trace shows.
+}
+
+pub fn Folder.uses(edit self, name: Name) -> List<Use> {
+  if not @view.uses.has(name) {
+    all = @files_naming(name).flat_map(file => @uses_of_word(file, name.local.name))
+    @view.uses[name] = all.filter(use => @trace(use).steps.has(name))
+  }
+
+  @view.uses[name]
+}
+
+// Returns the files that have the word, and can get at this variable.
+fn Folder.files_naming(edit self, name: Name) -> List<Size> {
+  owner = @owner(name) else return [name.file]
+  audience = @audience(owner)
+  @project.files_naming(name.local.name).filter(file => audience.files.has(file))
+}
+
+fn Folder.uses_of_word(edit self, file: Size, word: Str) -> List<Use> {
+  summary = @summary(file) else return []
+  summary.naming(word).map(at => Use { file, at })
+}
+
+// Returns the module or the top-level class that has a variable, or none if it's a function's.
+fn Folder.owner(edit self, name: Name) -> Meaning? {
+  scope = name.local.scope else return :module(@paths.of_file(name.file))
+  summary = @parsed(name.file)
+  :defined(top_level(name.file, try summary.classes.get(scope)))
+}
+
+// Returns the names that any file may look up by data in this one.
+pub fn Folder.looked_up(edit self, file: Size) -> Set<Pattern> {
+  @audience(:module(@paths.of_file(file))).looked_up
+}
+
+fn Folder.audience(edit self, owner: Meaning) -> Frozen<Audience> {
+  if @view.audiences.get(owner) is some(known) { return known }
+
+  var audience = Audience {}, owners = Set.of([owner]), at = 0
+  while at < owners.size {
+    owners.extend(@add_audience(edit audience, copy owners.key_at(at)))
+    at += 1
+  }
+
+  @view.audiences[owner] = Frozen.of(audience)
+  @view.audiences[owner]
+}
+
+// Returns the modules that import all the owner's names.
+fn Folder.add_audience(edit self, edit audience: Audience, owner: Meaning) -> List<Meaning> {
+  var uses = Set.of(@first_uses(edit audience, owner)), heirs = List<Meaning>(), at = 0
+  var aliases = Set.of([@own_name(owner)])
+  while at < uses.size {
+    use = copy uses.key_at(at)
+    at += 1
+    reference = @reference(use)
+    if reference.start is :some_module(pattern) and @may_be(:some_module(pattern), owner) {
+      audience.is_loose = true
+    }
+
+    meaning =
+      copy @trace(use).meanings.first_where(meaning => @may_be(meaning, owner)) else continue
+
+    @admit(edit audience, use.file)
+    match reference.usage {
+      :lookup(pattern) => { audience.looked_up.add(pattern) }
+      :value | :set => if @is_exposed_as_value(meaning) { audience.looked_up.add(Pattern {}) }
+      :star => heirs.push(:module(@paths.of_file(use.file)))
+      :alias(local) if local.scope is none => {
+        audience.holders.add(Name { file: use.file, local })
+        if aliases.add(local.name) { uses.extend(@add_handle(edit audience, local.name)) }
+      }
+      :alias(local) => uses.extend(@uses_of_word(use.file, local.name))
+      :call | :key | :mention => {}
+    }
+  }
+
+  heirs
+}
+
+fn Folder.admit(edit self, edit audience: Audience, file: Size) {
+  audience.files.add(file)
+  if @summary(file)?.hints.runs_strings == true { audience.looked_up.add(Pattern {}) }
+}
+
+// An enum's members can't be set. A module that may be any at all is only taken to be loose.
+fn Folder.is_exposed_as_value(edit self, meaning: Meaning) -> Bool {
+  if meaning is :defined(class) {
+    @lineage(class) != :enum
+  } else {
+    meaning != :some_module(Pattern {})
+  }
+}
+
+fn Folder.own_name(self, owner: Meaning) -> Text {
+  match owner {
+    :defined(class) => class.local.name
+    :module("") => @paths.own_name else ""
+    :module(path) => paths.last_part(path)
+    else => panic("only a module or a class has names")
+  }
+}
+
+// Returns the references that may mean the owner without an alias.
+fn Folder.first_uses(edit self, edit audience: Audience, owner: Meaning) -> List<Use> {
+  named = @add_handle(edit audience, @own_name(owner))
+  :module(path) = owner else return named
+
+  var insiders = @paths.files_of(path)
+  if insiders.any(file => @summary(file)?.hints.is_reflective == true) {
+    audience.looked_up.add(Pattern {})
+  }
+
+  // A relative import needn't name its package.
+  audience.files.extend(insiders)
+  if insiders.any(file => @paths.is_package_file(file)) {
+    for at, file in @project.files {
+      if not paths.is_within(file.name, path) { continue }
+      audience.files.add(at)
+      if words.comes_after(file.contents, "import", "*") { insiders.push(at) }
+    }
+  }
+
+  named + (insiders + @fetchers).flat_map(file => @uses_of_word(file, summary.nameless))
+}
+
+// Returns the references that may end with this name.
+fn Folder.add_handle(edit self, edit audience: Audience, handle: Str) -> List<Use> {
+  audience.handles.add(handle)
+  var uses = List<Use>()
+  for file in @project.files_naming(handle) {
+    @admit(edit audience, file)
+    if @summary(file) is some(found) {
+      named = found.naming(handle).filter(at => found.references[at].names().last() == "{handle}")
+      uses += (named + found.naming(summary.nameless)).map(at => Use { file, at })
+      continue
+    }
+
+    audience.is_loose = true
+    if sieve.may_look_into(@project.files[file].contents, Set.of([copy handle.bytes])) {
+      audience.looked_up.add(Pattern {})
+    }
+  }
+
+  uses
+}
+
+fn Folder.may_be(self, meaning: Meaning, owner: Meaning) -> Bool {
+  (:some_module(pattern), :module(path)) = (meaning, owner) else return meaning == owner
+  @paths.may_be_called(path, pattern)
+}
+
+fn fetchers(project: Project) -> List<Size> {
+  mains = project.files_naming("__main__").filter(at => {
+    ["import", "from"].any(word => words.comes_after(project.files[at].contents, word, "__main__"))
+  })
+
+  mains + ["import_module", "__import__", "modules"].flat_map(word => project.files_naming(word))
+}
