@@ -4,6 +4,10 @@ import ./python
 import ./stores
 import ./switches { Form, Switches }
 import ./tree { Id, Tree, root }
+import ./whole/advice { Key }
+
+// What --whole has found out about the constants in a file's checks.
+pub type Keys = Map<Id, Key>
 
 pub data Check {
   whole: Id,  // with its await, if it has one
@@ -64,13 +68,27 @@ fn ends_with(tree: Tree, id: Id, path: [Text]) -> Bool {
 }
 
 // Returns the name of the switch that's checked, or none if that's only known as the code runs.
-pub fn switch_name(tree: Tree, names: Names, switches: Switches, check: Check) -> Text? {
+pub fn switch_name(
+  tree: Tree,
+  names: Names,
+  keys: Keys,
+  switches: Switches,
+  check: Check,
+) -> Text? {
   key = check.key
   if key.value is some(:string(name)) { return name }
 
   is_name = key == check.lookup or is_by_constant(tree, names, check)
   if is_name and switches.by_name.has(key.text) { return key.text }
-  if key.kind == :identifier and assigned_string(tree, names, key) is some(name) { return name }
+
+  match keys.get(key) {
+    some(:switch(name)) => return name
+    some(:unknown) => {}
+    none => if key.kind == :identifier and assigned_string(tree, names, key) is some(name) {
+      return name
+    }
+  }
+
   if is_name { key.text } else { none }
 }
 
@@ -115,15 +133,21 @@ pub fn is_constant_name(name: Str) -> Bool {
 }
 
 // Returns the literal that a check always gives now, or none if its switch isn't listed.
-pub fn final_spelling(tree: Tree, names: Names, switches: Switches, check: Check) -> Text? {
-  switch = try switches.by_name.get(try switch_name(tree, names, switches, check))
+pub fn final_spelling(
+  tree: Tree,
+  names: Names,
+  keys: Keys,
+  switches: Switches,
+  check: Check,
+) -> Text? {
+  switch = try switches.by_name.get(try switch_name(tree, names, keys, switches, check))
   if check.is_negated { spell(not switch.value.is_true()) } else { switch.spelling }
 }
 
-pub fn has_listed_check(tree: Tree, names: Names, switches: Switches) -> Bool {
+pub fn has_listed_check(tree: Tree, names: Names, keys: Keys, switches: Switches) -> Bool {
   tree.descendants(root).any(id => {
     check_at(tree, switches, id) is some(check)
-      and final_spelling(tree, names, switches, check) is not none
+      and final_spelling(tree, names, keys, switches, check) is not none
   })
 }
 

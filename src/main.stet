@@ -1,4 +1,4 @@
-// retire SWITCHES FOLDER
+// retire [--whole] SWITCHES FOLDER
 //
 // Prints a patch for the Python files in the folder, and on standard error, the uses that need a
 // person's decision.
@@ -8,11 +8,13 @@ import system
 import ./project { File, Project }
 import ./report { Report }
 import ./switches { Switches }
+import ./whole/run { Whole }
 
 // Prints a patch that fixes finished switches at their final values.
 data Options {
   switches: cli.File,  // a list of lines such as: new_checkout = True
   folder: cli.File,    // the top of the Python code
+  whole: Bool,         // promise that nothing outside the folder uses its names
 }
 
 Options is cli.Cli { switches as "SWITCHES", folder as "FOLDER" }
@@ -37,6 +39,13 @@ fn is_own_code(folder: Str) -> Bool {
   not name.starts_with(".") and name is not "site-packages" | "node_modules"
 }
 
+fn folder_name(path: Str) -> Text? {
+  name = try path.split('/').filter(part => part is not "" | ".").last()
+  if name == ".." { none } else { name }
+}
+
+expect folder_name("src/shop/.") == "shop" and folder_name(each(".", "./", "shop/..")) is none
+
 fn complain(exit_code: u8, message: Str) -> u8 {
   io.report(exit_code, "retire: {system.unquoted_line(message)}")
 }
@@ -50,7 +59,13 @@ fn main() -> u8 {
 
   // A file that can't be read might use a helper, so nothing is safe to remove without it.
   project = read_project(options.folder.path()) catch e { return complain(exit_bad_input, "{e}") }
-  report = Report(Frozen.of(project), switches)
+  whole = if options.whole {
+    some(Whole { folder_name: folder_name(options.folder.text()) })
+  } else {
+    none
+  }
+
+  report = Report(Frozen.of(project), switches, whole)
   io.write_stdout(report.patch) catch e {
     return complain(exit_lost_output, "the patch is incomplete: {e}")
   }

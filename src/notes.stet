@@ -12,7 +12,7 @@ pub data Note { offset: Size, message: Text }
 
 pub fn leftovers(round: Round, switches: Switches, edit constants: Constants) -> List<Note> {
   var found = List<Note>()
-  add_switch_uses(round.tree, round.names, switches, edit constants, edit found)
+  add_switch_uses(round.tree, round.names, round.keys, switches, edit constants, edit found)
   for id: Id, node in round.tree.nodes {
     if round.describe_leftover(id) is some(message) {
       found.push(Note { offset: node.span.start, message })
@@ -25,6 +25,7 @@ pub fn leftovers(round: Round, switches: Switches, edit constants: Constants) ->
 fn add_switch_uses(
   tree: Tree,
   names: Names,
+  followed: checks.Keys,
   switches: Switches,
   edit constants: Constants,
   edit found: List<Note>,
@@ -34,7 +35,7 @@ fn add_switch_uses(
   for id: Id, node in tree.nodes {
     offset = node.span.start
     if checks.check_at(tree, switches, id) is some(check) {
-      name = checks.switch_name(tree, names, switches, check)
+      name = checks.switch_name(tree, names, followed, switches, check)
       if name is not none { keys.add(check.key) }
       if describe_check(name, switches) is some(message) {
         found.push(Note { offset, message })

@@ -2,9 +2,11 @@
 import ./patch
 import ./privacy { Place }
 import ./project { File, Project }
+import ./results { Outcome, attempt, patched_project }
 import ./retire { Definitions, Retired, Skipped }
 import ./rewrite { Job }
 import ./switches { Switches }
+import ./whole/run { Whole }
 
 pub data Report {
   patch: List<u8> = [],
@@ -12,7 +14,11 @@ pub data Report {
   is_complete: Bool = true,  // False if a file that may use a switch had to be skipped.
 }
 
-pub fn Report.new(project: Frozen<Project>, take switches: Switches) -> Report {
+pub fn Report.new(
+  project: Frozen<Project>,
+  take switches: Switches,
+  whole: Whole? = none,
+) -> Report {
   var report = Report {}, suspects = Set<Size>(), missing = List<Text>()
   for name, _ in switches.by_name {
     holders = project.files_naming(name)
@@ -27,7 +33,13 @@ pub fn Report.new(project: Frozen<Project>, take switches: Switches) -> Report {
     }
   }
 
-  for at, outcome in retire_files(project, Frozen.of(switches), suspects.keys().sorted()) {
+  files = suspects.keys().sorted()
+  outcomes = match whole {
+    some(promise) => promise.retire_files(project, Frozen.of(switches), files)
+    none => retire_files(project, Frozen.of(switches), files)
+  }
+
+  for at, outcome in outcomes {
     match outcome {
       :retired(retired) => report.add_file(project.files[at], retired)
       :skipped(why) => report.skip(project.files[at].name, why)
@@ -37,12 +49,6 @@ pub fn Report.new(project: Frozen<Project>, take switches: Switches) -> Report {
   for name in missing { report.messages.push("no file names the switch {name}") }
 
   report
-}
-
-type Outcome = retired(Retired) | skipped(Skipped)
-
-fn attempt(work: fn() -> Retired fails Skipped) -> Outcome {
-  :retired(work() catch why { return :skipped(why) })
 }
 
 fn retire_files(
@@ -69,11 +75,8 @@ fn retire_each(
 ) -> Map<Size, Outcome> {
   var outcomes = Map<Size, Outcome>()
   for at in files {
-    outcomes[at] = attempt(() => {
-      source = project.files[at].contents.utf8()
-        else fail Skipped { line: 0, reason: "it isn't UTF-8" }
-      retire.file(source, Job { switches, place: Place { project, file: at } }, edit definitions)
-    })
+    outcomes[at] =
+      results.of_job(Job { switches, place: Place { project, file: at } }, edit definitions)
   }
 
   outcomes
@@ -104,10 +107,7 @@ fn skip_unstable_files(
   project: Frozen<Project>,
   switches: Frozen<Switches>,
 ) {
-  unfinished = outcomes.filter_map((at, outcome) => {
-    if outcome is :retired(retired) and retired.unfinished is not none { at } else { none }
-  })
-
+  unfinished = results.with_checks_left(outcomes)
   if unfinished.is_empty() { return }
 
   patched = Frozen.of(patched_project(project, outcomes))
@@ -117,15 +117,6 @@ fn skip_unstable_files(
       outcomes[at] = :skipped(retire.our_fault("left work for a second run on the folder"))
     }
   }
-}
-
-fn patched_project(project: Project, outcomes: Map<Size, Outcome>) -> Project {
-  var files = copy project.files
-  for at, outcome in outcomes {
-    if outcome is :retired(retired) { files[at].contents = copy retired.text.bytes }
-  }
-
-  Project(files)
 }
 
 fn Report.add_file(edit self, file: File, retired: Retired) {

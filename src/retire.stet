@@ -12,6 +12,7 @@ import ./python { InvalidPython }
 import ./rewrite { Job, Round }
 import ./switches { Switches }
 import ./tree { Tree }
+import ./whole/advice { Advice }
 
 // What the folder's files define, as far as anything has asked.
 pub data Definitions {
@@ -34,10 +35,11 @@ pub type Retired {
   pub readonly text: Text,
   pub readonly decisions: List<Decision>,
   pub readonly properties: Properties,  // as they are in that text
-  pub readonly unfinished: Progress?,   // if a listed check had to stay
+  pub readonly has_check_left: Bool,    // A listed one had to stay.
+  pub readonly unfinished: Progress?,   // if so, or if --whole may change the file further
 }
 
-pub type Progress { source: Text, frame: Frame, original: Tree, round: Round }
+pub type Progress { source: Text, frame: Frame, original: Tree, pub readonly round: Round }
   claim @frame == Frame(@source) and @original.source == @frame.for_rules(@source)
 
 // The file has to be left as it is.
@@ -93,11 +95,12 @@ pub fn file(source: Str, take job: Job, edit definitions: Definitions) -> Retire
     fail Skipped { line: e.line, reason: "it isn't valid Python: {e.message}" }
   }
 
-  // Nothing is dropped from a file that has no check to retire.
-  if checks.has_listed_check(original, Names(original), job.switches) {
+  // Nothing is dropped from a file that has no check to retire, and no advice.
+  if job.advice != Advice {}
+      or checks.has_listed_check(original, Names(original), Map(), job.switches) {
     refuse_odd_indentation(original)
     job.elsewhere = definitions.properties.read_by(original, job.place.file)
-    job.place.looked_up = definitions.looked_up.get(job.place.file) else Set()
+    job.place.looked_up.add_all(definitions.looked_up.get(job.place.file) else Set())
   }
 
   round = Round.first(original, job)
@@ -113,8 +116,12 @@ fn refuse_odd_indentation(tree: Tree) {
   }
 }
 
-// Goes on with a file, now that other files' properties may do less.
-pub fn resume(take progress: Progress, edit definitions: Definitions) -> Retired {
+// Goes on with a file, now that other files' properties may do less, or there's more advice.
+pub fn resume(
+  take progress: Progress,
+  edit definitions: Definitions,
+  take given: Advice = Advice {},
+) -> Retired {
   claim if succeeds {
     has_passed(result.text, old progress.original.source, old progress.frame)
   }
@@ -122,7 +129,7 @@ pub fn resume(take progress: Progress, edit definitions: Definitions) -> Retired
   claim if succeeds and result.unfinished is some(rest) { rest.source == old progress.source }
 
   elsewhere = definitions.properties.read_by(progress.round.tree, progress.round.job.place.file)
-  progress.round = progress.round.knowing(elsewhere)
+  progress.round = progress.round.knowing(elsewhere, given)
   finish(progress, edit definitions)
 }
 
@@ -142,7 +149,8 @@ fn finish(take progress: Progress, edit definitions: Definitions) -> Retired {
 
   if not round.is_stable() { fail our_fault("left work for a second run") }
 
-  has_check_left = checks.has_listed_check(round.tree, round.names, round.job.switches)
+  has_check_left = checks.has_listed_check(round.tree, round.names, round.keys, round.job.switches)
+  may_go_on = has_check_left or round.job.is_whole and round.draft.text != original.source
   Retired {
     text: frame.for_file(round.draft.text),
     decisions: by_line(
@@ -150,7 +158,8 @@ fn finish(take progress: Progress, edit definitions: Definitions) -> Retired {
       original.source,
     ),
     properties: Properties.of_file(round.tree),
-    unfinished: if has_check_left { progress } else { none },
+    has_check_left,
+    unfinished: if may_go_on { progress } else { none },
   }
 }
 

@@ -30,12 +30,14 @@ import ./stores { Stores }
 import ./switches { Switches }
 import ./tree { Id, Tree, root }
 import ./values
+import ./whole/advice { Advice }
 
 pub type Round {
   pub readonly draft: Draft,
   pub readonly tree: Tree,
   pub readonly names: Names,
   pub readonly job: Job,
+  pub readonly keys: checks.Keys,
   baseline: Frozen<Baseline>,
   stores: Stores,
   privacy: Privacy,
@@ -50,21 +52,28 @@ pub data Job {
   switches: Frozen<Switches>,
   place: Place,
   elsewhere: Properties = Properties.empty(),  // those of other files that this one may read
+  is_whole: Bool = false,
+  advice: Advice = Advice {},
 }
 
-// Returns the same round, with what's now known of the other files' properties.
-pub fn Round.knowing(take self, take elsewhere: Properties) -> Round {
-  Round.of(take @draft, take @tree, Job { ..@job, elsewhere }, @baseline)
+// Returns the same round, with what's now known of the other files.
+pub fn Round.knowing(take self, take elsewhere: Properties, take given: Advice) -> Round {
+  Round.of(take @draft, take @tree, Job { ..@job, elsewhere, advice: given }, @baseline)
 }
 
 // Says whether a new run on this text would find nothing to do.
-pub fn Round.is_stable(self) -> Bool { Round.first(@tree, @job).plan().is_empty() }
+pub fn Round.is_stable(self) -> Bool {
+  // Such a run would follow the same constants, and have no other advice.
+  var again = Round.first(@tree, Job { ..@job, advice: Advice {} })
+  again.keys = @keys
+  again.plan().is_empty()
+}
 
 pub fn Round.first(take tree: Tree, take job: Job) -> Round {
   draft = Draft(tree.source)
 
   // With an empty baseline, everything counts as new, so this finds all that's so already.
-  untouched = Round.of(draft, tree, job, Frozen.of(Baseline {}))
+  untouched = Round.of(draft, tree, Job { ..job, advice: Advice {} }, Frozen.of(Baseline {}))
   before = Frozen.of(untouched.as_baseline())
   Round.of(take untouched.draft, take untouched.tree, job, before)
 }
@@ -91,11 +100,13 @@ fn Round.of(
   facts =
     Facts(tree, Clues { draft, names, stores, privacy, helpers, baseline: baseline.value }, effects)
   unreachable = flow.unreachable(tree)
+  keys = advice.by_node(tree, draft, job.advice.keys)
   Round {
     draft,
     tree,
     names,
     job,
+    keys,
     baseline,
     stores,
     privacy,

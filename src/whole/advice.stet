@@ -1,4 +1,43 @@
 // What --whole tells the rules for one file. Offsets are in the file as it was read.
+import ../draft { Draft }
+import ../tree { Id, Tree }
 
 // Identifies a dotted name from one round to the next.
 pub data Site { offset: Size, dots: Size }
+
+// Returns none unless the node is a dotted name that has a place of its own.
+pub fn site(tree: Tree, draft: Draft, id: Id) -> Site? {
+  var first = id, dots: Size = 0
+  while first.kind == :attribute {
+    first = tree.child(first, :operand)
+    dots += 1
+  }
+
+  if first.kind != :identifier or id.in_f_string { return none }
+  Site { offset: draft.origin(first.span.start).offset, dots }
+}
+
+// Returns the same entries, for the nodes that are still there.
+pub fn by_node<T: Copy>(tree: Tree, draft: Draft, entries: Map<Site, T>) -> Map<Id, T> {
+  var found = Map<Id, T>()
+  if entries.is_empty() { return found }
+
+  for id: Id, _ in tree.nodes {
+    found[id] = entries.get(site(tree, draft, id) else continue) else continue
+  }
+
+  found
+}
+
+pub data Advice {
+  keys: Map<Site, Key> = Map(),  // what the constant in a check stands for
+}
+
+pub type Key = switch(Text) | unknown
+
+// Returns whether any of it was new.
+pub fn Advice.absorb(edit self, more: Advice) -> Bool {
+  before = copy self
+  for place, key in more.keys { @keys[place] = key }
+  self != before
+}

@@ -7,7 +7,7 @@ part uses
 import ../draft { Draft }
 import ../lookups { Pattern }
 import ../project { Project }
-import ../retire
+import ../retire { Definitions }
 import ../sieve
 import ../switches { Switches }
 import ../words
@@ -26,6 +26,7 @@ pub type Folder {
   pub readonly project: Frozen<Project>,
   pub readonly switches: Frozen<Switches>,
   pub readonly paths: Paths,
+  pub definitions: Definitions,
   originals: Map<Size, Frozen<Summary>?> = Map(),  // none for a file that can't be parsed
   fetchers: List<Size>,                            // the files that may fetch a module by data
   pub readonly in_the_way: Set<Size> = Set(),      // those that can't be parsed, and shield a name
@@ -47,7 +48,13 @@ pub fn Folder.new(
   take switches: Frozen<Switches>,
   take own_name: Text?,
 ) -> Folder {
-  Folder { project, switches, paths: Paths(project, own_name), fetchers: fetchers(project) }
+  Folder {
+    project,
+    switches,
+    paths: Paths(project, own_name),
+    definitions: Definitions(project, switches),
+    fetchers: fetchers(project),
+  }
 }
 
 // Returns none if the file can't be parsed.
@@ -59,6 +66,11 @@ pub fn Folder.summary(edit self, file: Size) -> Frozen<Summary>? {
   }
 
   @originals[file]
+}
+
+pub fn Folder.update(edit self, file: Size, take patched: Summary) {
+  @view.patched[file] = Frozen.of(patched)
+  @view = View { patched: replace(edit @view.patched, Map()) }
 }
 
 // For a file that a Name or a Use has come from.

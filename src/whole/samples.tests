@@ -1,7 +1,10 @@
 // Helpers for tests that give a folder as one text, where a line such as `--- shop.py` starts each
 // file.
 import ../project { File, Project }
+import ../report { Report }
+import ../results
 import ../switches { Switches }
+import ./run { Whole }
 
 pub fn switches() -> Frozen<Switches> {
   Frozen.of(Switches.parse("on = True\noff = False\nlayout = 'grid'"))
@@ -19,4 +22,28 @@ pub fn project_of(listing: Str) -> Frozen<Project> {
   }
 
   Frozen.of(Project(files))
+}
+
+fn whole() -> Whole { Whole { folder_name: "app" } }
+
+// Returns the files that change, and checks that a second run changes nothing.
+pub fn changed(listing: Str) -> Text {
+  before = project_of(listing)
+  outcomes = whole().retire_files(before, switches(), before.files_naming("is_enabled"))
+  after = Frozen.of(results.patched_project(before, outcomes))
+  expect Report(after, switches().value, whole()).patch.is_empty()
+
+  var text = ""
+  for at, file in after.files {
+    if file.contents != before.files[at].contents {
+      text.add("--- {file.name}\n{file.contents.utf8_lossy()}")
+    }
+  }
+
+  text.trim_suffix("\n")
+}
+
+pub fn decisions(listing: Str) -> List<Text> {
+  messages = Report(project_of(listing), switches().value, whole()).messages
+  messages.filter(message => not message.starts_with("no file names"))
 }

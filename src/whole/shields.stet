@@ -26,6 +26,13 @@ pub fn Folder.is_shielded(edit self, name: Name) -> Bool {
   @view.shields[name]
 }
 
+// Says whether another file may give a variable a new value, as a mock does.
+pub fn Folder.may_be_replaced(edit self, name: Name) -> Bool {
+  @is_set_from_outside(name) or @may_be_looked_up(name) or @files_naming(name).any(file => {
+    file != name.file and @summary(file) is not none and @quotes(file, name, is_widely_seen: false)
+  })
+}
+
 fn Folder.quotes(edit self, file: Size, name: Name, is_widely_seen: Bool) -> Bool {
   owner = @owner(name) else return false
   word = name.local.name
@@ -38,7 +45,7 @@ fn Folder.quotes(edit self, file: Size, name: Name, is_widely_seen: Bool) -> Boo
     or @audience(owner).handles.any(handle => found.hints.dotted.has((handle, word)))
 }
 
-pub fn Folder.is_set_from_outside(edit self, name: Name) -> Bool {
+fn Folder.is_set_from_outside(edit self, name: Name) -> Bool {
   if @uses(name).any(use => @sets(use, name.local.name)) { return true }
 
   // `cls.KEY = ...` may be in any subclass.

@@ -77,6 +77,7 @@ pub type Summary {
   pub readonly hints: Hints = Hints {},
   pub readonly definitions: Map<Local, Definition> = Map(),
   pub readonly references: List<Reference> = [],
+  pub readonly keys: List<Size> = [],             // the references that name a check's switch
   pub readonly classes: Map<Size, Text> = Map(),  // the name of each top-level one, by its scope
   by_name: Map<Text, Set<Size>> = Map(),
 }
@@ -109,6 +110,7 @@ fn Summary.add_references(edit self, source: Source) -> Map<Id, Size> {
     (whole, reference) = source.reference(id, start, is_bound)
     if is_bound or not positions.has(whole) { positions[whole] = @references.size }
     for name in reference.names() { @by_name.get_or_insert(name, Set()).add(@references.size) }
+    if reference.usage is :key { @keys.push(@references.size) }
     @references.push(reference)
   }
 

@@ -1,0 +1,31 @@
+// What became of each file in a run.
+import ./project { Project }
+import ./retire { Definitions, Retired, Skipped }
+import ./rewrite { Job }
+
+pub type Outcome = retired(Retired) | skipped(Skipped)
+
+pub fn attempt(work: fn() -> Retired fails Skipped) -> Outcome {
+  :retired(work() catch why { return :skipped(why) })
+}
+
+pub fn of_job(job: Job, edit definitions: Definitions) -> Outcome {
+  source = job.place.project.files[job.place.file].contents.utf8()
+    else return :skipped(Skipped { line: 0, reason: "it isn't UTF-8" })
+  attempt(() => retire.file(source, job, edit definitions))
+}
+
+pub fn with_checks_left(outcomes: Map<Size, Outcome>) -> List<Size> {
+  outcomes.filter_map((at, outcome) => {
+    if outcome is :retired(retired) and retired.has_check_left { at } else { none }
+  })
+}
+
+pub fn patched_project(project: Project, outcomes: Map<Size, Outcome>) -> Project {
+  var files = copy project.files
+  for at, outcome in outcomes {
+    if outcome is :retired(retired) { files[at].contents = copy retired.text.bytes }
+  }
+
+  Project(files)
+}

@@ -1,0 +1,42 @@
+// Follows constants from the file that defines them to those that use them.
+import ../checks
+import ./advice { Advice, Key }
+import ./folder { Folder, Trace, Use }
+
+// Says which switch each of these files' checks is of, where that takes other files to know.
+pub fn constants(edit code: Folder, files: [Size]) -> Map<Size, Advice> {
+  var news = Map<Size, Advice>()
+  for file in files {
+    summary = code.summary(file) else continue
+    for at in summary.keys {
+      key = key_at(edit code, Use { file, at }) else continue
+      news.get_or_insert(file, Advice {}).keys[summary.references[at].site] = key
+    }
+  }
+
+  news
+}
+
+fn key_at(edit code: Folder, key: Use) -> Key? {
+  trace = code.trace(key)
+  meaning = try trace.meaning()
+  (:defined(constant) | :enum_member(constant)) = meaning else return none
+  [:string(name)] = (try code.definition(constant)).values else return none
+  if not code.switches.by_name.has(name) { return none }
+
+  // The rules follow a file's own constant by themselves, as they do without the option.
+  if trace.steps.size == 1 and constant.file == key.file {
+    if not checks.is_constant_name(constant.local.name) { return none }
+    return if code.may_be_replaced(constant) { :unknown } else { :switch(name) }
+  }
+
+  is_constant = trace.steps.any(step => {
+    checks.is_constant_name(step.local.name) or code.lineage(step) == :enum
+  })
+
+  if is_constant and can_follow(edit code, trace) { :switch(name) } else { none }
+}
+
+fn can_follow(edit code: Folder, trace: Trace) -> Bool {
+  trace.steps.count(step => code.is_shielded(step)) == 0
+}

@@ -1,0 +1,144 @@
+// Retires the switches in a folder that's the whole program. The rules still work on one file at a
+// time. This gives them advice from the other files, again and again, until there's no more.
+import ../privacy { Place }
+import ../project { Project }
+import ../results { Outcome }
+import ../retire { Skipped }
+import ../rewrite { Job }
+import ../switches { Switches }
+import ./advice { Advice }
+import ./folder { Folder }
+import ./following
+import ./summary { Summary }
+
+// The promise that nothing outside the folder uses its names.
+pub data Whole { folder_name: Text? }
+
+// The suspects are the files that may check a switch. The outcomes are in the order of the files.
+pub fn Whole.retire_files(
+  self,
+  project: Frozen<Project>,
+  switches: Frozen<Switches>,
+  suspects: [Size],
+) -> Map<Size, Outcome> {
+  var skipped = Map<Size, Skipped>()
+  loop {
+    var run = Run.of(Folder(project, switches, @folder_name), suspects, skipped)
+    if not run.is_spoiled { run.skip_unstable_files() }
+    if not run.is_spoiled { return run.into_outcomes() }
+    skipped = take run.skipped
+  }
+}
+
+type Run {
+  folder: Folder,
+  suspects: List<Size>,
+  skipped: Map<Size, Skipped>,
+  outcomes: Map<Size, Outcome> = Map(),  // of the other files
+  advice: Map<Size, Advice> = Map(),
+  is_spoiled: Bool = false,  // A file was skipped after others may have counted on its changes.
+}
+
+fn Run.of(take folder: Folder, suspects: [Size], take skipped: Map<Size, Skipped>) -> Run {
+  var run = Run { folder, suspects, skipped }
+  run.advice = following.constants(edit run.folder, suspects)
+  _ = run.rewrite_all(suspects)
+
+  // So far, no file has counted on another.
+  run.is_spoiled = false
+  while run.step() {}
+  run
+}
+
+// Returns whether any file has changed.
+fn Run.step(edit self) -> Bool {
+  @advise(following.constants(edit @folder, @suspects)) or @retry_checks()
+}
+
+fn Run.advise(edit self, news: Map<Size, Advice>) -> Bool {
+  files = news.keys().filter(file => @advice.get_or_insert(file, Advice {}).absorb(news[file]))
+  @rewrite_all(files)
+}
+
+// A check may have had to stay for a property's call, which has gone since.
+fn Run.retry_checks(edit self) -> Bool { @rewrite_all(results.with_checks_left(@outcomes)) }
+
+// A change costs the folder all its answers, so it only hears of them once all the files are done.
+fn Run.rewrite_all(edit self, files: [Size]) -> Bool {
+  changed = files.filter(file => @rewrite(file))
+  for file in changed {
+    :retired(retired) = @outcomes[file] else panic("a file that has changed wasn't skipped")
+    round = (retired.unfinished else panic("a file that has changed may change again")).round
+    @folder.update(file, Summary(round.tree, round.draft, @folder.switches))
+    @folder.definitions.properties.update(file, retired.properties)
+  }
+
+  not changed.is_empty()
+}
+
+// Takes a file as far as its advice allows. Returns whether it has changed.
+fn Run.rewrite(edit self, file: Size) -> Bool {
+  if @skipped.has(file) { return false }
+
+  given = @advice.get(file) else Advice {}
+  var before = copy @folder.project.files[file].contents
+  outcome = if @outcomes.swap_remove(file) is some(:retired(last))
+      and last.unfinished is some(progress) {
+    before = copy last.text.bytes
+    results.attempt(() => retire.resume(progress, edit @folder.definitions, given))
+  } else {
+    results.of_job(@job(file, given), edit @folder.definitions)
+  }
+
+  match take outcome {
+    :skipped(why) => {
+      @skip(file, why)
+      false
+    }
+    :retired(retired) => {
+      has_changed = retired.text.bytes != before
+      @outcomes[file] = :retired(retired)
+      has_changed
+    }
+  }
+}
+
+fn Run.job(edit self, file: Size, given: Advice) -> Job {
+  var place = Place { project: @folder.project, file }
+  if given != Advice {} or @folder.definitions.constants.holders.has(file) {
+    place.looked_up = @folder.looked_up(file)
+  }
+
+  Job { switches: @folder.switches, place, advice: given, is_whole: true }
+}
+
+fn Run.skip(edit self, file: Size, take why: Skipped) {
+  @outcomes.swap_remove(file)
+  @skipped[file] = why
+  @is_spoiled = true
+}
+
+// Makes a second run on the patched folder, from the files that still have a listed check.
+fn Run.skip_unstable_files(edit self) {
+  unfinished = results.with_checks_left(@outcomes)
+  if unfinished.is_empty() { return }
+
+  patched = Frozen.of(results.patched_project(@folder.project, @outcomes))
+  again = Run.of(Folder(patched, @folder.switches, @folder.paths.own_name), unfinished, @skipped)
+  for file in unfinished {
+    if not (again.outcomes.get(file) is some(:retired(retired))
+        and retired.text.bytes == patched.files[file].contents) {
+      @skip(file, retire.our_fault("left work for a second run on the folder"))
+    }
+  }
+}
+
+fn Run.into_outcomes(take self) -> Map<Size, Outcome> {
+  // Each of these fails, and so gives its reason.
+  _ = @rewrite_all(@folder.in_the_way.keys())
+  for file, why in @skipped { @outcomes[file] = :skipped(why) }
+
+  var all = (take @outcomes).into_list()
+  all.sort_by(entry => entry.0)
+  Map.of_pairs(all)
+}
