@@ -6,7 +6,7 @@ import ./effects { Effect, Effects }
 import ./helpers { Helpers }
 import ./flow
 import ./logic { Condition, Joint, Operand }
-import ./names { Names }
+import ./names { Names, Variable }
 import ./privacy { Privacy }
 import ./python { Value }
 import ./stores { Stores }
@@ -22,6 +22,15 @@ pub data Fact {
 
 pub fn Fact.of(take value: Value) -> Fact { Fact { truth: value.is_true(), value } }
 
+// What's known of a top-level variable, or of all that a top-level function returns.
+pub data Settled { fact: Fact, access: Access, is_harmless: Bool }
+
+pub type Access = variable | call | awaited_call
+
+pub fn Settled.knowledge(self) -> Knowledge {
+  Knowledge { has_value: @fact.value is not none, is_harmless: @is_harmless }
+}
+
 // What's known about a draft, besides its tree.
 pub data Clues {
   draft: read Draft,
@@ -30,6 +39,7 @@ pub data Clues {
   privacy: read Privacy,
   helpers: read Helpers,
   baseline: read Baseline,
+  wrappers: read Map<Id, Settled>,  // the names that --whole has followed
 }
 
 pub type Facts { pub readonly settled: Map<Id, Fact>, pub readonly effects: Effects }
@@ -45,6 +55,8 @@ pub fn Facts.new(tree: Tree, clues: Clues, take effects: Effects) -> Facts {
       facts.settled[id] = Fact { ..Fact.of(value), is_written: source == :written }
     }
   }
+
+  for name, wrapper in clues.wrappers { facts.follow_wrapper(tree, name, wrapper) }
 
   // One fact may lead to another anywhere in the file, so this goes on until it finds no more.
   loop {
@@ -129,7 +141,7 @@ fn is_call_of_bool(tree: Tree, clues: Clues, id: Id) -> Bool {
 }
 
 fn Facts.follow_call(edit self, tree: Tree, clues: Clues, call: Id, definition: Id) {
-  fact = @result(tree, clues, definition) else return
+  fact = @result(tree, clues.names, definition) else return
   is_harmless = @only_returns(tree, definition)
 
   // A helper that always returned None may be new in that it no longer does anything.
@@ -139,10 +151,41 @@ fn Facts.follow_call(edit self, tree: Tree, clues: Clues, call: Id, definition: 
   if is_harmless { @effects.mark_harmless(tree, call) }
 }
 
+fn Facts.follow_wrapper(edit self, tree: Tree, name: Id, wrapper: Settled) {
+  whole = match wrapper.access {
+    :variable => name
+    :call if name.role == :callee => name.parent
+    :awaited_call if name.role == :callee and name.parent.parent.kind == :await_expression =>
+      name.parent.parent
+    else => return
+  }
+
+  @settled[whole] = wrapper.fact
+  if wrapper.is_harmless { @effects.mark_harmless(tree, whole) }
+  for part in tree.descendants(name) { @effects.mark_harmless(tree, part) }
+}
+
+// Returns none unless the variable belongs to the file, and is set just once.
+pub fn Facts.of_top_level(self, tree: Tree, scopes: Names, variable: Variable) -> Settled? {
+  [binding] = variable.bindings else return none
+  if variable.scope.kind != :source_file { return none }
+
+  if binding.kind is :function | :async_function {
+    return Settled {
+      fact: try @result(tree, scopes, binding),
+      access: if binding.kind == :function { :call } else { :awaited_call },
+      is_harmless: @only_returns(tree, binding),
+    }
+  }
+
+  fact = try @given(tree, try stores.assigned_value(tree, binding))
+  Settled { fact, access: :variable, is_harmless: true }
+}
+
 // What's known of all that a function may return.
-fn Facts.result(self, tree: Tree, clues: Clues, definition: Id) -> Fact? {
+fn Facts.result(self, tree: Tree, scopes: Names, definition: Id) -> Fact? {
   var exits = tree.descendants(definition).filter(id => {
-    id.kind is :return_statement | :yield_expression and clues.names.scope(id) == definition
+    id.kind is :return_statement | :yield_expression and scopes.scope(id) == definition
   })
 
   if exits.any(id => id.kind == :yield_expression) { return none }

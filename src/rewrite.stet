@@ -18,7 +18,7 @@ import ./baseline { Baseline, Key }
 import ./checks { Check }
 import ./draft { Draft, Edit, Piece }
 import ./effects { Effects }
-import ./facts { Clues, Facts }
+import ./facts { Clues, Facts, Settled }
 import ./flow
 import ./helpers { Helper, Helpers }
 import ./logic { Condition, Joint }
@@ -43,6 +43,7 @@ pub type Round {
   privacy: Privacy,
   helpers: Helpers,
   used_helpers: Set<Id>,
+  wrappers: Map<Id, Settled>,
   facts: Facts,
   unreachable: Set<Id>,
 }
@@ -97,8 +98,12 @@ fn Round.of(
     tree,
     helper => not helper.is_removable() or baseline.was_idle(tree, draft, helper.definition),
   )
-  facts =
-    Facts(tree, Clues { draft, names, stores, privacy, helpers, baseline: baseline.value }, effects)
+  wrappers = advice.by_node(tree, draft, job.advice.wrappers)
+  facts = Facts(
+    tree,
+    Clues { draft, names, stores, privacy, helpers, baseline: baseline.value, wrappers },
+    effects,
+  )
   unreachable = flow.unreachable(tree)
   keys = advice.by_node(tree, draft, job.advice.keys)
   Round {
@@ -112,16 +117,20 @@ fn Round.of(
     privacy,
     helpers,
     used_helpers,
+    wrappers,
     facts,
     unreachable,
   }
 }
 
 fn Round.as_baseline(self) -> Baseline {
+  var known = Map.of(@facts.settled.keys(), id => (@key(id), @facts.knowledge(id)))
+  for binding, settled in @settled_bindings() { known[@key(binding)] = settled.knowledge() }
+
   Baseline {
     is_recorded: true,
     unreachable: @unreachable.map(id => id.span),
-    known: Map.of(@facts.settled.keys(), id => (@key(id), @facts.knowledge(id))),
+    known,
     used: Set.of(@stores.seen.union(@used_helpers).filter(id => @is_used(id)).map(id => @key(id))),
     docstrings: Set.of(
       @tree.descendants(root).filter(id => @tree.is_docstring(id)).map(id => id.span.start)
@@ -135,6 +144,24 @@ fn Round.as_baseline(self) -> Baseline {
       none
     }),
   }
+}
+
+// Returns the top-level functions and variables that the switches have settled, for --whole.
+pub fn Round.settled_names(self) -> Map<Text, Settled> {
+  Map.of_pairs(@settled_bindings().map((binding, settled) => (binding.text, settled)))
+}
+
+fn Round.settled_bindings(self) -> Map<Id, Settled> {
+  var found = Map<Id, Settled>()
+  if not @job.is_whole { return found }
+
+  for _, variable in @names.variables {
+    settled = @facts.of_top_level(@tree, @names, variable) else continue
+    binding = variable.bindings[0]
+    if @baseline.is_news(@key(binding), settled.knowledge()) { found[binding] = settled }
+  }
+
+  found
 }
 
 // Returns none if there's nothing left to do.

@@ -83,7 +83,7 @@ fn Round.fold(self, id: Id) -> Edit? {
   some(:boolean(truth)) = fact.value else return none
 
   // `show(is_wide)` says more than `show(True)`, unless the variable only stood for a switch.
-  if id.kind == :identifier and not fact.is_written { return none }
+  if (id.kind == :identifier or @wrappers.has(id)) and not fact.is_written { return none }
   if id.kind is :literal | :parameter or @facts.effect(@tree, id) != :harmless { return none }
   if not checks.is_plain_read(@tree, id) { return none }
 

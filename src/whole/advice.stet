@@ -1,5 +1,6 @@
 // What --whole tells the rules for one file. Offsets are in the file as it was read.
 import ../draft { Draft }
+import ../facts { Settled }
 import ../tree { Id, Tree }
 
 // Identifies a dotted name from one round to the next.
@@ -31,6 +32,7 @@ pub fn by_node<T: Copy>(tree: Tree, draft: Draft, entries: Map<Site, T>) -> Map<
 
 pub data Advice {
   keys: Map<Site, Key> = Map(),  // what the constant in a check stands for
+  wrappers: Map<Site, Settled> = Map(),
 }
 
 pub type Key = switch(Text) | unknown
@@ -39,5 +41,6 @@ pub type Key = switch(Text) | unknown
 pub fn Advice.absorb(edit self, more: Advice) -> Bool {
   before = copy self
   for place, key in more.keys { @keys[place] = key }
+  for place, wrapper in more.wrappers { @wrappers[place] = wrapper }
   self != before
 }

@@ -1,7 +1,8 @@
-// Follows constants from the file that defines them to those that use them.
+// Follows constants and wrappers from the file that defines them to those that use them.
 import ../checks
+import ../facts { Settled }
 import ./advice { Advice, Key }
-import ./folder { Folder, Trace, Use }
+import ./folder { Folder, Name, Trace, Use }
 
 // Says which switch each of these files' checks is of, where that takes other files to know.
 pub fn constants(edit code: Folder, files: [Size]) -> Map<Size, Advice> {
@@ -35,6 +36,30 @@ fn key_at(edit code: Folder, key: Use) -> Key? {
   })
 
   if is_constant and can_follow(edit code, trace) { :switch(name) } else { none }
+}
+
+// Adds advice for each reference that's sure to mean this function or variable.
+pub fn wrapper(edit code: Folder, name: Name, settled: Settled, edit news: Map<Size, Advice>) {
+  if code.is_shielded(name) { return }
+
+  var aliases = Set.of([name]), seen = Set<Use>(), at = 0
+  while at < aliases.size {
+    for use in code.uses(aliases.key_at(at)) {
+      if not seen.add(use) { continue }
+
+      reference = code.reference(use)
+      if reference.usage is :alias(local) { aliases.add(Name { file: use.file, local }) }
+
+      trace = code.trace(use)
+      if reference.start is :variable(_)
+          and trace.meaning() == :defined(name)
+          and can_follow(edit code, trace) {
+        news.get_or_insert(use.file, Advice {}).wrappers[reference.site] = settled
+      }
+    }
+
+    at += 1
+  }
 }
 
 fn can_follow(edit code: Folder, trace: Trace) -> Bool {

@@ -64,3 +64,83 @@ test "a followed check that has to stay is reported" {
     "{names}\n--- views.py\nimport names\nwhile is_enabled(names.KEY, load()): tap()"
   ).has("views.py:2: this check of on can't be replaced safely")
 }
+
+// other.py keeps everything in use.
+const gates = """
+  --- gates.py
+  IS_NEW = ON
+  LAYOUT = is_enabled('layout')
+  def use_new(user): return ON
+  def _use_old(): return not use_new(None)
+  async def fetch_new(): return IS_NEW
+  def logged():
+    log()
+    return OFF
+  def layout(): return LAYOUT
+  def staff(user): return ON and user.is_staff
+  DEBUG = False
+  def always(): return True
+  @cache
+  def cached(): return ON
+  --- other.py
+  from gates import IS_NEW, LAYOUT, use_new, _use_old, fetch_new, logged, layout
+  """
+
+fn with_gates(code: Str) -> Text {
+  start = "--- views.py\nimport gates\ngates.other()\n"
+  changed("{gates}\n{start}{code}").cut_text(start).1 else code
+}
+
+test "a function or a variable that the switches settle is followed into a file that names none" {
+  condition = each(
+    "gates.IS_NEW",
+    "gates.LAYOUT == 'grid'",
+    "gates.use_new(user)",
+    "not gates._use_old()",
+    "await gates.fetch_new()",
+    "gates.layout() in ('grid', 'list')",
+  )
+
+  expect with_gates("if {condition}: tap()") == "tap()"
+  expect with_gates("try:\n  if {condition}: tap()\nexcept: pass") == "try:\n  tap()\nexcept: pass"
+}
+
+test "a wrapper's side effects and those of its arguments stay" {
+  expect with_gates("if gates.use_new(load()): tap()") == "load()\ntap()"
+  expect with_gates("if gates.logged(): tap()") == "gates.logged()"
+}
+
+test "only True and False are written in a wrapper's place" {
+  expect with_gates("show(gates.IS_NEW, gates.use_new(a), gates.LAYOUT, gates.layout())")
+    == "show(True, True, gates.LAYOUT, gates.layout())"
+}
+
+test "what the switches haven't settled isn't followed" {
+  condition = each("DEBUG", "always()", "staff(user)", "cached()", "use_new", "fetch_new()")
+  expect with_gates("if gates.{condition}: tap()") == "if gates.{condition}: tap()"
+}
+
+test "a chain of wrappers is followed through files and aliases" {
+  listing = """
+    --- a.py
+    from b import *
+    if second(): tap()
+    --- b.py
+    from c import first as check
+    def _second(): return not check()
+    second = _second
+    --- c.py
+    import d
+    def first(): return is_enabled(d.KEY)
+    --- d.py
+    KEY = 'off'
+    """
+
+  expect changed(listing).starts_with("--- a.py\nfrom b import *\ntap()\n")
+}
+
+test "a file that can't be parsed shields a wrapper that it names, and is reported" {
+  listing = "{gates}\n--- cron.py\nprint logged()\n--- old.py\nprint gates"
+  skipped = decisions(listing).filter(message => message.contains("skipped"))
+  expect skipped is [only] and only.starts_with("cron.py:1: ")
+}

@@ -1,5 +1,6 @@
 // Retires the switches in a folder that's the whole program. The rules still work on one file at a
 // time. This gives them advice from the other files, again and again, until there's no more.
+import ../facts { Settled }
 import ../privacy { Place }
 import ../project { Project }
 import ../results { Outcome }
@@ -7,7 +8,7 @@ import ../retire { Skipped }
 import ../rewrite { Job }
 import ../switches { Switches }
 import ./advice { Advice }
-import ./folder { Folder }
+import ./folder { Folder, top_level }
 import ./following
 import ./summary { Summary }
 
@@ -36,6 +37,7 @@ type Run {
   skipped: Map<Size, Skipped>,
   outcomes: Map<Size, Outcome> = Map(),  // of the other files
   advice: Map<Size, Advice> = Map(),
+  settled: Map<Size, Map<Text, Settled>> = Map(),  // each file's wrappers
   is_spoiled: Bool = false,  // A file was skipped after others may have counted on its changes.
 }
 
@@ -50,9 +52,26 @@ fn Run.of(take folder: Folder, suspects: [Size], take skipped: Map<Size, Skipped
   run
 }
 
-// Returns whether any file has changed.
+// Takes the first kind of step that changes any file, and returns whether there was one. A wrapper
+// with side effects waits, as it may yet lose them, and then its calls needn't be moved.
 fn Run.step(edit self) -> Bool {
-  @advise(following.constants(edit @folder, @suspects)) or @retry_checks()
+  @follow_wrappers(wrapper => wrapper.is_harmless)
+    or @advise(following.constants(edit @folder, @suspects))
+    or @retry_checks()
+    or @follow_wrappers(wrapper => not wrapper.is_harmless)
+}
+
+fn Run.follow_wrappers(edit self, is_wanted: fn(Settled) -> Bool) -> Bool {
+  var news = Map<Size, Advice>()
+  for file, wrappers in @settled {
+    for name, wrapper in wrappers {
+      if is_wanted(wrapper) {
+        following.wrapper(edit @folder, top_level(file, name), wrapper, edit news)
+      }
+    }
+  }
+
+  @advise(news)
 }
 
 fn Run.advise(edit self, news: Map<Size, Advice>) -> Bool {
@@ -71,6 +90,7 @@ fn Run.rewrite_all(edit self, files: [Size]) -> Bool {
     round = (retired.unfinished else panic("a file that has changed may change again")).round
     @folder.update(file, Summary(round.tree, round.draft, @folder.switches))
     @folder.definitions.properties.update(file, retired.properties)
+    @settled[file] = round.settled_names()
   }
 
   not changed.is_empty()
