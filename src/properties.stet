@@ -170,7 +170,7 @@ fn may_add_code(tree: Tree, decorator: Id) -> Bool {
 }
 
 // Leaves out those that are called or assigned, which have side effects whatever they are.
-fn attributes_read(tree: Tree, code: Id) -> Set<Name> {
+pub fn attributes_read(tree: Tree, code: Id) -> Set<Name> {
   attributes = tree.descendants(code).filter(id => {
     id.kind == :attribute and id.role is not :callee | :target | :deleted
   })
@@ -269,12 +269,25 @@ pub fn PropertyFinder.read_by(edit self, tree: Tree, home: Size) -> Properties {
   found
 }
 
+// Says whether reading any of these counts as a call.
+pub fn PropertyFinder.is_any_busy(edit self, take names: Set<Name>) -> Bool {
+  var at = 0
+  while at < names.size {
+    property = @find(copy names.key_at(at), none)
+    if property.acts { return true }
+    names.add_all(property.reads)
+    at += 1
+  }
+
+  false
+}
+
 // Records what a file's properties do once it's patched. A patch never adds a property.
 pub fn PropertyFinder.update(edit self, at: Size, take properties: Properties) {
   @by_file[at] = properties
 }
 
-fn PropertyFinder.find(edit self, name: Name, home: Size) -> Property {
+fn PropertyFinder.find(edit self, name: Name, home: Size?) -> Property {
   var found = Property {}
   for at in @files_by_name.get(name.text) else [] {
     if at == home { continue }

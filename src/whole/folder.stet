@@ -1,11 +1,13 @@
 // Answers questions about the folder as one program. Parsing is slow, so a file is only parsed once
 // a question needs it.
+part history
 part links
 part shields
 part uses
 
 import ../draft { Draft }
 import ../lookups { Pattern }
+import ../privacy
 import ../project { Project }
 import ../retire { Definitions }
 import ../sieve
@@ -30,7 +32,9 @@ pub type Folder {
   originals: Map<Size, Frozen<Summary>?> = Map(),  // none for a file that can't be parsed
   fetchers: List<Size>,                            // the files that may fetch a module by data
   pub readonly in_the_way: Set<Size> = Set(),      // those that can't be parsed, and shield a name
+  were_used: Map<Name, Bool> = Map(),
   view: View = View {},
+  original_view: View = View {},
 }
 
 // The folder at one moment of the run, with the answers that have been worked out for it.

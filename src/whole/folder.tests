@@ -1,3 +1,4 @@
+import ../tree { Tree }
 import ./samples
 
 fn folder_of(listing: Str) -> Folder {
@@ -147,4 +148,31 @@ test "an imported name is only shielded by what may be about its own module" {
   )
 
   expect is_shielded_by(code, "json") == is_shielded
+}
+
+test "a function was used if an entry point, or any code outside the functions, led to it" {
+  (code, was_used) = each(
+    ("legacy.charge()", true),
+    ("def _pay(): legacy.charge()\ndef main(): main(_pay)", true),
+    ("def _pay(): legacy.charge()\nunused = [_pay]", true),
+    ("def _pay(): legacy.charge()\nrun('_pay')", true),
+    ("@route\ndef _pay(): legacy.charge()", true),
+    ("def _pay(): legacy.charge()", false),
+    ("def pay(): retry()\ndef retry(): pay(legacy.charge)", false),
+    ("from twin import charge\nfrom legacy import *\ncharge()", false),
+    ("order.charge()", false),
+  )
+
+  charge = "def charge(): charge()"
+  var folder =
+    folder_of("--- legacy.py\n{charge}\n--- twin.py\n{charge}\n--- views.py\nimport legacy\n{code}")
+  expect folder.was_used(top_level(0, "charge")) == was_used
+}
+
+test "a name has lost a use once a reference to it has gone" {
+  var folder = folder_of("--- views.py\nimport a\na.first\na.second\n--- a.py\nfirst = second = 1")
+  tree = Tree.parse("import a\na.first\n")
+  folder.update(0, Summary(tree, Draft(tree.source), folder.switches))
+  expect folder.dropped_by(0) == Set.of([top_level(0, "a"), top_level(1, "second")])
+  expect folder.uses(top_level(1, "second")).is_empty() and folder.was_used(top_level(1, "second"))
 }

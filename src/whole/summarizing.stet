@@ -10,6 +10,7 @@ type Source {
   keys: Set<Id>,  // what names each check's switch
   looked_into: Map<Id, Pattern>,
   reflections: List<Id>,
+  still_assignments: Set<Id> = Set(),  // those at the top level that have no side effects
 }
 
 fn Source.new(tree: Tree, names: Names, draft: Draft, switches: Switches) -> Source {
@@ -25,7 +26,22 @@ fn Source.new(tree: Tree, names: Names, draft: Draft, switches: Switches) -> Sou
 
   effects = Effects(tree, Properties.empty())
   reflections = tree.descendants(root).filter(id => privacy.is_reflection(tree, id))
-  Source { tree, names, draft, switches, effects, keys: Set.of(keys), looked_into, reflections }
+  var source = Source {
+    tree,
+    names,
+    draft,
+    switches,
+    effects,
+    keys: Set.of(keys),
+    looked_into,
+    reflections,
+  }
+
+  source.still_assignments = Set.of(tree.descendants(root).filter(id => {
+    id.kind == :assignment and names.scope(id) == root and source.is_still(id)
+  }))
+
+  source
 }
 
 fn Source.origin(self, id: Id) -> Size { @draft.origin(id.span.start).offset }
@@ -147,7 +163,10 @@ fn Source.reference(self, first: Id, take start: Start, is_bound: Bool) -> (Id, 
   }
 
   site = Site { offset: @origin(first), dots: attributes.size }
-  (whole, Reference { site, start, attributes, usage: @usage(whole), is_bound })
+  (
+    whole,
+    Reference { site, start, attributes, usage: @usage(whole), is_bound, holders: @holders(first) },
+  )
 }
 
 // Says whether an attribute gives a way to all the others.
@@ -195,6 +214,47 @@ fn Source.handed_to(self, binding: Id) -> Usage {
   :alias(@local(variable))
 }
 
+fn Source.holders(self, id: Id) -> List<Local> {
+  if id == root { return [] }
+
+  outer = @holders(id.parent)
+  binding = @removed_with(id) else return outer
+  variable = @names.variable(binding) else return outer
+  if variable.scope == root or id.kind == :imported_name {
+    outer + [@local(variable)]
+  } else {
+    outer
+  }
+}
+
+// Returns the binding whose removal takes all of this node.
+fn Source.removed_with(self, id: Id) -> Id? {
+  match id.kind {
+    :function | :async_function | :imported_name if id.text != "*" => id
+    :assignment if @still_assignments.has(id) => @tree.child(id, :target)
+    else => none
+  }
+}
+
+// Says whether an assignment, or the heading of a function, has no side effects.
+fn Source.is_still(self, statement: Id) -> Bool {
+  statement.children.all(id => match id.role {
+    :body => true
+    :operand => @effects.of(@tree, id) == :harmless
+    else => @effects.of(@tree, id) != :may_act
+  })
+}
+
+// Returns the attributes that a statement reads, apart from in its body.
+fn Source.reads(self, statement: Id) -> Set<properties.Name> {
+  var found = Set<properties.Name>()
+  for id in statement.children {
+    if id.role != :body { found.add_all(properties.attributes_read(@tree, id)) }
+  }
+
+  found
+}
+
 // Definitions
 
 fn Source.definition(self, variable: Variable, positions: Map<Id, Size>) -> Definition {
@@ -205,6 +265,19 @@ fn Source.definition(self, variable: Variable, positions: Map<Id, Size>) -> Defi
     values: bindings.map(id => @held(id, positions)),
     is_unconditional: bindings.any(id => @statement_of(id).parent == variable.scope),
     is_shielded: @is_shielded(variable),
+    is_removable: @is_removable(variable),
+    reads: @reads(@statement_of(bindings[0])),
+  }
+}
+
+fn Source.is_removable(self, variable: Variable) -> Bool {
+  binding = variable.bindings[0]
+  match @sort(binding) {
+    :function => variable.scope == root and variable.declarations.is_empty() and @is_still(binding)
+    :variable => variable.scope == root
+      and @tree.all(binding.parent, :target) == [binding]
+      and @tree.all(binding.parent, :annotation).all(id => @effects.of(@tree, id) != :may_act)
+    :imported | :other => false
   }
 }
 

@@ -27,6 +27,8 @@ pub data Definition {
   values: List<Held>,
   is_unconditional: Bool,  // Some binding isn't under an `if` or the like.
   is_shielded: Bool,       // by its own file, whatever the others do
+  is_removable: Bool,
+  reads: Set<properties.Name>,  // the attributes that are read as it's defined
 }
 
 pub type Sort = function | variable | imported | other
@@ -47,6 +49,7 @@ pub data Reference {
   attributes: List<Text>,
   usage: Usage,
   is_bound: Bool,  // The variable that it starts with is sure to be the one meant, and to be set.
+  holders: List<Local>,  // the definitions that would each take it with them, from the outermost
 }
 
 pub type Start =
@@ -79,6 +82,7 @@ pub type Summary {
   pub readonly references: List<Reference> = [],
   pub readonly keys: List<Size> = [],             // the references that name a check's switch
   pub readonly classes: Map<Size, Text> = Map(),  // the name of each top-level one, by its scope
+  by_holder: Map<Local, List<Size>> = Map(),
   by_name: Map<Text, Set<Size>> = Map(),
 }
 
@@ -110,6 +114,7 @@ fn Summary.add_references(edit self, source: Source) -> Map<Id, Size> {
     (whole, reference) = source.reference(id, start, is_bound)
     if is_bound or not positions.has(whole) { positions[whole] = @references.size }
     for name in reference.names() { @by_name.get_or_insert(name, Set()).add(@references.size) }
+    for holder in reference.holders { @by_holder.get_or_insert(holder, []).push(@references.size) }
     if reference.usage is :key { @keys.push(@references.size) }
     @references.push(reference)
   }
@@ -131,6 +136,8 @@ pub fn Reference.names(self) -> List<Text> {
 
 // Returns the positions of the references that are written with this name.
 pub fn Summary.naming(self, name: Str) -> List<Size> { @by_name.get(name)?.keys() else [] }
+
+pub fn Summary.held_by(self, holder: Local) -> List<Size> { @by_holder.get(holder) else [] }
 
 pub fn Summary.stars(self) -> List<Size> {
   @naming(nameless).filter(at => @references[at].usage is :star)

@@ -1,0 +1,85 @@
+// Compares the folder with what it was, since only what the patch has left unused may go.
+part of folder
+
+fn Folder.as_it_was<T: Owned>(edit self, ask: fn(edit Folder) -> T) -> T {
+  swap(edit @view, edit @original_view)
+  answer = ask(edit self)
+  swap(edit @view, edit @original_view)
+  answer
+}
+
+// Returns the names that have lost a use in this file.
+pub fn Folder.dropped_by(edit self, file: Size) -> Set<Name> {
+  left = Set.of(@parsed(file).references.map(reference => reference.site))
+  @as_it_was((edit original) => {
+    var dropped = Set<Name>()
+    for at, reference in original.parsed(file).references {
+      if not left.has(reference.site) { dropped.add_all(original.trace(Use { file, at }).steps) }
+    }
+
+    dropped
+  })
+}
+
+// False if the name was already unused, or may have been.
+pub fn Folder.was_used(edit self, name: Name) -> Bool {
+  if not @were_used.has(name) {
+    @were_used[name] = @as_it_was((edit original) => original.is_used(name))
+  }
+
+  @were_used[name]
+}
+
+fn Folder.is_used(edit self, name: Name) -> Bool {
+  uses = @uses_by_others(name)
+  sort = @definition(name)?.sort
+  if sort == :imported { return not uses.is_empty() }
+
+  uses.any(use => use.file == name.file or not @trace(use).is_forked)
+    and (sort != :function or @is_reached(name))
+}
+
+fn Folder.uses_by_others(edit self, name: Name) -> List<Use> {
+  @uses(name).filter(use => not @holders(use).has(name))
+}
+
+// Says whether an entry point, or any code outside the functions, leads to this function.
+fn Folder.is_reached(edit self, function: Name) -> Bool {
+  var callers = Set.of([function]), at = 0
+  while at < callers.size {
+    for use in @uses(callers.key_at(at)) {
+      caller = copy @holders(use).last() else return true
+      if callers.add(caller) and @counts_as_used(caller) { return true }
+    }
+
+    at += 1
+  }
+
+  callers.any(caller => caller != function and @is_shielded(caller))
+}
+
+fn Folder.counts_as_used(edit self, caller: Name) -> Bool {
+  sort = @definition(caller)?.sort
+  may_be_entry = sort == :imported or not privacy.is_private_name(caller.local.name)
+  @were_used.get(caller) == true
+    or sort == :variable
+    or not @is_removable(caller)
+    or may_be_entry and @uses_by_others(caller).is_empty()
+}
+
+// Says whether the name is of a kind that goes when it's unused, unless it's shielded.
+pub fn Folder.is_removable(edit self, name: Name) -> Bool {
+  definition = @definition(name) else return false
+  definition.is_removable
+    and not definition.is_shielded
+    and not (definition.sort == :function and @definitions.properties.is_any_busy(definition.reads))
+}
+
+// Returns the definitions that would each take this reference with them, from the outermost.
+pub fn Folder.holders(edit self, use: Use) -> List<Name> {
+  holders =
+    @parsed(use.file).references[use.at].holders.map(local => Name { file: use.file, local })
+  holders.filter(name => {
+    @definition(name) is some(holder) and not @definitions.properties.is_any_busy(holder.reads)
+  })
+}
