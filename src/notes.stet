@@ -4,7 +4,7 @@ import ./constants { Constants }
 import ./names { Names }
 import ./rewrite { Round }
 import ./switches { Switches }
-import ./tree { Id, Tree }
+import ./tree { Id, Tree, root }
 import ./words
 
 // The offset is in the file as it was read.
@@ -20,6 +20,15 @@ pub fn leftovers(round: Round, switches: Switches, edit constants: Constants) ->
   }
 
   found.map(note => Note { ..note, offset: round.draft.origin(note.offset).offset })
+    + removals(round)
+}
+
+fn removals(round: Round) -> List<Note> {
+  round.job.advice.announced.filter_map((name, offset) => {
+    bindings = round.names.variables.get((root, name))?.bindings else []
+    if not bindings.is_empty() { return none }
+    Note { offset, message: "{name} was removed, as nothing in the folder uses it now" }
+  })
 }
 
 fn add_switch_uses(

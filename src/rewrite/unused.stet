@@ -14,6 +14,9 @@ fn Round.has_lost_its_use(self, binding: Id) -> Bool {
   not binding.in_f_string and not @is_used(binding) and @baseline.used.has(@key(binding))
 }
 
+// Says whether --whole has found that this binding has lost its last use in the folder.
+fn Round.is_spare_in_folder(self, binding: Id) -> Bool { @job.advice.spare.has(@origin(binding)) }
+
 fn Round.remove_assignment(self, statement: Id) -> Edit? {
   [target] = @tree.all(statement, :target) else return none
   value = try @unwanted_value(target)
@@ -26,19 +29,25 @@ fn Round.remove_assignment(self, statement: Id) -> Edit? {
 // Returns the `value` of `name = value`, given the name, if only its side effects are still needed.
 fn Round.unwanted_value(self, target: Id) -> Id? {
   statement = target.parent
-  if target.kind != :identifier or not @has_lost_its_use(target) { return none }
-  if @tree.all(statement, :target) != [target] { return none }
-
-  variable = try @names.variable(target)
-  if variable.scope.kind == :class_definition or not @privacy.is_in_sight(@tree, variable) {
+  if target.kind != :identifier or target.role != :target or not @is_spare_variable(target) {
     return none
   }
+
+  if @tree.all(statement, :target) != [target] { return none }
 
   if @tree.all(statement, :annotation).any(id => @facts.effect(@tree, id) == :may_act) {
     return none
   }
 
   stores.assigned_value(@tree, target)
+}
+
+fn Round.is_spare_variable(self, target: Id) -> Bool {
+  @is_spare_in_folder(target)
+    or @has_lost_its_use(target)
+      and @names.variable(target) is some(variable)
+      and variable.scope.kind != :class_definition
+      and @privacy.is_in_sight(@tree, variable)
 }
 
 // Says whether the switches settle a value's truth, or choose a literal for it.
@@ -53,6 +62,8 @@ fn Round.is_settled(self, value: Condition) -> Bool {
 }
 
 fn Round.is_spare_helper(self, id: Id) -> Bool {
+  if id.kind is :function | :async_function and @is_spare_in_folder(id) { return true }
+
   @helpers.by_definition.get(id) is some(helper) and helper.is_removable() and @has_lost_its_use(id)
 }
 

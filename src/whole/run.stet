@@ -8,9 +8,10 @@ import ../retire { Skipped }
 import ../rewrite { Job }
 import ../switches { Switches }
 import ./advice { Advice }
-import ./folder { Folder, top_level }
+import ./folder { Folder, Name, top_level }
 import ./following
 import ./summary { Summary }
+import ./sweep
 
 // The promise that nothing outside the folder uses its names.
 pub data Whole { folder_name: Text? }
@@ -38,6 +39,7 @@ type Run {
   outcomes: Map<Size, Outcome> = Map(),  // of the other files
   advice: Map<Size, Advice> = Map(),
   settled: Map<Size, Map<Text, Settled>> = Map(),  // each file's wrappers
+  dropped: Set<Name> = Set(),  // the names that have lost a use
   is_spoiled: Bool = false,  // A file was skipped after others may have counted on its changes.
 }
 
@@ -59,6 +61,7 @@ fn Run.step(edit self) -> Bool {
     or @advise(following.constants(edit @folder, @suspects))
     or @retry_checks()
     or @follow_wrappers(wrapper => not wrapper.is_harmless)
+    or @advise(sweep.removals(edit @folder, @dropped, Set.of(@skipped.keys())))
 }
 
 fn Run.follow_wrappers(edit self, is_wanted: fn(Settled) -> Bool) -> Bool {
@@ -93,7 +96,19 @@ fn Run.rewrite_all(edit self, files: [Size]) -> Bool {
     @settled[file] = round.settled_names()
   }
 
+  for file in changed { @dropped.add_all(@folder.dropped_by(file)) }
+  for file in files {
+    if not @skipped.has(file) and @has_doomed_use(file) {
+      @skip(file, retire.our_fault("left a use of a name that it removes"))
+    }
+  }
+
   not changed.is_empty()
+}
+
+fn Run.has_doomed_use(edit self, file: Size) -> Bool {
+  given = @advice.get(file) else return false
+  @folder.parsed(file).references.any(reference => given.doomed.has(reference.site))
 }
 
 // Takes a file as far as its advice allows. Returns whether it has changed.

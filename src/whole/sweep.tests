@@ -1,0 +1,76 @@
+import ./samples { changed, decisions }
+
+// Returns legacy.py, once a dead branch of another file has lost its use of `old`.
+fn legacy_after(legacy: Str, other: Str = "") -> Text {
+  changed(with_legacy(legacy, other)).cut_text("--- legacy.py").1?.trim() else legacy
+}
+
+fn with_legacy(legacy: Str, other: Str = "") -> Text {
+  "--- views.py\nimport legacy\nif OFF: legacy.old()\nlegacy.live()\n{other}\n--- legacy.py\n{legacy}"
+}
+
+test "a function or a variable goes with its last use, and so does whatever only it used" {
+  legacy = each(
+    "def old(): old(older, _LIMIT)\n# Goes.\nasync def older(): old()\n_LIMIT = 5",
+    "BASE: int = 1\nold = lambda: BASE",
+    "if windows:\n  def old(): pass",
+  )
+
+  expect legacy_after(legacy) == ""
+}
+
+test "each public name that goes is reported at its definition" {
+  expect decisions(with_legacy("_LIMIT = 5\nRATE = _LIMIT\ndef old(): RATE"))
+    == ["legacy.py:2: RATE", "legacy.py:3: old"].map(
+      start => "{start} was removed, as nothing in the folder uses it now"
+    )
+}
+
+test "functions that only call one another go together, from any number of files" {
+  listing = with_legacy("import far\ndef old(): far.older()\nfar.live()")
+  result = changed("{listing}\n--- far.py\nimport legacy\ndef older(): legacy.old()\nlegacy.live()")
+  expect not result.contains("def") and result.contains("--- far.py")
+}
+
+test "a name stays while anything that stays uses it" {
+  user = each(
+    "def entry(): legacy.old()",
+    "def _idle(): legacy.old()",
+    "class A:\n  def _idle(self): legacy.old()",
+    "from legacy import old",
+    "unused = legacy.old",
+    "show(f'\{legacy.old}')",
+    "patch('legacy.old')",
+  )
+
+  expect legacy_after("def old(): older()\ndef older(): pass", user).count("def") == 2
+}
+
+test "what wouldn't go if it were private stays" {
+  legacy = each(
+    "@route\ndef old(): pass",
+    "def old(a=load()): pass",
+    "def old(): pass\nold = wrap(old)",
+    "old = other = 1",
+    "class old: pass",
+    "def handle(): old\nold = [handle]",
+  )
+
+  expect legacy_after(legacy) == legacy
+}
+
+test "a variable whose value has side effects stays whole, and keeps what it uses" {
+  legacy = "PATH = ROW\nold = {each("Lock(PATH)", "PATH.size")}"
+  row = "--- row.py\nclass Row:\n  @property\n  def size(self): load()"
+  expect legacy_after(legacy, row) == legacy
+  expect decisions(with_legacy(legacy, row))
+    == ["legacy.py:2: this is kept only in case it has side effects"]
+  expect legacy_after("old = log() or ON") == "log()"
+}
+
+test "a file that has to be skipped keeps all that it uses" {
+  listing =
+    "{with_legacy("import far\ndef old():\n\u{c}  far.older()")}\n--- far.py\ndef older(): pass"
+  expect not changed(listing).contains("far.py")
+  expect decisions(listing) is [only] and only.starts_with("legacy.py:3: skipped")
+}
