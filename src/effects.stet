@@ -91,7 +91,7 @@ fn is_tried_out(tree: Tree, name: Id) -> Bool {
 }
 
 // Returns the except clauses and contexts, in the same function, that may catch this node's error.
-fn catchers(tree: Tree, id: Id) -> List<Id> {
+pub fn catchers(tree: Tree, id: Id) -> List<Id> {
   var found = List<Id>(), inner = id
   while inner.kind != :source_file {
     outer = inner.parent

@@ -226,16 +226,22 @@ pub fn Folder.lineage(edit self, name: Name) -> Lineage {
   if @view.lineages.get(name) is some(known) { return known }
   @view.lineages[name] = :other
 
-  class = @class(name) else return :other
+  if @class(name) is some(class) { @view.lineages[name] = @lineage_of(name.file, class) }
+  @view.lineages[name]
+}
+
+pub fn Folder.lineage_of(edit self, file: Size, class: Class) -> Lineage {
   bases = class.bases.map(base => {
-    if base is some(at) { @lineage_of_base(Use { file: name.file, at }) } else { Lineage.other }
+    if base is some(at) { @lineage_of_base(Use { file, at }) } else { Lineage.other }
   })
 
-  if not class.has_hooks and not bases.has(:other) {
-    @view.lineages[name] = if bases.has(:enum) { :enum } else { :plain }
+  if class.has_hooks or bases.has(:other) {
+    :other
+  } else if bases.has(:enum) {
+    :enum
+  } else {
+    :plain
   }
-
-  @view.lineages[name]
 }
 
 fn Folder.lineage_of_base(edit self, base: Use) -> Lineage {

@@ -85,6 +85,34 @@ pub fn Paths.targets(self, wanted: Import, importer: Size) -> Targets {
   Targets { in_folder: [Target { first: base, module: joined(base, path) }] }
 }
 
+// Returns the files that an import may load, apart from the importer's own packages.
+pub fn Paths.loads(self, wanted: Import, importer: Size) -> List<Size> {
+  own = @packages_of(importer)
+  all = @targets(wanted, importer).in_folder.flat_map(target => {
+    @files_between(target.first, joined(target.module, wanted.name else ""))
+  })
+
+  all.filter(file => not own.has(file))
+}
+
+pub fn Paths.packages_of(self, file: Size) -> List<Size> {
+  @files_between("", parent(@project.files[file].name)).filter(above => @is_package_file(above))
+}
+
+fn Paths.files_between(self, first: Str, last: Str) -> List<Size> {
+  if last == first {
+    @files_of(last)
+  } else {
+    @files_between(first, parent(last)) + @files_of(last)
+  }
+}
+
+// Says whether an import is of one of the program's own modules, which the folder doesn't have.
+pub fn Paths.is_missing(self, wanted: Import, importer: Size) -> Bool {
+  targets = @targets(wanted, importer)
+  not targets.may_be_library and targets.in_folder.any(target => not @has(target.module))
+}
+
 fn Paths.absolute(self, path: Str, name: Text?, importer: Size) -> Targets {
   first = path.cut('/').0
   all = (@roots.get(first)?.keys() else []).map(root => {

@@ -1,6 +1,7 @@
 // What --whole needs to know of a file: the names that it defines, and its uses of them. It's far
 // smaller than the file's tree, and its offsets are those of the file as it was read.
 part hints
+part startup
 part summarizing
 
 import ../checks
@@ -80,6 +81,8 @@ pub type Summary {
   pub readonly hints: Hints = Hints {},
   pub readonly definitions: Map<Local, Definition> = Map(),
   pub readonly references: List<Reference> = [],
+  pub readonly imports: List<ImportStatement> = [],
+  pub readonly startup: Startup? = none,
   pub readonly keys: List<Size> = [],             // the references that name a check's switch
   pub readonly classes: Map<Size, Text> = Map(),  // the name of each top-level one, by its scope
   by_holder: Map<Local, List<Size>> = Map(),
@@ -92,6 +95,8 @@ pub fn Summary.new(tree: Tree, draft: Draft, switches: Switches) -> Summary {
   var summary = Summary { exports: source.exports() }
   positions = summary.add_references(source)
   summary.hints = source.hints(positions)
+  summary.imports = source.import_statements(positions)
+  summary.startup = source.startup(positions)
   for _, variable in names.variables {
     if source.is_tracked(variable) and not variable.bindings.is_empty() {
       summary.definitions[source.local(variable)] = source.definition(variable, positions)

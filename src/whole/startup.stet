@@ -1,0 +1,65 @@
+// Finds what a file does as it's loaded.
+part of summary
+
+pub data ImportStatement {
+  references: List<Size>,  // one for each of its names
+  runs_at_load: Bool,
+  is_caught: Bool,  // The code expects that it may fail.
+}
+
+// What a file that only defines things still runs, besides its imports.
+pub data Startup { reads: Set<properties.Name> = Set(), subclasses: List<Class> = [] }
+
+fn Source.import_statements(self, positions: Map<Id, Size>) -> List<ImportStatement> {
+  @tree.descendants(root).filter(id => @is_import(id)).map(id => ImportStatement {
+    references: id.children.map(name => positions[name]),
+    runs_at_load: @runs_at_load(id),
+    is_caught: @expects_missing_name(id),
+  })
+}
+
+fn Source.is_import(self, id: Id) -> Bool { id.children.first()?.kind == :imported_name }
+
+fn Source.runs_at_load(self, id: Id) -> Bool { @running_function(@names.scope(id)) == root }
+
+// Says whether the error for a missing module or name may be caught, in the same function.
+fn Source.expects_missing_name(self, id: Id) -> Bool {
+  effects.catchers(@tree, id).any(catcher => {
+    caught = @tree.first(catcher, :other) else return true
+    errors: List<Id> = if caught.kind == :sequence { caught.children } else { [caught] }
+    errors.any(error => {
+      not error.text.ends_with("Error")
+        or error.text is "ImportError" | "ModuleNotFoundError" | "AttributeError" | "NameError"
+    })
+  })
+}
+
+// Returns none if the file does more than define things.
+fn Source.startup(self, positions: Map<Id, Size>) -> Startup? {
+  var startup = Startup {}, waiting = @tree.all(root, :body)
+  while waiting.pop() is some(statement) {
+    if not @only_defines(statement) { return none }
+
+    startup.reads.add_all(@reads(statement))
+    if statement.kind == :class_definition { waiting += @tree.all(statement, :body) }
+    if @tree.first(statement, :base) is not none {
+      startup.subclasses.push(@class(statement, positions))
+    }
+  }
+
+  startup
+}
+
+fn Source.only_defines(self, statement: Id) -> Bool {
+  if @tree.first(statement, :decorator) is not none { return false }
+
+  match statement.kind {
+    :pass_statement => true
+    :expression_statement => statement.children[0].kind == :literal
+    :function | :async_function => @is_still(statement)
+    :assignment =>
+      @is_still(statement) and @tree.all(statement, :target).all(id => id.kind == :identifier)
+    :class_definition => @tree.first(statement, :argument) is none
+    else => @is_import(statement)
+  }
+}
