@@ -4,6 +4,7 @@
 part rewrite/branches
 part rewrite/conditions
 part rewrite/docstrings
+part rewrite/importing
 part rewrite/leftovers
 part rewrite/matching
 part rewrite/parameters
@@ -190,6 +191,8 @@ fn Round.single_edit(self, id: Id) -> Edit? {
     :try_statement => @resolve_try(id)
     :assignment => @remove_assignment(id)
     :function | :async_function => @remove_helper(id)
+    :other_statement => @remove_import(id)
+    :imported_name => @remove_imported_name(id)
     :match_statement => @resolve_match(id)
     :pass_statement => @delete_placeholder(id)
     :assertion => @remove_assertion(id)

@@ -19,6 +19,8 @@ pub fn Round.describe_leftover(self, id: Id) -> Text? {
     :identifier if @unwanted_value(id) is some(value) and @side_effects(value) is not none => {
       kept_for_effects
     }
+    :other_statement if id.children.any(name => @is_kept_import(name)) => kept_for_effects
+    :imported_name if @is_kept_import(id) => none
     else => @describe_unused(id)
   }
 }

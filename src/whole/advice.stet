@@ -33,9 +33,10 @@ pub fn by_node<T: Copy>(tree: Tree, draft: Draft, entries: Map<Site, T>) -> Map<
 pub data Advice {
   keys: Map<Site, Key> = Map(),  // what the constant in a check stands for
   wrappers: Map<Site, Settled> = Map(),
-  spare: Set<Size> = Set(),            // the bindings that nothing in the folder needs now
+  spare: Set<Size> = Set(),  // the bindings that nothing in the folder needs now
   announced: Map<Text, Size> = Map(),  // the public functions and variables among them
-  doomed: Set<Site> = Set(),           // the uses of any file's spare names, which have to go too
+  kept: Set<Size> = Set(),  // the imported names that only stay for what their statement does
+  doomed: Set<Site> = Set(),  // the uses of any file's spare names, which have to go too
 }
 
 pub type Key = switch(Text) | unknown
@@ -47,6 +48,7 @@ pub fn Advice.absorb(edit self, more: Advice) -> Bool {
   for place, wrapper in more.wrappers { @wrappers[place] = wrapper }
   for name, offset in more.announced { @announced[name] = offset }
   @spare.add_all(more.spare)
+  @kept.add_all(more.kept)
   @doomed.add_all(more.doomed)
   self != before
 }

@@ -39,7 +39,7 @@ fn Folder.is_used(edit self, name: Name) -> Bool {
     and (sort != :function or @is_reached(name))
 }
 
-fn Folder.uses_by_others(edit self, name: Name) -> List<Use> {
+pub fn Folder.uses_by_others(edit self, name: Name) -> List<Use> {
   @uses(name).filter(use => not @holders(use).has(name))
 }
 

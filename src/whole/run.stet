@@ -55,13 +55,19 @@ fn Run.of(take folder: Folder, suspects: [Size], take skipped: Map<Size, Skipped
 }
 
 // Takes the first kind of step that changes any file, and returns whether there was one. A wrapper
-// with side effects waits, as it may yet lose them, and then its calls needn't be moved.
+// with side effects waits, as it may yet lose them along with an import of its own, and then its
+// calls needn't be moved.
 fn Run.step(edit self) -> Bool {
   @follow_wrappers(wrapper => wrapper.is_harmless)
     or @advise(following.constants(edit @folder, @suspects))
     or @retry_checks()
+    or @remove_unused(:inside_functions)
     or @follow_wrappers(wrapper => not wrapper.is_harmless)
-    or @advise(sweep.removals(edit @folder, @dropped, Set.of(@skipped.keys())))
+    or @remove_unused(:everywhere)
+}
+
+fn Run.remove_unused(edit self, extent: sweep.Extent) -> Bool {
+  @advise(sweep.removals(edit @folder, @dropped, Set.of(@skipped.keys()), extent))
 }
 
 fn Run.follow_wrappers(edit self, is_wanted: fn(Settled) -> Bool) -> Bool {

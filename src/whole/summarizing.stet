@@ -277,7 +277,8 @@ fn Source.is_removable(self, variable: Variable) -> Bool {
     :variable => variable.scope == root
       and @tree.all(binding.parent, :target) == [binding]
       and @tree.all(binding.parent, :annotation).all(id => @effects.of(@tree, id) != :may_act)
-    :imported | :other => false
+    :imported => variable.scope.kind != :class_definition and variable.declarations.is_empty()
+    :other => false
   }
 }
 

@@ -2,12 +2,18 @@
 import ../privacy
 import ./advice { Advice }
 import ./folder { Folder, Name, Use }
+import ./loading
 import ./needs { Need }
+import ./summary { ImportStatement }
+
+pub type Extent = inside_functions | everywhere
 
 type Sweep {
+  extent: Extent,
   skipped: Set<Size>,  // the files that can't be changed
   going: Set<Name> = Set(),
   in_use: Set<Name> = Set(),
+  kept: Set<Name> = Set(),  // the imported names that only stay for what their statement does
 }
 
 // Starts from the names that have lost a use.
@@ -15,19 +21,32 @@ pub fn removals(
   edit code: Folder,
   dropped: Set<Name>,
   take skipped: Set<Size>,
+  extent: Extent,
 ) -> Map<Size, Advice> {
-  var sweep = Sweep { skipped }
+  var sweep = Sweep { extent, skipped }
   sweep.gather(edit code, dropped.keys())
 
-  all_needs = sweep.going.keys().flat_map(name => {
-    code.uses(name).map(use => Need { name, holders: code.holders(use) })
-  })
-
+  all_needs = sweep.going.keys().flat_map(name => needs_of(edit code, name))
   free = sweep.going.filter(
     name => not code.is_shielded(name) and not sweep.keeps_itself(edit code, name)
   )
-  sweep.going = needs.unneeded(free, all_needs)
-  sweep.as_advice(edit code)
+  loop {
+    sweep.going = needs.unneeded(free.difference(sweep.kept), all_needs)
+    stuck = sweep.stuck_imports(edit code)
+    if stuck.is_empty() { return sweep.as_advice(edit code) }
+
+    // One statement may keep a use of another's name, and then the other needn't stay whole.
+    rest = needs.unneeded(sweep.going.difference(Set.of(stuck.flat_map(names => names))), all_needs)
+    unused = stuck.filter(names => names.all(name => {
+      needs_of(edit code, name).all(need => need.holders.any(holder => rest.has(holder)))
+    }))
+
+    sweep.kept.extend(if unused.is_empty() { stuck[0] } else { unused.flat_map(names => names) })
+  }
+}
+
+fn needs_of(edit code: Folder, name: Name) -> List<Need> {
+  code.uses_by_others(name).map(use => Need { name, holders: code.holders(use) })
 }
 
 fn Sweep.gather(edit self, edit code: Folder, take waiting: List<Name>) {
@@ -60,6 +79,7 @@ fn Sweep.unused_with(edit self, edit code: Folder, name: Name) -> Set<Name> {
 // Returns none if the name stays, whatever else goes.
 fn Sweep.holders_that_may_go(self, edit code: Folder, name: Name) -> List<Name>? {
   if @going.has(name) { return [] }
+  if @extent == :inside_functions and name.local.scope is none { return none }
   if @in_use.has(name) or @skipped.has(name.file) or not code.is_removable(name) { return none }
 
   var found = List<Name>()
@@ -86,19 +106,59 @@ fn Sweep.keeps_itself(self, edit code: Folder, name: Name) -> Bool {
   false
 }
 
+// Returns the names that each import statement would lose, and mustn't.
+fn Sweep.stuck_imports(self, edit code: Folder) -> List<List<Name>> {
+  Set.of(@going.map(name => name.file)).keys().flat_map(file => {
+    code.parsed(file).imports.filter_map(statement => @stuck_names(edit code, file, statement))
+  })
+}
+
+fn Sweep.stuck_names(
+  self,
+  edit code: Folder,
+  file: Size,
+  statement: ImportStatement,
+) -> List<Name>? {
+  var names = List<Name>(), going = List<Use>(), staying = List<Use>()
+  for at in statement.references {
+    use = Use { file, at }
+    holders = code.holders(use)
+    name = holders.first_where(holder => @going.has(holder)) else {
+      staying.push(use)
+      continue
+    }
+
+    // It's in a function that goes, and so never ran.
+    if name != holders.last() { return none }
+    names.push(name)
+    going.push(use)
+  }
+
+  if going.is_empty() or not statement.is_caught and loading.can_drop(edit code, going, staying) {
+    return none
+  }
+
+  names
+}
+
 fn Sweep.as_advice(self, edit code: Folder) -> Map<Size, Advice> {
   var news = Map<Size, Advice>()
   for name in @going {
     definition = code.definition(name) else panic("only a definition can go")
     edit own = news.get_or_insert(name.file, Advice {})
     own.spare.extend(definition.offsets)
-    if not privacy.is_private_name(name.local.name) {
+    if definition.sort != :imported and not privacy.is_private_name(name.local.name) {
       own.announced[name.local.name] = definition.offsets[0]
     }
 
     for use in code.uses(name) {
       news.get_or_insert(use.file, Advice {}).doomed.add(code.reference(use).site)
     }
+  }
+
+  for name in @kept {
+    definition = code.definition(name) else panic("only a definition is kept")
+    news.get_or_insert(name.file, Advice {}).kept.extend(definition.offsets)
   }
 
   news

@@ -74,3 +74,83 @@ test "a file that has to be skipped keeps all that it uses" {
   expect not changed(listing).contains("far.py")
   expect decisions(listing) is [only] and only.starts_with("legacy.py:3: skipped")
 }
+
+// Returns what's left of an import, once `a` and `b` have lost their last use.
+fn import_after(statement: Str) -> Text {
+  changed("--- views.py\n{statement}\nif OFF: a(b)\nc()")
+    .trim_prefix("--- views.py\n")
+    .trim_suffix("c()")
+    .trim()
+}
+
+test "an imported name goes from its statement, and one that was already unused stays" {
+  expect import_after("import a, c, b") == "import c"
+  expect import_after("import idle, x.y as a, b.z") == "import idle"
+  expect import_after("import a.x, a.y; from v import b") == ""
+  expect import_after("from v import c, \\\n  a") == "from v import c"
+  expect import_after("from v import (a, b, c)") == "from v import (c)"
+  expect import_after("from v import (\n  a,\n  c,  # Stays.\n  b,\n)")
+    == "from v import (\n  c,  # Stays.\n)"
+  expect import_after("from v import (\n  c,\n  a,\n  b,\n)") == "from v import (\n  c,\n)"
+  expect import_after("from v import *") == "from v import *"
+}
+
+test "a name goes from each module that passed it on, unless another file still uses it there" {
+  listing = "--- views.py\nfrom api import old\nif OFF: old()\n--- api.py\nfrom legacy import first as old\n--- legacy.py\ndef first(): pass"
+  expect changed(listing) == "--- views.py\n--- api.py\n--- legacy.py"
+
+  user = each(
+    "import api\napi.old()",
+    "from api import old",
+    "from api import *\nold()",
+    "patch('api.old')",
+  )
+  expect changed("{listing}\n--- other.py\n{user}") == "--- views.py"
+}
+
+test "a statement that may do more stays whole, and keeps what it imports" {
+  (statement, start) = each(
+    ("from legacy import old, older", "connect()"),
+    ("try: from legacy import old, older\nexcept ImportError: log()", ""),
+  )
+
+  listing =
+    "--- views.py\n{statement}\nif OFF: old(older)\n--- legacy.py\n{start}\nold = 1\nolder = 2"
+  expect changed(listing) == "--- views.py\n{statement}"
+  expect decisions(listing) == ["views.py:1: this is kept only in case it has side effects"]
+}
+
+test "whether a statement would lose all its names goes by the whole patch" {
+  others = """
+    --- legacy.py
+    from client import first, second
+    if OFF: first()
+    def old(): second()
+    --- client.py
+    connect()
+    """
+
+  expect changed("--- views.py\nimport legacy\nif OFF: legacy.old()\n{others}")
+    .ends_with("from client import first, second")
+  expect changed("--- views.py\nfrom legacy import old\nif OFF: old()\n{others}")
+    .ends_with("from client import second\ndef old(): second()")
+}
+
+test "a wrapper that imports its constant leaves nothing behind" {
+  listing = """
+    --- views.py
+    def pay():
+      from gates import use_new
+      if free: skip()
+      elif use_new(): tap()
+    --- gates.py
+    def use_new():
+      from names import KEY
+      return is_enabled(KEY)
+    --- names.py
+    KEY = 'on'
+    """
+
+  expect changed(listing)
+    == "--- views.py\ndef pay():\n  if free: skip()\n  else: tap()\n--- gates.py\n--- names.py"
+}
