@@ -2,7 +2,8 @@
 import ../checks
 import ../facts { Settled }
 import ./advice { Advice, Key }
-import ./folder { Folder, Name, Trace, Use }
+import ./folder { Folder, Name, Use }
+import ./loading
 
 // Says which switch each of these files' checks is of, where that takes other files to know.
 pub fn constants(edit code: Folder, files: [Size]) -> Map<Size, Advice> {
@@ -35,7 +36,7 @@ fn key_at(edit code: Folder, key: Use) -> Key? {
     checks.is_constant_name(step.local.name) or code.lineage(step) == :enum
   })
 
-  if is_constant and can_follow(edit code, trace) { :switch(name) } else { none }
+  if is_constant and can_follow(edit code, key) { :switch(name) } else { none }
 }
 
 // Adds advice for each reference that's sure to mean this function or variable.
@@ -53,7 +54,7 @@ pub fn wrapper(edit code: Folder, name: Name, settled: Settled, edit news: Map<S
       trace = code.trace(use)
       if reference.start is :variable(_)
           and trace.meaning() == :defined(name)
-          and can_follow(edit code, trace) {
+          and can_follow(edit code, use) {
         news.get_or_insert(use.file, Advice {}).wrappers[reference.site] = settled
       }
     }
@@ -62,6 +63,8 @@ pub fn wrapper(edit code: Folder, name: Name, settled: Settled, edit news: Map<S
   }
 }
 
-fn can_follow(edit code: Folder, trace: Trace) -> Bool {
-  trace.steps.count(step => code.is_shielded(step)) == 0
+// Asks about every step, so that each file that's in the way is reported.
+fn can_follow(edit code: Folder, use: Use) -> Bool {
+  code.trace(use).steps.count(step => code.is_shielded(step)) == 0
+    and not loading.may_come_too_early(edit code, use)
 }

@@ -64,11 +64,10 @@ fn Hints.add_string(edit self, text: Str) {
 fn Source.is_shielded(self, variable: Variable) -> Bool {
   scope = variable.scope
   variable.name.starts_with("__")
+    or @is_set_later(variable)
     or privacy.may_be_mangled(variable.name)
     or @reflections.any(id => privacy.reflects(@tree, id, scope))
-    or variable.bindings.any(
-      id => @names.scope(id) != scope or @tree.first(id, :decorator) is not none
-    )
+    or variable.bindings.any(id => @tree.first(id, :decorator) is not none)
     or variable.bindings[1..].any(id => not @imports_the_same(id, variable.bindings[0]))
     or scope.kind == :class_definition
       and @looked_into.any((id, _) => id.text == "cls" and @tree.contains(scope, id))

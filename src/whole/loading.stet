@@ -1,6 +1,8 @@
 // Says what an import loads, and whether the program could tell if it didn't.
-import ./folder { Folder, Use }
+import ../words
+import ./folder { Folder, Name, Use }
 import ./paths { Import }
+import ./summary { Reference }
 
 fn import_of(edit code: Folder, use: Use) -> Import? {
   match code.reference(use).start {
@@ -27,10 +29,10 @@ fn loads(edit code: Folder, imports: [Use]) -> Set<Size> {
   }))
 }
 
-fn imports_at_load(edit code: Folder, file: Size) -> List<Use> {
-  summary = code.summary(file) else return []
-  statements = summary.imports.filter(statement => statement.runs_at_load)
-  statements.flat_map(statement => statement.references.map(at => Use { file, at }))
+fn loads_of(edit code: Folder, file: Size, counts: fn(Reference) -> Bool) -> Set<Size> {
+  summary = code.summary(file) else return Set()
+  all = summary.imports.flat_map(statement => statement)
+  loads(edit code, all.filter(at => counts(summary.references[at])).map(at => Use { file, at }))
 }
 
 // Goes from these files to those that `next` gives for each, until one passes the test.
@@ -51,21 +53,46 @@ fn leads_to(
   false
 }
 
+// The folder as it will be once some names have gone.
+pub type Outlook { going: Set<Name>, is_noticed: Map<Size, Bool> = Map() }
+
+pub fn Outlook.new(take going: Set<Name>) -> Outlook { Outlook { going } }
+
+fn Outlook.stays(self, file: Size, reference: Reference) -> Bool {
+  not reference.holders.any(local => @going.has(Name { file, local }))
+}
+
+fn Outlook.loaded_with(self, edit code: Folder, file: Size) -> Set<Size> {
+  loads_of(edit code, file, reference => reference.runs_at_load and @stays(file, reference))
+}
+
 // Says whether some names of an import statement can go, while the others stay.
-pub fn can_drop(edit code: Folder, going: [Use], staying: [Use]) -> Bool {
+pub fn Outlook.can_drop(edit self, edit code: Folder, going: [Use], staying: [Use]) -> Bool {
   importer = going[0].file
   loads_unknown = going.any(
     use => import_of(edit code, use) is some(wanted) and code.paths.is_missing(wanted, importer)
   )
-  if staying.is_empty() and loads_unknown { return false }
+  if code.reference(going[0]).is_caught or staying.is_empty() and loads_unknown { return false }
 
   loaded = loads(edit code, staying).union(Set.of(code.paths.packages_of(importer)))
   not leads_to(
     edit code,
     loads(edit code, going).difference(loaded),
-    (edit same, file) => loads(edit same, imports_at_load(edit same, file)).difference(loaded),
-    (edit same, file) => not only_defines(edit same, file),
+    (edit same, file) => loads_of(edit same, file, reference => reference.runs_at_load)
+      .difference(loaded),
+    (edit same, file) => @may_notice(edit same, file),
   )
+}
+
+// Says whether the program could tell if this file were loaded later, or never.
+fn Outlook.may_notice(edit self, edit code: Folder, file: Size) -> Bool {
+  if not @is_noticed.has(file) {
+    @is_noticed[file] = not only_defines(edit code, file)
+      or @depends_on_order(edit code, file)
+      or @is_read_without_import(edit code, file)
+  }
+
+  @is_noticed[file]
 }
 
 // A module is quiet if this is true of it, and of all that it loads.
@@ -73,4 +100,102 @@ fn only_defines(edit code: Folder, file: Size) -> Bool {
   startup = code.summary(file)?.startup else return false
   startup.subclasses.all(class => code.lineage_of(file, class) == :enum)
     and not code.definitions.properties.is_any_busy(startup.reads)
+}
+
+// Says whether a file reads a name as it loads, which may then have another value or none yet.
+fn Outlook.depends_on_order(self, edit code: Folder, file: Size) -> Bool {
+  var sources = Set<Size>()
+  for at, reference in code.parsed(file).references {
+    if not reference.runs_at_load or not @stays(file, reference) { continue }
+
+    use = Use { file, at }
+    if reference.usage is :star { sources.add_all(loads(edit code, [use])) }
+    trace = code.trace(use)
+    for name in trace.steps {
+      if name.file == file { continue }
+      if code.definition(name)?.is_set_later == true or code.is_set_from_outside(name) {
+        return true
+      }
+
+      sources.add(name.file)
+    }
+
+    // A package only gets a submodule as an attribute once that has finished loading.
+    if reference.start is :variable(_) {
+      for path in trace.modules {
+        if reference.attributes.has("{paths.last_part(path)}") {
+          sources.extend(code.paths.files_of(path))
+        }
+      }
+    }
+  }
+
+  // Its own packages always start to load first.
+  sources.remove_all(Set.of(code.paths.packages_of(file)))
+  @leads_to(edit code, sources, file)
+}
+
+fn Outlook.leads_to(self, edit code: Folder, take files: Set<Size>, wanted: Size) -> Bool {
+  leads_to(
+    edit code,
+    files,
+    (edit same, file) => @loaded_with(edit same, file),
+    (edit _, file) => file == wanted,
+  )
+}
+
+// After `import shop`, `shop.legacy` only works if some other import has loaded it.
+fn Outlook.is_read_without_import(self, edit code: Folder, submodule: Size) -> Bool {
+  path = code.paths.of_file(submodule)
+  name = paths.last_part(path)
+  code.project.files_naming(name).any(file => {
+    summary =
+      code.summary(file) else return words.comes_after(code.project.files[file].contents, ".", name)
+    summary.naming(name).any(at => {
+      reader = summary.references[at]
+      if reader.start is not :variable(_) or not @stays(file, reader) { return false }
+      if not code.trace(Use { file, at }).modules.has(path) { return false }
+
+      own = loads_of(edit code, file, reference => {
+        @stays(file, reference)
+          and (reference.runs_at_load
+            or reader.start is :variable(local) and reference.usage == :alias(local))
+      })
+
+      not @leads_to(edit code, own.union(Set.of(code.paths.packages_of(file))), submodule)
+    })
+  })
+}
+
+// Says whether a reference may run while a module that it reads from is still loading, and hasn't
+// yet set the name. One that starts with the name itself would have failed at its import.
+pub fn may_come_too_early(edit code: Folder, use: Use) -> Bool {
+  reference = code.reference(use)
+  may_matter = reference.runs_at_load or reference.is_caught or code.parsed(use.file).tries_at_load
+  is_imported = reference.attributes.is_empty()
+    and reference.start is :variable(local)
+    and code.parsed(use.file).definitions.has(local)
+
+  may_matter and not is_imported and code.trace(use).steps.any(name => {
+    name.file != use.file and is_loaded_before(edit code, use.file, name)
+  })
+}
+
+fn is_loaded_before(edit code: Folder, reader: Size, name: Name) -> Bool {
+  definition = code.definition(name) else panic("a step is a definition")
+  leads_to(
+    edit code,
+    may_load(edit code, name.file, before: definition.offsets[0]),
+    (edit same, file) => may_load(edit same, file, before: none),
+    (edit _, file) => file == reader,
+  )
+}
+
+// A file that does more than define things may call a function that imports.
+fn may_load(edit code: Folder, file: Size, before: Size?) -> Set<Size> {
+  may_call = code.summary(file)?.startup is none
+  loads_of(edit code, file, reference => {
+    (reference.runs_at_load or may_call)
+      and not (before is some(end) and reference.site.offset > end)
+  })
 }

@@ -7,8 +7,9 @@ fn can_go(statement: Str, others: Str) -> Bool {
     samples.switches(),
     "app",
   )
-  names = code.parsed(0).imports[0].references.map(at => Use { file: 0, at })
-  can_drop(edit code, names[..1], names[1..])
+  names = code.parsed(0).imports[0].map(at => Use { file: 0, at })
+  var outlook = Outlook(Set.of(code.holders(names[0])))
+  outlook.can_drop(edit code, names[..1], names[1..])
 }
 
 const neighbors = """
@@ -72,4 +73,41 @@ test "the packages on the way count, unless they're the importer's own" {
 test "if other names stay, only a submodule counts" {
   expect can_go("from client import old, new", neighbors)
   expect not can_go("from plugins import mail, new", neighbors)
+}
+
+test "a cycle of quiet modules is only noticed if it matters which loads first" {
+  (second, goes) = each(
+    ("import first\ndef f(): first.A", true),
+    ("from first import A", false),
+    ("from first import *", false),
+    ("import first\nB = first.A", false),
+  )
+
+  expect can_go("import first", "--- first.py\nA = 1\nimport second\n--- second.py\n{second}")
+    == goes
+}
+
+test "so is a module that takes a copy of a variable that changes" {
+  others = "--- legacy.py\nfrom limits import MOST\n--- limits.py\nMOST = 1"
+  change =
+    each("def lift():\n  global MOST\n  MOST = 2", "--- main.py\nimport limits\nlimits.MOST = 2")
+  expect can_go("import legacy", others) and not can_go("import legacy", "{others}\n{change}")
+}
+
+test "a submodule stays loaded for a file that reads it without importing it" {
+  (start, goes) = each(
+    ("import store", false),
+    ("import store\ndef other(): import store.mail", false),
+    ("import store.mail", true),
+    ("import store, legacy", true),
+  )
+
+  others = "--- store/mail.py\n--- legacy.py\nimport store.mail\n--- page.py\n{start}\ndef f(): store.mail.send()"
+  expect can_go(each("import store.mail", "import legacy"), others) == goes
+}
+
+test "a wrapper isn't followed where it may be read before it's set" {
+  views = "--- views.py\nimport gates\ntry: show(gates.IS_NEW)\nexcept AttributeError: show(None)"
+  expect not samples.changed("--- gates.py\nimport views\nIS_NEW = ON\n{views}").contains("show")
+  expect samples.changed("--- gates.py\nIS_NEW = ON\nimport views\n{views}").contains("show(True)")
 }

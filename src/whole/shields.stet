@@ -45,7 +45,7 @@ fn Folder.quotes(edit self, file: Size, name: Name, is_widely_seen: Bool) -> Boo
     or @audience(owner).handles.any(handle => found.hints.dotted.has((handle, word)))
 }
 
-fn Folder.is_set_from_outside(edit self, name: Name) -> Bool {
+pub fn Folder.is_set_from_outside(edit self, name: Name) -> Bool {
   if @uses(name).any(use => @sets(use, name.local.name)) { return true }
 
   // `cls.KEY = ...` may be in any subclass.

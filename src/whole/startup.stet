@@ -1,21 +1,16 @@
 // Finds what a file does as it's loaded.
 part of summary
 
-pub data ImportStatement {
-  references: List<Size>,  // one for each of its names
-  runs_at_load: Bool,
-  is_caught: Bool,  // The code expects that it may fail.
-}
+// The references of its names.
+pub type ImportStatement = List<Size>
 
 // What a file that only defines things still runs, besides its imports.
 pub data Startup { reads: Set<properties.Name> = Set(), subclasses: List<Class> = [] }
 
 fn Source.import_statements(self, positions: Map<Id, Size>) -> List<ImportStatement> {
-  @tree.descendants(root).filter(id => @is_import(id)).map(id => ImportStatement {
-    references: id.children.map(name => positions[name]),
-    runs_at_load: @runs_at_load(id),
-    is_caught: @expects_missing_name(id),
-  })
+  @tree.descendants(root)
+    .filter(id => @is_import(id))
+    .map(id => id.children.map(name => positions[name]))
 }
 
 fn Source.is_import(self, id: Id) -> Bool { id.children.first()?.kind == :imported_name }

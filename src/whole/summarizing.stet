@@ -165,7 +165,16 @@ fn Source.reference(self, first: Id, take start: Start, is_bound: Bool) -> (Id, 
   site = Site { offset: @origin(first), dots: attributes.size }
   (
     whole,
-    Reference { site, start, attributes, usage: @usage(whole), is_bound, holders: @holders(first) },
+    Reference {
+      site,
+      start,
+      attributes,
+      usage: @usage(whole),
+      is_bound,
+      runs_at_load: @runs_at_load(first),
+      is_caught: @expects_missing_name(first),
+      holders: @holders(first),
+    },
   )
 }
 
@@ -265,9 +274,14 @@ fn Source.definition(self, variable: Variable, positions: Map<Id, Size>) -> Defi
     values: bindings.map(id => @held(id, positions)),
     is_unconditional: bindings.any(id => @statement_of(id).parent == variable.scope),
     is_shielded: @is_shielded(variable),
+    is_set_later: @is_set_later(variable),
     is_removable: @is_removable(variable),
     reads: @reads(@statement_of(bindings[0])),
   }
+}
+
+fn Source.is_set_later(self, variable: Variable) -> Bool {
+  variable.bindings.any(id => @names.scope(id) != variable.scope)
 }
 
 fn Source.is_removable(self, variable: Variable) -> Bool {

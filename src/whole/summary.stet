@@ -28,6 +28,7 @@ pub data Definition {
   values: List<Held>,
   is_unconditional: Bool,  // Some binding isn't under an `if` or the like.
   is_shielded: Bool,       // by its own file, whatever the others do
+  is_set_later: Bool,      // by a function that declares it global
   is_removable: Bool,
   reads: Set<properties.Name>,  // the attributes that are read as it's defined
 }
@@ -50,6 +51,8 @@ pub data Reference {
   attributes: List<Text>,
   usage: Usage,
   is_bound: Bool,  // The variable that it starts with is sure to be the one meant, and to be set.
+  runs_at_load: Bool,
+  is_caught: Bool,       // The code expects that it may be missing.
   holders: List<Local>,  // the definitions that would each take it with them, from the outermost
 }
 
@@ -83,6 +86,7 @@ pub type Summary {
   pub readonly references: List<Reference> = [],
   pub readonly imports: List<ImportStatement> = [],
   pub readonly startup: Startup? = none,
+  pub readonly tries_at_load: Bool = false,       // It catches the errors of a call as it loads.
   pub readonly keys: List<Size> = [],             // the references that name a check's switch
   pub readonly classes: Map<Size, Text> = Map(),  // the name of each top-level one, by its scope
   by_holder: Map<Local, List<Size>> = Map(),
@@ -120,6 +124,10 @@ fn Summary.add_references(edit self, source: Source) -> Map<Id, Size> {
     if is_bound or not positions.has(whole) { positions[whole] = @references.size }
     for name in reference.names() { @by_name.get_or_insert(name, Set()).add(@references.size) }
     for holder in reference.holders { @by_holder.get_or_insert(holder, []).push(@references.size) }
+    if reference.usage is :call and reference.runs_at_load and reference.is_caught {
+      @tries_at_load = true
+    }
+
     if reference.usage is :key { @keys.push(@references.size) }
     @references.push(reference)
   }

@@ -2,7 +2,7 @@
 import ../privacy
 import ./advice { Advice }
 import ./folder { Folder, Name, Use }
-import ./loading
+import ./loading { Outlook }
 import ./needs { Need }
 import ./summary { ImportStatement }
 
@@ -108,19 +108,22 @@ fn Sweep.keeps_itself(self, edit code: Folder, name: Name) -> Bool {
 
 // Returns the names that each import statement would lose, and mustn't.
 fn Sweep.stuck_imports(self, edit code: Folder) -> List<List<Name>> {
+  var outlook = Outlook(@going)
   Set.of(@going.map(name => name.file)).keys().flat_map(file => {
-    code.parsed(file).imports.filter_map(statement => @stuck_names(edit code, file, statement))
+    code.parsed(file).imports
+      .filter_map(statement => @stuck_names(edit code, edit outlook, file, statement))
   })
 }
 
 fn Sweep.stuck_names(
   self,
   edit code: Folder,
+  edit outlook: Outlook,
   file: Size,
   statement: ImportStatement,
 ) -> List<Name>? {
   var names = List<Name>(), going = List<Use>(), staying = List<Use>()
-  for at in statement.references {
+  for at in statement {
     use = Use { file, at }
     holders = code.holders(use)
     name = holders.first_where(holder => @going.has(holder)) else {
@@ -134,9 +137,7 @@ fn Sweep.stuck_names(
     going.push(use)
   }
 
-  if going.is_empty() or not statement.is_caught and loading.can_drop(edit code, going, staying) {
-    return none
-  }
+  if going.is_empty() or outlook.can_drop(edit code, going, staying) { return none }
 
   names
 }
