@@ -1,5 +1,6 @@
 // These tests run the real main on a simulated machine.
 import server/scenarios { CommandResult, run_command, start_command, write_file }
+import ./whole/samples
 
 fn with_app(scene: fn()) {
   files: [(Str, [u8]); 5] = [
@@ -563,4 +564,346 @@ test "a check through a constant that's set to another is reported" with scenari
     [("names.py", names), ("seasons.py", seasons), ("views.py", views)],
     CommandResult { stderr },
   )
+}
+
+// Runs on an app that's given as one text. The expected decision is one among any others.
+fn expect_listing(command: Str, list: Str, app: Str, expected: CommandResult) {
+  listed: [(Str, [u8]); 1] = [("list", list)]
+  scenarios.run(main, autostart: false, files: listed, () => {
+    for file in samples.project_of(app).files { write_file("app/{file.name}", file.contents) }
+    result = run_command(command)
+    expect result.exit_code == expected.exit_code and result.stdout == expected.stdout
+    expect result.stderr.contains(expected.stderr)
+  })
+}
+
+test "a constant is followed and removed" with scenarios {
+  app = """
+    --- names.py
+    DARK = "dark"
+    NEW_CHECKOUT = "new_checkout"
+    VOICE = "voice"
+    --- views.py
+    from names import DARK, NEW_CHECKOUT as NEW
+
+    def pay():
+        if is_enabled(NEW):
+            tap()
+        return is_enabled(DARK)
+    """
+
+  stdout = """
+    --- a/names.py
+    +++ b/names.py
+    @@ -1,3 +1,2 @@
+     DARK = "dark"
+    -NEW_CHECKOUT = "new_checkout"
+     VOICE = "voice"
+    --- a/views.py
+    +++ b/views.py
+    @@ -1,6 +1,5 @@
+    -from names import DARK, NEW_CHECKOUT as NEW
+    +from names import DARK
+    {" "}
+     def pay():
+    -    if is_enabled(NEW):
+    -        tap()
+    +    tap()
+         return is_enabled(DARK)
+
+    """
+
+  decision = "names.py:2: NEW_CHECKOUT was removed, as nothing in the folder uses it now"
+  expect_listing("--whole list app", "new_checkout = True\n", app, CommandResult {
+    stdout,
+    stderr: decision,
+  })
+}
+
+test "an enum's members are followed, and stay" with scenarios {
+  app = """
+    --- shop/__init__.py
+    --- shop/names.py
+    import enum
+
+    class Flag(str, enum.Enum):
+        CHECKOUT = "new_checkout"
+        SNOW = "holiday"
+    --- shop/views.py
+    import json
+    from vendor import flags
+    from .names import Flag
+
+    def pay(cart):
+        if flags.is_enabled(Flag.SNOW):
+            snow()
+        if flags.is_enabled(Flag.CHECKOUT.value):
+            tap()
+        return json.dumps(cart)
+    """
+
+  stdout = """
+    --- a/shop/views.py
+    +++ b/shop/views.py
+    @@ -1,10 +1,5 @@
+     import json
+    -from vendor import flags
+    -from .names import Flag
+    {" "}
+     def pay(cart):
+    -    if flags.is_enabled(Flag.SNOW):
+    -        snow()
+    -    if flags.is_enabled(Flag.CHECKOUT.value):
+    -        tap()
+    +    tap()
+         return json.dumps(cart)
+
+    """
+
+  decision = "shop/names.py:4: new_checkout is named here, but not in a check"
+  expect_listing("--whole list app", "new_checkout = True\nholiday = False\n", app, CommandResult {
+    stdout,
+    stderr: decision,
+  })
+}
+
+test "a wrapper is followed, and all that only the dead branch used goes" with scenarios {
+  app = """
+    --- gates.py
+    def use_new(user):
+        return is_enabled("new_checkout", user)
+    def use_dark(user):
+        return is_enabled("dark", user)
+    --- legacy.py
+    import os
+    import json
+    def _encode(cart):
+        return json.dumps(cart)
+    def charge_v1(cart):
+        return send(_encode(cart))
+    def refund(cart):
+        return undo(cart)
+    --- views.py
+    import payments
+    import legacy
+    from gates import use_new
+
+    def pay(cart):
+        if not use_new(load_user()):
+            return legacy.charge_v1(cart)
+        return payments.charge(cart)
+    """
+
+  stdout = """
+    --- a/gates.py
+    +++ b/gates.py
+    @@ -1,4 +1,2 @@
+    -def use_new(user):
+    -    return is_enabled("new_checkout", user)
+     def use_dark(user):
+         return is_enabled("dark", user)
+    --- a/legacy.py
+    +++ b/legacy.py
+    @@ -1,8 +1,3 @@
+     import os
+    -import json
+    -def _encode(cart):
+    -    return json.dumps(cart)
+    -def charge_v1(cart):
+    -    return send(_encode(cart))
+     def refund(cart):
+         return undo(cart)
+    --- a/views.py
+    +++ b/views.py
+    @@ -1,8 +1,5 @@
+     import payments
+    -import legacy
+    -from gates import use_new
+    {" "}
+     def pay(cart):
+    -    if not use_new(load_user()):
+    -        return legacy.charge_v1(cart)
+    +    load_user()
+         return payments.charge(cart)
+
+    """
+
+  decision = "legacy.py:5: charge_v1 was removed, as nothing in the folder uses it now"
+  expect_listing("--whole list app", "new_checkout = True\n", app, CommandResult {
+    stdout,
+    stderr: decision,
+  })
+}
+
+test "an import that loads a busy module stays" with scenarios {
+  app = """
+    --- client.py
+    connect()
+    --- gates.py
+    import client
+
+    def use_new(user):
+        return is_enabled("new_checkout", user)
+    --- views.py
+    from gates import use_new
+
+    def pay(user):
+        if use_new(user):
+            tap(user)
+    """
+
+  stdout = """
+    --- a/gates.py
+    +++ b/gates.py
+    @@ -1,4 +1,4 @@
+     import client
+    {" "}
+     def use_new(user):
+    -    return is_enabled("new_checkout", user)
+    +    return True
+    --- a/views.py
+    +++ b/views.py
+    @@ -1,5 +1,4 @@
+     from gates import use_new
+    {" "}
+     def pay(user):
+    -    if use_new(user):
+    -        tap(user)
+    +    tap(user)
+
+    """
+
+  decision = "views.py:1: this is kept only in case it has side effects"
+  expect_listing("--whole list app", "new_checkout = True\n", app, CommandResult {
+    stdout,
+    stderr: decision,
+  })
+}
+
+test "a constant that another file sets is reported" with scenarios {
+  app = """
+    --- beta.py
+    import trial
+
+    trial.KEY = "dark"
+    --- live.py
+    KEY = "dark"
+    --- trial.py
+    KEY = "new_checkout"
+    --- views.py
+    import live
+    import trial
+
+    def pay():
+        if is_enabled(live.KEY):
+            dim()
+        if is_enabled(trial.KEY):
+            tap()
+    """
+
+  decision = "views.py:7: this may check new_checkout"
+  expect_listing("--whole list app", "new_checkout = True\n", app, CommandResult {
+    stderr: decision,
+  })
+}
+
+test "a wrapper that a test mocks stays" with scenarios {
+  app = """
+    --- gates.py
+    def use_new(user):
+        return is_enabled("new_checkout", user)
+    --- test_pay.py
+    def test_old(mocker):
+        mocker.patch("gates.use_new", return_value=False)
+    --- views.py
+    import gates
+
+    def pay(user):
+        if gates.use_new(user):
+            tap(user)
+    """
+
+  stdout = """
+    --- a/gates.py
+    +++ b/gates.py
+    @@ -1,2 +1,2 @@
+     def use_new(user):
+    -    return is_enabled("new_checkout", user)
+    +    return True
+
+    """
+
+  decision = "gates.py:2: this is now always True"
+  expect_listing("--whole list app", "new_checkout = True\n", app, CommandResult {
+    stdout,
+    stderr: decision,
+  })
+}
+
+test "a file that can't be parsed keeps the names that it has" with scenarios {
+  app = """
+    --- cron.py
+    import legacy
+    print legacy.charge_v1(1)
+    --- legacy.py
+    def charge_v1(cart):
+        return send(cart)
+    def receipt_v1(cart):
+        return show(cart)
+    --- views.py
+    import payments
+    from legacy import charge_v1, receipt_v1
+
+    def pay(cart):
+        if not is_enabled("new_checkout"):
+            return receipt_v1(charge_v1(cart))
+        return payments.charge(cart)
+    """
+
+  stdout = """
+    --- a/legacy.py
+    +++ b/legacy.py
+    @@ -1,4 +1,2 @@
+     def charge_v1(cart):
+         return send(cart)
+    -def receipt_v1(cart):
+    -    return show(cart)
+    --- a/views.py
+    +++ b/views.py
+    @@ -1,7 +1,4 @@
+     import payments
+    -from legacy import charge_v1, receipt_v1
+    {" "}
+     def pay(cart):
+    -    if not is_enabled("new_checkout"):
+    -        return receipt_v1(charge_v1(cart))
+         return payments.charge(cart)
+
+    """
+
+  decision = "cron.py:2: skipped"
+  expect_listing("--whole list app", "new_checkout = True\n", app, CommandResult {
+    exit_code: 1,
+    stdout,
+    stderr: decision,
+  })
+}
+
+test "a constant that chooses is reported without the option" with scenarios {
+  app = """
+    --- names.py
+    NEW = "new_checkout"
+    OLD = "dark"
+    KEY = NEW if beta() else OLD
+    --- views.py
+    from names import KEY, NEW
+
+    if is_enabled(KEY):
+        tap()
+    if is_enabled(NEW):
+        pay()
+    """
+
+  decision = "views.py:3: this may check new_checkout"
+  expect_listing("list app", "new_checkout = True\n", app, CommandResult { stderr: decision })
 }
