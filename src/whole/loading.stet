@@ -110,8 +110,7 @@ fn Outlook.depends_on_order(self, edit code: Folder, file: Size) -> Bool {
 
     use = Use { file, at }
     if reference.usage is :star { sources.add_all(loads(edit code, [use])) }
-    trace = code.trace(use)
-    for name in trace.steps {
+    for name in code.trace(use).steps {
       if name.file == file { continue }
       if code.definition(name)?.is_set_later == true or code.is_set_from_outside(name) {
         return true
@@ -120,19 +119,23 @@ fn Outlook.depends_on_order(self, edit code: Folder, file: Size) -> Bool {
       sources.add(name.file)
     }
 
-    // A package only gets a submodule as an attribute once that has finished loading.
-    if reference.start is :variable(_) {
-      for path in trace.modules {
-        if reference.attributes.has("{paths.last_part(path)}") {
-          sources.extend(code.paths.files_of(path))
-        }
-      }
-    }
+    sources.extend(submodules_read(edit code, use))
   }
 
   // Its own packages always start to load first.
   sources.remove_all(Set.of(code.paths.packages_of(file)))
   @leads_to(edit code, sources, file)
+}
+
+// A package only gets a submodule as an attribute once that has finished loading.
+fn submodules_read(edit code: Folder, use: Use) -> List<Size> {
+  reference = code.reference(use)
+  if reference.start is not :variable(_) { return [] }
+
+  found = code.trace(use).modules
+    .keys()
+    .filter(path => reference.attributes.has("{paths.last_part(path)}"))
+  found.flat_map(path => code.paths.files_of(path))
 }
 
 fn Outlook.leads_to(self, edit code: Folder, take files: Set<Size>, wanted: Size) -> Bool {
@@ -176,26 +179,56 @@ pub fn may_come_too_early(edit code: Folder, use: Use) -> Bool {
     and reference.start is :variable(local)
     and code.parsed(use.file).definitions.has(local)
 
-  may_matter and not is_imported and code.trace(use).steps.any(name => {
-    name.file != use.file and is_loaded_before(edit code, use.file, name)
-  })
+  may_matter and not is_imported and is_loaded_by_source(edit code, use, through_calls: true)
 }
 
-fn is_loaded_before(edit code: Folder, reader: Size, name: Name) -> Bool {
-  definition = code.definition(name) else panic("a step is a definition")
+// Says whether a reference may make its file fail to load, in a program that then carries on.
+pub fn may_fail_and_be_caught(edit code: Folder, use: Use) -> Bool {
+  if not code.reference(use).runs_at_load { return false }
+  if not is_loaded_by_source(edit code, use, through_calls: false) { return false }
+
+  var tried = Set<Size>()
+  for file in ["except", "suppress", "raises"].flat_map(word => code.project.files_naming(word)) {
+    tried.add_all(loads_of(edit code, file, reference => reference.is_caught))
+  }
+
+  may_load(edit code, tried, use.file, through_calls: false)
+}
+
+// Says whether a module that the reference reads from may load its file before it's ready.
+fn is_loaded_by_source(edit code: Folder, use: Use, through_calls: Bool) -> Bool {
+  var first = Set<Size>()
+  for file in submodules_read(edit code, use) {
+    first.add_all(loads_up_to(edit code, file, none, through_calls))
+  }
+
+  reference = code.reference(use)
+  for name in code.trace(use).steps {
+    offset = (code.definition(name) else panic("a step is a definition")).offsets[0]
+    if name.file != use.file {
+      first.add_all(loads_up_to(edit code, name.file, offset, through_calls))
+    } else if reference.runs_at_load and reference.site.offset < offset {
+      return true
+    }
+  }
+
+  may_load(edit code, first, use.file, through_calls)
+}
+
+fn may_load(edit code: Folder, take first: Set<Size>, wanted: Size, through_calls: Bool) -> Bool {
   leads_to(
     edit code,
-    may_load(edit code, name.file, before: definition.offsets[0]),
-    (edit same, file) => may_load(edit same, file, before: none),
-    (edit _, file) => file == reader,
+    first,
+    (edit same, file) => loads_up_to(edit same, file, none, through_calls),
+    (edit _, file) => file == wanted,
   )
 }
 
 // A file that does more than define things may call a function that imports.
-fn may_load(edit code: Folder, file: Size, before: Size?) -> Set<Size> {
-  may_call = code.summary(file)?.startup is none
+fn loads_up_to(edit code: Folder, file: Size, end: Size?, through_calls: Bool) -> Set<Size> {
+  may_call = through_calls and code.summary(file)?.startup is none
   loads_of(edit code, file, reference => {
     (reference.runs_at_load or may_call)
-      and not (before is some(end) and reference.site.offset > end)
+      and not (end is some(last) and reference.site.offset > last)
   })
 }

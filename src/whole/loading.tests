@@ -111,3 +111,16 @@ test "a wrapper isn't followed where it may be read before it's set" {
   expect not samples.changed("--- gates.py\nimport views\nIS_NEW = ON\n{views}").contains("show")
   expect samples.changed("--- gates.py\nIS_NEW = ON\nimport views\n{views}").contains("show(True)")
 }
+
+test "nor where a module reads it from itself too soon" {
+  gates = "import gates\ntry: show(gates.IS_NEW)\nexcept AttributeError: pass\nIS_NEW = ON"
+  expect samples.changed("--- gates.py\n{gates}").contains("show(gates.IS_NEW)")
+}
+
+test "an import stays if it may come too early, and another file catches its error" {
+  views = "--- views.py\nfrom names import live, old\nif OFF: old\nlive"
+  (start, rest) =
+    each(("try: import views\nexcept ImportError: pass", ", old"), ("import views", ""))
+  expect samples.changed("{views}\n--- names.py\nlive = 1\n{start}\nold = 2\nshow(old)")
+    == "--- views.py\nfrom names import live{rest}\nlive"
+}

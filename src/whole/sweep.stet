@@ -30,6 +30,11 @@ pub fn removals(
   free = sweep.going.filter(
     name => not code.is_shielded(name) and not sweep.keeps_itself(edit code, name)
   )
+  sweep.kept = free.filter(name => {
+    held = code.parsed(name.file).held_by(name.local)
+    held.any(at => loading.may_fail_and_be_caught(edit code, Use { file: name.file, at }))
+  })
+
   loop {
     sweep.going = needs.unneeded(free.difference(sweep.kept), all_needs)
     stuck = sweep.stuck_imports(edit code)
