@@ -68,14 +68,7 @@ fn Source.is_shielded(self, variable: Variable) -> Bool {
     or privacy.may_be_mangled(variable.name)
     or @reflections.any(id => privacy.reflects(@tree, id, scope))
     or variable.bindings.any(id => @tree.first(id, :decorator) is not none)
-    or variable.bindings[1..].any(id => not @imports_the_same(id, variable.bindings[0]))
+    or variable.bindings.size > 1 and variable.bindings.any(id => id.kind != :imported_name)
     or scope.kind == :class_definition
       and @looked_into.any((id, _) => id.text == "cls" and @tree.contains(scope, id))
-}
-
-fn Source.imports_the_same(self, one: Id, other: Id) -> Bool {
-  if one.kind != :imported_name or other.kind != :imported_name { return false }
-
-  (first, second) = (@imported(one), @imported(other))
-  first == second or first is :first_part(_) and second is :first_part(_)
 }

@@ -18,12 +18,26 @@ pub fn Folder.is_shielded(edit self, name: Name) -> Bool {
     @in_the_way.extend(unparsed)
     @view.shields[name] = not unparsed.is_empty()
       or definition.is_shielded
+      or @imports_differ(name.file, definition)
       or files.any(file => @quotes(file, name, is_widely_seen))
       or @is_set_from_outside(name)
       or @may_be_looked_up(name)
   }
 
   @view.shields[name]
+}
+
+// Importing the same thing twice doesn't set a name again.
+fn Folder.imports_differ(edit self, file: Size, definition: Definition) -> Bool {
+  if definition.values.size == 1 { return false }
+
+  imports = definition.values.filter_map(value => if value is :same_as(at) {
+    Use { file, at }
+  } else {
+    none
+  })
+
+  Set.of(imports.map(use => @trace(use).meanings)).size > 1
 }
 
 // Says whether another file may give a variable a new value, as a mock does.

@@ -92,6 +92,8 @@ test "an imported name goes from its statement, and one that was already unused 
   expect import_after("from v import (\n  a,\n  c,  # Stays.\n  b,\n)")
     == "from v import (\n  c,  # Stays.\n)"
   expect import_after("from v import (\n  c,\n  a,\n  b,\n)") == "from v import (\n  c,\n)"
+  expect import_after("import v.a as a; from v import a") == ""
+  expect import_after("import a; from v import a") == "import a; from v import a"
   expect import_after("from v import *") == "from v import *"
 }
 
