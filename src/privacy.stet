@@ -1,5 +1,6 @@
 // Says whether every use of a name is in plain sight in its own file. Only then is it safe to
 // follow its value or to remove it.
+import ./imports
 import ./lookups { Pattern }
 import ./names { Variable }
 import ./project { Project }
@@ -17,6 +18,7 @@ pub type Privacy {
   place: Place,
   quoted: Set<List<u8>>,  // the words in class patterns and strings, as for getattr or `__all__`
   reflections: List<Id>,  // where the code looks at its own variables, as by locals()
+  own_attributes: Set<Text> = Set(),  // what it may read from its own module
   has_computed_attribute: Bool = false,
   has_own_module: Bool = false,  // as an object, from sys.modules
 }
@@ -42,7 +44,26 @@ pub fn Privacy.new(tree: Tree, take place: Place) -> Privacy {
     }
   }
 
+  // After `import shop` in shop.py, `shop._old` is a use of `_old`.
+  if imports_itself(tree, privacy.place) {
+    for node in tree.nodes {
+      if node.kind is :attribute | :imported_name {
+        privacy.own_attributes.add(node.text.cut(' ').0)
+      }
+    }
+  }
+
   privacy
+}
+
+fn imports_itself(tree: Tree, place: Place) -> Bool {
+  path = place.project.files[place.file].name.trim_suffix(".py").trim_suffix("/__init__")
+  own_name = path.cut_last('/').1 else path
+  tree.nodes.any(node => {
+    is_module = node.kind is :imported_name | :other_statement
+      or node.parent.children is [tool, _, ..] and imports.is_importer(tool.text)
+    is_module and [own_name, "__main__", "__name__"].any(name => words.mentions(node.text, name))
+  })
 }
 
 pub fn is_reflection(tree: Tree, id: Id) -> Bool {
@@ -71,6 +92,7 @@ pub fn Privacy.is_in_sight(self, tree: Tree, variable: Variable) -> Bool {
     :source_file => is_private_name(name)
       and not @quoted.has(name.bytes)
       and not @has_own_module
+      and not @own_attributes.has(name)
       and not @reflections.any(id => reflects(tree, id, variable.scope))
       and not @place.project.is_imported(name, @place.file)
       and not @place.looked_up.any(pattern => pattern.fits(name))

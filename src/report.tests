@@ -277,6 +277,18 @@ test "a lookup by data keeps the helpers of the module that its import means" {
   expect report.patch.contains("-def _old") != stays
 }
 
+test "a helper stays if its own file reads it from its own module" {
+  (code, stays) = each(
+    ("import store.shop as me\nme._old()", true),
+    ("from .shop import _old as kept", true),
+    ("import_module(__name__)._old()", true),
+    ("import mail\nmail._old()", false),
+  )
+
+  report = report_on([("store/shop.py", "def _old(): pass\nif is_enabled('off'): _old()\n{code}")])
+  expect report.patch.contains("-def _old") != stays
+}
+
 fn patch_of(shop: Str, forms: [Str]) -> List<u8> {
   list = forms.map(form => "check {form}\n").join("")
   Report(project_of([("shop.py", shop)]), Switches.parse("{list}on = True")).patch
