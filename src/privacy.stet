@@ -63,7 +63,14 @@ fn imports_itself(tree: Tree, place: Place) -> Bool {
     is_module = node.kind is :imported_name | :other_statement
       or node.parent.children is [tool, _, ..] and imports.is_importer(tool.text)
     is_module and [own_name, "__main__", "__name__"].any(name => words.mentions(node.text, name))
+      or node.kind == :attribute
+        and node.text == own_name
+        and reads_from_package(tree, node.children[0], path)
   })
+}
+
+fn reads_from_package(tree: Tree, owner: Id, path: Str) -> Bool {
+  path.split('/').any(part => part == owner.text)
 }
 
 pub fn is_reflection(tree: Tree, id: Id) -> Bool {

@@ -280,6 +280,7 @@ test "a lookup by data keeps the helpers of the module that its import means" {
 test "a helper stays if its own file reads it from its own module" {
   (code, stays) = each(
     ("import store.shop as me\nme._old()", true),
+    ("import store\nstore.shop._old()", true),
     ("from .shop import _old as kept", true),
     ("import_module(__name__)._old()", true),
     ("import mail\nmail._old()", false),
