@@ -53,7 +53,7 @@
 ## Other rules, with `--whole`
 - The rules go by the folder as it's patched, so a shield or a doubt that's only in a dead branch doesn't count.
 - An import is certain if it's relative, or if just one module fits it and that's found from the folder's top, from a folder above the importer that isn't a package, from a `src`, or as a whole package. It may start with the folder's own name, as the command line spells it. If any file has `sys.path`, being near the importer doesn't choose between modules.
-- A name is uncertain if two imports may give it different things, if it's only bound under an `if` or the like and is read outside that block, or if a library's `*` comes after it. What only such a name ever used stays.
+- A name is uncertain if two imports may give it different things, if it's only bound under an `if` or the like and is read outside that block, if it's read before its own import or assignment, or if a library's `*` comes after it. What only such a name ever used stays.
 - A constant is followed if it or a name on the way is in capitals, or if it's an enum's member. It isn't followed through `self`, `cls`, a subclass or a decorated class. One that another file sets again isn't followed even in its own file.
 - A name isn't followed where it may be read before it's set, as modules that import one another load.
 - Public functions that only use one another were already unused, and so was what only they use.

@@ -9,9 +9,9 @@ import types
 from pathlib import Path
 
 
-def retire(folder, exit_code=0):
+def retire(folder, exit_code=0, options=()):
     """Returns the patch, and each file's decisions."""
-    result = subprocess.run([os.environ["PROGRAM"], "list", folder], capture_output=True)
+    result = subprocess.run([os.environ["PROGRAM"], *options, "list", folder], capture_output=True)
     lines = result.stderr.decode().splitlines()
     assert result.returncode == exit_code, [line for line in lines if "skipped" in line] or result.stderr
     decisions = collections.defaultdict(list)
@@ -26,10 +26,10 @@ def write(folder, files):
         Path(folder, path).write_bytes(text.encode())
 
 
-def patched(folder, files, exit_code=0):
+def patched(folder, files, exit_code=0, options=()):
     """Returns each file's new text, and its decisions."""
     write(folder, files)
-    patch, decisions = retire(folder, exit_code)
+    patch, decisions = retire(folder, exit_code, options)
     subprocess.run(["patch", "-s", "-p1", "--binary", "-d", folder], input=patch, check=True)
     return {path: Path(folder, path).read_bytes().decode() for path in files}, decisions
 
