@@ -152,6 +152,10 @@ pub fn Round.settled_names(self) -> Map<Text, Settled> {
   Map.of_pairs(@settled_bindings().map((binding, settled) => (binding.text, settled)))
 }
 
+pub fn Round.settled_names_with(self, given: Advice) -> Map<Text, Settled> {
+  @knowing(@job.elsewhere, given).settled_names()
+}
+
 fn Round.settled_bindings(self) -> Map<Id, Settled> {
   var found = Map<Id, Settled>()
   if not @job.is_whole { return found }

@@ -39,9 +39,15 @@ fn key_at(edit code: Folder, key: Use) -> Key? {
   if is_constant and can_follow(edit code, key) { :switch(name) } else { none }
 }
 
-// Adds advice for each reference that's sure to mean this function or variable.
-pub fn wrapper(edit code: Folder, name: Name, settled: Settled, edit news: Map<Size, Advice>) {
-  if code.is_shielded(name) { return }
+// Adds advice for each reference that's sure to mean this function or variable. Returns false if
+// nothing but imports use it.
+pub fn wrapper(
+  edit code: Folder,
+  name: Name,
+  settled: Settled,
+  edit news: Map<Size, Advice>,
+) -> Bool {
+  if code.is_shielded(name) { return true }
 
   var aliases = Set.of([name]), seen = Set<Use>(), at = 0
   while at < aliases.size {
@@ -61,6 +67,8 @@ pub fn wrapper(edit code: Folder, name: Name, settled: Settled, edit news: Map<S
 
     at += 1
   }
+
+  seen.any(use => code.reference(use).start is :variable(_))
 }
 
 // Asks about every step, so that each file that's in the way is reported.

@@ -5,7 +5,7 @@ import ../privacy { Place }
 import ../project { Project }
 import ../results { Outcome }
 import ../retire { Skipped }
-import ../rewrite { Job }
+import ../rewrite { Job, Round }
 import ../switches { Switches }
 import ./advice { Advice }
 import ./folder { Folder, Name, top_level }
@@ -38,7 +38,7 @@ type Run {
   skipped: Map<Size, Skipped>,
   outcomes: Map<Size, Outcome> = Map(),  // of the other files
   advice: Map<Size, Advice> = Map(),
-  settled: Map<Size, Map<Text, Settled>> = Map(),  // each file's wrappers
+  settled: Map<Size, Map<Text, Settled>> = Map(),  // each file's wrappers that are still used
   dropped: Set<Name> = Set(),  // the names that have lost a use
   is_spoiled: Bool = false,  // A file was skipped after others may have counted on its changes.
 }
@@ -72,15 +72,35 @@ fn Run.remove_unused(edit self, extent: sweep.Extent) -> Bool {
 
 fn Run.follow_wrappers(edit self, is_wanted: fn(Settled) -> Bool) -> Bool {
   var news = Map<Size, Advice>()
-  for file, wrappers in @settled {
-    for name, wrapper in wrappers {
-      if is_wanted(wrapper) {
-        following.wrapper(edit @folder, top_level(file, name), wrapper, edit news)
+  for file in @settled.keys() {
+    var followed = Set<Text>()
+    loop {
+      fresh =
+        @settled[file].filter((name, wrapper) => is_wanted(wrapper) and not followed.has(name))
+      known = news.get(file)?.wrappers.size
+      for name, wrapper in fresh {
+        followed.add(name)
+        if not following.wrapper(edit @folder, top_level(file, name), wrapper, edit news) {
+          @settled[file].swap_remove(name)
+        }
       }
+
+      // A chain within one file is followed to its end before the file is parsed again.
+      own = news.get(file) else break
+      if own.wrappers.size == known { break }
+      var given = copy @advice.get(file) else Advice {}
+      _ = given.absorb(own)
+      @settled[file] = @round(file).settled_names_with(given)
     }
   }
 
   @advise(news)
+}
+
+fn Run.round(self, changed_file: Size) -> read Round {
+  :retired(retired) = @outcomes[changed_file] else panic("skipped files are kept apart")
+  progress = retired.unfinished else panic("a file that has changed may change again")
+  progress.round
 }
 
 fn Run.advise(edit self, news: Map<Size, Advice>) -> Bool {
@@ -95,11 +115,8 @@ fn Run.retry_checks(edit self) -> Bool { @rewrite_all(results.with_checks_left(@
 fn Run.rewrite_all(edit self, files: [Size]) -> Bool {
   changed = files.filter(file => @rewrite(file))
   for file in changed {
-    :retired(retired) = @outcomes[file] else panic("a file that has changed wasn't skipped")
-    round = (retired.unfinished else panic("a file that has changed may change again")).round
-    @folder.update(file, Summary(round.tree, round.draft, @folder.switches))
-    @folder.definitions.properties.update(file, retired.properties)
-    @settled[file] = round.settled_names()
+    @folder.update(file, Summary(@round(file).tree, @round(file).draft, @folder.switches))
+    @settled[file] = @round(file).settled_names()
   }
 
   for file in changed { @dropped.add_all(@folder.dropped_by(file)) }
@@ -138,6 +155,10 @@ fn Run.rewrite(edit self, file: Size) -> Bool {
     }
     :retired(retired) => {
       has_changed = retired.text.bytes != before
+      if has_changed {
+        @folder.definitions.properties.update(file, retired.properties)
+      }
+
       @outcomes[file] = :retired(retired)
       has_changed
     }
@@ -155,6 +176,7 @@ fn Run.job(edit self, file: Size, given: Advice) -> Job {
 
 fn Run.skip(edit self, file: Size, take why: Skipped) {
   @outcomes.swap_remove(file)
+  @settled.swap_remove(file)
   @skipped[file] = why
   @is_spoiled = true
 }

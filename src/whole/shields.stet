@@ -48,11 +48,11 @@ pub fn Folder.may_be_replaced(edit self, name: Name) -> Bool {
 }
 
 fn Folder.quotes(edit self, file: Size, name: Name, is_widely_seen: Bool) -> Bool {
-  owner = @owner(name) else return false
   word = name.local.name
   found = @parsed(file)
   if not found.hints.quoted.has(word) { return false }
 
+  owner = @owner(name) else return false
   is_widely_seen
     or file == name.file
     or found.hints.dotted.has(("", word))
@@ -76,10 +76,13 @@ fn Folder.sets(edit self, use: Use, word: Str) -> Bool {
 fn Folder.may_be_looked_up(edit self, name: Name) -> Bool {
   owner = @owner(name) else return false
   word = name.local.name
-  @may_look_up(owner, word)
-    or owner is :module(path)
-      and @project.files_naming(word).any(file => @reads_from_unknown(file, word))
-      and @is_loose(path)
+  if @may_look_up(owner, word) { return true }
+
+  // Most files may have a word such as `json`, and this saves parsing them.
+  :module(path) = owner else return false
+  if @definition(name)?.sort == :imported and not @is_loose(path) { return false }
+
+  @project.files_naming(word).any(file => @reads_from_unknown(file, word)) and @is_loose(path)
 }
 
 fn Folder.may_look_up(edit self, owner: Meaning, word: Str) -> Bool {
