@@ -57,6 +57,7 @@
 - A constant is followed if it or a name on the way is in capitals, or if it's an enum's member. It isn't followed through `self`, `cls`, a subclass or a decorated class. One that another file sets again isn't followed even in its own file.
 - A name isn't followed where it may be read before it's set, as modules that import one another load.
 - Public functions that only use one another were already unused, and so was what only they use.
+- A mock such as `patch("gates.use_" + which)` shields the names that fit it.
 - A docstring only shields a name if it has `>>>`. An imported name is only shielded by a string of its own file, or by one such as `"views.json"`, or `"json"` in a file that names `views`. Likewise, a file that can't be parsed only shields it by naming its module.
 - A module that's used as a value, as in `register(shop)`, may be looked into, so all its names are shielded, even its private ones in their own file. So are the attributes of a class that's used that way, unless it's an enum. A name that starts with two underscores is always shielded.
 - An attribute of an unknown object, as in `backend.charge`, only shields a top-level `charge` if some file may get hold of its module by data.

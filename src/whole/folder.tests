@@ -114,6 +114,7 @@ test "a name is shielded by a string, or by a file that can't be parsed" {
   expect is_shielded_by(
     each(
       "patch('shop.gates.use_new')",
+      "patch('shop.gates.use_' + which)",
       "log(f'\{a}: use_new failed')",
       "'>>> use_new()'",
       "print use_new",
@@ -121,7 +122,9 @@ test "a name is shielded by a string, or by a file that can't be parsed" {
     )
   )
 
-  expect not is_shielded_by(each("'Calls use_new.'", "is_enabled('use_new')", "print gates"))
+  expect not is_shielded_by(
+    each("'Calls use_new.'", "is_enabled('use_new')", "patch('api.old_' + which)", "print gates")
+  )
 }
 
 test "an unknown object's attribute only shields a name if its module may be that object" {

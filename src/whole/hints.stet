@@ -2,11 +2,12 @@
 part of summary
 
 pub data Hints {
-  quoted: Set<Text> = Set(),          // the words in its strings and class patterns
-  dotted: Set<(Text, Text)> = Set(),  // the pairs in a string such as "a.b", and ("", "a") for "a"
-  stray: Set<Text> = Set(),           // the attributes that aren't part of a reference
-  stray_sets: Set<Text> = Set(),      // those of them that it assigns or deletes
-  is_reflective: Bool = false,        // It may look its own top-level names up.
+  quoted: Set<Text> = Set(),           // the words in its strings and class patterns
+  dotted: Set<(Text, Text)> = Set(),   // the pairs in a string such as "a.b", and ("", "a") for "a"
+  stray: Set<Text> = Set(),            // the attributes that aren't part of a reference
+  stray_sets: Set<Text> = Set(),       // those of them that it assigns or deletes
+  mocked: List<(Text, Pattern)> = [],  // the module and the name of `patch("a.b_" + c)`
+  is_reflective: Bool = false,         // It may look its own top-level names up.
   runs_strings: Bool = false,
 }
 
@@ -22,6 +23,7 @@ fn Source.hints(self, references: Map<Id, Size>) -> Hints {
       hints.add_string(node.text)
     }
 
+    if @computed_mock(id) is some(mock) { hints.mocked.push(mock) }
     if node.kind != :attribute { continue }
 
     if in_references.has(id) {
@@ -33,6 +35,15 @@ fn Source.hints(self, references: Map<Id, Size>) -> Hints {
   }
 
   hints
+}
+
+fn Source.computed_mock(self, call: Id) -> (Text, Pattern)? {
+  [tool, target, ..] = call.children else return none
+  if call.kind != :call or tool.text is not "patch" | "setattr" | "delattr" { return none }
+
+  whole = try lookups.pattern_of(@tree, target)
+  (module, some(start)) = whole.start.cut_last('.') else return none
+  (module.cut_last('.').1 else module, Pattern { start, end: whole.end.cut('.').0 })
 }
 
 // False for a docstring that no doctest runs, and for a switch's name in its check or constant.

@@ -144,6 +144,10 @@ fn Folder.add_handle(edit self, edit audience: Audience, handle: Str) -> List<Us
     if @summary(file) is some(found) {
       named = found.naming(handle).filter(at => found.references[at].names().last() == "{handle}")
       uses += (named + found.naming(summary.nameless)).map(at => Use { file, at })
+      for (module, pattern) in found.hints.mocked {
+        if module == handle { audience.looked_up.add(pattern) }
+      }
+
       continue
     }
 
