@@ -144,3 +144,10 @@ test "a file that can't be parsed shields a wrapper that it names, and is report
   skipped = decisions(listing).filter(message => message.contains("skipped"))
   expect skipped is [only] and only.starts_with("cron.py:1: ")
 }
+
+test "an alias may be a function's own variable" {
+  expect with_gates("def f():\n  g = gates\n  if g.use_new(a): tap()") == "def f():\n  tap()"
+  expect changed(
+    "{names}\n--- views.py\nimport names\ndef f():\n  key = names.KEY\n  if is_enabled(key): tap()"
+  ) == "--- views.py\nimport names\ndef f():\n  tap()"
+}

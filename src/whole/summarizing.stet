@@ -59,8 +59,15 @@ fn Source.is_tracked(self, variable: Variable) -> Bool {
     or checks.is_constant_name(variable.name)
     or variable.bindings.any(id => {
       id.kind == :imported_name
-        or stores.assigned_value(@tree, id) is some(value) and @fetched(value) is not none
+        or stores.assigned_value(@tree, id) is some(value) and @may_be_imported(value)
     })
+}
+
+fn Source.may_be_imported(self, value: Id) -> Bool {
+  if value.kind == :attribute { return @may_be_imported(@tree.child(value, :operand)) }
+
+  variable = @names.variable(value) else return @fetched(value) is not none
+  variable.scope == root or variable.bindings.any(id => id.kind == :imported_name)
 }
 
 // References

@@ -15,7 +15,8 @@ test "a reference says what's done with it" {
     ("is_enabled(shop.cart)", :key),
     ("shop.cart is None", :mention),
     ("register(shop.cart)", :value),
-    ("def f(): local = shop.cart", :value),
+    ("def f(local): local = shop.cart", :value),
+    ("def f(): local = shop.cart", :alias(Local { scope: 0, name: "local" })),
     ("class A: held = shop.cart", :value),
     ("held = shop.cart", :alias(Local { name: "held" })),
     ("from shop import cart as held", :alias(Local { name: "held" })),
