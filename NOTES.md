@@ -62,5 +62,6 @@
 - A module that's used as a value, as in `register(shop)`, may be looked into, so all its names are shielded, even its private ones in their own file. So are the attributes of a class that's used that way, unless it's an enum. A name that starts with two underscores is always shielded.
 - An attribute of an unknown object, as in `backend.charge`, only shields a top-level `charge` if some file may get hold of its module by data.
 - A file that isn't UTF-8 counts as one that can't be parsed. One that's skipped for any other reason shields nothing, but keeps all that it uses.
-- An import also stays, with `this is kept only in case it has side effects`, if its error is caught, if it loads a submodule that a file reads without importing, or if it loads a cycle of imports in which one module reads another's names as it loads. So does a submodule that isn't quiet, in a statement that keeps other names.
+- An import also stays, with `this is kept only in case it has side effects`, if its error is caught, if it loads a module that a file reads from its package or from `sys.modules` without importing it, if what it loads copies a variable that other code sets, or if it loads a cycle of imports in which one module reads another's names as it loads. So does a name that may be imported before it's set, if any file catches the errors of loading that file, and a submodule that isn't quiet, in a statement that keeps other names.
+- `import shop.legacy` imports the name `shop`, so it stays while the file uses any part of `shop`. A name that's imported twice is only set again if the imports differ.
 - An enum isn't quiet if it calls `auto()`, or has a method that runs as its members are made. A relative import of a module that the folder doesn't have isn't quiet either.

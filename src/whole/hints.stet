@@ -2,12 +2,13 @@
 part of summary
 
 pub data Hints {
-  quoted: Set<Text> = Set(),           // the words in its strings and class patterns
-  dotted: Set<(Text, Text)> = Set(),   // the pairs in a string such as "a.b", and ("", "a") for "a"
-  stray: Set<Text> = Set(),            // the attributes that aren't part of a reference
-  stray_sets: Set<Text> = Set(),       // those of them that it assigns or deletes
+  quoted: Set<Text> = Set(),  // the words in its strings and class patterns
+  dotted: Set<(Text, Text)> = Set(),  // the pairs in a string such as "a.b", and ("", "a") for "a"
+  stray: Set<Text> = Set(),  // the attributes that aren't part of a reference
+  stray_sets: Set<Text> = Set(),  // those of them that it assigns or deletes
   mocked: List<(Text, Pattern)> = [],  // the module and the name of `patch("a.b_" + c)`
-  is_reflective: Bool = false,         // It may look its own top-level names up.
+  taken_for_loaded: List<Pattern> = [],  // the modules that it reads from sys.modules
+  is_reflective: Bool = false,  // It may look its own top-level names up.
   runs_strings: Bool = false,
 }
 
@@ -24,6 +25,7 @@ fn Source.hints(self, references: Map<Id, Size>) -> Hints {
     }
 
     if @computed_mock(id) is some(mock) { hints.mocked.push(mock) }
+    if @taken_for_loaded(id) is some(pattern) { hints.taken_for_loaded.push(pattern) }
     if node.kind != :attribute { continue }
 
     if in_references.has(id) {
@@ -35,6 +37,12 @@ fn Source.hints(self, references: Map<Id, Size>) -> Hints {
   }
 
   hints
+}
+
+fn Source.taken_for_loaded(self, id: Id) -> Pattern? {
+  some(:some_module(pattern)) = @fetched(id) else return none
+  is_read = id.children[0].text is "modules" | "get" and id.role != :target
+  if is_read and id.children[1].text is not "__module__" | "__main__" { pattern } else { none }
 }
 
 fn Source.computed_mock(self, call: Id) -> (Text, Pattern)? {

@@ -150,6 +150,8 @@ fn Outlook.leads_to(self, edit code: Folder, take files: Set<Size>, wanted: Size
 // After `import shop`, `shop.legacy` only works if some other import has loaded it.
 fn Outlook.is_read_without_import(self, edit code: Folder, submodule: Size) -> Bool {
   path = code.paths.of_file(submodule)
+  if code.may_be_taken_for_loaded(path) { return true }
+
   name = paths.last_part(path)
   code.project.files_naming(name).any(file => {
     summary =

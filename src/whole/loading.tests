@@ -124,3 +124,15 @@ test "an import stays if it may come too early, and another file catches its err
   expect samples.changed("{views}\n--- names.py\nlive = 1\n{start}\nold = 2\nshow(old)")
     == "--- views.py\nfrom names import live{rest}\nlive"
 }
+
+test "a module stays loaded for a file that looks for it by data" {
+  (code, goes) = each(
+    ("sys.modules['store.mail']", false),
+    ("getattr(store, name)", false),
+    ("sys.modules['store.other']", true),
+    ("import_module('store.mail')", true),
+  )
+
+  expect can_go("import store.mail", "--- store/mail.py\n--- page.py\nimport store, sys\n{code}")
+    == goes
+}

@@ -106,3 +106,15 @@ fn Folder.is_loose(edit self, path: Str) -> Bool {
       holder => @may_look_up(:module(@paths.of_file(holder.file)), holder.local.name)
     )
 }
+
+// Says whether some file may look for a module by data, where it only is once it's been imported.
+pub fn Folder.may_be_taken_for_loaded(edit self, path: Str) -> Bool {
+  if path.has('/') and @may_look_up(:module(paths.parent(path)), paths.last_part(path)) {
+    return true
+  }
+
+  (copy @fetchers).any(file => {
+    @summary(file) is some(found)
+      and found.hints.taken_for_loaded.any(pattern => @paths.may_be_called(path, pattern))
+  })
+}
