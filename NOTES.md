@@ -59,7 +59,7 @@
 - Public functions that only use one another were already unused, and so was what only they use.
 - A mock such as `patch("gates.use_" + which)` shields the names that fit it.
 - A docstring only shields a name if it has `>>>`. An imported name is only shielded by a string of its own file, or by one such as `"views.json"`, or `"json"` in a file that names `views`. Likewise, a file that can't be parsed only shields it by naming its module.
-- A module that's used as a value, as in `register(shop)`, may be looked into, so all its names are shielded, even its private ones in their own file. So are the attributes of a class that's used that way, unless it's an enum. A name that starts with two underscores is always shielded.
+- A module that's used as a value, as in `register(shop)`, or imported by a file that has `eval` or `exec`, may be looked into, so all its names are shielded, even its private ones in their own file. So are the attributes of a class that's used that way, unless it's an enum. A name that starts with two underscores is always shielded.
 - An attribute of an unknown object, as in `backend.charge`, only shields a top-level `charge` if some file may get hold of its module by data.
 - A file that isn't UTF-8 counts as one that can't be parsed. One that's skipped for any other reason shields nothing, but keeps all that it uses.
 - An import also stays, with `this is kept only in case it has side effects`, if its error is caught, if it loads a module that a file reads from its package or from `sys.modules` without importing it, if what it loads copies a variable that other code sets, or if it loads a cycle of imports in which one module reads another's names as it loads. So does a name that may be imported before it's set, if any file catches the errors of loading that file, and a submodule that isn't quiet, in a statement that keeps other names.

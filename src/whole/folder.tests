@@ -123,7 +123,13 @@ test "a name is shielded by a string, or by a file that can't be parsed" {
   )
 
   expect not is_shielded_by(
-    each("'Calls use_new.'", "is_enabled('use_new')", "patch('api.old_' + which)", "print gates")
+    each(
+      "'Calls use_new.'",
+      "is_enabled('use_new')",
+      "patch('api.old_' + which)",
+      "print gates",
+      "eval(gates)",
+    )
   )
 }
 

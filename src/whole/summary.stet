@@ -155,3 +155,10 @@ pub fn Summary.held_by(self, holder: Local) -> List<Size> { @by_holder.get(holde
 pub fn Summary.stars(self) -> List<Size> {
   @naming(nameless).filter(at => @references[at].usage is :star)
 }
+
+// Says whether the file has an import such as `import shop.name`.
+pub fn Summary.imports_by_path(self, name: Str) -> Bool {
+  @references.any(
+    reference => reference.start is :first_part(wanted) and words.mentions(wanted.module, name)
+  )
+}

@@ -65,17 +65,20 @@ fn Folder.add_audience(edit self, edit audience: Audience, owner: Meaning) -> Li
     use = copy uses.key_at(at)
     at += 1
     reference = @reference(use)
+    runs_strings = @parsed(use.file).hints.runs_strings
     if reference.start is :some_module(pattern) and @may_be(:some_module(pattern), owner) {
       audience.is_loose = true
+      if runs_strings { @expose(edit audience, :some_module(pattern)) }
     }
 
     meaning =
       copy @trace(use).meanings.first_where(meaning => @may_be(meaning, owner)) else continue
 
-    @admit(edit audience, use.file)
+    audience.files.add(use.file)
+    if runs_strings { @expose(edit audience, meaning) }
     match reference.usage {
       :lookup(pattern) => { audience.looked_up.add(pattern) }
-      :value | :set => if @is_exposed_as_value(meaning) { audience.looked_up.add(Pattern {}) }
+      :value | :set => @expose(edit audience, meaning)
       :star => heirs.push(:module(@paths.of_file(use.file)))
       :alias(local) if local.scope is none => {
         audience.holders.add(Name { file: use.file, local })
@@ -89,18 +92,10 @@ fn Folder.add_audience(edit self, edit audience: Audience, owner: Meaning) -> Li
   heirs
 }
 
-fn Folder.admit(edit self, edit audience: Audience, file: Size) {
-  audience.files.add(file)
-  if @summary(file)?.hints.runs_strings == true { audience.looked_up.add(Pattern {}) }
-}
-
 // An enum's members can't be set. A module that may be any at all is only taken to be loose.
-fn Folder.is_exposed_as_value(edit self, meaning: Meaning) -> Bool {
-  if meaning is :defined(class) {
-    @lineage(class) != :enum
-  } else {
-    meaning != :some_module(Pattern {})
-  }
+fn Folder.expose(edit self, edit audience: Audience, meaning: Meaning) {
+  is_enum = meaning is :defined(class) and @lineage(class) == :enum
+  if not is_enum and meaning != :some_module(Pattern {}) { audience.looked_up.add(Pattern {}) }
 }
 
 fn Folder.own_name(self, owner: Meaning) -> Text {
@@ -140,10 +135,14 @@ fn Folder.add_handle(edit self, edit audience: Audience, handle: Str) -> List<Us
   audience.handles.add(handle)
   var uses = List<Use>()
   for file in @project.files_naming(handle) {
-    @admit(edit audience, file)
+    audience.files.add(file)
     if @summary(file) is some(found) {
       named = found.naming(handle).filter(at => found.references[at].names().last() == "{handle}")
       uses += (named + found.naming(summary.nameless)).map(at => Use { file, at })
+      if found.hints.runs_strings and found.imports_by_path(handle) {
+        audience.looked_up.add(Pattern {})
+      }
+
       for (module, pattern) in found.hints.mocked {
         if module == handle { audience.looked_up.add(pattern) }
       }
