@@ -37,7 +37,7 @@ A variable that loses its last read keeps its assignment if the value has side e
 | Exit code | Meaning |
 |-|-|
 | 0 | The patch is complete. It may be empty, and there may be decisions. |
-| 1 | A file that may use a switch was skipped, as it isn't UTF-8 or valid Python, a statement's indentation has a form feed or a backslash, or it failed a check below. The patch has the other files. |
+| 1 | A file that may use a switch, or that `--whole` needed, was skipped, as it isn't UTF-8 or valid Python, a statement's indentation has a form feed or a backslash, or it failed a check below. The patch has the other files. |
 | 2 | The command line or the list is wrong, or a file can't be read. There's no patch. |
 | 3 | The patch or the decisions couldn't be written. |
 
@@ -65,7 +65,31 @@ A final value is `True`, `False`, `None`, a number or a string. Each `check` lin
 
 If several lines find the same check, the one whose name has the most parts counts.
 
-A check may name its switch by a constant that the same file sets to a string. A check through any other constant, such as `Flags.ONE_TAP`, stays. It gets the decision `this may check one_tap_checkout` if any assignment to that name in the folder has the switch's name as a whole string in its value, or sets it to just another constant that may check it. To retire those checks, list `ONE_TAP = True` as well. A constant that's computed, as by `HOLIDAY + "_sale"`, or that's set outside the folder, isn't recognized, and its checks aren't reported.
+A check may name its switch by a constant that the same file sets to a string. Without `--whole`, a check through any other constant, such as `Flags.ONE_TAP`, stays. It gets the decision `this may check one_tap_checkout` if any assignment to that name in the folder has the switch's name as a whole string in its value, or sets it to another constant that may check it, alone or as a choice by `if`, `and` or `or`. To retire those checks, use `--whole`, or list `ONE_TAP = True` as well. A constant that's computed, as by `HOLIDAY + "_sale"`, or that's set outside the folder, isn't recognized, and its checks aren't reported.
+
+## Following a switch across files
+
+    out/retire --whole example/switches.txt example/app > retire.patch
+
+`--whole` is your promise that nothing outside the folder uses its names: no other service, script, template or configuration file. The command can't check that. With it:
+
+- **Constants are followed.** A check is retired if its constant leads, through any imports and aliases, to a single assignment of just the switch's name, at a module's top level or in a top-level class. An enum's member counts, with or without `.value`.
+- **Wrappers are followed.** A top-level function or variable that the switches settle is followed into every file, to any depth, so `if use_new_checkout(user):` is lifted too. Calls among the arguments still run.
+- **What becomes unused goes.** A top-level function or variable goes when the patch takes its last use in the folder, and so does whatever only it used. Each public one gets the decision `NAME was removed, as nothing in the folder uses it now`, so read those against your promise. A public function that nothing used before is an entry point, and stays with all that it calls. Classes, their attributes and methods, and parameters are treated as they are without the option. No file is deleted, even if it ends up empty.
+- **So do imports.** A name that loses its last use goes from its statement. A `*` stays, and so does an import that was already unused, with what it imports. A whole statement only goes if all that it loads is quiet, apart from the importer's own packages. Otherwise it stays whole, keeps what it imports, and gets `this is kept only in case it has side effects`.
+
+A library is taken to be quiet. A module of the folder is quiet if, once patched, it has only these, none with side effects: a docstring, quiet imports, undecorated functions, assignments to plain names, and undecorated classes of such things, with no base unless they're enums. Even a quiet import stays if the order of loading may matter, as in some cycles of imports.
+
+A name is **shielded**, and so neither followed nor removed, if it has a decorator, or if any file sets it again, may look it up by data, or names it in a string, as a mock or `__all__` does. A file that can't be parsed and has the name shields it too, and is reported as skipped. Where it's uncertain what an import means, nothing is followed, and nothing that it may mean is removed. What stays is reported as it is without the option.
+
+Its limits:
+- Shields are cautious. `register(shop)` shields all of that module, and one `getattr(import_module(a), b)` shields every module of the folder. The decisions don't say what shielded a name.
+- Imports are worked out from the files' names. If the folder is itself a package that the code imports by name, give it by that name, and not as `.`.
+- A module that's loaded from a path, as by `runpy` or `spec_from_file_location`, or that's reached through a frame or a function's `__globals__`, isn't seen. Nor is code in the links and folders that are passed over.
+- A library's import that does something, or that loads a submodule for another file's use, goes like any other once the patch takes its last use.
+- Code that failed for a missing name, as in a cycle of imports, may get further once it's patched.
+
+NOTES.md has the details.
 
 ## What's proved, and what isn't
 
@@ -80,22 +104,26 @@ A check may name its switch by a constant that the same file sets to a string. A
 
 Those proofs are about a model of Python's operators, in src/logic.stet. Finding which operands are settled or have side effects, and writing the result back as text, are only tested.
 
+It's also proved that when `--whole` chooses among the names that might go, each use that was found of a chosen name is inside another chosen name, and that no larger choice would do. Finding those names and their uses, and removing them from the text, are only tested.
+
 **Checked on every run.** A file that fails one of these is skipped and reported:
 1. Its new text is valid Python, and no comment at its top names an encoding that would change it.
 2. Each comment on or directly above a surviving line of code is still there, whole. The check has its own code for finding a comment's line, but it trusts the rewriter's record of where each byte came from.
 3. A second run on that text, with the rest of the folder as this run saw it, would change nothing.
 4. If it still has a listed check, a real second run on the whole patched folder doesn't change it. That no other file can have work left is only tested.
+5. With `--whole`, it has lost each use that was found of a name that goes. If a file is skipped after others may have counted on its changes, the run starts again and leaves that file as it is.
 
 It's proved that a file gets no new text unless checks 2 and 3 were given that very text and passed it, with check 2 comparing it to the file as it was read. They see it without its byte order mark, and with an end to its last line. That proof stops at the text: that the checks are right, that files pass them, and that the patch has that text are only tested.
 
 The runtime lets the command read only its two arguments, and write no file.
 
-**Only tested:** all the rest, including lifting branches, following and removing variables and helpers, leaving unused code alone, keeping the comments below a statement, keeping the docstrings, finding constants, properties, descriptors and lookups in other files, the decisions and the patch. Besides the examples in src/*.tests, these scripts run the built program:
+**Only tested:** all the rest, including lifting branches, following and removing variables and helpers, leaving unused code alone, keeping the comments below a statement, keeping the docstrings, finding constants, properties, descriptors and lookups in other files, the rest of `--whole`, the decisions and the patch. Besides the examples in src/*.tests, these scripts run the built program:
 
 | Script | What it asks |
 |-|-|
 | test/behavior.py | Python runs generated programs before and after the patch, and their calls, pauses and results have to match. They have classes, private methods, nested functions, async code, and files that use one another's private names. Each check that stays has to be reported at its own line. With their checks already written as literals, they have to keep every byte. |
 | test/cleanup.py | Each generated program comes with what it has to become. Dead branches have to be gone, with the variables, helpers and parameters that only they used. Code that was already unused, or that another file uses, has to stay. |
+| test/whole.py | With `--whole`, Python starts each module of generated programs in turn, before and after the patch, and their calls have to match. They have packages, each kind of import, cycles, side effects and lookups. Those with none of the last three have to lose all their dead code. |
 | test/properties.py | Python runs classes whose properties read one another, in one file and spread over several, before and after the patch. |
 | test/descriptors.py | The same, for each way to give a class a descriptor or a cached property. Without the `__get__`, the read has to go. |
 | test/dropping.py | Python runs each kind of call or caught error, in each place that a rule drops code from, before and after the patch. |
@@ -106,9 +134,12 @@ The runtime lets the command read only its two arguments, and write no file.
 | test/docstrings.py | Whichever rule brings a string to the top of a body, Python has to find the same docstrings, and no `pass` may be needless. |
 | test/run.sh | Both `git apply` and `patch` take the patch, even with odd file names and line endings. Losing the decisions is an error. |
 | test/large.py | A million lines, few of which have switches, and some files of extreme shapes come out as expected. |
+| test/whole_large.py | The same with `--whole`, for a module that 600 files use, and chains that are 200 deep. |
 
-All but the last also ask that a second run changes nothing. The first three draw 300 programs each, and take a count and a first seed for a longer run. `slow/pythons.sh FOLDER...` runs all the tests with other Pythons, and they pass with 3.11, 3.12 and 3.13.
+All but the last two also ask that a second run changes nothing. The first three draw 300 programs each and the fourth 60, and they take a count and a first seed for a longer run. `slow/pythons.sh FOLDER...` runs all the tests with other Pythons, and they passed with 3.11, 3.12 and 3.13 before `--whole` was added. Since then, they've only been run with 3.11.
 
 The million lines take about 3 to 5 seconds. The time goes on files that change, at about 4,000 of their lines a second, and on files that check any other switch, define a property or a descriptor whose name those read, or may look into one of their modules, at about 25,000. Python's own library, with 860,000 lines and a check in 23 of its files, takes about 10 seconds. It grows with the square of a few things: 8,000 reads of a variable in one block take 10 seconds, 20,000 operands in one condition take 6, and three private helpers whose names 1,000 files with checks share add 4.
+
+`--whole` also parses the files that name what it may follow or remove, or its module. whole_large.py takes about 4 seconds, and 18 with chains that are 1,000 deep. On 300,000 lines of Python's own library, it took 58 seconds where a plain run took 39.
 
 Reading a property that calls, assigns, raises or asserts something counts as a call, in whichever file of the folder it's defined. So does reading a `cached_property`, or a name that a class's body sets to one of the folder's descriptors, as in `customer = Fetch()` where `Fetch` has a `__get__`. These aren't seen, so a read of one can be dropped with its condition: `__getattr__`, a library's properties and descriptors, and a descriptor that a plain function returns or that's put on a class from outside its body. NOTES.md says what else is assumed about side effects, and what's left to a person.
