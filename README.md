@@ -140,6 +140,6 @@ All but the last two also ask that a second run changes nothing. The first three
 
 The million lines take about 3 to 5 seconds. The time goes on files that change, at about 4,000 of their lines a second, and on files that check any other switch, define a property or a descriptor whose name those read, or may look into one of their modules, at about 25,000. Python's own library, with 860,000 lines and a check in 23 of its files, takes about 10 seconds. It grows with the square of a few things: 8,000 reads of a variable in one block take 10 seconds, 20,000 operands in one condition take 6, and three private helpers whose names 1,000 files with checks share add 4.
 
-`--whole` also parses the files that name what it may follow or remove, or its module. whole_large.py takes about 4 seconds, and 18 with chains that are 1,000 deep. On 300,000 lines of Python's own library, it took 58 seconds where a plain run took 39.
+`--whole` also parses the files that name what it may follow or remove, or its module. whole_large.py takes about 4 seconds, and 18 with chains that are 1,000 deep. On 300,000 lines of Python's own library, with checks planted throughout, it takes about 60 seconds where a plain run takes 35.
 
 Reading a property that calls, assigns, raises or asserts something counts as a call, in whichever file of the folder it's defined. So does reading a `cached_property`, or a name that a class's body sets to one of the folder's descriptors, as in `customer = Fetch()` where `Fetch` has a `__get__`. These aren't seen, so a read of one can be dropped with its condition: `__getattr__`, a library's properties and descriptors, and a descriptor that a plain function returns or that's put on a class from outside its body. NOTES.md says what else is assumed about side effects, and what's left to a person.
