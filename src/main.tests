@@ -570,7 +570,7 @@ test "a check through a constant that's set to another is reported" with scenari
 fn expect_listing(command: Str, list: Str, app: Str, expected: CommandResult) {
   listed: [(Str, [u8]); 1] = [("list", list)]
   scenarios.run(main, autostart: false, files: listed, () => {
-    for file in samples.project_of(app).files { write_file("app/{file.name}", file.contents) }
+    for file in samples.files_of(app) { write_file("app/{file.name}", file.contents) }
     result = run_command(command)
     expect result.exit_code == expected.exit_code and result.stdout == expected.stdout
     expect result.stderr.contains(expected.stderr)
@@ -906,4 +906,88 @@ test "a constant that chooses is reported without the option" with scenarios {
 
   decision = "views.py:3: this may check new_checkout"
   expect_listing("list app", "new_checkout = True\n", app, CommandResult { stderr: decision })
+}
+
+const two_switches = "new_checkout = True\nprofiling = False\n"
+
+test "a setting that a file reads through a library stays" with scenarios {
+  app = """
+    --- shop/__init__.py
+    --- shop/old.py
+    from shop.settings import OLD_URL, TIMEOUT
+
+    def pay():
+        if not is_enabled("new_checkout"):
+            return post(OLD_URL, TIMEOUT)
+        return tap()
+    --- shop/settings.py
+    TIMEOUT = 3
+    OLD_URL = "https://old"
+    --- shop/views.py
+    from django.conf import settings
+
+    def fetch():
+        return get(settings.TIMEOUT)
+    """
+
+  stdout = """
+    --- a/shop/old.py
+    +++ b/shop/old.py
+    @@ -1,6 +1,2 @@
+    -from shop.settings import OLD_URL, TIMEOUT
+    -
+     def pay():
+    -    if not is_enabled("new_checkout"):
+    -        return post(OLD_URL, TIMEOUT)
+         return tap()
+    --- a/shop/settings.py
+    +++ b/shop/settings.py
+    @@ -1,2 +1 @@
+     TIMEOUT = 3
+    -OLD_URL = "https://old"
+
+    """
+
+  stderr = "shop/settings.py:2: OLD_URL was removed, as nothing in the folder uses it now"
+  expect_listing("--whole list app", two_switches, app, CommandResult { stdout, stderr })
+}
+
+test "such a setting is still followed" with scenarios {
+  app = """
+    --- shop/__init__.py
+    --- shop/pay.py
+    from shop.settings import ONE_TAP
+
+    def pay():
+        if ONE_TAP:
+            tap()
+    --- shop/settings.py
+    ONE_TAP = is_enabled("new_checkout")
+    --- shop/views.py
+    from django.conf import settings
+
+    def fetch():
+        return get(settings.ONE_TAP)
+    """
+
+  stdout = """
+    --- a/shop/pay.py
+    +++ b/shop/pay.py
+    @@ -1,5 +1,2 @@
+    -from shop.settings import ONE_TAP
+    -
+     def pay():
+    -    if ONE_TAP:
+    -        tap()
+    +    tap()
+    --- a/shop/settings.py
+    +++ b/shop/settings.py
+    @@ -1 +1 @@
+    -ONE_TAP = is_enabled("new_checkout")
+    +ONE_TAP = True
+
+    """
+
+  stderr = "shop/settings.py:1: this is now always True"
+  expect_listing("--whole list app", two_switches, app, CommandResult { stdout, stderr })
 }

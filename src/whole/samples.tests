@@ -13,15 +13,19 @@ pub fn switches() -> Frozen<Switches> {
 // ON and OFF stand for checks.
 pub fn project_of(listing: Str) -> Frozen<Project> {
   text = listing.replace("ON", "is_enabled('on')").replace("OFF", "is_enabled('off')")
+  Frozen.of(Project(files_of(text)))
+}
+
+pub fn files_of(listing: Str) -> List<File> {
   var files = List<File>()
-  for line in text.lines() {
+  for line in listing.lines() {
     match line.strip_prefix("--- ") {
       some(name) => files.push(File { name, contents: [] })
       none => files[files.size - 1].contents.extend("{line}\n")
     }
   }
 
-  Frozen.of(Project(files))
+  files
 }
 
 fn whole() -> Whole { Whole { folder_name: "app" } }
