@@ -185,7 +185,7 @@ def problem(author, before, after):
         return "code that was already unused has gone"
     if re.search(r"log\(([1-9]\d*)\)(?!  # beside \1\.)", after):
         return "a comment has gone"
-    if author.is_tidy and (left := re.search(r"is_enabled|dead|old_\w+|gate_\w+", after)):
+    if author.is_tidy and (left := re.search(r"is_enabled|dead|old_\w+|OLD_\w+|gate_\w+", after)):
         return f"{left[0]} is left"
     for first in author.modules:
         (expected, old_error), (found, error) = (run(folder, author.modules, first) for folder in ("old", "new"))
@@ -196,10 +196,10 @@ def problem(author, before, after):
             return f"starting {first} differs:\n{expected} {old_error!r}\n{found} {error!r}"
 
 
-def main(count=60, first_seed=0):
+def main(count=60, first_seed=0, kind=Author):
     sys.dont_write_bytecode = True
     Path("list").write_text("on = True\noff = False\n")
-    authors = [Author(seed) for seed in range(first_seed, first_seed + count)]
+    authors = [kind(seed) for seed in range(first_seed, first_seed + count)]
     files = all_files(author.program() for author in authors)
     write("old", files)
     texts, _ = patched("new", files, options=["--whole"])
@@ -213,4 +213,5 @@ def main(count=60, first_seed=0):
     assert (again := retire("new", options=["--whole"])[0]) == b"", f"a second run changed something:\n{again.decode()}"
 
 
-main(*map(int, sys.argv[1:]))
+if __name__ == "__main__":
+    main(*map(int, sys.argv[1:]))
