@@ -12,7 +12,7 @@
 5. A second run changes nothing.
 6. Every use of a listed switch is either retired or reported. A check through a constant that the folder sets to a listed switch's name, or to another such constant or a choice of them, is retired, or reported at its own line.
 7. The command changes no file. Its patch applies cleanly, and leaves valid Python.
-8. No file, even a skipped one, is left importing or using a name that the patch removed.
+8. No file, even a skipped one, is left importing or using a name that the patch removed. With `--whole`, that goes for a variable in capitals that it reads as a library's attribute too.
 
 ## Other rules
 - A check in code that was already unused is retired too. "Left alone" means that such code isn't removed for being unused.
@@ -65,3 +65,5 @@
 - An import also stays, with `this is kept only in case it has side effects`, if its error is caught, if it loads a module that a file reads from its package or from `sys.modules` without importing it, if what it loads copies a variable that other code sets, or if it loads a cycle of imports in which one module reads another's names as it loads. So does a name that may be imported before it's set, if any file catches the errors of loading that file, and a submodule that isn't quiet, in a statement that keeps other names.
 - `import shop.legacy` imports the name `shop`, so it stays while the file uses any part of `shop`. A name that's imported twice is only set again if the imports differ.
 - An enum isn't quiet if it calls `auto()`, or has a method that runs as its members are made. A relative import of a module that the folder doesn't have isn't quiet either.
+- A library's attribute is one that's read after a dot, from whatever an import or `import_module` may get from a library, even through aliases and the folder's other modules. Only assigning it isn't a read, and nor is `from vendor import LIMIT`. A read keeps a private variable or a function in capitals too, and a name that an import gives by `as`, but no other import.
+- Such a read keeps nothing if it's in a definition that goes, even the variable's own, as in `LIMIT = settings.LIMIT`. Losing it never makes a name go that nothing else used.

@@ -71,7 +71,7 @@ A check may name its switch by a constant that the same file sets to a string. W
 
     out/retire --whole example/switches.txt example/app > retire.patch
 
-`--whole` is your promise that nothing outside the folder uses its names: no other service, script, template or configuration file. The command can't check that. With it:
+`--whole` is your promise that nothing outside the folder uses its names: no other service, script, template or configuration file, and no library or framework, since those are outside the folder too. The command can't check that. With it:
 
 - **Constants are followed.** A check is retired if its constant leads, through any imports and aliases, to a single assignment of just the switch's name, at a module's top level or in a top-level class. An enum's member counts, with or without `.value`.
 - **Wrappers are followed.** A top-level function or variable that the switches settle is followed into every file, to any depth, so `if use_new_checkout(user):` is lifted too. Calls among the arguments still run.
@@ -79,6 +79,11 @@ A check may name its switch by a constant that the same file sets to a string. W
 - **So do imports.** A name that loses its last use goes from its statement. A `*` stays, and so does an import that was already unused, with what it imports. A whole statement only goes if all that it loads is quiet, apart from the importer's own packages. Otherwise it stays whole, keeps what it imports, and gets `this is kept only in case it has side effects`.
 
 A library is taken to be quiet. A module of the folder is quiet if, once patched, it has only these, none with side effects: a docstring, quiet imports, undecorated functions, assignments to plain names, and undecorated classes of such things, with no base unless they're enums. Even a quiet import stays if the order of loading may matter, as in some cycles of imports.
+
+A framework may load a module by its name, and read its settings. The files can't show all that it reads, but these names **count as used**:
+- A top-level variable in capitals, in any module, if any file reads that name as an attribute of anything imported from a library, as `settings.TIMEOUT` does after `from django.conf import settings`.
+
+Such a name stays, with all that it uses. It's still followed, and another file's import of it still goes. This goes by the folder as it's patched, so a dead branch keeps nothing.
 
 A name is **shielded**, and so neither followed nor removed, if it has a decorator, or if any file sets it again, may look it up by data, or names it in a string, as a mock or `__all__` does. A file that can't be parsed and has the name shields it too, and is reported as skipped. Where it's uncertain what an import means, nothing is followed, and nothing that it may mean is removed. What stays is reported as it is without the option.
 
@@ -124,6 +129,7 @@ The runtime lets the command read only its two arguments, and write no file.
 | test/behavior.py | Python runs generated programs before and after the patch, and their calls, pauses and results have to match. They have classes, private methods, nested functions, async code, and files that use one another's private names. Each check that stays has to be reported at its own line. With their checks already written as literals, they have to keep every byte. |
 | test/cleanup.py | Each generated program comes with what it has to become. Dead branches have to be gone, with the variables, helpers and parameters that only they used. Code that was already unused, or that another file uses, has to stay. |
 | test/whole.py | With `--whole`, Python starts each module of generated programs in turn, before and after the patch, and their calls have to match. They have packages, each kind of import, cycles, side effects and lookups. Those with none of the last three have to lose all their dead code. |
+| test/frameworks.py | The same, with a library that loads those modules by name. The settings that are read through it have to keep their values, and those that only dead code reads have to go. |
 | test/properties.py | Python runs classes whose properties read one another, in one file and spread over several, before and after the patch. |
 | test/descriptors.py | The same, for each way to give a class a descriptor or a cached property. Without the `__get__`, the read has to go. |
 | test/dropping.py | Python runs each kind of call or caught error, in each place that a rule drops code from, before and after the patch. |
@@ -136,7 +142,7 @@ The runtime lets the command read only its two arguments, and write no file.
 | test/large.py | A million lines, few of which have switches, and some files of extreme shapes come out as expected. |
 | test/whole_large.py | The same with `--whole`, for a module that 600 files use, and chains that are 200 deep. |
 
-All but the last two also ask that a second run changes nothing. The first three draw 300 programs each and the fourth 60, and they take a count and a first seed for a longer run. `slow/pythons.sh FOLDER...` runs all the tests with other Pythons, and they passed with 3.11, 3.12 and 3.13 before `--whole` was added. Since then, they've only been run with 3.11.
+All but the last two also ask that a second run changes nothing. The first three draw 300 programs each and the next two 60, and they take a count and a first seed for a longer run. `slow/pythons.sh FOLDER...` runs all the tests with other Pythons, and they passed with 3.11, 3.12 and 3.13 before `--whole` was added. Since then, they've only been run with 3.11.
 
 The million lines take about 3 to 5 seconds. The time goes on files that change, at about 4,000 of their lines a second, and on files that check any other switch, define a property or a descriptor whose name those read, or may look into one of their modules, at about 25,000. Python's own library, with 860,000 lines and a check in 23 of its files, takes about 10 seconds. It grows with the square of a few things: 8,000 reads of a variable in one block take 10 seconds, 20,000 operands in one condition take 6, and three private helpers whose names 1,000 files with checks share add 4.
 

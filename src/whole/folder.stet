@@ -1,10 +1,12 @@
 // Answers questions about the folder as one program. Parsing is slow, so a file is only parsed once
 // a question needs it.
 part history
+part libraries
 part links
 part shields
 part uses
 
+import ../checks
 import ../draft { Draft }
 import ../lookups { Pattern }
 import ../privacy

@@ -16,6 +16,7 @@ pub data Trace {
   missing: Set<Text> = Set(),  // the names that it can't find
   is_forked: Bool = false,     // Somewhere on the way, it may mean several things.
   may_be_unbound: Bool = false,
+  library_attributes: Set<Text> = Set(),  // those that it may read from a library's object
 }
 
 // Returns none if it's uncertain.
@@ -24,7 +25,19 @@ pub fn Trace.meaning(self) -> Meaning? {
 }
 
 // `found` has what each variable holds, and is empty for one that's still being followed.
-type Search { trace: Trace = Trace {}, found: Map<Name, List<Meaning>> = Map() }
+type Search {
+  trace: Trace = Trace {},
+  found: Map<Name, List<Meaning>> = Map(),
+  may_have_fetched_library: Bool = false,  // as `import_module("django.conf")` does
+}
+
+fn Search.may_be_from_library(self, meaning: Meaning) -> Bool {
+  match meaning {
+    :library(path) => not path.starts_with("builtins.")
+    :some_module(_) | :unknown => @may_have_fetched_library
+    else => false
+  }
+}
 
 fn Search.distinct(edit self, meanings: [Meaning]) -> List<Meaning> {
   distinct = Set.of(meanings).into_list()
@@ -60,11 +73,19 @@ fn Folder.follow(edit self, edit search: Search, use: Use) -> List<Meaning> {
     :imported(wanted) => @imported(wanted, use.file, is_first_part: false)
     :first_part(wanted) => @imported(wanted, use.file, is_first_part: true)
     :own_module => [:module(@paths.of_file(use.file))]
-    :some_module(pattern) => [:some_module(pattern)]
+    :some_module(pattern) => {
+      package = Import { module: pattern.start.cut('.').0 }
+      if @paths.targets(package, use.file).may_be_library { search.may_have_fetched_library = true }
+      [:some_module(pattern)]
+    }
   }
 
-  for name in reference.attributes {
+  for at, name in reference.attributes {
     owners = search.distinct(meanings)
+    if reference.reads_attribute(at) and owners.any(owner => search.may_be_from_library(owner)) {
+      search.trace.library_attributes.add(name)
+    }
+
     meanings = owners.flat_map(owner => @attribute(edit search, owner, name))
   }
 

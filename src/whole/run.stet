@@ -1,6 +1,7 @@
 // Retires the switches in a folder that's the whole program. The rules still work on one file at a
 // time. This gives them advice from the other files, again and again, until there's no more.
 import ../facts { Settled }
+import ../lookups { Pattern }
 import ../privacy { Place }
 import ../project { Project }
 import ../results { Outcome }
@@ -169,6 +170,11 @@ fn Run.job(edit self, file: Size, given: Advice) -> Job {
   var place = Place { project: @folder.project, file }
   if given != Advice {} or @folder.definitions.constants.holders.has(file) {
     place.looked_up = @folder.looked_up(file)
+
+    // The rules for one file would remove these by themselves.
+    for name in @folder.private_settings(file) {
+      place.looked_up.add(Pattern { start: name, end: name })
+    }
   }
 
   Job { switches: @folder.switches, place, advice: given, is_whole: true }

@@ -50,6 +50,7 @@ pub data Reference {
   start: Start,
   attributes: List<Text>,
   usage: Usage,
+  is_read: Bool,   // False if it's only assigned.
   is_bound: Bool,  // The variable that it starts with is sure to be the one meant, and to be set.
   runs_at_load: Bool,
   is_caught: Bool,       // The code expects that it may be missing.
@@ -145,6 +146,11 @@ pub fn Reference.names(self) -> List<Text> {
   }
 
   [first] + @attributes
+}
+
+// Says whether it reads this attribute after a dot.
+pub fn Reference.reads_attribute(self, at: Size) -> Bool {
+  @start is not :imported(_) and (@is_read or at < @attributes.size - 1)
 }
 
 // Returns the positions of the references that are written with this name.

@@ -52,6 +52,12 @@ pub fn removals(
 
 fn needs_of(edit code: Folder, name: Name) -> List<Need> {
   code.uses_by_others(name).map(use => Need { name, holders: code.holders(use) })
+    + library_needs(edit code, name)
+}
+
+// What makes a name count as used by a library may itself go, with the definition that holds it.
+fn library_needs(edit code: Folder, name: Name) -> List<Need> {
+  code.library_reads(name).map(use => Need { name, holders: code.holders(use) })
 }
 
 fn Sweep.gather(edit self, edit code: Folder, take waiting: List<Name>) {
@@ -93,7 +99,13 @@ fn Sweep.holders_that_may_go(self, edit code: Folder, name: Name) -> List<Name>?
     if not holders.any(holder => @going.has(holder)) { found.push(try holders.last()) }
   }
 
-  if code.was_used(name) { found } else { none }
+  if not code.was_used(name) { return none }
+
+  for need in library_needs(edit code, name) {
+    if not need.holders.any(holder => @going.has(holder)) { found.push(try need.holders.last()) }
+  }
+
+  found
 }
 
 // A variable only goes once nothing reads it, so it stays if its value leads to a reader.
@@ -157,7 +169,7 @@ fn Sweep.as_advice(self, edit code: Folder) -> Map<Size, Advice> {
       own.announced[name.local.name] = definition.offsets[0]
     }
 
-    for use in code.uses(name) {
+    for use in code.uses(name) + code.library_reads(name) {
       news.get_or_insert(use.file, Advice {}).doomed.add(code.reference(use).site)
     }
   }

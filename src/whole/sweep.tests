@@ -156,3 +156,78 @@ test "a wrapper that imports its constant leaves nothing behind" {
   expect changed(listing)
     == "--- views.py\ndef pay():\n  if free: skip()\n  else: tap()\n--- gates.py\n--- names.py"
 }
+
+// Says whether a setting stays, once a dead branch has lost its use of it.
+fn keeps_setting(other: Str, setting: Str = "LIMIT = BASE", name: Str = "LIMIT") -> Bool {
+  listing = """
+    --- old.py
+    from shop import {name}
+    if OFF: {name}
+    --- shop.py
+    BASE = 1
+    {setting}
+    --- relay.py
+    from vendor import settings
+    --- other.py
+    {other}
+    """
+
+  result = changed(listing)
+  expect result.starts_with("--- old.py") and not result.contains("from shop import {name}")
+  not result.contains("--- shop.py")
+}
+
+test "a variable in capitals stays, with all that it uses, if it's read through a library" {
+  (start, settings) = each(
+    ("from vendor import settings", "settings"),
+    ("import vendor.conf", "vendor.conf.settings"),
+    ("from vendor import *", "settings"),
+    ("import relay\nsame = relay.settings", "same"),
+    ("same = import_module('vendor').settings", "same"),
+  )
+
+  code = each("log(X.LIMIT)", "def _idle(): X.LIMIT.seconds = 1", "X.LIMIT += 1", "f'\{X.LIMIT}'")
+  expect keeps_setting("{start}\n{code.replace("X", settings)}")
+}
+
+test "any other attribute keeps nothing" {
+  expect not keeps_setting(
+    each(
+      "order.LIMIT",
+      "def f(self): self.LIMIT",
+      "import vendor\nvendor.LIMIT = 1",
+      "import vendor\nclass A: LIMIT = 1\nA.LIMIT",
+      "from vendor import LIMIT\nlog(LIMIT)",
+      "import_module('relay').LIMIT",
+    )
+  )
+  expect not keeps_setting("import vendor\nvendor.limit", "limit = BASE", "limit")
+}
+
+test "an import only counts as such a variable if it gives a new name" {
+  expect keeps_setting("import vendor\nvendor.LIMIT", "from base import FIRST as LIMIT")
+  expect not keeps_setting("import vendor\nvendor.LIMIT", "from base import LIMIT")
+}
+
+test "a private variable stays too, even if its own file reads it through a library" {
+  expect keeps_setting("import vendor\nvendor._LIMIT", "_LIMIT = BASE", "_LIMIT")
+
+  own = "--- shop.py\nimport vendor\n_NEW = ON\nif _NEW: log(vendor._NEW)"
+  expect changed(own) == "--- shop.py\nimport vendor\n_NEW = True\nlog(vendor._NEW)"
+  expect changed(own.replace("if _NEW", "if not _NEW")) == "--- shop.py"
+}
+
+test "a read through a library keeps nothing if the patch takes it away" {
+  code = each(
+    "if OFF: vendor.LIMIT",
+    "def old(): vendor.LIMIT\nif OFF: old()",
+    "LIMIT = vendor.LIMIT\nif OFF: LIMIT",
+  )
+
+  expect not keeps_setting("import vendor\n{code}")
+}
+
+test "nor does it make a variable go that was already unused" {
+  expect changed("--- shop.py\nLIMIT = 1\n--- old.py\nimport vendor\nif OFF: vendor.LIMIT")
+    == "--- old.py"
+}
