@@ -991,3 +991,150 @@ test "such a setting is still followed" with scenarios {
   stderr = "shop/settings.py:1: this is now always True"
   expect_listing("--whole list app", two_switches, app, CommandResult { stdout, stderr })
 }
+
+test "a module that a string names keeps its settings" with scenarios {
+  app = """
+    --- manage.py
+    import os
+
+    os.environ.setdefault("DJANGO_SETTINGS_MODULE", "shop.settings")
+    --- shop/__init__.py
+    --- shop/settings.py
+    MIDDLEWARE = ["vendor.csrf"]
+    if is_enabled("profiling"):
+        MIDDLEWARE += ["vendor.profile"]
+    """
+
+  stdout = """
+    --- a/shop/settings.py
+    +++ b/shop/settings.py
+    @@ -1,3 +1 @@
+     MIDDLEWARE = ["vendor.csrf"]
+    -if is_enabled("profiling"):
+    -    MIDDLEWARE += ["vendor.profile"]
+
+    """
+
+  expect_listing("--whole list app", two_switches, app, CommandResult { stdout })
+}
+
+test "it keeps those that it imports by `*` too, but no private one" with scenarios {
+  app = """
+    --- manage.py
+    import os
+
+    os.environ.setdefault("DJANGO_SETTINGS_MODULE", "shop.settings.dev")
+    --- shop/__init__.py
+    --- shop/settings/__init__.py
+    --- shop/settings/base.py
+    INSTALLED_APPS = ["vendor.auth"]
+    --- shop/settings/dev.py
+    from .base import *
+    _TOOLS = ["vendor.profile"]
+    DEBUG = True
+    if is_enabled("profiling"):
+        INSTALLED_APPS.extend(_TOOLS)
+    """
+
+  stdout = """
+    --- a/shop/settings/dev.py
+    +++ b/shop/settings/dev.py
+    @@ -1,5 +1,2 @@
+     from .base import *
+    -_TOOLS = ["vendor.profile"]
+     DEBUG = True
+    -if is_enabled("profiling"):
+    -    INSTALLED_APPS.extend(_TOOLS)
+
+    """
+
+  expect_listing("--whole list app", two_switches, app, CommandResult { stdout })
+}
+
+test "a module that it imports whole still loses its old code" with scenarios {
+  app = """
+    --- manage.py
+    import os
+
+    os.environ.setdefault("DJANGO_SETTINGS_MODULE", "shop.settings")
+    --- shop/__init__.py
+    --- shop/settings.py
+    INSTALLED_APPS = ["shop"]
+    ROOT_URLCONF = "shop.urls"
+    --- shop/urls.py
+    from . import views
+
+    urlpatterns = [views.pay]
+    if not is_enabled("new_checkout"):
+        urlpatterns.append(views.pay_v1)
+    --- shop/views.py
+    def pay_v1(request):
+        return swipe(request)
+    def pay(request):
+        return tap(request)
+    """
+
+  stdout = """
+    --- a/shop/urls.py
+    +++ b/shop/urls.py
+    @@ -1,5 +1,3 @@
+     from . import views
+    {" "}
+     urlpatterns = [views.pay]
+    -if not is_enabled("new_checkout"):
+    -    urlpatterns.append(views.pay_v1)
+    --- a/shop/views.py
+    +++ b/shop/views.py
+    @@ -1,4 +1,2 @@
+    -def pay_v1(request):
+    -    return swipe(request)
+     def pay(request):
+         return tap(request)
+
+    """
+
+  stderr = "shop/views.py:1: pay_v1 was removed, as nothing in the folder uses it now"
+  expect_listing("--whole list app", two_switches, app, CommandResult { stdout, stderr })
+}
+
+test "a switch's name, and a read in a dead branch, keep nothing" with scenarios {
+  app = """
+    --- names.py
+    class Flag:
+        SLOW = "profiling"
+        NOTE = "profiling is over"
+    --- profiling.py
+    RATE = 5
+    DEPTH = 2
+    --- views.py
+    import profiling
+    from django.conf import settings
+
+    def pay():
+        if is_enabled("profiling"):
+            sample(profiling.RATE, settings.RATE)
+        return tap()
+    """
+
+  stdout = """
+    --- a/profiling.py
+    +++ b/profiling.py
+    @@ -1,2 +1 @@
+    -RATE = 5
+     DEPTH = 2
+    --- a/views.py
+    +++ b/views.py
+    @@ -1,7 +1,2 @@
+    -import profiling
+    -from django.conf import settings
+    -
+     def pay():
+    -    if is_enabled("profiling"):
+    -        sample(profiling.RATE, settings.RATE)
+         return tap()
+
+    """
+
+  stderr = "profiling.py:1: RATE was removed, as nothing in the folder uses it now"
+  expect_listing("--whole list app", two_switches, app, CommandResult { stdout, stderr })
+}
