@@ -15,17 +15,31 @@ class Settings:
         return getattr(importlib.import_module(HOMES[name]), name)
 
 
+def public_names(path):
+    """Leaves out submodules, which a package only has if they happen to have been loaded."""
+    return sorted(
+        (name, value if isinstance(value, (bool, int, str, list)) else type(value).__name__)
+        for name, value in vars(importlib.import_module(path)).items()
+        if not name.startswith("_") and not (isinstance(value, types.ModuleType) and value.__name__.endswith(f".{name}"))
+    )
+
+
 vendor, conf = types.ModuleType("vendor"), types.ModuleType("vendor.conf")
-vendor.conf, conf.settings = conf, Settings()
+vendor.conf, vendor.public_names, conf.settings = conf, public_names, Settings()
 sys.modules.update({"vendor": vendor, "vendor.conf": conf})
 
 
 class Service(whole.Author):
-    """Only dead code uses a setting directly. An entry point reads each through the library, unless it's OLD."""
+    """Only dead code uses a setting directly. An entry point reads each through the library, unless it's OLD.
+    The library also lists the modules that it's given by name, which only dead code does in a tidy program."""
 
     def __init__(self, seed):
         self.settings, self.relays = [], []
         super().__init__(seed)
+        for _ in range(0 if self.is_tidy else self.random.randint(0, 2)):
+            self.add_naming(self.random.choice(self.modules))
+        for _ in range(2):
+            self.add_dead_naming(self.random.choice(self.modules))
 
     def add_entry(self, home):
         relay = self.fresh("relay")
@@ -63,6 +77,20 @@ class Service(whole.Author):
             ])
             self.random.choice([imports, self.lines[home]]).append(statement)
         return self.random.choice(["{}", "{}.__str__()", 'f"{{{}}}"']).format(f"{settings}.{name}")
+
+    def add_naming(self, home):
+        path, name = repr(self.random.choice(self.modules)), self.fresh(self.random.choice(["MODULE", "_module"]))
+        line, code = self.random.choice([("", path), (f"{name} = {path}", name), (f"{name} = [{path}]", f"{name}[0]")])
+        self.lines[home].append(line)
+        self.add_function(home, self.fresh("entry"), ["import vendor"], [f"log(vendor.public_names({code}))"])
+
+    def add_dead_naming(self, home):
+        """The check is a direct one, since a string shields its words, and one might be on the way to a wrapper."""
+        name, code = self.fresh("old"), f"dead({self.random.choice(self.modules)!r})"
+        if self.random.random() < 0.5:
+            self.add_function(home, name, [], [code])
+            code = f"{name}()"
+        self.add_function(home, self.fresh("entry"), [], [f"if is_enabled('off'): {code}"])
 
     def calls(self, home, items, imports):
         found = super().calls(home, items, imports)
