@@ -82,12 +82,15 @@ A library is taken to be quiet. A module of the folder is quiet if, once patched
 
 A framework may load a module by its name, and read its settings. The files can't show all that it reads, but these names **count as used**:
 - A top-level variable in capitals, in any module, if any file reads that name as an attribute of anything imported from a library, as `settings.TIMEOUT` does after `from django.conf import settings`.
+- Every public name of a module, if a string in any file is just that module's name as an absolute import would spell it, such as `"shop.settings"`. That includes the names that it imports, even by `*`, but nothing inside a submodule or a module that it imports whole. A switch's name in its check or constant doesn't count.
 
-Such a name stays, with all that it uses. It's still followed, and another file's import of it still goes. This goes by the folder as it's patched, so a dead branch keeps nothing.
+Such a name stays, with all that it uses. It's still followed, and another file's import of it still goes. Both rules go by the folder as it's patched, so a read or a string in a dead branch keeps nothing.
 
 A name is **shielded**, and so neither followed nor removed, if it has a decorator, or if any file sets it again, may look it up by data, or names it in a string, as a mock or `__all__` does. A file that can't be parsed and has the name shields it too, and is reported as skipped. Where it's uncertain what an import means, nothing is followed, and nothing that it may mean is removed. What stays is reported as it is without the option.
 
 Its limits:
+- A module that's only named elsewhere, such as in a web server's configuration file, can still lose a name that only a library reads. It can also lose its import of a setting, as in `from .base import TIMEOUT`, even while a file reads `settings.TIMEOUT`. A string in the folder that names the module prevents both.
+- A read isn't seen to be a library's if the object came from a call, a parameter or an instance, as in `self.settings.TIMEOUT`.
 - Shields are cautious. `register(shop)` shields all of that module, and one `getattr(import_module(a), b)` shields every module of the folder. The decisions don't say what shielded a name.
 - Imports are worked out from the files' names. If the folder is itself a package that the code imports by name, give it by that name, and not as `.`.
 - A module that's loaded from a path, as by `runpy` or `spec_from_file_location`, or that's reached through a frame or a function's `__globals__`, isn't seen. Nor is code in the links and folders that are passed over.
@@ -116,7 +119,7 @@ It's also proved that when `--whole` chooses among the names that might go, each
 2. Each comment on or directly above a surviving line of code is still there, whole. The check has its own code for finding a comment's line, but it trusts the rewriter's record of where each byte came from.
 3. A second run on that text, with the rest of the folder as this run saw it, would change nothing.
 4. If it still has a listed check, a real second run on the whole patched folder doesn't change it. That no other file can have work left is only tested.
-5. With `--whole`, it has lost each use that was found of a name that goes. If a file is skipped after others may have counted on its changes, the run starts again and leaves that file as it is.
+5. With `--whole`, it has lost each use that was found of a name that goes, apart from a string that names its module, which is only tested. If a file is skipped after others may have counted on its changes, the run starts again and leaves that file as it is.
 
 It's proved that a file gets no new text unless checks 2 and 3 were given that very text and passed it, with check 2 comparing it to the file as it was read. They see it without its byte order mark, and with an end to its last line. That proof stops at the text: that the checks are right, that files pass them, and that the patch has that text are only tested.
 
@@ -129,7 +132,7 @@ The runtime lets the command read only its two arguments, and write no file.
 | test/behavior.py | Python runs generated programs before and after the patch, and their calls, pauses and results have to match. They have classes, private methods, nested functions, async code, and files that use one another's private names. Each check that stays has to be reported at its own line. With their checks already written as literals, they have to keep every byte. |
 | test/cleanup.py | Each generated program comes with what it has to become. Dead branches have to be gone, with the variables, helpers and parameters that only they used. Code that was already unused, or that another file uses, has to stay. |
 | test/whole.py | With `--whole`, Python starts each module of generated programs in turn, before and after the patch, and their calls have to match. They have packages, each kind of import, cycles, side effects and lookups. Those with none of the last three have to lose all their dead code. |
-| test/frameworks.py | The same, with a library that loads those modules by name. The settings that are read through it have to keep their values, and those that only dead code reads have to go. |
+| test/frameworks.py | The same, with a library that loads those modules by name. The settings that are read through it have to keep their values, a module that a string names has to keep its public names, and what only dead code reads or names has to go. |
 | test/properties.py | Python runs classes whose properties read one another, in one file and spread over several, before and after the patch. |
 | test/descriptors.py | The same, for each way to give a class a descriptor or a cached property. Without the `__get__`, the read has to go. |
 | test/dropping.py | Python runs each kind of call or caught error, in each place that a rule drops code from, before and after the patch. |

@@ -24,6 +24,12 @@ pub fn first(text: [u8]) -> [u8]? {
   rest[..rest.find_where(byte => not is_word_byte(byte)) else rest.size]
 }
 
+// Returns the `c` of `a.b.c` or of `c`, or none if the text is anything but words joined by dots.
+pub fn end_of_dotted_name(text: Str) -> Str? {
+  is_dotted = text.split('.').all(part => not part.is_empty() and part.bytes.all(is_word_byte))
+  if is_dotted { text.cut_last('.').1 else text } else { none }
+}
+
 // Says whether the text has this name, other than as part of a longer one.
 pub fn mentions(text: [u8], name: [u8]) -> Bool {
   var from = 0
@@ -54,3 +60,5 @@ fn is_word_at(text: [u8], at: Int) -> Bool { text.get(at) is some(byte) and is_w
 expect mentions("renew, new-cart", "new-cart") and not mentions("new_cart renew", "new")
 expect comes_after("import b as \\\n a", "as", "a") and not comes_after("a as b", "as", "a")
 expect first("--new-cart") == "new".bytes and first("--") is none
+expect end_of_dotted_name(each("a.b.c", "c")) == "c"
+expect end_of_dotted_name(each("", ".c", "a..c", "a/c", "a:c", "c ")) is none

@@ -16,7 +16,7 @@ import ../sieve
 import ../switches { Switches }
 import ../words
 import ./paths { Import, Paths }
-import ./summary { Class, Definition, Local, Reference, Summary }
+import ./summary { Class, Definition, DottedName, Local, Reference, Summary }
 
 // A variable of one of the files.
 pub data Name { file: Size, local: Local }
@@ -25,6 +25,9 @@ pub fn top_level(file: Size, name: Str) -> Name { Name { file, local: Local { na
 
 // One of a file's references, by its position.
 pub data Use { file: Size, at: Size }
+
+// The definitions that would each take a reference or a string with them, from the outermost.
+pub type Holders = List<Name>
 
 pub type Folder {
   pub readonly project: Frozen<Project>,
@@ -47,6 +50,7 @@ type View {
   audiences: Map<Meaning, Frozen<Audience>> = Map(),
   uses: Map<Name, List<Use>> = Map(),
   shields: Map<Name, Bool> = Map(),
+  namings: Map<Text, List<Holders>> = Map(),
 }
 
 pub fn Folder.new(

@@ -4,6 +4,7 @@ part of summary
 pub data Hints {
   quoted: Set<Text> = Set(),  // the words in its strings and class patterns
   dotted: Set<(Text, Text)> = Set(),  // the pairs in a string such as "a.b", and ("", "a") for "a"
+  dotted_names: Map<Text, List<DottedName>> = Map(),  // by their last parts
   stray: Set<Text> = Set(),  // the attributes that aren't part of a reference
   stray_sets: Set<Text> = Set(),  // those of them that it assigns or deletes
   mocked: List<(Text, Pattern)> = [],  // the module and the name of `patch("a.b_" + c)`
@@ -11,6 +12,9 @@ pub data Hints {
   is_reflective: Bool = false,  // It may look its own top-level names up.
   runs_strings: Bool = false,
 }
+
+// A whole string that may be a module's name.
+pub data DottedName { text: Text, holders: List<Local> }
 
 fn Source.hints(self, references: Map<Id, Size>) -> Hints {
   var hints = Hints {
@@ -22,6 +26,11 @@ fn Source.hints(self, references: Map<Id, Size>) -> Hints {
   for id: Id, node in @tree.nodes {
     if node.kind is :literal | :class_pattern and @may_name_something(id) {
       hints.add_string(node.text)
+    }
+
+    if @may_name_module(id) and words.end_of_dotted_name(node.text) is some(last_part) {
+      name = DottedName { text: node.text, holders: @holders(id) }
+      hints.dotted_names.get_or_insert(last_part, []).push(name)
     }
 
     if @computed_mock(id) is some(mock) { hints.mocked.push(mock) }
@@ -67,6 +76,23 @@ fn Source.may_name_something(self, string: Id) -> Bool {
     })
 
   not is_constant and not @keys.has(string)
+}
+
+// False for a piece of an f-string, and for a switch's name in its check or constant.
+fn Source.may_name_module(self, id: Id) -> Bool {
+  parent = id.parent
+  if id.value is not some(:string(_)) or parent.kind == :f_string and parent.children.size > 1 {
+    return false
+  }
+
+  // An enum's members needn't be in capitals.
+  is_constant = @switches.by_name.has(id.text)
+    and parent.kind == :assignment
+    and @tree.all(parent, :target).all(target => {
+      checks.is_constant_name(target.text) or @names.scope(target).kind == :class_definition
+    })
+
+  not is_constant and not @keys.has(id)
 }
 
 const path_marks = ascii_set(".:")

@@ -75,11 +75,13 @@ pub fn Folder.is_removable(edit self, name: Name) -> Bool {
     and not (definition.sort == :function and @definitions.properties.is_any_busy(definition.reads))
 }
 
-// Returns the definitions that would each take this reference with them, from the outermost.
-pub fn Folder.holders(edit self, use: Use) -> List<Name> {
-  holders =
-    @parsed(use.file).references[use.at].holders.map(local => Name { file: use.file, local })
-  holders.filter(name => {
+pub fn Folder.holders(edit self, use: Use) -> Holders {
+  @true_holders(use.file, @parsed(use.file).references[use.at].holders)
+}
+
+// A definition that reads a busy property has side effects, which its own file can't tell.
+fn Folder.true_holders(edit self, file: Size, locals: [Local]) -> Holders {
+  locals.map(local => Name { file, local }).filter(name => {
     @definition(name) is some(holder) and not @definitions.properties.is_any_busy(holder.reads)
   })
 }

@@ -34,3 +34,51 @@ pub fn Folder.private_settings(edit self, file: Size) -> List<Text> {
 
   found.map(local => local.name)
 }
+
+// Returns the holders of each string that names a module with this public name.
+pub fn Folder.namings(edit self, name: Name) -> List<Holders> {
+  if name.local.scope is not none or name.local.name.starts_with("_") { return [] }
+
+  @audience(:module(@paths.of_file(name.file))).owners.keys().flat_map(owner => {
+    :module(path) = owner else panic("only a module gets another's names")
+    found = @namings_of_module(path)
+    if found.is_empty() or @may_have(path, name) { found } else { [] }
+  })
+}
+
+// A `*` may leave the name out.
+fn Folder.may_have(edit self, path: Str, name: Name) -> Bool {
+  var search = Search {}
+  _ = @in_module(edit search, path, name.local.name)
+  search.trace.steps.has(name) or search.trace.missing.has(name.local.name)
+}
+
+fn Folder.namings_of_module(edit self, path: Str) -> List<Holders> {
+  if not @view.namings.has(path) {
+    // The patch may have written the name, as a switch's final value.
+    last_part = @own_name(:module(path))
+    var found = Set<Holders>()
+    for file in Set.of(@project.files_naming(last_part) + @view.patched.keys()) {
+      for string in @dotted_names(file, last_part) {
+        if @paths.is_spelled(path, string.text, file) {
+          found.add(@true_holders(file, string.holders))
+        }
+      }
+    }
+
+    @view.namings[path] = found.into_list()
+  }
+
+  @view.namings[path]
+}
+
+const quotes = ascii_set("'\"")
+
+// In a file that can't be parsed, whatever is between two quotes may be a string.
+fn Folder.dotted_names(edit self, file: Size, last_part: Str) -> List<DottedName> {
+  if @summary(file) is some(found) { return found.hints.dotted_names.get(last_part) else [] }
+
+  text = @project.files[file].contents.utf8_lossy()
+  strings = text.split_in(quotes).filter(piece => words.end_of_dotted_name(piece) == last_part)
+  strings.map(string => DottedName { text: string, holders: [] })
+}

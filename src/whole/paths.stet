@@ -66,6 +66,21 @@ pub fn Paths.may_be_called(self, module: Str, pattern: Pattern) -> Bool {
   any first in 0..parts.size { wanted.fits(parts[first..].join(".")) }
 }
 
+// Says whether an absolute import may spell a module this way, given the file that has the
+// spelling. A word such as "views" is too common to be taken for shop.views, unless shop may be on
+// the path.
+pub fn Paths.is_spelled(self, module: Str, dotted: Str, file: Size) -> Bool {
+  path = dotted.replace(".", "/")
+  if not "/{module}".ends_with("/{path}") {
+    return @absolute(path, none, file).in_folder.any(target => target.module == module)
+  }
+
+  path.has('/')
+    or @is_likely_root(parent(module))
+    or is_within(@project.files[file].name, parent(module))
+    or @is_search_path_edited
+}
+
 pub fn Paths.targets(self, wanted: Import, importer: Size) -> Targets {
   rest = wanted.module.trim_start_chars(".")
   path = rest.replace(".", "/")

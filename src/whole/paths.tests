@@ -45,3 +45,21 @@ test "an import may start with the folder's own name" {
   expect meant("views.py names.py", "app.names", none) == "names library"
   expect meant("views.py names.py __init__.py", "shop.names") == "names library"
 }
+
+test "a module is spelled as an absolute import may spell it, from any folder that may be on the path" {
+  (files, dotted, is_spelled) = each(
+    ("manage.py shop/settings.py shop/__init__.py", "shop.settings", true),
+    ("manage.py shop/settings.py shop/__init__.py", "app.shop.settings", true),
+    ("manage.py src/shop/settings.py shop/settings.py", "shop.settings", true),
+    ("manage.py deploy/settings.py", "settings", true),
+    ("shop/manage.py shop/settings.py shop/__init__.py", "settings", true),
+    ("manage.py __init__.py", "app", true),
+    ("manage.py shop/settings.py shop/__init__.py", "settings", false),
+    ("manage.py workshop/settings.py", "shop.settings", false),
+    ("manage.py settings.py", "vendor.settings", false),
+  )
+
+  project = Project(files.words().map(name => File { name, contents: [] }))
+  paths = Paths(Frozen.of(project), "app")
+  expect paths.is_spelled(paths.of_file(1), dotted, 0) == is_spelled
+}

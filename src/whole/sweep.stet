@@ -57,7 +57,8 @@ fn needs_of(edit code: Folder, name: Name) -> List<Need> {
 
 // What makes a name count as used by a library may itself go, with the definition that holds it.
 fn library_needs(edit code: Folder, name: Name) -> List<Need> {
-  code.library_reads(name).map(use => Need { name, holders: code.holders(use) })
+  reads = code.library_reads(name).map(use => code.holders(use))
+  (reads + code.namings(name)).map(holders => Need { name, holders })
 }
 
 fn Sweep.gather(edit self, edit code: Folder, take waiting: List<Name>) {

@@ -231,3 +231,56 @@ test "nor does it make a variable go that was already unused" {
   expect changed("--- shop.py\nLIMIT = 1\n--- old.py\nimport vendor\nif OFF: vendor.LIMIT")
     == "--- old.py"
 }
+
+test "a module that a string names keeps each kind of public name, with all that it uses" {
+  setting = each("old = BASE", "def old(): BASE", "from vendor import old", "import vendor as old")
+  naming = each("start('shop')", "shop = 'shop'", "def _idle(): return f'app.shop'", "print 'shop'")
+
+  expect keeps_setting(naming, setting, "old")
+  expect not keeps_setting(naming, "_old = BASE", "_old")
+}
+
+test "it keeps what it gets by `*`, through any number of modules, if the `*` gives it" {
+  middle = each("from shop import *", "from shop import *\nprint 1", "from shop import LIMIT")
+  others = "start('top')\n--- top.py\nfrom middle import *\n--- middle.py\n{middle}"
+  expect keeps_setting(others)
+  expect not keeps_setting("start('other')\nfrom shop import *", "LIMIT = 1\n__all__ = ['BASE']")
+  expect not keeps_setting("start('other')\nimport shop")
+}
+
+test "any other string keeps nothing" {
+  expect not keeps_setting(
+    each(
+      "start('shop is open', 'shop.py', '.shop', 'shop.other', 'shop:app', 'vendor.shop', b'shop')",
+      "start(f'\{kind}shop')",
+      "is_enabled('shop')",
+      "if OFF: start('shop')",
+      "def old(): start('shop')\nif OFF: old()",
+      "NAME = 'shop'\nif OFF: NAME",
+    )
+  )
+}
+
+test "a listed switch's name doesn't name a module from its constant" {
+  (code, is_kept) = each(
+    ("KEY = 'on'", false),
+    ("class Flag(Enum): new = 'on'", false),
+    ("module = 'on'", true),
+    ("APPS = ['on']", true),
+  )
+
+  listing = "--- old.py\nimport on\nif OFF: on.LIMIT\n--- on.py\nLIMIT = 1\n--- other.py\n{code}"
+  expect changed(listing).contains("--- on.py") != is_kept
+}
+
+test "a switch's final value names a module once it's written in" {
+  listing = "--- old.py\nimport grid\nif OFF: grid.LIMIT\n--- grid.py\nLIMIT = 1"
+  expect changed("{listing}\n--- other.py\nstart(is_enabled('layout'))")
+    == "--- old.py\n--- other.py\nstart('grid')"
+}
+
+test "a string that goes has no say in whether an import stays whole" {
+  start = "--- views.py\nfrom busy import a, _b"
+  listing = "{start}\ndef old(): start('views')\nif OFF: old(a, _b)\n--- busy.py\nconnect()"
+  expect changed(listing) == start
+}

@@ -3,6 +3,7 @@ part of folder
 
 // Who can get at the names in a module or a class, and how.
 type Audience {
+  owners: Set<Meaning>,  // itself, and the modules that import all its names
   files: Set<Size> = Set(),
   // the names that it goes by, and those of modules that pass it on by `*`
   handles: Set<Text> = Set(),
@@ -47,9 +48,9 @@ pub fn Folder.looked_up(edit self, file: Size) -> Set<Pattern> {
 fn Folder.audience(edit self, owner: Meaning) -> Frozen<Audience> {
   if @view.audiences.get(owner) is some(known) { return known }
 
-  var audience = Audience {}, owners = Set.of([owner]), at = 0
-  while at < owners.size {
-    owners.extend(@add_audience(edit audience, copy owners.key_at(at)))
+  var audience = Audience { owners: Set.of([owner]) }, at = 0
+  while at < audience.owners.size {
+    @add_audience(edit audience, copy audience.owners.key_at(at))
     at += 1
   }
 
@@ -57,9 +58,8 @@ fn Folder.audience(edit self, owner: Meaning) -> Frozen<Audience> {
   @view.audiences[owner]
 }
 
-// Returns the modules that import all the owner's names.
-fn Folder.add_audience(edit self, edit audience: Audience, owner: Meaning) -> List<Meaning> {
-  var uses = Set.of(@first_uses(edit audience, owner)), heirs = List<Meaning>(), at = 0
+fn Folder.add_audience(edit self, edit audience: Audience, owner: Meaning) {
+  var uses = Set.of(@first_uses(edit audience, owner)), at = 0
   var aliases = Set.of([@own_name(owner)])
   while at < uses.size {
     use = copy uses.key_at(at)
@@ -79,7 +79,7 @@ fn Folder.add_audience(edit self, edit audience: Audience, owner: Meaning) -> Li
     match reference.usage {
       :lookup(pattern) => { audience.looked_up.add(pattern) }
       :value | :set => @expose(edit audience, meaning)
-      :star => heirs.push(:module(@paths.of_file(use.file)))
+      :star => { audience.owners.add(:module(@paths.of_file(use.file))) }
       :alias(local) if local.scope is none => {
         audience.holders.add(Name { file: use.file, local })
         if aliases.add(local.name) { uses.extend(@add_handle(edit audience, local.name)) }
@@ -88,8 +88,6 @@ fn Folder.add_audience(edit self, edit audience: Audience, owner: Meaning) -> Li
       :call | :key | :mention => {}
     }
   }
-
-  heirs
 }
 
 // An enum's members can't be set. A module that may be any at all is only taken to be loose.
@@ -124,6 +122,13 @@ fn Folder.first_uses(edit self, edit audience: Audience, owner: Meaning) -> List
       if not paths.is_within(file.name, path) { continue }
       audience.files.add(at)
       if words.comes_after(file.contents, "import", "*") { insiders.push(at) }
+    }
+  }
+
+  // There's no telling what the `*` of a file that can't be parsed imports.
+  for file in insiders + @project.files_naming(@own_name(owner)) {
+    if @summary(file) is none and words.comes_after(@project.files[file].contents, "import", "*") {
+      audience.owners.add(:module(@paths.of_file(file)))
     }
   }
 
