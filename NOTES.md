@@ -1,8 +1,7 @@
 # Notes
 
 ## Open questions
-- **Should `--whole` retire a check through `KEY = NEW if is_enabled("on") else OLD`?** The ticket says that a constant that chooses is only reported. But the patch cuts this one down to `KEY = NEW`, which a second run would retire. Rule 5 wins, so the first run retires it.
-- **Should one `getattr(import_module(a), b)` shield the whole folder?** It may look up any name by data, so it does, and `--whole` then follows and removes nothing at the top level. With part of the module's name written out, it only shields the modules that fit.
+- **Should a settings module keep its import of a setting that's read through a library?** With `from .base import TIMEOUT` in a module that no string names, the import goes once it loses its last use, as the ticket says that another file's import does. `TIMEOUT` stays in base.py, but `settings.TIMEOUT` then fails if the framework loads the importer. README.md gives this as a limit.
 
 ## Rules that must always hold
 1. The patched code does what the old code did with the switches at their final values, whichever module is started and even while the folder's modules load, and has the same docstrings. Only the moment when an object is destroyed may change.
@@ -56,11 +55,13 @@
 - An import is certain if it's relative, or if just one module fits it and that's found from the folder's top, from a folder above the importer that isn't a package, from a `src`, or as a whole package. It may start with the folder's own name, as the command line spells it. If any file has `sys.path`, being near the importer doesn't choose between modules.
 - A name is uncertain if two imports may give it different things, if it's only bound under an `if` or the like and is read outside that block, if it's read before its own import or assignment, or if a library's `*` comes after it. What only such a name ever used stays.
 - A constant is followed if it or a name on the way is in capitals, or if it's an enum's member. It isn't followed through `self`, `cls`, a subclass or a decorated class. One that another file sets again isn't followed even in its own file.
+- A check through `KEY = NEW if is_enabled("on") else OLD` is retired, as the patch leaves no choice.
 - A name isn't followed where it may be read before it's set, as modules that import one another load.
 - Public functions that only use one another were already unused, and so was what only they use.
 - A mock such as `patch("gates.use_" + which)` shields the names that fit it.
 - A docstring only shields a name if it has `>>>`. An imported name is only shielded by a string of its own file, or by one such as `"views.json"`, or `"json"` in a file that names `views`. Likewise, a file that can't be parsed only shields it by naming its module.
 - A module that's used as a value, as in `register(shop)`, or imported by a file that has `eval` or `exec`, may be looked into, so all its names are shielded, even its private ones in their own file. So are the attributes of a class that's used that way, unless it's an enum. A name that starts with two underscores is always shielded.
+- A lookup in a module whose name is partly written out, as in `import_module("shop." + a)`, only shields the modules that fit. If they all do, it gets `this may look up any name, so --whole shields every module`, and so does a use of that module as a value. Those decisions come after the files' others, at the line where each lookup starts.
 - An attribute of an unknown object, as in `backend.charge`, only shields a top-level `charge` if some file may get hold of its module by data.
 - A file that isn't UTF-8 counts as one that can't be parsed. One that's skipped for any other reason shields nothing, but keeps all that it uses.
 - An import also stays, with `this is kept only in case it has side effects`, if its error is caught, if it loads a module that a file reads from its package or from `sys.modules` without importing it, if what it loads copies a variable that other code sets, or if it loads a cycle of imports in which one module reads another's names as it loads. So does a name that may be imported before it's set, if any file catches the errors of loading that file, and a submodule that isn't quiet, in a statement that keeps other names.

@@ -1138,3 +1138,35 @@ test "a switch's name, and a read in a dead branch, keep nothing" with scenarios
   stderr = "profiling.py:1: RATE was removed, as nothing in the folder uses it now"
   expect_listing("--whole list app", two_switches, app, CommandResult { stdout, stderr })
 }
+
+test "a lookup that shields every module is reported" with scenarios {
+  app = """
+    --- gates.py
+    def use_new():
+        return is_enabled("new_checkout")
+    --- plugins.py
+    from importlib import import_module
+
+    def load(a, b):
+        return getattr(import_module(a), b)
+    --- views.py
+    from gates import use_new
+
+    def pay():
+        if use_new():
+            tap()
+    """
+
+  stdout = """
+    --- a/gates.py
+    +++ b/gates.py
+    @@ -1,2 +1,2 @@
+     def use_new():
+    -    return is_enabled("new_checkout")
+    +    return True
+
+    """
+
+  stderr = "plugins.py:4: this may look up any name, so --whole shields every module"
+  expect_listing("--whole list app", two_switches, app, CommandResult { stdout, stderr })
+}

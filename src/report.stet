@@ -3,10 +3,10 @@ import ./patch
 import ./privacy { Place }
 import ./project { File, Project }
 import ./results { Outcome, attempt, patched_project }
-import ./retire { Definitions, Retired, Skipped }
+import ./retire { Decision, Definitions, Retired, Skipped }
 import ./rewrite { Job }
 import ./switches { Switches }
-import ./whole/run { Whole }
+import ./whole/run { Findings, Whole }
 
 pub data Report {
   patch: List<u8> = [],
@@ -34,9 +34,9 @@ pub fn Report.new(
   }
 
   files = suspects.keys().sorted()
-  outcomes = match whole {
+  Findings { outcomes, lookups } = match whole {
     some(promise) => promise.retire_files(project, Frozen.of(switches), files)
-    none => retire_files(project, Frozen.of(switches), files)
+    none => Findings { outcomes: retire_files(project, Frozen.of(switches), files), lookups: Map() }
   }
 
   for at, outcome in outcomes {
@@ -46,6 +46,7 @@ pub fn Report.new(
     }
   }
 
+  for at, decisions in lookups { report.add_decisions(project.files[at].name, decisions) }
   for name in missing { report.messages.push("no file names the switch {name}") }
 
   report
@@ -121,9 +122,11 @@ fn skip_unstable_files(
 
 fn Report.add_file(edit self, file: File, retired: Retired) {
   @patch.append(patch.for_file(file.name, file.contents, retired.text))
-  for decision in retired.decisions {
-    @messages.push("{file.name}:{decision.line}: {decision.message}")
-  }
+  @add_decisions(file.name, retired.decisions)
+}
+
+fn Report.add_decisions(edit self, name: Str, decisions: [Decision]) {
+  for decision in decisions { @messages.push("{name}:{decision.line}: {decision.message}") }
 }
 
 fn Report.skip(edit self, name: Str, why: Skipped) {

@@ -167,6 +167,12 @@ pub fn our_fault(outcome: Str) -> Skipped {
   Skipped { line: 0, reason: "a bug in retire would have {outcome}" }
 }
 
+// For notes on a file that can be parsed, whether or not the rules have seen it.
+pub fn decisions_in(contents: [u8], found: [notes.Note]) -> List<Decision> {
+  source = contents.utf8() else panic("a file that can be parsed is UTF-8")
+  by_line(found, Frame(source).for_rules(source))
+}
+
 fn by_line(found: [notes.Note], text: Str) -> List<Decision> {
   var decisions = List<Decision>(), line = 1, counted: Size = 0
   for note in found.sorted_by(note => note.offset) {

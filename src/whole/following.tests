@@ -151,3 +151,56 @@ test "an alias may be a function's own variable" {
     "{names}\n--- views.py\nimport names\ndef f():\n  key = names.KEY\n  if is_enabled(key): tap()"
   ) == "--- views.py\nimport names\ndef f():\n  tap()"
 }
+
+// Returns where each lookup that shields every module is reported, and checks that they do.
+fn blamed_lookups(code: Str) -> List<Text> {
+  listing = """
+    --- gates.py
+    NEW = ON
+    --- views.py
+    import gates
+    if gates.NEW: tap()
+    --- load.py
+    {code}
+    """
+
+  found = decisions(listing).filter_map(message => {
+    "{try message.strip_suffix(": this may look up any name, so --whole shields every module")}"
+  })
+
+  expect changed(listing).contains("--- views.py") == found.is_empty()
+  found
+}
+
+test "a lookup that shields every module is reported at the line where it starts" {
+  code = each(
+    "\ngetattr(import_module(a), b)",
+    "\u{feff}\ngetattr(\n  import_module(a),\n  b,\n)",
+    "import sys\nvars(sys.modules[a])",
+    "import __main__\n__main__.__dict__",
+    "def f(): found = import_module(a); \\\n  getattr(found, b)",
+    "if OFF: log()\nregister(import_module('app.' + a))",
+    "def f():\n\u{c}  getattr(import_module(a), b)",
+  )
+
+  expect blamed_lookups(code) == ["load.py:2"]
+}
+
+test "each such lookup is reported, in whichever file it is" {
+  code =
+    "found = import_module(a)\nvars(found)\nvars(found)\n--- far.py\nimport load\nvars(load.found)"
+  expect blamed_lookups(code) == ["load.py:2", "load.py:3", "far.py:2"]
+}
+
+test "one that shields less, or that the patch takes away, isn't" {
+  expect blamed_lookups(
+    each(
+      "getattr(import_module('lo' + a), b)",
+      "getattr(import_module(a), 'handle_' + b)",
+      "getattr(import_module(a), 'run')",
+      "register(import_module(a))",
+      "import load\ngetattr(load, b)",
+      "if OFF: getattr(import_module(a), b)",
+    )
+  ).is_empty()
+}

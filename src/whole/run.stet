@@ -2,10 +2,11 @@
 // time. This gives them advice from the other files, again and again, until there's no more.
 import ../facts { Settled }
 import ../lookups { Pattern }
+import ../notes { Note }
 import ../privacy { Place }
 import ../project { Project }
 import ../results { Outcome }
-import ../retire { Skipped }
+import ../retire { Decision, Skipped }
 import ../rewrite { Job, Round }
 import ../switches { Switches }
 import ./advice { Advice }
@@ -17,18 +18,28 @@ import ./sweep
 // The promise that nothing outside the folder uses its names.
 pub data Whole { folder_name: Text? }
 
-// The suspects are the files that may check a switch. The outcomes are in the order of the files.
+// Both are in the order of the files.
+pub data Findings {
+  outcomes: Map<Size, Outcome>,
+  lookups: Map<Size, List<Decision>>,  // on those that shield every module
+}
+
+// The suspects are the files that may check a switch.
 pub fn Whole.retire_files(
   self,
   project: Frozen<Project>,
   switches: Frozen<Switches>,
   suspects: [Size],
-) -> Map<Size, Outcome> {
+) -> Findings {
   var skipped = Map<Size, Skipped>()
   loop {
     var run = Run.of(Folder(project, switches, @folder_name), suspects, skipped)
     if not run.is_spoiled { run.skip_unstable_files() }
-    if not run.is_spoiled { return run.into_outcomes() }
+    if not run.is_spoiled {
+      lookups = run.lookup_decisions()
+      return Findings { outcomes: run.into_outcomes(), lookups }
+    }
+
     skipped = take run.skipped
   }
 }
@@ -200,6 +211,23 @@ fn Run.skip_unstable_files(edit self) {
       @skip(file, retire.our_fault("left work for a second run on the folder"))
     }
   }
+}
+
+// The option would otherwise seem to do nothing. These aren't advice, since a file that's given any
+// may be skipped.
+fn Run.lookup_decisions(edit self) -> Map<Size, List<Decision>> {
+  var found = Map<Size, List<Note>>()
+  for use in @folder.lookups_in_every_module().sorted_by(use => use.file) {
+    found.get_or_insert(use.file, []).push(Note {
+      offset: @folder.reference(use).used_at,
+      message: "this may look up any name, so --whole shields every module",
+    })
+  }
+
+  Map.of(
+    found.keys(),
+    file => (file, retire.decisions_in(@folder.project.files[file].contents, found[file])),
+  )
 }
 
 fn Run.into_outcomes(take self) -> Map<Size, Outcome> {

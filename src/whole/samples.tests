@@ -33,7 +33,7 @@ fn whole() -> Whole { Whole { folder_name: "app" } }
 // Returns the files that change, and checks that a second run changes nothing.
 pub fn changed(listing: Str) -> Text {
   before = project_of(listing)
-  outcomes = whole().retire_files(before, switches(), before.files_naming("is_enabled"))
+  outcomes = whole().retire_files(before, switches(), before.files_naming("is_enabled")).outcomes
   after = Frozen.of(results.patched_project(before, outcomes))
   expect Report(after, switches().value, whole()).patch.is_empty()
 

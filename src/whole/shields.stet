@@ -118,3 +118,16 @@ pub fn Folder.may_be_taken_for_loaded(edit self, path: Str) -> Bool {
       and found.hints.taken_for_loaded.any(pattern => @paths.may_be_called(path, pattern))
   })
 }
+
+// Returns the references through which any name may be looked up in any module.
+pub fn Folder.lookups_in_every_module(edit self) -> List<Use> {
+  modules = List.filled_by(@project.files.size, file => Meaning.module(@paths.of_file(file)))
+
+  // Any module's audience has them all, and this one takes the least parsing.
+  obscure = modules.min_by(module => @project.files_naming(@own_name(module)).size) else return []
+  @audience(obscure).openers.keys().filter(use => {
+    @trace(use).meanings.any(meaning => {
+      meaning is :some_module(_) and modules.all(module => @may_be(meaning, module))
+    })
+  })
+}

@@ -177,6 +177,7 @@ fn Source.reference(self, first: Id, take start: Start, is_bound: Bool) -> (Id, 
       start,
       attributes,
       usage: @usage(whole),
+      used_at: @origin(if @looked_into.has(whole) { whole.parent } else { first }),
       is_read: whole.role != :target or whole.parent.kind == :augmented_assignment,
       is_bound,
       runs_at_load: @runs_at_load(first),

@@ -50,6 +50,7 @@ pub data Reference {
   start: Start,
   attributes: List<Text>,
   usage: Usage,
+  used_at: Size,   // where a lookup in it starts, or else where it does
   is_read: Bool,   // False if it's only assigned.
   is_bound: Bool,  // The variable that it starts with is sure to be the one meant, and to be set.
   runs_at_load: Bool,

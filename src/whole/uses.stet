@@ -9,7 +9,13 @@ type Audience {
   handles: Set<Text> = Set(),
   holders: Set<Name> = Set(),  // the variables that hold it
   looked_up: Set<Pattern> = Set(),
-  is_loose: Bool = false,  // It may get to a place that no trace shows.
+  openers: Set<Use> = Set(),  // the references through which any name at all may be looked up
+  is_loose: Bool = false,     // It may get to a place that no trace shows.
+}
+
+fn Audience.add_lookup(edit self, use: Use, pattern: Pattern) {
+  @looked_up.add(pattern)
+  if pattern == Pattern {} { @openers.add(use) }
 }
 
 pub fn Folder.uses(edit self, name: Name) -> List<Use> {
@@ -68,17 +74,17 @@ fn Folder.add_audience(edit self, edit audience: Audience, owner: Meaning) {
     runs_strings = @parsed(use.file).hints.runs_strings
     if reference.start is :some_module(pattern) and @may_be(:some_module(pattern), owner) {
       audience.is_loose = true
-      if runs_strings { @expose(edit audience, :some_module(pattern)) }
+      if runs_strings { @expose(edit audience, use, :some_module(pattern)) }
     }
 
     meaning =
       copy @trace(use).meanings.first_where(meaning => @may_be(meaning, owner)) else continue
 
     audience.files.add(use.file)
-    if runs_strings { @expose(edit audience, meaning) }
+    if runs_strings { @expose(edit audience, use, meaning) }
     match reference.usage {
-      :lookup(pattern) => { audience.looked_up.add(pattern) }
-      :value | :set => @expose(edit audience, meaning)
+      :lookup(pattern) => audience.add_lookup(use, pattern)
+      :value | :set => @expose(edit audience, use, meaning)
       :star => { audience.owners.add(:module(@paths.of_file(use.file))) }
       :alias(local) if local.scope is none => {
         audience.holders.add(Name { file: use.file, local })
@@ -91,9 +97,9 @@ fn Folder.add_audience(edit self, edit audience: Audience, owner: Meaning) {
 }
 
 // An enum's members can't be set. A module that may be any at all is only taken to be loose.
-fn Folder.expose(edit self, edit audience: Audience, meaning: Meaning) {
+fn Folder.expose(edit self, edit audience: Audience, use: Use, meaning: Meaning) {
   is_enum = meaning is :defined(class) and @lineage(class) == :enum
-  if not is_enum and meaning != :some_module(Pattern {}) { audience.looked_up.add(Pattern {}) }
+  if not is_enum and meaning != :some_module(Pattern {}) { audience.add_lookup(use, Pattern {}) }
 }
 
 fn Folder.own_name(self, owner: Meaning) -> Text {
