@@ -59,6 +59,12 @@ test "what a second run would follow is followed by the first" {
     .ends_with("\ntap()")
 }
 
+test "a string stops shielding an import once its file has lost the importer's name" {
+  app = "--- app.py\nimport views\nif OFF: views.old()\nstart('names')"
+  views = "--- views.py\nimport names\ndef pay(): return is_enabled(names.KEY)"
+  expect changed("--- names.py\nKEY = 'on'\n{app}\n{views}").ends_with("def pay(): return True")
+}
+
 test "a followed check that has to stay is reported" {
   expect decisions(
     "{names}\n--- views.py\nimport names\nwhile is_enabled(names.KEY, load()): tap()"
