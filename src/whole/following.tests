@@ -65,6 +65,26 @@ test "a string stops shielding an import once its file has lost the importer's n
   expect changed("--- names.py\nKEY = 'on'\n{app}\n{views}").ends_with("def pay(): return True")
 }
 
+test "a doubt is settled in one run, whichever part of it the patch takes away, and however" {
+  parts = each<List<Text>>(
+    ["log(views)", "start('names')"],
+    ["log(views)", "start('views.names')"],
+    ["import_module(a).run()", "backend.KEY"],
+    ["sys.path.append('lib')"],
+    ["register(import_module('nam' + a))"],
+    ["patch('names.K' + a)"],
+  )
+
+  removal = each("if OFF: PART", "def old(): PART\nif OFF: old()", "if OFF:\n  # PART\n  pass")
+  var app = copy parts
+  gone = each(0..parts.size)
+  app[gone] = removal.replace("PART", parts[gone])
+
+  others = "{names}\n--- lib/names.py\n--- app.py\n{app.join("\n")}"
+  expect changed("{others}\n--- views.py\nimport names\nif is_enabled(names.KEY): tap()")
+    .ends_with("\ntap()")
+}
+
 test "a followed check that has to stay is reported" {
   expect decisions(
     "{names}\n--- views.py\nimport names\nwhile is_enabled(names.KEY, load()): tap()"
