@@ -14,6 +14,7 @@ import ../project { Project }
 import ../retire { Definitions }
 import ../sieve
 import ../switches { Switches }
+import ../tree { Tree }
 import ../words
 import ./paths { Import, Paths }
 import ./summary { Class, Definition, DottedName, Local, Reference, Summary }
@@ -45,6 +46,7 @@ pub type Folder {
 // The folder at one moment of the run, with the answers that have been worked out for it.
 type View {
   patched: Map<Size, Frozen<Summary>> = Map(),
+  texts: Map<Size, Text> = Map(),  // of the same files
   traces: Map<Use, Frozen<Trace>> = Map(),
   lineages: Map<Name, Lineage> = Map(),
   audiences: Map<Meaning, Frozen<Audience>> = Map(),
@@ -78,9 +80,21 @@ pub fn Folder.summary(edit self, file: Size) -> Frozen<Summary>? {
   @originals[file]
 }
 
-pub fn Folder.update(edit self, file: Size, take patched: Summary) {
-  @view.patched[file] = Frozen.of(patched)
-  @view = View { patched: replace(edit @view.patched, Map()) }
+pub fn Folder.update(edit self, file: Size, tree: Tree, draft: Draft) {
+  @view.patched[file] = Frozen.of(Summary(tree, draft, @switches))
+  @view.texts[file] = draft.text
+  @paths.update(file, draft.text)
+  @view = View {
+    patched: replace(edit @view.patched, Map()),
+    texts: replace(edit @view.texts, Map()),
+  }
+}
+
+// Leaves out the files that have lost the word.
+fn Folder.files_still_naming(self, word: Str) -> List<Size> {
+  @project.files_naming(word).filter(file => {
+    not (@view.texts.get(file) is some(text) and not words.mentions(text, word))
+  })
 }
 
 // For a file that a Name or a Use has come from.

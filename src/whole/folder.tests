@@ -1,4 +1,3 @@
-import ../tree { Tree }
 import ./samples
 
 fn folder_of(listing: Str) -> Folder {
@@ -181,7 +180,7 @@ test "a function was used if an entry point, or any code outside the functions, 
 test "a name has lost a use once a reference to it has gone" {
   var folder = folder_of("--- views.py\nimport a\na.first\na.second\n--- a.py\nfirst = second = 1")
   tree = Tree.parse("import a\na.first\n")
-  folder.update(0, Summary(tree, Draft(tree.source), folder.switches))
+  folder.update(0, tree, Draft(tree.source))
   expect folder.dropped_by(0) == Set.of([top_level(0, "a"), top_level(1, "second")])
   expect folder.uses(top_level(1, "second")).is_empty() and folder.was_used(top_level(1, "second"))
 }

@@ -68,7 +68,7 @@ test "a string stops shielding an import once its file has lost the importer's n
 test "a doubt is settled in one run, whichever part of it the patch takes away, and however" {
   parts = each<List<Text>>(
     ["log(views)", "start('names')"],
-    ["log(views)", "start('views.names')"],
+    ["start('views.names')"],
     ["import_module(a).run()", "backend.KEY"],
     ["sys.path.append('lib')"],
     ["register(import_module('nam' + a))"],

@@ -13,16 +13,15 @@ pub data Targets { in_folder: List<Target>, may_be_library: Bool = false }
 
 pub type Paths {
   project: Frozen<Project>,
-  pub readonly own_name: Text?,  // the folder's, if the command line gives it
-  is_search_path_edited: Bool,
+  pub readonly own_name: Text?,          // the folder's, if the command line gives it
+  path_editors: Set<Size>,               // the files that may change where Python looks
   files: Map<Text, List<Size>> = Map(),  // A folder without an __init__.py has none.
   roots: Map<Text, Set<Text>> = Map(),   // the folders that have a module of each name
 }
 
 pub fn Paths.new(take project: Frozen<Project>, take own_name: Text?) -> Paths {
-  is_search_path_edited =
-    project.files_naming("sys").any(at => project.files[at].contents.contains("sys.path"))
-  var paths = Paths { project, own_name, is_search_path_edited }
+  editors = project.files_naming("sys").filter(at => may_edit_path(project.files[at].contents))
+  var paths = Paths { project, own_name, path_editors: Set.of(editors) }
   for at in 0..paths.project.files.size {
     var path = paths.of_file(at)
     paths.files.get_or_insert(path, []).push(at)
@@ -35,6 +34,14 @@ pub fn Paths.new(take project: Frozen<Project>, take own_name: Text?) -> Paths {
 
   paths
 }
+
+fn may_edit_path(text: [u8]) -> Bool { text.contains("sys.path") }
+
+pub fn Paths.update(edit self, file: Size, patched: Str) {
+  if not may_edit_path(patched) { @path_editors.swap_remove(file) }
+}
+
+fn Paths.is_search_path_edited(self) -> Bool { not @path_editors.is_empty() }
 
 pub fn Paths.of_file(self, file: Size) -> Text {
   name = @project.files[file].name
@@ -78,7 +85,7 @@ pub fn Paths.is_spelled(self, module: Str, dotted: Str, file: Size) -> Bool {
   path.has('/')
     or @is_likely_root(parent(module))
     or is_within(@project.files[file].name, parent(module))
-    or @is_search_path_edited
+    or @is_search_path_edited()
 }
 
 pub fn Paths.targets(self, wanted: Import, importer: Size) -> Targets {
@@ -155,7 +162,7 @@ fn Paths.finds_file(self, module: Str, name: Text?) -> Bool {
 fn Paths.choose(self, take all: List<Target>, importer: Size) -> Targets {
   near = all.filter(target => is_within(@project.files[importer].name, parent(target.first)))
   if near.any(target => @is_likely_root(parent(target.first))) {
-    return Targets { in_folder: if @is_search_path_edited { all } else { near } }
+    return Targets { in_folder: if @is_search_path_edited() { all } else { near } }
   }
 
   is_installed = all.any(target => {

@@ -12,7 +12,6 @@ import ../switches { Switches }
 import ./advice { Advice }
 import ./folder { Folder, Name, top_level }
 import ./following
-import ./summary { Summary }
 import ./sweep
 
 // The promise that nothing outside the folder uses its names.
@@ -127,7 +126,7 @@ fn Run.retry_checks(edit self) -> Bool { @rewrite_all(results.with_checks_left(@
 fn Run.rewrite_all(edit self, files: [Size]) -> Bool {
   changed = files.filter(file => @rewrite(file))
   for file in changed {
-    @folder.update(file, Summary(@round(file).tree, @round(file).draft, @folder.switches))
+    @folder.update(file, @round(file).tree, @round(file).draft)
     @settled[file] = @round(file).settled_names()
   }
 

@@ -145,7 +145,7 @@ fn Folder.first_uses(edit self, edit audience: Audience, owner: Meaning) -> List
 fn Folder.add_handle(edit self, edit audience: Audience, handle: Str) -> List<Use> {
   audience.handles.add(handle)
   var uses = List<Use>()
-  for file in @project.files_naming(handle) {
+  for file in @files_still_naming(handle) {
     audience.files.add(file)
     if @summary(file) is some(found) {
       named = found.naming(handle).filter(at => found.references[at].names().last() == "{handle}")
