@@ -112,7 +112,7 @@ NOTES.md has the details.
 
 Those proofs are about a model of Python's operators, in src/logic.stet. Finding which operands are settled or have side effects, and writing the result back as text, are only tested.
 
-It's also proved that when `--whole` chooses among the names that might go, each use that was found of a chosen name is inside another chosen name, and that no larger choice would do. Finding those names and their uses, and removing them from the text, are only tested.
+It's also proved that when `--whole` chooses among the names that might go, each use that was found of a chosen name is inside a chosen name, and that no larger choice would do. Finding those names and their uses, and removing them from the text, are only tested.
 
 **Checked on every run.** A file that fails one of these is skipped and reported:
 1. Its new text is valid Python, and no comment at its top names an encoding that would change it.
@@ -143,7 +143,7 @@ The runtime lets the command read only its two arguments, and write no file.
 | test/docstrings.py | Whichever rule brings a string to the top of a body, Python has to find the same docstrings, and no `pass` may be needless. |
 | test/run.sh | Both `git apply` and `patch` take the patch, even with odd file names and line endings. Losing the decisions is an error. |
 | test/large.py | A million lines, few of which have switches, and some files of extreme shapes come out as expected. |
-| test/whole_large.py | The same with `--whole`, for a module that 600 files use, and chains that are 200 deep. |
+| test/whole_large.py | The same with `--whole`, for a module that 600 files use, 600 settings, and chains that are 200 deep. |
 
 All but the last two also ask that a second run changes nothing. The first three draw 300 programs each and the next two 60, and they take a count and a first seed for a longer run. `slow/pythons.sh FOLDER...` runs all the tests with other Pythons, and they passed with 3.11, 3.12 and 3.13 before `--whole` was added. Since then, they've only been run with 3.11.
 

@@ -1,5 +1,5 @@
 #!/usr/bin/env python3
-"""Runs --whole on a million lines, with a module that many files use, and long chains of each kind."""
+"""Runs --whole on a million lines, with a module that many files use, settings that a library reads, and long chains of each kind."""
 from pathlib import Path
 
 from patching import patched
@@ -33,6 +33,13 @@ files[f"wrap_{DEPTH}.py"] = (
     "",
 )
 files[f"old_{DEPTH}.py"] = ("RATE_0 = 1\n" + lines(lambda n: f"RATE_{n + 1} = RATE_{n} + 1\n", DEPTH) + f"def charge():\n    send(RATE_{DEPTH})\n", "")
+files["limits.py"] = (lines(lambda n: f"LIMIT_{n} = {n}\n", 300), lines(lambda n: f"LIMIT_{n} = {n}\n", 150))
+files[f"site_{DEPTH}.py"] = (lines(lambda n: f"option_{n} = {n}\n", 300),) * 2
+for n in range(DEPTH):
+    files[f"site_{n}.py"] = (f"from site_{n + 1} import *\n",) * 2
+for n in range(300):
+    live = f"import vendor\nvendor.load('site_0', vendor.settings.LIMIT_{n % 150})\n"
+    files[f"job_{n}.py"] = (f"import limits, site_{DEPTH}\n{live}if is_enabled('switch_0'):\n    log(limits.LIMIT_{n}, site_{DEPTH}.option_{n})\n", live)
 files["main.py"] = ("import old_0, wrap_0\nif wrap_0.wrapped():\n    old_0.charge()\nstart()\n", "start()\n")
 
 Path("list").write_text(lines(lambda n: f"switch_{n} = False\n", 300))
