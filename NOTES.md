@@ -68,7 +68,7 @@
 - `import shop.legacy` imports the name `shop`, so it stays while the file uses any part of `shop`. A name that's imported twice is only set again if the imports differ.
 - An enum isn't quiet if it calls `auto()`, or has a method that runs as its members are made. A relative import of a module that the folder doesn't have isn't quiet either.
 - A library's attribute is one that's read after a dot, from whatever an import or `import_module` may get from a library, even through aliases and the folder's other modules. Only assigning it isn't a read, and nor is `from vendor import LIMIT`. A read keeps a private variable or a function in capitals too, and a name that an import gives by `as`, but no other import.
-- A string names each module whose path ends that way, or that it gives after the folder's own name. A single word only names a module inside a package if its file is in that package too, or any file has `sys.path`. A docstring counts, and so does whatever is between quotes in a file that can't be parsed, which isn't reported for that. Bytes and a piece of an f-string don't.
+- A string names each module whose path ends that way, or that it gives after the folder's own name. A single word only names a module inside a package if its file is a script in that package, by having `__main__` in its text or name, or if any file has `sys.path`. A docstring counts, and so does whatever is between quotes in a file that can't be parsed, which isn't reported for that. Bytes and a piece of an f-string don't.
 - A string is a switch's constant if it's a listed switch's name, and is all that's assigned to a name in capitals or in a class's body. An unlisted switch's name is only passed over in its check.
 - Such a read or string keeps nothing if it's in a definition that goes, even one that it would keep, as in `LIMIT = settings.LIMIT`. Losing it never makes a name go that nothing else used.
 - A name that only stays by counting as used is reported as it is without the option, so it may get `is no longer used here, but may be needed for another reason`.

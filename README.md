@@ -90,7 +90,7 @@ A name is **shielded**, and so neither followed nor removed, if it has a decorat
 
 Its limits:
 - A module that's only named elsewhere, such as in a web server's configuration file, can still lose a name that only a library reads. It can also lose its import of a setting, as in `from .base import TIMEOUT`, even while a file reads `settings.TIMEOUT`. A string in the folder that names the module prevents both.
-- A read isn't seen to be a library's if the object came from a call, a parameter or an instance, as in `self.settings.TIMEOUT`.
+- A read isn't seen to be a library's if the object came from a call, a choice, a parameter, another local variable or an instance, as in `self.settings.TIMEOUT`.
 - Shields are cautious. `register(shop)` shields all of that module, and one `getattr(import_module(a), b)` shields every module of the folder. Such a lookup gets the decision `this may look up any name, so --whole shields every module`, but the decisions don't say what else shielded a name.
 - Imports are worked out from the files' names. If the folder is itself a package that the code imports by name, give it by that name, and not as `.`.
 - A module that's loaded from a path, as by `runpy` or `spec_from_file_location`, or that's reached through a frame or a function's `__globals__`, isn't seen. Nor is code in the links and folders that are passed over.

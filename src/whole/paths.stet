@@ -84,8 +84,12 @@ pub fn Paths.is_spelled(self, module: Str, dotted: Str, file: Size) -> Bool {
 
   path.has('/')
     or @is_likely_root(parent(module))
-    or is_within(@project.files[file].name, parent(module))
+    or is_within(@project.files[file].name, parent(module)) and @may_be_script(file)
     or @is_search_path_edited()
+}
+
+fn Paths.may_be_script(self, file: Size) -> Bool {
+  last_part(@of_file(file)) == "__main__" or @project.files_naming("__main__").has(file)
 }
 
 pub fn Paths.targets(self, wanted: Import, importer: Size) -> Targets {

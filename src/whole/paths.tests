@@ -53,13 +53,19 @@ test "a module is spelled as an absolute import may spell it, from any folder th
     ("manage.py src/shop/settings.py shop/settings.py", "shop.settings", true),
     ("manage.py deploy/settings.py", "settings", true),
     ("shop/manage.py shop/settings.py shop/__init__.py", "settings", true),
+    ("shop/__main__.py shop/settings.py shop/__init__.py", "settings", true),
+    ("shop/__init__.py shop/settings.py", "settings", false),
     ("manage.py __init__.py", "app", true),
     ("manage.py shop/settings.py shop/__init__.py", "settings", false),
     ("manage.py workshop/settings.py", "shop.settings", false),
     ("manage.py settings.py", "vendor.settings", false),
   )
 
-  project = Project(files.words().map(name => File { name, contents: [] }))
+  project = Project(files.words().map(name => {
+    code = if name.ends_with("manage.py") { "if __name__ == '__main__': start()" } else { "" }
+    File { name, contents: copy code.bytes }
+  }))
+
   paths = Paths(Frozen.of(project), "app")
   expect paths.is_spelled(paths.of_file(1), dotted, 0) == is_spelled
 }
