@@ -1,7 +1,7 @@
 # Notes
 
 ## Open questions
-- **Should a settings module keep its import of a setting that's read through a library?** With `from .base import TIMEOUT` in a module that no string names, the import goes once it loses its last use, as the ticket says that another file's import does. `TIMEOUT` stays in base.py, but `settings.TIMEOUT` then fails if the framework loads the importer. README.md gives this as a limit.
+- **Should a run with `--only` say what it leaves behind in other teams' files?** Once its patch lands, a function that only its dead code called counts as already unused, and a wrapper that it settled counts as constant. So no later run removes that function, or follows that wrapper into the other files. The ticket asks for no decision on either, so there's none. README.md gives this as a limit.
 
 ## Rules that must always hold
 1. The patched code does what the old code did with the switches at their final values, whichever module is started and even while the folder's modules load, and has the same docstrings. Only the moment when an object is destroyed may change.
@@ -13,6 +13,8 @@
 7. The command changes no file. Its patch applies cleanly, and leaves valid Python.
 8. No file, even a skipped one, is left importing or using a name that the patch removed. With `--whole`, that goes for a variable in capitals that it reads as a library's attribute too.
 9. A module that the folder names in a string keeps every public name that it would have had at the final values.
+10. With `--only`, the patch never touches a file that no PATH covers, and no decision describes a change that the patch doesn't make.
+11. If the paths cover every file, the patch, the decisions and the exit code are those of a run without `--only`.
 
 ## Other rules
 - A check in code that was already unused is retired too. "Left alone" means that such code isn't removed for being unused.
@@ -72,3 +74,11 @@
 - A string is a switch's constant if it's a listed switch's name, and is all that's assigned to a name in capitals or in a class's body. An unlisted switch's name is only passed over in its check.
 - Such a read or string keeps nothing if it's in a definition that goes, even one that it would keep, as in `LIMIT = settings.LIMIT`. Losing it never makes a name go that nothing else used.
 - A name that only stays by counting as used is reported as it is without the option, so it may get `is no longer used here, but may be needed for another reason`.
+
+## Other rules, with `--only`
+- `.` covers every file, and a doubled `/` or a `.` inside a PATH makes no difference. A PATH that's empty or absolute, or has `..`, covers none. Each PATH that covers none is named as it was typed.
+- The folder as it's patched has the other files as they are. So a use, a shield, a string or a property's call in one of those counts even in a dead branch, and a constant that one of them chooses by a switch isn't followed.
+- In the other files, checks and mentions are reported even in a dead branch. A call of a wrapper isn't a check, and gets no decision.
+- One of the other files is only reported as skipped if it can't be parsed. If it would have been skipped for another reason, its checks are reported, and its wrappers aren't followed.
+- With `--whole`, a listed check doesn't stop one of the other modules from being quiet, as in `NEW = is_enabled("on")`. A call of a wrapper does.
+- An import inside one of their wrappers is no side effect, if it could have gone with the check.
