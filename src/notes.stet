@@ -11,8 +11,10 @@ import ./words
 pub data Note { offset: Size, message: Text }
 
 pub fn leftovers(round: Round, switches: Switches, edit constants: Constants) -> List<Note> {
-  var found = List<Note>()
-  add_switch_uses(round.tree, round.names, round.keys, switches, edit constants, edit found)
+  var found = switch_uses(round.tree, round.names, round.keys, switches, edit constants, name => {
+    "this check of {name} can't be replaced safely"
+  })
+
   for id: Id, node in round.tree.nodes {
     if round.describe_leftover(id) is some(message) {
       found.push(Note { offset: node.span.start, message })
@@ -23,6 +25,18 @@ pub fn leftovers(round: Round, switches: Switches, edit constants: Constants) ->
     + removals(round)
 }
 
+// For a file that --only doesn't cover, and so as it was read.
+pub fn uncovered(
+  tree: Tree,
+  followed: checks.Keys,
+  switches: Switches,
+  edit constants: Constants,
+) -> List<Note> {
+  switch_uses(tree, Names(tree), followed, switches, edit constants, name => {
+    "{name} is still checked here, outside --only"
+  })
+}
+
 fn removals(round: Round) -> List<Note> {
   round.job.advice.announced.filter_map((name, offset) => {
     bindings = round.names.variables.get((root, name))?.bindings else []
@@ -31,22 +45,22 @@ fn removals(round: Round) -> List<Note> {
   })
 }
 
-fn add_switch_uses(
+fn switch_uses(
   tree: Tree,
   names: Names,
   followed: checks.Keys,
   switches: Switches,
   edit constants: Constants,
-  edit found: List<Note>,
-) {
+  describe_listed: fn(Str) -> Text,
+) -> List<Note> {
   named = switches.by_name.keys().filter(name => words.mentions(tree.source, name))
-  var keys = Set<Id>()
+  var found = List<Note>(), keys = Set<Id>()
   for id: Id, node in tree.nodes {
     offset = node.span.start
     if checks.check_at(tree, switches, id) is some(check) {
       name = checks.switch_name(tree, names, followed, switches, check)
       if name is not none { keys.add(check.key) }
-      if describe_check(name, switches) is some(message) {
+      if describe_check(name, switches, describe_listed) is some(message) {
         found.push(Note { offset, message })
       } else if checks.has_capitals(tree, check) {
         for switch in constants.switches_for(tree, names, check.key) {
@@ -70,12 +84,14 @@ fn add_switch_uses(
       }
     }
   }
+
+  found
 }
 
-fn describe_check(name: Text?, switches: Switches) -> Text? {
+fn describe_check(name: Text?, switches: Switches, describe_listed: fn(Str) -> Text) -> Text? {
   known = name else return "can't tell which switch this checks"
   if not switches.by_name.has(known) { return none }
-  "this check of {known} can't be replaced safely"
+  describe_listed(known)
 }
 
 // A function or a local variable that shares a switch's name isn't a use of the switch.

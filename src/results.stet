@@ -10,9 +10,8 @@ pub fn attempt(work: fn() -> Retired fails Skipped) -> Outcome {
 }
 
 pub fn of_job(job: Job, edit definitions: Definitions) -> Outcome {
-  source = job.place.project.files[job.place.file].contents.utf8()
-    else return :skipped(Skipped { line: 0, reason: "it isn't UTF-8" })
-  attempt(() => retire.file(source, job, edit definitions))
+  contents = job.place.project.files[job.place.file].contents
+  attempt(() => retire.file(retire.source_of(contents), job, edit definitions))
 }
 
 pub fn with_checks_left(outcomes: Map<Size, Outcome>) -> List<Size> {

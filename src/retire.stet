@@ -2,6 +2,7 @@
 import ./audit
 import ./checks
 import ./constants { Constants }
+import ./draft { Draft }
 import ./lookups { Pattern }
 import ./modules
 import ./names { Names }
@@ -77,10 +78,31 @@ spec fn has_passed(file: Str, original: Str, frame: Frame) -> Bool {
   }) and any Round.is_stable(round) returned true { frame.gives(round.tree.source, file) }
 }
 
+pub fn source_of(contents: [u8]) -> Str {
+  contents.utf8() else fail Skipped { line: 0, reason: "it isn't UTF-8" }
+}
+
+fn tree_of(source: Str) -> Tree {
+  Tree.parse(Frame(source).for_rules(source)) catch InvalidPython(e) {
+    fail Skipped { line: e.line, reason: "it isn't valid Python: {e.message}" }
+  }
+}
+
 // Parses a file as the rules see it. Returns none if it would be skipped for that.
 pub fn parse(contents: [u8]) -> Tree? {
-  source = try contents.utf8()
-  Tree.parse(Frame(source).for_rules(source)) catch _ { return none }
+  tree_of(source_of(contents)) catch _ { return none }
+}
+
+// Returns the decisions on a file that --only doesn't cover.
+pub fn survey(
+  contents: [u8],
+  switches: Switches,
+  given: Advice,
+  edit constants: Constants,
+) -> List<Decision> {
+  tree = tree_of(source_of(contents))
+  keys = advice.by_node(tree, Draft(tree.source), given.keys)
+  by_line(notes.uncovered(tree, keys, switches, edit constants), tree.source)
 }
 
 pub fn file(source: Str, take job: Job, edit definitions: Definitions) -> Retired {
@@ -91,9 +113,7 @@ pub fn file(source: Str, take job: Job, edit definitions: Definitions) -> Retire
   claim if succeeds and result.unfinished is some(rest) { rest.source == source }
 
   frame = Frame(source)
-  original = Tree.parse(frame.for_rules(source)) catch InvalidPython(e) {
-    fail Skipped { line: e.line, reason: "it isn't valid Python: {e.message}" }
-  }
+  original = tree_of(source)
 
   // Nothing is dropped from a file that has no check to retire, and no advice.
   if job.advice != Advice {}
