@@ -1,10 +1,11 @@
-// retire [--whole] SWITCHES FOLDER
+// retire [--whole] [--only PATH]... SWITCHES FOLDER
 //
 // Prints a patch for the Python files in the folder, and on standard error, the uses that need a
 // person's decision.
 import cli
 import io
 import system
+import ./coverage { Coverage }
 import ./project { File, Project }
 import ./report { Report }
 import ./switches { Switches }
@@ -15,9 +16,12 @@ data Options {
   switches: cli.File,  // a list of lines such as: new_checkout = True
   folder: cli.File,    // the top of the Python code
   whole: Bool,         // promise that nothing outside the folder uses its names
+  only: List<Text>,    // patch just this subfolder or file of FOLDER
 }
 
-Options is cli.Cli { switches as "SWITCHES", folder as "FOLDER" }
+Options is cli.Cli {
+  switches as "SWITCHES", folder as "FOLDER", only as "--only PATH"
+}
 
 const exit_skipped_file = 1
 const exit_bad_input = 2
@@ -59,13 +63,18 @@ fn main() -> u8 {
 
   // A file that can't be read might use a helper, so nothing is safe to remove without it.
   project = read_project(options.folder.path()) catch e { return complain(exit_bad_input, "{e}") }
+  unmatched =
+    options.only.filter(path => not project.files.any(file => coverage.covers(path, file.name)))
+  for path in unmatched { _ = complain(exit_bad_input, "{path} covers no Python file") }
+  if not unmatched.is_empty() { return exit_bad_input }
+
   whole = if options.whole {
     some(Whole { folder_name: folder_name(options.folder.text()) })
   } else {
     none
   }
 
-  report = Report(Frozen.of(project), switches, whole)
+  report = Report(Frozen.of(project), switches, whole, Coverage { paths: options.only })
   io.write_stdout(report.patch) catch e {
     return complain(exit_lost_output, "the patch is incomplete: {e}")
   }

@@ -1170,3 +1170,255 @@ test "a lookup that shields every module is reported" with scenarios {
   stderr = "plugins.py:4: this may look up any name, so --whole shields every module"
   expect_listing("--whole list app", two_switches, app, CommandResult { stdout, stderr })
 }
+
+test "--only matches whole names from the top of the folder" with scenarios {
+  app = """
+    --- pay.py
+    def run():
+        if is_enabled("new_checkout"):
+            return tap()
+        return swipe()
+    --- pay/cards/views.py
+    def run():
+        if is_enabled("new_checkout"):
+            return tap()
+        return swipe()
+    --- pay/views.py
+    def run():
+        if is_enabled("new_checkout"):
+            return tap()
+        return swipe()
+    --- payroll/views.py
+    def run():
+        if is_enabled("new_checkout"):
+            return tap()
+        return swipe()
+    --- tests/pay/views.py
+    def run():
+        if is_enabled("new_checkout"):
+            return tap()
+        return swipe()
+    """
+
+  stdout = """
+    --- a/pay/cards/views.py
+    +++ b/pay/cards/views.py
+    @@ -1,4 +1,2 @@
+     def run():
+    -    if is_enabled("new_checkout"):
+    -        return tap()
+    -    return swipe()
+    +    return tap()
+    --- a/pay/views.py
+    +++ b/pay/views.py
+    @@ -1,4 +1,2 @@
+     def run():
+    -    if is_enabled("new_checkout"):
+    -        return tap()
+    -    return swipe()
+    +    return tap()
+
+    """
+
+  stderr = "payroll/views.py:2: new_checkout is still checked here, outside --only"
+  expect_listing("--only pay list app", "new_checkout = True", app, CommandResult {
+    stdout,
+    stderr,
+  })
+}
+
+test "--only may be repeated, and its paths may overlap" with scenarios {
+  app = """
+    --- pay/views.py
+    def _old():
+        return swipe()
+    def run():
+        if is_enabled("new_checkout"):
+            return tap()
+        return _old()
+    --- tests/test_pay.py
+    def run():
+        if is_enabled("new_checkout"):
+            return tap()
+        return swipe()
+    --- tests/test_search.py
+    def run():
+        if is_enabled("new_checkout"):
+            return tap()
+        return swipe()
+    """
+
+  stdout = """
+    --- a/pay/views.py
+    +++ b/pay/views.py
+    @@ -1,6 +1,2 @@
+    -def _old():
+    -    return swipe()
+     def run():
+    -    if is_enabled("new_checkout"):
+    -        return tap()
+    -    return _old()
+    +    return tap()
+    --- a/tests/test_pay.py
+    +++ b/tests/test_pay.py
+    @@ -1,4 +1,2 @@
+     def run():
+    -    if is_enabled("new_checkout"):
+    -        return tap()
+    -    return swipe()
+    +    return tap()
+
+    """
+
+  stderr = "tests/test_search.py:2: new_checkout is still checked here, outside --only"
+  expect_listing(
+    "--only ./pay/ --only tests/test_pay.py --only pay/views.py list app",
+    "new_checkout = True",
+    app,
+    CommandResult { stdout, stderr },
+  )
+}
+
+test "a constant is followed into the covered files, and its other checks are reported"
+    with scenarios {
+  app = """
+    --- names.py
+    NEW = "new_checkout"
+    --- pay/__init__.py
+    --- pay/legacy.py
+    def charge_v1():
+        return swipe()
+    def refund():
+        return undo()
+    --- pay/views.py
+    from names import NEW
+    from .legacy import charge_v1
+
+    def run():
+        if is_enabled(NEW):
+            return tap()
+        return charge_v1()
+    --- search.py
+    from names import NEW
+
+    def find():
+        if is_enabled(NEW):
+            offer()
+    """
+
+  stdout = """
+    --- a/pay/legacy.py
+    +++ b/pay/legacy.py
+    @@ -1,4 +1,2 @@
+    -def charge_v1():
+    -    return swipe()
+     def refund():
+         return undo()
+    --- a/pay/views.py
+    +++ b/pay/views.py
+    @@ -1,7 +1,2 @@
+    -from names import NEW
+    -from .legacy import charge_v1
+    -
+     def run():
+    -    if is_enabled(NEW):
+    -        return tap()
+    -    return charge_v1()
+    +    return tap()
+
+    """
+
+  stderr = "search.py:4: new_checkout is still checked here, outside --only"
+  expect_listing("--whole --only pay list app", "new_checkout = True", app, CommandResult {
+    stdout,
+    stderr,
+  })
+}
+
+test "a mention outside --only is reported as usual" with scenarios {
+  app = """
+    --- pay/views.py
+    def run():
+        return tap()
+    --- search.py
+    def run():
+        if is_enabled("new_checkout"):
+            return tap()
+        return swipe()
+    track("new_checkout")
+    """
+
+  stderr = "search.py:5: new_checkout is named here, but not in a check"
+  expect_listing("--only pay list app", "new_checkout = True", app, CommandResult { stderr })
+}
+
+test "a file that can't be parsed is skipped even outside --only" with scenarios {
+  app = """
+    --- pay/views.py
+    def run():
+        if is_enabled("new_checkout"):
+            return tap()
+        return swipe()
+    --- search.py
+    if is_enabled("new_checkout")
+        offer()
+    """
+
+  stdout = """
+    --- a/pay/views.py
+    +++ b/pay/views.py
+    @@ -1,4 +1,2 @@
+     def run():
+    -    if is_enabled("new_checkout"):
+    -        return tap()
+    -    return swipe()
+    +    return tap()
+
+    """
+
+  stderr = "search.py:1: skipped"
+  expect_listing("--only pay list app", "new_checkout = True", app, CommandResult {
+    exit_code: 1,
+    stdout,
+    stderr,
+  })
+}
+
+test "a path that covers no file stops the command" with scenarios {
+  app = """
+    --- pay/views.py
+    def run():
+        if is_enabled("new_checkout"):
+            return tap()
+        return swipe()
+    --- search/views.py
+    def run():
+        if is_enabled("new_checkout"):
+            return tap()
+        return swipe()
+    """
+
+  stderr = "serach covers no Python file"
+  expect_listing("--only pay --only serach list app", "new_checkout = True", app, CommandResult {
+    exit_code: 2,
+    stderr,
+  })
+}
+
+test "so does one that only covers files that aren't read, and each is named as it was typed"
+    with scenarios {
+  with_app(() => {
+    expect run_command("--only ./.venv/ --only shop --only notes.txt list app") == CommandResult {
+      exit_code: 2,
+      stderr: "retire: ./.venv/ covers no Python file\nretire: notes.txt covers no Python file\n",
+    }
+  })
+}
+
+test "paths that cover every file make no difference" with scenarios {
+  (options, paths) = (each("list app", "--whole list app"), each(".", "shop --only broken.py"))
+  with_app(() => {
+    write_file("app/broken.py", "print 'on'\n")
+    expect run_command("--only {paths} {options}") == run_command(options)
+  })
+}

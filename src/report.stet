@@ -1,11 +1,14 @@
 // Retires the switches in a whole project.
+import ./constants { Constants }
+import ./coverage { Coverage }
 import ./patch
 import ./privacy { Place }
 import ./project { File, Project }
 import ./results { Outcome, attempt, patched_project }
-import ./retire { Decision, Definitions, Retired, Skipped }
+import ./retire { Decision, Definitions, Skipped }
 import ./rewrite { Job }
 import ./switches { Switches }
+import ./whole/advice { Advice }
 import ./whole/run { Findings, Whole }
 
 pub data Report {
@@ -16,9 +19,13 @@ pub data Report {
 
 pub fn Report.new(
   project: Frozen<Project>,
-  take switches: Switches,
+  take list: Switches,
   whole: Whole? = none,
+  covered: Coverage = Coverage {},
 ) -> Report {
+  claim before patch.for_file(name, _, _) { covered.has(name) }
+
+  switches = Frozen.of(list)
   var report = Report {}, suspects = Set<Size>(), missing = List<Text>()
   for name, _ in switches.by_name {
     holders = project.files_naming(name)
@@ -34,19 +41,25 @@ pub fn Report.new(
   }
 
   files = suspects.keys().sorted()
-  Findings { outcomes, lookups } = match whole {
-    some(promise) => promise.retire_files(project, Frozen.of(switches), files)
-    none => Findings { outcomes: retire_files(project, Frozen.of(switches), files), lookups: Map() }
-  }
-
-  for at, outcome in outcomes {
-    match outcome {
-      :retired(retired) => report.add_file(project.files[at], retired)
-      :skipped(why) => report.skip(project.files[at].name, why)
+  uncovered = covered.left_out(project)
+  found = match whole {
+    some(promise) => promise.retire_files(project, switches, files, uncovered)
+    none => Findings {
+      outcomes: retire_files(project, switches, files.filter(at => not uncovered.has(at))),
     }
   }
 
-  for at, decisions in lookups { report.add_decisions(project.files[at].name, decisions) }
+  var constants = Constants(project, switches)
+  for at in Set.of(files + found.outcomes.keys()).keys().sorted() {
+    file = project.files[at]
+    if covered.has(file.name) {
+      report.add_outcome(file, found.outcomes[at])
+    } else {
+      report.add_survey(file, switches, found.advice.get(at) else Advice {}, edit constants)
+    }
+  }
+
+  for at, decisions in found.lookups { report.add_decisions(project.files[at].name, decisions) }
   for name in missing { report.messages.push("no file names the switch {name}") }
 
   report
@@ -120,9 +133,28 @@ fn skip_unstable_files(
   }
 }
 
-fn Report.add_file(edit self, file: File, retired: Retired) {
-  @patch.append(patch.for_file(file.name, file.contents, retired.text))
-  @add_decisions(file.name, retired.decisions)
+fn Report.add_outcome(edit self, file: File, outcome: Outcome) {
+  match outcome {
+    :retired(retired) => {
+      @patch.append(patch.for_file(file.name, file.contents, retired.text))
+      @add_decisions(file.name, retired.decisions)
+    }
+    :skipped(why) => @skip(file.name, why)
+  }
+}
+
+fn Report.add_survey(
+  edit self,
+  file: File,
+  switches: Switches,
+  given: Advice,
+  edit constants: Constants,
+) {
+  decisions = retire.survey(file.contents, switches, given, edit constants) catch why {
+    return @skip(file.name, why)
+  }
+
+  @add_decisions(file.name, decisions)
 }
 
 fn Report.add_decisions(edit self, name: Str, decisions: [Decision]) {

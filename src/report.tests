@@ -317,3 +317,15 @@ test "code that's written just like a check line gives the final value, whatever
   code = each(first, second).replace("SWITCH", "'on'")
   expect patch_of("a = {code}", [first, second]).contains("+a = True\n")
 }
+
+test "a property keeps its call if --only leaves its file out" {
+  project = project_of([
+    ("shop.py", "while is_enabled('on', user.plan): a"),
+    ("user.py", "class User:\n @property\n def plan(s): return is_enabled('off') and load()"),
+  ])
+
+  switches = Switches.parse(examples.list)
+  whole = each<Whole?>(none, Whole { folder_name: none })
+  expect Report(project, switches, whole).patch.contains("+while True: a")
+  expect Report(project, switches, whole, Coverage { paths: ["shop.py"] }).patch.is_empty()
+}

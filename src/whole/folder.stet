@@ -34,6 +34,7 @@ pub type Folder {
   pub readonly project: Frozen<Project>,
   pub readonly switches: Frozen<Switches>,
   pub readonly paths: Paths,
+  pub readonly uncovered: Set<Size>,  // the files that --only leaves as they are
   pub definitions: Definitions,
   originals: Map<Size, Frozen<Summary>?> = Map(),  // none for a file that can't be parsed
   fetchers: List<Size>,                            // the files that may fetch a module by data
@@ -59,11 +60,13 @@ pub fn Folder.new(
   take project: Frozen<Project>,
   take switches: Frozen<Switches>,
   take own_name: Text?,
+  take uncovered: Set<Size> = Set(),
 ) -> Folder {
   Folder {
     project,
     switches,
     paths: Paths(project, own_name),
+    uncovered,
     definitions: Definitions(project, switches),
     fetchers: fetchers(project),
   }

@@ -17,26 +17,29 @@ import ./sweep
 // The promise that nothing outside the folder uses its names.
 pub data Whole { folder_name: Text? }
 
-// Both are in the order of the files.
+// The outcomes and the lookups are in the order of the files.
 pub data Findings {
   outcomes: Map<Size, Outcome>,
-  lookups: Map<Size, List<Decision>>,  // on those that shield every module
+  lookups: Map<Size, List<Decision>> = Map(),  // on those that shield every module
+  advice: Map<Size, Advice> = Map(),
 }
 
-// The suspects are the files that may check a switch.
+// The suspects are the files that may check a switch. The uncovered files are those that the patch
+// mustn't touch.
 pub fn Whole.retire_files(
   self,
   project: Frozen<Project>,
   switches: Frozen<Switches>,
   suspects: [Size],
+  uncovered: Set<Size>,
 ) -> Findings {
   var skipped = Map<Size, Skipped>()
   loop {
-    var run = Run.of(Folder(project, switches, @folder_name), suspects, skipped)
+    var run = Run.of(Folder(project, switches, @folder_name, uncovered), suspects, skipped)
     if not run.is_spoiled { run.skip_unstable_files() }
     if not run.is_spoiled {
       lookups = run.lookup_decisions()
-      return Findings { outcomes: run.into_outcomes(), lookups }
+      return Findings { lookups, advice: run.advice, outcomes: run.into_outcomes() }
     }
 
     skipped = take run.skipped
@@ -78,7 +81,8 @@ fn Run.step(edit self) -> Bool {
 }
 
 fn Run.remove_unused(edit self, extent: sweep.Extent) -> Bool {
-  @advise(sweep.removals(edit @folder, @dropped, Set.of(@skipped.keys()), extent))
+  fixed = Set.of(@skipped.keys()).union(@folder.uncovered)
+  @advise(sweep.removals(edit @folder, @dropped, fixed, extent))
 }
 
 fn Run.follow_wrappers(edit self, is_wanted: fn(Settled) -> Bool) -> Bool {
@@ -147,7 +151,7 @@ fn Run.has_doomed_use(edit self, file: Size) -> Bool {
 
 // Takes a file as far as its advice allows. Returns whether it has changed.
 fn Run.rewrite(edit self, file: Size) -> Bool {
-  if @skipped.has(file) { return false }
+  if @skipped.has(file) or @folder.uncovered.has(file) { return false }
 
   given = @advice.get(file) else Advice {}
   var before = copy @folder.project.files[file].contents
@@ -203,7 +207,8 @@ fn Run.skip_unstable_files(edit self) {
   if unfinished.is_empty() { return }
 
   patched = Frozen.of(results.patched_project(@folder.project, @outcomes))
-  again = Run.of(Folder(patched, @folder.switches, @folder.paths.own_name), unfinished, @skipped)
+  code = Folder(patched, @folder.switches, @folder.paths.own_name, @folder.uncovered)
+  again = Run.of(code, unfinished, @skipped)
   for file in unfinished {
     if not (again.outcomes.get(file) is some(:retired(retired))
         and retired.text.bytes == patched.files[file].contents) {

@@ -1,5 +1,6 @@
 // Helpers for tests that give a folder as one text, where a line such as `--- shop.py` starts each
 // file.
+import ../coverage { Coverage }
 import ../project { File, Project }
 import ../report { Report }
 import ../results
@@ -31,11 +32,12 @@ pub fn files_of(listing: Str) -> List<File> {
 fn whole() -> Whole { Whole { folder_name: "app" } }
 
 // Returns the files that change, and checks that a second run changes nothing.
-pub fn changed(listing: Str) -> Text {
+pub fn changed(listing: Str, covered: Coverage = Coverage {}) -> Text {
   before = project_of(listing)
-  outcomes = whole().retire_files(before, switches(), before.files_naming("is_enabled")).outcomes
+  suspects = before.files_naming("is_enabled")
+  outcomes = whole().retire_files(before, switches(), suspects, covered.left_out(before)).outcomes
   after = Frozen.of(results.patched_project(before, outcomes))
-  expect Report(after, switches().value, whole()).patch.is_empty()
+  expect Report(after, switches().value, whole(), covered).patch.is_empty()
 
   var text = ""
   for at, file in after.files {
@@ -47,7 +49,7 @@ pub fn changed(listing: Str) -> Text {
   text.trim_suffix("\n")
 }
 
-pub fn decisions(listing: Str) -> List<Text> {
-  messages = Report(project_of(listing), switches().value, whole()).messages
+pub fn decisions(listing: Str, covered: Coverage = Coverage {}) -> List<Text> {
+  messages = Report(project_of(listing), switches().value, whole(), covered).messages
   messages.filter(message => not message.starts_with("no file names"))
 }

@@ -1,0 +1,67 @@
+// These tests run --whole with --only.
+import ../coverage { Coverage }
+import ./samples
+
+fn pay() -> Coverage { Coverage { paths: ["pay"] } }
+
+fn changed(listing: Str) -> Text { samples.changed(listing, pay()) }
+
+fn decisions(listing: Str) -> List<Text> { samples.decisions(listing, pay()) }
+
+test "a name stays for an uncovered file's use, though a full run would take that away" {
+  use = each(
+    "from pay.rates import RATE\nif OFF: log(RATE)",
+    "import pay.rates\ndef old(): log(pay.rates.RATE)\nif OFF: old()",
+    "from django.conf import settings\nif OFF: log(settings.RATE)",
+    "if OFF: load('pay.rates')",
+    "import pay.rates\nif OFF: vars(pay.rates)",
+  )
+
+  views = "--- pay/views.py\nfrom .rates import RATE\nif OFF: log(RATE)"
+  listing = "--- pay/rates.py\nRATE = 1\n{views}\n--- search.py\n{use}"
+  expect changed(listing) == "--- pay/views.py"
+  expect samples.changed(listing).starts_with("--- pay/rates.py\n--- pay/views.py")
+}
+
+test "an uncovered name that loses its last use keeps what it uses, and isn't said to be removed" {
+  listing = """
+    --- legacy.py
+    from pay.rates import RATE
+    def charge(): log(RATE)
+    --- pay/rates.py
+    RATE = 1
+    --- pay/views.py
+    import legacy
+    if OFF: legacy.charge()
+    """
+
+  expect changed(listing) == "--- pay/views.py" and decisions(listing).is_empty()
+}
+
+test "a covered constant or wrapper stays for the other files, whose decisions keep their place" {
+  listing = """
+    --- cart.py
+    from pay.gates import KEY
+    if is_enabled(KEY): tap()
+    --- pay/gates.py
+    KEY = 'on'
+    def use_new(): return is_enabled(KEY)
+    --- search.py
+    from pay.gates import use_new
+    show(use_new(), OFF)
+    """
+
+  expect changed(listing) == "--- pay/gates.py\nKEY = 'on'\ndef use_new(): return True"
+  expect decisions(listing) == [
+    "cart.py:2: on is still checked here, outside --only",
+    "pay/gates.py:1: on is named here, but not in a check",
+    "pay/gates.py:2: this is now always True, and the code around it may be simpler",
+    "search.py:2: off is still checked here, outside --only",
+  ]
+}
+
+test "a shield or a choice that the patch doesn't take away keeps a constant from being followed" {
+  names = each("KEY = 'on'\nif OFF: log('KEY')", "KEY = 'on' if ON else 'live'")
+  listing = "--- names.py\n{names}\n--- pay/views.py\nimport names\nif is_enabled(names.KEY): tap()"
+  expect changed(listing) == "" and decisions(listing).has("pay/views.py:2: this may check on")
+}
