@@ -1422,3 +1422,38 @@ test "paths that cover every file make no difference" with scenarios {
     expect run_command("--only {paths} {options}") == run_command(options)
   })
 }
+
+test "a wrapper is followed from outside --only, and stays" with scenarios {
+  app = """
+    --- gates.py
+    def use_new(user):
+        return is_enabled("new_checkout", user)
+    --- pay/views.py
+    from gates import use_new
+
+    def run(user):
+        if use_new(user):
+            return tap(user)
+        return swipe(user)
+    """
+
+  stdout = """
+    --- a/pay/views.py
+    +++ b/pay/views.py
+    @@ -1,6 +1,2 @@
+    -from gates import use_new
+    -
+     def run(user):
+    -    if use_new(user):
+    -        return tap(user)
+    -    return swipe(user)
+    +    return tap(user)
+
+    """
+
+  stderr = "gates.py:2: new_checkout is still checked here, outside --only"
+  expect_listing("--whole --only pay list app", "new_checkout = True", app, CommandResult {
+    stdout,
+    stderr,
+  })
+}

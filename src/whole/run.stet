@@ -1,5 +1,8 @@
 // Retires the switches in a folder that's the whole program. The rules still work on one file at a
 // time. This gives them advice from the other files, again and again, until there's no more.
+//
+// A file that --only doesn't cover is rewritten too, but only as a rehearsal, to find its wrappers.
+// The other files have to work with it as it is, so the folder never gets its new text.
 import ../facts { Settled }
 import ../lookups { Pattern }
 import ../notes { Note }
@@ -65,6 +68,7 @@ fn Run.of(take folder: Folder, suspects: [Size], take skipped: Map<Size, Skipped
   // So far, no file has counted on another.
   run.is_spoiled = false
   while run.step() {}
+  run.outcomes.retain((file, _) => not run.folder.uncovered.has(file))
   run
 }
 
@@ -129,12 +133,11 @@ fn Run.retry_checks(edit self) -> Bool { @rewrite_all(results.with_checks_left(@
 // A change costs the folder all its answers, so it only hears of them once all the files are done.
 fn Run.rewrite_all(edit self, files: [Size]) -> Bool {
   changed = files.filter(file => @rewrite(file))
-  for file in changed {
-    @folder.update(file, @round(file).tree, @round(file).draft)
-    @settled[file] = @round(file).settled_names()
-  }
+  for file in changed { @settled[file] = @round(file).settled_names() }
 
-  for file in changed { @dropped.add_all(@folder.dropped_by(file)) }
+  patched = changed.filter(file => not @folder.uncovered.has(file))
+  for file in patched { @folder.update(file, @round(file).tree, @round(file).draft) }
+  for file in patched { @dropped.add_all(@folder.dropped_by(file)) }
   for file in files {
     if not @skipped.has(file) and @has_doomed_use(file) {
       @skip(file, retire.our_fault("left a use of a name that it removes"))
@@ -151,7 +154,7 @@ fn Run.has_doomed_use(edit self, file: Size) -> Bool {
 
 // Takes a file as far as its advice allows. Returns whether it has changed.
 fn Run.rewrite(edit self, file: Size) -> Bool {
-  if @skipped.has(file) or @folder.uncovered.has(file) { return false }
+  if @skipped.has(file) { return false }
 
   given = @advice.get(file) else Advice {}
   var before = copy @folder.project.files[file].contents
@@ -170,7 +173,7 @@ fn Run.rewrite(edit self, file: Size) -> Bool {
     }
     :retired(retired) => {
       has_changed = retired.text.bytes != before
-      if has_changed {
+      if has_changed and not @folder.uncovered.has(file) {
         @folder.definitions.properties.update(file, retired.properties)
       }
 
@@ -201,14 +204,15 @@ fn Run.skip(edit self, file: Size, take why: Skipped) {
   @is_spoiled = true
 }
 
-// Makes a second run on the patched folder, from the files that still have a listed check.
+// Makes a second run on the patched folder, from the files that may still have a listed check.
 fn Run.skip_unstable_files(edit self) {
   unfinished = results.with_checks_left(@outcomes)
   if unfinished.is_empty() { return }
 
   patched = Frozen.of(results.patched_project(@folder.project, @outcomes))
   code = Folder(patched, @folder.switches, @folder.paths.own_name, @folder.uncovered)
-  again = Run.of(code, unfinished, @skipped)
+  untouched = @suspects.filter(file => @folder.uncovered.has(file))
+  again = Run.of(code, unfinished + untouched, @skipped)
   for file in unfinished {
     if not (again.outcomes.get(file) is some(:retired(retired))
         and retired.text.bytes == patched.files[file].contents) {

@@ -65,3 +65,44 @@ test "a shield or a choice that the patch doesn't take away keeps a constant fro
   listing = "--- names.py\n{names}\n--- pay/views.py\nimport names\nif is_enabled(names.KEY): tap()"
   expect changed(listing) == "" and decisions(listing).has("pay/views.py:2: this may check on")
 }
+
+// Returns what's left of a covered file that tests something from gates.py.
+fn with_gates(gates: Str, condition: Str) -> Text {
+  others = "--- names.py\nKEY = 'on'\n--- client.py\nKEY = 'on'\nconnect()"
+  views = "import gates\nif gates.{condition}: tap()"
+  listing = "--- gates.py\n{gates}\n{others}\n--- pay/views.py\n{views}"
+  changed(listing).cut_text("--- pay/views.py\n").1 else views
+}
+
+test "an uncovered wrapper is followed, through any files" {
+  gates = each(
+    "def use_new():\n  if OFF: return load()\n  return True",
+    "def _old(): return OFF\ndef use_new(): return not _old()",
+    "import names\ndef use_new(): return is_enabled(names.KEY)",
+    "from base import old\ndef use_new(): return not old()\n--- base.py\ndef old(): return OFF",
+    "from pay.base import new\ndef use_new(): return new()\n--- pay/base.py\ndef new(): return ON",
+  )
+
+  expect with_gates(gates, "use_new()") == "tap()"
+}
+
+test "its side effects stay" {
+  expect with_gates("def use_new():\n  log()\n  return OFF", "use_new()")
+    == "import gates\ngates.use_new()"
+}
+
+test "it isn't followed if an uncovered dead branch shields it" {
+  expect with_gates("def use_new(): return ON\nif OFF: patch('gates.use_new')", "use_new()")
+    == "import gates\nif gates.use_new(): tap()"
+}
+
+test "a file that can't be parsed shields it too, and is reported" {
+  listing = "--- cron.py\nprint use_new()\n--- gates.py\ndef use_new(): return ON\n--- pay/views.py"
+  expect decisions(listing)[0].starts_with("cron.py:1: skipped")
+}
+
+test "an uncovered file that can be parsed is never said to be skipped" {
+  listing = "--- gates.py\ndef use_new():\n\u{c}  return ON\n--- pay/views.py\nif ON: tap()"
+  expect changed(listing) == "--- pay/views.py\ntap()"
+  expect decisions(listing) == ["gates.py:2: on is still checked here, outside --only"]
+}
