@@ -17,7 +17,7 @@ import ../switches { Switches }
 import ../tree { Tree }
 import ../words
 import ./paths { Import, Paths }
-import ./summary { Class, Definition, DottedName, Local, Reference, Summary }
+import ./summary { Class, Definition, DottedName, Local, Reference, Startup, Summary }
 
 // A variable of one of the files.
 pub data Name { file: Size, local: Local }
@@ -39,6 +39,7 @@ pub type Folder {
   originals: Map<Size, Frozen<Summary>?> = Map(),  // none for a file that can't be parsed
   fetchers: List<Size>,                            // the files that may fetch a module by data
   pub readonly in_the_way: Set<Size> = Set(),      // those that can't be parsed, and shield a name
+  rehearsals: Map<Size, Frozen<Summary>> = Map(),  // what the uncovered files would become
   were_used: Map<Name, Bool> = Map(),
   view: View = View {},
   original_view: View = View {},
@@ -91,6 +92,18 @@ pub fn Folder.update(edit self, file: Size, tree: Tree, draft: Draft) {
     patched: replace(edit @view.patched, Map()),
     texts: replace(edit @view.texts, Map()),
   }
+}
+
+pub fn Folder.rehearse(edit self, uncovered_file: Size, tree: Tree, draft: Draft) {
+  @rehearsals[uncovered_file] = Frozen.of(Summary(tree, draft, @switches))
+}
+
+// Returns none if the file does more than define things. An uncovered one may also make checks, if
+// they could all have been retired.
+pub fn Folder.startup(edit self, file: Size) -> Startup? {
+  startup = try (try @summary(file)).startup
+  if startup.has_checks and (try (try @rehearsals.get(file)).startup).has_checks { return none }
+  startup
 }
 
 // Leaves out the files that have lost the word.

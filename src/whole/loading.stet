@@ -97,7 +97,7 @@ fn Outlook.may_notice(edit self, edit code: Folder, file: Size) -> Bool {
 
 // A module is quiet if this is true of it, and of all that it loads.
 fn only_defines(edit code: Folder, file: Size) -> Bool {
-  startup = code.summary(file)?.startup else return false
+  startup = code.startup(file) else return false
   startup.subclasses.all(class => code.lineage_of(file, class) == :enum)
     and not code.definitions.properties.is_any_busy(startup.reads)
 }
@@ -228,7 +228,7 @@ fn may_load(edit code: Folder, take first: Set<Size>, wanted: Size, through_call
 
 // A file that does more than define things may call a function that imports.
 fn loads_up_to(edit code: Folder, file: Size, end: Size?, through_calls: Bool) -> Set<Size> {
-  may_call = through_calls and code.summary(file)?.startup is none
+  may_call = through_calls and code.startup(file) is none
   loads_of(edit code, file, reference => {
     (reference.runs_at_load or may_call)
       and not (end is some(last) and reference.site.offset > last)

@@ -2,7 +2,7 @@
 // time. This gives them advice from the other files, again and again, until there's no more.
 //
 // A file that --only doesn't cover is rewritten too, but only as a rehearsal, to find its wrappers.
-// The other files have to work with it as it is, so the folder never gets its new text.
+// The other files have to work with it as it is, so its uses and shields all still count.
 import ../facts { Settled }
 import ../lookups { Pattern }
 import ../notes { Note }
@@ -133,11 +133,17 @@ fn Run.retry_checks(edit self) -> Bool { @rewrite_all(results.with_checks_left(@
 // A change costs the folder all its answers, so it only hears of them once all the files are done.
 fn Run.rewrite_all(edit self, files: [Size]) -> Bool {
   changed = files.filter(file => @rewrite(file))
-  for file in changed { @settled[file] = @round(file).settled_names() }
+  for file in changed {
+    if @folder.uncovered.has(file) {
+      @folder.rehearse(file, @round(file).tree, @round(file).draft)
+    } else {
+      @folder.update(file, @round(file).tree, @round(file).draft)
+    }
 
-  patched = changed.filter(file => not @folder.uncovered.has(file))
-  for file in patched { @folder.update(file, @round(file).tree, @round(file).draft) }
-  for file in patched { @dropped.add_all(@folder.dropped_by(file)) }
+    @settled[file] = @round(file).settled_names()
+  }
+
+  for file in changed { @dropped.add_all(@folder.dropped_by(file)) }
   for file in files {
     if not @skipped.has(file) and @has_doomed_use(file) {
       @skip(file, retire.our_fault("left a use of a name that it removes"))

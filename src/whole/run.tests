@@ -106,3 +106,26 @@ test "an uncovered file that can be parsed is never said to be skipped" {
   expect changed(listing) == "--- pay/views.py\ntap()"
   expect decisions(listing) == ["gates.py:2: on is still checked here, outside --only"]
 }
+
+test "a listed check doesn't stop an uncovered module from being quiet" {
+  gates = each(
+    "NEW = ON",
+    "NEW = not OFF\nclass Page: wide = is_enabled('layout', user) == 'grid'",
+    "import names\nNEW = is_enabled(names.KEY)",
+  )
+
+  expect with_gates(gates, "NEW") == "tap()"
+}
+
+test "any other call does, and so does code that only a full run would take away" {
+  code = each(
+    "LIVE = is_enabled('live')",
+    "OLD = is_enabled('off', load())",
+    "OLD = OFF and load()",
+    "def old(): return OFF\nOLD = old()",
+    "if OFF: register()",
+    "import client\nALSO = is_enabled(client.KEY)",
+  )
+
+  expect with_gates("NEW = ON\n{code}", "NEW") == "import gates\ntap()"
+}

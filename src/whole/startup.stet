@@ -5,7 +5,11 @@ part of summary
 pub type ImportStatement = List<Size>
 
 // What a file that only defines things still runs, besides its imports.
-pub data Startup { reads: Set<properties.Name> = Set(), subclasses: List<Class> = [] }
+pub data Startup {
+  reads: Set<properties.Name> = Set(),
+  subclasses: List<Class> = [],
+  has_checks: Bool = false,  // They count as calls unless their switches are listed.
+}
 
 fn Source.import_statements(self, positions: Map<Id, Size>) -> List<ImportStatement> {
   @tree.descendants(root)
@@ -31,9 +35,11 @@ fn Source.expects_missing_name(self, id: Id) -> Bool {
 
 // Returns none if the file does more than define things.
 fn Source.startup(self, positions: Map<Id, Size>) -> Startup? {
+  besides_checks = @effects_besides_checks()
   var startup = Startup {}, waiting = @tree.all(root, :body)
   while waiting.pop() is some(statement) {
-    if not @only_defines(statement) { return none }
+    if not @only_defines(statement, besides_checks) { return none }
+    if not @only_defines(statement, @effects) { startup.has_checks = true }
 
     startup.reads.add_all(@reads(statement))
     if statement.kind == :class_definition { waiting += @tree.all(statement, :body) }
@@ -45,15 +51,21 @@ fn Source.startup(self, positions: Map<Id, Size>) -> Startup? {
   startup
 }
 
-fn Source.only_defines(self, statement: Id) -> Bool {
+fn Source.effects_besides_checks(self) -> Effects {
+  var found = copy @effects
+  for check in @checks { found.mark_harmless(@tree, check.whole) }
+  found
+}
+
+fn Source.only_defines(self, statement: Id, known: Effects) -> Bool {
   if @tree.first(statement, :decorator) is not none { return false }
 
   match statement.kind {
     :pass_statement => true
     :expression_statement => statement.children[0].kind == :literal
-    :function | :async_function => @is_still(statement)
-    :assignment =>
-      @is_still(statement) and @tree.all(statement, :target).all(id => id.kind == :identifier)
+    :function | :async_function => @is_still(statement, known)
+    :assignment => @is_still(statement, known)
+      and @tree.all(statement, :target).all(id => id.kind == :identifier)
     :class_definition => @tree.first(statement, :argument) is none
     else => @is_import(statement)
   }

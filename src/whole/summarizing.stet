@@ -7,6 +7,7 @@ type Source {
   draft: read Draft,
   switches: read Switches,
   effects: Effects,
+  checks: List<Check>,
   keys: Set<Id>,  // what names each check's switch
   looked_into: Map<Id, Pattern>,
   reflections: List<Id>,
@@ -14,10 +15,8 @@ type Source {
 }
 
 fn Source.new(tree: Tree, names: Names, draft: Draft, switches: Switches) -> Source {
-  keys = tree.descendants(root).filter_map(id => {
-    check = try checks.check_at(tree, switches, id)
-    if check.key == check.lookup { none } else { check.key }
-  })
+  found = tree.descendants(root).filter_map(id => checks.check_at(tree, switches, id))
+  keys = found.filter_map(check => if check.key == check.lookup { none } else { check.key })
 
   var looked_into = Map<Id, Pattern>()
   for (object, pattern) in lookups.all_in(tree) {
@@ -32,13 +31,14 @@ fn Source.new(tree: Tree, names: Names, draft: Draft, switches: Switches) -> Sou
     draft,
     switches,
     effects,
+    checks: found,
     keys: Set.of(keys),
     looked_into,
     reflections,
   }
 
   source.still_assignments = Set.of(tree.descendants(root).filter(id => {
-    id.kind == :assignment and names.scope(id) == root and source.is_still(id)
+    id.kind == :assignment and names.scope(id) == root and source.is_still(id, source.effects)
   }))
 
   source
@@ -255,11 +255,11 @@ fn Source.removed_with(self, id: Id) -> Id? {
 }
 
 // Says whether an assignment, or the heading of a function, has no side effects.
-fn Source.is_still(self, statement: Id) -> Bool {
+fn Source.is_still(self, statement: Id, known: Effects) -> Bool {
   statement.children.all(id => match id.role {
     :body => true
-    :operand => @effects.of(@tree, id) == :harmless
-    else => @effects.of(@tree, id) != :may_act
+    :operand => known.of(@tree, id) == :harmless
+    else => known.of(@tree, id) != :may_act
   })
 }
 
@@ -296,7 +296,8 @@ fn Source.is_set_later(self, variable: Variable) -> Bool {
 fn Source.is_removable(self, variable: Variable) -> Bool {
   binding = variable.bindings[0]
   match @sort(binding) {
-    :function => variable.scope == root and variable.declarations.is_empty() and @is_still(binding)
+    :function =>
+      variable.scope == root and variable.declarations.is_empty() and @is_still(binding, @effects)
     :variable => variable.scope == root
       and @tree.all(binding.parent, :target) == [binding]
       and @tree.all(binding.parent, :annotation).all(id => @effects.of(@tree, id) != :may_act)

@@ -4,7 +4,7 @@ part hints
 part startup
 part summarizing
 
-import ../checks
+import ../checks { Check }
 import ../draft { Draft }
 import ../effects { Effects }
 import ../imports
