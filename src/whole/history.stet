@@ -21,6 +21,12 @@ pub fn Folder.dropped_by(edit self, file: Size) -> Set<Name> {
   })
 }
 
+// Says whether a function's variable, in an uncovered file, would have lost its last use.
+pub fn Folder.would_be_unused(edit self, name: Name) -> Bool {
+  rehearsal = copy @rehearsals.get(name.file) else return false
+  @parsed(name.file).has_use_of(name.local) and not rehearsal.has_use_of(name.local)
+}
+
 // False if the name was already unused, or may have been.
 pub fn Folder.was_used(edit self, name: Name) -> Bool {
   if not @were_used.has(name) {

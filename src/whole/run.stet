@@ -80,6 +80,7 @@ fn Run.step(edit self) -> Bool {
     or @advise(following.constants(edit @folder, @suspects))
     or @retry_checks()
     or @remove_unused(:inside_functions)
+    or @trim_uncovered_wrappers()
     or @follow_wrappers(wrapper => not wrapper.is_harmless)
     or @remove_unused(:everywhere)
 }
@@ -87,6 +88,19 @@ fn Run.step(edit self) -> Bool {
 fn Run.remove_unused(edit self, extent: sweep.Extent) -> Bool {
   fixed = Set.of(@skipped.keys()).union(@folder.uncovered)
   @advise(sweep.removals(edit @folder, @dropped, fixed, extent))
+}
+
+fn Run.trim_uncovered_wrappers(edit self) -> Bool {
+  var news = Map<Size, Advice>()
+  for file, wrappers in @settled {
+    if not @folder.uncovered.has(file) { continue }
+
+    busy = wrappers.filter((_, wrapper) => not wrapper.is_harmless).keys()
+    spare = busy.flat_map(name => sweep.spare_imports(edit @folder, top_level(file, name)))
+    news[file] = Advice { spare: Set.of(spare) }
+  }
+
+  @advise(news)
 }
 
 fn Run.follow_wrappers(edit self, is_wanted: fn(Settled) -> Bool) -> Bool {

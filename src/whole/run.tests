@@ -129,3 +129,24 @@ test "any other call does, and so does code that only a full run would take away
 
   expect with_gates("NEW = ON\n{code}", "NEW") == "import gates\ntap()"
 }
+
+test "an import that would have gone with an uncovered wrapper's check is no side effect" {
+  body = each(
+    "from flags import is_enabled\n  return ON",
+    "import names\n  key = names.KEY\n  return is_enabled(key)",
+    "from base import old\n  return not old()\n--- base.py\ndef old():\n  import flags\n  return flags.OFF",
+  )
+
+  expect with_gates("def use_new():\n  {body}", "use_new()") == "tap()"
+}
+
+test "any other import is" {
+  body = each(
+    "import client\n  return is_enabled(client.KEY)",
+    "import plugins\n  return ON",
+    "global flags\n  import flags\n  return flags.ON",
+  )
+
+  expect with_gates("def use_new():\n  {body}", "use_new()")
+    == "import gates\ngates.use_new()\ntap()"
+}

@@ -157,6 +157,10 @@ pub fn Reference.reads_attribute(self, at: Size) -> Bool {
 // Returns the positions of the references that are written with this name.
 pub fn Summary.naming(self, name: Str) -> List<Size> { @by_name.get(name)?.keys() else [] }
 
+pub fn Summary.has_use_of(self, local: Local) -> Bool {
+  @naming(local.name).any(at => @references[at].start == :variable(local))
+}
+
 pub fn Summary.held_by(self, holder: Local) -> List<Size> { @by_holder.get(holder) else [] }
 
 pub fn Summary.stars(self) -> List<Size> {

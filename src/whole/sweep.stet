@@ -50,6 +50,21 @@ pub fn removals(
   }
 }
 
+// Returns the offsets of the imports that an uncovered wrapper would have lost with its check. Its
+// callers needn't keep a call just for those.
+pub fn spare_imports(edit code: Folder, wrapper: Name) -> List<Size> {
+  var outlook = Outlook(Set())
+  code.parsed(wrapper.file).held_by(wrapper.local).filter_map(at => {
+    use = Use { file: wrapper.file, at }
+    [_, imported] = code.holders(use) else return none
+    is_spare = code.would_be_unused(imported)
+      and code.is_removable(imported)
+      and not code.is_shielded(imported)
+      and outlook.can_drop(edit code, [use], [])
+    if is_spare { code.reference(use).site.offset } else { none }
+  })
+}
+
 fn needs_of(edit code: Folder, name: Name) -> List<Need> {
   code.uses_by_others(name).map(use => Need { name, holders: code.holders(use) })
     + library_needs(edit code, name)
