@@ -99,4 +99,5 @@ class Service(whole.Author):
         return found
 
 
-whole.main(*map(int, sys.argv[1:]), kind=Service)
+if __name__ == "__main__":
+    whole.main(*map(int, sys.argv[1:]), kind=Service)

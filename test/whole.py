@@ -180,12 +180,12 @@ def run(folder, modules, first):
             sys.modules.pop(module, None)
 
 
-def problem(author, before, after):
+def problem(author, before, after, is_partial=False):
     if re.findall(r"idle\w+", before) != re.findall(r"idle\w+", after):
         return "code that was already unused has gone"
     if re.search(r"log\(([1-9]\d*)\)(?!  # beside \1\.)", after):
         return "a comment has gone"
-    if author.is_tidy and (left := re.search(r"is_enabled|dead|old_\w+|OLD_\w+|gate_\w+", after)):
+    if author.is_tidy and not is_partial and (left := re.search(r"is_enabled|dead|old_\w+|OLD_\w+|gate_\w+", after)):
         return f"{left[0]} is left"
     for first in author.modules:
         (expected, old_error), (found, error) = (run(folder, author.modules, first) for folder in ("old", "new"))
