@@ -46,3 +46,9 @@ Path("list").write_text(lines(lambda n: f"switch_{n} = False\n", 300))
 texts, _ = patched("app", {name: before for name, (before, _) in files.items()}, options=["--whole"])
 for name, (_, after) in files.items():
     assert texts[name] == after, name
+
+# With --only, each chain stays, and is still followed to its end.
+covered = {"main.py", *(f"page_{n}.py" for n in range(0, 600, 2))}
+texts, _ = patched("app", {name: before for name, (before, _) in files.items()}, options=["--whole", *(f"--only={name}" for name in covered)])
+for name, (before, after) in files.items():
+    assert texts[name] == (after if name in covered else before), name
