@@ -38,7 +38,7 @@ A variable that loses its last read keeps its assignment if the value has side e
 |-|-|
 | 0 | The patch is complete. It may be empty, and there may be decisions. |
 | 1 | A file that may use a switch, or that `--whole` needed, was skipped, as it isn't UTF-8 or valid Python, a statement's indentation has a form feed or a backslash, or it failed a check below. The patch has the other files. |
-| 2 | The command line or the list is wrong, or a file can't be read. There's no patch. |
+| 2 | The command line or the list is wrong, a path of `--only` covers no Python file, or a file can't be read. There's no patch. |
 | 3 | The patch or the decisions couldn't be written. |
 
 ## The list of switches
@@ -99,6 +99,23 @@ Its limits:
 
 NOTES.md has the details.
 
+## Patching one team's files
+
+    out/retire --whole --only pay --only tests/test_pay.py switches.txt app > pay.patch
+
+`--only PATH` limits the patch to a subfolder or a file, with or without `--whole`. PATH is relative to the folder, and matches whole names, so `pay` covers pay/cards/views.py, but not pay.py, payroll/ or tests/pay/. A leading `./` or a trailing `/` makes no difference. You can repeat the option, and paths may overlap. If one covers none of the files that the command reads, it says `PATH covers no Python file`, prints no patch and exits with 2.
+
+- **The covered files** are retired and cleaned up as usual, and the patch still applies at the folder's top.
+- **All of the folder is still read,** so `--whole` follows a constant or a wrapper from anywhere into them. A file that can't be parsed is treated the same wherever it is.
+- **In the other files,** each check of a listed switch, even through a followed constant, gets `NAME is still checked here, outside --only`. Other mentions and possible checks are reported as usual.
+
+The other files stay as they are, so even their dead branches still count. A covered name stays if one of those uses it, and isn't followed if one shields it. Nor is a constant that an uncovered file chooses by a switch.
+
+Its limits:
+- The other files still ask for the switches, so keep those at their final values until the last check has gone.
+- Apply one team's patch before you make the next, as each counts on the other files as it found them.
+- Patching team by team can leave more than one full run would, since a run only follows what it settles itself. If pay's patch takes the last call of another team's function, later runs leave that alone as already unused. If it turns a wrapper into `return True`, they don't follow that into the other teams' files, so patch shared wrappers last. Neither is reported in those files.
+
 ## What's proved, and what isn't
 
 **Proved,** of a condition that's made of `not`, `and`, `or` and `a if b else c`, whatever its operands turn out to be:
@@ -114,7 +131,9 @@ Those proofs are about a model of Python's operators, in src/logic.stet. Finding
 
 It's also proved that when `--whole` chooses among the names that might go, each use that was found of a chosen name is inside a chosen name, and that no larger choice would do. Finding those names and their uses, and removing them from the text, are only tested.
 
-**Checked on every run.** A file that fails one of these is skipped and reported:
+With `--only`, it's proved that a diff is only ever made for a file that a path was found to cover. Matching paths to files, and that the patch has nothing but those diffs, are only tested.
+
+**Checked on every run.** A file that's to be patched, and fails one of these, is skipped and reported:
 1. Its new text is valid Python, and no comment at its top names an encoding that would change it.
 2. Each comment on or directly above a surviving line of code is still there, whole. The check has its own code for finding a comment's line, but it trusts the rewriter's record of where each byte came from.
 3. A second run on that text, with the rest of the folder as this run saw it, would change nothing.
@@ -125,7 +144,7 @@ It's proved that a file gets no new text unless checks 2 and 3 were given that v
 
 The runtime lets the command read only its two arguments, and write no file.
 
-**Only tested:** all the rest, including lifting branches, following and removing variables and helpers, leaving unused code alone, keeping the comments below a statement, keeping the docstrings, finding constants, properties, descriptors and lookups in other files, the rest of `--whole`, the decisions and the patch. Besides the examples in src/*.tests, these scripts run the built program:
+**Only tested:** all the rest, including lifting branches, following and removing variables and helpers, leaving unused code alone, keeping the comments below a statement, keeping the docstrings, finding constants, properties, descriptors and lookups in other files, the rest of `--whole` and `--only`, the decisions and the patch. Besides the examples in src/*.tests, these scripts run the built program:
 
 | Script | What it asks |
 |-|-|
@@ -133,6 +152,7 @@ The runtime lets the command read only its two arguments, and write no file.
 | test/cleanup.py | Each generated program comes with what it has to become. Dead branches have to be gone, with the variables, helpers and parameters that only they used. Code that was already unused, or that another file uses, has to stay. |
 | test/whole.py | With `--whole`, Python starts each module of generated programs in turn, before and after the patch, and their calls have to match. They have packages, each kind of import, cycles, side effects and lookups. Those with none of the last three have to lose all their dead code. |
 | test/frameworks.py | The same, with a library that loads those modules by name. The settings that are read through it have to keep their values, a module that a string names has to keep its public names, and what only dead code reads or names has to go. |
+| test/only.py | The same programs, with `--only` on some of their files and folders. The other files have to keep every byte and have each check reported, and no decision may describe a change to them. Covering every file has to make no difference. |
 | test/properties.py | Python runs classes whose properties read one another, in one file and spread over several, before and after the patch. |
 | test/descriptors.py | The same, for each way to give a class a descriptor or a cached property. Without the `__get__`, the read has to go. |
 | test/dropping.py | Python runs each kind of call or caught error, in each place that a rule drops code from, before and after the patch. |
@@ -143,12 +163,12 @@ The runtime lets the command read only its two arguments, and write no file.
 | test/docstrings.py | Whichever rule brings a string to the top of a body, Python has to find the same docstrings, and no `pass` may be needless. |
 | test/run.sh | Both `git apply` and `patch` take the patch, even with odd file names and line endings. Losing the decisions is an error. |
 | test/large.py | A million lines, few of which have switches, and some files of extreme shapes come out as expected. |
-| test/whole_large.py | The same with `--whole`, for a module that 600 files use, 600 settings, and chains that are 200 deep. |
+| test/whole_large.py | The same with `--whole`, for a module that 600 files use, 600 settings, and chains that are 200 deep, and then with `--only` too. |
 
-All but the last two also ask that a second run changes nothing. The first three draw 300 programs each and the next two 60, and they take a count and a first seed for a longer run. `slow/pythons.sh FOLDER...` runs all the tests with other Pythons, and they passed with 3.11, 3.12 and 3.13 before `--whole` was added. Since then, they've only been run with 3.11.
+All but the last two also ask that a second run changes nothing. The first three draw 300 programs each, the next two 60 and only.py twice 40, and they take a count and a first seed for a longer run. `slow/pythons.sh FOLDER...` runs all the tests with other Pythons, and they passed with 3.11, 3.12 and 3.13 before `--whole` was added. Since then, they've only been run with 3.11.
 
 The million lines take about 3 to 5 seconds. The time goes on files that change, at about 4,000 of their lines a second, and on files that check any other switch, define a property or a descriptor whose name those read, or may look into one of their modules, at about 25,000. Python's own library, with 860,000 lines and a check in 23 of its files, takes about 10 seconds. It grows with the square of a few things: 8,000 reads of a variable in one block take 10 seconds, 20,000 operands in one condition take 6, and three private helpers whose names 1,000 files with checks share add 4.
 
-`--whole` also parses the files that name what it may follow or remove, or its module. whole_large.py takes about 4 seconds, and 18 with chains that are 1,000 deep. On 300,000 lines of Python's own library, with checks planted throughout, it takes about 60 seconds where a plain run takes 35.
+`--whole` also parses the files that name what it may follow or remove, or its module. whole_large.py's first run takes about 4 seconds, and 18 with chains that are 1,000 deep. On 300,000 lines of Python's own library, with checks planted throughout, it takes about 60 seconds where a plain run takes 35. `--only` makes a plain run quicker, but saves little with `--whole`, which still works out every file's wrappers.
 
 Reading a property that calls, assigns, raises or asserts something counts as a call, in whichever file of the folder it's defined. So does reading a `cached_property`, or a name that a class's body sets to one of the folder's descriptors, as in `customer = Fetch()` where `Fetch` has a `__get__`. These aren't seen, so a read of one can be dropped with its condition: `__getattr__`, a library's properties and descriptors, and a descriptor that a plain function returns or that's put on a class from outside its body. NOTES.md says what else is assumed about side effects, and what's left to a person.
