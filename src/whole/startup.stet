@@ -8,7 +8,7 @@ pub type ImportStatement = List<Size>
 pub data Startup {
   reads: Set<properties.Name> = Set(),
   subclasses: List<Class> = [],
-  has_checks: Bool = false,  // They count as calls unless their switches are listed.
+  has_checks: Bool = false,  // Folder.startup says whether they count as calls.
 }
 
 fn Source.import_statements(self, positions: Map<Id, Size>) -> List<ImportStatement> {
