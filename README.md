@@ -118,31 +118,31 @@ Its limits:
 
 ## What's proved, and what isn't
 
-**Proved,** of a condition that's made of `not`, `and`, `or` and `a if b else c`, whatever its operands turn out to be:
-- Once it's simplified, it runs the same operands with side effects, in the same order. So does what's left of it when only its side effects are needed.
-- It's true just when it was before, and gives the same value if that's asked for.
-- If it's taken to be always true or always false, it is.
-- It's left as it is if no switch settles any of its operands.
-- No `and`, `or` or `if` is left in it that starts by testing only operands that are settled and have no side effects.
+**Proved,** of simplifying a condition that's made of `not`, `and`, `or` and `a if b else c`. Its operands are the expressions that those join, and one is *settled* if the switches say whether it's true.
+- The simpler condition runs the same operands with side effects, in the same order.
+- It's true just when the old one was. Where its value is used, that's the same too.
+- If a condition is taken to be always true or always false, it is.
+- A condition with no settled operand is left as it is.
+- No pointless test is left in it. That's the left side of an `and` or `or`, or the test of an `if`, whose operands are all settled and have no side effects.
 - Simplifying it again changes nothing.
-- When only its side effects are needed, nothing is left if it has none. Otherwise what's left ends with an operand that has some, or with an `if` that has some on one side.
+- When a condition is only kept for its side effects, they all still run, in the same order. If it has none, nothing is kept.
 
-Those proofs are about a model of Python's operators, in src/logic.stet. Finding which operands are settled or have side effects, and writing the result back as text, are only tested.
+Those proofs are about a model of Python's operators, in src/logic.stet, in which testing a value's truth has no side effects and gives the same answer each time. The steps around the model are only tested: finding which operands are settled or have side effects, telling whether a condition's value is used, and writing the result back as text. So it isn't proved that a patched program does what it did before, and REVIEWS.md has cases where it doesn't.
 
-It's also proved that when `--whole` chooses among the names that might go, each use that was found of a chosen name is inside a chosen name, and that no larger choice would do. Finding those names and their uses, and removing them from the text, are only tested.
-
-With `--only`, it's proved that a diff is only ever made for a file that a path was found to cover. Matching paths to files, and that the patch has nothing but those diffs, are only tested.
+Two things are proved of the options:
+- **`--whole`** picks the names to remove from a list of candidates. It only picks a name if each use that it found is inside a definition that it also picks, and it picks as many as that allows. Finding the candidates and their uses, and removing them from the text, are only tested. So is a file's own cleanup of its private helpers, which doesn't go through that choice.
+- **`--only`** makes a diff only for a file that a path was found to cover. Matching paths to files, and that the patch has nothing but those diffs, are only tested.
 
 **Checked on every run.** A file that's to be patched, and fails one of these, is skipped and reported:
 1. Its new text is valid Python, and no comment at its top names an encoding that would change it.
-2. Each comment on or directly above a surviving line of code is still there, whole. The check has its own code for finding a comment's line, but it trusts the rewriter's record of where each byte came from.
-3. A second run on that text, with the rest of the folder as this run saw it, would change nothing.
+2. Each comment on or directly above a surviving line of code is still there, whole. The check trusts the rewriter's record of which code survived.
+3. A second run on that file alone would change nothing. That leaves out what `--whole` would follow or remove across files, apart from the constants that it has already followed.
 4. If it still has a listed check, a real second run on the whole patched folder doesn't change it. That no other file can have work left is only tested.
-5. With `--whole`, it has lost each use that was found of a name that goes, apart from a string that names its module, which is only tested. If a file is skipped after others may have counted on its changes, the run starts again and leaves that file as it is.
+5. It has lost each use that was found of the names that `--whole` picked. A string that names their module isn't checked. If a file is skipped after others may have counted on its changes, the run starts again and leaves that file as it is.
 
-It's proved that a file gets no new text unless checks 2 and 3 were given that very text and passed it, with check 2 comparing it to the file as it was read. They see it without its byte order mark, and with an end to its last line. That proof stops at the text: that the checks are right, that files pass them, and that the patch has that text are only tested.
+It's proved that checks 2 and 3 can't be bypassed: a file only gets a new text if that very text passed both, and check 2 compared it with the file as it was read. (They see it without a byte order mark, and with an end to its last line.) That the checks are right, that files pass them, and that the patch has that text are only tested.
 
-The runtime lets the command read only its two arguments, and write no file.
+The runtime lets the command write no file, and read only its two arguments and the system's programs and libraries.
 
 **Only tested:** all the rest, including lifting branches, following and removing variables and helpers, leaving unused code alone, keeping the comments below a statement, keeping the docstrings, finding constants, properties, descriptors and lookups in other files, the rest of `--whole` and `--only`, the decisions and the patch. Besides the examples in src/*.tests, these scripts run the built program:
 
