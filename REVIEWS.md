@@ -100,3 +100,97 @@ README.md or NOTES.md allows each of these, and each was seen to do harm. No dec
 - `is_enabled(name=keys.NEW)`, if the list only has `check is_enabled(SWITCH)`, and `on(keys.NEW)` after `from flags import is_enabled as on`. Only the constant's own line is reported.
 
 After `--only` has turned a wrapper into `return True`, a later run leaves another team's calls of it, unreported. That's the open question in NOTES.md.
+
+## 2027-01-08, second review, at 2c85b72
+The code is the same as for the review above, so its six bugs stand, and the numbers go on from there.
+
+**Tried,** where that review didn't look:
+- About 90 small folders, most of them run by Python before and after the patch, and then retired again. They had other `check` lines, text that isn't ASCII, byte order marks, mixins, a module's own lookups, doubtful imports and comments at a file's top. No second run changed anything, and every patch applied.
+- The command line: links, a list from a pipe, a file or an empty folder as FOLDER, and a full disk. Also `git apply` below a repository's top, with a file that ends up empty. All were right.
+- A build with Python 3.13. It passed test/whole.py and test/frameworks.py on 150 new programs each, and test/only.py found bug 9.
+- 100 generated programs, each patched by three teams in turn with `--whole --only`. They did the same after each patch.
+- Size. 2,000 switches, 200 copies of one service and a string of 60 MB each took under 20 seconds. Bug 12 has what was slow.
+
+### Bugs, worst first
+The list is `new_pay = True` unless more is given. Each run exits with 0.
+
+**7. A `check` line's other arguments are ignored, so a different lookup is retired.** With or without `--whole`, the list also has `check config.getboolean("ios", SWITCH)`. The configuration has new_pay on for ios and off for android, so this prints "old":
+
+```python
+print("new" if config.getboolean("android", "new_pay") else "old")
+```
+
+- Right: the call stays and is reported, as it isn't the one that the list shows, or else the line is refused. README.md's way to allow any argument is `_`.
+- Got: `print("new")`, with no decision at that line. The feature is now on for android.
+- Likewise, `check getattr(settings, SWITCH)` with `NEW_PAY = True` turns `getattr(user, "NEW_PAY", False)` into `True`.
+
+**8. A use of a switch isn't reported if certain characters are next to a name.** keys.py starts with a UTF-8 byte order mark, as some editors save it, and its first line is `NEW = "new_pay"`. main.py imports it, and has `is_enabled(keys.NEW)`. Run without `--whole`.
+
+- Right: `this may check new_pay` at that check, by rule 6, and as it gets without the mark.
+- Got: no decision for main.py. `--whole` misses it too, if that line is `NEW = os.getenv("K", "new_pay")`.
+- Each of these, alone in a file, gets no decision at all, with or without the options. NOTES.md says that a string or a comment that names a switch is reported.
+
+```python
+ENV = "a=1\nnew_pay=0"
+# see “new_pay”
+# 启用new_pay开关
+```
+
+**9. `--whole --only` doesn't follow an uncovered wrapper that copies a private one.** conf.py is below. main.py imports it, and has `print("new" if conf.NEW else "old")`. Run with `--whole --only main.py`.
+
+```python
+_new = is_enabled("new_pay")
+NEW = _new
+```
+
+- Right: `print("new")`. The ticket says that a wrapper is followed "from anywhere into the covered files". It is without `--only`, or if `_new` is called `ON`.
+- Got: an empty patch, and no decision for main.py. `test/only.py 1 50034` fails in this way, with 3.11 too.
+
+**10. A private method that a library calls is removed, though another file mixes its class in.** With or without `--whole`, a.py has the class, and main.py has the last two lines and prints `['A']`:
+
+```python
+class M:
+    def _split(self, text): return [text.upper()]
+    def go(self): return [] if is_enabled("new_pay") else self._split("")
+
+B = type("B", (M, textwrap.TextWrapper), {})
+print(B().wrap("a"))
+```
+
+- Right: `_split` stays, by rule 1, and since NOTES.md keeps it if "any file mixes the class or a subclass with another". It does stay for `class B(M, TextWrapper)`.
+- Got: it's removed with no decision, and main.py prints `['a']`.
+- It also goes for that `class` statement, if a comment such as `# 1) ours` comes between the `(` and the bases, or with Python 3.13, if it starts `class B[T: (int, str)](`.
+
+**11. A private helper that's still used is removed,** with or without `--whole`:
+
+```python
+def _old(): return "old"
+def pay(): return "new" if is_enabled("new_pay") else _old()
+print(sys.modules.get(__name__)._old())
+```
+
+- Right: `_old` stays, by rule 8, as it does for `sys.modules[__name__]._old()`.
+- Got: it's removed with no decision, and the last line raises AttributeError. So does `sys.modules[pay.__module__]._old()`.
+- A helper named `_to_µs`, with the keyboard's micro sign (U+00B5), goes though another file has a plain `from shop import _to_µs`. That raises ImportError.
+- `_old` also goes if shop.py exports it by `__all__ = [n for n in dir() if not n.startswith("__")]`, api.py has `from shop import *`, and a third file has `from api import _old`.
+
+**12. One file can take minutes.** These are plain runs, two at a time on four cores. Right: seconds, as README.md gives 4,000 changed lines a second, and these aren't among the shapes that it calls slow.
+- A file has one check, and a table on a single line, `D = {"k0": "café 0", "k1": "café 1", …}`. 10,000 entries took 47 seconds, and 20,000, which is under 500 KB, took 179. I stopped 40,000 after 520 seconds. Those 40,000 take 11 seconds with a line each, and 14 on one line with "cafe".
+- A file of 5,000 lines has a function with `s = s + "line"` 100 times, and only a dead branch prints `s`. That took 88 seconds, against 26 for 30 times, and 4 for once.
+- A file of 5,600 lines has 200 of `elif k == N:`, each holding only a dead `if`. That took 143 seconds.
+
+**13. Rare code in which a name is given the wrong value.** Right, for each: the condition stays, by rule 1. Got: it's taken for new_pay's True, and the program's output changes.
+- Without `--whole`, `KEY = "new_pay"`, then `globals().update(KEY="z")`, then `is_enabled(KEY)`. See bug 2.
+- A file has `KEY = "other"`, and a class's body has `is_enabled(KEY)` above its own `KEY = "new_pay"`.
+- With `--whole`, `is_enabled(F.NEW)`, where F's metaclass puts a prefix on each value that's read.
+- With Python 3.13, a function has `on = is_enabled("new_pay")`, `type A = int if on else str` and `on = False`, and then reads `A.__value__`.
+
+### For the owner to decide
+README.md or NOTES.md allows each of these, or can be read to. Each was seen, and no decision warns of the harm itself.
+- **`--whole` can delete a copyright notice.** If it's directly above an import that goes, and a blank line follows the import, it goes too. That happens once a docstring, or a `#!` and a blank line, comes before it. `# pylint: disable=all` goes in the same way.
+- **`--whole` can follow the wrapper of the wrong module,** and so keep the wrong branch. That happens to `import gates` when the folder has gates.py and v2/gates.py, and v2 is put first by `from sys import path` or `import sys as _s`. It also takes `import signal` in jobs/run.py for jobs/signal.py, if jobs has no `__init__.py`, though the program starts above jobs and gets the library.
+- **A private method goes though its own class dispatches by data,** with `methodcaller(name)(self)`, `attrgetter`, `self.__getattribute__`, `vars(A)[name]`, `__dict__`, `inspect.getmembers(self)` or `eval`. Of the ways that I tried, only `getattr` kept it. NOTES.md promises "a `getattr` or the like", while README.md says that lookups on an object aren't seen.
+- A test that turns the switch off by `patch("shop.is_enabled", return_value=False)` gets the new branch after the patch, and isn't reported.
+- A read of a property goes though the property runs a `with`, uses up an iterator, imports a module that does something, or extends a list by `q = self.q; q += [1]`.
+- A tool's comment can end up on other code. `# type: ignore` leaves its statement when a call is moved out of the check, and `# pylint: disable=all` on a lifted `if` gets a line of its own. `--whole` drops an import that a `# type:` comment still needs.
+- Two checks on different lines of one long f-string get a single decision, at the string's first line.
