@@ -1457,3 +1457,42 @@ test "a wrapper is followed from outside --only, and stays" with scenarios {
     stderr,
   })
 }
+
+test "a call is no check unless it has the other arguments that its line shows" with scenarios {
+  list = """
+    check config.getboolean("ios", SWITCH)
+    check getattr(settings, SWITCH)
+    new_pay = True
+    """
+
+  app = """
+    --- views.py
+    if config.getboolean("android", "new_pay"):
+        droid()
+    if getattr(user, "new_pay", False):
+        own()
+    if config.getboolean('ios', "new_pay", fallback=False):
+        apple()
+    if getattr(conf.settings, "new_pay", False):
+        tap()
+    """
+
+  stdout = """
+    --- a/views.py
+    +++ b/views.py
+    @@ -2,7 +2,5 @@
+         droid()
+     if getattr(user, "new_pay", False):
+         own()
+    -if config.getboolean('ios', "new_pay", fallback=False):
+    -    apple()
+    -if getattr(conf.settings, "new_pay", False):
+    -    tap()
+    +apple()
+    +tap()
+
+    """
+
+  stderr = "views.py:1: new_pay is named here, but not in a check"
+  expect_listing("list app", list, app, CommandResult { stdout, stderr })
+}
