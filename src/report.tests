@@ -304,6 +304,9 @@ const overlapping_forms: List<Text> = [
   "get(SWITCH)",
   "not get(_, SWITCH)",
   "not get(name=SWITCH)",
+  "get(eu, SWITCH)",
+  "not get(kill.eu, SWITCH)",
+  "not get(SWITCH, invert=True)",
   "not kill.get(SWITCH)",
   "kill.get(_, name=SWITCH)",
   "eu.kill.get(SWITCH)",
@@ -329,3 +332,58 @@ test "a property keeps its call if --only leaves its file out" {
   expect Report(project, switches, whole).patch.contains("+while True: a")
   expect Report(project, switches, whole, Coverage { paths: ["shop.py"] }).patch.is_empty()
 }
+
+// Each has an argument as a line shows it, and then its other spellings. No two match each other.
+const arguments: List<List<Text>> = [
+  ["'ios'", "\"ios\"", "('''ios''')", "r'ios'"],
+  ["'i os'"],
+  ["b'ios'", "b\"ios\""],
+  ["f'\{a}ios'", "f\"\"\"\{a}ios\"\"\""],
+  ["f'\{a} ios'"],
+  ["ios", "self.ios", "(ios)"],
+  ["radios"],
+  ["os.name", "self . os.name"],
+  ["user.name"],
+  ["1"],
+  ["1.0"],
+  ["True"],
+  ["-1", "- 1"],
+  ["a + 1", "a+1", "a  # remark\n + 1"],
+  ["a - 1"],
+  ["[not a]"],
+  ["[nota]"],
+  ["['a', b]", "[ \"a\",b ]"],
+  ["('a', b)"],
+  ["['a', 'b']"],
+]
+
+// Says whether a call is retired by this line.
+fn fits(call: Str, line: Str) -> Bool { not patch_of("a = {call}", [line]).is_empty() }
+
+test "a call is retired just if each argument that its line shows is there, in any spelling" {
+  (shown, given) = (each(0..arguments.size), each(0..arguments.size))
+  shape = each("get(ARG, SWITCH)", "get(SWITCH, _, ARG)", "get(key=SWITCH, by=ARG)")
+  for spelling in arguments[given] {
+    call = shape.replace("SWITCH", "'on'").replace("ARG", spelling)
+    expect fits(call, shape.replace("ARG", arguments[shown][0])) == (shown == given)
+  }
+}
+
+test "an argument has to be in the place that its line shows, and there may be more" {
+  (call, is_check) = each(
+    ("get('on', 1, by=2)", true),
+    ("get('on', 1, 3, user=4, by=2, **rest)", true),
+    ("get('on', 1)", false),
+    ("get('on', by=2)", false),
+    ("get('on', 1, 2)", false),
+    ("get('on', 3, 1, by=2)", false),
+    ("get('on', 1, user=2)", false),
+    ("get('on', *more, by=2)", false),
+    ("get('on', 1, **rest)", false),
+  )
+
+  line = each("get(SWITCH, 1, by=2)", "get(SWITCH, 1, _, *_, by=2, user=_, **_)")
+  expect fits(call, line) == is_check
+}
+
+expect not fits("get('on', *more, 1)", "get(SWITCH, _, 1)")
