@@ -57,13 +57,17 @@ A final value is `True`, `False`, `None`, a number or a string. Each `check` lin
 |-|-|
 | `check is_enabled(SWITCH)` | `is_enabled("a")` and `self.flags.is_enabled("a", user)`, as only the end of the name has to match |
 | `check flag_is_active(_, SWITCH)` | `flag_is_active(request, "a")` |
+| `check config.getboolean("ios", SWITCH)` | `config.getboolean('ios', "a", fallback=False)`, but not `config.getboolean("android", "a")` |
+| `check getattr(settings, SWITCH)` | `getattr(conf.settings, "a")`, but not `getattr(user, "a")` |
 | `check lookup(name=SWITCH)` | `lookup(name="a")` |
 | `check not is_disabled(SWITCH)` | `is_disabled("a")`, which gives the opposite |
 | `check await fetch_flag(SWITCH)` | `await fetch_flag("a")` |
 | `check FEATURES[SWITCH]` | `FEATURES["a"]` |
 | `check settings.SWITCH` | `settings.a` |
 
-If several lines find the same check, the one whose name has the most parts counts.
+Each other argument that a line shows, except `_`, has to be in the call: a name matches by its end, and anything else as it's written, apart from quotes and spacing. So write `_` for one that may be anything. The call may have more. An argument has to be at the same position, or under the same keyword, and a variable that holds `"ios"` doesn't match `"ios"`. A call that doesn't match is no check, so it's only reported if it has a switch's name in it.
+
+If several lines find the same check, the one whose name has the most parts counts, and then the one that shows the most of its other arguments.
 
 A check may name its switch by a constant that the same file sets to a string. Without `--whole`, a check through any other constant, such as `Flags.ONE_TAP`, stays. It gets the decision `this may check one_tap_checkout` if any assignment to that name in the folder has the switch's name as a whole string in its value, or sets it to another constant that may check it, alone or as a choice by `if`, `and` or `or`. To retire those checks, use `--whole`, or list `ONE_TAP = True` as well. A constant that's computed, as by `HOLIDAY + "_sale"`, or that's set outside the folder, isn't recognized, and its checks aren't reported.
 

@@ -1,6 +1,7 @@
 // Finds the places where the code checks a switch.
 import ./names { Names, is_function }
 import ./python
+import ./shown
 import ./stores
 import ./switches { Form, Switches }
 import ./tree { Id, Tree, root }
@@ -17,16 +18,18 @@ pub data Check {
 }
 
 // Returns the check that this node is, whether or not its switch is listed. Of the forms that it
-// matches, the one with the longest name counts, and then one that finds a listed switch.
+// matches, the one with the longest name counts, then one that finds a listed switch, and then the
+// one that shows the most of its other arguments.
 pub fn check_at(tree: Tree, switches: Switches, id: Id) -> Check? {
   is_awaited = id.kind == :await_expression
   lookup = if is_awaited { tree.child(id, :operand) } else { id }
-  var best: Check? = none, best_rank = (0, false)
+  var best: Check? = none, best_rank = (0, false, 0)
   for form in switches.forms {
     if form.is_awaited != is_awaited { continue }
 
     key = find_key(tree, form, lookup) else continue
-    rank = (form.path.size, switches.by_name.has(key.text))
+    detail = form.arguments.sum(argument => argument.detail())
+    rank = (form.path.size, switches.by_name.has(key.text), detail)
     if rank > best_rank {
       best = Check { whole: id, lookup, key, is_negated: form.is_negated }
       best_rank = rank
@@ -43,13 +46,13 @@ fn find_key(tree: Tree, form: Form, id: Id) -> Id? {
     :attribute => (python.Kind.attribute, python.Role.operand)
   }
 
-  if id.kind != kind or not ends_with(tree, tree.child(id, path_role), form.path) { return none }
+  if id.kind != kind or not tree.ends_with(tree.child(id, path_role), form.path) { return none }
+  if not form.arguments.all(argument => argument.is_in(tree, id)) { return none }
 
   match form.slot {
     :position(at) => {
-      leading = tree.all(id, :argument).first_items(at + 1).map(argument => argument)
-      if leading.any(argument => argument.kind is :keyword | :starred) { return none }
-      try leading.get(at)
+      argument = try shown.positional(tree, id, at)
+      if argument.kind == :starred { none } else { argument }
     }
     :keyword(name) => {
       argument = try id.children.first_where(child => child.kind == :keyword and child.text == name)
@@ -58,13 +61,6 @@ fn find_key(tree: Tree, form: Form, id: Id) -> Id? {
     :index => tree.child(id, :other)
     :attribute => id
   }
-}
-
-fn ends_with(tree: Tree, id: Id, path: [Text]) -> Bool {
-  if id.kind is not :identifier | :attribute or path.last() != id.text { return false }
-
-  path.size == 1
-    or id.kind == :attribute and ends_with(tree, tree.child(id, :operand), path[..path.size - 1])
 }
 
 // Returns the name of the switch that's checked, or none if that's only known as the code runs.

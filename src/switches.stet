@@ -4,6 +4,7 @@
 //     check flags.is_enabled(SWITCH)
 //     new_checkout = True
 import ./python { Value }
+import ./shown { Argument }
 import ./tree { Id, Tree, root }
 import ./words
 
@@ -15,6 +16,7 @@ pub type Slot = position(Size) | keyword(Text) | index | attribute
 pub data Form {
   path: List<Text>,  // the names that it ends with, such as flags and is_enabled
   slot: Slot,
+  arguments: List<Argument> = [],  // the others that a call has to have
   is_awaited: Bool = false,
   is_negated: Bool = false,
 }
@@ -99,24 +101,26 @@ fn read_form(tree: Tree, id: Id) -> Form? {
       if form.is_negated or form.is_awaited { none } else { Form { ..form, is_awaited: true } }
     }
     :attribute if id.text == placeholder => {
-      Form { path: try read_path(tree, tree.child(id, :operand)), slot: :attribute }
+      Form { path: try tree.dotted_name(tree.child(id, :operand)), slot: :attribute }
     }
     :subscript if is_placeholder(tree, tree.child(id, :other)) => {
-      Form { path: try read_path(tree, tree.child(id, :operand)), slot: :index }
+      Form { path: try tree.dotted_name(tree.child(id, :operand)), slot: :index }
     }
-    :call => Form {
-      path: try read_path(tree, tree.child(id, :callee)),
-      slot: try read_slot(tree, id),
+    :call => {
+      (slot, switch) = try read_slot(tree, id)
+      path = try tree.dotted_name(tree.child(id, :callee))
+      Form { path, slot, arguments: shown.arguments(tree, id, besides: switch) }
     }
     else => none
   }
 }
 
-fn read_slot(tree: Tree, call: Id) -> Slot? {
+// Also returns the argument that has the placeholder.
+fn read_slot(tree: Tree, call: Id) -> (Slot, Id)? {
   for at, argument in tree.all(call, :argument) {
-    if is_placeholder(tree, argument) { return :position(at) }
+    if is_placeholder(tree, argument) { return (:position(at), argument) }
     if argument.kind == :keyword and is_placeholder(tree, tree.child(argument, :operand)) {
-      return if argument.text.is_empty() { none } else { :keyword(argument.text) }
+      return if argument.text.is_empty() { none } else { (:keyword(argument.text), argument) }
     }
   }
 
@@ -124,14 +128,3 @@ fn read_slot(tree: Tree, call: Id) -> Slot? {
 }
 
 fn is_placeholder(tree: Tree, id: Id) -> Bool { id.kind == :identifier and id.text == placeholder }
-
-fn read_path(tree: Tree, id: Id) -> List<Text>? {
-  var path = match id.kind {
-    :identifier => List<Text>()
-    :attribute => try read_path(tree, tree.child(id, :operand))
-    else => return none
-  }
-
-  path.push(id.text)
-  path
-}

@@ -125,6 +125,25 @@ pub fn Tree.choices(self, id: Id) -> List<Id> {
   sides.flat_map(side => @choices(side))
 }
 
+// Returns the parts of `a.b.c`, or none for any other expression.
+pub fn Tree.dotted_name(self, id: Id) -> List<Text>? {
+  var path = match id.kind {
+    :identifier => List<Text>()
+    :attribute => try @dotted_name(@child(id, :operand))
+    else => return none
+  }
+
+  path.push(id.text)
+  path
+}
+
+pub fn Tree.ends_with(self, id: Id, path: [Text]) -> Bool {
+  if id.kind is not :identifier | :attribute or path.last() != id.text { return false }
+
+  path.size == 1
+    or id.kind == :attribute and @ends_with(@child(id, :operand), path[..path.size - 1])
+}
+
 pub fn Tree.is_docstring(self, id: Id) -> Bool {
   if id.kind != :expression_statement or @previous_statement(id) is not none { return false }
   if id.parent.kind is not :source_file | :class_definition | :function | :async_function {
