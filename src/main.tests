@@ -1496,3 +1496,33 @@ test "a call is no check unless it has the other arguments that its line shows" 
   stderr = "views.py:1: new_pay is named here, but not in a check"
   expect_listing("list app", list, app, CommandResult { stdout, stderr })
 }
+
+test "a read of a property that has an index is kept" with scenarios {
+  app = """
+    --- cart.py
+    class Cart:
+        @property
+        def gifts(self):
+            return self.lines["gift"]
+    --- views.py
+    def pay(cart):
+        if cart.gifts and not is_enabled("new_pay"):
+            wrap()
+        return tap(cart)
+    """
+
+  stdout = """
+    --- a/views.py
+    +++ b/views.py
+    @@ -1,4 +1,3 @@
+     def pay(cart):
+    -    if cart.gifts and not is_enabled("new_pay"):
+    -        wrap()
+    +    cart.gifts
+         return tap(cart)
+
+    """
+
+  stderr = "views.py:2: this is kept only in case it has side effects"
+  expect_listing("list app", "new_pay = True", app, CommandResult { stdout, stderr })
+}
