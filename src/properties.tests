@@ -124,3 +124,19 @@ test "a chain of properties may go back and forth between files" {
   expect is_read_kept(other, own.replace("END", "load()"))
   expect not is_read_kept(other, own.replace("END", "a.token"))
 }
+
+test "an index makes a property busy just if reading the property runs it" {
+  (getter, is_busy) = each(
+    ("(self): return self.rows[0]", true),
+    ("(self): return self.rows[1:]", true),
+    ("(self):\n  row: Row = self.rows[0]", true),
+    ("(self: A[int]) -> Dict[str, List[int]]: return self.rows", false),
+    ("(self, first=rows[0]): return first", false),
+    ("(self):\n  rows: Dict[str, List[int]] = self.rows", false),
+  )
+
+  source = "class A:\n @property\n def token{getter}\n"
+  expect is_read_kept(source) == is_busy and is_read_kept("", source) == is_busy
+}
+
+expect is_read_kept("class A:\n token = property(lambda self: self.rows[0])\n")

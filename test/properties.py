@@ -2,6 +2,7 @@
 """Generates classes whose properties read one another, and code that reads those beside a switch. Each
 program is written twice: in one file, and with its classes moved to others. Python itself runs both,
 before and after the patch. Usage: properties.py [PROGRAMS [SEED]]"""
+import collections
 import functools
 import os
 import random
@@ -38,6 +39,10 @@ BODIES = [
     "return log('NAME')",
     "state.count += 1; return 1",
     "state.seen['NAME'] = 1",
+    "return state.seen['NAME']",
+    "entry = state.seen['NAME']; return 1",
+    "return state.count or f'{state.seen[0]}'",
+    "return {}['NAME']",
     "raise KeyError",
     "assert state.count",
     "return ON",
@@ -83,7 +88,7 @@ def run(sources):
     traces = []
     for use in range(3):
         trace = []
-        state = type("State", (), {"count": 0, "seen": {}})
+        state = type("State", (), {"count": 0, "seen": collections.defaultdict(int)})
         audited = lambda getter: lambda self: trace.append("audit") or getter(self)
         world = {
             "is_enabled": lambda name, *_, **__: name == "on",
