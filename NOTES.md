@@ -20,7 +20,7 @@
 - A check in code that was already unused is retired too. "Left alone" means that such code isn't removed for being unused.
 - A helper was already unused if only such helpers named it. A name in a variable's value counts as a use, even if that variable was unused. The parameters of an unused helper are neither followed nor removed.
 - Any call might have side effects, apart from a listed check, `bool`, and a private helper that only returns a settled value. So might an index, a comprehension, unpacking, `await`, `yield` and `:=`.
-- Reading a property counts as a call if any property with that name, in any file of the folder, calls, assigns, raises or asserts something, or reads another that does. Assigning its own local variable doesn't count. If its file isn't valid Python, it's taken to make a call.
+- Reading a property counts as a call if any property with that name, in any file of the folder, calls, indexes, assigns, raises or asserts something, or reads another that does. Assigning its own local variable doesn't count, and nor does an index in its heading or in an annotation. If its file isn't valid Python, it's taken to make a call.
 - Any `cached_property` counts as a property that calls. So does a name that a class's body sets to an instance of one of the folder's classes, if that class has a `__get__` or inherits one within the folder, whatever it does. That goes by names alone, through imports under other names and top-level variables. What a method of such a class returns, as in `Fetch().required()`, is taken for an instance.
 - A check that stays only for a property's call is retired in the same run, if the patch takes that call away.
 - Any decorated method is taken for a property, apart from another file's static and class methods. So is `name = property(getter)` in or on a class, which is taken to make a call if the getter isn't defined in that file, and so is `old_name = name`. A decorator that isn't Python's own is taken to make a call.

@@ -16,7 +16,7 @@ fn attribute(text: Str) -> Name { Name { sort: :attribute, text } }
 
 // All the properties with one name count as one.
 pub data Property {
-  acts: Bool = false,        // It calls, assigns or raises something, or has a `__get__`.
+  acts: Bool = false,        // It calls, indexes, assigns or raises, or has a `__get__`.
   reads: Set<Name> = Set(),  // It acts if any of these does.
 }
 
@@ -158,9 +158,16 @@ fn running(tree: Tree, getter: Id) -> Property {
       or id.role == :decorator and may_add_code(tree, id)
       or id.kind == :jump and tree.slice(id.span).starts_with("raise")
       or id.kind is :attribute | :subscript and id.role is :target | :deleted
+      or id.kind == :subscript and runs_with(tree, getter, id)
   })
 
   Property { acts, reads: attributes_read(tree, getter) }
+}
+
+// False for a part of the getter's heading or of an annotation, such as `list[int]`.
+fn runs_with(tree: Tree, getter: Id, id: Id) -> Bool {
+  if id.parent == getter { return id.role == :body }
+  id.role != :annotation and runs_with(tree, getter, id.parent)
 }
 
 // Any decorator but these may run more than the getter. cached_property stores its result.
