@@ -284,3 +284,8 @@ test "a string that goes has no say in whether an import stays whole" {
   listing = "{start}\ndef old(): start('views')\nif OFF: old(a, _b)\n--- busy.py\nconnect()"
   expect changed(listing) == start
 }
+
+test "a copyright notice stays when the import below it goes" {
+  start = "--- pay.py\n#!/usr/bin/env python3\n\n# Copyright 2026 Shop.\n"
+  expect changed("{start}import json\n\nif OFF: json.dumps(a)\ntap()") == "{start}\ntap()"
+}
