@@ -289,3 +289,28 @@ test "a copyright notice stays when the import below it goes" {
   start = "--- pay.py\n#!/usr/bin/env python3\n\n# Copyright 2026 Shop.\n"
   expect changed("{start}import json\n\nif OFF: json.dumps(a)\ntap()") == "{start}\ntap()"
 }
+
+test "the comments above an import stay just if no statement but a docstring is before them" {
+  (start, stays) = each(
+    ("", true),
+    ("\n", true),
+    ("#!/bin/python\n\n", true),
+    ("'A docstring.'\n", true),
+    ("# coding: utf-8\n'''A\ndocstring.'''\n\n", true),
+    ("'A docstring.'\nimport idle\n\n", false),
+    ("'A docstring.'; start()\n", false),
+    ("'A docstring.'\nimport b\n\n", false),
+  )
+
+  statement =
+    each("import a", "from v import (\n  a,\n)", "import a; import c", "import a\nimport c")
+  notice = "# Copyright.\n# All rights reserved.\n"
+  result = changed("--- pay.py\n{start}{notice}{statement}\n\nif OFF: a(b, c)\n{each("", "tap()")}")
+  expect result.contains(notice.trim()) == stays
+}
+
+test "nor do they go later, with whatever comes up to them" {
+  rest = each("_old = a", "def _old(): a", "# Goes.\ndef _old(): a", "import b as _old")
+  start = "--- pay.py\n'A docstring.'\n# Copyright.\n"
+  expect changed("{start}import a\n{rest}\n\nif OFF: _old(a)\ntap()") == "{start}\ntap()"
+}
