@@ -98,6 +98,7 @@ Its limits:
 - Shields are cautious. `register(shop)` shields all of that module, and one `getattr(import_module(a), b)` shields every module of the folder. Such a lookup gets the decision `this may look up any name, so --whole shields every module`, but the decisions don't say what else shielded a name.
 - Imports are worked out from the files' names. If the folder is itself a package that the code imports by name, give it by that name, and not as `.`.
 - A module that's loaded from a path, as by `runpy` or `spec_from_file_location`, or that's reached through a frame or a function's `__globals__`, isn't seen. Nor is code in the links and folders that are passed over.
+- The comments above a file's first import stay if no statement but a docstring is before them. A notice that's directly above any other code that goes, such as a later import or a function, can go with it, unless it starts on the file's first line.
 - A library's import that does something, or that loads a submodule for another file's use, goes like any other once the patch takes its last use.
 - Code that failed for a missing name, as in a cycle of imports, may get further once it's patched.
 

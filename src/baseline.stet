@@ -22,6 +22,7 @@ pub data Baseline {
   expression_statements: List<Span> = [],
   docstrings: Set<Size> = Set(),
   afterwords: Set<Size> = Set(),  // the comments that are about the code before them
+  notices: Set<Size> = Set(),     // those that are about the file
 }
 
 pub fn Baseline.was_unreachable(self, offset: Size) -> Bool {

@@ -135,6 +135,14 @@ pub fn Tree.is_afterword(self, comment: Span) -> Bool {
     and @indent_at(comment.start).size > @indent_at(next.start).size
 }
 
+// Returns the comments above an import that has no statement but a docstring before it. They're
+// about the file, as a copyright notice is.
+pub fn Tree.notices(self) -> [Span] {
+  first = root.children.first_where(id => not @is_docstring(id))
+  end = if first is some(id) and @is_import(id) { id.span.start } else { 0 }
+  @comments_in(Span { start: 0, end })
+}
+
 // The logical line that opens the block with this first statement, such as `else:`.
 pub fn Tree.header(self, first: Id) -> Span {
   at = @logical_lines.partition_point(line => line.end <= first.span.start)

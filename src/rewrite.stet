@@ -139,6 +139,7 @@ fn Round.as_baseline(self) -> Baseline {
     afterwords: Set.of(
       @tree.comments.filter(found => @tree.is_afterword(found)).map(found => found.start)
     ),
+    notices: Set.of(@tree.notices().map(found => found.start)),
     expression_statements: @tree.nodes.filter_map(node => if node.kind == :expression_statement {
       node.span
     } else {

@@ -158,6 +158,8 @@ pub fn Tree.is_docstring(self, id: Id) -> Bool {
 
 const string_prefixes = ascii_set("rRuU")
 
+pub fn Tree.is_import(self, id: Id) -> Bool { id.children.first()?.kind == :imported_name }
+
 pub fn Tree.is_elif(self, id: Id) -> Bool {
   id.kind == :if_statement and @slice(id.span).starts_with("elif")
 }

@@ -17,11 +17,12 @@ fn Round.removal_from(self, statement: Id, start: Size) -> Edit {
   }
 }
 
-// Returns where the lines from `start` to a statement stop being about the code before it. Lifting
-// changes a comment's indentation, so that goes by the file as it was read.
+// Returns where the lines from `start` to a statement stop being about the code before it, or the
+// file. Lifting changes a comment's indentation, so that goes by the file as it was read.
 fn Round.past_afterwords(self, start: Size, statement: Id) -> Size {
   last = @tree.comments_in(span(start, statement.span.start)).last_where(comment => {
-    @baseline.afterwords.has(@draft.origin(comment.start).offset)
+    offset = @draft.origin(comment.start).offset
+    @baseline.afterwords.has(offset) or @baseline.notices.has(offset)
   }) else return start
 
   @tree.next_line_start(last.start)

@@ -13,11 +13,9 @@ pub data Startup {
 
 fn Source.import_statements(self, positions: Map<Id, Size>) -> List<ImportStatement> {
   @tree.descendants(root)
-    .filter(id => @is_import(id))
+    .filter(id => @tree.is_import(id))
     .map(id => id.children.map(name => positions[name]))
 }
-
-fn Source.is_import(self, id: Id) -> Bool { id.children.first()?.kind == :imported_name }
 
 fn Source.runs_at_load(self, id: Id) -> Bool { @running_function(@names.scope(id)) == root }
 
@@ -67,6 +65,6 @@ fn Source.only_defines(self, statement: Id, known: Effects) -> Bool {
     :assignment => @is_still(statement, known)
       and @tree.all(statement, :target).all(id => id.kind == :identifier)
     :class_definition => @tree.first(statement, :argument) is none
-    else => @is_import(statement)
+    else => @tree.is_import(statement)
   }
 }
