@@ -1526,3 +1526,55 @@ test "a read of a property that has an index is kept" with scenarios {
   stderr = "views.py:2: this is kept only in case it has side effects"
   expect_listing("list app", "new_pay = True", app, CommandResult { stdout, stderr })
 }
+
+test "a type comment keeps its import, and a copyright notice outlasts one" with scenarios {
+  app = """
+    --- kinds.py
+    Cart = dict
+    --- pay.py
+    #!/usr/bin/env python3
+
+    # Copyright 2026 Shop.
+    import json
+
+    def pay(cart):
+        if not is_enabled("new_pay"):
+            return json.dumps(cart)
+        return tap(cart)
+    --- views.py
+    from kinds import Cart
+
+    def show(cart):
+        # type: (Cart) -> str
+        if not is_enabled("new_pay"):
+            return page(Cart(cart))
+        return page(cart)
+    """
+
+  stdout = """
+    --- a/pay.py
+    +++ b/pay.py
+    @@ -1,9 +1,6 @@
+     #!/usr/bin/env python3
+     
+     # Copyright 2026 Shop.
+    -import json
+     
+     def pay(cart):
+    -    if not is_enabled("new_pay"):
+    -        return json.dumps(cart)
+         return tap(cart)
+    --- a/views.py
+    +++ b/views.py
+    @@ -2,6 +2,4 @@
+     
+     def show(cart):
+         # type: (Cart) -> str
+    -    if not is_enabled("new_pay"):
+    -        return page(Cart(cart))
+         return page(cart)
+
+    """
+
+  expect_listing("--whole list app", "new_pay = True", app, CommandResult { stdout })
+}
