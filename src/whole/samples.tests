@@ -29,7 +29,7 @@ pub fn files_of(listing: Str) -> List<File> {
   files
 }
 
-fn whole() -> Whole { Whole { folder_name: "app" } }
+pub fn whole() -> Whole { Whole { folder_name: "app" } }
 
 // Returns the files that change, and checks that a second run changes nothing.
 pub fn changed(listing: Str, covered: Coverage = Coverage {}) -> Text {
