@@ -41,6 +41,7 @@
 - A helper that's defined under an `if`, a loop or the like is followed only in that block.
 - A private method isn't removed, and nor are its parameters, if a library may call it: its class has a base from another file, any file mixes the class or a subclass with another, or its name ends in an underscore.
 - Classes and public functions' parameters are never removed for having lost their last use, and nor are imports and public names without `--whole`. They're reported, apart from class attributes, public methods, and public names that another file has.
+- `# type: ignore`, a sentence after `# type:`, and a string in `Literal[...]` use no name.
 - Dead code stays, and is reported, if it has the last `yield` of a function, the last `await` or `async for` in a generator expression, a `global` or `nonlocal` that's still needed, or the only assignment of a name that a function or a nested class still reads.
 - A statement's comments are those on its lines, and those above it with no blank line between, unless they're indented further than it is, in which case they belong to the code before and aren't removed with it. Those between two clauses belong to the second.
 - A comment inside a part of a statement that goes is moved to above the statement. A comment above a removed statement stays if another statement follows directly, since it may be about both.
@@ -73,6 +74,7 @@
 - A string names each module whose path ends that way, or that it gives after the folder's own name. A single word only names a module inside a package if its file is a script in that package, by having `__main__` in its text or name, or if any file has `sys.path`. A docstring counts, and so does whatever is between quotes in a file that can't be parsed, which isn't reported for that. Bytes and a piece of an f-string don't.
 - A string is a switch's constant if it's a listed switch's name, and is all that's assigned to a name in capitals or in a class's body. An unlisted switch's name is only passed over in its check.
 - Such a read or string keeps nothing if it's in a definition that goes, even one that it would keep, as in `LIMIT = settings.LIMIT`. Losing it never makes a name go that nothing else used.
+- A type comment or a quoted annotation keeps each import and definition on its way, unless it goes itself. Losing one never makes a name go that nothing else used.
 - A name that only stays by counting as used is reported as it is without the option, so it may get `is no longer used here, but may be needed for another reason`.
 
 ## Other rules, with `--only`

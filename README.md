@@ -30,6 +30,8 @@ Give it the top of the code, tests included, since a helper is only safe to remo
 
 A module's top-level helpers stay if any file looks that module's names up by data, as `getattr(shop, name)`, `vars(shop)` and `shop.__dict__` do after `import shop`. Other lookups by data aren't seen, such as one on an object, or on a module that was passed to a function or kept in an attribute. Nor is a library that reads its caller's variables, as pandas does for `"@limit"`.
 
+A name stays, and isn't reported as no longer used, while a surviving `# type:` comment or quoted annotation in its file uses it. So does a class's member that a class pattern there reads. Such a use in another file keeps the name too, but a private one is then reported in its own file, as it is for any other file's use. A type in a docstring isn't seen, and a name that only another string has, as in `cast("Cart", a)`, is still reported.
+
 Names that only keep one another stay, and aren't reported: a table of handlers and a handler that reads it, say, or a counter that's only added to.
 
 A variable that loses its last read keeps its assignment if the value has side effects, so `lock = Lock(path)` holds the lock as long as it did. An assignment without any goes, even if it's `held = lock` or `lock = None`, which can change when an object is destroyed.

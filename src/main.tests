@@ -1556,10 +1556,10 @@ test "a type comment keeps its import, and a copyright notice outlasts one" with
     +++ b/pay.py
     @@ -1,9 +1,6 @@
      #!/usr/bin/env python3
-     
+    {" "}
      # Copyright 2026 Shop.
     -import json
-     
+    {" "}
      def pay(cart):
     -    if not is_enabled("new_pay"):
     -        return json.dumps(cart)
@@ -1567,7 +1567,7 @@ test "a type comment keeps its import, and a copyright notice outlasts one" with
     --- a/views.py
     +++ b/views.py
     @@ -2,6 +2,4 @@
-     
+    {" "}
      def show(cart):
          # type: (Cart) -> str
     -    if not is_enabled("new_pay"):

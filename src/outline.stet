@@ -1,4 +1,4 @@
-// Splits a text into statements and tokens. That's far quicker than parsing it, and is only used
+// Splits a text into statements and tokens. That's far quicker than parsing it, and is mostly used
 // to choose which files to parse.
 import ./words
 
@@ -11,6 +11,11 @@ pub fn Token.is_word(self) -> Bool { words.is_word_byte(@text[0]) }
 
 pub fn Token.is_string(self) -> Bool { @text[0] is '\'' | '"' }
 
+// What's between a string's quotes.
+pub fn Token.contents(self) -> [u8] {
+  if @text[0] == '"' { @text.trim_chars("\"") } else { @text.trim_chars("'") }
+}
+
 pub type Owner = file | function | class(List<u8>)
 
 // A header such as `if a:` is a statement of its own.
@@ -18,6 +23,16 @@ pub data Statement { tokens: [Token], owner: read Owner }
 
 // Returns an empty text if there's no such token.
 pub fn Statement.at(self, position: Int) -> [u8] { @tokens.get(position)?.text else "" }
+
+// Returns the parts of `a.b.c`, given where it starts.
+pub fn Statement.dotted_name_from(self, first: Size) -> List<Text> {
+  var parts = List<Text>(), at: Int = first
+  loop {
+    parts.push(@at(at).utf8_lossy())
+    if @at(at + 1) != "." { return parts }
+    at += 2
+  }
+}
 
 pub fn Statement.is_import(self) -> Bool { @at(0) is "import" | "from" }
 

@@ -1,8 +1,9 @@
 // Says whether every use of a name is in plain sight in its own file. Only then is it safe to
 // follow its value or to remove it.
+import ./annotations { Annotated }
 import ./imports
 import ./lookups { Pattern }
-import ./names { Variable }
+import ./names { Names, Variable }
 import ./project { Project }
 import ./tree { Id, Tree }
 import ./words
@@ -16,6 +17,7 @@ pub data Place {
 
 pub type Privacy {
   place: Place,
+  pub readonly annotated: Annotated,
   quoted: Set<List<u8>>,  // the words in class patterns and strings, as for getattr or `__all__`
   reflections: List<Id>,  // where the code looks at its own variables, as by locals()
   own_attributes: Set<Text> = Set(),  // what it may read from its own module
@@ -23,8 +25,8 @@ pub type Privacy {
   has_own_module: Bool = false,  // as an object, from sys.modules
 }
 
-pub fn Privacy.new(tree: Tree, take place: Place) -> Privacy {
-  var privacy = Privacy { place, quoted: Set(), reflections: [] }
+pub fn Privacy.new(tree: Tree, names: Names, take place: Place) -> Privacy {
+  var privacy = Privacy { place, annotated: Annotated(tree, names), quoted: Set(), reflections: [] }
   for id: Id, node in tree.nodes {
     if node.kind is :literal | :class_pattern and node.parent.kind != :expression_statement {
       words.each_in(node.text, word => { privacy.quoted.add(word) })
@@ -93,7 +95,7 @@ pub fn is_private_name(name: Str) -> Bool { name.starts_with("_") and not name.e
 
 pub fn Privacy.is_in_sight(self, tree: Tree, variable: Variable) -> Bool {
   name = variable.name
-  if may_be_mangled(name) { return false }
+  if may_be_mangled(name) or @annotated.has(tree, variable) { return false }
 
   match variable.scope.kind {
     :source_file => is_private_name(name)

@@ -90,7 +90,7 @@ fn Round.of(
 
   names = Names(tree)
   stores = Stores(tree, names)
-  privacy = Privacy(tree, job.place)
+  privacy = Privacy(tree, names, job.place)
   effects = Effects(tree, job.elsewhere)
   helpers = Helpers(tree, names, privacy, effects)
 

@@ -28,6 +28,7 @@ pub fn Round.describe_leftover(self, id: Id) -> Text? {
 fn Round.describe_unused(self, id: Id) -> Text? {
   variable = try @names.variable(id)
   if not @has_lost_its_use(id) or variable.name is "self" | "cls" { return none }
+  if @privacy.annotated.has(@tree, variable) { return none }
 
   // A public name that another file has is probably still needed.
   is_export = variable.scope == root

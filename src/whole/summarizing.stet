@@ -187,6 +187,22 @@ fn Source.reference(self, first: Id, take start: Start, is_bound: Bool) -> (Id, 
   )
 }
 
+fn Source.reference_in_type(self, found: TypeName) -> Reference {
+  offset = @draft.origin(found.offset).offset
+  Reference {
+    site: Site { offset, dots: found.attributes.size },
+    start: :variable(@local(Variable { scope: found.scope, name: found.name })),
+    attributes: found.attributes,
+    usage: :in_type,
+    used_at: offset,
+    is_read: false,
+    is_bound: true,
+    runs_at_load: false,
+    is_caught: false,
+    holders: @holders(found.owner),
+  }
+}
+
 // Says whether an attribute gives a way to all the others.
 fn opens_up(attribute: Str) -> Bool {
   attribute is "__dict__" | "__getattribute__" | "__setattr__" | "__delattr__"

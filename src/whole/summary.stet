@@ -4,6 +4,7 @@ part hints
 part startup
 part summarizing
 
+import ../annotations { TypeName }
 import ../checks { Check }
 import ../draft { Draft }
 import ../effects { Effects }
@@ -51,7 +52,7 @@ pub data Reference {
   attributes: List<Text>,
   usage: Usage,
   used_at: Size,   // where a lookup in it starts, or else where it does
-  is_read: Bool,   // False if it's only assigned.
+  is_read: Bool,   // False if it's only assigned, or never runs.
   is_bound: Bool,  // The variable that it starts with is sure to be the one meant, and to be set.
   runs_at_load: Bool,
   is_caught: Bool,       // The code expects that it may be missing.
@@ -69,6 +70,7 @@ pub type Usage =
   | call
   | key              // It names the switch of a check.
   | mention          // Its value goes no further.
+  | in_type          // It's in a type comment or a quoted annotation, and never runs.
   | value            // Its value may go anywhere.
   | alias(Local)     // It's all that an import or an assignment gives this variable.
   | star             // It's the module of a `*` import.
@@ -124,17 +126,25 @@ fn Summary.add_references(edit self, source: Source) -> Map<Id, Size> {
   for (id, start, is_bound) in source.starts() {
     (whole, reference) = source.reference(id, start, is_bound)
     if is_bound or not positions.has(whole) { positions[whole] = @references.size }
-    for name in reference.names() { @by_name.get_or_insert(name, Set()).add(@references.size) }
-    for holder in reference.holders { @by_holder.get_or_insert(holder, []).push(@references.size) }
-    if reference.usage is :call and reference.runs_at_load and reference.is_caught {
-      @tries_at_load = true
-    }
+    @add_reference(reference)
+  }
 
-    if reference.usage is :key { @keys.push(@references.size) }
-    @references.push(reference)
+  for found in annotations.type_names(source.tree, source.names) {
+    @add_reference(source.reference_in_type(found))
   }
 
   positions
+}
+
+fn Summary.add_reference(edit self, take reference: Reference) {
+  for name in reference.names() { @by_name.get_or_insert(name, Set()).add(@references.size) }
+  for holder in reference.holders { @by_holder.get_or_insert(holder, []).push(@references.size) }
+  if reference.usage is :call and reference.runs_at_load and reference.is_caught {
+    @tries_at_load = true
+  }
+
+  if reference.usage is :key { @keys.push(@references.size) }
+  @references.push(reference)
 }
 
 // Returns the names that it's written with, in order.

@@ -67,12 +67,13 @@ pub fn spare_imports(edit code: Folder, wrapper: Name) -> List<Size> {
 
 fn needs_of(edit code: Folder, name: Name) -> List<Need> {
   code.uses_by_others(name).map(use => Need { name, holders: code.holders(use) })
-    + library_needs(edit code, name)
+    + outside_needs(edit code, name)
 }
 
-// What makes a name count as used by a library may itself go, with the definition that holds it.
-fn library_needs(edit code: Folder, name: Name) -> List<Need> {
-  reads = code.library_reads(name).map(use => code.holders(use))
+// What makes a name count as used by a library or a type checker may itself go, with the definition
+// that holds it.
+fn outside_needs(edit code: Folder, name: Name) -> List<Need> {
+  reads = (code.library_reads(name) + code.uses_in_types(name)).map(use => code.holders(use))
   (reads + code.namings(name)).map(holders => Need { name, holders })
 }
 
@@ -117,7 +118,7 @@ fn Sweep.holders_that_may_go(self, edit code: Folder, name: Name) -> List<Name>?
 
   if not code.was_used(name) { return none }
 
-  for need in library_needs(edit code, name) {
+  for need in outside_needs(edit code, name) {
     if not need.holders.any(holder => @going.has(holder)) { found.push(try need.holders.last()) }
   }
 

@@ -19,12 +19,20 @@ fn Audience.add_lookup(edit self, use: Use, pattern: Pattern) {
 }
 
 pub fn Folder.uses(edit self, name: Name) -> List<Use> {
-  if not @view.uses.has(name) {
-    all = @files_naming(name).flat_map(file => @uses_of_word(file, name.local.name))
-    @view.uses[name] = all.filter(use => @trace(use).steps.has(name))
-  }
-
+  if not @view.uses.has(name) { @view.uses[name] = @find_uses(name, is_in_type: false) }
   @view.uses[name]
+}
+
+// These keep a name, but losing one never makes a name go that nothing else used.
+pub fn Folder.uses_in_types(edit self, name: Name) -> List<Use> {
+  @find_uses(name, is_in_type: true)
+}
+
+fn Folder.find_uses(edit self, name: Name, is_in_type: Bool) -> List<Use> {
+  @files_naming(name).flat_map(file => @uses_of_word(file, name.local.name)).filter(use => {
+    (@parsed(use.file).references[use.at].usage is :in_type) == is_in_type
+      and @trace(use).steps.has(name)
+  })
 }
 
 // Returns the files that have the word, and can get at this variable.
@@ -91,7 +99,7 @@ fn Folder.add_audience(edit self, edit audience: Audience, owner: Meaning) {
         if aliases.add(local.name) { uses.extend(@add_handle(edit audience, local.name)) }
       }
       :alias(local) => uses.extend(@uses_of_word(use.file, local.name))
-      :call | :key | :mention => {}
+      :call | :key | :mention | :in_type => {}
     }
   }
 }
