@@ -1578,3 +1578,48 @@ test "a type comment keeps its import, and a copyright notice outlasts one" with
 
   expect_listing("--whole list app", "new_pay = True", app, CommandResult { stdout })
 }
+
+test "a private helper stays for a file that names its module in a string" with scenarios {
+  app = """
+    --- shop.py
+    def _old():
+        return swipe()
+    def _fee():
+        return rate()
+    def _tax():
+        return vat()
+    def pay():
+        if not is_enabled("new_pay"):
+            return _old() + _fee() + _tax()
+        return tap()
+    --- test_fee.py
+    import pytest
+
+    def test_fee():
+        assert pytest.importorskip("shop")._fee()
+    --- test_old.py
+    from unittest import mock
+
+    def test_old():
+        with mock.patch.multiple("shop", _old=mock.DEFAULT):
+            run()
+    """
+
+  stdout = """
+    --- a/shop.py
+    +++ b/shop.py
+    @@ -2,9 +2,5 @@
+         return swipe()
+     def _fee():
+         return rate()
+    -def _tax():
+    -    return vat()
+     def pay():
+    -    if not is_enabled("new_pay"):
+    -        return _old() + _fee() + _tax()
+         return tap()
+
+    """
+
+  expect_listing("--whole list app", "new_pay = True", app, CommandResult { stdout })
+}
