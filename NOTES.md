@@ -33,7 +33,7 @@
 - A variable or a helper that was constant before the run, such as `debug = False`, isn't followed.
 - A variable's name is replaced only if it stood for a switch's True or False, and a helper's call only if it always gives True or False. Other settled values are used in conditions, and keep their names elsewhere.
 - When a variable loses its last read, an assignment whose value has side effects stays whole, since the variable may keep an object alive. It gets `this is kept only in case it has side effects`. If the switches settle the value's truth, or choose a literal for it, only the side effects stay.
-- A private helper is a function inside a function, or a function, method or top-level variable whose name starts with an underscore. It's neither followed nor removed if another file may use it, a string or a class pattern names it, the file looks names up as it runs, it may be read from its own module after the file imports itself, or it has a decorator other than `property`, `staticmethod` or `classmethod`.
+- A private helper is a function inside a function, or a function, method or top-level variable whose name starts with an underscore. It's neither followed nor removed if another file may use it, a string or a class pattern names it, the file looks names up as it runs, it's an attribute or a keyword in a file that imports itself or names itself in a string, or it has a decorator other than `property`, `staticmethod` or `classmethod`.
 - A file looks names up as it runs if it has `globals()`, `locals()`, `vars()`, `eval`, `exec` or `sys.modules[__name__]`, or for methods, a `getattr` or the like with a computed name. A name is also out of reach if any file that has `getattr` or the like builds on its start, as `"_on_" + event` does. A start of just `"_"` only counts in its own file, or one that names its module.
 - A module's top-level helpers are out of reach too if any file gives that module to `getattr` or the like with a computed name, or to `vars`, or reads its `__dict__`. If the name's start or end is written out, as in `kind + "_view"`, that only goes for the helpers that fit it. The module may come from any import, even through another file, or by way of a variable, a default or a loop over a written list. A file that isn't valid Python is taken to look into every module that it names, if it seems to look into any.
 - An import means each file whose path ends that way, or just those below a folder that has the importer, if there are any. An import of one name that no file has may mean the folder's own `__init__.py`.

@@ -89,13 +89,15 @@ A library is taken to be quiet. A module of the folder is quiet if, once patched
 A framework may load a module by its name, and read its settings. The files can't show all that it reads, but these names **count as used**:
 - A top-level variable in capitals, in any module, if any file reads that name as an attribute of anything imported from a library, as `settings.TIMEOUT` does after `from django.conf import settings`.
 - Every public name of a module, if a string in any file is just that module's name as an absolute import would spell it, such as `"shop.settings"`. That includes the names that it imports, even by `*`, but nothing inside a submodule or a module that it imports whole. A switch's name in its check or constant doesn't count.
+- A private name of such a module, if the file with the string has it as an attribute, as in `pytest.importorskip("shop")._old()`.
 
-Such a name stays, with all that it uses. It's still followed, and another file's import of it still goes. Both rules go by the folder as it's patched, so a read or a string in a dead branch keeps nothing.
+Such a name stays, with all that it uses. It's still followed, and another file's import of it still goes. These rules go by the folder as it's patched, so a read or a string in a dead branch keeps nothing.
 
-A name is **shielded**, and so neither followed nor removed, if it has a decorator, or if any file sets it again, may look it up by data, or names it in a string, as a mock or `__all__` does. A file that can't be parsed and has the name shields it too, and is reported as skipped. Where it's uncertain what an import means, nothing is followed, and nothing that it may mean is removed. What stays is reported as it is without the option.
+A name is **shielded**, and so neither followed nor removed, if it has a decorator, or if any file sets it again, may look it up by data, or names it in a string, as a mock or `__all__` does. It is too if a file whose surviving code names its module in a string has it as a keyword, as in `mock.patch.multiple("shop", _old=fake)`, or assigns it as an attribute. A file that can't be parsed and has the name shields it too, and is reported as skipped. Where it's uncertain what an import means, nothing is followed, and nothing that it may mean is removed. What stays is reported as it is without the option.
 
 Its limits:
 - A module that's only named elsewhere, such as in a web server's configuration file, can still lose a name that only a library reads. It can also lose its import of a setting, as in `from .base import TIMEOUT`, even while a file reads `settings.TIMEOUT`. A string in the folder that names the module prevents both.
+- A keyword or a private attribute only counts in the very file that has the module's whole name as a string. So a name can still go, or be followed, if that string is computed, is `__name__` or is imported from another file, or if the module comes from another file's fixture or from `inspect.getmodule`. A keyword doesn't shield a method, as in `patch.multiple(Cart, _old=fake)` in Cart's own file.
 - A read isn't seen to be a library's if the object came from a call, a choice, a parameter, another local variable or an instance, as in `self.settings.TIMEOUT`.
 - Shields are cautious. `register(shop)` shields all of that module, and one `getattr(import_module(a), b)` shields every module of the folder. Such a lookup gets the decision `this may look up any name, so --whole shields every module`, but the decisions don't say what else shielded a name.
 - Imports are worked out from the files' names. If the folder is itself a package that the code imports by name, give it by that name, and not as `.`.

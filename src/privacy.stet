@@ -46,10 +46,11 @@ pub fn Privacy.new(tree: Tree, names: Names, take place: Place) -> Privacy {
     }
   }
 
-  // After `import shop` in shop.py, `shop._old` is a use of `_old`.
-  if imports_itself(tree, privacy.place) {
+  // After `import shop` in shop.py, `shop._old` is a use of `_old`. So is the keyword of
+  // `patch.multiple("shop", _old=a)`.
+  if names_itself(tree, privacy.place) {
     for node in tree.nodes {
-      if node.kind is :attribute | :imported_name {
+      if node.kind is :attribute | :imported_name | :keyword {
         privacy.own_attributes.add(node.text.cut(' ').0)
       }
     }
@@ -58,13 +59,14 @@ pub fn Privacy.new(tree: Tree, names: Names, take place: Place) -> Privacy {
   privacy
 }
 
-fn imports_itself(tree: Tree, place: Place) -> Bool {
+fn names_itself(tree: Tree, place: Place) -> Bool {
   path = place.project.files[place.file].name.trim_suffix(".py").trim_suffix("/__init__")
   own_name = path.cut_last('/').1 else path
   tree.nodes.any(node => {
     is_module = node.kind is :imported_name | :other_statement
       or node.parent.children is [tool, _, ..] and imports.is_importer(tool.text)
     is_module and [own_name, "__main__", "__name__"].any(name => words.mentions(node.text, name))
+      or node.kind == :literal and words.end_of_dotted_name(node.text) == own_name
       or node.kind == :attribute
         and node.text == own_name
         and reads_from_package(tree, node.children[0], path)

@@ -17,7 +17,7 @@ import ../switches { Switches }
 import ../tree { Tree }
 import ../words
 import ./paths { Import, Paths }
-import ./summary { Class, Definition, DottedName, Local, Reference, Startup, Summary }
+import ./summary { Class, Definition, DottedName, Hints, Local, Reference, Startup, Summary }
 
 // A variable of one of the files.
 pub data Name { file: Size, local: Local }
@@ -54,7 +54,7 @@ type View {
   audiences: Map<Meaning, Frozen<Audience>> = Map(),
   uses: Map<Name, List<Use>> = Map(),
   shields: Map<Name, Bool> = Map(),
-  namings: Map<Text, List<Holders>> = Map(),
+  namings: Map<Text, List<Naming>> = Map(),
 }
 
 pub fn Folder.new(

@@ -5,11 +5,14 @@ pub data Hints {
   quoted: Set<Text> = Set(),  // the words in its strings and class patterns
   dotted: Set<(Text, Text)> = Set(),  // the pairs in a string such as "a.b", and ("", "a") for "a"
   dotted_names: Map<Text, List<DottedName>> = Map(),  // by their last parts
-  stray: Set<Text> = Set(),  // the attributes that aren't part of a reference
-  stray_sets: Set<Text> = Set(),  // those of them that it assigns or deletes
-  mocked: List<(Text, Pattern)> = [],  // the module and the name of `patch("a.b_" + c)`
+  keywords: Set<Text> = Set(),
+  attributes: Set<Text> = Set(),
+  attributes_set: Set<Text> = Set(),     // those of them that it assigns or deletes
+  stray: Set<Text> = Set(),              // the attributes that aren't part of a reference
+  stray_sets: Set<Text> = Set(),         // those of them that it assigns or deletes
+  mocked: List<(Text, Pattern)> = [],    // the module and the name of `patch("a.b_" + c)`
   taken_for_loaded: List<Pattern> = [],  // the modules that it reads from sys.modules
-  is_reflective: Bool = false,  // It may look its own top-level names up.
+  is_reflective: Bool = false,           // It may look its own top-level names up.
   runs_strings: Bool = false,
 }
 
@@ -35,8 +38,11 @@ fn Source.hints(self, references: Map<Id, Size>) -> Hints {
 
     if @computed_mock(id) is some(mock) { hints.mocked.push(mock) }
     if @taken_for_loaded(id) is some(pattern) { hints.taken_for_loaded.push(pattern) }
+    if node.kind == :keyword { hints.keywords.add(node.text) }
     if node.kind != :attribute { continue }
 
+    hints.attributes.add(node.text)
+    if node.role is :target | :deleted { hints.attributes_set.add(node.text) }
     if in_references.has(id) {
       in_references.extend(node.children)
     } else {

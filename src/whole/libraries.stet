@@ -1,5 +1,5 @@
 // Finds the folder's names that a library may read, as a framework reads its settings. They count
-// as used, and aren't shielded.
+// as used, and aren't shielded unless a mock may set them.
 part of folder
 
 // Returns the references that may read this name through a library, as `settings.TIMEOUT` does.
@@ -35,9 +35,39 @@ pub fn Folder.private_settings(edit self, file: Size) -> List<Text> {
   found.map(local => local.name)
 }
 
-// Returns the holders of each string that names a module with this public name.
+// A string that names a module.
+type Naming { file: Size, holders: Holders }
+
+// Returns the holders of each string that keeps this name. For a private one, the string's file has
+// to have it as an attribute, as in `importorskip("shop")._old`.
 pub fn Folder.namings(edit self, name: Name) -> List<Holders> {
-  if name.local.scope is not none or name.local.name.starts_with("_") { return [] }
+  word = name.local.name
+  found = if word.starts_with("_") {
+    @namings_where(name, hints => hints.attributes.has(word))
+  } else {
+    @all_namings(name)
+  }
+
+  Set.of(found.map(naming => naming.holders)).into_list()
+}
+
+// Says whether a file may set this name through a string, as `patch.multiple("shop", pay=a)` does.
+fn Folder.is_set_by_naming(edit self, name: Name) -> Bool {
+  word = name.local.name
+  not @namings_where(name, hints => hints.keywords.has(word) or hints.attributes_set.has(word))
+    .is_empty()
+}
+
+fn Folder.namings_where(edit self, name: Name, counts: fn(Hints) -> Bool) -> List<Naming> {
+  files = Set.of(
+    @files_naming(name).filter(file => @summary(file) is some(found) and counts(found.hints))
+  )
+  if files.is_empty() { [] } else { @all_namings(name).filter(naming => files.has(naming.file)) }
+}
+
+// Returns the strings that name a module with this name.
+fn Folder.all_namings(edit self, name: Name) -> List<Naming> {
+  if name.local.scope is not none { return [] }
 
   @audience(:module(@paths.of_file(name.file))).owners.keys().flat_map(owner => {
     :module(path) = owner else panic("only a module gets another's names")
@@ -53,15 +83,15 @@ fn Folder.may_have(edit self, path: Str, name: Name) -> Bool {
   search.trace.steps.has(name) or search.trace.missing.has(name.local.name)
 }
 
-fn Folder.namings_of_module(edit self, path: Str) -> List<Holders> {
+fn Folder.namings_of_module(edit self, path: Str) -> List<Naming> {
   if not @view.namings.has(path) {
     // The patch may have written the name, as a switch's final value.
     last_part = @own_name(:module(path))
-    var found = Set<Holders>()
+    var found = Set<Naming>()
     for file in Set.of(@project.files_naming(last_part) + @view.patched.keys()) {
       for string in @dotted_names(file, last_part) {
         if @paths.is_spelled(path, string.text, file) {
-          found.add(@true_holders(file, string.holders))
+          found.add(Naming { file, holders: @true_holders(file, string.holders) })
         }
       }
     }

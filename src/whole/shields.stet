@@ -60,7 +60,7 @@ fn Folder.quotes(edit self, file: Size, name: Name, is_widely_seen: Bool) -> Boo
 }
 
 pub fn Folder.is_set_from_outside(edit self, name: Name) -> Bool {
-  if @uses(name).any(use => @sets(use, name.local.name)) { return true }
+  if @uses(name).any(use => @sets(use, name.local.name)) or @is_set_by_naming(name) { return true }
 
   // `cls.KEY = ...` may be in any subclass.
   @owner(name) is some(:defined(_)) and @project.files_naming(name.local.name).any(file => {
