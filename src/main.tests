@@ -1623,3 +1623,47 @@ test "a private helper stays for a file that names its module in a string" with 
 
   expect_listing("--whole list app", "new_pay = True", app, CommandResult { stdout })
 }
+
+test "a constant isn't taken for the switch of its name if it's set to another" with scenarios {
+  list = """
+    new_pay = True
+    NEW_PAY = True
+    SNOW = True
+    SNOW_V2 = False
+    ONE_TAP = True
+    """
+
+  app = """
+    --- keys.py
+    class Flags:
+        ONE_TAP = "new_pay"
+    --- views.py
+    from keys import Flags
+    NEW_PAY = "NEW_PAY_V2"
+    SNOW = "SNOW_V2"
+    if is_enabled(NEW_PAY):
+        pay_v2()
+    if is_enabled(SNOW):
+        snow()
+    if is_enabled(Flags.ONE_TAP):
+        tap()
+    """
+
+  stdout = """
+    --- a/views.py
+    +++ b/views.py
+    @@ -3,7 +3,4 @@
+     SNOW = "SNOW_V2"
+     if is_enabled(NEW_PAY):
+         pay_v2()
+    -if is_enabled(SNOW):
+    -    snow()
+    -if is_enabled(Flags.ONE_TAP):
+    -    tap()
+    +tap()
+
+    """
+
+  stderr = "views.py:4: this may check NEW_PAY"
+  expect_listing("list app", list, app, CommandResult { stdout, stderr })
+}
