@@ -5,7 +5,7 @@ import ./whole/samples
 // name is no longer used, and whether it removes any line that binds it.
 fn fate(listing: Str, name: Str) -> (Bool, Bool) {
   report =
-    Report(samples.project_of(listing), samples.switches().value, each(none, some(samples.whole())))
+    Report(samples.project_of(listing), samples.switches().value, is_whole: each(false, true))
   expect report.is_complete and not report.patch.is_empty()
   (
     report.messages.any(message => message.contains(": {name} is no longer used here")),

@@ -9,7 +9,6 @@ import ./coverage { Coverage }
 import ./project { File, Project }
 import ./report { Report }
 import ./switches { Switches }
-import ./whole/run { Whole }
 
 // Prints a patch that fixes finished switches at their final values.
 data Options {
@@ -27,15 +26,15 @@ const exit_skipped_file = 1
 const exit_bad_input = 2
 const exit_lost_output = 3
 
-fn read_project(folder: Path) -> Project {
+fn read_project(folder: cli.File) -> Project {
   var files = List<File>()
-  for entry in io.walk(folder, enter: below => is_own_code(below)) {
+  for entry in io.walk(folder.path(), enter: below => is_own_code(below)) {
     if entry.stat.kind == :file and entry.name.ends_with(".py") {
       files.push(File { name: entry.name, contents: io.read(entry.path) })
     }
   }
 
-  Project(files)
+  Project(files, folder_name(folder.text()))
 }
 
 fn is_own_code(folder: Str) -> Bool {
@@ -62,19 +61,13 @@ fn main() -> u8 {
   }
 
   // A file that can't be read might use a helper, so nothing is safe to remove without it.
-  project = read_project(options.folder.path()) catch e { return complain(exit_bad_input, "{e}") }
+  project = read_project(options.folder) catch e { return complain(exit_bad_input, "{e}") }
   unmatched =
     options.only.filter(path => not project.files.any(file => coverage.covers(path, file.name)))
   for path in unmatched { _ = complain(exit_bad_input, "{path} covers no Python file") }
   if not unmatched.is_empty() { return exit_bad_input }
 
-  whole = if options.whole {
-    some(Whole { folder_name: folder_name(options.folder.text()) })
-  } else {
-    none
-  }
-
-  report = Report(Frozen.of(project), switches, whole, Coverage { paths: options.only })
+  report = Report(Frozen.of(project), switches, options.whole, Coverage { paths: options.only })
   io.write_stdout(report.patch) catch e {
     return complain(exit_lost_output, "the patch is incomplete: {e}")
   }

@@ -19,13 +19,14 @@ fn File.module_name(self) -> Str { (@name.split('/').last() else "").trim_suffix
 
 pub type Project {
   pub readonly files: List<File>,
+  pub readonly folder_name: Text?,  // if the command line gives it
   files_by_word: Map<List<u8>, List<Size>>,
   files_by_stem: Map<List<u8>, Set<Size>>,
   pub readonly files_with_lookups: List<Size>,
   pub readonly mixins: Set<List<u8>>,
 }
 
-pub fn Project.new(take files: List<File>) -> Project {
+pub fn Project.new(take files: List<File>, take folder_name: Text? = none) -> Project {
   var files_by_word = Map<List<u8>, List<Size>>(), found = Mixins()
   for at, file in files {
     found.add_file(file.contents)
@@ -44,7 +45,14 @@ pub fn Project.new(take files: List<File>) -> Project {
     })
   }
 
-  Project { files, files_by_word, files_by_stem, files_with_lookups, mixins: found.names() }
+  Project {
+    files,
+    folder_name,
+    files_by_word,
+    files_by_stem,
+    files_with_lookups,
+    mixins: found.names(),
+  }
 }
 
 // Returns their positions in `files`, in order.

@@ -9,7 +9,7 @@ import ./retire { Decision, Definitions, Skipped }
 import ./rewrite { Job }
 import ./switches { Switches }
 import ./whole/advice { Advice }
-import ./whole/run { Findings, Whole }
+import ./whole/run { Findings }
 
 pub data Report {
   patch: List<u8> = [],
@@ -20,7 +20,7 @@ pub data Report {
 pub fn Report.new(
   project: Frozen<Project>,
   take list: Switches,
-  whole: Whole? = none,
+  is_whole: Bool = false,
   covered: Coverage = Coverage {},
 ) -> Report {
   claim before patch.for_file(name, _, _) { covered.has(name) }
@@ -42,9 +42,10 @@ pub fn Report.new(
 
   files = suspects.keys().sorted()
   uncovered = covered.left_out(project)
-  found = match whole {
-    some(promise) => promise.retire_files(project, switches, files, uncovered)
-    none => Findings {
+  found = if is_whole {
+    run.retire_files(project, switches, files, uncovered)
+  } else {
+    Findings {
       outcomes: retire_files(project, switches, files.filter(at => not uncovered.has(at))),
     }
   }

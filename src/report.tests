@@ -328,7 +328,7 @@ test "a property keeps its call if --only leaves its file out" {
   ])
 
   switches = Switches.parse(examples.list)
-  whole = each<Whole?>(none, Whole { folder_name: none })
+  whole = each(false, true)
   expect Report(project, switches, whole).patch.contains("+while True: a")
   expect Report(project, switches, whole, Coverage { paths: ["shop.py"] }).patch.is_empty()
 }

@@ -26,5 +26,5 @@ pub fn patched_project(project: Project, outcomes: Map<Size, Outcome>) -> Projec
     if outcome is :retired(retired) { files[at].contents = copy retired.text.bytes }
   }
 
-  Project(files)
+  Project(files, project.folder_name)
 }

@@ -60,13 +60,12 @@ type View {
 pub fn Folder.new(
   take project: Frozen<Project>,
   take switches: Frozen<Switches>,
-  take own_name: Text?,
   take uncovered: Set<Size> = Set(),
 ) -> Folder {
   Folder {
     project,
     switches,
-    paths: Paths(project, own_name),
+    paths: Paths(project),
     uncovered,
     definitions: Definitions(project, switches),
     fetchers: fetchers(project),

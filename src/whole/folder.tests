@@ -1,8 +1,6 @@
 import ./samples
 
-fn folder_of(listing: Str) -> Folder {
-  Folder(samples.project_of(listing), samples.switches(), "app")
-}
+fn folder_of(listing: Str) -> Folder { Folder(samples.project_of(listing), samples.switches()) }
 
 // Returns where the key of the first file's check is sure to be defined.
 fn origin_of_key(listing: Str) -> Text? {

@@ -110,7 +110,7 @@ fn Folder.attribute(edit self, edit search: Search, owner: Meaning, name: Str) -
     :module(path) => @in_module(edit search, path, name)
 
     // The folder may be a part of a larger package.
-    :library(path) if @paths.own_name == "{name}" => [:library("{path}.{name}"), :module("")]
+    :library(path) if @project.folder_name == "{name}" => [:library("{path}.{name}"), :module("")]
     :library(path) => [:library("{path}.{name}")]
     :defined(class) => @in_class(edit search, class, name)
     :enum_member(value) if name == "value" => [:defined(value)]

@@ -2,11 +2,8 @@ import ./samples
 
 // Says whether the first name that shop/views.py imports can go.
 fn can_go(statement: Str, others: Str) -> Bool {
-  var code = Folder(
-    samples.project_of("--- shop/views.py\n{statement}\n{others}"),
-    samples.switches(),
-    "app",
-  )
+  var code =
+    Folder(samples.project_of("--- shop/views.py\n{statement}\n{others}"), samples.switches())
   names = code.parsed(0).imports[0].map(at => Use { file: 0, at })
   var outlook = Outlook(Set.of(code.holders(names[0])))
   outlook.can_drop(edit code, names[..1], names[1..])

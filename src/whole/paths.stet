@@ -13,15 +13,14 @@ pub data Targets { in_folder: List<Target>, may_be_library: Bool = false }
 
 pub type Paths {
   project: Frozen<Project>,
-  pub readonly own_name: Text?,          // the folder's, if the command line gives it
   path_editors: Set<Size>,               // the files that may change where Python looks
   files: Map<Text, List<Size>> = Map(),  // A folder without an __init__.py has none.
   roots: Map<Text, Set<Text>> = Map(),   // the folders that have a module of each name
 }
 
-pub fn Paths.new(take project: Frozen<Project>, take own_name: Text?) -> Paths {
+pub fn Paths.new(take project: Frozen<Project>) -> Paths {
   editors = project.files_naming("sys").filter(at => may_edit_path(project.files[at].contents))
-  var paths = Paths { project, own_name, path_editors: Set.of(editors) }
+  var paths = Paths { project, path_editors: Set.of(editors) }
   for at in 0..paths.project.files.size {
     var path = paths.of_file(at)
     paths.files.get_or_insert(path, []).push(at)
@@ -69,7 +68,9 @@ pub fn Paths.may_be_called(self, module: Str, pattern: Pattern) -> Bool {
     end: pattern.end.trim_start_chars("."),
   }
 
-  parts = joined(@own_name else wanted.start.cut('.').0, module).split('/').map(part => "{part}")
+  parts = joined(@project.folder_name else wanted.start.cut('.').0, module)
+    .split('/')
+    .map(part => "{part}")
   any first in 0..parts.size { wanted.fits(parts[first..].join(".")) }
 }
 
@@ -147,8 +148,9 @@ fn Paths.absolute(self, path: Str, name: Text?, importer: Size) -> Targets {
 
   found = all.filter(target => @finds_file(target.module, name))
   own = @below_own_name(path, name)
-  if not own.is_empty() and (found.is_empty() or @own_name == "{first}" and @is_package("")) {
-    return Targets { in_folder: own + found, may_be_library: @own_name != "{first}" }
+  if not own.is_empty()
+      and (found.is_empty() or @project.folder_name == "{first}" and @is_package("")) {
+    return Targets { in_folder: own + found, may_be_library: @project.folder_name != "{first}" }
   }
 
   if not found.is_empty() { return @choose(found, importer) }
@@ -182,12 +184,13 @@ fn Paths.is_likely_root(self, folder: Str) -> Bool { folder.is_empty() or not @i
 // The folder may itself be a package, whose name is a part of the path. A copy of a package may
 // have any name.
 fn Paths.below_own_name(self, path: Str, name: Text?) -> List<Target> {
-  may_have_any_name = @own_name is none or @is_package("")
+  may_have_any_name = @project.folder_name is none or @is_package("")
   parts = path.split('/').list()
   for at, part in parts {
     module = parts[at + 1..].join("/")
     may_be_named = may_have_any_name and (at == 0 or not module.is_empty())
-    if @own_name == "{part}" and @has(module) or may_be_named and @finds_file(module, name) {
+    if @project.folder_name == "{part}" and @has(module)
+        or may_be_named and @finds_file(module, name) {
       return [Target { first: "", module }]
     }
   }

@@ -2,8 +2,8 @@ import ../project { File }
 
 // The first file is the importer. Returns the modules that it may mean, and "library" if it may.
 fn meant(files: Str, module: Str, own_name: Text? = "app", code: Str = "") -> Text {
-  project = Project(files.words().map(name => File { name, contents: copy code.bytes }))
-  targets = Paths(Frozen.of(project), own_name).targets(Import { module }, 0)
+  project = Project(files.words().map(name => File { name, contents: copy code.bytes }), own_name)
+  targets = Paths(Frozen.of(project)).targets(Import { module }, 0)
   var found = targets.in_folder.map(target => target.module)
   if targets.may_be_library { found.push("library") }
   found.join(" ")
@@ -61,11 +61,14 @@ test "a module is spelled as an absolute import may spell it, from any folder th
     ("manage.py settings.py", "vendor.settings", false),
   )
 
-  project = Project(files.words().map(name => {
-    code = if name.ends_with("manage.py") { "if __name__ == '__main__': start()" } else { "" }
-    File { name, contents: copy code.bytes }
-  }))
+  project = Project(
+    files.words().map(name => {
+      code = if name.ends_with("manage.py") { "if __name__ == '__main__': start()" } else { "" }
+      File { name, contents: copy code.bytes }
+    }),
+    "app",
+  )
 
-  paths = Paths(Frozen.of(project), "app")
+  paths = Paths(Frozen.of(project))
   expect paths.is_spelled(paths.of_file(1), dotted, 0) == is_spelled
 }

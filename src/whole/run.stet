@@ -17,9 +17,6 @@ import ./folder { Folder, Name, top_level }
 import ./following
 import ./sweep
 
-// The promise that nothing outside the folder uses its names.
-pub data Whole { folder_name: Text? }
-
 // The outcomes and the lookups are in the order of the files.
 pub data Findings {
   outcomes: Map<Size, Outcome>,
@@ -29,8 +26,7 @@ pub data Findings {
 
 // The suspects are the files that may check a switch. The uncovered files are those that the patch
 // mustn't touch.
-pub fn Whole.retire_files(
-  self,
+pub fn retire_files(
   project: Frozen<Project>,
   switches: Frozen<Switches>,
   suspects: [Size],
@@ -38,7 +34,7 @@ pub fn Whole.retire_files(
 ) -> Findings {
   var skipped = Map<Size, Skipped>()
   loop {
-    var run = Run.of(Folder(project, switches, @folder_name, uncovered), suspects, skipped)
+    var run = Run.of(Folder(project, switches, uncovered), suspects, skipped)
     if not run.is_spoiled { run.skip_unstable_files() }
     if not run.is_spoiled {
       lookups = run.lookup_decisions()
@@ -230,7 +226,7 @@ fn Run.skip_unstable_files(edit self) {
   if unfinished.is_empty() { return }
 
   patched = Frozen.of(results.patched_project(@folder.project, @outcomes))
-  code = Folder(patched, @folder.switches, @folder.paths.own_name, @folder.uncovered)
+  code = Folder(patched, @folder.switches, @folder.uncovered)
   untouched = @suspects.filter(file => @folder.uncovered.has(file))
   again = Run.of(code, unfinished + untouched, @skipped)
   for file in unfinished {

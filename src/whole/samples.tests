@@ -5,7 +5,7 @@ import ../project { File, Project }
 import ../report { Report }
 import ../results
 import ../switches { Switches }
-import ./run { Whole }
+import ./run
 
 pub fn switches() -> Frozen<Switches> {
   Frozen.of(Switches.parse("on = True\noff = False\nlayout = 'grid'"))
@@ -14,7 +14,7 @@ pub fn switches() -> Frozen<Switches> {
 // ON and OFF stand for checks.
 pub fn project_of(listing: Str) -> Frozen<Project> {
   text = listing.replace("ON", "is_enabled('on')").replace("OFF", "is_enabled('off')")
-  Frozen.of(Project(files_of(text)))
+  Frozen.of(Project(files_of(text), "app"))
 }
 
 pub fn files_of(listing: Str) -> List<File> {
@@ -29,15 +29,13 @@ pub fn files_of(listing: Str) -> List<File> {
   files
 }
 
-pub fn whole() -> Whole { Whole { folder_name: "app" } }
-
 // Returns the files that change, and checks that a second run changes nothing.
 pub fn changed(listing: Str, covered: Coverage = Coverage {}) -> Text {
   before = project_of(listing)
   suspects = before.files_naming("is_enabled")
-  outcomes = whole().retire_files(before, switches(), suspects, covered.left_out(before)).outcomes
+  outcomes = run.retire_files(before, switches(), suspects, covered.left_out(before)).outcomes
   after = Frozen.of(results.patched_project(before, outcomes))
-  expect Report(after, switches().value, whole(), covered).patch.is_empty()
+  expect Report(after, switches().value, is_whole: true, covered: covered).patch.is_empty()
 
   var text = ""
   for at, file in after.files {
@@ -50,6 +48,7 @@ pub fn changed(listing: Str, covered: Coverage = Coverage {}) -> Text {
 }
 
 pub fn decisions(listing: Str, covered: Coverage = Coverage {}) -> List<Text> {
-  messages = Report(project_of(listing), switches().value, whole(), covered).messages
+  messages =
+    Report(project_of(listing), switches().value, is_whole: true, covered: covered).messages
   messages.filter(message => not message.starts_with("no file names"))
 }

@@ -113,7 +113,7 @@ fn Folder.expose(edit self, edit audience: Audience, use: Use, meaning: Meaning)
 fn Folder.own_name(self, owner: Meaning) -> Text {
   match owner {
     :defined(class) => class.local.name
-    :module("") => @paths.own_name else ""
+    :module("") => @project.folder_name else ""
     :module(path) => paths.last_part(path)
     else => panic("only a module or a class has names")
   }
