@@ -1,5 +1,5 @@
-// Finds the modules of the folder whose names some file looks up by data, as `getattr(shop, name)`
-// does.
+// Finds the modules of the folder that a value may be, and those whose names some file looks up by
+// data, as `getattr(shop, name)` does.
 import ./heirs { Heirs }
 import ./imports
 import ./lookups { Pattern }
@@ -7,41 +7,46 @@ import ./names { Names }
 import ./outline
 import ./project { File, Project }
 import ./sieve
-import ./tree { Tree }
+import ./tree { Id, Tree }
 import ./words
 
 // Returns the names that may be looked up in each file. That's only complete for those `wanted`.
-pub fn looked_into(project: Project, wanted: [Size]) -> Map<Size, Set<Pattern>> {
-  var search = Search { files: project.files, by_path: by_path(project.files) }
-  modules = Heirs(project, wanted.flat_map(at => search.names_of(at)), :same).names
-  naming = Set.of(modules.keys().flat_map(name => project.files_naming(name.utf8_lossy())))
+pub fn looked_into(project: Frozen<Project>, wanted: [Size]) -> Map<Size, Set<Pattern>> {
+  var modules = Modules(project), found = Map<Size, Set<Pattern>>()
+  names = Heirs(project, wanted.flat_map(at => modules.names_of(at)), :same).names
+  naming = Set.of(names.keys().flat_map(name => project.files_naming(name.utf8_lossy())))
   for at in project.files_with_lookups {
-    if naming.has(at) and sieve.may_look_into(project.files[at].contents, modules) {
-      search.add_file(at)
+    if naming.has(at) and sieve.may_look_into(project.files[at].contents, names) {
+      for (module, pattern) in modules.lookups_by(at) {
+        found.get_or_insert(module, Set()).add(pattern)
+      }
     }
   }
 
-  search.found
+  found
 }
 
-type Source { tree: Tree, names: Names }
+pub data Source { tree: Tree, names: Names }
 
-type Search {
-  files: [File],
+// Parsing is slow, so a file is only parsed once a question needs it.
+pub type Modules {
+  pub readonly project: Frozen<Project>,
   by_path: Map<Text, List<Size>>,
-  sources: Map<Size, Frozen<Source>?> = Map(),  // none for a file that isn't valid Python
-  seen: Set<(Size, Text, Pattern)> = Set(),
-  found: Map<Size, Set<Pattern>> = Map(),
+  sources: Map<Size, Frozen<Source>?> = Map(),
+}
+
+pub fn Modules.new(take project: Frozen<Project>) -> Modules {
+  Modules { by_path: by_path(project.files), project }
 }
 
 // Returns the names of a file's module and of its packages.
-fn Search.names_of(self, at: Size) -> List<Text> {
-  path = dotted_path(@files[at])
+fn Modules.names_of(self, at: Size) -> List<Text> {
+  path = dotted_path(@project.files[at])
   if not path.is_empty() { return path.split('.').map(part => "{part}") }
 
   // The folder's own name isn't known, so it may be any that's imported and that no file has.
   var names = Set<Text>()
-  for file in @files {
+  for file in @project.files {
     outline.each_statement(file.contents, statement => {
       if statement.at(0) == "import" {
         names.extend(
@@ -54,55 +59,64 @@ fn Search.names_of(self, at: Size) -> List<Text> {
   names.keys().filter(name => not @by_path.has(name) and name is not "import" | "as")
 }
 
-fn Search.add_file(edit self, at: Size) {
+// Returns each module that a file looks into.
+fn Modules.lookups_by(edit self, at: Size) -> List<(Size, Pattern)> {
   source = @source(at) else {
     // There's no telling which of the modules that it names it looks into.
-    for word in Set.of(words.all_in(@files[at].contents)) {
-      if @by_path.has(word.utf8_lossy()) { @record(at, word.utf8_lossy(), Pattern {}) }
-    }
-
-    return
+    return @named_by(at).map(module => (module, Pattern {}))
   }
 
-  for (object, pattern) in lookups.all_in(source.tree) {
-    for path in imports.behind(source.tree, source.names, object) { @follow(at, path, pattern) }
-  }
+  lookups.all_in(source.tree).flat_map(((object, pattern)) => {
+    @behind(at, source, object).map(module => (module, pattern))
+  })
 }
 
-fn Search.source(edit self, at: Size) -> Frozen<Source>? {
+fn Modules.named_by(self, at: Size) -> List<Size> {
+  found = Set.of(words.all_in(@project.files[at].contents)).map(word => word.utf8_lossy())
+  found.filter(word => @by_path.has(word)).flat_map(word => @modules_at(word, at))
+}
+
+// Returns none for a file that isn't valid Python.
+pub fn Modules.source(edit self, at: Size) -> Frozen<Source>? {
   if not @sources.has(at) {
-    @sources[at] = @files[at].parse().map(tree => Frozen.of(Source { names: Names(tree), tree }))
+    @sources[at] =
+      @project.files[at].parse().map(tree => Frozen.of(Source { names: Names(tree), tree }))
   }
 
   @sources[at]
 }
 
-fn Search.follow(edit self, importer: Size, imported: Str, pattern: Pattern) {
-  path = absolute(imported, @files[importer])
-  if not @seen.add((importer, path, pattern)) { return }
-  @record(importer, path, pattern)
+// Returns the modules that a value in this file may be.
+pub fn Modules.behind(edit self, file: Size, source: Source, value: Id) -> Set<Size> {
+  paths = imports.behind(source.tree, source.names, value)
+  var leads = Set.of(paths.map(path => (file, path))), found = Set<Size>(), at = 0
+  while at < leads.size {
+    (importer, imported) = copy leads.key_at(at)
+    path = absolute(imported, @project.files[importer])
+    found.extend(@modules_at(path, importer))
 
-  // The last part may be another module's variable, which holds a module under a name of its own.
-  (start, end) = path.cut_last('.')
-  (package, name) = if end is some(last) { (start, last) } else { ("", start) }
-  for at in @modules_at(package, importer) {
-    source = @source(at) else continue
-    for next in imports.behind_top_level(source.tree, source.names, name) {
-      @follow(at, next, pattern)
+    // The last part may be another module's variable, which holds a module under a name of its own.
+    (start, end) = path.cut_last('.')
+    (package, name) = if end is some(last) { (start, last) } else { ("", start) }
+    for holder in @modules_at(package, importer) {
+      held = @source(holder) else continue
+      leads.extend(
+        imports.behind_top_level(held.tree, held.names, name).map(next => (holder, next))
+      )
     }
-  }
-}
 
-fn Search.record(edit self, importer: Size, path: Str, pattern: Pattern) {
-  for at in @modules_at(path, importer) { @found.get_or_insert(at, Set()).add(pattern) }
+    at += 1
+  }
+
+  found
 }
 
 // Returns the files that a path may mean. Any folder may be on Python's path, but those that have
 // the importer in them come first.
-fn Search.modules_at(self, path: Str, importer: Size) -> List<Size> {
+fn Modules.modules_at(self, path: Str, importer: Size) -> List<Size> {
   if @by_path.get(path) is some(all) {
-    home = @files[importer].name.replace("/", ".")
-    near = all.filter(at => home.starts_with(dotted_path(@files[at]).trim_suffix(path)))
+    home = @project.files[importer].name.replace("/", ".")
+    near = all.filter(at => home.starts_with(dotted_path(@project.files[at]).trim_suffix(path)))
     return if near.is_empty() { all } else { near }
   }
 
@@ -110,7 +124,7 @@ fn Search.modules_at(self, path: Str, importer: Size) -> List<Size> {
   parts = path.split('.').list()
   for first in 1..max(parts.size, 2) {
     rest = parts[first..].join(".")
-    whole = (@by_path.get(rest) else []).filter(at => dotted_path(@files[at]) == rest)
+    whole = (@by_path.get(rest) else []).filter(at => dotted_path(@project.files[at]) == rest)
     if not whole.is_empty() { return whole }
   }
 
