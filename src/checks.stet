@@ -7,8 +7,15 @@ import ./switches { Form, Switches }
 import ./tree { Id, Tree, root }
 import ./whole/advice { Key }
 
-// What --whole has found out about the constants in a file's checks.
-pub type Keys = Map<Id, Key>
+// What the rest of the folder says about the constants in a file's checks.
+pub data Keys {
+  followed: Map<Id, Key> = Map(),  // by --whole
+  doubts: Doubts = Doubts {},
+}
+
+pub data Doubts {
+  misnamed: Set<Text> = Set(),  // Each is a listed switch's name, and may hold another's.
+}
 
 pub data Check {
   whole: Id,  // with its await, if it has one
@@ -63,7 +70,7 @@ fn find_key(tree: Tree, form: Form, id: Id) -> Id? {
   }
 }
 
-// Returns the name of the switch that's checked, or none if that's only known as the code runs.
+// Returns the name of the switch that's checked, or none if that isn't known.
 pub fn switch_name(
   tree: Tree,
   names: Names,
@@ -74,36 +81,29 @@ pub fn switch_name(
   key = check.key
   if key.value is some(:string(name)) { return name }
 
-  is_name = key == check.lookup or is_by_constant(tree, names, check)
-  if is_name and switches.by_name.has(key.text) { return key.text }
+  is_namesake = switches.by_name.has(key.text) and not keys.doubts.misnamed.has(key.text)
+  if key == check.lookup or is_namesake and is_constant(tree, names, key) { return key.text }
 
-  match keys.get(key) {
-    some(:switch(name)) => return name
-    some(:unknown) => {}
-    none => if key.kind == :identifier and assigned_string(tree, names, key) is some(name) {
-      return name
-    }
+  match keys.followed.get(key) {
+    some(:switch(name)) => name
+    some(:unknown) => none
+    none => if key.kind == :identifier { assigned_string(tree, names, key) } else { none }
   }
-
-  if is_name { key.text } else { none }
-}
-
-// Says whether the check names its switch by a constant, bare or after a dot.
-fn is_by_constant(tree: Tree, names: Names, check: Check) -> Bool {
-  check.key != check.lookup and is_constant(tree, names, check.key)
 }
 
 pub fn is_constant(tree: Tree, names: Names, id: Id) -> Bool {
-  is_in_capitals(tree, id)
-    and not (names.variable(id) is some(variable)
-      and variable.bindings.any(binding => varies(tree, binding)))
+  is_in_capitals(tree, id) and not may_vary(tree, names, id)
+}
+
+pub fn may_vary(tree: Tree, names: Names, id: Id) -> Bool {
+  names.variable(id) is some(variable) and variable.bindings.any(binding => varies(tree, binding))
 }
 
 pub fn has_capitals(tree: Tree, check: Check) -> Bool {
   check.key != check.lookup and is_in_capitals(tree, check.key)
 }
 
-fn is_in_capitals(tree: Tree, id: Id) -> Bool {
+pub fn is_in_capitals(tree: Tree, id: Id) -> Bool {
   id.kind is :identifier | :attribute and is_constant_name(id.text)
 }
 

@@ -29,6 +29,7 @@ pub fn Constants.new(take project: Frozen<Project>, take switches: Frozen<Switch
 // Returns the listed switches that the constant at this node may stand for, sorted.
 pub fn Constants.switches_for(edit self, tree: Tree, names: Names, constant: Id) -> List<Text> {
   var known_as = Set.of(leads(tree, names, constant)), found = Set<Text>(), at = 0
+  if @switches.by_name.has(constant.text) { found.add(constant.text) }
   while at < known_as.size {
     Lead { name, is_imported } = copy known_as.key_at(at)
     @look_up(name)

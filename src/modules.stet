@@ -32,12 +32,24 @@ pub data Source { tree: Tree, names: Names }
 pub type Modules {
   pub readonly project: Frozen<Project>,
   by_path: Map<Text, List<Size>>,
+  patched: Map<Size, File> = Map(),
   sources: Map<Size, Frozen<Source>?> = Map(),
 }
 
 pub fn Modules.new(take project: Frozen<Project>) -> Modules {
   Modules { by_path: by_path(project.files), project }
 }
+
+// Returns whether the text is new.
+pub fn Modules.update(edit self, at: Size, text: Str) -> Bool {
+  if @file(at).contents == text.bytes { return false }
+
+  @patched[at] = File { name: @project.files[at].name, contents: copy text.bytes }
+  @sources.swap_remove(at)
+  true
+}
+
+pub fn Modules.file(self, at: Size) -> read File { @patched.get(at) else @project.files[at] }
 
 // Returns the names of a file's module and of its packages.
 fn Modules.names_of(self, at: Size) -> List<Text> {
@@ -79,8 +91,7 @@ fn Modules.named_by(self, at: Size) -> List<Size> {
 // Returns none for a file that isn't valid Python.
 pub fn Modules.source(edit self, at: Size) -> Frozen<Source>? {
   if not @sources.has(at) {
-    @sources[at] =
-      @project.files[at].parse().map(tree => Frozen.of(Source { names: Names(tree), tree }))
+    @sources[at] = @file(at).parse().map(tree => Frozen.of(Source { names: Names(tree), tree }))
   }
 
   @sources[at]

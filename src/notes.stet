@@ -59,9 +59,12 @@ fn switch_uses(
     offset = node.span.start
     if checks.check_at(tree, switches, id) is some(check) {
       name = checks.switch_name(tree, names, followed, switches, check)
-      if name is not none { keys.add(check.key) }
-      if describe_check(name, switches, describe_listed) is some(message) {
-        found.push(Note { offset, message })
+      is_named = name is not none or checks.is_constant(tree, names, check.key)
+      if is_named { keys.add(check.key) }
+      if not is_named {
+        found.push(Note { offset, message: "can't tell which switch this checks" })
+      } else if name is some(switch) and switches.by_name.has(switch) {
+        found.push(Note { offset, message: describe_listed(switch) })
       } else if checks.has_capitals(tree, check) {
         for switch in constants.switches_for(tree, names, check.key) {
           found.push(Note { offset, message: "this may check {switch}" })
@@ -86,12 +89,6 @@ fn switch_uses(
   }
 
   found
-}
-
-fn describe_check(name: Text?, switches: Switches, describe_listed: fn(Str) -> Text) -> Text? {
-  known = name else return "can't tell which switch this checks"
-  if not switches.by_name.has(known) { return none }
-  describe_listed(known)
 }
 
 // A function or a local variable that shares a switch's name isn't a use of the switch.

@@ -30,7 +30,7 @@ pub fn Project.new(take files: List<File>, take folder_name: Text? = none) -> Pr
   var files_by_word = Map<List<u8>, List<Size>>(), found = Mixins()
   for at, file in files {
     found.add_file(file.contents)
-    words.each_in(file.contents, word => {
+    words.each_in(file.contents.strip_prefix("\u{feff}") else file.contents, word => {
       edit holders = files_by_word.get_or_insert(word, [])
       if holders.last() != at { holders.push(at) }
     })

@@ -1,6 +1,7 @@
 // Retires the switches in a whole project.
 import ./constants { Constants }
 import ./coverage { Coverage }
+import ./doubts { DoubtFinder }
 import ./patch
 import ./privacy { Place }
 import ./project { File, Project }
@@ -50,13 +51,21 @@ pub fn Report.new(
     }
   }
 
-  var constants = Constants(project, switches)
+  var constants = Constants(project, switches), finder = DoubtFinder(project, switches)
+  for at, outcome in found.outcomes {
+    if outcome is :retired(retired) { finder.update(at, retired.text) }
+  }
+
   for at in Set.of(files + found.outcomes.keys()).keys().sorted() {
     file = project.files[at]
     if covered.has(file.name) {
       report.add_outcome(file, found.outcomes[at])
     } else {
-      report.add_survey(file, switches, found.advice.get(at) else Advice {}, edit constants)
+      given = found.advice.get(at) else Advice {}
+      report.add_survey(
+        file.name,
+        () => retire.survey(file.contents, switches, given, edit constants, edit finder),
+      )
     }
   }
 
@@ -74,8 +83,8 @@ fn retire_files(
   var definitions = Definitions(project, switches)
   var outcomes = retire_each(project, switches, files, edit definitions)
 
-  // A check may have had to stay for a property's call, which the patch of another file removes. A
-  // second run would then retire it, so this run has to.
+  // A check may have had to stay for a property's call or a constant's other value, which the patch
+  // removes. A second run would then retire it, so this run has to.
   while resume_files(edit outcomes, edit definitions) {}
 
   skip_unstable_files(edit outcomes, project, switches)
@@ -100,7 +109,7 @@ fn retire_each(
 // Returns whether any file has changed further.
 fn resume_files(edit outcomes: Map<Size, Outcome>, edit definitions: Definitions) -> Bool {
   for at, outcome in outcomes {
-    if outcome is :retired(retired) { definitions.properties.update(at, retired.properties) }
+    if outcome is :retired(retired) { definitions.update(at, retired) }
   }
 
   var has_changed = false
@@ -144,18 +153,9 @@ fn Report.add_outcome(edit self, file: File, outcome: Outcome) {
   }
 }
 
-fn Report.add_survey(
-  edit self,
-  file: File,
-  switches: Switches,
-  given: Advice,
-  edit constants: Constants,
-) {
-  decisions = retire.survey(file.contents, switches, given, edit constants) catch why {
-    return @skip(file.name, why)
-  }
-
-  @add_decisions(file.name, decisions)
+fn Report.add_survey(edit self, name: Str, survey: fn() -> List<Decision> fails Skipped) {
+  decisions = survey() catch why { return @skip(name, why) }
+  @add_decisions(name, decisions)
 }
 
 fn Report.add_decisions(edit self, name: Str, decisions: [Decision]) {

@@ -387,3 +387,24 @@ test "an argument has to be in the place that its line shows, and there may be m
 }
 
 expect not fits("get('on', *more, 1)", "get(SWITCH, _, 1)")
+
+test "a constant that may hold another switch than its name says is reported, even outside --only" {
+  names = each("ON = 'live'", "from a import LIVE as ON", "ON = 'on'\nprint 1")
+  shop = "is_enabled(names.ON)\nis_enabled(names.ON if is_enabled('on') else a)"
+  covered = Coverage { paths: [each("shop.py", "names.py")] }
+  project = project_of([("names.py", names), ("shop.py", shop)])
+  report = Report(project, Switches.parse(examples.list), each(false, true), covered)
+  expect report.messages.has("shop.py:1: this may check ON")
+  expect report.patch.contains("+is_enabled(names.ON)") == covered.has("shop.py")
+}
+
+test "one that's given no string is still the switch of its name, and so is any setting" {
+  (names, check) = each(
+    ("class Flags(Enum): ON = enum.auto()\nschema(enum='a')", "is_enabled(Flags.ON)"),
+    ("BIT = 3\nON = 1 << BIT", "is_enabled(ON)"),
+    ("ON = vendor.ON", "is_enabled(ON)"),
+    ("ON = getenv('ON', 'no') == 'yes'", "settings.ON"),
+  )
+
+  expect report_on([("names.py", names), ("shop.py", "a = {check}")]).patch.contains("+a = True")
+}

@@ -1,7 +1,8 @@
 // Retires the switches in one file.
 import ./audit
-import ./checks
+import ./checks { Keys }
 import ./constants { Constants }
+import ./doubts { DoubtFinder }
 import ./draft { Draft }
 import ./lookups { Pattern }
 import ./modules
@@ -19,13 +20,31 @@ import ./whole/advice { Advice }
 pub data Definitions {
   constants: Constants,
   properties: PropertyFinder,
+  doubts: DoubtFinder,
   looked_up: Map<Size, Set<Pattern>>,
 }
 
 pub fn Definitions.new(project: Frozen<Project>, switches: Frozen<Switches>) -> Definitions {
   constants = Constants(project, switches)
   looked_up = modules.looked_into(project, constants.holders.keys())
-  Definitions { constants, properties: PropertyFinder(project), looked_up }
+  Definitions {
+    constants,
+    properties: PropertyFinder(project),
+    doubts: DoubtFinder(project, switches),
+    looked_up,
+  }
+}
+
+// Records what a file has once it's patched.
+pub fn Definitions.update(edit self, at: Size, retired: Retired) {
+  @properties.update(at, retired.properties)
+  @doubts.update(at, retired.text)
+}
+
+// Tells a job what the folder now says about its file.
+fn Definitions.inform(edit self, edit job: Job, tree: Tree) {
+  job.elsewhere = @properties.read_by(tree, job.place.file)
+  job.doubts = @doubts.about(tree)
 }
 
 // The line is in the file as it was read.
@@ -36,7 +55,7 @@ pub type Retired {
   pub readonly text: Text,
   pub readonly decisions: List<Decision>,
   pub readonly properties: Properties,  // as they are in that text
-  pub readonly has_check_left: Bool,    // A listed one had to stay.
+  pub readonly has_check_left: Bool,    // A listed one had to stay, if only for a doubt.
   pub readonly unfinished: Progress?,   // if so, or if --whole may change the file further
 }
 
@@ -99,9 +118,14 @@ pub fn survey(
   switches: Switches,
   given: Advice,
   edit constants: Constants,
+  edit finder: DoubtFinder,
 ) -> List<Decision> {
   tree = tree_of(source_of(contents))
-  keys = advice.by_node(tree, Draft(tree.source), given.keys)
+  keys = Keys {
+    followed: advice.by_node(tree, Draft(tree.source), given.keys),
+    doubts: finder.about(tree),
+  }
+
   by_line(notes.uncovered(tree, keys, switches, edit constants), tree.source)
 }
 
@@ -117,9 +141,9 @@ pub fn file(source: Str, take job: Job, edit definitions: Definitions) -> Retire
 
   // Nothing is dropped from a file that has no check to retire, and no advice.
   if job.advice != Advice {}
-      or checks.has_listed_check(original, Names(original), Map(), job.switches) {
+      or checks.has_listed_check(original, Names(original), Keys {}, job.switches) {
     refuse_odd_indentation(original)
-    job.elsewhere = definitions.properties.read_by(original, job.place.file)
+    definitions.inform(edit job, original)
     job.place.looked_up.add_all(definitions.looked_up.get(job.place.file) else Set())
   }
 
@@ -136,7 +160,8 @@ fn refuse_odd_indentation(tree: Tree) {
   }
 }
 
-// Goes on with a file, now that other files' properties may do less, or there's more advice.
+// Goes on with a file, now that the patch may have taken a reason to stop away, or there's more
+// advice.
 pub fn resume(
   take progress: Progress,
   edit definitions: Definitions,
@@ -148,8 +173,9 @@ pub fn resume(
 
   claim if succeeds and result.unfinished is some(rest) { rest.source == old progress.source }
 
-  elsewhere = definitions.properties.read_by(progress.round.tree, progress.round.job.place.file)
-  progress.round = progress.round.knowing(elsewhere, given)
+  var job = Job { ..progress.round.job, advice: given }
+  definitions.inform(edit job, progress.round.tree)
+  progress.round = progress.round.knowing(job)
   finish(progress, edit definitions)
 }
 
@@ -169,7 +195,8 @@ fn finish(take progress: Progress, edit definitions: Definitions) -> Retired {
 
   if not round.is_stable() { fail our_fault("left work for a second run") }
 
-  has_check_left = checks.has_listed_check(round.tree, round.names, round.keys, round.job.switches)
+  undoubted = Keys { followed: round.keys.followed }
+  has_check_left = checks.has_listed_check(round.tree, round.names, undoubted, round.job.switches)
   may_go_on = has_check_left or round.job.is_whole and round.draft.text != original.source
   Retired {
     text: frame.for_file(round.draft.text),

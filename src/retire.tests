@@ -23,8 +23,9 @@ test "a file is skipped if a comment would move to where it names the file's enc
 
 fn surveyed(contents: [u8]) -> List<Text> {
   switches = Frozen.of(Switches.parse(examples.list))
-  var known = Constants(samples.project_of("--- names.py\nKEY = 'off'"), switches)
-  survey(contents, switches.value, Advice {}, edit known)
+  project = samples.project_of("--- names.py\nKEY = 'off'")
+  var known = Constants(project, switches), finder = DoubtFinder(project, switches)
+  survey(contents, switches.value, Advice {}, edit known, edit finder)
     .map(decision => "{decision.line}: {decision.message}")
 }
 

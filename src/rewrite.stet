@@ -16,7 +16,7 @@ part rewrite/unused
 
 import ./arguments
 import ./baseline { Baseline, Key }
-import ./checks { Check }
+import ./checks { Check, Doubts }
 import ./draft { Draft, Edit, Piece }
 import ./effects { Effects }
 import ./facts { Clues, Facts, Settled }
@@ -54,13 +54,14 @@ pub data Job {
   switches: Frozen<Switches>,
   place: Place,
   elsewhere: Properties = Properties.empty(),  // those of other files that this one may read
+  doubts: Doubts = Doubts {},
   is_whole: Bool = false,
   advice: Advice = Advice {},
 }
 
 // Returns the same round, with what's now known of the other files.
-pub fn Round.knowing(take self, take elsewhere: Properties, take given: Advice) -> Round {
-  Round.of(take @draft, take @tree, Job { ..@job, elsewhere, advice: given }, @baseline)
+pub fn Round.knowing(take self, take job: Job) -> Round {
+  Round.of(take @draft, take @tree, job, @baseline)
 }
 
 // Says whether a new run on this text would find nothing to do.
@@ -106,7 +107,7 @@ fn Round.of(
     effects,
   )
   unreachable = flow.unreachable(tree)
-  keys = advice.by_node(tree, draft, job.advice.keys)
+  keys = checks.Keys { followed: advice.by_node(tree, draft, job.advice.keys), doubts: job.doubts }
   Round {
     draft,
     tree,
@@ -154,7 +155,7 @@ pub fn Round.settled_names(self) -> Map<Text, Settled> {
 }
 
 pub fn Round.settled_names_with(self, given: Advice) -> Map<Text, Settled> {
-  @knowing(@job.elsewhere, given).settled_names()
+  @knowing(Job { ..@job, advice: given }).settled_names()
 }
 
 fn Round.settled_bindings(self) -> Map<Id, Settled> {

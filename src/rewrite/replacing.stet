@@ -28,7 +28,7 @@ fn Round.acting_parts(self, check: Check) -> List<Id> {
       child
     }
 
-    if part == check.key and @keys.has(part) { return none }
+    if part == check.key and @keys.followed.has(part) { return none }
     if child.role != :argument or part == check.key { @before_names(part) } else { part }
   })
 

@@ -190,7 +190,7 @@ fn Run.rewrite(edit self, file: Size) -> Bool {
     :retired(retired) => {
       has_changed = retired.text.bytes != before
       if has_changed and not @folder.uncovered.has(file) {
-        @folder.definitions.properties.update(file, retired.properties)
+        @folder.definitions.update(file, retired)
       }
 
       @outcomes[file] = :retired(retired)

@@ -1,0 +1,63 @@
+// Finds where a file gives a name a value, in any way that spells the name out.
+import ./checks
+import ./outline
+import ./stores
+import ./tree { Id, Tree }
+import ./words
+
+pub data Assignment {
+  name: Text,
+
+  // It may have more than the name gets, as in `a, *b = c`. An import or a `+=` is its own value.
+  value: Id?,
+}
+
+const setters: List<Text> = ["setattr", "patch", "object"]
+
+pub fn at(tree: Tree, id: Id) -> Assignment? {
+  match id.kind {
+    :identifier | :attribute if id.role == :target => {
+      if id.parent.kind == :augmented_assignment {
+        return Assignment { name: id.text, value: id.parent }
+      }
+
+      value = stores.value_given(tree, id) else tree.first(stores.binder(tree, id), :operand)
+      Assignment { name: id.text, value }
+    }
+    :imported_name => Assignment { name: try id.text.cut_text(" as ").1, value: id }
+    :keyword if checks.is_constant_name(id.text) => Assignment {
+      name: id.text,
+      value: tree.child(id, :operand),
+    }
+    :call if setters.has(tree.child(id, :callee).text) => by_setter(tree, tree.all(id, :argument))
+    else => none
+  }
+}
+
+// Reads `setattr(shop, "KEY", value)` or `patch("shop.KEY", value)`.
+fn by_setter(tree: Tree, arguments: [Id]) -> Assignment? {
+  named = try arguments.first_items(2).find_where(id => id.kind == :literal)
+  name = try words.end_of_dotted_name(arguments[named].text)
+  Assignment { name, value: copy arguments.get(named + 1) }
+}
+
+// Returns each name that a text assigns, and perhaps others, without parsing it.
+pub fn likely_names(text: [u8]) -> Set<List<u8>> {
+  var found = Set<List<u8>>()
+  outline.each_statement(text, statement => {
+    tokens = statement.tokens
+    equals = tokens.find_last_where(token => token.text == "=" and not token.is_nested) else 0
+    has_setter = tokens.any(token => setters.any(setter => token.text == setter.bytes))
+    for position, token in tokens {
+      is_assigned = position < equals
+        or statement.at(position + 1) is "=" | ":="
+        or statement.at(position - 1) == "as"
+        or has_setter and token.is_string()
+      if is_assigned {
+        words.each_in(token.text, word => { found.add(word) })
+      }
+    }
+  })
+
+  found
+}
