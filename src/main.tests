@@ -1667,3 +1667,42 @@ test "a constant isn't taken for the switch of its name if it's set to another" 
   stderr = "views.py:4: this may check NEW_PAY"
   expect_listing("list app", list, app, CommandResult { stdout, stderr })
 }
+
+test "a file's own constant isn't followed if another file sets it again" with scenarios {
+  app = """
+    --- beta.py
+    import shop
+    shop.GATE = "pay_v3"
+    --- local_settings.py
+    KEY = "pay_v3"
+    --- shop.py
+    GATE = "new_pay"
+    def pay():
+        if is_enabled(GATE):
+            tap()
+    --- views.py
+    KEY = "new_pay"
+    from local_settings import *
+    LATER = "new_pay"
+    if is_enabled(KEY):
+        offer()
+    if is_enabled(LATER):
+        tap()
+    """
+
+  stdout = """
+    --- a/views.py
+    +++ b/views.py
+    @@ -3,5 +3,4 @@
+     LATER = "new_pay"
+     if is_enabled(KEY):
+         offer()
+    -if is_enabled(LATER):
+    -    tap()
+    +tap()
+
+    """
+
+  stderr = "views.py:4: this may check new_pay"
+  expect_listing("list app", "new_pay = True", app, CommandResult { stdout, stderr })
+}
