@@ -33,6 +33,45 @@ COMPUTED = [
     "FIRSTID = 'on'\nNEWID = FIRSTID + str(2)", "from os import O_RDWR as NEWID",
 ]
 
+# shop.py sets KEYID to 'on'. Each is what it does next, and local.py, which may set it again.
+STARS = [
+    ("from localID import *", "KEYID = VALUE"),
+    ("try:\n    from localID import *\nexcept ImportError: pass", "if log: KEYID = VALUE"),
+    ("from localID import *", "KEYID = VALUE\n__all__ = ['KEYID']"),
+    ("from localID import *", "KEYID = VALUE\n__all__ = [name for name in dir() if name.isupper()]"),
+    ("from middleID import *", "from shopID import *\nKEYID = VALUE"),
+]
+
+# Each is a file that sets it from outside.
+SETTERS = [
+    "import shopID\nshopID.KEYID = VALUE",
+    "import shopID as s\ndef entry(): _, s.KEYID = 1, VALUE",
+    "from middleID import held\nheld.KEYID: str = VALUE",
+    "import importlib\nimportlib.import_module('shopID').KEYID = VALUE",
+    "import shopID\nsetattr(shopID, 'KEYID', VALUE)",
+    "import shopID\nfrom unittest import mock\nmock.patch.object(shopID, 'KEYID', VALUE).start()",
+    "from unittest import mock\nmock.patch('shopID.KEYID', VALUE).start()",
+]
+
+# None of these sets it. Each is the start of shop.py, and local.py.
+HARMLESS = [
+    ("from localID import *\nfrom os import *\nKEYID = 'on'", "KEYID = 'v2'"),
+    ("KEYID = 'on'\nfrom localID import *", "class A: KEYID = 'v2'\nA.KEYID = 'v3'"),
+    ("KEYID = 'on'\nfrom localID import *", "KEYID = 'v2'\n__all__ = []"),
+    ("KEYID = 'on'\nfrom localID import *", "from shopID import *"),
+    ("KEYID = 'on'\nfrom localID import *", "KEYID = 'on'"),
+    ("KEYID = 'on'\nimport localID\nlocalID.KEYID = 'v3'", "import shopID\nKEYID = 'v2'"),
+]
+
+# These may.
+UNSURE = [
+    ("KEYID = 'on'\nfrom os import *", ""),
+    ("KEYID = 'on'\nfrom localID import *", "from os import *"),
+    ("KEYID = 'on'\ntry: from vendor.localID import *\nexcept ImportError: pass", ""),
+    ("KEYID = 'on'\ntry: from .absent import *\nexcept ImportError: pass", ""),
+    ("from localID import *\nif not log: KEYID = 'on'", "KEYID = 'v2'"),
+]
+
 BASE = "import enum\nBASEID = VALUE\nclass Flag(enum.Enum):\n    MEMBERID = VALUE\n"
 
 
@@ -76,5 +115,23 @@ def namesakes():
         yield with_value({"viewsID.py": views + dead(keys), "baseID.py": BASE}, "'v2'"), is_retired
 
 
+def set_again():
+    def program(start, local="", setter=""):
+        middle = "from localID import *\nimport shopID as held\n"
+        return {"betaID.py": f"{setter}\n", "shopID.py": f"{start}\n{check('KEYID')}", "localID.py": f"{local}\n", "middleID.py": middle}
+
+    own = "KEYID = 'on'\n"
+    for star, local in STARS:
+        yield program(own + star, local), is_reported
+        yield program(own + dead(star), local), is_retired
+        yield program(own + star, dead(local)), is_retired
+    for start, setter in itertools.product([own, f"from localID import *\n{own}"], SETTERS):
+        yield program(start, "KEYID = 'v1'", setter), is_reported
+        yield program(start, "KEYID = 'v1'", dead(setter)), is_retired
+    yield from ((program(start, local), is_retired) for start, local in HARMLESS)
+    yield from ((program(start, local), is_reported) for start, local in UNSURE)
+
+
 for options in [], ["--whole"]:
     expect_same_starts(list(namesakes()), options, "NEWID = True\n")
+    expect_same_starts([(with_value(files, "'v2'"), is_right) for files, is_right in set_again()], options)
