@@ -7,22 +7,21 @@ import ./words
 
 pub data Assignment {
   name: Text,
+  owner: Owner? = none,  // if it's an attribute
 
   // It may have more than the name gets, as in `a, *b = c`. An import or a `+=` is its own value.
   value: Id?,
 }
+
+pub type Owner = object(Id) | module(Text)
 
 const setters: List<Text> = ["setattr", "patch", "object"]
 
 pub fn at(tree: Tree, id: Id) -> Assignment? {
   match id.kind {
     :identifier | :attribute if id.role == :target => {
-      if id.parent.kind == :augmented_assignment {
-        return Assignment { name: id.text, value: id.parent }
-      }
-
-      value = stores.value_given(tree, id) else tree.first(stores.binder(tree, id), :operand)
-      Assignment { name: id.text, value }
+      owner = tree.first(id, :operand).map(object => Owner.object(object))
+      Assignment { name: id.text, owner, value: value_of(tree, id) }
     }
     :imported_name => Assignment { name: try id.text.cut_text(" as ").1, value: id }
     :keyword if checks.is_constant_name(id.text) => Assignment {
@@ -34,11 +33,18 @@ pub fn at(tree: Tree, id: Id) -> Assignment? {
   }
 }
 
+fn value_of(tree: Tree, target: Id) -> Id? {
+  if target.parent.kind == :augmented_assignment { return target.parent }
+  stores.value_given(tree, target) else tree.first(stores.binder(tree, target), :operand)
+}
+
 // Reads `setattr(shop, "KEY", value)` or `patch("shop.KEY", value)`.
 fn by_setter(tree: Tree, arguments: [Id]) -> Assignment? {
   named = try arguments.first_items(2).find_where(id => id.kind == :literal)
-  name = try words.end_of_dotted_name(arguments[named].text)
-  Assignment { name, value: copy arguments.get(named + 1) }
+  path = arguments[named].text
+  name = try words.end_of_dotted_name(path)
+  owner: Owner = if named == 0 { :module(path.cut_last('.').0) } else { :object(arguments[0]) }
+  Assignment { name, owner, value: copy arguments.get(named + 1) }
 }
 
 // Returns each name that a text assigns, and perhaps others, without parsing it.

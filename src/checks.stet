@@ -1,5 +1,5 @@
 // Finds the places where the code checks a switch.
-import ./names { Names, is_function }
+import ./names { Names, Variable, is_function }
 import ./python
 import ./shown
 import ./stores
@@ -15,6 +15,7 @@ pub data Keys {
 
 pub data Doubts {
   misnamed: Set<Text> = Set(),  // Each is a listed switch's name, and may hold another's.
+  replaced: Set<Text> = Set(),  // the file's own top-level ones that another file may set again
 }
 
 pub data Check {
@@ -84,10 +85,12 @@ pub fn switch_name(
   is_namesake = switches.by_name.has(key.text) and not keys.doubts.misnamed.has(key.text)
   if key == check.lookup or is_namesake and is_constant(tree, names, key) { return key.text }
 
+  if keys.doubts.replaced.has(key.text) and names.variable(key)?.scope == root { return none }
+
   match keys.followed.get(key) {
     some(:switch(name)) => name
     some(:unknown) => none
-    none => if key.kind == :identifier { assigned_string(tree, names, key) } else { none }
+    none => assigned_string(tree, try names.variable(key))
   }
 }
 
@@ -115,10 +118,9 @@ fn varies(tree: Tree, binding: Id) -> Bool {
 }
 
 // Returns the string in `NEW_CART = "new_cart"`, if that's all that this variable is ever given.
-fn assigned_string(tree: Tree, names: Names, reader: Id) -> Text? {
-  variable = try names.variable(reader)
+pub fn assigned_string(tree: Tree, variable: Variable) -> Text? {
   [binding] = variable.bindings else return none
-  if not is_function(tree, variable.scope) and not is_constant_name(reader.text) { return none }
+  if not is_function(tree, variable.scope) and not is_constant_name(variable.name) { return none }
 
   some(:string(text)) = (try stores.assigned_value(tree, binding)).value else return none
   text

@@ -2,15 +2,20 @@
 // folder as it's patched so far, since a second run would.
 import ./assignments { Assignment }
 import ./checks { Doubts }
-import ./modules { Modules }
+import ./imports
+import ./modules { Modules, Source }
 import ./names { Names }
 import ./project { Project }
+import ./stores
 import ./switches { Switches }
 import ./tree { Id, Tree, root }
+import ./whole/paths { Import, Paths }
+import ./words
 
 pub type DoubtFinder {
   switches: Frozen<Switches>,
   modules: Modules,
+  paths: Paths,
   likely_names: Map<Size, Set<List<u8>>> = Map(),
   assigned: Map<Size, Map<Text, List<Assignment>>> = Map(),
 }
@@ -19,20 +24,27 @@ pub fn DoubtFinder.new(
   take project: Frozen<Project>,
   take switches: Frozen<Switches>,
 ) -> DoubtFinder {
-  DoubtFinder { switches, modules: Modules(project) }
+  DoubtFinder { switches, modules: Modules(project), paths: Paths(project) }
 }
 
 pub fn DoubtFinder.update(edit self, file: Size, patched: Str) {
   if not @modules.update(file, patched) { return }
+  @paths.update(file, patched)
   @likely_names.swap_remove(file)
   @assigned.swap_remove(file)
 }
 
 // This looks beyond the checks, since a rewrite may bring a constant into one.
-pub fn DoubtFinder.about(edit self, tree: Tree) -> Doubts {
+pub fn DoubtFinder.about(edit self, file: Size, tree: Tree, names: Names) -> Doubts {
   if @switches.forms.all(form => form.slot == :attribute) { return Doubts {} }
 
-  Doubts { misnamed: namesakes(tree, @switches).filter(name => @is_misnamed(name)) }
+  replaced = own_constants(file, tree, names, @switches)
+    .filter(constant => { @is_set_by_star(constant) or @is_set_as_attribute(constant) })
+
+  Doubts {
+    misnamed: namesakes(tree, @switches).filter(name => @is_misnamed(name)),
+    replaced: Set.of(replaced.map(constant => constant.name)),
+  }
 }
 
 // Returns the constants that have a listed switch's name.
@@ -56,6 +68,8 @@ fn DoubtFinder.assignments_in(edit self, file: Size, tree: Tree, name: Str) -> L
 
   by_name.get(name) else []
 }
+
+// Constants that are named after a switch
 
 // A string or a name that goes into a constant's value.
 type Part { text: Text, is_name: Bool, share: Share }
@@ -131,5 +145,79 @@ fn parts_of(tree: Tree, names: Names, value: Id, share: Share) -> List<Part> {
     :operation | :augmented_assignment =>
       id.children.flat_map(child => parts_of(tree, names, child, :piece))
     else => id.children.flat_map(child => parts_of(tree, names, child, lesser(share, :inside)))
+  })
+}
+
+// Constants that are set again
+
+// A top-level constant that its own file only sets to a listed switch's name.
+type Own {
+  file: Size,
+  name: Text,
+  switch: Text,
+  later_stars: List<Text>,  // the modules whose `*` may be the last to set it
+}
+
+fn own_constants(file: Size, tree: Tree, names: Names, switches: Switches) -> List<Own> {
+  names.variables.filter_map((_, variable) => {
+    switch = try checks.assigned_string(tree, variable)
+    if variable.scope != root or variable.reads.is_empty() or not switches.by_name.has(switch) {
+      return none
+    }
+
+    assignment = variable.bindings[0].parent
+    stars = imports.stars(names).filter(star => star > assignment or assignment.parent != root)
+    Own { file, name: variable.name, switch, later_stars: stars.map(star => module_of(tree, star)) }
+  })
+}
+
+fn Own.is_changed_by(self, tree: Tree, value: Id?) -> Bool {
+  not (value is some(id) and id.value == :string(@switch))
+}
+
+// A `*` from outside the folder may give any name, even through the folder's own modules.
+fn DoubtFinder.is_set_by_star(edit self, constant: Own) -> Bool {
+  var stars = Set.of(constant.later_stars.map(module => (constant.file, module))), at = 0
+  while at < stars.size {
+    (importer, module) = copy stars.key_at(at)
+    at += 1
+    targets = @paths.targets(Import { module }, importer)
+    found = targets.in_folder.map(target => @paths.files_of(target.module))
+    if targets.may_be_library or found.any(files => files.is_empty()) { return true }
+
+    for file in found.flat_map(files => files) {
+      text = @modules.file(file).contents
+      may_give = words.comes_after(text, "import", "*") or text.contains(constant.name)
+      if file == constant.file or not may_give { continue }
+
+      source = @modules.source(file) else return true
+      if not imports.exports(source.tree, source.names).may_have(constant.name) { continue }
+      if constant.differs_in(source) { return true }
+      stars.extend(imports.stars(source.names).map(star => (file, module_of(source.tree, star))))
+    }
+  }
+
+  false
+}
+
+fn module_of(tree: Tree, star: Id) -> Text { star.parent.text }
+
+fn Own.differs_in(self, other: Source) -> Bool {
+  bindings = other.names.variables.get((root, @name))?.bindings else []
+  bindings.any(binding => @is_changed_by(other.tree, stores.value_given(other.tree, binding)))
+}
+
+fn DoubtFinder.is_set_as_attribute(edit self, constant: Own) -> Bool {
+  @files_assigning(constant.name).any(file => {
+    source = @modules.source(file) else return @modules.named_by(file).has(constant.file)
+    @assignments_in(file, source.tree, constant.name).any(assignment => {
+      owner = assignment.owner else return false
+      owners = match owner {
+        :object(id) => @modules.behind(file, source, id)
+        :module(path) => @modules.meant_by(file, [path])
+      }
+
+      owners.has(constant.file) and constant.is_changed_by(source.tree, assignment.value)
+    })
   })
 }

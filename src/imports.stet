@@ -44,9 +44,7 @@ fn Trace.follow_variable(edit self, tree: Tree, names: Names, scope: Id, name: S
 
   bindings = names.variables.get((scope, "{name}"))?.bindings else []
   if bindings.is_empty() {
-    for star in names.variables.get((root, "*"))?.bindings else [] {
-      @paths.add(joined(star.parent.text, "{name}{rest}"))
-    }
+    for star in stars(names) { @paths.add(joined(star.parent.text, "{name}{rest}")) }
   }
 
   for binding in bindings {
@@ -72,3 +70,28 @@ fn values_of(tree: Tree, binding: Id) -> List<Id> {
   items = tree.first(binding.parent, :iterable) else return []
   if items.kind == :sequence { items.children } else { [] }
 }
+
+// The names that a `*` import of the file gives, by its `__all__`.
+pub type Exports = public_names | listed(List<Text>) | computed
+
+pub fn Exports.may_have(self, name: Str) -> Bool {
+  match self {
+    :public_names => not name.starts_with("_")
+    :listed(names) => names.has("{name}")
+    :computed => true
+  }
+}
+
+pub fn exports(tree: Tree, names: Names) -> Exports {
+  variable = names.variables.get((root, "__all__")) else return :public_names
+  [binding] = variable.bindings else return :computed
+  list = stores.assigned_value(tree, binding) else return :computed
+  is_written = list.kind == :sequence and list.children.all(id => id.kind == :literal)
+  if is_written and variable.reads.is_empty() {
+    :listed(list.children.map(id => id.text))
+  } else {
+    :computed
+  }
+}
+
+pub fn stars(names: Names) -> List<Id> { names.variables.get((root, "*"))?.bindings else [] }

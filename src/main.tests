@@ -1706,3 +1706,14 @@ test "a file's own constant isn't followed if another file sets it again" with s
   stderr = "views.py:4: this may check new_pay"
   expect_listing("list app", "new_pay = True", app, CommandResult { stdout, stderr })
 }
+
+test "a later `*` by the folder's own name isn't from outside it" with scenarios {
+  (package, is_retired) = each(("app", true), ("vendor", false))
+  with_app(() => {
+    write_file(
+      "app/pay.py",
+      "KEY = 'on'\nfrom {package}.shop.cart import *\nshow(is_enabled(KEY))\n",
+    )
+    expect run_command("list app").stdout.contains("pay.py") == is_retired
+  })
+}

@@ -83,7 +83,7 @@ fn Modules.lookups_by(edit self, at: Size) -> List<(Size, Pattern)> {
   })
 }
 
-fn Modules.named_by(self, at: Size) -> List<Size> {
+pub fn Modules.named_by(self, at: Size) -> List<Size> {
   found = Set.of(words.all_in(@project.files[at].contents)).map(word => word.utf8_lossy())
   found.filter(word => @by_path.has(word)).flat_map(word => @modules_at(word, at))
 }
@@ -99,7 +99,10 @@ pub fn Modules.source(edit self, at: Size) -> Frozen<Source>? {
 
 // Returns the modules that a value in this file may be.
 pub fn Modules.behind(edit self, file: Size, source: Source, value: Id) -> Set<Size> {
-  paths = imports.behind(source.tree, source.names, value)
+  @meant_by(file, imports.behind(source.tree, source.names, value).keys())
+}
+
+pub fn Modules.meant_by(edit self, file: Size, paths: [Text]) -> Set<Size> {
   var leads = Set.of(paths.map(path => (file, path))), found = Set<Size>(), at = 0
   while at < leads.size {
     (importer, imported) = copy leads.key_at(at)

@@ -28,11 +28,12 @@ pub fn leftovers(round: Round, switches: Switches, edit constants: Constants) ->
 // For a file that --only doesn't cover, and so as it was read.
 pub fn uncovered(
   tree: Tree,
+  names: Names,
   followed: checks.Keys,
   switches: Switches,
   edit constants: Constants,
 ) -> List<Note> {
-  switch_uses(tree, Names(tree), followed, switches, edit constants, name => {
+  switch_uses(tree, names, followed, switches, edit constants, name => {
     "{name} is still checked here, outside --only"
   })
 }

@@ -64,7 +64,7 @@ pub fn Report.new(
       given = found.advice.get(at) else Advice {}
       report.add_survey(
         file.name,
-        () => retire.survey(file.contents, switches, given, edit constants, edit finder),
+        () => retire.survey(at, file.contents, switches, given, edit constants, edit finder),
       )
     }
   }

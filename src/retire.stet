@@ -42,9 +42,9 @@ pub fn Definitions.update(edit self, at: Size, retired: Retired) {
 }
 
 // Tells a job what the folder now says about its file.
-fn Definitions.inform(edit self, edit job: Job, tree: Tree) {
+fn Definitions.inform(edit self, edit job: Job, tree: Tree, names: Names) {
   job.elsewhere = @properties.read_by(tree, job.place.file)
-  job.doubts = @doubts.about(tree)
+  job.doubts = @doubts.about(job.place.file, tree, names)
 }
 
 // The line is in the file as it was read.
@@ -114,6 +114,7 @@ pub fn parse(contents: [u8]) -> Tree? {
 
 // Returns the decisions on a file that --only doesn't cover.
 pub fn survey(
+  at: Size,
   contents: [u8],
   switches: Switches,
   given: Advice,
@@ -121,12 +122,13 @@ pub fn survey(
   edit finder: DoubtFinder,
 ) -> List<Decision> {
   tree = tree_of(source_of(contents))
+  names = Names(tree)
   keys = Keys {
     followed: advice.by_node(tree, Draft(tree.source), given.keys),
-    doubts: finder.about(tree),
+    doubts: finder.about(at, tree, names),
   }
 
-  by_line(notes.uncovered(tree, keys, switches, edit constants), tree.source)
+  by_line(notes.uncovered(tree, names, keys, switches, edit constants), tree.source)
 }
 
 pub fn file(source: Str, take job: Job, edit definitions: Definitions) -> Retired {
@@ -138,12 +140,12 @@ pub fn file(source: Str, take job: Job, edit definitions: Definitions) -> Retire
 
   frame = Frame(source)
   original = tree_of(source)
+  names = Names(original)
 
   // Nothing is dropped from a file that has no check to retire, and no advice.
-  if job.advice != Advice {}
-      or checks.has_listed_check(original, Names(original), Keys {}, job.switches) {
+  if job.advice != Advice {} or checks.has_listed_check(original, names, Keys {}, job.switches) {
     refuse_odd_indentation(original)
-    definitions.inform(edit job, original)
+    definitions.inform(edit job, original, names)
     job.place.looked_up.add_all(definitions.looked_up.get(job.place.file) else Set())
   }
 
@@ -174,7 +176,7 @@ pub fn resume(
   claim if succeeds and result.unfinished is some(rest) { rest.source == old progress.source }
 
   var job = Job { ..progress.round.job, advice: given }
-  definitions.inform(edit job, progress.round.tree)
+  definitions.inform(edit job, progress.round.tree, progress.round.names)
   progress.round = progress.round.knowing(job)
   finish(progress, edit definitions)
 }

@@ -23,9 +23,9 @@ test "a file is skipped if a comment would move to where it names the file's enc
 
 fn surveyed(contents: [u8]) -> List<Text> {
   switches = Frozen.of(Switches.parse(examples.list))
-  project = samples.project_of("--- names.py\nKEY = 'off'")
+  project = samples.project_of("--- shop.py\n--- names.py\nKEY = 'off'")
   var known = Constants(project, switches), finder = DoubtFinder(project, switches)
-  survey(contents, switches.value, Advice {}, edit known, edit finder)
+  survey(0, contents, switches.value, Advice {}, edit known, edit finder)
     .map(decision => "{decision.line}: {decision.message}")
 }
 

@@ -205,11 +205,7 @@ fn Folder.from_stars(edit self, edit search: Search, name: Name) -> List<Meaning
 }
 
 fn Folder.exported(edit self, edit search: Search, path: Str, name: Str) -> List<Meaning> {
-  is_exported = @paths.files_of(path).all(file => match @summary(file)?.exports {
-    some(:public_names) => not name.starts_with("_")
-    some(:listed(names)) => names.has("{name}")
-    some(:computed) | none => true
-  })
+  is_exported = @paths.files_of(path).all(file => @summary(file)?.exports.may_have(name) else true)
 
   found = if is_exported { @in_module(edit search, path, name) } else { [] }
   if not found.is_empty()

@@ -351,15 +351,3 @@ fn Source.class(self, id: Id, positions: Map<Id, Size>) -> Class {
       or hooks.any(name => @names.variables.has((id, "{name}"))),
   }
 }
-
-fn Source.exports(self) -> Exports {
-  variable = @names.variables.get((root, "__all__")) else return :public_names
-  [binding] = variable.bindings else return :computed
-  list = stores.assigned_value(@tree, binding) else return :computed
-  is_written = list.kind == :sequence and list.children.all(id => id.kind == :literal)
-  if is_written and variable.reads.is_empty() {
-    :listed(list.children.map(id => id.text))
-  } else {
-    :computed
-  }
-}

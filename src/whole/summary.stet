@@ -8,7 +8,7 @@ import ../annotations { TypeName }
 import ../checks { Check }
 import ../draft { Draft }
 import ../effects { Effects }
-import ../imports
+import ../imports { Exports }
 import ../lookups { Pattern }
 import ../names { Names, Variable, is_function }
 import ../privacy
@@ -80,9 +80,6 @@ pub type Usage =
 // The name under which `by_name` has the `*` imports, and the modules that are fetched as data.
 pub const nameless = "*"
 
-// The names that a `*` import of the file gives, by its `__all__`.
-pub type Exports = public_names | listed(List<Text>) | computed
-
 pub type Summary {
   pub readonly exports: Exports,
   pub readonly hints: Hints = Hints {},
@@ -100,7 +97,7 @@ pub type Summary {
 pub fn Summary.new(tree: Tree, draft: Draft, switches: Switches) -> Summary {
   names = Names(tree)
   source = Source(tree, names, draft, switches)
-  var summary = Summary { exports: source.exports() }
+  var summary = Summary { exports: imports.exports(tree, names) }
   positions = summary.add_references(source)
   summary.hints = source.hints(positions)
   summary.imports = source.import_statements(positions)
