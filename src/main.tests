@@ -1717,3 +1717,40 @@ test "a later `*` by the folder's own name isn't from outside it" with scenarios
     expect run_command("list app").stdout.contains("pay.py") == is_retired
   })
 }
+
+test "a read that may come too early in a cycle of imports is kept" with scenarios {
+  app = """
+    --- names.py
+    try:
+        import views
+    except AttributeError:
+        print("early")
+    LIMIT = 1
+    def live():
+        return 2
+    --- views.py
+    import names
+    _old = names.LIMIT
+    from names import live
+    def pay():
+        if not is_enabled("new_pay"):
+            return _old
+        return live()
+    """
+
+  stdout = """
+    --- a/views.py
+    +++ b/views.py
+    @@ -2,6 +2,4 @@
+     _old = names.LIMIT
+     from names import live
+     def pay():
+    -    if not is_enabled("new_pay"):
+    -        return _old
+         return live()
+
+    """
+
+  stderr = "views.py:2: this is kept only in case it has side effects"
+  expect_listing("list app", "new_pay = True", app, CommandResult { stdout, stderr })
+}
