@@ -10,6 +10,7 @@ from whole import run
 def difference(program, old, new):
     """Starts each module in turn. Only the first has to work before the patch."""
     modules = [path.removesuffix(".py").removesuffix("/__init__").replace("/", ".") for path in program]
+    modules += {module.partition(".")[0] for module in modules} - set(modules)
     for first in modules:
         (expected, old_error), (found, error) = run(old, modules, first), run(new, modules, first)
         assert not (old_error and first == modules[0]), f"{listing(program)}\nfails before it's patched: {old_error!r}"

@@ -164,7 +164,7 @@ def run(folder, modules, first):
     """Starts one module, and calls its entry points. Then does the same for the others. Stops at any error."""
     trace = []
     builtins.log = lambda value: trace.append(repr(value))
-    builtins.is_enabled = lambda name: name == "on"
+    builtins.is_enabled = lambda name, *_: name == "on"
     sys.path.insert(0, os.path.abspath(folder))
     try:
         for module in [first, *modules]:
