@@ -28,6 +28,7 @@
 - Any decorated method is taken for a property, apart from another file's static and class methods. So is `name = property(getter)` in or on a class, which is taken to make a call if the getter isn't defined in that file, and so is `old_name = name`. A decorator that isn't Python's own is taken to make a call.
 - Testing a value's truth is taken to have no side effects, and to give the same answer each time. Operators and other attributes have none either, unless they're a whole statement.
 - What may fail counts as a call if its error is caught in the same function, by a `try` or by a `with` that has "suppress" or "raises" in it. That goes for a check's arguments, but not its own dotted name. A bare name only counts where `NameError` or `UnboundLocalError` is caught by name.
+- In a cycle of imports, a top-level read is any that runs as its module loads, even in a class's body, a default or a check's own dotted name. A file catches the errors of loading a module if it imports it, even through others, where `ImportError`, `AttributeError`, `NameError` or anything wider is caught. An import in a function is part of a cycle if it's in a `try`, or if its file calls any of its own definitions as it loads. `--whole` still follows a name that's sure to be set by then.
 - An index or `**` among a check's arguments goes with the check, unless its error is caught.
 - A call among a check's arguments moves to just before its statement. If something else would have run first, or the check is in a `while`, the check stays and is reported.
 - A check in an f-string, or one that's used as more than a value (a decorator, a `with`, a target, `check.reason`), stays and is reported. So does one that's the last `await` in a generator expression.

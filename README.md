@@ -184,4 +184,6 @@ The million lines take about 3 to 5 seconds. The time goes on files that change,
 
 `--whole` also parses the files that name what it may follow or remove, or its module. whole_large.py's first run takes about 4 seconds, and 18 with chains that are 1,000 deep. On 300,000 lines of Python's own library, with checks planted throughout, it takes about 60 seconds where a plain run takes 35. `--only` makes a plain run quicker, but saves little with `--whole`, which still works out every file's wrappers.
 
+In a cycle of imports, a top-level read from another of its modules, such as `_old = names.LIMIT`, counts as a call if any file catches the errors of loading the reader, since the program may count on its failing. An import isn't seen there if its module's name is computed, or if it's in a function that only another file calls and has no `try` around it. Nor is a catch outside the folder. A check such as `settings.NEW_PAY`, which is itself the read, is still retired.
+
 Reading a property that calls, indexes, assigns, raises or asserts something counts as a call, in whichever file of the folder it's defined. So does reading a `cached_property`, or a name that a class's body sets to one of the folder's descriptors, as in `customer = Fetch()` where `Fetch` has a `__get__`. These aren't seen, so a read of one can be dropped with its condition: `__getattr__`, a library's properties and descriptors, and a descriptor that a plain function returns or that's put on a class from outside its body. Nor does a property count for having a loop, a comprehension, unpacking, a `with` or an import. NOTES.md says what else is assumed about side effects, and what's left to a person.

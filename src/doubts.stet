@@ -29,7 +29,7 @@ pub fn DoubtFinder.new(
 
 pub fn DoubtFinder.update(edit self, file: Size, patched: Str) {
   if not @modules.update(file, patched) { return }
-  @paths.update(file, patched)
+  _ = @paths.update(file, patched)
   @likely_names.swap_remove(file)
   @assigned.swap_remove(file)
 }

@@ -1,6 +1,8 @@
 // Says what an expression might do besides giving a value.
+import ./names { Names }
+import ./outline
 import ./properties { Properties }
-import ./tree { Id, Tree }
+import ./tree { Id, Tree, root }
 
 pub type Effect =
   | harmless
@@ -11,12 +13,26 @@ pub fn stronger(a: Effect, b: Effect) -> Effect {
   if Int(a) < Int(b) { b } else { a }
 }
 
-pub type Effects { busy_properties: Set<Text>, pub readonly known_harmless: Set<Id> = Set() }
+pub type Effects {
+  busy_properties: Set<Text>,
+  early_reads: Set<Id> = Set(),
+  pub readonly known_harmless: Set<Id> = Set(),
+}
 
 pub fn Effects.new(tree: Tree, elsewhere: Properties) -> Effects {
   var properties = copy elsewhere
   properties.add_defined_in(tree)
   Effects { busy_properties: properties.busy_attributes() }
+}
+
+// Records that these attributes may be missing as the file loads, and that the error is caught.
+pub fn Effects.mark_early(edit self, tree: Tree, names: Names, attributes: Set<Text>) {
+  if attributes.is_empty() { return }
+  @early_reads.extend(reads_at_load(tree, names).filter(id => attributes.has(id.text)))
+}
+
+pub fn reads_at_load(tree: Tree, names: Names) -> List<Id> {
+  tree.descendants(root).filter(id => id.kind == :attribute and names.runs_at_load(tree, id))
 }
 
 // Records that a call or a comparison only gives a value. Its operands may still have effects.
@@ -32,7 +48,7 @@ pub fn Effects.mark_harmless(edit self, tree: Tree, id: Id) {
 // Leaves out the effects of the node's children.
 pub fn Effects.own(self, tree: Tree, id: Id) -> Effect {
   if @known_harmless.has(id) { return :harmless }
-  if @reads_busy_property(tree, id) { return :may_act }
+  if @is_busy_read(tree, id) { return :may_act }
 
   match id.kind {
     :attribute | :operation | :comparison if is_whole_statement(tree, id) => :may_act
@@ -48,8 +64,9 @@ pub fn Effects.own(self, tree: Tree, id: Id) -> Effect {
   }
 }
 
-pub fn Effects.reads_busy_property(self, tree: Tree, id: Id) -> Bool {
+pub fn Effects.is_busy_read(self, tree: Tree, id: Id) -> Bool {
   id.kind == :attribute and id.role != :callee and @busy_properties.has(id.text)
+    or @early_reads.has(id)
 }
 
 pub fn Effects.of(self, tree: Tree, id: Id) -> Effect {
@@ -90,8 +107,11 @@ fn is_tried_out(tree: Tree, name: Id) -> Bool {
   })
 }
 
+// A file that has none of these words catches nothing.
+pub const catching_words: List<Text> = ["except", "suppress", "raises"]
+
 // Returns the except clauses and contexts, in the same function, that may catch this node's error.
-pub fn catchers(tree: Tree, id: Id) -> List<Id> {
+fn catchers(tree: Tree, id: Id) -> List<Id> {
   var found = List<Id>(), inner = id
   while inner.kind != :source_file {
     outer = inner.parent
@@ -99,10 +119,9 @@ pub fn catchers(tree: Tree, id: Id) -> List<Id> {
       match outer.kind {
         :function | :async_function => break
         :try_statement => found.extend(tree.all(outer, :handler))
-        :with_statement => found.extend(tree.all(outer, :context).filter(context => {
-          text = tree.slice(context.span).lower_ascii()
-          text.contains("suppress") or text.contains("raises")
-        }))
+        :with_statement => found.extend(
+          tree.all(outer, :context).filter(context => outline.may_catch(tree.slice(context.span)))
+        )
         else => {}
       }
     }
@@ -111,4 +130,16 @@ pub fn catchers(tree: Tree, id: Id) -> List<Id> {
   }
 
   found
+}
+
+// Says whether the error for a missing module or name may be caught, in the same function.
+pub fn expects_missing_name(tree: Tree, id: Id) -> Bool {
+  catchers(tree, id).any(catcher => {
+    caught = tree.first(catcher, :other) else return true
+    errors: List<Id> = if caught.kind == :sequence { caught.children } else { [caught] }
+    errors.any(error => {
+      not error.text.ends_with("Error")
+        or error.text is "ImportError" | "ModuleNotFoundError" | "AttributeError" | "NameError"
+    })
+  })
 }

@@ -134,6 +134,19 @@ fn bound_name(tree: Tree, id: Id) -> Text? {
 // The function, class, comprehension or file whose code runs this node.
 pub fn Names.scope(self, id: Id) -> Id { @scopes[id] }
 
+// The function that has this scope, or else the file.
+pub fn Names.running_function(self, tree: Tree, scope: Id) -> Id {
+  if scope == root or is_function(tree, scope) {
+    scope
+  } else {
+    @running_function(tree, @scope(scope))
+  }
+}
+
+pub fn Names.runs_at_load(self, tree: Tree, id: Id) -> Bool {
+  @running_function(tree, @scope(id)) == root
+}
+
 // The variable that this node reads, binds or declares.
 pub fn Names.variable(self, id: Id) -> read Variable? {
   @variables.value_at(try @positions.get(id))

@@ -19,7 +19,11 @@ pub fn Token.contents(self) -> [u8] {
 pub type Owner = file | function | class(List<u8>)
 
 // A header such as `if a:` is a statement of its own.
-pub data Statement { tokens: [Token], owner: read Owner }
+pub data Statement {
+  tokens: [Token],
+  owner: read Owner,
+  is_guarded: Bool,  // It's in the first block of a `try`, or of a `with` that may catch.
+}
 
 // Returns an empty text if there's no such token.
 pub fn Statement.at(self, position: Int) -> [u8] { @tokens.get(position)?.text else "" }
@@ -38,16 +42,22 @@ pub fn Statement.is_import(self) -> Bool { @at(0) is "import" | "from" }
 
 pub fn Statement.is_function(self) -> Bool { @at(0) == "def" or @at(1) == "def" }
 
+type Block { column: Int, owner: Owner, is_guarded: Bool = false }
+
 pub fn each_statement(text: [u8], visit: fn(Statement)) {
-  var blocks: List<(Int, Owner)> = [(-1, :file)]  // the open definitions, with their columns
+  var blocks: List<Block> = [Block { column: -1, owner: :file }]
   each_run(text.strip_prefix("\u{feff}") else text, (column, tokens) => {
-    blocks.retain(block => block.0 < column)
-    statement = Statement { tokens, owner: blocks[blocks.size - 1].1 }
+    blocks.retain(block => block.column < column)
+    Block { owner, is_guarded, .. } = blocks[blocks.size - 1]
+    statement = Statement { tokens, owner, is_guarded }
     visit(statement)
     if statement.at(0) == "class" {
-      blocks.push((column, :class(statement.at(1))))
+      blocks.push(Block { column, owner: :class(statement.at(1)), is_guarded })
     } else if statement.is_function() {
-      blocks.push((column, :function))
+      blocks.push(Block { column, owner: :function })
+    } else if statement.at(0) == "try"
+        or statement.at(0) == "with" and tokens.any(token => may_catch(token.text)) {
+      blocks.push(Block { column, owner, is_guarded: true })
     }
   })
 }
@@ -85,6 +95,12 @@ fn each_run(text: [u8], visit: fn(Int, [Token])) {
   }
 
   if not tokens.is_empty() { visit(column, tokens) }
+}
+
+// Says whether a `with` that has this text is taken to catch errors.
+pub fn may_catch(context: [u8]) -> Bool {
+  text = context.lower_ascii()
+  text.contains("suppress") or text.contains("raises")
 }
 
 fn starts_block(tokens: [Token]) -> Bool {

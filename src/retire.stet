@@ -2,6 +2,7 @@
 import ./audit
 import ./checks { Keys }
 import ./constants { Constants }
+import ./cycles { Cycles }
 import ./doubts { DoubtFinder }
 import ./draft { Draft }
 import ./lookups { Pattern }
@@ -21,6 +22,7 @@ pub data Definitions {
   constants: Constants,
   properties: PropertyFinder,
   doubts: DoubtFinder,
+  cycles: Cycles,
   looked_up: Map<Size, Set<Pattern>>,
 }
 
@@ -31,6 +33,7 @@ pub fn Definitions.new(project: Frozen<Project>, switches: Frozen<Switches>) -> 
     constants,
     properties: PropertyFinder(project),
     doubts: DoubtFinder(project, switches),
+    cycles: Cycles(project),
     looked_up,
   }
 }
@@ -39,11 +42,13 @@ pub fn Definitions.new(project: Frozen<Project>, switches: Frozen<Switches>) -> 
 pub fn Definitions.update(edit self, at: Size, retired: Retired) {
   @properties.update(at, retired.properties)
   @doubts.update(at, retired.text)
+  @cycles.update(at, retired.text)
 }
 
 // Tells a job what the folder now says about its file.
 fn Definitions.inform(edit self, edit job: Job, tree: Tree, names: Names) {
   job.elsewhere = @properties.read_by(tree, job.place.file)
+  job.early_reads = @cycles.early_reads(job.place.file)
   job.doubts = @doubts.about(job.place.file, tree, names)
 }
 

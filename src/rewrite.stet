@@ -54,6 +54,7 @@ pub data Job {
   switches: Frozen<Switches>,
   place: Place,
   elsewhere: Properties = Properties.empty(),  // those of other files that this one may read
+  early_reads: Set<Text> = Set(),              // the attributes that count as calls while it loads
   doubts: Doubts = Doubts {},
   is_whole: Bool = false,
   advice: Advice = Advice {},
@@ -92,7 +93,8 @@ fn Round.of(
   names = Names(tree)
   stores = Stores(tree, names)
   privacy = Privacy(tree, names, job.place)
-  effects = Effects(tree, job.elsewhere)
+  var effects = Effects(tree, job.elsewhere)
+  effects.mark_early(tree, names, job.early_reads)
   helpers = Helpers(tree, names, privacy, effects)
 
   // A helper that stays needs all that it uses.

@@ -40,7 +40,7 @@ fn Round.acting_parts(self, check: Check) -> List<Id> {
 fn Round.before_names(self, id: Id) -> Id? {
   match id.kind {
     :identifier => none
-    :attribute if not @facts.effects.reads_busy_property(@tree, id) => {
+    :attribute if not @facts.effects.is_busy_read(@tree, id) => {
       @before_names(@tree.child(id, :operand))
     }
     else => id

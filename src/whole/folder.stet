@@ -11,6 +11,7 @@ import ../draft { Draft }
 import ../lookups { Pattern }
 import ../privacy
 import ../project { Project }
+import ../properties
 import ../retire { Definitions }
 import ../sieve
 import ../switches { Switches }
@@ -86,7 +87,7 @@ pub fn Folder.summary(edit self, file: Size) -> Frozen<Summary>? {
 pub fn Folder.update(edit self, file: Size, tree: Tree, draft: Draft) {
   @view.patched[file] = Frozen.of(Summary(tree, draft, @switches))
   @view.texts[file] = draft.text
-  @paths.update(file, draft.text)
+  _ = @paths.update(file, draft.text)
   @view = View {
     patched: replace(edit @view.patched, Map()),
     texts: replace(edit @view.texts, Map()),

@@ -78,16 +78,22 @@ pub fn Folder.is_removable(edit self, name: Name) -> Bool {
   definition = @definition(name) else return false
   definition.is_removable
     and not definition.is_shielded
-    and not (definition.sort == :function and @definitions.properties.is_any_busy(definition.reads))
+    and not (definition.sort == :function and @is_any_busy(name.file, definition.reads))
 }
 
 pub fn Folder.holders(edit self, use: Use) -> Holders {
   @true_holders(use.file, @parsed(use.file).references[use.at].holders)
 }
 
-// A definition that reads a busy property has side effects, which its own file can't tell.
+// A definition with a busy read has side effects, which its own file can't tell.
 fn Folder.true_holders(edit self, file: Size, locals: [Local]) -> Holders {
   locals.map(local => Name { file, local }).filter(name => {
-    @definition(name) is some(holder) and not @definitions.properties.is_any_busy(holder.reads)
+    @definition(name) is some(holder) and not @is_any_busy(file, holder.reads)
   })
+}
+
+// Says whether reading any of these attributes counts as a call, as this file loads.
+pub fn Folder.is_any_busy(edit self, file: Size, reads: Set<properties.Name>) -> Bool {
+  reads.any(attribute => @definitions.cycles.early_reads(file).has(attribute.text))
+    or @definitions.properties.is_any_busy(reads)
 }

@@ -1,4 +1,5 @@
 // Says what an import loads, and whether the program could tell if it didn't.
+import ../effects
 import ../words
 import ./folder { Folder, Name, Use }
 import ./paths { Import }
@@ -99,7 +100,7 @@ fn Outlook.may_notice(edit self, edit code: Folder, file: Size) -> Bool {
 fn only_defines(edit code: Folder, file: Size) -> Bool {
   startup = code.startup(file) else return false
   startup.subclasses.all(class => code.lineage_of(file, class) == :enum)
-    and not code.definitions.properties.is_any_busy(startup.reads)
+    and not code.is_any_busy(file, startup.reads)
 }
 
 // Says whether a file reads a name as it loads, which may then have another value or none yet.
@@ -190,7 +191,7 @@ pub fn may_fail_and_be_caught(edit code: Folder, use: Use) -> Bool {
   if not is_loaded_by_source(edit code, use, through_calls: false) { return false }
 
   var tried = Set<Size>()
-  for file in ["except", "suppress", "raises"].flat_map(word => code.project.files_naming(word)) {
+  for file in effects.catching_words.flat_map(word => code.project.files_naming(word)) {
     tried.add_all(loads_of(edit code, file, reference => reference.is_caught))
   }
 

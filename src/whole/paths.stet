@@ -36,8 +36,9 @@ pub fn Paths.new(take project: Frozen<Project>) -> Paths {
 
 fn may_edit_path(text: [u8]) -> Bool { text.contains("sys.path") }
 
-pub fn Paths.update(edit self, file: Size, patched: Str) {
-  if not may_edit_path(patched) { @path_editors.swap_remove(file) }
+// Returns whether an import may now mean something else.
+pub fn Paths.update(edit self, file: Size, patched: Str) -> Bool {
+  not may_edit_path(patched) and @path_editors.swap_remove(file)
 }
 
 fn Paths.is_search_path_edited(self) -> Bool { not @path_editors.is_empty() }

@@ -17,20 +17,6 @@ fn Source.import_statements(self, positions: Map<Id, Size>) -> List<ImportStatem
     .map(id => id.children.map(name => positions[name]))
 }
 
-fn Source.runs_at_load(self, id: Id) -> Bool { @running_function(@names.scope(id)) == root }
-
-// Says whether the error for a missing module or name may be caught, in the same function.
-fn Source.expects_missing_name(self, id: Id) -> Bool {
-  effects.catchers(@tree, id).any(catcher => {
-    caught = @tree.first(catcher, :other) else return true
-    errors: List<Id> = if caught.kind == :sequence { caught.children } else { [caught] }
-    errors.any(error => {
-      not error.text.ends_with("Error")
-        or error.text is "ImportError" | "ModuleNotFoundError" | "AttributeError" | "NameError"
-    })
-  })
-}
-
 // Returns none if the file does more than define things.
 fn Source.startup(self, positions: Map<Id, Size>) -> Startup? {
   besides_checks = @effects_besides_checks()

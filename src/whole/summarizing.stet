@@ -135,22 +135,14 @@ fn Source.is_bound(self, variable: Variable, reader: Id) -> Bool {
   if @names.variable(reader)?.scope != variable.scope { return false }
   if @effects.own(@tree, reader) != :harmless { return false }
 
-  may_run_later = @running_function(@names.scope(reader)) != @running_function(variable.scope)
+  may_run_later = @names.running_function(@tree, @names.scope(reader))
+    != @names.running_function(@tree, variable.scope)
   variable.bindings.is_empty() or variable.bindings.any(binding => {
     statement = @statement_of(binding)
     var sibling = reader
     while sibling != root and sibling.parent != statement.parent { sibling = sibling.parent }
     sibling != root and sibling.role == statement.role and (may_run_later or statement < sibling)
   })
-}
-
-// The function that has this scope, or else the file.
-fn Source.running_function(self, scope: Id) -> Id {
-  if scope == root or is_function(@tree, scope) {
-    scope
-  } else {
-    @running_function(@names.scope(scope))
-  }
 }
 
 fn Source.statement_of(self, id: Id) -> Id {
@@ -180,8 +172,8 @@ fn Source.reference(self, first: Id, take start: Start, is_bound: Bool) -> (Id, 
       used_at: @origin(if @looked_into.has(whole) { whole.parent } else { first }),
       is_read: whole.role != :target or whole.parent.kind == :augmented_assignment,
       is_bound,
-      runs_at_load: @runs_at_load(first),
-      is_caught: @expects_missing_name(first),
+      runs_at_load: @names.runs_at_load(@tree, first),
+      is_caught: effects.expects_missing_name(@tree, first),
       holders: @holders(first),
     },
   )

@@ -10,7 +10,7 @@ import ../draft { Draft }
 import ../effects { Effects }
 import ../imports { Exports }
 import ../lookups { Pattern }
-import ../names { Names, Variable, is_function }
+import ../names { Names, Variable }
 import ../privacy
 import ../properties { Properties }
 import ../stores

@@ -1,0 +1,194 @@
+// Finds the reads that a program may count on failing. In a cycle of imports, a module may read a
+// name from another that hasn't set it yet, and some file may catch the error and carry on. Parsing
+// is slow, so the cycles are found from the files' outlines.
+import ./effects
+import ./modules { Modules }
+import ./names { Names }
+import ./outline { Statement }
+import ./project { Project }
+import ./tree { Id, Tree, root }
+import ./whole/paths { Import, Paths }
+
+pub type Cycles {
+  modules: Modules,
+  paths: Paths,
+  loads: Map<Size, Frozen<Loads>> = Map(),
+  caught: Map<Size, Set<Size>> = Map(),  // the files whose errors each one catches as it loads them
+  early: Map<Size, Set<Text>> = Map(),
+}
+
+// The files that one file imports.
+type Loads {
+  at_once: Set<Size> = Set(),  // while it may itself be loading
+  in_functions: Set<Size> = Set(),
+  guarded: Set<Size> = Set(),  // where their errors may be caught
+}
+
+pub fn Cycles.new(take project: Frozen<Project>) -> Cycles {
+  Cycles { modules: Modules(project), paths: Paths(project) }
+}
+
+pub fn Cycles.update(edit self, file: Size, patched: Str) {
+  if not @modules.update(file, patched) { return }
+  if @paths.update(file, patched) {
+    @loads.clear()
+    @caught.clear()
+  }
+
+  @loads.swap_remove(file)
+  @caught.swap_remove(file)
+
+  // A patch never adds an import, a catch or a read.
+  @early.retain((_, attributes) => attributes.is_empty())
+}
+
+// Returns the attributes that count as calls when this file reads them as it loads.
+pub fn Cycles.early_reads(edit self, reader: Size) -> Set<Text> {
+  if not @early.has(reader) { @early[reader] = @find_early_reads(reader) }
+  @early[reader]
+}
+
+fn Cycles.find_early_reads(edit self, reader: Size) -> Set<Text> {
+  var cycle = @loaders_of(reader, [reader] + @paths.packages_of(reader))
+  cycle.swap_remove(reader)
+  if cycle.is_empty() { return Set() }
+
+  source = @modules.source(reader) else return Set()
+  var found = Set<Text>()
+  for (name, object, whole) in reads_at_load(source.tree, source.names) {
+    // A package only gets a submodule as an attribute once that has finished loading.
+    if [object, whole].any(id => @modules.behind(reader, source, id).has_any(cycle)) {
+      found.add(name)
+    }
+  }
+
+  if found.is_empty() or @is_caught(reader) { found } else { Set() }
+}
+
+fn reads_at_load(tree: Tree, names: Names) -> List<(Text, Id, Id)> {
+  effects.reads_at_load(tree, names).map(id => (id.text, tree.child(id, :operand), id))
+}
+
+// Says whether any file catches the errors of loading this one, even through others.
+fn Cycles.is_caught(edit self, reader: Size) -> Bool {
+  catchers = effects.catching_words.flat_map(word => @modules.project.files_naming(word))
+  loaders = @loaders_of(reader, catchers.flat_map(file => @loads_of(file).guarded.keys()))
+  catchers.any(
+    file => @loads_of(file).guarded.has_any(loaders) and @caught_by(file).has_any(loaders)
+  )
+}
+
+// Returns the reader, and the files that lead to it, of all those that these load.
+fn Cycles.loaders_of(edit self, reader: Size, starts: [Size]) -> Set<Size> {
+  var importers = Map<Size, List<Size>>()
+  _ = reached(starts, file => {
+    next = @loads_of(file).at_once.keys()
+    for loaded in next { importers.get_or_insert(loaded, []).push(file) }
+    next
+  })
+
+  reached([reader], file => importers.get(file) else [])
+}
+
+fn reached(starts: [Size], next: fn(Size) -> List<Size>) -> Set<Size> {
+  var files = Set.of(starts), at = 0
+  while at < files.size {
+    files.extend(next(copy files.key_at(at)))
+    at += 1
+  }
+
+  files
+}
+
+fn Cycles.loads_of(edit self, file: Size) -> Frozen<Loads> {
+  if not @loads.has(file) {
+    @loads[file] = Frozen.of(@loads_in(@modules.file(file).contents, file))
+  }
+
+  @loads[file]
+}
+
+// A function's import may run at once if it's guarded, or if the file calls one of its own
+// definitions as it loads.
+fn Cycles.loads_in(self, text: [u8], file: Size) -> Loads {
+  var loads = Loads {}, defined = Set<List<u8>>()
+  outline.each_statement(text, statement => {
+    loaded = imports_in(statement).flat_map(wanted => @paths.loads(wanted, file))
+    if statement.is_guarded { loads.guarded.extend(loaded) }
+    if statement.owner is :function { return loads.in_functions.extend(loaded) }
+
+    loads.at_once.extend(loaded)
+    if statement.at(0) is "def" | "class" {
+      if statement.owner is :file { defined.add(statement.at(1)) }
+    } else if calls_any(statement, defined) {
+      loads.at_once.add_all(loads.in_functions)
+      if statement.is_guarded { loads.guarded.add_all(loads.in_functions) }
+    }
+  })
+
+  loads.at_once.add_all(loads.guarded)
+  loads
+}
+
+fn calls_any(statement: Statement, functions: Set<List<u8>>) -> Bool {
+  any at in 0..statement.tokens.size {
+    (statement.at(at + 1) == "(" or statement.at(at - 1) == "@") and functions.has(statement.at(at))
+  }
+}
+
+fn imports_in(statement: Statement) -> List<Import> {
+  tokens = statement.tokens
+  var found = List<Import>()
+  keyword = tokens.find_where(token => token.text == "import") else {
+    for at, token in tokens {
+      if token.is_string() and statement.at(at - 2) is "import_module" | "__import__" {
+        found.push(Import { module: token.contents().utf8_lossy() })
+      }
+    }
+
+    return found
+  }
+
+  for item in tokens[keyword + 1..].split_where(token => token.text == ",") {
+    name = spelled(item[..item.find_where(token => token.text == "as") else item.size])
+    found.push(
+      if keyword == 0 {
+        Import { module: name }
+      } else {
+        Import { module: spelled(tokens[1..keyword]), name }
+      }
+    )
+  }
+
+  found
+}
+
+fn spelled(tokens: [outline.Token]) -> Text {
+  tokens
+    .filter(token => token.is_word() or token.text == ".")
+    .map(token => token.text.utf8_lossy())
+    .join("")
+}
+
+// Each guard counts in a file that can't be parsed.
+fn Cycles.caught_by(edit self, file: Size) -> Set<Size> {
+  loads = @loads_of(file)
+  source = @modules.source(file) else return loads.guarded
+  if not @caught.has(file) {
+    var found = Set<Size>()
+    for id: Id, node in source.tree.nodes {
+      is_call = node.kind == :call
+      if not is_call and not source.tree.is_import(id) { continue }
+      if not effects.expects_missing_name(source.tree, id) { continue }
+
+      found.add_all(@loads_in(source.tree.slice(node.span), file).at_once)
+      if is_call and source.names.runs_at_load(source.tree, id) {
+        found.add_all(loads.in_functions)
+      }
+    }
+
+    @caught[file] = found.intersection(loads.guarded)
+  }
+
+  @caught[file]
+}
