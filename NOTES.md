@@ -1,7 +1,7 @@
 # Notes
 
 ## Open questions
-- **Should a run with `--only` say what it leaves behind in other teams' files?** Once its patch lands, a function that only its dead code called counts as already unused, and a wrapper that it settled counts as constant. So no later run removes that function, or follows that wrapper into the other files. The ticket asks for no decision on either, so there's none. README.md gives this as a limit.
+None.
 
 ## Rules that must always hold
 1. The patched code does what the old code did with the switches at their final values, whichever module is started and even while the folder's modules load, and has the same docstrings. Only the moment when an object is destroyed may change.
@@ -85,7 +85,7 @@
 ## Other rules, with `--only`
 - `.` covers every file, and a doubled `/` or a `.` inside a PATH makes no difference. A PATH that's empty or absolute, or has `..`, covers none. Each PATH that covers none is named as it was typed.
 - The folder as it's patched has the other files as they are. So a use, a shield, a string or a property's call in one of those counts even in a dead branch, and a constant that one of them chooses by a switch isn't followed.
-- In the other files, checks and mentions are reported even in a dead branch. A call of a wrapper isn't a check, and gets no decision.
+- In the other files, checks and mentions are reported even in a dead branch. A read of a covered wrapper that the patch settles is left behind even if the wrapper is shielded, or the read may mean something else. Its import gets no decision, and nor does a call of an uncovered wrapper.
 - One of the other files is only reported as skipped if it can't be parsed. If it would have been skipped for another reason, its checks are reported, and its wrappers aren't followed.
 - With `--whole`, a listed check doesn't stop one of the other modules from being quiet, as in `NEW = is_enabled("on")`. A call of a wrapper does.
 - An import inside one of their wrappers is no side effect, if it could have gone with the check.

@@ -1754,3 +1754,33 @@ test "a read that may come too early in a cycle of imports is kept" with scenari
   stderr = "views.py:2: this is kept only in case it has side effects"
   expect_listing("list app", "new_pay = True", app, CommandResult { stdout, stderr })
 }
+
+test "a call of a wrapper that --only settles is reported in the other files" with scenarios {
+  app = """
+    --- core/gates.py
+    def use_new(user):
+        return is_enabled("new_pay", user)
+    --- search/views.py
+    from core.gates import use_new
+
+    def find(user):
+        if use_new(user):
+            offer()
+    """
+
+  stdout = """
+    --- a/core/gates.py
+    +++ b/core/gates.py
+    @@ -1,2 +1,2 @@
+     def use_new(user):
+    -    return is_enabled("new_pay", user)
+    +    return True
+
+    """
+
+  stderr = "search/views.py:4: use_new is left behind here, outside --only"
+  expect_listing("--whole --only core list app", "new_pay = True", app, CommandResult {
+    stdout,
+    stderr,
+  })
+}

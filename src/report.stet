@@ -56,15 +56,16 @@ pub fn Report.new(
     if outcome is :retired(retired) { finder.update(at, retired.text) }
   }
 
-  for at in Set.of(files + found.outcomes.keys()).keys().sorted() {
+  for at in Set.of(files + found.outcomes.keys() + found.left_behind.keys()).keys().sorted() {
     file = project.files[at]
     if covered.has(file.name) {
       report.add_outcome(file, found.outcomes[at])
     } else {
       given = found.advice.get(at) else Advice {}
+      left = found.left_behind.get(at) else []
       report.add_survey(
         file.name,
-        () => retire.survey(at, file.contents, switches, given, edit constants, edit finder),
+        () => retire.survey(at, file.contents, switches, given, left, edit constants, edit finder),
       )
     }
   }

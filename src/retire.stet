@@ -123,6 +123,7 @@ pub fn survey(
   contents: [u8],
   switches: Switches,
   given: Advice,
+  left_behind: [notes.Note],
   edit constants: Constants,
   edit finder: DoubtFinder,
 ) -> List<Decision> {
@@ -133,7 +134,7 @@ pub fn survey(
     doubts: finder.about(at, tree, names),
   }
 
-  by_line(notes.uncovered(tree, names, keys, switches, edit constants), tree.source)
+  by_line(notes.uncovered(tree, names, keys, switches, edit constants) + left_behind, tree.source)
 }
 
 pub fn file(source: Str, take job: Job, edit definitions: Definitions) -> Retired {

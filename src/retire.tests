@@ -25,7 +25,7 @@ fn surveyed(contents: [u8]) -> List<Text> {
   switches = Frozen.of(Switches.parse(examples.list))
   project = samples.project_of("--- shop.py\n--- names.py\nKEY = 'off'")
   var known = Constants(project, switches), finder = DoubtFinder(project, switches)
-  survey(0, contents, switches.value, Advice {}, edit known, edit finder)
+  survey(0, contents, switches.value, Advice {}, [], edit known, edit finder)
     .map(decision => "{decision.line}: {decision.message}")
 }
 

@@ -11,7 +11,7 @@ from patching import all_files, listing, patched, retire, write
 
 STILL_CHECKED = "(on|off) is still checked here, outside --only"
 POSSIBLE = "this may check|can't tell which switch"
-NO_CHANGE = f"{STILL_CHECKED}|{POSSIBLE}|is named here"
+NO_CHANGE = f"{STILL_CHECKED}|{POSSIBLE}|is named here|is left behind here"
 
 
 def drawn_paths(author):

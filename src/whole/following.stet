@@ -49,26 +49,30 @@ pub fn wrapper(
 ) -> Bool {
   if code.is_shielded(name) { return true }
 
-  var aliases = Set.of([name]), seen = Set<Use>(), at = 0
+  uses = uses_through_aliases(edit code, name)
+  for use in uses {
+    if code.trace(use).meaning() == :defined(name) and can_follow(edit code, use) {
+      news.get_or_insert(use.file, Advice {}).wrappers[code.reference(use).site] = settled
+    }
+  }
+
+  not uses.is_empty()
+}
+
+// Leaves out the imports on the way.
+pub fn uses_through_aliases(edit code: Folder, name: Name) -> List<Use> {
+  var aliases = Set.of([name]), found = Set<Use>(), at = 0
   while at < aliases.size {
     for use in code.uses(aliases.key_at(at)) {
-      if not seen.add(use) { continue }
-
-      reference = code.reference(use)
-      if reference.usage is :alias(local) { aliases.add(Name { file: use.file, local }) }
-
-      trace = code.trace(use)
-      if reference.start is :variable(_)
-          and trace.meaning() == :defined(name)
-          and can_follow(edit code, use) {
-        news.get_or_insert(use.file, Advice {}).wrappers[reference.site] = settled
+      if found.add(use) and code.reference(use).usage is :alias(local) {
+        aliases.add(Name { file: use.file, local })
       }
     }
 
     at += 1
   }
 
-  seen.any(use => code.reference(use).start is :variable(_))
+  found.keys().filter(use => code.reference(use).start is :variable(_))
 }
 
 // Asks about every step, so that each file that's in the way is reported.

@@ -13,6 +13,7 @@ import ../retire { Decision, Skipped }
 import ../rewrite { Job, Round }
 import ../switches { Switches }
 import ./advice { Advice }
+import ./behind { LeftBehind }
 import ./folder { Folder, Name, top_level }
 import ./following
 import ./sweep
@@ -22,6 +23,7 @@ pub data Findings {
   outcomes: Map<Size, Outcome>,
   lookups: Map<Size, List<Decision>> = Map(),  // on those that shield every module
   advice: Map<Size, Advice> = Map(),
+  left_behind: Map<Size, List<Note>> = Map(),  // in the uncovered files
 }
 
 // The suspects are the files that may check a switch. The uncovered files are those that the patch
@@ -38,7 +40,11 @@ pub fn retire_files(
     if not run.is_spoiled { run.skip_unstable_files() }
     if not run.is_spoiled {
       lookups = run.lookup_decisions()
-      return Findings { lookups, advice: run.advice, outcomes: run.into_outcomes() }
+
+      // Each of these fails, and so gives its reason.
+      _ = run.rewrite_all(run.folder.in_the_way.keys())
+      left_behind = run.left_behind().by_file
+      return Findings { lookups, left_behind, advice: run.advice, outcomes: run.into_outcomes() }
     }
 
     skipped = take run.skipped
@@ -254,9 +260,18 @@ fn Run.lookup_decisions(edit self) -> Map<Size, List<Decision>> {
   )
 }
 
+fn Run.left_behind(edit self) -> LeftBehind {
+  var found = LeftBehind()
+  if @folder.uncovered.is_empty() { return found }
+
+  for file in @settled.keys().filter(file => not @folder.uncovered.has(file)) {
+    for name in @settled[file].keys() { found.add_reads_of(edit @folder, top_level(file, name)) }
+  }
+
+  found
+}
+
 fn Run.into_outcomes(take self) -> Map<Size, Outcome> {
-  // Each of these fails, and so gives its reason.
-  _ = @rewrite_all(@folder.in_the_way.keys())
   for file, why in @skipped { @outcomes[file] = :skipped(why) }
 
   var all = (take @outcomes).into_list()

@@ -56,6 +56,7 @@ test "a covered constant or wrapper stays for the other files, whose decisions k
     "cart.py:2: on is still checked here, outside --only",
     "pay/gates.py:1: on is named here, but not in a check",
     "pay/gates.py:2: this is now always True, and the code around it may be simpler",
+    "search.py:2: use_new is left behind here, outside --only",
     "search.py:2: off is still checked here, outside --only",
   ]
 }
@@ -149,4 +150,41 @@ test "any other import is" {
 
   expect with_gates("def use_new():\n  {body}", "use_new()")
     == "import gates\ngates.use_new()\ntap()"
+}
+
+// Returns each place and name that's said to be left behind.
+fn left_behind(listing: Str) -> List<Text> {
+  decisions(listing)
+    .filter_map(message => "{try message.strip_suffix(" is left behind here, outside --only")}")
+}
+
+test "each uncovered read of a settled wrapper is left behind, by the name of its definition" {
+  wrapper = each(
+    "def new(): return ON",
+    "def new():\n  log()\n  return OFF",
+    "new = is_enabled('layout')",
+    "__all__ = ['new']\nnew = ON",
+    "import base\ndef new(): return not base.old()",
+  )
+
+  (start, name) = each(
+    ("from pay.gates import new", "new"),
+    ("from pay.gates import new as other", "other"),
+    ("import pay.gates", "pay.gates.new"),
+    ("from api import *", "passed"),
+  )
+
+  code = each("if NAME(): tap()", "log(NAME)", "NAME.upper()", "if OFF: f'\{NAME}'")
+    .replace("NAME", name)
+  others =
+    "--- api.py\nfrom pay.gates import new as passed\n--- base.py\ndef old(): return OFF\nold()"
+  expect left_behind(
+    "{others}\n--- pay/gates.py\n{wrapper}\n--- search.py\n{start}\n{code}\n{code}"
+  ) == ["search.py:2: new", "search.py:3: new"]
+}
+
+test "a read of anything that the patch doesn't settle isn't" {
+  gates = each("def new(): return ON and user.is_staff", "def new(): return True\nlog(ON)")
+  expect left_behind("--- pay/gates.py\n{gates}\n--- search.py\nfrom pay.gates import new\nnew()")
+    .is_empty()
 }
