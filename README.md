@@ -121,13 +121,15 @@ NOTES.md has the details.
 - **The covered files** are retired and cleaned up as usual, and the patch still applies at the folder's top.
 - **All of the folder is still read,** so `--whole` follows a constant or a wrapper from anywhere into them. A file that can't be parsed is treated the same wherever it is.
 - **In the other files,** each check of a listed switch, even through a followed constant, gets `NAME is still checked here, outside --only`. Other mentions and possible checks are reported as usual.
+- **With `--whole`,** they also get `NAME is left behind here, outside --only` at each call or read of a covered wrapper that the patch settles, and at each top-level function or variable that loses its last use. NAME is the name that its definition gives it. No later run finds these, so pass them on to their teams.
 
 The other files stay as they are, so even their dead branches still count. A covered name stays if one of those uses it, and isn't followed if one shields it. Nor is a constant that an uncovered file chooses by a switch.
 
 Its limits:
 - The other files still ask for the switches, so keep those at their final values until the last check has gone.
 - Apply one team's patch before you make the next, as each counts on the other files as it found them.
-- Patching team by team can leave more than one full run would, since a run only follows what it settles itself. If pay's patch takes the last call of another team's function, later runs leave that alone as already unused. If it turns a wrapper into `return True`, they don't follow that into the other teams' files, so patch shared wrappers last. Neither is reported in those files.
+- Patching team by team can leave more than one full run would, since a run only follows what it settles itself. If pay's patch takes the last call of another team's function, later runs leave that alone as already unused. If it turns a wrapper into `return True`, they don't follow that into the other teams' files, so patch shared wrappers last.
+- What's left behind is only reported with `--whole`. That leaves out classes, imports, a name that's shielded or counts as used, and whatever only the code that's left behind uses. An import that only passed a reported name on has to be deleted with it.
 
 ## What's proved, and what isn't
 

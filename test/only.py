@@ -38,6 +38,15 @@ def covered_problem(after, decisions, is_all_followed):
         return f"{left[0]} is left"
 
 
+def left_behind_problem(texts, decisions):
+    """A definition that's said to be left behind mustn't be named anywhere else, apart from imports."""
+    code = "\n".join(line for text in texts.values() for line in text.splitlines() if "import " not in line)
+    for path, text in texts.items():
+        for at, name in re.findall(r":(\d+): (\w+) is left behind", "\n".join(decisions[path])):
+            if re.match(rf"(def )?{name}\b", text.splitlines()[int(at) - 1]) and len(re.findall(rf"\b{name}\b", code)) > 1:
+                return f"{name} is said to be left behind"
+
+
 def problem(author, texts, decisions, covered, is_whole):
     # Even a tidy Service has strings in its dead code, which shield names while they stay.
     program, is_all_followed = author.program(), is_whole and author.is_tidy and not isinstance(author, Service)
@@ -45,7 +54,8 @@ def problem(author, texts, decisions, covered, is_whole):
         outcome = texts[path], decisions[path], is_all_followed
         if found := covered_problem(*outcome) if path in covered else uncovered_problem(before, *outcome):
             return f"{path}: {found}"
-    return whole.problem(author, listing(program), listing({path: texts[path] for path in program}), is_partial=True)
+    after = {path: texts[path] for path in program}
+    return left_behind_problem(after, decisions) or whole.problem(author, listing(program), listing(after), is_partial=True)
 
 
 def expect_partial_patch(authors, files, options):

@@ -2,6 +2,7 @@
 import ../notes { Note }
 import ./folder { Folder, Name }
 import ./following
+import ./sweep
 
 pub type LeftBehind { pub readonly by_file: Map<Size, List<Note>> = Map() }
 
@@ -20,4 +21,33 @@ pub fn LeftBehind.add_reads_of(edit self, edit code: Folder, wrapper: Name) {
       @add(use.file, reference.site.offset, wrapper)
     }
   }
+}
+
+// For a name that has lost a use. Someone may delete it on this word, so one that may still be used
+// in any way isn't reported.
+pub fn LeftBehind.add_if_unused(edit self, edit code: Folder, name: Name) {
+  if not code.uncovered.has(name.file) or name.local.scope is not none { return }
+
+  definition = code.definition(name) else panic("an uncovered file keeps its definitions")
+  if definition.sort == :imported or definition.values.any(value => value is :class(_)) { return }
+  if has_lost_last_use(edit code, name) { @add(name.file, definition.offsets[0], name) }
+}
+
+// An uncovered import that only passed the name on is no use of it.
+fn has_lost_last_use(edit code: Folder, defined: Name) -> Bool {
+  var names = Set.of([defined]), at = 0
+  while at < names.size {
+    for need in sweep.needs_of(edit code, names.key_at(at)) {
+      holder = need.holders.last() else return false
+      if code.definition(holder)?.sort != :imported or not code.uncovered.has(holder.file) {
+        return false
+      }
+
+      names.add(holder)
+    }
+
+    at += 1
+  }
+
+  names.all(name => code.was_used(name) and not code.is_shielded(name))
 }

@@ -268,6 +268,7 @@ fn Run.left_behind(edit self) -> LeftBehind {
     for name in @settled[file].keys() { found.add_reads_of(edit @folder, top_level(file, name)) }
   }
 
+  for name in @dropped { found.add_if_unused(edit @folder, name) }
   found
 }
 

@@ -35,7 +35,8 @@ test "an uncovered name that loses its last use keeps what it uses, and isn't sa
     if OFF: legacy.charge()
     """
 
-  expect changed(listing) == "--- pay/views.py" and decisions(listing).is_empty()
+  expect changed(listing) == "--- pay/views.py"
+  expect decisions(listing) == ["legacy.py:2: charge is left behind here, outside --only"]
 }
 
 test "a covered constant or wrapper stays for the other files, whose decisions keep their place" {
@@ -187,4 +188,46 @@ test "a read of anything that the patch doesn't settle isn't" {
   gates = each("def new(): return ON and user.is_staff", "def new(): return True\nlog(ON)")
   expect left_behind("--- pay/gates.py\n{gates}\n--- search.py\nfrom pay.gates import new\nnew()")
     .is_empty()
+}
+
+fn left_of_legacy(legacy: Str, other: Str = "") -> List<Text> {
+  use = each(
+    "import legacy\nif OFF: legacy.old",
+    "from api import passed as mine\ndef f(): mine\nif OFF: f()",
+  )
+  api = if use.contains("api") { "from legacy import old as passed" } else { "" }
+  left_behind(
+    "--- api.py\n{api}\n--- legacy.py\n{legacy}\n--- other.py\n{other}\n--- pay/views.py\n{use}"
+  )
+}
+
+test "an uncovered function or variable that loses its last use is left behind" {
+  legacy = each("def old(): old(older)\ndef older(): pass", "old = 1")
+  expect left_of_legacy(legacy) == ["legacy.py:1: old"]
+}
+
+test "unless it may still be used" {
+  other = each(
+    "import legacy\nif OFF: legacy.old()",
+    "from legacy import old",
+    "from legacy import *\na = 1  # type: old",
+    "patch('legacy.old')",
+    "start('legacy')",
+    "print old",
+  )
+
+  expect left_of_legacy("def old(): pass", other).is_empty()
+  expect left_of_legacy(each("@route\ndef old(): pass", "class old: pass")).is_empty()
+}
+
+test "so is an uncovered wrapper or constant that was followed to its last use" {
+  views = "import gates\nif gates.new() and is_enabled(gates.KEY): tap()"
+  expect left_behind("--- gates.py\nKEY = 'on'\ndef new(): return ON\n--- pay/views.py\n{views}")
+    == ["gates.py:1: KEY", "gates.py:2: new"]
+}
+
+test "so is a variable of a module that isn't quiet, unless an import that stays needs it" {
+  legacy = "--- legacy.py\n{each("old = connect()", "idle, old = 1, 2")}\n--- pay/views.py\n"
+  expect left_behind("{legacy}import legacy\nif OFF: legacy.old") == ["legacy.py:1: old"]
+  expect left_behind("{legacy}from legacy import old\nif OFF: old").is_empty()
 }

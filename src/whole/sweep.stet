@@ -65,7 +65,7 @@ pub fn spare_imports(edit code: Folder, wrapper: Name) -> List<Size> {
   })
 }
 
-fn needs_of(edit code: Folder, name: Name) -> List<Need> {
+pub fn needs_of(edit code: Folder, name: Name) -> List<Need> {
   code.uses_by_others(name).map(use => Need { name, holders: code.holders(use) })
     + outside_needs(edit code, name)
 }
