@@ -55,8 +55,14 @@ files["key_checks.py"] = (lines(lambda n: f"is_enabled(keys.KEY_{n})\n", 10 * SW
 for n in range(1000):
     files[f"alias_{n}.py"] = (f"ALIAS_{n} = {f'ALIAS_{n + 1}' if n < 999 else 'KEY_0'}\n",) * 2
 files["alias_checks.py"] = (lines(lambda n: f"is_enabled(ALIAS_{n})\n", 1000),) * 2
+files["namesakes.py"] = (lines(lambda n: f"SWITCH_{n} = ALIAS_0\n", SWITCHES),) * 2
+files["namesake_checks.py"] = (lines(lambda n: f"if is_enabled(namesakes.SWITCH_{n}):\n    a\n", SWITCHES), "")
+for n in range(1000):
+    files[f"ring_{n}.py"] = (f"from ring_{n + 1} import *\n" if n < 999 else "try: import ring_reader\nexcept AttributeError: pass\n",) * 2
+ring = "OWN = 'switch_0'\nfrom ring_0 import *\nimport ring_0\n_old = ring_0.LIMIT\n"
+files["ring_reader.py"] = (f"{ring}if is_enabled(OWN):\n    _old\n", ring)
 
-Path("list").write_text(lines(lambda n: f"switch_{n} = False\n", SWITCHES))
+Path("list").write_text(lines(lambda n: f"switch_{n} = False\nSWITCH_{n} = False\n", SWITCHES))
 Path("app").mkdir()
 for name, (before, _) in files.items():
     Path("app", name).write_text(before)
