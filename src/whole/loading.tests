@@ -133,3 +133,11 @@ test "a module stays loaded for a file that looks for it by data" {
   expect can_go("import store.mail", "--- store/mail.py\n--- page.py\nimport store, sys\n{code}")
     == goes
 }
+
+test "a variable that stays for such a read is reported as one with a call is" {
+  name = each("OLD", "_old")
+  names = "--- names.py\ntry: import views\nexcept AttributeError: pass\nLIMIT = 1"
+  expect samples.decisions(
+    "{names}\n--- views.py\nimport names\n{name} = names.LIMIT\nif OFF: {name}"
+  ) == ["views.py:2: this is kept only in case it has side effects"]
+}

@@ -32,7 +32,9 @@ pub fn removals(
   )
   sweep.kept = free.filter(name => {
     held = code.parsed(name.file).held_by(name.local)
-    held.any(at => loading.may_fail_and_be_caught(edit code, Use { file: name.file, at }))
+    held.map(at => Use { file: name.file, at }).any(use => {
+      code.holders(use).has(name) and loading.may_fail_and_be_caught(edit code, use)
+    })
   })
 
   loop {
