@@ -50,7 +50,7 @@ None.
 - A comment inside a part of a statement that goes is moved to above the statement. A comment above a removed statement stays if another statement follows directly, since it may be about both.
 - A bare string that would become the docstring of its function, class or file gets a `pass` above it and the comments that are then directly above it, with no decision. The comments at the top of a file, such as `#!`, stay above the `pass`.
 - A constant is a name in capitals, bare or after a dot. A parameter, or a variable that a loop, a `with` or a `case` binds, is none, even if its name is listed. A check through one stays, and gets `can't tell which switch this checks`.
-- The strings that the folder assigns to a listed constant's name are those anywhere in its values, apart from a condition, and in the values of the names that those read. A keyword, an import's `as`, a `setattr` and a mock assign it too, and code that the patch removes doesn't. It isn't its own switch either if its string is computed, if it's set to an unlisted constant that has no string, or if a file that can't be parsed seems to assign it.
+- The strings that the folder assigns to a listed constant's name are those anywhere in its values, apart from a condition, and in the values of the names that those read. A keyword, an import's `as`, a `setattr`, a mock, a property and a call of `Enum` assign it too, and code that the patch removes doesn't. It isn't its own switch either if its string is computed, if it's set to an unlisted constant that has no string, or if a file that can't be parsed seems to assign it.
 - Any `*` counts as later than a constant that's only assigned under an `if` or the like. One that may mean a library counts as from outside the folder. A file that can't be parsed is taken to set a constant if it seems to.
 - A check through a constant gets a decision for each listed switch that it may stand for, and none if there's no such switch. In `A, B = "a", "b"`, both names may stand for both.
 - A constant that's set to just another constant, bare or after a dot, may stand for whatever that one may, through any number of files. Without `--whole`, a check through it is reported and not retired, even if the other is listed.

@@ -75,7 +75,7 @@ A check may name its switch by a constant that the same file sets to a string. W
 
 A file's own constant isn't followed if a later `from local_settings import *` sets it to something else, or if any file does, as by `shop.KEY = "pay_v3"`, `setattr` or a mock that spells it out. A later `*` from outside the folder counts as setting it too, even through one of the folder's modules. The check stays, and gets `this may check new_pay`. Without `--whole`, setting it by data or by a keyword isn't seen, as in `globals().update(KEY=...)`.
 
-A constant only counts as the listed switch of its own name if every string that the folder assigns to that name is a listed switch with the same final value. Otherwise, as after `NEW_PAY = "NEW_PAY_V2"`, it's like any other constant, and a check that stays gets `this may check NEW_PAY`. That goes by the name alone, so `Login.ONE_TAP = "one_tap_login"` holds `Flags.ONE_TAP` back too. A string isn't seen if it comes from outside the folder, from a function's result or parameter, or from a dictionary that has the name as a key. So only list a constant's name if those can't give it another switch.
+A constant only counts as the listed switch of its own name if every string that the folder assigns to that name is a listed switch with the same final value. Otherwise, as after `NEW_PAY = "NEW_PAY_V2"`, it's like any other constant, and a check that stays gets `this may check NEW_PAY`. That goes by the name alone, so `Login.ONE_TAP = "one_tap_login"` holds `Flags.ONE_TAP` back too. A string isn't seen if it comes from outside the folder, from a function's result or parameter, or from a plain dictionary that has the name as a key. So only list a constant's name if those can't give it another switch.
 
 ## Following a switch across files
 

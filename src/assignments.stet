@@ -1,5 +1,6 @@
 // Finds where a file gives a name a value, in any way that spells the name out.
 import ./checks
+import ./names { Names }
 import ./outline
 import ./stores
 import ./tree { Id, Tree }
@@ -17,7 +18,7 @@ pub type Owner = object(Id) | module(Text)
 
 const setters: List<Text> = ["setattr", "patch", "object"]
 
-pub fn at(tree: Tree, id: Id) -> Assignment? {
+pub fn at(tree: Tree, names: Names, id: Id) -> Assignment? {
   match id.kind {
     :identifier | :attribute if id.role == :target => {
       owner = tree.first(id, :operand).map(object => Owner.object(object))
@@ -29,8 +30,30 @@ pub fn at(tree: Tree, id: Id) -> Assignment? {
       value: tree.child(id, :operand),
     }
     :call if setters.has(tree.child(id, :callee).text) => by_setter(tree, tree.all(id, :argument))
+    :literal if is_enum_member(tree, id) => Assignment {
+      name: id.text,
+      value: copy id.parent.children.first_where(next => next > id),
+    }
+    :return_statement => {
+      // It may be a property's.
+      function = names.scope(id)
+      if not checks.is_constant_name(function.text) { return none }
+      Assignment { name: function.text, value: tree.first(id, :operand) }
+    }
     else => none
   }
+}
+
+// Says whether this is the "A" of `Enum("Flags", {"A": "a"})` or `Enum("Flags", [("A", "a")])`.
+fn is_enum_member(tree: Tree, id: Id) -> Bool {
+  entry = id.parent
+  call = match entry.kind {
+    :dictionary if id.role != :operand => entry.parent
+    :sequence if entry.children[0] == id => entry.parent.parent
+    else => return false
+  }
+
+  call.kind == :call and tree.child(call, :callee).text.ends_with("Enum")
 }
 
 fn value_of(tree: Tree, target: Id) -> Id? {
@@ -53,11 +76,15 @@ pub fn likely_names(text: [u8]) -> Set<List<u8>> {
   outline.each_statement(text, statement => {
     tokens = statement.tokens
     equals = tokens.find_last_where(token => token.text == "=" and not token.is_nested) else 0
-    has_setter = tokens.any(token => setters.any(setter => token.text == setter.bytes))
+    has_setter = tokens.any(
+      token => token.text.ends_with("Enum") or setters.any(setter => token.text == setter.bytes)
+    )
+    targets_end =
+      tokens[..equals].find_where(token => token.text == ":" and not token.is_nested) else equals
     for position, token in tokens {
-      is_assigned = position < equals
+      is_assigned = position < targets_end
         or statement.at(position + 1) is "=" | ":="
-        or statement.at(position - 1) == "as"
+        or statement.at(position - 1) is "as" | "def"
         or has_setter and token.is_string()
       if is_assigned {
         words.each_in(token.text, word => { found.add(word) })

@@ -61,9 +61,16 @@ fn DoubtFinder.files_assigning(edit self, name: Str) -> List<Size> {
   })
 }
 
-fn DoubtFinder.assignments_in(edit self, file: Size, tree: Tree, name: Str) -> List<Assignment> {
+fn DoubtFinder.assignments_in(
+  edit self,
+  file: Size,
+  source: Source,
+  name: Str,
+) -> List<Assignment> {
   by_name = @assigned.get_or_insert_by(file, () => {
-    tree.descendants(root).filter_map(id => assignments.at(tree, id)).group_by(found => found.name)
+    source.tree.descendants(root)
+      .filter_map(id => assignments.at(source.tree, source.names, id))
+      .group_by(found => found.name)
   })
 
   by_name.get(name) else []
@@ -114,7 +121,7 @@ fn DoubtFinder.parts_assigned_to(edit self, name: Str) -> List<Part>? {
   var parts = List<Part>()
   for file in @files_assigning(name) {
     source = try @modules.source(file)
-    for assignment in @assignments_in(file, source.tree, name) {
+    for assignment in @assignments_in(file, source, name) {
       if assignment.value is some(value) {
         parts += parts_of(source.tree, source.names, value, :whole)
       }
@@ -210,7 +217,7 @@ fn Own.differs_in(self, other: Source) -> Bool {
 fn DoubtFinder.is_set_as_attribute(edit self, constant: Own) -> Bool {
   @files_assigning(constant.name).any(file => {
     source = @modules.source(file) else return @modules.named_by(file).has(constant.file)
-    @assignments_in(file, source.tree, constant.name).any(assignment => {
+    @assignments_in(file, source, constant.name).any(assignment => {
       owner = assignment.owner else return false
       owners = match owner {
         :object(id) => @modules.behind(file, source, id)

@@ -24,6 +24,9 @@ NAMESAKES = [
     ("class Flags:\n    NEWID = VALUE", "Flags.NEWID"),
     ("class Flags:\n    NEWID = 'on'\nFlags.NEWID = VALUE", "Flags.NEWID"),
     ("class Flags: pass\nsetattr(Flags, 'NEWID', VALUE)", "Flags.NEWID"),
+    ("import enum\nFlags = enum.Enum('Flags', {'NEWID': VALUE, 'B': 'b'}, type=str)", "Flags.NEWID"),
+    ("import enum\nFlags = enum.StrEnum('Flags', [('NEWID', VALUE), ('B', 'b')])", "Flags.NEWID"),
+    ("class Flags:\n    @property\n    def NEWID(self): return VALUE", "Flags().NEWID"),
     ("import types\nFlags = types.SimpleNamespace(NEWID=VALUE)", "Flags.NEWID"),
 ]
 
