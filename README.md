@@ -30,7 +30,7 @@ Give it the top of the code, tests included, since a helper is only safe to remo
 
 A module's top-level helpers stay if any file looks that module's names up by data, as `getattr(shop, name)`, `vars(shop)` and `shop.__dict__` do after `import shop`. Other lookups by data aren't seen, such as one on an object, or on a module that was passed to a function or kept in an attribute. Nor is a library that reads its caller's variables, as pandas does for `"@limit"`.
 
-A name stays, and isn't reported as no longer used, while a surviving `# type:` comment or quoted annotation in its file uses it. So does a class's member that a class pattern there reads. Such a use in another file keeps the name too, but a private one is then reported in its own file, as it is for any other file's use. A type in a docstring isn't seen, and a name that only another string has, as in `cast("Cart", a)`, is still reported.
+A name stays, and isn't reported as no longer used, while a surviving `# type:` comment or quoted annotation in its file uses it. So does a class's member that a class pattern there reads. Such a use in another file keeps the name too, but a private one is then reported in its own file, as it is for any other file's use. A type comment can itself go with a statement that's directly below it. A type in a docstring isn't seen, and a name that only another string has, as in `cast("Cart", a)`, is still reported.
 
 Names that only keep one another stay, and aren't reported: a table of handlers and a handler that reads it, say, or a counter that's only added to.
 
@@ -159,7 +159,7 @@ It's proved that checks 2 and 3 can't be bypassed: a file only gets a new text i
 
 The runtime lets the command write no file, and read only its two arguments and the system's programs and libraries.
 
-**Only tested:** all the rest, including lifting branches, following and removing variables and helpers, leaving unused code alone, keeping the comments below a statement, keeping the docstrings, finding constants, properties, descriptors and lookups in other files, the rest of `--whole` and `--only`, the decisions and the patch. Besides the examples in src/*.tests, these scripts run the built program:
+**Only tested:** all the rest, including lifting branches, following and removing variables and helpers, leaving unused code alone, keeping the comments below a statement, keeping the docstrings and the comments above a first import, matching calls to `check` lines, telling which switch a constant stands for, finding properties, descriptors, lookups, cycles and uses in types, the rest of `--whole` and `--only`, the decisions and the patch. Besides the examples in src/*.tests, these scripts run the built program:
 
 | Script | What it asks |
 |-|-|
@@ -173,6 +173,9 @@ The runtime lets the command write no file, and read only its two arguments and 
 | test/dropping.py | Python runs each kind of call or caught error, in each place that a rule drops code from, before and after the patch. |
 | test/lifetimes.py | The same, for the moment when an object is destroyed, once its variable has lost its last read. |
 | test/lookups.py | The same, for each way to get hold of a module and look its names up by data. The other modules have to be cleaned up. |
+| test/constants.py | The same, for each way to give a check's constant another switch, with and without `--whole`. If that code is dead, or the switch has the same value, the check has to go. |
+| test/mocks.py | The same with `--whole`, for each way to mock or use a name through its module's string. If that code is dead, the module has to be cleaned up. |
+| test/cycles.py | The same, for a read from a module that's still loading, whose error is caught. With no cycle or no catch, the read has to go. |
 | test/scopes.py | The same, for live and dead bindings of one name in nested functions and classes. |
 | test/layouts.py | The same, for odd spellings of each line of some programs. |
 | test/docstrings.py | Whichever rule brings a string to the top of a body, Python has to find the same docstrings, and no `pass` may be needless. |
@@ -182,7 +185,7 @@ The runtime lets the command write no file, and read only its two arguments and 
 
 All but the last two also ask that a second run changes nothing. The first three draw 300 programs each, the next two 60 and only.py twice 40, and they take a count and a first seed for a longer run. `slow/pythons.sh FOLDER...` runs all the tests with other Pythons, and they passed with 3.11, 3.12 and 3.13 before `--whole` was added. Since then, they've only been run with 3.11.
 
-The million lines take about 3 to 5 seconds. The time goes on files that change, at about 4,000 of their lines a second, and on files that check any other switch, define a property or a descriptor whose name those read, or may look into one of their modules, at about 25,000. Python's own library, with 860,000 lines and a check in 23 of its files, takes about 10 seconds. It grows with the square of a few things: 8,000 reads of a variable in one block take 10 seconds, 20,000 operands in one condition take 6, and three private helpers whose names 1,000 files with checks share add 4.
+The million lines take about 3 to 5 seconds. The time goes on files that change, at about 4,000 of their lines a second, and on files that check any other switch, define a property or a descriptor whose name those read, or may look into one of their modules or set one of their constants, at about 25,000. Python's own library, with 860,000 lines and a check in 23 of its files, takes about 10 seconds. It grows with the square of a few things: 8,000 reads of a variable in one block take 10 seconds, 20,000 operands in one condition take 6, and three private helpers whose names 1,000 files with checks share add 4.
 
 `--whole` also parses the files that name what it may follow or remove, or its module. whole_large.py's first run takes about 4 seconds, and 18 with chains that are 1,000 deep. On 300,000 lines of Python's own library, with checks planted throughout, it takes about 60 seconds where a plain run takes 35. `--only` makes a plain run quicker, but saves little with `--whole`, which still works out every file's wrappers.
 

@@ -1,5 +1,7 @@
 # Reviews
 
+Each review describes the program as it was then. Since then, bugs 1, 2 and 7 have been fixed, and so have bug 3 apart from its last point, and bug 8's byte order mark. So have these gaps: the program that no longer starts, `Login.ONE_TAP`, a property's index, the copyright notice, the import that a `# type:` comment needs, and what `--only` leaves unreported. The rest stand.
+
 ## 2027-01-08, at 783dff1
 
 **Tried,** with Python 3.11:
