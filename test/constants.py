@@ -123,12 +123,12 @@ def set_again():
         middle = "from localID import *\nimport shopID as held\n"
         return {"betaID.py": f"{setter}\n", "shopID.py": f"{start}\n{check('KEYID')}", "localID.py": f"{local}\n", "middleID.py": middle}
 
-    own = "KEYID = 'on'\n"
-    for star, local in STARS:
+    owns = ["KEYID = 'on'\n", "KEYID = 'on' if ON else 'off'\n", "if OFF: KEYID = 'off'\nelse: KEYID = 'on'\n"]
+    for own, (star, local) in itertools.product(owns, STARS):
         yield program(own + star, local), is_reported
         yield program(own + dead(star), local), is_retired
         yield program(own + star, dead(local)), is_retired
-    for start, setter in itertools.product([own, f"from localID import *\n{own}"], SETTERS):
+    for start, setter in itertools.product(owns + [f"from localID import *\n{own}" for own in owns], SETTERS):
         yield program(start, "KEYID = 'v1'", setter), is_reported
         yield program(start, "KEYID = 'v1'", dead(setter)), is_retired
     yield from ((program(start, local), is_retired) for start, local in HARMLESS)
