@@ -118,7 +118,7 @@ fn varies(tree: Tree, binding: Id) -> Bool {
 }
 
 // Returns the string in `NEW_CART = "new_cart"`, if that's all that this variable is ever given.
-pub fn assigned_string(tree: Tree, variable: Variable) -> Text? {
+fn assigned_string(tree: Tree, variable: Variable) -> Text? {
   [binding] = variable.bindings else return none
   if not is_function(tree, variable.scope) and not is_constant_name(variable.name) { return none }
 

@@ -157,7 +157,7 @@ fn parts_of(tree: Tree, names: Names, value: Id, share: Share) -> List<Part> {
 
 // Constants that are set again
 
-// A top-level constant that its own file only sets to a listed switch's name.
+// A top-level constant that its own file sets to a listed switch's name.
 type Own {
   file: Size,
   name: Text,
@@ -165,17 +165,25 @@ type Own {
   later_stars: List<Text>,  // the modules whose `*` may be the last to set it
 }
 
+// A rewrite may leave any one of a constant's assignments, and any one string in that.
 fn own_constants(file: Size, tree: Tree, names: Names, switches: Switches) -> List<Own> {
-  names.variables.filter_map((_, variable) => {
-    switch = try checks.assigned_string(tree, variable)
-    if variable.scope != root or variable.reads.is_empty() or not switches.by_name.has(switch) {
-      return none
-    }
+  var found = List<Own>()
+  for (scope, name), variable in names.variables {
+    if scope != root or not checks.is_constant_name(name) or variable.reads.is_empty() { continue }
 
-    assignment = variable.bindings[0].parent
-    stars = imports.stars(names).filter(star => star > assignment or assignment.parent != root)
-    Own { file, name: variable.name, switch, later_stars: stars.map(star => module_of(tree, star)) }
-  })
+    for binding in variable.bindings {
+      value = stores.assigned_value(tree, binding) else continue
+      stars = imports.stars(names).filter(star => star > binding or binding.parent.parent != root)
+      later_stars = stars.map(star => module_of(tree, star))
+      for id in tree.descendants(value) {
+        if id.value is some(:string(switch)) and switches.by_name.has(switch) {
+          found.push(Own { file, name, switch, later_stars })
+        }
+      }
+    }
+  }
+
+  found
 }
 
 fn Own.is_changed_by(self, tree: Tree, value: Id?) -> Bool {
