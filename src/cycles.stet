@@ -7,7 +7,7 @@ import ./names { Names }
 import ./outline { Statement }
 import ./project { Project }
 import ./tree { Id, Tree, root }
-import ./whole/paths { Import, Paths }
+import ./paths { Import, Paths }
 
 pub type Cycles {
   modules: Modules,

@@ -9,7 +9,7 @@ import ./project { Project }
 import ./stores
 import ./switches { Switches }
 import ./tree { Id, Tree, root }
-import ./whole/paths { Import, Paths }
+import ./paths { Import, Paths }
 import ./words
 
 pub type DoubtFinder {

@@ -4,6 +4,7 @@ import ./annotations { Annotated }
 import ./imports
 import ./lookups { Pattern }
 import ./names { Names, Variable }
+import ./paths
 import ./project { Project }
 import ./tree { Id, Tree }
 import ./words
@@ -60,8 +61,11 @@ pub fn Privacy.new(tree: Tree, names: Names, take place: Place) -> Privacy {
 }
 
 fn names_itself(tree: Tree, place: Place) -> Bool {
-  path = place.project.files[place.file].name.trim_suffix(".py").trim_suffix("/__init__")
-  own_name = path.cut_last('/').1 else path
+  file = place.project.files[place.file]
+
+  // The folder's own package has an empty path, but `import __init__` reaches it from inside.
+  path = if file.name == "__init__.py" { "__init__" } else { paths.module_of(file) }
+  own_name = paths.last_part(path)
   tree.nodes.any(node => {
     is_module = node.kind is :imported_name | :other_statement
       or node.parent.children is [tool, _, ..] and imports.is_importer(tool.text)

@@ -1,6 +1,7 @@
 // All the Python files in the folder, and which of them have each word.
 import ./lookups
 import ./mixins { Mixins }
+import ./paths
 import ./tree { Tree }
 import ./words
 
@@ -13,9 +14,6 @@ pub fn File.parse(self) -> Tree? {
   // Python only takes a file's encoding from its first two lines.
   Tree.parse("\n\n{@contents.utf8_lossy().trim_prefix("\u{feff}")}\n") catch _ { return none }
 }
-
-// What an import calls the file.
-fn File.module_name(self) -> Str { (@name.split('/').last() else "").trim_suffix(".py") }
 
 pub type Project {
   pub readonly files: List<File>,
@@ -65,19 +63,19 @@ pub fn Project.files_naming(self, name: Str) -> List<Size> {
 
 // Says whether another file may import anything from this one.
 pub fn Project.may_be_imported(self, home: Size) -> Bool {
-  module_name = @files[home].module_name()
-  module_name == "__init__" or @files_naming(module_name).any(at => at != home)
+  file = @files[home]
+  paths.is_package_file(file) or @files_naming(paths.module_name(file)).any(at => at != home)
 }
 
 // Says whether another file may use this file's top-level name. One that has the same word doesn't,
 // unless it also names the module, or has the word after a dot or a quote.
 pub fn Project.is_imported(self, name: Str, home: Size) -> Bool {
-  module_name = @files[home].module_name()
+  file = @files[home]
   @files_naming(name).any(at => {
     contents = @files[at].contents
     at != home
-      and (module_name == "__init__"
-        or words.mentions(contents, module_name)
+      and (paths.is_package_file(file)
+        or words.mentions(contents, paths.module_name(file))
         or [".", "'", "\""].any(mark => contents.contains("{mark}{name}")))
   })
 }
@@ -85,12 +83,12 @@ pub fn Project.is_imported(self, name: Str, home: Size) -> Bool {
 // Says whether any file may compute this name and look it up. An underscore alone starts every
 // private name, so that only counts in the name's own file, or one that names its module.
 pub fn Project.may_compute(self, name: Str, home: Size) -> Bool {
-  module_name = @files[home].module_name()
+  file = @files[home]
   for size in 1..name.size {
     stem = name.bytes[..size]
     holders = @files_by_stem.get(stem) else continue
-    if not lookups.is_bare(stem) or holders.has(home) or module_name == "__init__" { return true }
-    if @files_naming(module_name).any(at => holders.has(at)) { return true }
+    if not lookups.is_bare(stem) or holders.has(home) or paths.is_package_file(file) { return true }
+    if @files_naming(paths.module_name(file)).any(at => holders.has(at)) { return true }
   }
 
   false

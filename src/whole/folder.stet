@@ -17,7 +17,7 @@ import ../sieve
 import ../switches { Switches }
 import ../tree { Tree }
 import ../words
-import ./paths { Import, Paths }
+import ../paths { Import, Paths }
 import ./summary { Class, Definition, DottedName, Hints, Local, Reference, Startup, Summary }
 
 // A variable of one of the files.

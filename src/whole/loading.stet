@@ -2,7 +2,7 @@
 import ../effects
 import ../words
 import ./folder { Folder, Name, Use }
-import ./paths { Import }
+import ../paths { Import }
 import ./summary { Reference }
 
 fn import_of(edit code: Folder, use: Use) -> Import? {

@@ -18,7 +18,7 @@ import ../switches { Switches }
 import ../tree { Id, Tree, root }
 import ../words
 import ./advice { Site }
-import ./paths { Import }
+import ../paths { Import }
 
 // A variable of this file. The scope is where its class or function starts, or none at the top.
 pub data Local { scope: Size? = none, name: Text }

@@ -1,4 +1,4 @@
-import ../project { File }
+import ./project { File }
 
 // The first file is the importer. Returns the modules that it may mean, and "library" if it may.
 fn meant(files: Str, module: Str, own_name: Text? = "app", code: Str = "") -> Text {
@@ -71,4 +71,15 @@ test "a module is spelled as an absolute import may spell it, from any folder th
 
   paths = Paths(Frozen.of(project))
   expect paths.is_spelled(paths.of_file(1), dotted, 0) == is_spelled
+}
+
+test "a file's module goes by its path, and a package's by its folder's" {
+  (name, module, called) = each(
+    ("shop/pay.py", "shop/pay", "pay"),
+    ("shop/pay/__init__.py", "shop/pay", "pay"),
+    ("__init__.py", "", ""),
+  )
+
+  file = File { name, contents: [] }
+  expect module_of(file) == module and module_name(file) == called
 }

@@ -1,7 +1,16 @@
 // Works out which of the folder's modules an import means, from the files' names alone. A module
 // goes by its path, such as "shop/names". That of the folder itself is empty.
-import ../lookups { Pattern }
-import ../project { Project }
+import ./lookups { Pattern }
+import ./project { File, Project }
+
+pub fn is_package_file(file: File) -> Bool { last_part(file.name) == "__init__.py" }
+
+pub fn module_of(file: File) -> Str {
+  if is_package_file(file) { parent(file.name) } else { file.name.trim_suffix(".py") }
+}
+
+// The last part of the module's path, which an import of it has to spell.
+pub fn module_name(file: File) -> Str { last_part(module_of(file)) }
 
 // `import module`, or `from module import name`. A relative one's module starts with its dots.
 pub data Import { module: Text, name: Text? = none }
@@ -43,14 +52,9 @@ pub fn Paths.update(edit self, file: Size, patched: Str) -> Bool {
 
 fn Paths.is_search_path_edited(self) -> Bool { not @path_editors.is_empty() }
 
-pub fn Paths.of_file(self, file: Size) -> Text {
-  name = @project.files[file].name
-  if @is_package_file(file) { parent(name) } else { name.trim_suffix(".py") }
-}
+pub fn Paths.of_file(self, file: Size) -> Text { module_of(@project.files[file]) }
 
-pub fn Paths.is_package_file(self, file: Size) -> Bool {
-  last_part(@project.files[file].name) == "__init__.py"
-}
+pub fn Paths.is_package_file(self, file: Size) -> Bool { is_package_file(@project.files[file]) }
 
 pub fn Paths.has(self, module: Str) -> Bool { @files.has(module) }
 
@@ -203,7 +207,7 @@ pub fn joined(folder: Str, rest: Str) -> Text {
   if folder.is_empty() or rest.is_empty() { "{folder}{rest}" } else { "{folder}/{rest}" }
 }
 
-pub fn parent(path: Str) -> Text { path[..path.find_last('/') else 0] }
+pub fn parent(path: Str) -> Str { path[..path.find_last('/') else 0] }
 
 pub fn last_part(path: Str) -> Str { path.cut_last('/').1 else path }
 
