@@ -7,11 +7,10 @@ import ./names { Names }
 import ./outline { Statement }
 import ./project { Project }
 import ./tree { Id, Tree, root }
-import ./paths { Import, Paths }
+import ./paths { Import }
 
 pub type Cycles {
   modules: Modules,
-  paths: Paths,
   loads: Map<Size, Frozen<Loads>> = Map(),
   caught: Map<Size, Set<Size>> = Map(),  // the files whose errors each one catches as it loads them
   early: Map<Size, Set<Text>> = Map(),
@@ -24,13 +23,12 @@ type Loads {
   guarded: Set<Size> = Set(),  // where their errors may be caught
 }
 
-pub fn Cycles.new(take project: Frozen<Project>) -> Cycles {
-  Cycles { modules: Modules(project), paths: Paths(project) }
-}
+pub fn Cycles.new(take project: Frozen<Project>) -> Cycles { Cycles { modules: Modules(project) } }
 
 pub fn Cycles.update(edit self, file: Size, patched: Str) {
-  if not @modules.update(file, patched) { return }
-  if @paths.update(file, patched) {
+  change = @modules.update(file, patched)
+  if change == :unchanged { return }
+  if change == :search_path {
     @loads.clear()
     @caught.clear()
   }
@@ -49,7 +47,7 @@ pub fn Cycles.early_reads(edit self, reader: Size) -> Set<Text> {
 }
 
 fn Cycles.find_early_reads(edit self, reader: Size) -> Set<Text> {
-  var cycle = @loaders_of(reader, [reader] + @paths.packages_of(reader))
+  var cycle = @loaders_of(reader, [reader] + @modules.paths.packages_of(reader))
   cycle.swap_remove(reader)
   if cycle.is_empty() { return Set() }
 
@@ -113,7 +111,7 @@ fn Cycles.loads_of(edit self, file: Size) -> Frozen<Loads> {
 fn Cycles.loads_in(self, text: [u8], file: Size) -> Loads {
   var loads = Loads {}, defined = Set<List<u8>>()
   outline.each_statement(text, statement => {
-    loaded = imports_in(statement).flat_map(wanted => @paths.loads(wanted, file))
+    loaded = imports_in(statement).flat_map(wanted => @modules.paths.loads(wanted, file))
     if statement.is_guarded { loads.guarded.extend(loaded) }
     if statement.owner is :function { return loads.in_functions.extend(loaded) }
 

@@ -9,13 +9,12 @@ import ./project { Project }
 import ./stores
 import ./switches { Switches }
 import ./tree { Id, Tree, root }
-import ./paths { Import, Paths }
+import ./paths { Import }
 import ./words
 
 pub type DoubtFinder {
   switches: Frozen<Switches>,
   modules: Modules,
-  paths: Paths,
   likely_names: Map<Size, Set<List<u8>>> = Map(),
   assigned: Map<Size, Map<Text, List<Assignment>>> = Map(),
 }
@@ -24,12 +23,11 @@ pub fn DoubtFinder.new(
   take project: Frozen<Project>,
   take switches: Frozen<Switches>,
 ) -> DoubtFinder {
-  DoubtFinder { switches, modules: Modules(project), paths: Paths(project) }
+  DoubtFinder { switches, modules: Modules(project) }
 }
 
 pub fn DoubtFinder.update(edit self, file: Size, patched: Str) {
-  if not @modules.update(file, patched) { return }
-  _ = @paths.update(file, patched)
+  if @modules.update(file, patched) == :unchanged { return }
   @likely_names.swap_remove(file)
   @assigned.swap_remove(file)
 }
@@ -196,8 +194,8 @@ fn DoubtFinder.is_set_by_star(edit self, constant: Own) -> Bool {
   while at < stars.size {
     (importer, module) = copy stars.key_at(at)
     at += 1
-    targets = @paths.targets(Import { module }, importer)
-    found = targets.in_folder.map(target => @paths.files_of(target.module))
+    targets = @modules.paths.targets(Import { module }, importer)
+    found = targets.in_folder.map(target => @modules.paths.files_of(target.module))
     if targets.may_be_library or found.any(files => files.is_empty()) { return true }
 
     for file in found.flat_map(files => files) {

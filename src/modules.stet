@@ -1,10 +1,12 @@
-// Finds the modules of the folder that a value may be, and those whose names some file looks up by
-// data, as `getattr(shop, name)` does.
+// Holds the folder's files as they're patched so far. It finds the modules that a value in one of
+// them may be, and those whose names some file looks up by data, as `getattr(shop, name)` does.
+// Which module an import means is for paths.stet to say.
 import ./heirs { Heirs }
 import ./imports
 import ./lookups { Pattern }
 import ./names { Names }
 import ./outline
+import ./paths { Paths }
 import ./project { File, Project }
 import ./sieve
 import ./tree { Id, Tree }
@@ -31,29 +33,33 @@ pub data Source { tree: Tree, names: Names }
 // Parsing is slow, so a file is only parsed once a question needs it.
 pub type Modules {
   pub readonly project: Frozen<Project>,
-  by_path: Map<Text, List<Size>>,
+  pub readonly paths: Paths,
   patched: Map<Size, File> = Map(),
   sources: Map<Size, Frozen<Source>?> = Map(),
 }
 
 pub fn Modules.new(take project: Frozen<Project>) -> Modules {
-  Modules { by_path: by_path(project.files), project }
+  Modules { paths: Paths(project), project }
 }
 
-// Returns whether the text is new.
-pub fn Modules.update(edit self, at: Size, text: Str) -> Bool {
-  if @file(at).contents == text.bytes { return false }
+pub type Change =
+  | unchanged
+  | text
+  | search_path  // Any file's imports may now mean something else.
+
+pub fn Modules.update(edit self, at: Size, text: Str) -> Change {
+  if @file(at).contents == text.bytes { return :unchanged }
 
   @patched[at] = File { name: @project.files[at].name, contents: copy text.bytes }
   @sources.swap_remove(at)
-  true
+  if @paths.update(at, text) { :search_path } else { :text }
 }
 
 pub fn Modules.file(self, at: Size) -> read File { @patched.get(at) else @project.files[at] }
 
 // Returns the names of a file's module and of its packages.
 fn Modules.names_of(self, at: Size) -> List<Text> {
-  path = dotted_path(@project.files[at])
+  path = paths.dotted_path(@project.files[at])
   if not path.is_empty() { return path.split('.').map(part => "{part}") }
 
   // The folder's own name isn't known, so it may be any that's imported and that no file has.
@@ -68,7 +74,7 @@ fn Modules.names_of(self, at: Size) -> List<Text> {
     })
   }
 
-  names.keys().filter(name => not @by_path.has(name) and name is not "import" | "as")
+  names.keys().filter(name => not @paths.has_ending(name) and name is not "import" | "as")
 }
 
 // Returns each module that a file looks into.
@@ -85,7 +91,7 @@ fn Modules.lookups_by(edit self, at: Size) -> List<(Size, Pattern)> {
 
 pub fn Modules.named_by(self, at: Size) -> List<Size> {
   found = Set.of(words.all_in(@project.files[at].contents)).map(word => word.utf8_lossy())
-  found.filter(word => @by_path.has(word)).flat_map(word => @modules_at(word, at))
+  found.filter(word => @paths.has_ending(word)).flat_map(word => @paths.guesses(word, at))
 }
 
 // Returns none for a file that isn't valid Python.
@@ -102,17 +108,17 @@ pub fn Modules.behind(edit self, file: Size, source: Source, value: Id) -> Set<S
   @meant_by(file, imports.behind(source.tree, source.names, value).keys())
 }
 
-pub fn Modules.meant_by(edit self, file: Size, paths: [Text]) -> Set<Size> {
-  var leads = Set.of(paths.map(path => (file, path))), found = Set<Size>(), at = 0
+pub fn Modules.meant_by(edit self, file: Size, dotted_paths: [Text]) -> Set<Size> {
+  var leads = Set.of(dotted_paths.map(path => (file, path))), found = Set<Size>(), at = 0
   while at < leads.size {
     (importer, imported) = copy leads.key_at(at)
-    path = absolute(imported, @project.files[importer])
-    found.extend(@modules_at(path, importer))
+    path = @paths.spelled_out(imported, importer)
+    found.extend(@paths.guesses(path, importer))
 
     // The last part may be another module's variable, which holds a module under a name of its own.
     (start, end) = path.cut_last('.')
     (package, name) = if end is some(last) { (start, last) } else { ("", start) }
-    for holder in @modules_at(package, importer) {
+    for holder in @paths.guesses(package, importer) {
       held = @source(holder) else continue
       leads.extend(
         imports.behind_top_level(held.tree, held.names, name).map(next => (holder, next))
@@ -123,53 +129,4 @@ pub fn Modules.meant_by(edit self, file: Size, paths: [Text]) -> Set<Size> {
   }
 
   found
-}
-
-// Returns the files that a path may mean. Any folder may be on Python's path, but those that have
-// the importer in them come first.
-fn Modules.modules_at(self, path: Str, importer: Size) -> List<Size> {
-  if @by_path.get(path) is some(all) {
-    home = @project.files[importer].name.replace("/", ".")
-    near = all.filter(at => home.starts_with(dotted_path(@project.files[at]).trim_suffix(path)))
-    return if near.is_empty() { all } else { near }
-  }
-
-  // The folder may itself be a package, whose name starts the path.
-  parts = path.split('.').list()
-  for first in 1..max(parts.size, 2) {
-    rest = parts[first..].join(".")
-    whole = (@by_path.get(rest) else []).filter(at => dotted_path(@project.files[at]) == rest)
-    if not whole.is_empty() { return whole }
-  }
-
-  []
-}
-
-// Indexes each file by every end of its dotted path.
-fn by_path(files: [File]) -> Map<Text, List<Size>> {
-  var index = Map<Text, List<Size>>()
-  for at, file in files {
-    path = dotted_path(file)
-    parts = path.split('.').list()
-    for first in 0..parts.size { index.get_or_insert(parts[first..].join("."), []).push(at) }
-  }
-
-  index
-}
-
-// That of the folder's own __init__.py is empty.
-fn dotted_path(file: File) -> Text {
-  if file.name == "__init__.py" { return "" }
-  file.name.trim_suffix("/__init__.py").trim_suffix(".py").replace("/", ".")
-}
-
-// Spells out the dots that start a relative import.
-fn absolute(path: Str, importer: File) -> Text {
-  rest = path.trim_start_chars(".")
-  dots = path.size - rest.size
-  if dots == 0 { return path }
-
-  // It may lead out of the folder, if that's only a part of a package.
-  parts = importer.name.split('/').list()
-  imports.joined(parts[..max(parts.size - dots, 0)].join("."), rest)
 }

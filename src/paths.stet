@@ -1,5 +1,17 @@
 // Works out which of the folder's modules an import means, from the files' names alone. A module
 // goes by its path, such as "shop/names". That of the folder itself is empty.
+//
+// There are two answers, which have to differ:
+// - `targets` is for an import statement. It looks where Python would, and says if the import may
+//   mean a library or a module that's missing, so a caller can tell when it's certain. Ask it
+//   before following or removing a name, or to learn what a file loads.
+// - `guesses` is for the dotted path behind a value, such as the `shop.pay` of
+//   `getattr(shop.pay, name)`, where it isn't known how much of the path is a module. Any file
+//   whose path ends that way will do. That's never certain, so only ask it for a reason to leave
+//   code alone.
+part paths/guessing
+
+import ./imports
 import ./lookups { Pattern }
 import ./project { File, Project }
 
@@ -25,11 +37,12 @@ pub type Paths {
   path_editors: Set<Size>,               // the files that may change where Python looks
   files: Map<Text, List<Size>> = Map(),  // A folder without an __init__.py has none.
   roots: Map<Text, Set<Text>> = Map(),   // the folders that have a module of each name
+  by_ending: Map<Text, List<Size>>,
 }
 
 pub fn Paths.new(take project: Frozen<Project>) -> Paths {
   editors = project.files_naming("sys").filter(at => may_edit_path(project.files[at].contents))
-  var paths = Paths { project, path_editors: Set.of(editors) }
+  var paths = Paths { by_ending: by_ending(project.files), project, path_editors: Set.of(editors) }
   for at in 0..paths.project.files.size {
     var path = paths.of_file(at)
     paths.files.get_or_insert(path, []).push(at)

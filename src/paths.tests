@@ -83,3 +83,21 @@ test "a file's module goes by its path, and a package's by its folder's" {
   file = File { name, contents: [] }
   expect module_of(file) == module and module_name(file) == called
 }
+
+// The first file is the importer.
+fn guessed(files: Str, dotted: Str) -> Text {
+  project = Frozen.of(Project(files.words().map(name => File { name, contents: [] }), "app"))
+  paths = Paths(project)
+  paths.guesses(paths.spelled_out(dotted, 0), 0).map(at => project.files[at].name).join(" ")
+}
+
+test "a guess takes each file whose path ends that way, or just those near the importer" {
+  expect guessed("views.py a/names.py b/names.py", "names") == "a/names.py b/names.py"
+  expect guessed("a/views.py a/names.py b/names.py", "names") == "a/names.py"
+  expect guessed("a/views.py a/names.py b/names.py", "..b.names") == "b/names.py"
+}
+
+test "a guess takes a library's name for the folder's own, where an import's targets don't" {
+  expect guessed("views.py names.py", "vendor.names") == "names.py"
+  expect meant("views.py names.py", "vendor.names") == "library"
+}
