@@ -2,15 +2,13 @@
 // name from another that hasn't set it yet, and some file may catch the error and carry on. Parsing
 // is slow, so the cycles are found from the files' outlines.
 import ./effects
-import ./modules { Modules }
+import ./modules { Change, Modules }
 import ./names { Names }
 import ./outline { Statement }
-import ./project { Project }
+import ./paths { Import, Paths }
 import ./tree { Id, Tree, root }
-import ./paths { Import }
 
 pub type Cycles {
-  modules: Modules,
   loads: Map<Size, Frozen<Loads>> = Map(),
   caught: Map<Size, Set<Size>> = Map(),  // the files whose errors each one catches as it loads them
   early: Map<Size, Set<Text>> = Map(),
@@ -23,11 +21,10 @@ type Loads {
   guarded: Set<Size> = Set(),  // where their errors may be caught
 }
 
-pub fn Cycles.new(take project: Frozen<Project>) -> Cycles { Cycles { modules: Modules(project) } }
+pub fn Cycles.new() -> Cycles { Cycles {} }
 
-pub fn Cycles.update(edit self, file: Size, patched: Str) {
-  change = @modules.update(file, patched)
-  if change == :unchanged { return }
+// Drops the answers that a change to this file may have made wrong.
+pub fn Cycles.forget(edit self, file: Size, change: Change) {
   if change == :search_path {
     @loads.clear()
     @caught.clear()
@@ -40,27 +37,27 @@ pub fn Cycles.update(edit self, file: Size, patched: Str) {
   @early.retain((_, attributes) => attributes.is_empty())
 }
 
-// Returns the attributes that count as calls when this file reads them as it loads.
-pub fn Cycles.early_reads(edit self, reader: Size) -> Set<Text> {
-  if not @early.has(reader) { @early[reader] = @find_early_reads(reader) }
+// Returns the attributes that this file may read too early, as it loads.
+pub fn Cycles.early_reads(edit self, edit modules: Modules, reader: Size) -> Set<Text> {
+  if not @early.has(reader) { @early[reader] = @find_early_reads(edit modules, reader) }
   @early[reader]
 }
 
-fn Cycles.find_early_reads(edit self, reader: Size) -> Set<Text> {
-  var cycle = @loaders_of(reader, [reader] + @modules.paths.packages_of(reader))
+fn Cycles.find_early_reads(edit self, edit modules: Modules, reader: Size) -> Set<Text> {
+  var cycle = @loaders_of(modules, reader, [reader] + modules.paths.packages_of(reader))
   cycle.swap_remove(reader)
   if cycle.is_empty() { return Set() }
 
-  source = @modules.source(reader) else return Set()
+  source = modules.source(reader) else return Set()
   var found = Set<Text>()
   for (name, object, whole) in reads_at_load(source.tree, source.names) {
     // A package only gets a submodule as an attribute once that has finished loading.
-    if [object, whole].any(id => @modules.behind(reader, source, id).has_any(cycle)) {
+    if [object, whole].any(id => modules.behind(reader, source, id).has_any(cycle)) {
       found.add(name)
     }
   }
 
-  if found.is_empty() or @is_caught(reader) { found } else { Set() }
+  if found.is_empty() or @is_caught(edit modules, reader) { found } else { Set() }
 }
 
 fn reads_at_load(tree: Tree, names: Names) -> List<(Text, Id, Id)> {
@@ -68,19 +65,21 @@ fn reads_at_load(tree: Tree, names: Names) -> List<(Text, Id, Id)> {
 }
 
 // Says whether any file catches the errors of loading this one, even through others.
-fn Cycles.is_caught(edit self, reader: Size) -> Bool {
-  catchers = effects.catching_words.flat_map(word => @modules.project.files_naming(word))
-  loaders = @loaders_of(reader, catchers.flat_map(file => @loads_of(file).guarded.keys()))
-  catchers.any(
-    file => @loads_of(file).guarded.has_any(loaders) and @caught_by(file).has_any(loaders)
-  )
+fn Cycles.is_caught(edit self, edit modules: Modules, reader: Size) -> Bool {
+  catchers = effects.catching_words.flat_map(word => modules.project.files_naming(word))
+  guarded = catchers.flat_map(file => @loads_of(modules, file).guarded.keys())
+  loaders = @loaders_of(modules, reader, guarded)
+  catchers.any(file => {
+    @loads_of(modules, file).guarded.has_any(loaders)
+      and @caught_by(edit modules, file).has_any(loaders)
+  })
 }
 
 // Returns the reader, and the files that lead to it, of all those that these load.
-fn Cycles.loaders_of(edit self, reader: Size, starts: [Size]) -> Set<Size> {
+fn Cycles.loaders_of(edit self, modules: Modules, reader: Size, starts: [Size]) -> Set<Size> {
   var importers = Map<Size, List<Size>>()
   _ = reached(starts, file => {
-    next = @loads_of(file).at_once.keys()
+    next = @loads_of(modules, file).at_once.keys()
     for loaded in next { importers.get_or_insert(loaded, []).push(file) }
     next
   })
@@ -98,9 +97,9 @@ fn reached(starts: [Size], next: fn(Size) -> List<Size>) -> Set<Size> {
   files
 }
 
-fn Cycles.loads_of(edit self, file: Size) -> Frozen<Loads> {
+fn Cycles.loads_of(edit self, modules: Modules, file: Size) -> Frozen<Loads> {
   if not @loads.has(file) {
-    @loads[file] = Frozen.of(@loads_in(@modules.file(file).contents, file))
+    @loads[file] = Frozen.of(loads_in(modules.paths, modules.file(file).contents, file))
   }
 
   @loads[file]
@@ -108,10 +107,10 @@ fn Cycles.loads_of(edit self, file: Size) -> Frozen<Loads> {
 
 // A function's import may run at once if it's guarded, or if the file calls one of its own
 // definitions as it loads.
-fn Cycles.loads_in(self, text: [u8], file: Size) -> Loads {
+fn loads_in(paths: Paths, text: [u8], file: Size) -> Loads {
   var loads = Loads {}, defined = Set<List<u8>>()
   outline.each_statement(text, statement => {
-    loaded = imports_in(statement).flat_map(wanted => @modules.paths.loads(wanted, file))
+    loaded = imports_in(statement).flat_map(wanted => paths.loads(wanted, file))
     if statement.is_guarded { loads.guarded.extend(loaded) }
     if statement.owner is :function { return loads.in_functions.extend(loaded) }
 
@@ -169,9 +168,9 @@ fn spelled(tokens: [outline.Token]) -> Text {
 }
 
 // Each guard counts in a file that can't be parsed.
-fn Cycles.caught_by(edit self, file: Size) -> Set<Size> {
-  loads = @loads_of(file)
-  source = @modules.source(file) else return loads.guarded
+fn Cycles.caught_by(edit self, edit modules: Modules, file: Size) -> Set<Size> {
+  loads = @loads_of(modules, file)
+  source = modules.source(file) else return loads.guarded
   if not @caught.has(file) {
     var found = Set<Size>()
     for id: Id, node in source.tree.nodes {
@@ -179,7 +178,7 @@ fn Cycles.caught_by(edit self, file: Size) -> Set<Size> {
       if not is_call and not source.tree.is_import(id) { continue }
       if not effects.expects_missing_name(source.tree, id) { continue }
 
-      found.add_all(@loads_in(source.tree.slice(node.span), file).at_once)
+      found.add_all(loads_in(modules.paths, source.tree.slice(node.span), file).at_once)
       if is_call and source.names.runs_at_load(source.tree, id) {
         found.add_all(loads.in_functions)
       }

@@ -1,9 +1,11 @@
 import ./whole/samples
 
 fn early_reads_beside(names: Str) -> List<Text> {
-  var cycles =
-    Cycles(samples.project_of("--- a/views.py\nimport names\nnames.LIMIT\n--- a/names.py\n{names}"))
-  cycles.early_reads(0).keys()
+  var cycles = Cycles()
+  var modules = Modules(
+    samples.project_of("--- a/views.py\nimport names\nnames.LIMIT\n--- a/names.py\n{names}")
+  )
+  cycles.early_reads(edit modules, 0).keys()
 }
 
 test "a file that can't be parsed may be in a cycle, and is taken to catch what it tries" {

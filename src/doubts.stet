@@ -5,42 +5,42 @@ import ./checks { Doubts }
 import ./imports
 import ./modules { Modules, Source }
 import ./names { Names }
-import ./project { Project }
+import ./paths { Import }
 import ./stores
 import ./switches { Switches }
 import ./tree { Id, Tree, root }
-import ./paths { Import }
 import ./words
 
 pub type DoubtFinder {
   switches: Frozen<Switches>,
-  modules: Modules,
   likely_names: Map<Size, Set<List<u8>>> = Map(),
   assigned: Map<Size, Map<Text, List<Assignment>>> = Map(),
 }
 
-pub fn DoubtFinder.new(
-  take project: Frozen<Project>,
-  take switches: Frozen<Switches>,
-) -> DoubtFinder {
-  DoubtFinder { switches, modules: Modules(project) }
-}
+pub fn DoubtFinder.new(take switches: Frozen<Switches>) -> DoubtFinder { DoubtFinder { switches } }
 
-pub fn DoubtFinder.update(edit self, file: Size, patched: Str) {
-  if @modules.update(file, patched) == :unchanged { return }
+// For a file that has changed.
+pub fn DoubtFinder.forget(edit self, file: Size) {
   @likely_names.swap_remove(file)
   @assigned.swap_remove(file)
 }
 
 // This looks beyond the checks, since a rewrite may bring a constant into one.
-pub fn DoubtFinder.about(edit self, file: Size, tree: Tree, names: Names) -> Doubts {
+pub fn DoubtFinder.about(
+  edit self,
+  edit modules: Modules,
+  file: Size,
+  tree: Tree,
+  names: Names,
+) -> Doubts {
   if @switches.forms.all(form => form.slot == :attribute) { return Doubts {} }
 
-  replaced = own_constants(file, tree, names, @switches)
-    .filter(constant => { @is_set_by_star(constant) or @is_set_as_attribute(constant) })
+  replaced = own_constants(file, tree, names, @switches).filter(constant => {
+    @is_set_by_star(edit modules, constant) or @is_set_as_attribute(edit modules, constant)
+  })
 
   Doubts {
-    misnamed: namesakes(tree, @switches).filter(name => @is_misnamed(name)),
+    misnamed: namesakes(tree, @switches).filter(name => @is_misnamed(edit modules, name)),
     replaced: Set.of(replaced.map(constant => constant.name)),
   }
 }
@@ -51,10 +51,10 @@ fn namesakes(tree: Tree, switches: Switches) -> Set<Text> {
   Set.of(constants.map(id => id.text)).filter(name => switches.by_name.has(name))
 }
 
-fn DoubtFinder.files_assigning(edit self, name: Str) -> List<Size> {
-  @modules.project.files_naming(name).filter(file => {
+fn DoubtFinder.files_assigning(edit self, modules: Modules, name: Str) -> List<Size> {
+  modules.project.files_naming(name).filter(file => {
     @likely_names
-      .get_or_insert_by(file, () => assignments.likely_names(@modules.file(file).contents))
+      .get_or_insert_by(file, () => assignments.likely_names(modules.file(file).contents))
       .has(name.bytes)
   })
 }
@@ -89,7 +89,7 @@ fn lesser(a: Share, b: Share) -> Share {
 }
 
 // Goes by names alone, through those that each value reads.
-fn DoubtFinder.is_misnamed(edit self, name: Str) -> Bool {
+fn DoubtFinder.is_misnamed(edit self, edit modules: Modules, name: Str) -> Bool {
   wanted = copy @switches.by_name[name].value
   var parts = Set.of([Part { text: name, is_name: true, share: :whole }]), at = 0
   while at < parts.size {
@@ -103,7 +103,7 @@ fn DoubtFinder.is_misnamed(edit self, name: Str) -> Bool {
     }
 
     // A constant with no string, such as an enum's `auto()`, is the switch of its own name.
-    more = @parts_assigned_to(text) else return true
+    more = @parts_assigned_to(edit modules, text) else return true
     if more.is_empty() and share == :whole and checks.is_constant_name(text) and not is_listed {
       return true
     }
@@ -115,10 +115,10 @@ fn DoubtFinder.is_misnamed(edit self, name: Str) -> Bool {
 }
 
 // Returns none if a file that can't be parsed may assign it.
-fn DoubtFinder.parts_assigned_to(edit self, name: Str) -> List<Part>? {
+fn DoubtFinder.parts_assigned_to(edit self, edit modules: Modules, name: Str) -> List<Part>? {
   var parts = List<Part>()
-  for file in @files_assigning(name) {
-    source = try @modules.source(file)
+  for file in @files_assigning(modules, name) {
+    source = try modules.source(file)
     for assignment in @assignments_in(file, source, name) {
       if assignment.value is some(value) {
         parts += parts_of(source.tree, source.names, value, :whole)
@@ -189,21 +189,21 @@ fn Own.is_changed_by(self, tree: Tree, value: Id?) -> Bool {
 }
 
 // A `*` from outside the folder may give any name, even through the folder's own modules.
-fn DoubtFinder.is_set_by_star(edit self, constant: Own) -> Bool {
+fn DoubtFinder.is_set_by_star(edit self, edit modules: Modules, constant: Own) -> Bool {
   var stars = Set.of(constant.later_stars.map(module => (constant.file, module))), at = 0
   while at < stars.size {
     (importer, module) = copy stars.key_at(at)
     at += 1
-    targets = @modules.paths.targets(Import { module }, importer)
-    found = targets.in_folder.map(target => @modules.paths.files_of(target.module))
+    targets = modules.paths.targets(Import { module }, importer)
+    found = targets.in_folder.map(target => modules.paths.files_of(target.module))
     if targets.may_be_library or found.any(files => files.is_empty()) { return true }
 
     for file in found.flat_map(files => files) {
-      text = @modules.file(file).contents
+      text = modules.file(file).contents
       may_give = words.comes_after(text, "import", "*") or text.contains(constant.name)
       if file == constant.file or not may_give { continue }
 
-      source = @modules.source(file) else return true
+      source = modules.source(file) else return true
       if not imports.exports(source.tree, source.names).may_have(constant.name) { continue }
       if constant.differs_in(source) { return true }
       stars.extend(imports.stars(source.names).map(star => (file, module_of(source.tree, star))))
@@ -220,14 +220,14 @@ fn Own.differs_in(self, other: Source) -> Bool {
   bindings.any(binding => @is_changed_by(other.tree, stores.value_given(other.tree, binding)))
 }
 
-fn DoubtFinder.is_set_as_attribute(edit self, constant: Own) -> Bool {
-  @files_assigning(constant.name).any(file => {
-    source = @modules.source(file) else return @modules.named_by(file).has(constant.file)
+fn DoubtFinder.is_set_as_attribute(edit self, edit modules: Modules, constant: Own) -> Bool {
+  @files_assigning(modules, constant.name).any(file => {
+    source = modules.source(file) else return modules.named_by(file).has(constant.file)
     @assignments_in(file, source, constant.name).any(assignment => {
       owner = assignment.owner else return false
       owners = match owner {
-        :object(id) => @modules.behind(file, source, id)
-        :module(path) => @modules.meant_by(file, [path])
+        :object(id) => modules.behind(file, source, id)
+        :module(path) => modules.meant_by(file, [path])
       }
 
       owners.has(constant.file) and constant.is_changed_by(source.tree, assignment.value)

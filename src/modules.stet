@@ -12,22 +12,6 @@ import ./sieve
 import ./tree { Id, Tree }
 import ./words
 
-// Returns the names that may be looked up in each file. That's only complete for those `wanted`.
-pub fn looked_into(project: Frozen<Project>, wanted: [Size]) -> Map<Size, Set<Pattern>> {
-  var modules = Modules(project), found = Map<Size, Set<Pattern>>()
-  names = Heirs(project, wanted.flat_map(at => modules.names_of(at)), :same).names
-  naming = Set.of(names.keys().flat_map(name => project.files_naming(name.utf8_lossy())))
-  for at in project.files_with_lookups {
-    if naming.has(at) and sieve.may_look_into(project.files[at].contents, names) {
-      for (module, pattern) in modules.lookups_by(at) {
-        found.get_or_insert(module, Set()).add(pattern)
-      }
-    }
-  }
-
-  found
-}
-
 pub data Source { tree: Tree, names: Names }
 
 // Parsing is slow, so a file is only parsed once a question needs it.
@@ -56,6 +40,20 @@ pub fn Modules.update(edit self, at: Size, text: Str) -> Change {
 }
 
 pub fn Modules.file(self, at: Size) -> read File { @patched.get(at) else @project.files[at] }
+
+// Returns the names that may be looked up in each file. That's only complete for those `wanted`.
+pub fn Modules.looked_into(edit self, wanted: [Size]) -> Map<Size, Set<Pattern>> {
+  var found = Map<Size, Set<Pattern>>()
+  names = Heirs(@project, wanted.flat_map(at => @names_of(at)), :same).names
+  naming = Set.of(names.keys().flat_map(name => @project.files_naming(name.utf8_lossy())))
+  for at in copy @project.files_with_lookups {
+    if naming.has(at) and sieve.may_look_into(@project.files[at].contents, names) {
+      for (module, pattern) in @lookups_by(at) { found.get_or_insert(module, Set()).add(pattern) }
+    }
+  }
+
+  found
+}
 
 // Returns the names of a file's module and of its packages.
 fn Modules.names_of(self, at: Size) -> List<Text> {

@@ -2,6 +2,7 @@
 import ./constants { Constants }
 import ./coverage { Coverage }
 import ./doubts { DoubtFinder }
+import ./modules { Modules }
 import ./patch
 import ./privacy { Place }
 import ./project { File, Project }
@@ -51,9 +52,11 @@ pub fn Report.new(
     }
   }
 
-  var constants = Constants(project, switches), finder = DoubtFinder(project, switches)
+  var constants = Constants(project, switches)
+  var modules = Modules(project)
+  var finder = DoubtFinder(switches)
   for at, outcome in found.outcomes {
-    if outcome is :retired(retired) { finder.update(at, retired.text) }
+    if outcome is :retired(retired) { _ = modules.update(at, retired.text) }
   }
 
   for at in Set.of(files + found.outcomes.keys() + found.left_behind.keys()).keys().sorted() {
@@ -65,7 +68,16 @@ pub fn Report.new(
       left = found.left_behind.get(at) else []
       report.add_survey(
         file.name,
-        () => retire.survey(at, file.contents, switches, given, left, edit constants, edit finder),
+        () => retire.survey(
+          at,
+          file.contents,
+          switches,
+          given,
+          left,
+          edit constants,
+          edit modules,
+          edit finder,
+        ),
       )
     }
   }

@@ -6,7 +6,7 @@ import ./cycles { Cycles }
 import ./doubts { DoubtFinder }
 import ./draft { Draft }
 import ./lookups { Pattern }
-import ./modules
+import ./modules { Modules }
 import ./names { Names }
 import ./notes
 import ./project { Project }
@@ -19,6 +19,7 @@ import ./whole/advice { Advice }
 
 // What the folder's files define, as far as anything has asked.
 pub data Definitions {
+  modules: Modules,
   constants: Constants,
   properties: PropertyFinder,
   doubts: DoubtFinder,
@@ -28,12 +29,14 @@ pub data Definitions {
 
 pub fn Definitions.new(project: Frozen<Project>, switches: Frozen<Switches>) -> Definitions {
   constants = Constants(project, switches)
-  looked_up = modules.looked_into(project, constants.holders.keys())
+  var modules = Modules(project)
+  looked_up = modules.looked_into(constants.holders.keys())
   Definitions {
+    modules,
     constants,
     properties: PropertyFinder(project),
-    doubts: DoubtFinder(project, switches),
-    cycles: Cycles(project),
+    doubts: DoubtFinder(switches),
+    cycles: Cycles(),
     looked_up,
   }
 }
@@ -41,15 +44,23 @@ pub fn Definitions.new(project: Frozen<Project>, switches: Frozen<Switches>) -> 
 // Records what a file has once it's patched.
 pub fn Definitions.update(edit self, at: Size, retired: Retired) {
   @properties.update(at, retired.properties)
-  @doubts.update(at, retired.text)
-  @cycles.update(at, retired.text)
+  change = @modules.update(at, retired.text)
+  if change == :unchanged { return }
+
+  @doubts.forget(at)
+  @cycles.forget(at, change)
+}
+
+// Returns the attributes that count as calls when this file reads them as it loads.
+pub fn Definitions.early_reads(edit self, file: Size) -> Set<Text> {
+  @cycles.early_reads(edit @modules, file)
 }
 
 // Tells a job what the folder now says about its file.
 fn Definitions.inform(edit self, edit job: Job, tree: Tree, names: Names) {
   job.elsewhere = @properties.read_by(tree, job.place.file)
-  job.early_reads = @cycles.early_reads(job.place.file)
-  job.doubts = @doubts.about(job.place.file, tree, names)
+  job.early_reads = @early_reads(job.place.file)
+  job.doubts = @doubts.about(edit @modules, job.place.file, tree, names)
 }
 
 // The line is in the file as it was read.
@@ -125,13 +136,14 @@ pub fn survey(
   given: Advice,
   left_behind: [notes.Note],
   edit constants: Constants,
+  edit modules: Modules,
   edit finder: DoubtFinder,
 ) -> List<Decision> {
   tree = tree_of(source_of(contents))
   names = Names(tree)
   keys = Keys {
     followed: advice.by_node(tree, Draft(tree.source), given.keys),
-    doubts: finder.about(at, tree, names),
+    doubts: finder.about(edit modules, at, tree, names),
   }
 
   by_line(notes.uncovered(tree, names, keys, switches, edit constants) + left_behind, tree.source)

@@ -24,8 +24,10 @@ test "a file is skipped if a comment would move to where it names the file's enc
 fn surveyed(contents: [u8]) -> List<Text> {
   switches = Frozen.of(Switches.parse(examples.list))
   project = samples.project_of("--- shop.py\n--- names.py\nKEY = 'off'")
-  var known = Constants(project, switches), finder = DoubtFinder(project, switches)
-  survey(0, contents, switches.value, Advice {}, [], edit known, edit finder)
+  var known = Constants(project, switches)
+  var modules = Modules(project)
+  var finder = DoubtFinder(switches)
+  survey(0, contents, switches.value, Advice {}, [], edit known, edit modules, edit finder)
     .map(decision => "{decision.line}: {decision.message}")
 }
 

@@ -9,6 +9,7 @@ part uses
 import ../checks
 import ../draft { Draft }
 import ../lookups { Pattern }
+import ../paths { Import, Paths }
 import ../privacy
 import ../project { Project }
 import ../properties
@@ -17,7 +18,6 @@ import ../sieve
 import ../switches { Switches }
 import ../tree { Tree }
 import ../words
-import ../paths { Import, Paths }
 import ./summary { Class, Definition, DottedName, Hints, Local, Reference, Startup, Summary }
 
 // A variable of one of the files.
@@ -34,6 +34,9 @@ pub type Holders = List<Name>
 pub type Folder {
   pub readonly project: Frozen<Project>,
   pub readonly switches: Frozen<Switches>,
+
+  // These go with the view, which only hears of a step's changes once all its files are done. The
+  // definitions hear of each at once, so they have their own.
   pub readonly paths: Paths,
   pub readonly uncovered: Set<Size>,  // the files that --only leaves as they are
   pub definitions: Definitions,
@@ -63,12 +66,13 @@ pub fn Folder.new(
   take switches: Frozen<Switches>,
   take uncovered: Set<Size> = Set(),
 ) -> Folder {
+  definitions = Definitions(project, switches)
   Folder {
     project,
     switches,
-    paths: Paths(project),
+    paths: definitions.modules.paths,
     uncovered,
-    definitions: Definitions(project, switches),
+    definitions,
     fetchers: fetchers(project),
   }
 }

@@ -94,6 +94,6 @@ fn Folder.true_holders(edit self, file: Size, locals: [Local]) -> Holders {
 
 // Says whether reading any of these attributes counts as a call, as this file loads.
 pub fn Folder.is_any_busy(edit self, file: Size, reads: Set<properties.Name>) -> Bool {
-  reads.any(attribute => @definitions.cycles.early_reads(file).has(attribute.text))
+  reads.any(attribute => @definitions.early_reads(file).has(attribute.text))
     or @definitions.properties.is_any_busy(reads)
 }

@@ -1,8 +1,8 @@
 // Says what an import loads, and whether the program could tell if it didn't.
 import ../effects
+import ../paths { Import }
 import ../words
 import ./folder { Folder, Name, Use }
-import ../paths { Import }
 import ./summary { Reference }
 
 fn import_of(edit code: Folder, use: Use) -> Import? {

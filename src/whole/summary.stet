@@ -11,6 +11,7 @@ import ../effects { Effects }
 import ../imports { Exports }
 import ../lookups { Pattern }
 import ../names { Names, Variable }
+import ../paths { Import }
 import ../privacy
 import ../properties { Properties }
 import ../stores
@@ -18,7 +19,6 @@ import ../switches { Switches }
 import ../tree { Id, Tree, root }
 import ../words
 import ./advice { Site }
-import ../paths { Import }
 
 // A variable of this file. The scope is where its class or function starts, or none at the top.
 pub data Local { scope: Size? = none, name: Text }
