@@ -1,7 +1,7 @@
 // Says which of a file's constants may stand for another switch than they seem to. That goes by the
 // folder as it's patched so far, since a second run would.
-import ./assignments { Assignment }
 import ./checks { Doubts }
+import ./constants/assignments { Assignment }
 import ./imports
 import ./modules { Modules, Source }
 import ./names { Names }

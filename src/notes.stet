@@ -1,6 +1,6 @@
 // Finds what's left for a person to decide, once a file has been rewritten.
 import ./checks
-import ./constants { Constants }
+import ./constants/candidates { Candidates }
 import ./names { Names }
 import ./rewrite { Round }
 import ./switches { Switches }
@@ -10,8 +10,8 @@ import ./words
 // The offset is in the file as it was read.
 pub data Note { offset: Size, message: Text }
 
-pub fn leftovers(round: Round, switches: Switches, edit constants: Constants) -> List<Note> {
-  var found = switch_uses(round.tree, round.names, round.keys, switches, edit constants, name => {
+pub fn leftovers(round: Round, switches: Switches, edit candidates: Candidates) -> List<Note> {
+  var found = switch_uses(round.tree, round.names, round.keys, switches, edit candidates, name => {
     "this check of {name} can't be replaced safely"
   })
 
@@ -31,9 +31,9 @@ pub fn uncovered(
   names: Names,
   followed: checks.Keys,
   switches: Switches,
-  edit constants: Constants,
+  edit candidates: Candidates,
 ) -> List<Note> {
-  switch_uses(tree, names, followed, switches, edit constants, name => {
+  switch_uses(tree, names, followed, switches, edit candidates, name => {
     "{name} is still checked here, outside --only"
   })
 }
@@ -51,7 +51,7 @@ fn switch_uses(
   names: Names,
   followed: checks.Keys,
   switches: Switches,
-  edit constants: Constants,
+  edit candidates: Candidates,
   describe_listed: fn(Str) -> Text,
 ) -> List<Note> {
   named = switches.by_name.keys().filter(name => words.mentions(tree.source, name))
@@ -67,7 +67,7 @@ fn switch_uses(
       } else if name is some(switch) and switches.by_name.has(switch) {
         found.push(Note { offset, message: describe_listed(switch) })
       } else if checks.has_capitals(tree, check) {
-        for switch in constants.switches_for(tree, names, check.key) {
+        for switch in candidates.switches_for(tree, names, check.key) {
           found.push(Note { offset, message: "this may check {switch}" })
         }
       }

@@ -1,5 +1,5 @@
 // Retires the switches in a whole project.
-import ./constants { Constants }
+import ./constants/candidates { Candidates }
 import ./coverage { Coverage }
 import ./doubts { DoubtFinder }
 import ./modules { Modules }
@@ -52,7 +52,7 @@ pub fn Report.new(
     }
   }
 
-  var constants = Constants(project, switches)
+  var candidates = Candidates(project, switches)
   var modules = Modules(project)
   var finder = DoubtFinder(switches)
   for at, outcome in found.outcomes {
@@ -74,7 +74,7 @@ pub fn Report.new(
           switches,
           given,
           left,
-          edit constants,
+          edit candidates,
           edit modules,
           edit finder,
         ),

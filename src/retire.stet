@@ -1,7 +1,7 @@
 // Retires the switches in one file.
 import ./audit
 import ./checks { Keys }
-import ./constants { Constants }
+import ./constants/candidates { Candidates }
 import ./cycles { Cycles }
 import ./doubts { DoubtFinder }
 import ./draft { Draft }
@@ -20,7 +20,7 @@ import ./whole/advice { Advice }
 // What the folder's files define, as far as anything has asked.
 pub data Definitions {
   modules: Modules,
-  constants: Constants,
+  candidates: Candidates,
   properties: PropertyFinder,
   doubts: DoubtFinder,
   cycles: Cycles,
@@ -28,12 +28,12 @@ pub data Definitions {
 }
 
 pub fn Definitions.new(project: Frozen<Project>, switches: Frozen<Switches>) -> Definitions {
-  constants = Constants(project, switches)
+  candidates = Candidates(project, switches)
   var modules = Modules(project)
-  looked_up = modules.looked_into(constants.holders.keys())
+  looked_up = modules.looked_into(candidates.holders.keys())
   Definitions {
     modules,
-    constants,
+    candidates,
     properties: PropertyFinder(project),
     doubts: DoubtFinder(switches),
     cycles: Cycles(),
@@ -135,7 +135,7 @@ pub fn survey(
   switches: Switches,
   given: Advice,
   left_behind: [notes.Note],
-  edit constants: Constants,
+  edit candidates: Candidates,
   edit modules: Modules,
   edit finder: DoubtFinder,
 ) -> List<Decision> {
@@ -146,7 +146,7 @@ pub fn survey(
     doubts: finder.about(edit modules, at, tree, names),
   }
 
-  by_line(notes.uncovered(tree, names, keys, switches, edit constants) + left_behind, tree.source)
+  by_line(notes.uncovered(tree, names, keys, switches, edit candidates) + left_behind, tree.source)
 }
 
 pub fn file(source: Str, take job: Job, edit definitions: Definitions) -> Retired {
@@ -221,7 +221,7 @@ fn finish(take progress: Progress, edit definitions: Definitions) -> Retired {
   Retired {
     text: frame.for_file(round.draft.text),
     decisions: by_line(
-      notes.leftovers(round, round.job.switches, edit definitions.constants),
+      notes.leftovers(round, round.job.switches, edit definitions.candidates),
       original.source,
     ),
     properties: Properties.of_file(round.tree),

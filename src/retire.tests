@@ -24,7 +24,7 @@ test "a file is skipped if a comment would move to where it names the file's enc
 fn surveyed(contents: [u8]) -> List<Text> {
   switches = Frozen.of(Switches.parse(examples.list))
   project = samples.project_of("--- shop.py\n--- names.py\nKEY = 'off'")
-  var known = Constants(project, switches)
+  var known = Candidates(project, switches)
   var modules = Modules(project)
   var finder = DoubtFinder(switches)
   survey(0, contents, switches.value, Advice {}, [], edit known, edit modules, edit finder)

@@ -207,7 +207,7 @@ fn Run.rewrite(edit self, file: Size) -> Bool {
 
 fn Run.job(edit self, file: Size, given: Advice) -> Job {
   var place = Place { project: @folder.project, file }
-  if given != Advice {} or @folder.definitions.constants.holders.has(file) {
+  if given != Advice {} or @folder.definitions.candidates.holders.has(file) {
     place.looked_up = @folder.looked_up(file)
 
     // The rules for one file would remove these by themselves.

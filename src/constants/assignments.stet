@@ -1,10 +1,19 @@
-// Finds where a file gives a name a value, in any way that spells the name out.
-import ./checks
-import ./names { Names }
-import ./outline
-import ./stores
-import ./tree { Id, Tree }
-import ./words
+// Finds where a file gives a name a value. There are two searches:
+// - `at` finds every way that spells the name out, even a keyword, a mock or a property. It's asked
+//   before a check is retired, when missing one would give the check a wrong value.
+// - `plain_at` only finds a variable or an attribute that's assigned. It's asked about a check that
+//   stays, to name the switches that it may be of.
+//
+// Parsing is slow, so each has a quick look at a file's text, to say whether it's worth parsing.
+// That's `likely_names` for the first, and `likely_aliases` for the second.
+import ../checks
+import ../names { Names }
+import ../outline
+import ../stores
+import ../tree { Id, Tree }
+import ../words
+
+// Every assignment
 
 pub data Assignment {
   name: Text,
@@ -90,6 +99,54 @@ pub fn likely_names(text: [u8]) -> Set<List<u8>> {
         words.each_in(token.text, word => { found.add(word) })
       }
     }
+  })
+
+  found
+}
+
+// Plain assignments
+
+pub data PlainAssignment {
+  name: Text,
+  constants: List<Id>,  // those that may be all of the name's value
+  strings: List<Text>,  // the whole strings anywhere in the assignment's value
+}
+
+pub fn plain_at(tree: Tree, names: Names, id: Id) -> PlainAssignment? {
+  if id.role != :target or id.kind is not :identifier | :attribute { return none }
+
+  choices = stores.value_given(tree, id).map(given => tree.choices(given)) else []
+  PlainAssignment {
+    name: id.text,
+    constants: choices.filter(value => checks.is_constant(tree, names, value)),
+    strings: assigned_strings(tree, id),
+  }
+}
+
+fn assigned_strings(tree: Tree, target: Id) -> List<Text> {
+  assignment = stores.binder(tree, target)
+  if assignment.kind is not :assignment | :augmented_assignment | :walrus { return [] }
+
+  value = tree.first(assignment, :operand) else return []
+  tree.descendants(value).filter_map(id => {
+    is_fragment = id.parent.kind == :f_string and id.parent.children.size > 1
+    if id.value is some(:string(text)) and not is_fragment { text } else { none }
+  })
+}
+
+// Returns each name that a text sets to a constant, and perhaps others, without parsing it. A file
+// that sets a name to a switch needs no such look, as it has the switch's name.
+pub fn likely_aliases(text: [u8]) -> Set<List<u8>> {
+  var found = Set<List<u8>>()
+  outline.each_statement(text, statement => {
+    tokens = statement.tokens
+    constant = tokens.find_last_where(
+      token => token.is_word() and checks.is_constant_name(token.text.utf8_lossy())
+    ) else return
+    equals = tokens[..constant].find_last_where(
+      token => token.text == ":=" or token.text == "=" and not token.is_nested
+    ) else return
+    for token in tokens[..equals] { found.add(token.text) }
   })
 
   found

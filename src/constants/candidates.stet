@@ -1,15 +1,14 @@
-// Works out which listed switches a constant may stand for, going by its name in the whole folder.
-// Parsing is slow, so a file is only parsed once a check asks about a name that it may define.
-import ./checks
-import ./names { Names }
-import ./outline
-import ./project { Project }
-import ./stores
-import ./switches { Switches }
-import ./tree { Id, Tree }
-import ./words
+// Works out which listed switches a constant may stand for, for the decision `this may check`. That
+// goes by its name, in the whole folder as it was read, and never changes the patch. Parsing is
+// slow, so a file is only parsed once a check asks about a name that it may define.
+import ../names { Names }
+import ../project { Project }
+import ../switches { Switches }
+import ../tree { Id, Tree }
+import ../words
+import ./assignments
 
-pub type Constants {
+pub type Candidates {
   project: Frozen<Project>,
   switches: Frozen<Switches>,
   pub readonly holders: Set<Size>,          // the files that name a listed switch
@@ -21,13 +20,16 @@ pub type Constants {
   parsed: Set<Size> = Set(),
 }
 
-pub fn Constants.new(take project: Frozen<Project>, take switches: Frozen<Switches>) -> Constants {
+pub fn Candidates.new(
+  take project: Frozen<Project>,
+  take switches: Frozen<Switches>,
+) -> Candidates {
   holders = Set.of(switches.by_name.keys().flat_map(name => project.files_naming(name)))
-  Constants { project, switches, holders }
+  Candidates { project, switches, holders }
 }
 
 // Returns the listed switches that the constant at this node may stand for, sorted.
-pub fn Constants.switches_for(edit self, tree: Tree, names: Names, constant: Id) -> List<Text> {
+pub fn Candidates.switches_for(edit self, tree: Tree, names: Names, constant: Id) -> List<Text> {
   var known_as = Set.of(leads(tree, names, constant)), found = Set<Text>(), at = 0
   if @switches.by_name.has(constant.text) { found.add(constant.text) }
   while at < known_as.size {
@@ -62,36 +64,21 @@ fn leads(tree: Tree, names: Names, constant: Id) -> List<Lead> {
 
 // Reads each file that may assign a listed switch or a constant to this name, or import something
 // under it.
-fn Constants.look_up(edit self, name: Str) {
+fn Candidates.look_up(edit self, name: Str) {
   if not @asked.add(name) { return }
 
   for at in @project.files_naming(name) {
     contents = @project.files[at].contents
     may_define = @holders.has(at)
-      or @likely_aliases.get_or_insert_by(at, () => likely_aliases(contents)).has(name.bytes)
+      or @likely_aliases
+        .get_or_insert_by(at, () => assignments.likely_aliases(contents))
+        .has(name.bytes)
       or words.comes_after(contents, "as", name)
     if may_define and @parsed.add(at) { @add_file(at) }
   }
 }
 
-// Returns each name that a text sets to a constant, and perhaps others, without parsing it.
-fn likely_aliases(text: [u8]) -> Set<List<u8>> {
-  var found = Set<List<u8>>()
-  outline.each_statement(text, statement => {
-    tokens = statement.tokens
-    constant = tokens.find_last_where(
-      token => token.is_word() and checks.is_constant_name(token.text.utf8_lossy())
-    ) else return
-    equals = tokens[..constant].find_last_where(
-      token => token.text == ":=" or token.text == "=" and not token.is_nested
-    ) else return
-    for token in tokens[..equals] { found.add(token.text) }
-  })
-
-  found
-}
-
-fn Constants.add_file(edit self, at: Size) {
+fn Candidates.add_file(edit self, at: Size) {
   // One that names a switch and isn't valid Python is reported as skipped.
   tree = @project.files[at].parse() else return
   names = Names(tree)
@@ -100,28 +87,14 @@ fn Constants.add_file(edit self, at: Size) {
     if node.kind == :imported_name and is_importable {
       (original, some(alias)) = node.text.cut_text(" as ") else continue
       @originals.get_or_insert(alias, Set()).add(original)
-    } else if node.role == :target and node.kind is :identifier | :attribute {
-      for value in stores.value_given(tree, id).map(given => tree.choices(given)) else [] {
-        if checks.is_constant(tree, names, value) {
-          @aliases.get_or_insert(node.text, Set()).extend(leads(tree, names, value))
-        }
+    } else if assignments.plain_at(tree, names, id) is some(plain) {
+      for constant in plain.constants {
+        @aliases.get_or_insert(plain.name, Set()).extend(leads(tree, names, constant))
       }
 
-      for text in assigned_strings(tree, id) {
-        if @switches.by_name.has(text) { @assigned.get_or_insert(node.text, Set()).add(text) }
+      for text in plain.strings {
+        if @switches.by_name.has(text) { @assigned.get_or_insert(plain.name, Set()).add(text) }
       }
     }
   }
-}
-
-// Returns the whole strings in the value of the assignment that has this target.
-fn assigned_strings(tree: Tree, target: Id) -> List<Text> {
-  assignment = stores.binder(tree, target)
-  if assignment.kind is not :assignment | :augmented_assignment | :walrus { return [] }
-
-  value = tree.first(assignment, :operand) else return []
-  tree.descendants(value).filter_map(id => {
-    is_fragment = id.parent.kind == :f_string and id.parent.children.size > 1
-    if id.value is some(:string(text)) and not is_fragment { text } else { none }
-  })
 }
