@@ -14,8 +14,8 @@ pub data Keys {
 }
 
 pub data Doubts {
-  misnamed: Set<Text> = Set(),  // Each is a listed switch's name, and may hold another's.
-  replaced: Set<Text> = Set(),  // the file's own top-level ones that another file may set again
+  misnamed: Set<Text> = Set(),    // Each is a listed switch's name, and may hold another's.
+  overridden: Set<Text> = Set(),  // the file's own top-level ones that another file may set again
 }
 
 pub data Check {
@@ -85,7 +85,7 @@ pub fn switch_name(
   is_namesake = switches.by_name.has(key.text) and not keys.doubts.misnamed.has(key.text)
   if key == check.lookup or is_namesake and is_constant(tree, names, key) { return key.text }
 
-  if keys.doubts.replaced.has(key.text) and names.variable(key)?.scope == root { return none }
+  if keys.doubts.overridden.has(key.text) and names.variable(key)?.scope == root { return none }
 
   match keys.followed.get(key) {
     some(:switch(name)) => name

@@ -1,7 +1,7 @@
 // Retires the switches in a whole project.
+import ./constants/assignments { AssignmentFinder }
 import ./constants/candidates { Candidates }
 import ./coverage { Coverage }
-import ./doubts { DoubtFinder }
 import ./modules { Modules }
 import ./patch
 import ./privacy { Place }
@@ -54,7 +54,7 @@ pub fn Report.new(
 
   var candidates = Candidates(project, switches)
   var modules = Modules(project)
-  var finder = DoubtFinder(switches)
+  var finder = AssignmentFinder()
   for at, outcome in found.outcomes {
     if outcome is :retired(retired) { _ = modules.update(at, retired.text) }
   }

@@ -1,9 +1,10 @@
 // Retires the switches in one file.
 import ./audit
 import ./checks { Keys }
+import ./constants
+import ./constants/assignments { AssignmentFinder }
 import ./constants/candidates { Candidates }
 import ./cycles { Cycles }
-import ./doubts { DoubtFinder }
 import ./draft { Draft }
 import ./lookups { Pattern }
 import ./modules { Modules }
@@ -22,7 +23,7 @@ pub data Definitions {
   modules: Modules,
   candidates: Candidates,
   properties: PropertyFinder,
-  doubts: DoubtFinder,
+  assignments: AssignmentFinder,
   cycles: Cycles,
   looked_up: Map<Size, Set<Pattern>>,
 }
@@ -35,7 +36,7 @@ pub fn Definitions.new(project: Frozen<Project>, switches: Frozen<Switches>) -> 
     modules,
     candidates,
     properties: PropertyFinder(project),
-    doubts: DoubtFinder(switches),
+    assignments: AssignmentFinder(),
     cycles: Cycles(),
     looked_up,
   }
@@ -47,7 +48,7 @@ pub fn Definitions.update(edit self, at: Size, retired: Retired) {
   change = @modules.update(at, retired.text)
   if change == :unchanged { return }
 
-  @doubts.forget(at)
+  @assignments.forget(at)
   @cycles.forget(at, change)
 }
 
@@ -58,9 +59,11 @@ pub fn Definitions.early_reads(edit self, file: Size) -> Set<Text> {
 
 // Tells a job what the folder now says about its file.
 fn Definitions.inform(edit self, edit job: Job, tree: Tree, names: Names) {
-  job.elsewhere = @properties.read_by(tree, job.place.file)
-  job.early_reads = @early_reads(job.place.file)
-  job.doubts = @doubts.about(edit @modules, job.place.file, tree, names)
+  file = job.place.file
+  job.elsewhere = @properties.read_by(tree, file)
+  job.early_reads = @early_reads(file)
+  job.doubts =
+    constants.doubts_about(edit @modules, edit @assignments, job.switches, file, tree, names)
 }
 
 // The line is in the file as it was read.
@@ -137,13 +140,13 @@ pub fn survey(
   left_behind: [notes.Note],
   edit candidates: Candidates,
   edit modules: Modules,
-  edit finder: DoubtFinder,
+  edit finder: AssignmentFinder,
 ) -> List<Decision> {
   tree = tree_of(source_of(contents))
   names = Names(tree)
   keys = Keys {
     followed: advice.by_node(tree, Draft(tree.source), given.keys),
-    doubts: finder.about(edit modules, at, tree, names),
+    doubts: constants.doubts_about(edit modules, edit finder, switches, at, tree, names),
   }
 
   by_line(notes.uncovered(tree, names, keys, switches, edit candidates) + left_behind, tree.source)

@@ -26,7 +26,7 @@ fn surveyed(contents: [u8]) -> List<Text> {
   project = samples.project_of("--- shop.py\n--- names.py\nKEY = 'off'")
   var known = Candidates(project, switches)
   var modules = Modules(project)
-  var finder = DoubtFinder(switches)
+  var finder = AssignmentFinder()
   survey(0, contents, switches.value, Advice {}, [], edit known, edit modules, edit finder)
     .map(decision => "{decision.line}: {decision.message}")
 }

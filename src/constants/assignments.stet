@@ -1,16 +1,17 @@
 // Finds where a file gives a name a value. There are two searches:
-// - `at` finds every way that spells the name out, even a keyword, a mock or a property. It's asked
-//   before a check is retired, when missing one would give the check a wrong value.
+// - An `AssignmentFinder` finds every way that spells the name out, even a keyword, a mock or a
+//   property. It's asked before a check is retired, when missing one could give it a wrong value.
 // - `plain_at` only finds a variable or an attribute that's assigned. It's asked about a check that
 //   stays, to name the switches that it may be of.
 //
 // Parsing is slow, so each has a quick look at a file's text, to say whether it's worth parsing.
 // That's `likely_names` for the first, and `likely_aliases` for the second.
 import ../checks
+import ../modules { Modules, Source }
 import ../names { Names }
 import ../outline
 import ../stores
-import ../tree { Id, Tree }
+import ../tree { Id, Tree, root }
 import ../words
 
 // Every assignment
@@ -25,9 +26,47 @@ pub data Assignment {
 
 pub type Owner = object(Id) | module(Text)
 
+// Goes by the folder as it's patched so far, since a second run would.
+pub type AssignmentFinder {
+  likely_names: Map<Size, Set<List<u8>>> = Map(),
+  by_file: Map<Size, Map<Text, List<Assignment>>> = Map(),
+}
+
+pub fn AssignmentFinder.new() -> AssignmentFinder { AssignmentFinder {} }
+
+// For a file that has changed.
+pub fn AssignmentFinder.forget(edit self, file: Size) {
+  @likely_names.swap_remove(file)
+  @by_file.swap_remove(file)
+}
+
+// Returns each file that assigns the name, and perhaps others.
+pub fn AssignmentFinder.files_assigning(edit self, modules: Modules, name: Str) -> List<Size> {
+  modules.project.files_naming(name).filter(file => {
+    @likely_names
+      .get_or_insert_by(file, () => likely_names(modules.file(file).contents))
+      .has(name.bytes)
+  })
+}
+
+pub fn AssignmentFinder.in_file(
+  edit self,
+  file: Size,
+  source: Source,
+  name: Str,
+) -> List<Assignment> {
+  by_name = @by_file.get_or_insert_by(file, () => {
+    source.tree.descendants(root)
+      .filter_map(id => assignment_at(source.tree, source.names, id))
+      .group_by(found => found.name)
+  })
+
+  by_name.get(name) else []
+}
+
 const setters: List<Text> = ["setattr", "patch", "object"]
 
-pub fn at(tree: Tree, names: Names, id: Id) -> Assignment? {
+fn assignment_at(tree: Tree, names: Names, id: Id) -> Assignment? {
   match id.kind {
     :identifier | :attribute if id.role == :target => {
       owner = tree.first(id, :operand).map(object => Owner.object(object))
@@ -80,7 +119,7 @@ fn by_setter(tree: Tree, arguments: [Id]) -> Assignment? {
 }
 
 // Returns each name that a text assigns, and perhaps others, without parsing it.
-pub fn likely_names(text: [u8]) -> Set<List<u8>> {
+fn likely_names(text: [u8]) -> Set<List<u8>> {
   var found = Set<List<u8>>()
   outline.each_statement(text, statement => {
     tokens = statement.tokens

@@ -1,0 +1,112 @@
+// Finds a file's own top-level constants that something else may set again: a later `*` import, or
+// any file that assigns the constant as an attribute of its module.
+import ../checks
+import ../imports
+import ../modules { Modules, Source }
+import ../names { Names }
+import ../paths { Import }
+import ../stores
+import ../switches { Switches }
+import ../tree { Id, Tree, root }
+import ../words
+import ./assignments { AssignmentFinder }
+
+pub fn overridden(
+  edit modules: Modules,
+  edit finder: AssignmentFinder,
+  switches: Switches,
+  file: Size,
+  tree: Tree,
+  names: Names,
+) -> Set<Text> {
+  found = own_constants(file, tree, names, switches).filter(constant => {
+    is_set_by_star(edit modules, constant)
+      or is_set_as_attribute(edit modules, edit finder, constant)
+  })
+
+  Set.of(found.map(constant => constant.name))
+}
+
+// A top-level constant that its own file sets to a listed switch's name.
+type Own {
+  file: Size,
+  name: Text,
+  switch: Text,
+  later_stars: List<Text>,  // the modules whose `*` may be the last to set it
+}
+
+// A rewrite may leave any one of a constant's assignments, and any one string in that.
+fn own_constants(file: Size, tree: Tree, names: Names, switches: Switches) -> List<Own> {
+  var found = List<Own>()
+  for (scope, name), variable in names.variables {
+    if scope != root or not checks.is_constant_name(name) or variable.reads.is_empty() { continue }
+
+    for binding in variable.bindings {
+      value = stores.assigned_value(tree, binding) else continue
+      stars = imports.stars(names).filter(star => star > binding or binding.parent.parent != root)
+      later_stars = stars.map(star => module_of(tree, star))
+      for id in tree.descendants(value) {
+        if id.value is some(:string(switch)) and switches.by_name.has(switch) {
+          found.push(Own { file, name, switch, later_stars })
+        }
+      }
+    }
+  }
+
+  found
+}
+
+fn Own.is_changed_by(self, tree: Tree, value: Id?) -> Bool {
+  not (value is some(id) and id.value == :string(@switch))
+}
+
+// A `*` from outside the folder may give any name, even through the folder's own modules.
+fn is_set_by_star(edit modules: Modules, constant: Own) -> Bool {
+  var stars = Set.of(constant.later_stars.map(module => (constant.file, module))), at = 0
+  while at < stars.size {
+    (importer, module) = copy stars.key_at(at)
+    at += 1
+    targets = modules.paths.targets(Import { module }, importer)
+    found = targets.in_folder.map(target => modules.paths.files_of(target.module))
+    if targets.may_be_library or found.any(files => files.is_empty()) { return true }
+
+    for file in found.flat_map(files => files) {
+      text = modules.file(file).contents
+      may_give = words.comes_after(text, "import", "*") or text.contains(constant.name)
+      if file == constant.file or not may_give { continue }
+
+      source = modules.source(file) else return true
+      if not imports.exports(source.tree, source.names).may_have(constant.name) { continue }
+      if constant.differs_in(source) { return true }
+      stars.extend(imports.stars(source.names).map(star => (file, module_of(source.tree, star))))
+    }
+  }
+
+  false
+}
+
+fn module_of(tree: Tree, star: Id) -> Text { star.parent.text }
+
+fn Own.differs_in(self, other: Source) -> Bool {
+  bindings = other.names.variables.get((root, @name))?.bindings else []
+  bindings.any(binding => @is_changed_by(other.tree, stores.value_given(other.tree, binding)))
+}
+
+fn is_set_as_attribute(
+  edit modules: Modules,
+  edit finder: AssignmentFinder,
+  constant: Own,
+) -> Bool {
+  finder.files_assigning(modules, constant.name).any(file => {
+    source = modules.source(file) else return modules.named_by(file).has(constant.file)
+    finder.in_file(file, source, constant.name).any(assignment => {
+      owner = assignment.owner else return false
+      owners = match owner {
+        :object(id) => modules.behind(file, source, id)
+        :module(path) => modules.meant_by(file, [path])
+      }
+
+      owners.has(constant.file) and constant.is_changed_by(source.tree, assignment.value)
+    })
+  })
+}
