@@ -5,10 +5,10 @@ import ./python { Kind, Span }
 import ./tree { Id, Tree }
 
 // Identifies a node from one round to the next.
-pub data Key { kind: Kind, name: Text, offset: Size }
+pub data Identity { kind: Kind, name: Text, offset: Size }
 
-pub fn key(tree: Tree, draft: Draft, id: Id) -> Key {
-  Key { kind: id.kind, name: id.text, offset: draft.origin(id.span.start).offset }
+pub fn identity(tree: Tree, draft: Draft, id: Id) -> Identity {
+  Identity { kind: id.kind, name: id.text, offset: draft.origin(id.span.start).offset }
 }
 
 // What's known of an expression, besides whether it's true.
@@ -17,8 +17,8 @@ pub data Knowledge { has_value: Bool, is_harmless: Bool }
 pub data Baseline {
   is_recorded: Bool = false,
   unreachable: List<Span> = [],
-  known: Map<Key, Knowledge> = Map(),
-  used: Set<Key> = Set(),  // the bindings that something used
+  known: Map<Identity, Knowledge> = Map(),
+  used: Set<Identity> = Set(),  // the bindings that something used
   expression_statements: List<Span> = [],
   docstrings: Set<Size> = Set(),
   afterwords: Set<Size> = Set(),  // the comments that are about the code before them
@@ -35,10 +35,10 @@ pub fn Baseline.was_in_expression_statement(self, offset: Size) -> Bool {
 
 // Says whether nothing used a helper, or only other such helpers did.
 pub fn Baseline.was_idle(self, tree: Tree, draft: Draft, helper: Id) -> Bool {
-  @is_recorded and not @used.has(key(tree, draft, helper))
+  @is_recorded and not @used.has(identity(tree, draft, helper))
 }
 
-pub fn Baseline.is_news(self, place: Key, now: Knowledge) -> Bool {
-  before = @known.get(place) else return true
+pub fn Baseline.is_news(self, node: Identity, now: Knowledge) -> Bool {
+  before = @known.get(node) else return true
   now.has_value and not before.has_value or now.is_harmless and not before.is_harmless
 }

@@ -1,22 +1,10 @@
 // Finds the places where the code checks a switch.
-import ./names { Names, Variable, is_function }
+import ./constants { Evidence }
+import ./names { Names }
 import ./python
 import ./shown
-import ./stores
 import ./switches { Form, Switches }
 import ./tree { Id, Tree, root }
-import ./whole/advice { Key }
-
-// What the rest of the folder says about the constants in a file's checks.
-pub data Keys {
-  followed: Map<Id, Key> = Map(),  // by --whole
-  doubts: Doubts = Doubts {},
-}
-
-pub data Doubts {
-  misnamed: Set<Text> = Set(),    // Each is a listed switch's name, and may hold another's.
-  overridden: Set<Text> = Set(),  // the file's own top-level ones that another file may set again
-}
 
 pub data Check {
   whole: Id,  // with its await, if it has one
@@ -75,77 +63,36 @@ fn find_key(tree: Tree, form: Form, id: Id) -> Id? {
 pub fn switch_name(
   tree: Tree,
   names: Names,
-  keys: Keys,
+  evidence: Evidence,
   switches: Switches,
   check: Check,
 ) -> Text? {
   key = check.key
   if key.value is some(:string(name)) { return name }
-
-  is_namesake = switches.by_name.has(key.text) and not keys.doubts.misnamed.has(key.text)
-  if key == check.lookup or is_namesake and is_constant(tree, names, key) { return key.text }
-
-  if keys.doubts.overridden.has(key.text) and names.variable(key)?.scope == root { return none }
-
-  match keys.followed.get(key) {
-    some(:switch(name)) => name
-    some(:unknown) => none
-    none => assigned_string(tree, try names.variable(key))
-  }
-}
-
-pub fn is_constant(tree: Tree, names: Names, id: Id) -> Bool {
-  is_in_capitals(tree, id) and not may_vary(tree, names, id)
-}
-
-pub fn may_vary(tree: Tree, names: Names, id: Id) -> Bool {
-  names.variable(id) is some(variable) and variable.bindings.any(binding => varies(tree, binding))
+  if key == check.lookup { return key.text }
+  constants.switch_of(tree, names, evidence, switches, key)
 }
 
 pub fn has_capitals(tree: Tree, check: Check) -> Bool {
-  check.key != check.lookup and is_in_capitals(tree, check.key)
-}
-
-pub fn is_in_capitals(tree: Tree, id: Id) -> Bool {
-  id.kind is :identifier | :attribute and is_constant_name(id.text)
-}
-
-// Says whether a binding gets its values as the code runs, as a parameter or a loop's variable
-// does.
-fn varies(tree: Tree, binding: Id) -> Bool {
-  binding.kind is :parameter | :capture
-    or stores.binder(tree, binding).kind is :for_loop | :for_clause | :with_statement
-}
-
-// Returns the string in `NEW_CART = "new_cart"`, if that's all that this variable is ever given.
-fn assigned_string(tree: Tree, variable: Variable) -> Text? {
-  [binding] = variable.bindings else return none
-  if not is_function(tree, variable.scope) and not is_constant_name(variable.name) { return none }
-
-  some(:string(text)) = (try stores.assigned_value(tree, binding)).value else return none
-  text
-}
-
-pub fn is_constant_name(name: Str) -> Bool {
-  name == name.upper_ascii() and name != name.lower_ascii()
+  check.key != check.lookup and constants.is_in_capitals(tree, check.key)
 }
 
 // Returns the literal that a check always gives now, or none if its switch isn't listed.
 pub fn final_spelling(
   tree: Tree,
   names: Names,
-  keys: Keys,
+  evidence: Evidence,
   switches: Switches,
   check: Check,
 ) -> Text? {
-  switch = try switches.by_name.get(try switch_name(tree, names, keys, switches, check))
+  switch = try switches.by_name.get(try switch_name(tree, names, evidence, switches, check))
   if check.is_negated { spell(not switch.value.is_true()) } else { switch.spelling }
 }
 
-pub fn has_listed_check(tree: Tree, names: Names, keys: Keys, switches: Switches) -> Bool {
+pub fn has_listed_check(tree: Tree, names: Names, evidence: Evidence, switches: Switches) -> Bool {
   tree.descendants(root).any(id => {
     check_at(tree, switches, id) is some(check)
-      and final_spelling(tree, names, keys, switches, check) is not none
+      and final_spelling(tree, names, evidence, switches, check) is not none
   })
 }
 

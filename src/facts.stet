@@ -3,8 +3,8 @@ import ./arguments
 import ./baseline { Baseline, Knowledge }
 import ./draft { Draft }
 import ./effects { Effect, Effects }
-import ./helpers { Helpers }
 import ./flow
+import ./helpers { Helpers }
 import ./logic { Condition, Joint, Operand }
 import ./names { Names, Variable }
 import ./privacy { Privacy }
@@ -121,7 +121,7 @@ fn Facts.follow_variable(self, tree: Tree, clues: Clues, reader: Id) -> Fact? {
 
 fn is_news(tree: Tree, clues: Clues, id: Id, fact: Fact, is_harmless: Bool) -> Bool {
   now = Knowledge { has_value: fact.value is not none, is_harmless }
-  clues.baseline.is_news(baseline.key(tree, clues.draft, id), now)
+  clues.baseline.is_news(baseline.identity(tree, clues.draft, id), now)
 }
 
 pub fn Facts.knowledge(self, id: Id) -> Knowledge {

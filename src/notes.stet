@@ -1,5 +1,6 @@
 // Finds what's left for a person to decide, once a file has been rewritten.
 import ./checks
+import ./constants { Evidence }
 import ./constants/candidates { Candidates }
 import ./names { Names }
 import ./rewrite { Round }
@@ -11,9 +12,14 @@ import ./words
 pub data Note { offset: Size, message: Text }
 
 pub fn leftovers(round: Round, switches: Switches, edit candidates: Candidates) -> List<Note> {
-  var found = switch_uses(round.tree, round.names, round.keys, switches, edit candidates, name => {
-    "this check of {name} can't be replaced safely"
-  })
+  var found = switch_uses(
+    round.tree,
+    round.names,
+    round.evidence,
+    switches,
+    edit candidates,
+    name => "this check of {name} can't be replaced safely",
+  )
 
   for id: Id, node in round.tree.nodes {
     if round.describe_leftover(id) is some(message) {
@@ -29,11 +35,11 @@ pub fn leftovers(round: Round, switches: Switches, edit candidates: Candidates) 
 pub fn uncovered(
   tree: Tree,
   names: Names,
-  followed: checks.Keys,
+  evidence: Evidence,
   switches: Switches,
   edit candidates: Candidates,
 ) -> List<Note> {
-  switch_uses(tree, names, followed, switches, edit candidates, name => {
+  switch_uses(tree, names, evidence, switches, edit candidates, name => {
     "{name} is still checked here, outside --only"
   })
 }
@@ -49,7 +55,7 @@ fn removals(round: Round) -> List<Note> {
 fn switch_uses(
   tree: Tree,
   names: Names,
-  followed: checks.Keys,
+  evidence: Evidence,
   switches: Switches,
   edit candidates: Candidates,
   describe_listed: fn(Str) -> Text,
@@ -59,8 +65,8 @@ fn switch_uses(
   for id: Id, node in tree.nodes {
     offset = node.span.start
     if checks.check_at(tree, switches, id) is some(check) {
-      name = checks.switch_name(tree, names, followed, switches, check)
-      is_named = name is not none or checks.is_constant(tree, names, check.key)
+      name = checks.switch_name(tree, names, evidence, switches, check)
+      is_named = name is not none or constants.is_constant(tree, names, check.key)
       if is_named { keys.add(check.key) }
       if not is_named {
         found.push(Note { offset, message: "can't tell which switch this checks" })
@@ -97,9 +103,9 @@ fn is_mention(tree: Tree, names: Names, switches: Switches, id: Id, name: Str) -
   match id.kind {
     :literal => words.mentions(id.text, name)
     :attribute | :keyword => id.text == name and id.role != :callee
-    :imported_name =>
-      words.mentions(id.text, name) and (checks.is_constant_name(name) or switches.are_settings())
-    :identifier if id.text == name => checks.is_constant_name(name)
+    :imported_name => words.mentions(id.text, name)
+      and (constants.is_constant_name(name) or switches.are_settings())
+    :identifier if id.text == name => constants.is_constant_name(name)
       or names.variable(id) is some(variable)
         and variable.scope.kind is :source_file | :class_definition
         and (id.role == :target or id.role != :callee and switches.are_settings())

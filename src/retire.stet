@@ -1,7 +1,7 @@
 // Retires the switches in one file.
 import ./audit
-import ./checks { Keys }
-import ./constants
+import ./checks
+import ./constants { Evidence }
 import ./constants/assignments { AssignmentFinder }
 import ./constants/candidates { Candidates }
 import ./cycles { Cycles }
@@ -144,12 +144,13 @@ pub fn survey(
 ) -> List<Decision> {
   tree = tree_of(source_of(contents))
   names = Names(tree)
-  keys = Keys {
-    followed: advice.by_node(tree, Draft(tree.source), given.keys),
+  evidence = Evidence {
+    followed: advice.by_node(tree, Draft(tree.source), given.constants),
     doubts: constants.doubts_about(edit modules, edit finder, switches, at, tree, names),
   }
 
-  by_line(notes.uncovered(tree, names, keys, switches, edit candidates) + left_behind, tree.source)
+  found = notes.uncovered(tree, names, evidence, switches, edit candidates)
+  by_line(found + left_behind, tree.source)
 }
 
 pub fn file(source: Str, take job: Job, edit definitions: Definitions) -> Retired {
@@ -164,7 +165,8 @@ pub fn file(source: Str, take job: Job, edit definitions: Definitions) -> Retire
   names = Names(original)
 
   // Nothing is dropped from a file that has no check to retire, and no advice.
-  if job.advice != Advice {} or checks.has_listed_check(original, names, Keys {}, job.switches) {
+  if job.advice != Advice {}
+      or checks.has_listed_check(original, names, Evidence {}, job.switches) {
     refuse_odd_indentation(original)
     definitions.inform(edit job, original, names)
     job.place.looked_up.add_all(definitions.looked_up.get(job.place.file) else Set())
@@ -218,7 +220,7 @@ fn finish(take progress: Progress, edit definitions: Definitions) -> Retired {
 
   if not round.is_stable() { fail our_fault("left work for a second run") }
 
-  undoubted = Keys { followed: round.keys.followed }
+  undoubted = Evidence { followed: round.evidence.followed }
   has_check_left = checks.has_listed_check(round.tree, round.names, undoubted, round.job.switches)
   may_go_on = has_check_left or round.job.is_whole and round.draft.text != original.source
   Retired {

@@ -15,8 +15,9 @@ part rewrite/replacing
 part rewrite/unused
 
 import ./arguments
-import ./baseline { Baseline, Key }
-import ./checks { Check, Doubts }
+import ./baseline { Baseline, Identity }
+import ./checks { Check }
+import ./constants { Doubts, Evidence }
 import ./draft { Draft, Edit, Piece }
 import ./effects { Effects }
 import ./facts { Clues, Facts, Settled }
@@ -38,7 +39,7 @@ pub type Round {
   pub readonly tree: Tree,
   pub readonly names: Names,
   pub readonly job: Job,
-  pub readonly keys: checks.Keys,
+  pub readonly evidence: Evidence,
   baseline: Frozen<Baseline>,
   stores: Stores,
   privacy: Privacy,
@@ -69,7 +70,7 @@ pub fn Round.knowing(take self, take job: Job) -> Round {
 pub fn Round.is_stable(self) -> Bool {
   // Such a run would follow the same constants, and have no other advice.
   var again = Round.first(@tree, Job { ..@job, advice: Advice {} })
-  again.keys = @keys
+  again.evidence = @evidence
   again.plan().is_empty()
 }
 
@@ -109,13 +110,17 @@ fn Round.of(
     effects,
   )
   unreachable = flow.unreachable(tree)
-  keys = checks.Keys { followed: advice.by_node(tree, draft, job.advice.keys), doubts: job.doubts }
+  evidence = Evidence {
+    followed: advice.by_node(tree, draft, job.advice.constants),
+    doubts: job.doubts,
+  }
+
   Round {
     draft,
     tree,
     names,
     job,
-    keys,
+    evidence,
     baseline,
     stores,
     privacy,
@@ -128,14 +133,16 @@ fn Round.of(
 }
 
 fn Round.as_baseline(self) -> Baseline {
-  var known = Map.of(@facts.settled.keys(), id => (@key(id), @facts.knowledge(id)))
-  for binding, settled in @settled_bindings() { known[@key(binding)] = settled.knowledge() }
+  var known = Map.of(@facts.settled.keys(), id => (@identity(id), @facts.knowledge(id)))
+  for binding, settled in @settled_bindings() { known[@identity(binding)] = settled.knowledge() }
 
   Baseline {
     is_recorded: true,
     unreachable: @unreachable.map(id => id.span),
     known,
-    used: Set.of(@stores.seen.union(@used_helpers).filter(id => @is_used(id)).map(id => @key(id))),
+    used: Set.of(
+      @stores.seen.union(@used_helpers).filter(id => @is_used(id)).map(id => @identity(id))
+    ),
     docstrings: Set.of(
       @tree.descendants(root).filter(id => @tree.is_docstring(id)).map(id => id.span.start)
     ),
@@ -167,7 +174,7 @@ fn Round.settled_bindings(self) -> Map<Id, Settled> {
   for _, variable in @names.variables {
     settled = @facts.of_top_level(@tree, @names, variable) else continue
     binding = variable.bindings[0]
-    if @baseline.is_news(@key(binding), settled.knowledge()) { found[binding] = settled }
+    if @baseline.is_news(@identity(binding), settled.knowledge()) { found[binding] = settled }
   }
 
   found
@@ -212,4 +219,4 @@ fn Round.single_edit(self, id: Id) -> Edit? {
 // Where the node was in the file as it was read.
 fn Round.origin(self, id: Id) -> Size { @draft.origin(id.span.start).offset }
 
-fn Round.key(self, id: Id) -> Key { baseline.key(@tree, @draft, id) }
+fn Round.identity(self, id: Id) -> Identity { baseline.identity(@tree, @draft, id) }

@@ -6,7 +6,7 @@
 //
 // Parsing is slow, so each has a quick look at a file's text, to say whether it's worth parsing.
 // That's `likely_names` for the first, and `likely_aliases` for the second.
-import ../checks
+import ../constants
 import ../modules { Modules, Source }
 import ../names { Names }
 import ../outline
@@ -73,7 +73,7 @@ fn assignment_at(tree: Tree, names: Names, id: Id) -> Assignment? {
       Assignment { name: id.text, owner, value: value_of(tree, id) }
     }
     :imported_name => Assignment { name: try id.text.cut_text(" as ").1, value: id }
-    :keyword if checks.is_constant_name(id.text) => Assignment {
+    :keyword if constants.is_constant_name(id.text) => Assignment {
       name: id.text,
       value: tree.child(id, :operand),
     }
@@ -85,7 +85,7 @@ fn assignment_at(tree: Tree, names: Names, id: Id) -> Assignment? {
     :return_statement => {
       // It may be a property's.
       function = names.scope(id)
-      if not checks.is_constant_name(function.text) { return none }
+      if not constants.is_constant_name(function.text) { return none }
       Assignment { name: function.text, value: tree.first(id, :operand) }
     }
     else => none
@@ -157,7 +157,7 @@ pub fn plain_at(tree: Tree, names: Names, id: Id) -> PlainAssignment? {
   choices = stores.value_given(tree, id).map(given => tree.choices(given)) else []
   PlainAssignment {
     name: id.text,
-    constants: choices.filter(value => checks.is_constant(tree, names, value)),
+    constants: choices.filter(value => constants.is_constant(tree, names, value)),
     strings: assigned_strings(tree, id),
   }
 }
@@ -180,7 +180,7 @@ pub fn likely_aliases(text: [u8]) -> Set<List<u8>> {
   outline.each_statement(text, statement => {
     tokens = statement.tokens
     constant = tokens.find_last_where(
-      token => token.is_word() and checks.is_constant_name(token.text.utf8_lossy())
+      token => token.is_word() and constants.is_constant_name(token.text.utf8_lossy())
     ) else return
     equals = tokens[..constant].find_last_where(
       token => token.text == ":=" or token.text == "=" and not token.is_nested

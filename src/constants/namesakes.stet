@@ -1,6 +1,6 @@
 // Finds the constants that are named after a listed switch, and may hold another's name, as
 // `NEW_PAY = "NEW_PAY_V2"` does.
-import ../checks
+import ../constants
 import ../modules { Modules }
 import ../names { Names }
 import ../switches { Switches }
@@ -18,7 +18,7 @@ pub fn misnamed(
 }
 
 fn namesakes(tree: Tree, switches: Switches) -> Set<Text> {
-  in_capitals = tree.descendants(root).filter(id => checks.is_in_capitals(tree, id))
+  in_capitals = tree.descendants(root).filter(id => constants.is_in_capitals(tree, id))
   Set.of(in_capitals.map(id => id.text)).filter(name => switches.by_name.has(name))
 }
 
@@ -55,7 +55,7 @@ fn is_misnamed(
 
     // A constant with no string, such as an enum's `auto()`, is the switch of its own name.
     more = parts_assigned_to(edit modules, edit finder, text) else return true
-    if more.is_empty() and share == :whole and checks.is_constant_name(text) and not is_listed {
+    if more.is_empty() and share == :whole and constants.is_constant_name(text) and not is_listed {
       return true
     }
 
@@ -90,13 +90,13 @@ fn parts_of(tree: Tree, names: Names, value: Id, share: Share) -> List<Part> {
       Part { text: id.text, is_name: false, share },
     ]
     :f_string => [Part { text: "", is_name: false, share: :piece }]
-    :identifier if id.role == :callee or checks.may_vary(tree, names, id) => []
+    :identifier if id.role == :callee or constants.may_vary(tree, names, id) => []
     :attribute if id.text is "value" | "name" => parts_of(tree, names, id.children[0], share)
     :attribute if id.role == :callee => {
       // `KEY.upper()` is computed from KEY, but `enum.auto()` isn't from enum.
       receiver = id.children[0]
       is_module =
-        receiver.kind is :identifier | :attribute and not checks.is_in_capitals(tree, receiver)
+        receiver.kind is :identifier | :attribute and not constants.is_in_capitals(tree, receiver)
       if is_module { [] } else { parts_of(tree, names, receiver, :piece) }
     }
     :identifier | :attribute | :imported_name => [

@@ -1,6 +1,6 @@
 // Finds a file's own top-level constants that something else may set again: a later `*` import, or
 // any file that assigns the constant as an attribute of its module.
-import ../checks
+import ../constants
 import ../imports
 import ../modules { Modules, Source }
 import ../names { Names }
@@ -39,7 +39,9 @@ type Own {
 fn own_constants(file: Size, tree: Tree, names: Names, switches: Switches) -> List<Own> {
   var found = List<Own>()
   for (scope, name), variable in names.variables {
-    if scope != root or not checks.is_constant_name(name) or variable.reads.is_empty() { continue }
+    if scope != root or not constants.is_constant_name(name) or variable.reads.is_empty() {
+      continue
+    }
 
     for binding in variable.bindings {
       value = stores.assigned_value(tree, binding) else continue

@@ -3,7 +3,7 @@ part of rewrite
 
 fn Round.replace_check(self, id: Id) -> Edit? {
   check = try checks.check_at(@tree, @job.switches, id)
-  spelling = try checks.final_spelling(@tree, @names, @keys, @job.switches, check)
+  spelling = try checks.final_spelling(@tree, @names, @evidence, @job.switches, check)
   if not checks.is_plain_read(@tree, id) { return none }
 
   is_signed_operand = spelling.starts_with("-") and id.parent.kind == :operation
@@ -28,7 +28,7 @@ fn Round.acting_parts(self, check: Check) -> List<Id> {
       child
     }
 
-    if part == check.key and @keys.followed.has(part) { return none }
+    if part == check.key and @evidence.followed.has(part) { return none }
     if child.role != :argument or part == check.key { @before_names(part) } else { part }
   })
 
@@ -57,7 +57,7 @@ fn Round.separator(self, statement: Id) -> Piece {
 fn Round.starts_with_busy_check(self, statement: Id) -> Bool {
   @tree.descendants(@tree.child(statement, :condition)).any(id => {
     checks.check_at(@tree, @job.switches, id) is some(check)
-      and checks.final_spelling(@tree, @names, @keys, @job.switches, check) is not none
+      and checks.final_spelling(@tree, @names, @evidence, @job.switches, check) is not none
       and @statement_that_starts_with(id) == statement
       and not @acting_parts(check).is_empty()
   })

@@ -11,7 +11,7 @@ fn Round.is_used(self, binding: Id) -> Bool {
 
 // Says whether something used this binding in the file as it was, and nothing does now.
 fn Round.has_lost_its_use(self, binding: Id) -> Bool {
-  not binding.in_f_string and not @is_used(binding) and @baseline.used.has(@key(binding))
+  not binding.in_f_string and not @is_used(binding) and @baseline.used.has(@identity(binding))
 }
 
 // Says whether --whole has found that this binding has lost its last use in the folder.

@@ -1,4 +1,5 @@
 // What --whole tells the rules for one file. Offsets are in the file as it was read.
+import ../constants { Followed }
 import ../draft { Draft }
 import ../facts { Settled }
 import ../tree { Id, Tree }
@@ -31,7 +32,7 @@ pub fn by_node<T: Copy>(tree: Tree, draft: Draft, entries: Map<Site, T>) -> Map<
 }
 
 pub data Advice {
-  keys: Map<Site, Key> = Map(),  // what the constant in a check stands for
+  constants: Map<Site, Followed> = Map(),  // what the constant in a check stands for
   wrappers: Map<Site, Settled> = Map(),
   spare: Set<Size> = Set(),  // the bindings that nothing in the folder needs now
   announced: Map<Text, Size> = Map(),  // the public functions and variables among them
@@ -39,12 +40,10 @@ pub data Advice {
   doomed: Set<Site> = Set(),  // the uses of any file's spare names, which have to go too
 }
 
-pub type Key = switch(Text) | unknown
-
 // Returns whether any of it was new.
 pub fn Advice.absorb(edit self, more: Advice) -> Bool {
   before = copy self
-  for place, key in more.keys { @keys[place] = key }
+  for place, constant in more.constants { @constants[place] = constant }
   for place, wrapper in more.wrappers { @wrappers[place] = wrapper }
   for name, offset in more.announced { @announced[name] = offset }
   @spare.add_all(more.spare)

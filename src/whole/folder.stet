@@ -6,7 +6,6 @@ part links
 part shields
 part uses
 
-import ../checks
 import ../draft { Draft }
 import ../lookups { Pattern }
 import ../paths { Import, Paths }

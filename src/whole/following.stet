@@ -1,25 +1,25 @@
 // Follows constants and wrappers from the file that defines them to those that use them.
-import ../checks
+import ../constants { Followed }
 import ../facts { Settled }
-import ./advice { Advice, Key }
+import ./advice { Advice }
 import ./folder { Folder, Name, Use }
 import ./loading
 
 // Says which switch each of these files' checks is of, where that takes other files to know.
-pub fn constants(edit code: Folder, files: [Size]) -> Map<Size, Advice> {
+pub fn constant_advice(edit code: Folder, files: [Size]) -> Map<Size, Advice> {
   var news = Map<Size, Advice>()
   for file in files {
     summary = code.summary(file) else continue
     for at in summary.keys {
-      key = key_at(edit code, Use { file, at }) else continue
-      news.get_or_insert(file, Advice {}).keys[summary.references[at].site] = key
+      followed = follow_constant(edit code, Use { file, at }) else continue
+      news.get_or_insert(file, Advice {}).constants[summary.references[at].site] = followed
     }
   }
 
   news
 }
 
-fn key_at(edit code: Folder, key: Use) -> Key? {
+fn follow_constant(edit code: Folder, key: Use) -> Followed? {
   trace = code.trace(key)
   meaning = try trace.meaning()
   (:defined(constant) | :enum_member(constant)) = meaning else return none
@@ -28,12 +28,12 @@ fn key_at(edit code: Folder, key: Use) -> Key? {
 
   // The rules follow a file's own constant by themselves, as they do without the option.
   if trace.steps.size == 1 and constant.file == key.file {
-    if not checks.is_constant_name(constant.local.name) { return none }
+    if not constants.is_constant_name(constant.local.name) { return none }
     return if code.may_be_replaced(constant) { :unknown } else { :switch(name) }
   }
 
   is_constant = trace.steps.any(step => {
-    checks.is_constant_name(step.local.name) or code.lineage(step) == :enum
+    constants.is_constant_name(step.local.name) or code.lineage(step) == :enum
   })
 
   if is_constant and can_follow(edit code, key) { :switch(name) } else { none }

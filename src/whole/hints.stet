@@ -1,6 +1,8 @@
 // Finds the signs that a file uses a name in some way other than by a reference.
 part of summary
 
+import ../constants
+
 pub data Hints {
   quoted: Set<Text> = Set(),  // the words in its strings and class patterns
   dotted: Set<(Text, Text)> = Set(),  // the pairs in a string such as "a.b", and ("", "a") for "a"
@@ -95,7 +97,7 @@ fn Source.may_name_module(self, id: Id) -> Bool {
   is_constant = @switches.by_name.has(id.text)
     and parent.kind == :assignment
     and @tree.all(parent, :target).all(target => {
-      checks.is_constant_name(target.text) or @names.scope(target).kind == :class_definition
+      constants.is_constant_name(target.text) or @names.scope(target).kind == :class_definition
     })
 
   not is_constant and not @keys.has(id)

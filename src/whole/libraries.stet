@@ -2,6 +2,8 @@
 // as used, and aren't shielded unless a mock may set them.
 part of folder
 
+import ../constants
+
 // Returns the references that may read this name through a library, as `settings.TIMEOUT` does.
 pub fn Folder.library_reads(edit self, name: Name) -> List<Use> {
   if not @may_be_setting(name) { return [] }
@@ -15,7 +17,7 @@ fn Folder.library_reads_in(edit self, file: Size, word: Str) -> List<Use> {
 // An import only makes a variable of its own if it gives it a new name.
 fn Folder.may_be_setting(edit self, name: Name) -> Bool {
   word = name.local.name
-  if name.local.scope is not none or not checks.is_constant_name(word) { return false }
+  if name.local.scope is not none or not constants.is_constant_name(word) { return false }
 
   definition = @definition(name) else return false
   definition.sort != :imported or definition.values.any(value => {

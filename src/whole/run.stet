@@ -64,7 +64,7 @@ type Run {
 
 fn Run.of(take folder: Folder, suspects: [Size], take skipped: Map<Size, Skipped>) -> Run {
   var run = Run { folder, suspects, skipped }
-  run.advice = following.constants(edit run.folder, suspects)
+  run.advice = following.constant_advice(edit run.folder, suspects)
   _ = run.rewrite_all(suspects)
 
   // So far, no file has counted on another.
@@ -79,7 +79,7 @@ fn Run.of(take folder: Folder, suspects: [Size], take skipped: Map<Size, Skipped
 // calls needn't be moved.
 fn Run.step(edit self) -> Bool {
   @follow_wrappers(wrapper => wrapper.is_harmless)
-    or @advise(following.constants(edit @folder, @suspects))
+    or @advise(following.constant_advice(edit @folder, @suspects))
     or @retry_checks()
     or @remove_unused(:inside_functions)
     or @trim_uncovered_wrappers()

@@ -1,6 +1,8 @@
 // Reads a summary's parts from a file's tree.
 part of summary
 
+import ../constants
+
 type Source {
   tree: read Tree,
   names: read Names,
@@ -56,7 +58,7 @@ fn Source.is_tracked(self, variable: Variable) -> Bool {
   if variable.scope == root { return variable.name != "*" }
 
   variable.scope.kind == :class_definition and @names.scope(variable.scope) == root
-    or checks.is_constant_name(variable.name)
+    or constants.is_constant_name(variable.name)
     or variable.bindings.any(id => {
       id.kind == :imported_name
         or stores.assigned_value(@tree, id) is some(value) and @may_be_imported(value)
