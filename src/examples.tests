@@ -1,7 +1,8 @@
 // Helpers for tests that give the code before and after.
+import ./definitions { Definitions }
 import ./privacy { Place }
 import ./project { File, Project }
-import ./retire { Definitions, Retired }
+import ./retire { Retired }
 import ./rewrite { Job }
 import ./switches { Switches }
 

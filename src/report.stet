@@ -1,14 +1,13 @@
 // Retires the switches in a whole project.
-import ./constants/assignments { AssignmentFinder }
-import ./constants/candidates { Candidates }
 import ./coverage { Coverage }
-import ./modules { Modules }
+import ./definitions { Definitions }
 import ./patch
 import ./privacy { Place }
 import ./project { File, Project }
 import ./results { Outcome, attempt, patched_project }
-import ./retire { Decision, Definitions, Skipped }
+import ./retire { Decision, Skipped }
 import ./rewrite { Job }
+import ./survey { Surveyor }
 import ./switches { Switches }
 import ./whole/advice { Advice }
 import ./whole/run { Findings }
@@ -52,13 +51,7 @@ pub fn Report.new(
     }
   }
 
-  var candidates = Candidates(project, switches)
-  var modules = Modules(project)
-  var finder = AssignmentFinder()
-  for at, outcome in found.outcomes {
-    if outcome is :retired(retired) { _ = modules.update(at, retired.text) }
-  }
-
+  var surveyor = Surveyor(project, switches, found.outcomes)
   for at in Set.of(files + found.outcomes.keys() + found.left_behind.keys()).keys().sorted() {
     file = project.files[at]
     if covered.has(file.name) {
@@ -66,19 +59,7 @@ pub fn Report.new(
     } else {
       given = found.advice.get(at) else Advice {}
       left = found.left_behind.get(at) else []
-      report.add_survey(
-        file.name,
-        () => retire.survey(
-          at,
-          file.contents,
-          switches,
-          given,
-          left,
-          edit candidates,
-          edit modules,
-          edit finder,
-        ),
-      )
+      report.add_survey(file.name, () => surveyor.decisions(at, given, left))
     }
   }
 

@@ -1,6 +1,7 @@
 // What became of each file in a run.
+import ./definitions { Definitions }
 import ./project { Project }
-import ./retire { Definitions, Retired, Skipped }
+import ./retire { Retired, Skipped }
 import ./rewrite { Job }
 
 pub type Outcome = retired(Retired) | skipped(Skipped)

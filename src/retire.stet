@@ -2,69 +2,14 @@
 import ./audit
 import ./checks
 import ./constants { Evidence }
-import ./constants/assignments { AssignmentFinder }
-import ./constants/candidates { Candidates }
-import ./cycles { Cycles }
-import ./draft { Draft }
-import ./lookups { Pattern }
-import ./modules { Modules }
+import ./definitions { Definitions }
 import ./names { Names }
 import ./notes
-import ./project { Project }
-import ./properties { Properties, PropertyFinder }
+import ./properties { Properties }
 import ./python { InvalidPython }
 import ./rewrite { Job, Round }
-import ./switches { Switches }
 import ./tree { Tree }
 import ./whole/advice { Advice }
-
-// What the folder's files define, as far as anything has asked.
-pub data Definitions {
-  modules: Modules,
-  candidates: Candidates,
-  properties: PropertyFinder,
-  assignments: AssignmentFinder,
-  cycles: Cycles,
-  looked_up: Map<Size, Set<Pattern>>,
-}
-
-pub fn Definitions.new(project: Frozen<Project>, switches: Frozen<Switches>) -> Definitions {
-  candidates = Candidates(project, switches)
-  var modules = Modules(project)
-  looked_up = modules.looked_into(candidates.holders.keys())
-  Definitions {
-    modules,
-    candidates,
-    properties: PropertyFinder(project),
-    assignments: AssignmentFinder(),
-    cycles: Cycles(),
-    looked_up,
-  }
-}
-
-// Records what a file has once it's patched.
-pub fn Definitions.update(edit self, at: Size, retired: Retired) {
-  @properties.update(at, retired.properties)
-  change = @modules.update(at, retired.text)
-  if change == :unchanged { return }
-
-  @assignments.forget(at)
-  @cycles.forget(at, change)
-}
-
-// Returns the attributes that count as calls when this file reads them as it loads.
-pub fn Definitions.early_reads(edit self, file: Size) -> Set<Text> {
-  @cycles.early_reads(edit @modules, file)
-}
-
-// Tells a job what the folder now says about its file.
-fn Definitions.inform(edit self, edit job: Job, tree: Tree, names: Names) {
-  file = job.place.file
-  job.elsewhere = @properties.read_by(tree, file)
-  job.early_reads = @early_reads(file)
-  job.doubts =
-    constants.doubts_about(edit @modules, edit @assignments, job.switches, file, tree, names)
-}
 
 // The line is in the file as it was read.
 pub data Decision { line: Int, message: Text }
@@ -120,7 +65,7 @@ pub fn source_of(contents: [u8]) -> Str {
   contents.utf8() else fail Skipped { line: 0, reason: "it isn't UTF-8" }
 }
 
-fn tree_of(source: Str) -> Tree {
+pub fn tree_of(source: Str) -> Tree {
   Tree.parse(Frame(source).for_rules(source)) catch InvalidPython(e) {
     fail Skipped { line: e.line, reason: "it isn't valid Python: {e.message}" }
   }
@@ -129,28 +74,6 @@ fn tree_of(source: Str) -> Tree {
 // Parses a file as the rules see it. Returns none if it would be skipped for that.
 pub fn parse(contents: [u8]) -> Tree? {
   tree_of(source_of(contents)) catch _ { return none }
-}
-
-// Returns the decisions on a file that --only doesn't cover.
-pub fn survey(
-  at: Size,
-  contents: [u8],
-  switches: Switches,
-  given: Advice,
-  left_behind: [notes.Note],
-  edit candidates: Candidates,
-  edit modules: Modules,
-  edit finder: AssignmentFinder,
-) -> List<Decision> {
-  tree = tree_of(source_of(contents))
-  names = Names(tree)
-  evidence = Evidence {
-    followed: advice.by_node(tree, Draft(tree.source), given.constants),
-    doubts: constants.doubts_about(edit modules, edit finder, switches, at, tree, names),
-  }
-
-  found = notes.uncovered(tree, names, evidence, switches, edit candidates)
-  by_line(found + left_behind, tree.source)
 }
 
 pub fn file(source: Str, take job: Job, edit definitions: Definitions) -> Retired {
@@ -245,7 +168,7 @@ pub fn decisions_in(contents: [u8], found: [notes.Note]) -> List<Decision> {
   by_line(found, Frame(source).for_rules(source))
 }
 
-fn by_line(found: [notes.Note], text: Str) -> List<Decision> {
+pub fn by_line(found: [notes.Note], text: Str) -> List<Decision> {
   var decisions = List<Decision>(), line = 1, counted: Size = 0
   for note in found.sorted_by(note => note.offset) {
     line += text.bytes[counted..note.offset].count(byte => byte == '\n')

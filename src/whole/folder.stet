@@ -6,13 +6,14 @@ part links
 part shields
 part uses
 
+import ../definitions { Definitions }
 import ../draft { Draft }
 import ../lookups { Pattern }
 import ../paths { Import, Paths }
 import ../privacy
 import ../project { Project }
 import ../properties
-import ../retire { Definitions }
+import ../retire
 import ../sieve
 import ../switches { Switches }
 import ../tree { Tree }
