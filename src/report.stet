@@ -1,12 +1,10 @@
 // Retires the switches in a whole project.
 import ./coverage { Coverage }
-import ./definitions { Definitions }
 import ./patch
-import ./privacy { Place }
+import ./plain
 import ./project { File, Project }
-import ./results { Outcome, attempt, patched_project }
+import ./results { Outcome }
 import ./retire { Decision, Skipped }
-import ./rewrite { Job }
 import ./survey { Surveyor }
 import ./switches { Switches }
 import ./whole/advice { Advice }
@@ -47,7 +45,7 @@ pub fn Report.new(
     run.retire_files(project, switches, files, uncovered)
   } else {
     Findings {
-      outcomes: retire_files(project, switches, files.filter(at => not uncovered.has(at))),
+      outcomes: plain.retire_files(project, switches, files.filter(at => not uncovered.has(at))),
     }
   }
 
@@ -67,74 +65,6 @@ pub fn Report.new(
   for name in missing { report.messages.push("no file names the switch {name}") }
 
   report
-}
-
-fn retire_files(
-  project: Frozen<Project>,
-  switches: Frozen<Switches>,
-  files: [Size],
-) -> Map<Size, Outcome> {
-  var definitions = Definitions(project, switches)
-  var outcomes = retire_each(project, switches, files, edit definitions)
-
-  // A check may have had to stay for a property's call or a constant's other value, which the patch
-  // removes. A second run would then retire it, so this run has to.
-  while resume_files(edit outcomes, edit definitions) {}
-
-  skip_unstable_files(edit outcomes, project, switches)
-  outcomes
-}
-
-fn retire_each(
-  project: Frozen<Project>,
-  switches: Frozen<Switches>,
-  files: [Size],
-  edit definitions: Definitions,
-) -> Map<Size, Outcome> {
-  var outcomes = Map<Size, Outcome>()
-  for at in files {
-    outcomes[at] =
-      results.of_job(Job { switches, place: Place { project, file: at } }, edit definitions)
-  }
-
-  outcomes
-}
-
-// Returns whether any file has changed further.
-fn resume_files(edit outcomes: Map<Size, Outcome>, edit definitions: Definitions) -> Bool {
-  for at, outcome in outcomes {
-    if outcome is :retired(retired) { definitions.update(at, retired) }
-  }
-
-  var has_changed = false
-  for _, edit outcome in outcomes {
-    :retired(before) = outcome else continue
-    progress = before.unfinished else continue
-    after = attempt(() => retire.resume(progress, edit definitions))
-    if after is :retired(retired) and retired.text != before.text { has_changed = true }
-    outcome = after
-  }
-
-  has_changed
-}
-
-// Makes a second run, from scratch, on the folder as the patch would leave it. Every rewrite starts
-// from a listed check, so this only looks at the files that still have one.
-fn skip_unstable_files(
-  edit outcomes: Map<Size, Outcome>,
-  project: Frozen<Project>,
-  switches: Frozen<Switches>,
-) {
-  unfinished = results.with_checks_left(outcomes)
-  if unfinished.is_empty() { return }
-
-  patched = Frozen.of(patched_project(project, outcomes))
-  var definitions = Definitions(patched, switches)
-  for at, again in retire_each(patched, switches, unfinished, edit definitions) {
-    if not (again is :retired(retired) and retired.text.bytes == patched.files[at].contents) {
-      outcomes[at] = :skipped(retire.our_fault("left work for a second run on the folder"))
-    }
-  }
 }
 
 fn Report.add_outcome(edit self, file: File, outcome: Outcome) {

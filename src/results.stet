@@ -21,6 +21,27 @@ pub fn with_checks_left(outcomes: Map<Size, Outcome>) -> List<Size> {
   })
 }
 
+// Makes a second run, from scratch, on the folder as the patch would leave it, and returns the
+// files that have to be skipped for what that does. Every rewrite starts from a listed check, so it
+// only looks at the files that still have one.
+pub fn unstable_files(
+  project: Project,
+  outcomes: Map<Size, Outcome>,
+  run_again: fn(Frozen<Project>, [Size]) -> Map<Size, Outcome>,
+) -> Map<Size, Skipped> {
+  unfinished = with_checks_left(outcomes)
+  if unfinished.is_empty() { return Map() }
+
+  patched = Frozen.of(patched_project(project, outcomes))
+  again = run_again(patched, unfinished)
+  unstable = unfinished.filter(at => {
+    not (again.get(at) is some(:retired(retired))
+      and retired.text.bytes == patched.files[at].contents)
+  })
+
+  Map.of(unstable, at => (at, retire.our_fault("left work for a second run on the folder")))
+}
+
 pub fn patched_project(project: Project, outcomes: Map<Size, Outcome>) -> Project {
   var files = copy project.files
   for at, outcome in outcomes {

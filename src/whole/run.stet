@@ -226,21 +226,14 @@ fn Run.skip(edit self, file: Size, take why: Skipped) {
   @is_spoiled = true
 }
 
-// Makes a second run on the patched folder, from the files that may still have a listed check.
 fn Run.skip_unstable_files(edit self) {
-  unfinished = results.with_checks_left(@outcomes)
-  if unfinished.is_empty() { return }
+  unstable = results.unstable_files(@folder.project, @outcomes, (patched, unfinished) => {
+    code = Folder(patched, @folder.switches, @folder.uncovered)
+    untouched = @suspects.filter(file => @folder.uncovered.has(file))
+    Run.of(code, unfinished + untouched, @skipped).outcomes
+  })
 
-  patched = Frozen.of(results.patched_project(@folder.project, @outcomes))
-  code = Folder(patched, @folder.switches, @folder.uncovered)
-  untouched = @suspects.filter(file => @folder.uncovered.has(file))
-  again = Run.of(code, unfinished + untouched, @skipped)
-  for file in unfinished {
-    if not (again.outcomes.get(file) is some(:retired(retired))
-        and retired.text.bytes == patched.files[file].contents) {
-      @skip(file, retire.our_fault("left work for a second run on the folder"))
-    }
-  }
+  for file, why in unstable { @skip(file, why) }
 }
 
 // The option would otherwise seem to do nothing. These aren't advice, since a file that's given any
