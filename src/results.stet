@@ -1,10 +1,22 @@
 // What became of each file in a run.
 import ./definitions { Definitions }
+import ./notes { Note }
 import ./project { Project }
-import ./retire { Retired, Skipped }
+import ./retire { Decision, Retired, Skipped }
 import ./rewrite { Job }
+import ./whole/advice { Advice }
 
 pub type Outcome = retired(Retired) | skipped(Skipped)
+
+// What retiring the switches came to. The outcomes and the lookups are in the order of the files.
+pub data Rewrites {
+  outcomes: Map<Size, Outcome>,
+
+  // Only --whole gives these.
+  lookups: Map<Size, List<Decision>> = Map(),  // on those that shield every module
+  advice: Map<Size, Advice> = Map(),
+  left_behind: Map<Size, List<Note>> = Map(),  // in the uncovered files
+}
 
 pub fn attempt(work: fn() -> Retired fails Skipped) -> Outcome {
   :retired(work() catch why { return :skipped(why) })

@@ -7,21 +7,44 @@ import ./modules { Modules }
 import ./names { Names }
 import ./notes { Note }
 import ./project { Project }
-import ./results { Outcome }
-import ./retire { Decision }
+import ./results { Outcome, Rewrites }
+import ./retire { Decision, Skipped }
 import ./switches { Switches }
 import ./whole/advice { Advice }
 
+// A file is only skipped if it can't be parsed.
+pub type Survey = decisions(List<Decision>) | skipped(Skipped)
+
+pub fn of_files(
+  project: Frozen<Project>,
+  switches: Frozen<Switches>,
+  files: [Size],
+  rewrites: Rewrites,
+) -> Map<Size, Survey> {
+  if files.is_empty() { return Map() }
+
+  var surveyor = Surveyor(project, switches, rewrites.outcomes)
+  Map.of(files, at => {
+    given = rewrites.advice.get(at) else Advice {}
+    left_behind = rewrites.left_behind.get(at) else []
+    found = surveyor.decisions(at, given, left_behind) catch why {
+      return (at, Survey.skipped(why))
+    }
+
+    (at, Survey.decisions(found))
+  })
+}
+
 // Knows the folder as the patch leaves it. The run's own Definitions won't do, since they may have
 // the new text of a file that was skipped in the end.
-pub type Surveyor {
+type Surveyor {
   switches: Frozen<Switches>,
   modules: Modules,
   assignments: AssignmentFinder,
   candidates: Candidates,
 }
 
-pub fn Surveyor.new(
+fn Surveyor.new(
   project: Frozen<Project>,
   switches: Frozen<Switches>,
   outcomes: Map<Size, Outcome>,
@@ -39,13 +62,7 @@ pub fn Surveyor.new(
   }
 }
 
-// Fails if the file can't be parsed.
-pub fn Surveyor.decisions(
-  edit self,
-  at: Size,
-  given: Advice,
-  left_behind: [Note],
-) -> List<Decision> {
+fn Surveyor.decisions(edit self, at: Size, given: Advice, left_behind: [Note]) -> List<Decision> {
   tree = retire.tree_of(retire.source_of(@modules.project.files[at].contents))
   names = Names(tree)
   evidence = Evidence {

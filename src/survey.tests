@@ -1,6 +1,5 @@
 import ./examples
 import ./project { File }
-import ./retire { Skipped }
 
 fn surveyed(contents: [u8]) -> List<Text> {
   switches = Frozen.of(Switches.parse(examples.list))

@@ -8,7 +8,7 @@ import ../lookups { Pattern }
 import ../notes { Note }
 import ../privacy { Place }
 import ../project { Project }
-import ../results { Outcome }
+import ../results { Outcome, Rewrites }
 import ../retire { Decision, Skipped }
 import ../rewrite { Job, Round }
 import ../switches { Switches }
@@ -18,14 +18,6 @@ import ./folder { Folder, Name, top_level }
 import ./following
 import ./sweep
 
-// The outcomes and the lookups are in the order of the files.
-pub data Findings {
-  outcomes: Map<Size, Outcome>,
-  lookups: Map<Size, List<Decision>> = Map(),  // on those that shield every module
-  advice: Map<Size, Advice> = Map(),
-  left_behind: Map<Size, List<Note>> = Map(),  // in the uncovered files
-}
-
 // The suspects are the files that may check a switch. The uncovered files are those that the patch
 // mustn't touch.
 pub fn retire_files(
@@ -33,7 +25,7 @@ pub fn retire_files(
   switches: Frozen<Switches>,
   suspects: [Size],
   uncovered: Set<Size>,
-) -> Findings {
+) -> Rewrites {
   var skipped = Map<Size, Skipped>()
   loop {
     var run = Run.of(Folder(project, switches, uncovered), suspects, skipped)
@@ -44,7 +36,7 @@ pub fn retire_files(
       // Each of these fails, and so gives its reason.
       _ = run.rewrite_all(run.folder.in_the_way.keys())
       left_behind = run.left_behind().by_file
-      return Findings { lookups, left_behind, advice: run.advice, outcomes: run.into_outcomes() }
+      return Rewrites { lookups, left_behind, advice: run.advice, outcomes: run.into_outcomes() }
     }
 
     skipped = take run.skipped
