@@ -14,6 +14,12 @@ pub data Place {
   project: Frozen<Project>,
   file: Size,
   looked_up: Set<Pattern> = Set(),  // the names that any file may look up by data in its module
+  settings: List<Text> = [],  // with --whole, the private variables that it reads through a library
+}
+
+// This errs toward keeping a name, as `_A` stands for `_A_AND_A` too.
+fn Place.may_be_setting(self, name: Str) -> Bool {
+  @settings.any(setting => name.starts_with(setting) and name.ends_with(setting))
 }
 
 pub type Privacy {
@@ -111,6 +117,7 @@ pub fn Privacy.is_in_sight(self, tree: Tree, variable: Variable) -> Bool {
       and not @reflections.any(id => reflects(tree, id, variable.scope))
       and not @place.project.is_imported(name, @place.file)
       and not @place.looked_up.any(pattern => pattern.fits(name))
+      and not @place.may_be_setting(name)
       and not @place.project.may_compute(name, @place.file)
     :class_definition => is_private_name(name)
       and not @quoted.has(name.bytes)

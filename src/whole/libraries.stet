@@ -25,7 +25,8 @@ fn Folder.may_be_setting(edit self, name: Name) -> Bool {
   })
 }
 
-// Returns a file's private variables that it may itself read through a library.
+// Returns a file's private variables that it may itself read through a library. The rules for one
+// file have to be told, or they would remove those by themselves.
 pub fn Folder.private_settings(edit self, file: Size) -> List<Text> {
   summary = @summary(file) else return []
   found = summary.definitions.keys().filter(local => {

@@ -4,7 +4,6 @@
 // A file that --only doesn't cover is rewritten too, but only as a rehearsal, to find its wrappers.
 // The other files have to work with it as it is, so its uses and shields all still count.
 import ../facts { Settled }
-import ../lookups { Pattern }
 import ../notes { Note }
 import ../privacy { Place }
 import ../project { Project }
@@ -201,11 +200,7 @@ fn Run.job(edit self, file: Size, given: Advice) -> Job {
   var place = Place { project: @folder.project, file }
   if given != Advice {} or @folder.definitions.candidates.holders.has(file) {
     place.looked_up = @folder.looked_up(file)
-
-    // The rules for one file would remove these by themselves.
-    for name in @folder.private_settings(file) {
-      place.looked_up.add(Pattern { start: name, end: name })
-    }
+    place.settings = @folder.private_settings(file)
   }
 
   Job { switches: @folder.switches, place, advice: given, is_whole: true }

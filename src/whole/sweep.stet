@@ -10,7 +10,7 @@ pub type Extent = inside_functions | everywhere
 
 type Sweep {
   extent: Extent,
-  skipped: Set<Size>,  // the files that can't be changed
+  fixed: Set<Size>,  // the files that can't be changed, as they're skipped or uncovered
   going: Set<Name> = Set(),
   in_use: Set<Name> = Set(),
   kept: Set<Name> = Set(),  // the imported names that only stay for what their statement does
@@ -20,10 +20,10 @@ type Sweep {
 pub fn removals(
   edit code: Folder,
   dropped: Set<Name>,
-  take skipped: Set<Size>,
+  take fixed: Set<Size>,
   extent: Extent,
 ) -> Map<Size, Advice> {
-  var sweep = Sweep { extent, skipped }
+  var sweep = Sweep { extent, fixed }
   sweep.gather(edit code, dropped.keys())
 
   all_needs = sweep.going.keys().flat_map(name => needs_of(edit code, name))
@@ -110,7 +110,7 @@ fn Sweep.unused_with(edit self, edit code: Folder, name: Name) -> Set<Name> {
 fn Sweep.holders_that_may_go(self, edit code: Folder, name: Name) -> List<Name>? {
   if @going.has(name) { return [] }
   if @extent == :inside_functions and name.local.scope is none { return none }
-  if @in_use.has(name) or @skipped.has(name.file) or not code.is_removable(name) { return none }
+  if @in_use.has(name) or @fixed.has(name.file) or not code.is_removable(name) { return none }
 
   var found = List<Name>()
   for use in code.uses(name) {
