@@ -7,6 +7,7 @@ import ./names { Names }
 import ./outline { Statement }
 import ./paths { Import, Paths }
 import ./tree { Id, Tree, root }
+import ./walk
 
 pub type Cycles {
   loads: Map<Size, Frozen<Loads>> = Map(),
@@ -78,23 +79,13 @@ fn Cycles.is_caught(edit self, edit modules: Modules, reader: Size) -> Bool {
 // Returns the reader, and the files that lead to it, of all those that these load.
 fn Cycles.loaders_of(edit self, modules: Modules, reader: Size, starts: [Size]) -> Set<Size> {
   var importers = Map<Size, List<Size>>()
-  _ = reached(starts, file => {
+  _ = walk.reached(Set.of(starts), file => {
     next = @loads_of(modules, file).at_once.keys()
     for loaded in next { importers.get_or_insert(loaded, []).push(file) }
     next
   })
 
-  reached([reader], file => importers.get(file) else [])
-}
-
-fn reached(starts: [Size], next: fn(Size) -> List<Size>) -> Set<Size> {
-  var files = Set.of(starts), at = 0
-  while at < files.size {
-    files.extend(next(copy files.key_at(at)))
-    at += 1
-  }
-
-  files
+  walk.reached(Set.of([reader]), file => importers.get(file) else [])
 }
 
 fn Cycles.loads_of(edit self, modules: Modules, file: Size) -> Frozen<Loads> {

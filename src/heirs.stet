@@ -3,12 +3,13 @@
 import ./imports
 import ./outline { Statement }
 import ./project { Project }
+import ./walk { Walk }
 import ./words
 
 pub data Heirs {
   names: Set<List<u8>>,  // those that other files may use, with the ancestors
   // those that each file defines, even in a class's body
-  by_file: Map<Size, Set<List<u8>>> = Map(),
+  by_file: Map<Size, Set<List<u8>>>,
 }
 
 // How far to go: to other names for the same object, or to its subclasses and instances too.
@@ -17,10 +18,10 @@ pub type Kinship = same | derived
 type Link { name: List<u8>, source: List<u8>, kinship: Kinship, is_shared: Bool = true }
 
 pub fn Heirs.new(project: Project, ancestors: [Text], kinship: Kinship) -> Heirs {
-  var heirs = Heirs { names: Set.of(ancestors.map(name => copy name.bytes)) }
-  var by_source = Map<List<u8>, List<(Size, Link)>>(), scanned = Set<Size>(), at = 0
-  while at < heirs.names.size {
-    source = copy heirs.names.key_at(at)
+  var names = Walk(Set.of(ancestors.map(name => copy name.bytes)))
+  var by_file = Map<Size, Set<List<u8>>>()
+  var by_source = Map<List<u8>, List<(Size, Link)>>(), scanned = Set<Size>()
+  while names.next() is some(source) {
     for file in project.files_naming(source.utf8_lossy()) {
       if not scanned.add(file) { continue }
 
@@ -34,14 +35,12 @@ pub fn Heirs.new(project: Project, ancestors: [Text], kinship: Kinship) -> Heirs
     }
 
     for (file, link) in by_source.get(source) else [] {
-      heirs.by_file.get_or_insert(file, Set()).add(link.name)
-      if link.is_shared { heirs.names.add(link.name) }
+      by_file.get_or_insert(file, Set()).add(link.name)
+      if link.is_shared { names.add(link.name) }
     }
-
-    at += 1
   }
 
-  heirs
+  Heirs { names: names.found, by_file }
 }
 
 // Pairs each name that a statement defines with each that it may come from. A class that has a

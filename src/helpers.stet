@@ -4,6 +4,7 @@ import ./effects { Effects }
 import ./names { Names, Variable }
 import ./privacy { Privacy, is_private_name }
 import ./tree { Id, Tree, root }
+import ./walk { Walk }
 
 pub type Style = function | method | class_method | static_method | property
 
@@ -105,9 +106,8 @@ fn Members.new(tree: Tree, names: Names) -> Members {
 }
 
 fn may_have_foreign_base(tree: Tree, names: Names, class: Id) -> Bool {
-  var family = Set.of([class]), at = 0
-  while at < family.size {
-    member = family.key_at(at)
+  var family = Walk(Set.of([class]))
+  while family.next() is some(member) {
     if tree.first(member, :argument) is not none { return true }  // such as a metaclass
 
     for base in tree.all(member, :base) {
@@ -115,8 +115,6 @@ fn may_have_foreign_base(tree: Tree, names: Names, class: Id) -> Bool {
         family.add(class_named(tree, names, base) else return true)
       }
     }
-
-    at += 1
   }
 
   false
@@ -183,14 +181,7 @@ pub fn Helpers.used(self, tree: Tree, is_kept: fn(Helper) -> Bool) -> Set<Id> {
     }
   }
 
-  var at = 0
-  while at < used.size {
-    caller = used.key_at(at)
-    used.extend(callees.get(caller) else [])
-    at += 1
-  }
-
-  used
+  walk.reached(used, caller => callees.get(caller) else [])
 }
 
 fn Helpers.enclosing(self, tree: Tree, id: Id) -> Id? {

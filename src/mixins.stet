@@ -1,4 +1,5 @@
 // Finds the classes that are mixed with others anywhere in the folder, by name and without parsing.
+import ./walk
 import ./words
 
 pub type Mixins {
@@ -47,11 +48,5 @@ fn in_parentheses(text: [u8]) -> [u8] {
 
 // Returns their names, with those of all the classes that they inherit from.
 pub fn Mixins.names(self) -> Set<List<u8>> {
-  var names = copy @mixed, at = 0
-  while at < names.size {
-    if @parents.get(names.key_at(at)) is some(parents) { names.add_all(parents) }
-    at += 1
-  }
-
-  names
+  walk.reached(@mixed, name => @parents.get(name)?.keys() else [])
 }

@@ -10,6 +10,7 @@ import ./paths { Paths }
 import ./project { File, Project }
 import ./sieve
 import ./tree { Id, Tree }
+import ./walk { Walk }
 import ./words
 
 pub data Source { tree: Tree, names: Names }
@@ -107,9 +108,8 @@ pub fn Modules.behind(edit self, file: Size, source: Source, value: Id) -> Set<S
 }
 
 pub fn Modules.meant_by(edit self, file: Size, dotted_paths: [Text]) -> Set<Size> {
-  var leads = Set.of(dotted_paths.map(path => (file, path))), found = Set<Size>(), at = 0
-  while at < leads.size {
-    (importer, imported) = copy leads.key_at(at)
+  var leads = Walk(Set.of(dotted_paths.map(path => (file, path)))), found = Set<Size>()
+  while leads.next() is some((importer, imported)) {
     path = @paths.spelled_out(imported, importer)
     found.extend(@paths.guesses(path, importer))
 
@@ -122,8 +122,6 @@ pub fn Modules.meant_by(edit self, file: Size, dotted_paths: [Text]) -> Set<Size
         imports.behind_top_level(held.tree, held.names, name).map(next => (holder, next))
       )
     }
-
-    at += 1
   }
 
   found

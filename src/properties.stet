@@ -4,6 +4,7 @@ import ./heirs { Heirs }
 import ./project { Project }
 import ./stores
 import ./tree { Id, Tree, root }
+import ./walk { Walk }
 import ./words
 
 // An attribute may get its descriptor from a class or a top-level variable, so those are followed
@@ -197,14 +198,7 @@ fn Properties.busy_names(self) -> Set<Name> {
     for other in property.reads { readers.get_or_insert(other, []).push(name) }
   }
 
-  var at = 0
-  while at < busy.size {
-    name = busy.key_at(at)
-    busy.extend(readers.get(name) else [])
-    at += 1
-  }
-
-  busy
+  walk.reached(busy, name => readers.get(name) else [])
 }
 
 // Finds the properties of the folder. Parsing is slow, so a file is only parsed once some code
@@ -263,27 +257,24 @@ pub fn PropertyFinder.read_by(edit self, tree: Tree, home: Size) -> Properties {
   var own = Properties {}
   own.add_defined_in(tree)
 
-  var found = Properties {}, names = attributes_read(tree, root), at = 0
-  while at < names.size {
-    name = copy names.key_at(at)
+  var found = Properties {}, names = Walk(attributes_read(tree, root))
+  while names.next() is some(name) {
     property = @find(name, home)
     found.by_name[name] = property
     if not property.acts { names.add_all(property.reads) }
     if own.by_name.get(name) is some(local) { names.add_all(local.reads) }
-    at += 1
   }
 
   found
 }
 
 // Says whether reading any of these counts as a call.
-pub fn PropertyFinder.is_any_busy(edit self, take names: Set<Name>) -> Bool {
-  var at = 0
-  while at < names.size {
-    property = @find(copy names.key_at(at), none)
+pub fn PropertyFinder.is_any_busy(edit self, take reads: Set<Name>) -> Bool {
+  var names = Walk(reads)
+  while names.next() is some(name) {
+    property = @find(name, none)
     if property.acts { return true }
     names.add_all(property.reads)
-    at += 1
   }
 
   false

@@ -5,6 +5,7 @@ import ../names { Names }
 import ../project { Project }
 import ../switches { Switches }
 import ../tree { Id, Tree }
+import ../walk { Walk }
 import ../words
 import ./assignments
 
@@ -30,10 +31,9 @@ pub fn Candidates.new(
 
 // Returns the listed switches that the constant at this node may stand for, sorted.
 pub fn Candidates.switches_for(edit self, tree: Tree, names: Names, constant: Id) -> List<Text> {
-  var known_as = Set.of(leads(tree, names, constant)), found = Set<Text>(), at = 0
+  var known_as = Walk(Set.of(leads(tree, names, constant))), found = Set<Text>()
   if @switches.by_name.has(constant.text) { found.add(constant.text) }
-  while at < known_as.size {
-    Lead { name, is_imported } = copy known_as.key_at(at)
+  while known_as.next() is some(Lead { name, is_imported }) {
     @look_up(name)
     if @switches.by_name.has(name) { found.add(name) }
     if @assigned.get(name) is some(switches) { found.add_all(switches) }
@@ -43,8 +43,6 @@ pub fn Candidates.switches_for(edit self, tree: Tree, names: Names, constant: Id
     if is_imported and @originals.get(name) is some(originals) {
       known_as.extend(originals.map(original => Lead { name: original, is_imported }))
     }
-
-    at += 1
   }
 
   found.keys().sorted()

@@ -5,6 +5,7 @@ import ../modules { Modules }
 import ../names { Names }
 import ../switches { Switches }
 import ../tree { Id, Tree, root }
+import ../walk { Walk }
 import ./assignments { AssignmentFinder }
 
 // Returns those that this file has.
@@ -42,10 +43,8 @@ fn is_misnamed(
   name: Str,
 ) -> Bool {
   wanted = copy switches.by_name[name].value
-  var parts = Set.of([Part { text: name, is_name: true, share: :whole }]), at = 0
-  while at < parts.size {
-    Part { text, is_name, share } = copy parts.key_at(at)
-    at += 1
+  var parts = Walk(Set.of([Part { text: name, is_name: true, share: :whole }]))
+  while parts.next() is some(Part { text, is_name, share }) {
     is_listed = switches.by_name.has(text)
     if is_listed and switches.by_name[text].value != wanted { return true }
     if not is_name {

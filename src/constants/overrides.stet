@@ -8,6 +8,7 @@ import ../paths { Import }
 import ../stores
 import ../switches { Switches }
 import ../tree { Id, Tree, root }
+import ../walk { Walk }
 import ../words
 import ./assignments { AssignmentFinder }
 
@@ -64,10 +65,8 @@ fn Own.is_changed_by(self, tree: Tree, value: Id?) -> Bool {
 
 // A `*` from outside the folder may give any name, even through the folder's own modules.
 fn is_set_by_star(edit modules: Modules, constant: Own) -> Bool {
-  var stars = Set.of(constant.later_stars.map(module => (constant.file, module))), at = 0
-  while at < stars.size {
-    (importer, module) = copy stars.key_at(at)
-    at += 1
+  var stars = Walk(Set.of(constant.later_stars.map(module => (constant.file, module))))
+  while stars.next() is some((importer, module)) {
     targets = modules.paths.targets(Import { module }, importer)
     found = targets.in_folder.map(target => modules.paths.files_of(target.module))
     if targets.may_be_library or found.any(files => files.is_empty()) { return true }

@@ -1,5 +1,6 @@
 // Says what a patch with --only leaves behind in the other files, since no later run finds it.
 import ../notes { Note }
+import ../walk { Walk }
 import ./folder { Folder, Name }
 import ./following
 import ./sweep
@@ -35,9 +36,9 @@ pub fn LeftBehind.add_if_unused(edit self, edit code: Folder, name: Name) {
 
 // An uncovered import that only passed the name on is no use of it.
 fn has_lost_last_use(edit code: Folder, defined: Name) -> Bool {
-  var names = Set.of([defined]), at = 0
-  while at < names.size {
-    for need in sweep.needs_of(edit code, names.key_at(at)) {
+  var names = Walk(Set.of([defined]))
+  while names.next() is some(name) {
+    for need in sweep.needs_of(edit code, name) {
       holder = need.holders.last() else return false
       if code.definition(holder)?.sort != :imported or not code.uncovered.has(holder.file) {
         return false
@@ -45,9 +46,7 @@ fn has_lost_last_use(edit code: Folder, defined: Name) -> Bool {
 
       names.add(holder)
     }
-
-    at += 1
   }
 
-  names.all(name => code.was_used(name) and not code.is_shielded(name))
+  names.found.all(name => code.was_used(name) and not code.is_shielded(name))
 }

@@ -17,6 +17,7 @@ import ../retire
 import ../sieve
 import ../switches { Switches }
 import ../tree { Tree }
+import ../walk { Walk }
 import ../words
 import ./summary { Class, Definition, DottedName, Hints, Local, Reference, Startup, Summary }
 

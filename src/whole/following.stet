@@ -1,6 +1,7 @@
 // Follows constants and wrappers from the file that defines them to those that use them.
 import ../constants { Followed }
 import ../facts { Settled }
+import ../walk { Walk }
 import ./advice { Advice }
 import ./folder { Folder, Name, Use }
 import ./loading
@@ -61,15 +62,13 @@ pub fn wrapper(
 
 // Leaves out the imports on the way.
 pub fn uses_through_aliases(edit code: Folder, name: Name) -> List<Use> {
-  var aliases = Set.of([name]), found = Set<Use>(), at = 0
-  while at < aliases.size {
-    for use in code.uses(aliases.key_at(at)) {
+  var aliases = Walk(Set.of([name])), found = Set<Use>()
+  while aliases.next() is some(alias) {
+    for use in code.uses(alias) {
       if found.add(use) and code.reference(use).usage is :alias(local) {
         aliases.add(Name { file: use.file, local })
       }
     }
-
-    at += 1
   }
 
   found.keys().filter(use => code.reference(use).start is :variable(_))

@@ -51,17 +51,16 @@ pub fn Folder.uses_by_others(edit self, name: Name) -> List<Use> {
 
 // Says whether an entry point, or any code outside the functions, leads to this function.
 fn Folder.is_reached(edit self, function: Name) -> Bool {
-  var callers = Set.of([function]), at = 0
-  while at < callers.size {
-    for use in @uses(callers.key_at(at)) {
+  var callers = Walk(Set.of([function]))
+  while callers.next() is some(callee) {
+    for use in @uses(callee) {
       caller = copy @holders(use).last() else return true
-      if callers.add(caller) and @counts_as_used(caller) { return true }
+      if not callers.found.has(caller) and @counts_as_used(caller) { return true }
+      callers.add(caller)
     }
-
-    at += 1
   }
 
-  callers.any(caller => caller != function and @is_shielded(caller))
+  callers.found.any(caller => caller != function and @is_shielded(caller))
 }
 
 fn Folder.counts_as_used(edit self, caller: Name) -> Bool {

@@ -72,7 +72,7 @@ fn Folder.namings_where(edit self, name: Name, counts: fn(Hints) -> Bool) -> Lis
 fn Folder.all_namings(edit self, name: Name) -> List<Naming> {
   if name.local.scope is not none { return [] }
 
-  @audience(:module(@paths.of_file(name.file))).owners.keys().flat_map(owner => {
+  @audience(:module(@paths.of_file(name.file))).owners.found.keys().flat_map(owner => {
     :module(path) = owner else panic("only a module gets another's names")
     found = @namings_of_module(path)
     if found.is_empty() or @may_have(path, name) { found } else { [] }

@@ -1,6 +1,7 @@
 // Says what an import loads, and whether the program could tell if it didn't.
 import ../effects
 import ../paths { Import }
+import ../walk { Walk }
 import ../words
 import ./folder { Folder, Name, Use }
 import ./summary { Reference }
@@ -36,24 +37,6 @@ fn loads_of(edit code: Folder, file: Size, counts: fn(Reference) -> Bool) -> Set
   loads(edit code, all.filter(at => counts(summary.references[at])).map(at => Use { file, at }))
 }
 
-// Goes from these files to those that `next` gives for each, until one passes the test.
-fn leads_to(
-  edit code: Folder,
-  take files: Set<Size>,
-  next: fn(edit Folder, Size) -> Set<Size>,
-  passes: fn(edit Folder, Size) -> Bool,
-) -> Bool {
-  var at = 0
-  while at < files.size {
-    file = copy files.key_at(at)
-    if passes(edit code, file) { return true }
-    files.add_all(next(edit code, file))
-    at += 1
-  }
-
-  false
-}
-
 // The folder as it will be once some names have gone.
 pub type Outlook { going: Set<Name>, is_noticed: Map<Size, Bool> = Map() }
 
@@ -76,13 +59,13 @@ pub fn Outlook.can_drop(edit self, edit code: Folder, going: [Use], staying: [Us
   if code.reference(going[0]).is_caught or staying.is_empty() and loads_unknown { return false }
 
   loaded = loads(edit code, staying).union(Set.of(code.paths.packages_of(importer)))
-  not leads_to(
-    edit code,
-    loads(edit code, going).difference(loaded),
-    (edit same, file) => loads_of(edit same, file, reference => reference.runs_at_load)
-      .difference(loaded),
-    (edit same, file) => @may_notice(edit same, file),
-  )
+  var files = Walk(loads(edit code, going).difference(loaded))
+  while files.next() is some(file) {
+    if @may_notice(edit code, file) { return false }
+    files.add_all(loads_of(edit code, file, reference => reference.runs_at_load).difference(loaded))
+  }
+
+  true
 }
 
 // Says whether the program could tell if this file were loaded later, or never.
@@ -140,12 +123,7 @@ fn submodules_read(edit code: Folder, use: Use) -> List<Size> {
 }
 
 fn Outlook.leads_to(self, edit code: Folder, take files: Set<Size>, wanted: Size) -> Bool {
-  leads_to(
-    edit code,
-    files,
-    (edit same, file) => @loaded_with(edit same, file),
-    (edit _, file) => file == wanted,
-  )
+  walk.leads_to(files, wanted, file => @loaded_with(edit code, file))
 }
 
 // After `import shop`, `shop.legacy` only works if some other import has loaded it.
@@ -219,12 +197,7 @@ fn is_loaded_by_source(edit code: Folder, use: Use, through_calls: Bool) -> Bool
 }
 
 fn may_load(edit code: Folder, take first: Set<Size>, wanted: Size, through_calls: Bool) -> Bool {
-  leads_to(
-    edit code,
-    first,
-    (edit same, file) => loads_up_to(edit same, file, none, through_calls),
-    (edit _, file) => file == wanted,
-  )
+  walk.leads_to(first, wanted, file => loads_up_to(edit code, file, none, through_calls))
 }
 
 // A file that does more than define things may call a function that imports.

@@ -1,5 +1,6 @@
 // Finds the names whose last use in the folder the patch has taken, with all that only they use.
 import ../privacy
+import ../walk { Walk }
 import ./advice { Advice }
 import ./folder { Folder, Name, Use }
 import ./loading { Outlook }
@@ -92,18 +93,17 @@ fn Sweep.gather(edit self, edit code: Folder, take waiting: List<Name>) {
 
 // Returns the name and all that leads to it, or nothing if any of those has to stay.
 fn Sweep.unused_with(edit self, edit code: Folder, name: Name) -> Set<Name> {
-  var users = Set.of([name]), at = 0
-  while at < users.size {
-    holders = @holders_that_may_go(edit code, users.key_at(at)) else {
+  var users = Walk(Set.of([name]))
+  while users.next() is some(user) {
+    holders = @holders_that_may_go(edit code, user) else {
       @in_use.add(name)
       return Set()
     }
 
     users.extend(holders)
-    at += 1
   }
 
-  users
+  users.found
 }
 
 // Returns none if the name stays, whatever else goes.
@@ -131,12 +131,11 @@ fn Sweep.holders_that_may_go(self, edit code: Folder, name: Name) -> List<Name>?
 fn Sweep.keeps_itself(self, edit code: Folder, name: Name) -> Bool {
   if code.definition(name)?.sort != :variable { return false }
 
-  var readers = Set.of([name]), at = 0
-  while at < readers.size {
-    holders = code.uses(readers.key_at(at)).flat_map(use => code.holders(use))
+  var readers = Walk(Set.of([name]))
+  while readers.next() is some(reader) {
+    holders = code.uses(reader).flat_map(use => code.holders(use))
     if holders.has(name) { return true }
     readers.extend(holders.filter(holder => @going.has(holder)))
-    at += 1
   }
 
   false

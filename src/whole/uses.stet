@@ -3,7 +3,7 @@ part of folder
 
 // Who can get at the names in a module or a class, and how.
 type Audience {
-  owners: Set<Meaning>,  // itself, and the modules that import all its names
+  owners: Walk<Meaning>,  // itself, and the modules that import all its names
   files: Set<Size> = Set(),
   // the names that it goes by, and those of modules that pass it on by `*`
   handles: Set<Text> = Set(),
@@ -62,22 +62,17 @@ pub fn Folder.looked_up(edit self, file: Size) -> Set<Pattern> {
 fn Folder.audience(edit self, owner: Meaning) -> Frozen<Audience> {
   if @view.audiences.get(owner) is some(known) { return known }
 
-  var audience = Audience { owners: Set.of([owner]) }, at = 0
-  while at < audience.owners.size {
-    @add_audience(edit audience, copy audience.owners.key_at(at))
-    at += 1
-  }
+  var audience = Audience { owners: Walk(Set.of([owner])) }
+  while audience.owners.next() is some(next) { @add_audience(edit audience, next) }
 
   @view.audiences[owner] = Frozen.of(audience)
   @view.audiences[owner]
 }
 
 fn Folder.add_audience(edit self, edit audience: Audience, owner: Meaning) {
-  var uses = Set.of(@first_uses(edit audience, owner)), at = 0
+  var uses = Walk(Set.of(@first_uses(edit audience, owner)))
   var aliases = Set.of([@own_name(owner)])
-  while at < uses.size {
-    use = copy uses.key_at(at)
-    at += 1
+  while uses.next() is some(use) {
     reference = @reference(use)
     runs_strings = @parsed(use.file).hints.runs_strings
     if reference.start is :some_module(pattern) and @may_be(:some_module(pattern), owner) {
@@ -93,7 +88,7 @@ fn Folder.add_audience(edit self, edit audience: Audience, owner: Meaning) {
     match reference.usage {
       :lookup(pattern) => audience.add_lookup(use, pattern)
       :value | :set => @expose(edit audience, use, meaning)
-      :star => { audience.owners.add(:module(@paths.of_file(use.file))) }
+      :star => audience.owners.add(:module(@paths.of_file(use.file)))
       :alias(local) if local.scope is none => {
         audience.holders.add(Name { file: use.file, local })
         if aliases.add(local.name) { uses.extend(@add_handle(edit audience, local.name)) }
