@@ -49,8 +49,8 @@ fn Trace.follow_variable(edit self, tree: Tree, names: Names, scope: Id, name: S
 
   for binding in bindings {
     if binding.kind == :imported_name {
-      (original, alias) = binding.text.cut_text(" as ")
-      @paths.add(joined(binding.parent.text, "{if alias is none { name } else { original }}{rest}"))
+      imported = if binding.alias() is none { name } else { binding.original_name() }
+      @paths.add(joined(binding.parent.text, "{imported}{rest}"))
     } else {
       for value in values_of(tree, binding) { @follow(tree, names, value, rest) }
     }

@@ -126,7 +126,7 @@ fn bound_name(tree: Tree, id: Id) -> Text? {
     :identifier if id.role is :target | :deleted => id.text
     :function | :async_function | :class_definition | :parameter => id.text
     :capture if not id.text.is_empty() => id.text
-    :imported_name => id.text.cut_text(" as ").1 else id.text.cut('.').0
+    :imported_name => id.alias() else id.text.cut('.').0
     else => none
   }
 }

@@ -58,7 +58,7 @@ pub fn Privacy.new(tree: Tree, names: Names, take place: Place) -> Privacy {
   if names_itself(tree, privacy.place) {
     for node in tree.nodes {
       if node.kind is :attribute | :imported_name | :keyword {
-        privacy.own_attributes.add(node.text.cut(' ').0)
+        privacy.own_attributes.add(node.original_name())
       }
     }
   }

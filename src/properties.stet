@@ -78,10 +78,9 @@ fn Properties.add_descriptors(edit self, tree: Tree) {
 
     if node.role == :base {
       @add_reads(Name { sort: :class, text: node.parent.text }, sources(tree, id, :class))
-    } else if node.kind == :imported_name {
-      (original, some(alias)) = node.text.cut_text(" as ") else continue
+    } else if node.alias() is some(alias) {
       for sort in [Sort.class, Sort.variable] {
-        @add_reads(Name { sort, text: alias }, [Name { sort, text: original }])
+        @add_reads(Name { sort, text: alias }, [Name { sort, text: node.original_name() }])
       }
     } else if node.kind == :identifier and stores.value_given(tree, id) is some(value) {
       match owner(tree, id).kind {

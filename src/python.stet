@@ -57,7 +57,7 @@ pub type Kind =
   | parameter
   | type_parameter
   | keyword
-  | imported_name
+  | imported_name  // Node.original_name and Node.alias, in tree.stet, take its text apart.
   | declared_name  // in a global or nonlocal statement
   | capture        // an except clause or a pattern, which may bind a name
   | value_pattern  // It has a child, unless it's True, False or None.

@@ -18,6 +18,16 @@ pub data Node {
   in_f_string: Bool,    // Such a node has no span of its own, so it's never edited.
 }
 
+// The `a` of an import's `a as b`. For any other node, it's all of the text.
+pub fn Node.original_name(self) -> Str {
+  if @kind == :imported_name { @text.cut_text(" as ").0 } else { @text }
+}
+
+// The `b` of an import's `a as b`.
+pub fn Node.alias(self) -> Str? {
+  if @kind == :imported_name { @text.cut_text(" as ").1 } else { none }
+}
+
 pub data Tree {
   source: Text,
   nodes: List<Node>,

@@ -59,3 +59,15 @@ test "what Python refuses is a failure" {
   expect Tree.parse("a = 1\0\n") fails InvalidPython { .. }
   expect Tree.parse("# coding: {each("ascii", "hex", "none")}\n'é'\n") fails InvalidPython { .. }
 }
+
+test "only an import has an alias" {
+  (source, original, alias) = each<(Str, Str, Str?)>(
+    ("import a.b  as  c", "a.b", "c"),
+    ("from a import b", "b", none),
+    ("'a as b'", "a as b", none),
+  )
+
+  tree = Tree.parse("{source}\n")
+  node = tree.nodes[tree.nodes.size - 1]
+  expect node.original_name() == original and node.alias() == alias
+}

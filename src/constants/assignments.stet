@@ -72,7 +72,7 @@ fn assignment_at(tree: Tree, names: Names, id: Id) -> Assignment? {
       owner = tree.first(id, :operand).map(object => Owner.object(object))
       Assignment { name: id.text, owner, value: value_of(tree, id) }
     }
-    :imported_name => Assignment { name: try id.text.cut_text(" as ").1, value: id }
+    :imported_name => Assignment { name: try id.alias(), value: id }
     :keyword if constants.is_constant_name(id.text) => Assignment {
       name: id.text,
       value: tree.child(id, :operand),

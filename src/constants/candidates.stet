@@ -56,7 +56,7 @@ fn leads(tree: Tree, names: Names, constant: Id) -> List<Lead> {
   if bindings.is_empty() { return [Lead { name: constant.text, is_imported: true }] }
 
   bindings.map(binding => {
-    Lead { name: binding.text.cut_text(" as ").0, is_imported: binding.kind == :imported_name }
+    Lead { name: binding.original_name(), is_imported: binding.kind == :imported_name }
   })
 }
 
@@ -82,9 +82,8 @@ fn Candidates.add_file(edit self, at: Size) {
   names = Names(tree)
   is_importable = @project.may_be_imported(at)
   for id: Id, node in tree.nodes {
-    if node.kind == :imported_name and is_importable {
-      (original, some(alias)) = node.text.cut_text(" as ") else continue
-      @originals.get_or_insert(alias, Set()).add(original)
+    if is_importable and node.alias() is some(alias) {
+      @originals.get_or_insert(alias, Set()).add(node.original_name())
     } else if assignments.plain_at(tree, names, id) is some(plain) {
       for constant in plain.constants {
         @aliases.get_or_insert(plain.name, Set()).extend(leads(tree, names, constant))

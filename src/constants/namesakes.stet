@@ -99,7 +99,7 @@ fn parts_of(tree: Tree, names: Names, value: Id, share: Share) -> List<Part> {
       if is_module { [] } else { parts_of(tree, names, receiver, :piece) }
     }
     :identifier | :attribute | :imported_name => [
-      Part { text: id.text.cut(' ').0, is_name: true, share },
+      Part { text: id.original_name(), is_name: true, share },
     ]
     :operation | :augmented_assignment =>
       id.children.flat_map(child => parts_of(tree, names, child, :piece))

@@ -93,7 +93,7 @@ fn Source.starts(self) -> List<(Id, Start, Bool)> {
 }
 
 fn Source.import_at(self, id: Id) -> Import {
-  name = id.text.cut_text(" as ").0
+  name = id.original_name()
   if id.parent.text.is_empty() {
     Import { module: name }
   } else {
@@ -104,11 +104,7 @@ fn Source.import_at(self, id: Id) -> Import {
 fn Source.imported(self, id: Id) -> Start {
   wanted = @import_at(id)
   if wanted.module == "__main__" { return :some_module(Pattern {}) }
-  if wanted.name is none and not id.text.contains(" as ") {
-    :first_part(wanted)
-  } else {
-    :imported(wanted)
-  }
+  if wanted.name is none and id.alias() is none { :first_part(wanted) } else { :imported(wanted) }
 }
 
 // Returns the module of `import_module(name)`, `sys.modules[name]` or the like.
