@@ -1,5 +1,6 @@
 // Splits a text into statements and tokens. That's far quicker than parsing it, and is mostly used
 // to choose which files to parse.
+import ./byte_order
 import ./words
 
 pub data Token {
@@ -46,7 +47,7 @@ type Block { column: Int, owner: Owner, is_guarded: Bool = false }
 
 pub fn each_statement(text: [u8], visit: fn(Statement)) {
   var blocks: List<Block> = [Block { column: -1, owner: :file }]
-  each_run(text.strip_prefix("\u{feff}") else text, (column, tokens) => {
+  each_run(byte_order.without_mark(text), (column, tokens) => {
     blocks.retain(block => block.column < column)
     Block { owner, is_guarded, .. } = blocks[blocks.size - 1]
     statement = Statement { tokens, owner, is_guarded }

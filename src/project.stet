@@ -1,4 +1,5 @@
 // All the Python files in the folder, and which of them have each word.
+import ./byte_order
 import ./lookups
 import ./mixins { Mixins }
 import ./paths
@@ -12,7 +13,7 @@ pub data File { name: Text, contents: List<u8> }
 // isn't valid Python.
 pub fn File.parse(self) -> Tree? {
   // Python only takes a file's encoding from its first two lines.
-  Tree.parse("\n\n{@contents.utf8_lossy().trim_prefix("\u{feff}")}\n") catch _ { return none }
+  Tree.parse("\n\n{byte_order.without_mark(@contents).utf8_lossy()}\n") catch _ { return none }
 }
 
 pub type Project {
@@ -28,7 +29,7 @@ pub fn Project.new(take files: List<File>, take folder_name: Text? = none) -> Pr
   var files_by_word = Map<List<u8>, List<Size>>(), found = Mixins()
   for at, file in files {
     found.add_file(file.contents)
-    words.each_in(file.contents.strip_prefix("\u{feff}") else file.contents, word => {
+    words.each_in(byte_order.without_mark(file.contents), word => {
       edit holders = files_by_word.get_or_insert(word, [])
       if holders.last() != at { holders.push(at) }
     })

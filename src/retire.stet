@@ -1,5 +1,6 @@
 // Retires the switches in one file.
 import ./audit
+import ./byte_order
 import ./checks
 import ./constants { Evidence }
 import ./definitions { Definitions }
@@ -33,10 +34,8 @@ pub data Skipped { line: Int, reason: Text }
 // this is what's taken off its start, and put on its end, while they work.
 data Frame { mark: Text, ending: Text }
 
-const byte_order_mark = "\u{feff}"
-
 fn Frame.new(source: Str) -> Frame {
-  mark = if source.starts_with(byte_order_mark) { byte_order_mark } else { "" }
+  mark = if source.starts_with(byte_order.mark) { byte_order.mark } else { "" }
   ending = if source.ends_with("\n") { "" } else if source.contains("\r\n") { "\r\n" } else { "\n" }
   Frame { mark, ending }
 }

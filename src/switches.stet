@@ -3,6 +3,7 @@
 //
 //     check flags.is_enabled(SWITCH)
 //     new_checkout = True
+import ./byte_order
 import ./python { Value }
 import ./shown { Argument }
 import ./tree { Id, Tree, root }
@@ -42,7 +43,7 @@ const not_in_name = ascii_set(" \t\"'")
 
 pub fn Switches.parse(text: Str) -> Switches {
   var switches = Switches { by_name: Map(), forms: [] }
-  for at, line in text.trim_prefix("\u{feff}").lines() {
+  for at, line in text.trim_prefix(byte_order.mark).lines() {
     switches.add_line(line.trim()) catch problem { fail InvalidList { line: at + 1, problem } }
   }
 
