@@ -19,7 +19,7 @@ pub fn keeps_comments(original: Tree, rewritten: Tree, draft: Draft) -> Bool {
   var survives = List.filled(original.source.size, false)
   for offset, counts in is_code {
     origin = draft.origin(offset)
-    if counts and origin.source == :authored { survives[origin.offset] = true }
+    if counts and origin.authorship == :authored { survives[origin.offset] = true }
   }
 
   original.comments.all(comment => {

@@ -49,11 +49,11 @@ fn Cycles.find_early_reads(edit self, edit modules: Modules, reader: Size) -> Se
   cycle.swap_remove(reader)
   if cycle.is_empty() { return Set() }
 
-  source = modules.source(reader) else return Set()
+  parsed = modules.parsed(reader) else return Set()
   var found = Set<Text>()
-  for (name, object, whole) in reads_at_load(source.tree, source.names) {
+  for (name, object, whole) in reads_at_load(parsed.tree, parsed.names) {
     // A package only gets a submodule as an attribute once that has finished loading.
-    if [object, whole].any(id => modules.behind(reader, source, id).has_any(cycle)) {
+    if [object, whole].any(id => modules.behind(reader, parsed, id).has_any(cycle)) {
       found.add(name)
     }
   }
@@ -103,11 +103,11 @@ fn loads_in(paths: Paths, text: [u8], file: Size) -> Loads {
   outline.each_statement(text, statement => {
     loaded = imports_in(statement).flat_map(wanted => paths.loads(wanted, file))
     if statement.is_guarded { loads.guarded.extend(loaded) }
-    if statement.owner is :function { return loads.in_functions.extend(loaded) }
+    if statement.enclosure is :function { return loads.in_functions.extend(loaded) }
 
     loads.at_once.extend(loaded)
     if statement.at(0) is "def" | "class" {
-      if statement.owner is :file { defined.add(statement.at(1)) }
+      if statement.enclosure is :file { defined.add(statement.at(1)) }
     } else if calls_any(statement, defined) {
       loads.at_once.add_all(loads.in_functions)
       if statement.is_guarded { loads.guarded.add_all(loads.in_functions) }
@@ -161,16 +161,16 @@ fn spelled(tokens: [outline.Token]) -> Text {
 // Each guard counts in a file that can't be parsed.
 fn Cycles.caught_by(edit self, edit modules: Modules, file: Size) -> Set<Size> {
   loads = @loads_of(modules, file)
-  source = modules.source(file) else return loads.guarded
+  parsed = modules.parsed(file) else return loads.guarded
   if not @caught.has(file) {
     var found = Set<Size>()
-    for id: Id, node in source.tree.nodes {
+    for id: Id, node in parsed.tree.nodes {
       is_call = node.kind == :call
-      if not is_call and not source.tree.is_import(id) { continue }
-      if not effects.expects_missing_name(source.tree, id) { continue }
+      if not is_call and not parsed.tree.is_import(id) { continue }
+      if not effects.expects_missing_name(parsed.tree, id) { continue }
 
-      found.add_all(loads_in(modules.paths, source.tree.slice(node.span), file).at_once)
-      if is_call and source.names.runs_at_load(source.tree, id) {
+      found.add_all(loads_in(modules.paths, parsed.tree.slice(node.span), file).at_once)
+      if is_call and parsed.names.runs_at_load(parsed.tree, id) {
         found.add_all(loads.in_functions)
       }
     }

@@ -3,14 +3,14 @@
 import ./python { Span }
 import ./words { is_word_byte }
 
-pub type Source =
+pub type Authorship =
   | authored  // It's as the authors left it.
   | chosen    // It's their literal, which a switch chose from several.
   | written   // It's new.
   | spacer    // It's the `pass` that keeps a string from being a docstring.
 
 // For a written byte, the offset is that of the text that it replaced.
-pub data Origin { offset: Size, source: Source }
+pub data Origin { offset: Size, authorship: Authorship }
 
 pub type Draft { pub readonly text: Text, origins: List<Origin> }
 
@@ -20,7 +20,7 @@ pub type Piece = kept(Span) | chosen(Span) | written(Text) | spacer
 pub data Edit { span: Span, pieces: List<Piece> }
 
 pub fn Draft.new(take text: Text) -> Draft {
-  origins = List.filled_by(text.size, offset => Origin { offset, source: :authored })
+  origins = List.filled_by(text.size, offset => Origin { offset, authorship: :authored })
   Draft { text, origins }
 }
 
@@ -61,10 +61,10 @@ fn Draft.add_part(edit self, previous: Draft, span: Span) {
   @origins.extend(previous.origins[span.start..span.end])
 }
 
-fn Draft.add_new(edit self, text: Str, place: Origin, source: Source) {
+fn Draft.add_new(edit self, text: Str, place: Origin, authorship: Authorship) {
   @keep_apart(text, place)
   @text.add(text)
-  @origins.grow_by(text.size, Origin { offset: place.offset, source })
+  @origins.grow_by(text.size, Origin { offset: place.offset, authorship })
 }
 
 // Adds a space where two words would run together, as when `if(x):` loses its parentheses.
@@ -73,6 +73,6 @@ fn Draft.keep_apart(edit self, text: Str, place: Origin) {
   first = text.bytes.first() else return
   if is_word_byte(last) and is_word_byte(first) {
     @text.push(' ')
-    @origins.push(Origin { offset: place.offset, source: :written })
+    @origins.push(Origin { offset: place.offset, authorship: :written })
   }
 }

@@ -50,9 +50,9 @@ pub fn Facts.new(tree: Tree, clues: Clues, take effects: Effects) -> Facts {
     if is_call_of_bool(tree, clues, id) { facts.effects.mark_harmless(tree, id) }
 
     value = node.value else continue
-    source = clues.draft.origin(node.span.start).source
-    if not node.in_f_string and source != :authored {
-      facts.settled[id] = Fact { ..Fact.of(value), is_written: source == :written }
+    authorship = clues.draft.origin(node.span.start).authorship
+    if not node.in_f_string and authorship != :authored {
+      facts.settled[id] = Fact { ..Fact.of(value), is_written: authorship == :written }
     }
   }
 

@@ -47,9 +47,9 @@ pub fn Heirs.new(project: Project, ancestors: [Text], kinship: Kinship) -> Heirs
 // `__get__` comes from that.
 fn links(statement: Statement) -> List<Link> {
   tokens = statement.tokens
-  var found = if statement.owner is :function { [] } else { assignment_links(statement) }
+  var found = if statement.enclosure is :function { [] } else { assignment_links(statement) }
   for at, token in tokens {
-    if token.text == "__get__" and statement.owner is :class(name) {
+    if token.text == "__get__" and statement.enclosure is :class(name) {
       found.push(Link { name, source: token.text, kinship: :derived })
     } else if token.text == "as" and statement.is_import() {
       found.push(Link { name: statement.at(at + 1), source: statement.at(at - 1), kinship: :same })
@@ -80,7 +80,7 @@ fn assignment_links(statement: Statement) -> List<Link> {
     }
   }
 
-  is_shared = statement.owner is :file
+  is_shared = statement.enclosure is :file
   targets.flat_map(target => {
     sources.map(((source, kinship)) => Link { name: target.text, source, kinship, is_shared })
   })

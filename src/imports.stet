@@ -6,21 +6,21 @@ import ./tree { Id, Tree, root }
 // Returns dotted paths, such as "store.shop" for `s.shop` after `import store as s`. A relative
 // one starts with its dots.
 pub fn behind(tree: Tree, names: Names, value: Id) -> Set<Text> {
-  var trace = Trace {}
-  trace.follow(tree, names, value, "")
-  trace.paths
+  var backtrack = Backtrack {}
+  backtrack.follow(tree, names, value, "")
+  backtrack.paths
 }
 
 pub fn behind_top_level(tree: Tree, names: Names, name: Str) -> Set<Text> {
-  var trace = Trace {}
-  trace.follow_variable(tree, names, root, name, "")
-  trace.paths
+  var backtrack = Backtrack {}
+  backtrack.follow_variable(tree, names, root, name, "")
+  backtrack.paths
 }
 
-type Trace { paths: Set<Text> = Set(), seen: Set<(Id, Text)> = Set() }
+type Backtrack { paths: Set<Text> = Set(), seen: Set<(Id, Text)> = Set() }
 
 // `rest` is the attributes that are then read from the value, such as ".shop".
-fn Trace.follow(edit self, tree: Tree, names: Names, value: Id, rest: Str) {
+fn Backtrack.follow(edit self, tree: Tree, names: Names, value: Id, rest: Str) {
   for id in tree.choices(value) {
     if id.kind == :attribute {
       @follow(tree, names, tree.child(id, :operand), ".{id.text}{rest}")
@@ -38,7 +38,7 @@ fn Trace.follow(edit self, tree: Tree, names: Names, value: Id, rest: Str) {
 // Each gives a module for a string.
 pub fn is_importer(name: [u8]) -> Bool { name is "import_module" | "__import__" | "modules" }
 
-fn Trace.follow_variable(edit self, tree: Tree, names: Names, scope: Id, name: Str, rest: Str) {
+fn Backtrack.follow_variable(edit self, tree: Tree, names: Names, scope: Id, name: Str, rest: Str) {
   // `a = a.b` would make the rest longer for ever, so only its end tells two visits apart.
   if not @seen.add((scope, "{name}.{rest.split('.').last() else ""}")) { return }
 

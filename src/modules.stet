@@ -13,14 +13,14 @@ import ./tree { Id, Tree }
 import ./walk { Walk }
 import ./words
 
-pub data Source { tree: Tree, names: Names }
+pub data ParsedFile { tree: Tree, names: Names }
 
 // Parsing is slow, so a file is only parsed once a question needs it.
 pub type Modules {
   pub readonly project: Frozen<Project>,
   pub readonly paths: Paths,
   patched: Map<Size, File> = Map(),
-  sources: Map<Size, Frozen<Source>?> = Map(),
+  sources: Map<Size, Frozen<ParsedFile>?> = Map(),
 }
 
 pub fn Modules.new(take project: Frozen<Project>) -> Modules {
@@ -78,13 +78,13 @@ fn Modules.names_of(self, at: Size) -> List<Text> {
 
 // Returns each module that a file looks into.
 fn Modules.lookups_by(edit self, at: Size) -> List<(Size, Pattern)> {
-  source = @source(at) else {
+  parsed = @parsed(at) else {
     // There's no telling which of the modules that it names it looks into.
     return @named_by(at).map(module => (module, Pattern {}))
   }
 
-  lookups.all_in(source.tree).flat_map(((object, pattern)) => {
-    @behind(at, source, object).map(module => (module, pattern))
+  lookups.all_in(parsed.tree).flat_map(((object, pattern)) => {
+    @behind(at, parsed, object).map(module => (module, pattern))
   })
 }
 
@@ -94,17 +94,17 @@ pub fn Modules.named_by(self, at: Size) -> List<Size> {
 }
 
 // Returns none for a file that isn't valid Python.
-pub fn Modules.source(edit self, at: Size) -> Frozen<Source>? {
+pub fn Modules.parsed(edit self, at: Size) -> Frozen<ParsedFile>? {
   if not @sources.has(at) {
-    @sources[at] = @file(at).parse().map(tree => Frozen.of(Source { names: Names(tree), tree }))
+    @sources[at] = @file(at).parse().map(tree => Frozen.of(ParsedFile { names: Names(tree), tree }))
   }
 
   @sources[at]
 }
 
 // Returns the modules that a value in this file may be.
-pub fn Modules.behind(edit self, file: Size, source: Source, value: Id) -> Set<Size> {
-  @meant_by(file, imports.behind(source.tree, source.names, value).keys())
+pub fn Modules.behind(edit self, file: Size, parsed: ParsedFile, value: Id) -> Set<Size> {
+  @meant_by(file, imports.behind(parsed.tree, parsed.names, value).keys())
 }
 
 pub fn Modules.meant_by(edit self, file: Size, dotted_paths: [Text]) -> Set<Size> {
@@ -117,7 +117,7 @@ pub fn Modules.meant_by(edit self, file: Size, dotted_paths: [Text]) -> Set<Size
     (start, end) = path.cut_last('.')
     (package, name) = if end is some(last) { (start, last) } else { ("", start) }
     for holder in @paths.guesses(package, importer) {
-      held = @source(holder) else continue
+      held = @parsed(holder) else continue
       leads.extend(
         imports.behind_top_level(held.tree, held.names, name).map(next => (holder, next))
       )

@@ -22,7 +22,7 @@ pub fn Names.new(tree: Tree) -> Names {
     positions: Map(),
   }
 
-  var owners = Map<(Id, Text), Owner>()
+  var owners = Map<(Id, Text), Ownership>()
   for id: Id, node in tree.nodes {
     scope = names.find_scope(tree, id)
     names.scopes[id] = scope
@@ -56,9 +56,9 @@ fn Names.hide_behind(edit self, tree: Tree, parameter: Id) {
 }
 
 // Whose variable a name is, in a scope that binds or declares it.
-type Owner = here | outer | file
+type Ownership = here | outer | file
 
-fn Names.add(edit self, tree: Tree, owners: Map<(Id, Text), Owner>, id: Id) {
+fn Names.add(edit self, tree: Tree, owners: Map<(Id, Text), Ownership>, id: Id) {
   bound = bound_name(tree, id)
   if bound is none and id.kind is not :identifier | :declared_name { return }
 
@@ -81,7 +81,7 @@ fn Names.add(edit self, tree: Tree, owners: Map<(Id, Text), Owner>, id: Id) {
   }
 }
 
-fn Names.resolve(self, tree: Tree, owners: Map<(Id, Text), Owner>, start: Id, name: Str) -> Id {
+fn Names.resolve(self, tree: Tree, owners: Map<(Id, Text), Ownership>, start: Id, name: Str) -> Id {
   var scope = start
   while scope != root {
     if scope == start or scope.kind != :class_definition {

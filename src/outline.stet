@@ -17,12 +17,12 @@ pub fn Token.contents(self) -> [u8] {
   if @text[0] == '"' { @text.trim_chars("\"") } else { @text.trim_chars("'") }
 }
 
-pub type Owner = file | function | class(List<u8>)
+pub type Enclosure = file | function | class(List<u8>)
 
 // A header such as `if a:` is a statement of its own.
 pub data Statement {
   tokens: [Token],
-  owner: read Owner,
+  enclosure: read Enclosure,
   is_guarded: Bool,  // It's in the first block of a `try`, or of a `with` that may catch.
 }
 
@@ -43,22 +43,22 @@ pub fn Statement.is_import(self) -> Bool { @at(0) is "import" | "from" }
 
 pub fn Statement.is_function(self) -> Bool { @at(0) == "def" or @at(1) == "def" }
 
-type Block { column: Int, owner: Owner, is_guarded: Bool = false }
+type Block { column: Int, enclosure: Enclosure, is_guarded: Bool = false }
 
 pub fn each_statement(text: [u8], visit: fn(Statement)) {
-  var blocks: List<Block> = [Block { column: -1, owner: :file }]
+  var blocks: List<Block> = [Block { column: -1, enclosure: :file }]
   each_run(byte_order.without_mark(text), (column, tokens) => {
     blocks.retain(block => block.column < column)
-    Block { owner, is_guarded, .. } = blocks[blocks.size - 1]
-    statement = Statement { tokens, owner, is_guarded }
+    Block { enclosure, is_guarded, .. } = blocks[blocks.size - 1]
+    statement = Statement { tokens, enclosure, is_guarded }
     visit(statement)
     if statement.at(0) == "class" {
-      blocks.push(Block { column, owner: :class(statement.at(1)), is_guarded })
+      blocks.push(Block { column, enclosure: :class(statement.at(1)), is_guarded })
     } else if statement.is_function() {
-      blocks.push(Block { column, owner: :function })
+      blocks.push(Block { column, enclosure: :function })
     } else if statement.at(0) == "try"
         or statement.at(0) == "with" and tokens.any(token => may_catch(token.text)) {
-      blocks.push(Block { column, owner, is_guarded: true })
+      blocks.push(Block { column, enclosure, is_guarded: true })
     }
   })
 }

@@ -19,13 +19,13 @@ expect statements("'#(\\'' '''\n'a\n'''\nb") == ["'#(\\'' '''\n'a\n'''", "b"]
 expect statements("f'\{a['(']}'\nclass A: b") == ["class A", "b"]
 
 test "each statement belongs to the class, function or file around it" {
-  var owners = List<Owner>()
+  var enclosures = List<Enclosure>()
   each_statement("class A:\n if a:\n  async def f(): b\n c\nd", statement => {
-    owners.push(statement.owner)
+    enclosures.push(statement.enclosure)
   })
 
-  class = Owner.class(copy "A".bytes)
-  expect owners == [:file, class, class, :function, class, :file]
+  class = Enclosure.class(copy "A".bytes)
+  expect enclosures == [:file, class, class, :function, class, :file]
 }
 
 test "any text can be split" (pieces: List<u8>) {

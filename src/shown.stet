@@ -2,10 +2,10 @@
 import ./tree { Id, Tree }
 import ./words
 
-pub type Argument { place: Place, code: Code }
+pub type Argument { location: Location, code: Code }
 
 // The keyword of a `**` is empty.
-type Place = position(Size) | keyword(Text)
+type Location = position(Size) | keyword(Text)
 
 type Code = name(List<Text>) | string(Text) | other(List<Token>)
 
@@ -22,9 +22,9 @@ pub fn arguments(tree: Tree, call: Id, besides: Id) -> List<Argument> {
 
     found.push(
       if id.kind == :keyword {
-        Argument { place: :keyword(id.text), code: code_of(tree, value) }
+        Argument { location: :keyword(id.text), code: code_of(tree, value) }
       } else {
-        Argument { place: :position(at), code: code_of(tree, id) }
+        Argument { location: :position(at), code: code_of(tree, id) }
       }
     )
   }
@@ -43,7 +43,7 @@ pub fn Argument.detail(self) -> Int {
 }
 
 pub fn Argument.is_in(self, tree: Tree, call: Id) -> Bool {
-  match @place {
+  match @location {
     :position(at) => positional(tree, call, at) is some(id) and @matches(tree, id)
     :keyword(name) => call.children.any(id => {
       id.kind == :keyword and id.text == name and @matches(tree, tree.child(id, :operand))

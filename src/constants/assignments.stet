@@ -7,7 +7,7 @@
 // Parsing is slow, so each has a quick look at a file's text, to say whether it's worth parsing.
 // That's `likely_names` for the first, and `likely_aliases` for the second.
 import ../constants
-import ../modules { Modules, Source }
+import ../modules { Modules, ParsedFile }
 import ../names { Names }
 import ../outline
 import ../stores
@@ -18,13 +18,13 @@ import ../words
 
 pub data Assignment {
   name: Text,
-  owner: Owner? = none,  // if it's an attribute
+  receiver: Receiver? = none,  // if it's an attribute
 
   // It may have more than the name gets, as in `a, *b = c`. An import or a `+=` is its own value.
   value: Id?,
 }
 
-pub type Owner = object(Id) | module(Text)
+pub type Receiver = object(Id) | module(Text)
 
 // Goes by the folder as it's patched so far, since a second run would.
 pub type AssignmentFinder {
@@ -52,12 +52,12 @@ pub fn AssignmentFinder.files_assigning(edit self, modules: Modules, name: Str) 
 pub fn AssignmentFinder.in_file(
   edit self,
   file: Size,
-  source: Source,
+  parsed: ParsedFile,
   name: Str,
 ) -> List<Assignment> {
   by_name = @by_file.get_or_insert_by(file, () => {
-    source.tree.descendants(root)
-      .filter_map(id => assignment_at(source.tree, source.names, id))
+    parsed.tree.descendants(root)
+      .filter_map(id => assignment_at(parsed.tree, parsed.names, id))
       .group_by(found => found.name)
   })
 
@@ -69,8 +69,8 @@ const setters: List<Text> = ["setattr", "patch", "object"]
 fn assignment_at(tree: Tree, names: Names, id: Id) -> Assignment? {
   match id.kind {
     :identifier | :attribute if id.role == :target => {
-      owner = tree.first(id, :operand).map(object => Owner.object(object))
-      Assignment { name: id.text, owner, value: value_of(tree, id) }
+      receiver = tree.first(id, :operand).map(object => Receiver.object(object))
+      Assignment { name: id.text, receiver, value: value_of(tree, id) }
     }
     :imported_name => Assignment { name: try id.alias(), value: id }
     :keyword if constants.is_constant_name(id.text) => Assignment {
@@ -114,8 +114,13 @@ fn by_setter(tree: Tree, arguments: [Id]) -> Assignment? {
   named = try arguments.first_items(2).find_where(id => id.kind == :literal)
   path = arguments[named].text
   name = try words.end_of_dotted_name(path)
-  owner: Owner = if named == 0 { :module(path.cut_last('.').0) } else { :object(arguments[0]) }
-  Assignment { name, owner, value: copy arguments.get(named + 1) }
+  receiver: Receiver = if named == 0 {
+    :module(path.cut_last('.').0)
+  } else {
+    :object(arguments[0])
+  }
+
+  Assignment { name, receiver, value: copy arguments.get(named + 1) }
 }
 
 // Returns each name that a text assigns, and perhaps others, without parsing it.

@@ -72,10 +72,10 @@ fn parts_assigned_to(
 ) -> List<Part>? {
   var parts = List<Part>()
   for file in finder.files_assigning(modules, name) {
-    source = try modules.source(file)
-    for assignment in finder.in_file(file, source, name) {
+    parsed = try modules.parsed(file)
+    for assignment in finder.in_file(file, parsed, name) {
       if assignment.value is some(value) {
-        parts += parts_of(source.tree, source.names, value, :whole)
+        parts += parts_of(parsed.tree, parsed.names, value, :whole)
       }
     }
   }

@@ -2,7 +2,7 @@
 // any file that assigns the constant as an attribute of its module.
 import ../constants
 import ../imports
-import ../modules { Modules, Source }
+import ../modules { Modules, ParsedFile }
 import ../names { Names }
 import ../paths { Import }
 import ../stores
@@ -76,10 +76,10 @@ fn is_set_by_star(edit modules: Modules, constant: Own) -> Bool {
       may_give = words.comes_after(text, "import", "*") or text.contains(constant.name)
       if file == constant.file or not may_give { continue }
 
-      source = modules.source(file) else return true
-      if not imports.exports(source.tree, source.names).may_have(constant.name) { continue }
-      if constant.differs_in(source) { return true }
-      stars.extend(imports.stars(source.names).map(star => (file, module_of(source.tree, star))))
+      parsed = modules.parsed(file) else return true
+      if not imports.exports(parsed.tree, parsed.names).may_have(constant.name) { continue }
+      if constant.differs_in(parsed) { return true }
+      stars.extend(imports.stars(parsed.names).map(star => (file, module_of(parsed.tree, star))))
     }
   }
 
@@ -88,7 +88,7 @@ fn is_set_by_star(edit modules: Modules, constant: Own) -> Bool {
 
 fn module_of(tree: Tree, star: Id) -> Text { star.parent.text }
 
-fn Own.differs_in(self, other: Source) -> Bool {
+fn Own.differs_in(self, other: ParsedFile) -> Bool {
   bindings = other.names.variables.get((root, @name))?.bindings else []
   bindings.any(binding => @is_changed_by(other.tree, stores.value_given(other.tree, binding)))
 }
@@ -99,15 +99,15 @@ fn is_set_as_attribute(
   constant: Own,
 ) -> Bool {
   finder.files_assigning(modules, constant.name).any(file => {
-    source = modules.source(file) else return modules.named_by(file).has(constant.file)
-    finder.in_file(file, source, constant.name).any(assignment => {
-      owner = assignment.owner else return false
-      owners = match owner {
-        :object(id) => modules.behind(file, source, id)
+    parsed = modules.parsed(file) else return modules.named_by(file).has(constant.file)
+    finder.in_file(file, parsed, constant.name).any(assignment => {
+      receiver = assignment.receiver else return false
+      receivers = match receiver {
+        :object(id) => modules.behind(file, parsed, id)
         :module(path) => modules.meant_by(file, [path])
       }
 
-      owners.has(constant.file) and constant.is_changed_by(source.tree, assignment.value)
+      receivers.has(constant.file) and constant.is_changed_by(parsed.tree, assignment.value)
     })
   })
 }

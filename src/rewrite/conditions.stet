@@ -86,7 +86,7 @@ fn Round.is_chosen_literal(self, id: Id) -> Bool {
   id.value is not none
     and id.parent.kind == :conditional
     and @settled_truth(@tree.child(id.parent, :condition)) is not none
-    and @draft.origin(id.span.start).source == :authored
+    and @draft.origin(id.span.start).authorship == :authored
     and id.outer == id.span
     and @tree.breaks_in(id.span).is_empty()
 }

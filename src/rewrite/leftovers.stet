@@ -9,7 +9,7 @@ pub fn Round.describe_leftover(self, id: Id) -> Text? {
   }
 
   match id.kind {
-    :literal if @draft.origin(id.span.start).source == :written and not id.in_f_string => {
+    :literal if @draft.origin(id.span.start).authorship == :written and not id.in_f_string => {
       "this is now always {@tree.slice(id.span)}, and the code around it may be simpler"
     }
     :pass_statement if @is_placeholder(id) => "this block is now empty"

@@ -29,7 +29,7 @@ fn Round.past_afterwords(self, start: Size, statement: Id) -> Size {
 }
 
 fn Round.is_placeholder(self, id: Id) -> Bool {
-  id.kind == :pass_statement and @draft.origin(id.span.start).source == :written
+  id.kind == :pass_statement and @draft.origin(id.span.start).authorship == :written
 }
 
 fn Round.is_spare(self, id: Id) -> Bool {

@@ -21,7 +21,7 @@ pub data Hints {
 // A whole string that may be a module's name.
 pub data DottedName { text: Text, holders: List<Local> }
 
-fn Source.hints(self, references: Map<Id, Size>) -> Hints {
+fn Summarizer.hints(self, references: Map<Id, Size>) -> Hints {
   var hints = Hints {
     is_reflective: @reflections.any(id => privacy.reflects(@tree, id, root)),
     runs_strings: @reflections.any(id => id.text is "eval" | "exec"),
@@ -56,13 +56,13 @@ fn Source.hints(self, references: Map<Id, Size>) -> Hints {
   hints
 }
 
-fn Source.taken_for_loaded(self, id: Id) -> Pattern? {
+fn Summarizer.taken_for_loaded(self, id: Id) -> Pattern? {
   some(:some_module(pattern)) = @fetched(id) else return none
   is_read = id.children[0].text is "modules" | "get" and id.role != :target
   if is_read and id.children[1].text is not "__module__" | "__main__" { pattern } else { none }
 }
 
-fn Source.computed_mock(self, call: Id) -> (Text, Pattern)? {
+fn Summarizer.computed_mock(self, call: Id) -> (Text, Pattern)? {
   [tool, target, ..] = call.children else return none
   if call.kind != :call or tool.text is not "patch" | "setattr" | "delattr" { return none }
 
@@ -72,7 +72,7 @@ fn Source.computed_mock(self, call: Id) -> (Text, Pattern)? {
 }
 
 // False for a docstring that no doctest runs, and for a switch's name in its check or constant.
-fn Source.may_name_something(self, string: Id) -> Bool {
+fn Summarizer.may_name_something(self, string: Id) -> Bool {
   statement = string.parent
   if statement.kind == :expression_statement { return string.text.contains(">>>") }
 
@@ -87,7 +87,7 @@ fn Source.may_name_something(self, string: Id) -> Bool {
 }
 
 // False for a piece of an f-string, and for a switch's name in its check or constant.
-fn Source.may_name_module(self, id: Id) -> Bool {
+fn Summarizer.may_name_module(self, id: Id) -> Bool {
   parent = id.parent
   if id.value is not some(:string(_)) or parent.kind == :f_string and parent.children.size > 1 {
     return false
@@ -114,7 +114,7 @@ fn Hints.add_string(edit self, text: Str) {
   for at in 1..parts.size { @dotted.add(("{parts[at - 1]}", "{parts[at]}")) }
 }
 
-fn Source.is_shielded(self, variable: Variable) -> Bool {
+fn Summarizer.is_shielded(self, variable: Variable) -> Bool {
   scope = variable.scope
   variable.name.starts_with("__")
     or @is_set_later(variable)

@@ -11,14 +11,14 @@ pub data Startup {
   has_checks: Bool = false,  // Folder.startup says whether they count as calls.
 }
 
-fn Source.import_statements(self, positions: Map<Id, Size>) -> List<ImportStatement> {
+fn Summarizer.import_statements(self, positions: Map<Id, Size>) -> List<ImportStatement> {
   @tree.descendants(root)
     .filter(id => @tree.is_import(id))
     .map(id => id.children.map(name => positions[name]))
 }
 
 // Returns none if the file does more than define things.
-fn Source.startup(self, positions: Map<Id, Size>) -> Startup? {
+fn Summarizer.startup(self, positions: Map<Id, Size>) -> Startup? {
   besides_checks = @effects_besides_checks()
   var startup = Startup {}, waiting = @tree.all(root, :body)
   while waiting.pop() is some(statement) {
@@ -35,13 +35,13 @@ fn Source.startup(self, positions: Map<Id, Size>) -> Startup? {
   startup
 }
 
-fn Source.effects_besides_checks(self) -> Effects {
+fn Summarizer.effects_besides_checks(self) -> Effects {
   var found = copy @effects
   for check in @checks { found.mark_harmless(@tree, check.whole) }
   found
 }
 
-fn Source.only_defines(self, statement: Id, known: Effects) -> Bool {
+fn Summarizer.only_defines(self, statement: Id, known: Effects) -> Bool {
   if @tree.first(statement, :decorator) is not none { return false }
 
   match statement.kind {

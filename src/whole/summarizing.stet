@@ -3,7 +3,7 @@ part of summary
 
 import ../constants
 
-type Source {
+type Summarizer {
   tree: read Tree,
   names: read Names,
   draft: read Draft,
@@ -16,7 +16,7 @@ type Source {
   still_assignments: Set<Id> = Set(),  // those at the top level that have no side effects
 }
 
-fn Source.new(tree: Tree, names: Names, draft: Draft, switches: Switches) -> Source {
+fn Summarizer.new(tree: Tree, names: Names, draft: Draft, switches: Switches) -> Summarizer {
   found = tree.descendants(root).filter_map(id => checks.check_at(tree, switches, id))
   keys = found.filter_map(check => if check.key == check.lookup { none } else { check.key })
 
@@ -27,7 +27,7 @@ fn Source.new(tree: Tree, names: Names, draft: Draft, switches: Switches) -> Sou
 
   effects = Effects(tree, Properties.empty())
   reflections = tree.descendants(root).filter(id => privacy.is_reflection(tree, id))
-  var source = Source {
+  var summarizer = Summarizer {
     tree,
     names,
     draft,
@@ -39,22 +39,24 @@ fn Source.new(tree: Tree, names: Names, draft: Draft, switches: Switches) -> Sou
     reflections,
   }
 
-  source.still_assignments = Set.of(tree.descendants(root).filter(id => {
-    id.kind == :assignment and names.scope(id) == root and source.is_still(id, source.effects)
+  summarizer.still_assignments = Set.of(tree.descendants(root).filter(id => {
+    id.kind == :assignment
+      and names.scope(id) == root
+      and summarizer.is_still(id, summarizer.effects)
   }))
 
-  source
+  summarizer
 }
 
-fn Source.origin(self, id: Id) -> Size { @draft.origin(id.span.start).offset }
+fn Summarizer.origin(self, id: Id) -> Size { @draft.origin(id.span.start).offset }
 
-fn Source.local(self, variable: Variable) -> Local {
+fn Summarizer.local(self, variable: Variable) -> Local {
   scope = if variable.scope == root { none } else { some(@origin(variable.scope)) }
   Local { scope, name: variable.name }
 }
 
 // A module that's put in any other variable counts as used as a value.
-fn Source.is_tracked(self, variable: Variable) -> Bool {
+fn Summarizer.is_tracked(self, variable: Variable) -> Bool {
   if variable.scope == root { return variable.name != "*" }
 
   variable.scope.kind == :class_definition and @names.scope(variable.scope) == root
@@ -65,7 +67,7 @@ fn Source.is_tracked(self, variable: Variable) -> Bool {
     })
 }
 
-fn Source.may_be_imported(self, value: Id) -> Bool {
+fn Summarizer.may_be_imported(self, value: Id) -> Bool {
   if value.kind == :attribute { return @may_be_imported(@tree.child(value, :operand)) }
 
   variable = @names.variable(value) else return @fetched(value) is not none
@@ -75,7 +77,7 @@ fn Source.may_be_imported(self, value: Id) -> Bool {
 // References
 
 // Returns the first node of each reference, and whether it's bound.
-fn Source.starts(self) -> List<(Id, Start, Bool)> {
+fn Summarizer.starts(self) -> List<(Id, Start, Bool)> {
   var found = List<(Id, Start, Bool)>()
   for id: Id, node in @tree.nodes {
     start = if node.kind == :imported_name { @imported(id) } else { @fetched(id) else continue }
@@ -92,7 +94,7 @@ fn Source.starts(self) -> List<(Id, Start, Bool)> {
   found
 }
 
-fn Source.import_at(self, id: Id) -> Import {
+fn Summarizer.import_at(self, id: Id) -> Import {
   name = id.original_name()
   if id.parent.text.is_empty() {
     Import { module: name }
@@ -101,14 +103,14 @@ fn Source.import_at(self, id: Id) -> Import {
   }
 }
 
-fn Source.imported(self, id: Id) -> Start {
+fn Summarizer.imported(self, id: Id) -> Start {
   wanted = @import_at(id)
   if wanted.module == "__main__" { return :some_module(Pattern {}) }
   if wanted.name is none and id.alias() is none { :first_part(wanted) } else { :imported(wanted) }
 }
 
 // Returns the module of `import_module(name)`, `sys.modules[name]` or the like.
-fn Source.fetched(self, id: Id) -> Start? {
+fn Summarizer.fetched(self, id: Id) -> Start? {
   [tool, name, ..] = id.children else return none
   if id.kind is not :call | :subscript or not @is_importer(tool) { return none }
 
@@ -117,7 +119,7 @@ fn Source.fetched(self, id: Id) -> Start? {
 }
 
 // Any table may be called `modules`, so that only counts if it comes from sys.
-fn Source.is_importer(self, tool: Id) -> Bool {
+fn Summarizer.is_importer(self, tool: Id) -> Bool {
   if tool.text == "get" and tool.children is [table] { return @is_importer(table) }
   if tool.text != "modules" { return imports.is_importer(tool.text) }
 
@@ -125,11 +127,11 @@ fn Source.is_importer(self, tool: Id) -> Bool {
   (tool.children + bindings.map(id => id.parent)).any(id => id.text.ends_with("sys"))
 }
 
-fn Source.pattern_of(self, name: Id) -> Pattern {
+fn Summarizer.pattern_of(self, name: Id) -> Pattern {
   lookups.pattern_of(@tree, name) else Pattern { start: name.text, end: name.text }
 }
 
-fn Source.is_bound(self, variable: Variable, reader: Id) -> Bool {
+fn Summarizer.is_bound(self, variable: Variable, reader: Id) -> Bool {
   if @names.variable(reader)?.scope != variable.scope { return false }
   if @effects.own(@tree, reader) != :harmless { return false }
 
@@ -143,12 +145,12 @@ fn Source.is_bound(self, variable: Variable, reader: Id) -> Bool {
   })
 }
 
-fn Source.statement_of(self, id: Id) -> Id {
+fn Summarizer.statement_of(self, id: Id) -> Id {
   if @tree.is_statement(id) { id } else { @statement_of(id.parent) }
 }
 
 // Returns the reference that starts at this node, with the node that's the whole of it.
-fn Source.reference(self, first: Id, take start: Start, is_bound: Bool) -> (Id, Reference) {
+fn Summarizer.reference(self, first: Id, take start: Start, is_bound: Bool) -> (Id, Reference) {
   var whole = first, attributes = List<Text>()
   if first.kind == :imported_name and first.text != "*" and @import_at(first).name is some(name) {
     attributes.push(name)
@@ -177,7 +179,7 @@ fn Source.reference(self, first: Id, take start: Start, is_bound: Bool) -> (Id, 
   )
 }
 
-fn Source.reference_in_type(self, found: TypeName) -> Reference {
+fn Summarizer.reference_in_type(self, found: TypeName) -> Reference {
   offset = @draft.origin(found.offset).offset
   Reference {
     site: Site { offset, dots: found.attributes.size },
@@ -198,7 +200,7 @@ fn opens_up(attribute: Str) -> Bool {
   attribute is "__dict__" | "__getattribute__" | "__setattr__" | "__delattr__"
 }
 
-fn Source.usage(self, id: Id) -> Usage {
+fn Summarizer.usage(self, id: Id) -> Usage {
   if id.kind == :imported_name {
     return if id.text == "*" { :star } else { @handed_to(id) }
   }
@@ -232,13 +234,13 @@ fn Source.usage(self, id: Id) -> Usage {
 }
 
 // A class's attribute may be read through any of its instances.
-fn Source.handed_to(self, binding: Id) -> Usage {
+fn Summarizer.handed_to(self, binding: Id) -> Usage {
   variable = @names.variable(binding) else panic("a binding has a variable")
   if variable.scope.kind == :class_definition or not @is_tracked(variable) { return :value }
   :alias(@local(variable))
 }
 
-fn Source.holders(self, id: Id) -> List<Local> {
+fn Summarizer.holders(self, id: Id) -> List<Local> {
   if id == root { return [] }
 
   outer = @holders(id.parent)
@@ -252,7 +254,7 @@ fn Source.holders(self, id: Id) -> List<Local> {
 }
 
 // Returns the binding whose removal takes all of this node.
-fn Source.removed_with(self, id: Id) -> Id? {
+fn Summarizer.removed_with(self, id: Id) -> Id? {
   match id.kind {
     :function | :async_function | :imported_name if id.text != "*" => id
     :assignment if @still_assignments.has(id) => @tree.child(id, :target)
@@ -261,7 +263,7 @@ fn Source.removed_with(self, id: Id) -> Id? {
 }
 
 // Says whether an assignment, or the heading of a function, has no side effects.
-fn Source.is_still(self, statement: Id, known: Effects) -> Bool {
+fn Summarizer.is_still(self, statement: Id, known: Effects) -> Bool {
   statement.children.all(id => match id.role {
     :body => true
     :operand => known.of(@tree, id) == :harmless
@@ -270,7 +272,7 @@ fn Source.is_still(self, statement: Id, known: Effects) -> Bool {
 }
 
 // Returns the attributes that a statement reads, apart from in its body.
-fn Source.reads(self, statement: Id) -> Set<properties.Name> {
+fn Summarizer.reads(self, statement: Id) -> Set<properties.Name> {
   var found = Set<properties.Name>()
   for id in statement.children {
     if id.role != :body { found.add_all(properties.attributes_read(@tree, id)) }
@@ -281,7 +283,7 @@ fn Source.reads(self, statement: Id) -> Set<properties.Name> {
 
 // Definitions
 
-fn Source.definition(self, variable: Variable, positions: Map<Id, Size>) -> Definition {
+fn Summarizer.definition(self, variable: Variable, positions: Map<Id, Size>) -> Definition {
   bindings = variable.bindings
   Definition {
     offsets: bindings.map(id => @origin(id)),
@@ -295,11 +297,11 @@ fn Source.definition(self, variable: Variable, positions: Map<Id, Size>) -> Defi
   }
 }
 
-fn Source.is_set_later(self, variable: Variable) -> Bool {
+fn Summarizer.is_set_later(self, variable: Variable) -> Bool {
   variable.bindings.any(id => @names.scope(id) != variable.scope)
 }
 
-fn Source.is_removable(self, variable: Variable) -> Bool {
+fn Summarizer.is_removable(self, variable: Variable) -> Bool {
   binding = variable.bindings[0]
   match @sort(binding) {
     :function =>
@@ -312,7 +314,7 @@ fn Source.is_removable(self, variable: Variable) -> Bool {
   }
 }
 
-fn Source.sort(self, binding: Id) -> Sort {
+fn Summarizer.sort(self, binding: Id) -> Sort {
   match binding.kind {
     :function | :async_function => :function
     :imported_name => :imported
@@ -321,7 +323,7 @@ fn Source.sort(self, binding: Id) -> Sort {
   }
 }
 
-fn Source.held(self, binding: Id, positions: Map<Id, Size>) -> Held {
+fn Summarizer.held(self, binding: Id, positions: Map<Id, Size>) -> Held {
   if binding.kind == :imported_name { return :same_as(positions[binding]) }
   if binding.kind == :class_definition and @names.scope(binding) == root {
     return :class(@class(binding, positions))
@@ -332,7 +334,7 @@ fn Source.held(self, binding: Id, positions: Map<Id, Size>) -> Held {
   if positions.get(value) is some(at) { :same_as(at) } else { :other }
 }
 
-fn Source.class(self, id: Id, positions: Map<Id, Size>) -> Class {
+fn Summarizer.class(self, id: Id, positions: Map<Id, Size>) -> Class {
   hooks = ["__new__", "__init__", "__init_subclass__", "__setattr__", "value"]
   Class {
     scope: @origin(id),

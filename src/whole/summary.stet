@@ -96,21 +96,21 @@ pub type Summary {
 
 pub fn Summary.new(tree: Tree, draft: Draft, switches: Switches) -> Summary {
   names = Names(tree)
-  source = Source(tree, names, draft, switches)
+  summarizer = Summarizer(tree, names, draft, switches)
   var summary = Summary { exports: imports.exports(tree, names) }
-  positions = summary.add_references(source)
-  summary.hints = source.hints(positions)
-  summary.imports = source.import_statements(positions)
-  summary.startup = source.startup(positions)
+  positions = summary.add_references(summarizer)
+  summary.hints = summarizer.hints(positions)
+  summary.imports = summarizer.import_statements(positions)
+  summary.startup = summarizer.startup(positions)
   for _, variable in names.variables {
-    if source.is_tracked(variable) and not variable.bindings.is_empty() {
-      summary.definitions[source.local(variable)] = source.definition(variable, positions)
+    if summarizer.is_tracked(variable) and not variable.bindings.is_empty() {
+      summary.definitions[summarizer.local(variable)] = summarizer.definition(variable, positions)
     }
   }
 
   for id: Id, node in tree.nodes {
     if node.kind == :class_definition and names.scope(id) == root {
-      summary.classes[source.origin(id)] = node.text
+      summary.classes[summarizer.origin(id)] = node.text
     }
   }
 
@@ -118,16 +118,16 @@ pub fn Summary.new(tree: Tree, draft: Draft, switches: Switches) -> Summary {
 }
 
 // Returns the position of the reference that each node is.
-fn Summary.add_references(edit self, source: Source) -> Map<Id, Size> {
+fn Summary.add_references(edit self, summarizer: Summarizer) -> Map<Id, Size> {
   var positions = Map<Id, Size>()
-  for (id, start, is_bound) in source.starts() {
-    (whole, reference) = source.reference(id, start, is_bound)
+  for (id, start, is_bound) in summarizer.starts() {
+    (whole, reference) = summarizer.reference(id, start, is_bound)
     if is_bound or not positions.has(whole) { positions[whole] = @references.size }
     @add_reference(reference)
   }
 
-  for found in annotations.type_names(source.tree, source.names) {
-    @add_reference(source.reference_in_type(found))
+  for found in annotations.type_names(summarizer.tree, summarizer.names) {
+    @add_reference(summarizer.reference_in_type(found))
   }
 
   positions
