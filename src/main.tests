@@ -2,17 +2,34 @@
 import server/scenarios { CommandResult, run_command, start_command, write_file }
 import ./whole/samples
 
-fn with_app(scene: fn()) {
-  files: [(Str, [u8]); 5] = [
-    ("list", "on = True\n"),
-    ("app/shop/cart.py", "import flags\nshow(flags.is_enabled('on'))\n"),
-    ("app/broken.py", "this has no switch, and isn't Python\n"),
-    ("app/.venv/lib.py", "is_enabled('on')\n"),
-    ("app/notes.txt", "is_enabled('on')\n"),
-  ]
-
-  scenarios.run(main, autostart: false, files: files, scene)
+// Plays a scene on a machine that has the file `list` and the folder `app`. In the folder's text, a
+// line such as `--- shop.py` starts each file.
+pub fn with_folder(list: Str, app: Str, scene: fn()) {
+  scenarios.run(main, autostart: false, () => {
+    write_file("list", list)
+    for file in samples.files_of(app) { write_file("app/{file.name}", file.contents) }
+    scene()
+  })
 }
+
+// For a scene that's just one command.
+pub fn run_on(command: Str, list: Str, app: Str) -> CommandResult {
+  var result = CommandResult {}
+  with_folder(list, app, () => { result = run_command(command) })
+  result
+}
+
+pub const cart_app = """
+  --- shop/cart.py
+  import flags
+  show(flags.is_enabled('on'))
+  --- broken.py
+  this has no switch, and isn't Python
+  --- .venv/lib.py
+  is_enabled('on')
+  --- notes.txt
+  is_enabled('on')
+  """
 
 const cart_patch = """
   --- a/shop/cart.py
@@ -31,13 +48,12 @@ const cart_note = """
   """
 
 test "the patch goes to standard output, and the decisions to standard error" with scenarios {
-  with_app(() => {
-    expect run_command("list app") == CommandResult { stdout: cart_patch, stderr: cart_note }
-  })
+  expect run_on("list app", "on = True\n", cart_app)
+    == CommandResult { stdout: cart_patch, stderr: cart_note }
 }
 
 test "a file that can't be parsed is named, and the others are still patched" with scenarios {
-  with_app(() => {
+  with_folder("on = True\n", cart_app, () => {
     write_file("app/a.py", "x = 1\nprint 'on'\n")
     write_file("app/b.py", concat(["is_enabled('on') # ", [0xe9]]))
     result = run_command("list app")
@@ -48,14 +64,12 @@ test "a file that can't be parsed is named, and the others are still patched" wi
 }
 
 test "a switch that no file names is reported" with scenarios {
-  with_app(() => {
-    write_file("list", "typo = False")
-    expect run_command("list app") == CommandResult { stderr: "no file names the switch typo\n" }
-  })
+  expect run_on("list app", "typo = False", cart_app)
+    == CommandResult { stderr: "no file names the switch typo\n" }
 }
 
 test "bad input stops the command before it prints a patch" with scenarios {
-  with_app(() => {
+  with_folder("on = True\n", cart_app, () => {
     expect run_command("list x")
       == CommandResult { exit_code: 2, stderr: "retire: \"x\": no such file or folder\n" }
 
@@ -69,19 +83,10 @@ test "bad input stops the command before it prints a patch" with scenarios {
 }
 
 test "a patch that can't be written is an error" with scenarios {
-  with_app(() => {
+  with_folder("on = True\n", cart_app, () => {
     process = start_command("list app")
     process.close_output()
     expect process.wait_for_exit(1m) == 3
-  })
-}
-
-// Runs on an app that has just these files.
-fn expect_run(list: Str, files: [(Str, Str)], expected: CommandResult) {
-  listed: [(Str, [u8]); 1] = [("list", list)]
-  scenarios.run(main, autostart: false, files: listed, () => {
-    for (name, text) in files { write_file("app/{name}", text) }
-    expect run_command("list app") == expected
   })
 }
 
@@ -91,28 +96,33 @@ test "a check through another file's constant is reported at its own line" with 
     ("CHECKOUT = Switch(\"new_checkout\")", "CHECKOUT as NEW", "NEW"),
   )
 
-  views = "from names import {imported}\n\nif is_enabled({key}):\n    pay()\n"
+  app = """
+    --- names.py
+    {value}
+    --- views.py
+    from names import {imported}
+
+    if is_enabled({key}):
+        pay()
+    """
+
   stderr = """
     names.py:1: new_checkout is named here, but not in a check
     views.py:3: this may check new_checkout
 
     """
 
-  expect_run(
-    "new_checkout = True\n",
-    [("names.py", "{value}\n"), ("views.py", views)],
-    CommandResult { stderr },
-  )
+  expect run_on("list app", "new_checkout = True\n", app) == CommandResult { stderr }
 }
 
 test "so is a check through a class's constant" with scenarios {
-  views = """
+  app = """
+    --- views.py
     class Flags:
         CHECKOUT = "new_checkout"
 
     if is_enabled(Flags.CHECKOUT):
         pay()
-
     """
 
   stderr = """
@@ -121,17 +131,17 @@ test "so is a check through a class's constant" with scenarios {
 
     """
 
-  expect_run("new_checkout = True\n", [("views.py", views)], CommandResult { stderr })
+  expect run_on("list app", "new_checkout = True\n", app) == CommandResult { stderr }
 }
 
 test "a constant that's set twice gets a decision for each switch" with scenarios {
-  views = """
+  app = """
+    --- views.py
     KEY = "new_checkout"
     if beta():
         KEY = "beta_checkout"
     if is_enabled(KEY):
         pay()
-
     """
 
   stderr = """
@@ -142,40 +152,38 @@ test "a constant that's set twice gets a decision for each switch" with scenario
 
     """
 
-  expect_run("new_checkout = True\nbeta_checkout = False\n", [("views.py", views)], CommandResult {
-    stderr,
-  })
+  expect run_on("list app", "new_checkout = True\nbeta_checkout = False\n", app)
+    == CommandResult { stderr }
 }
 
 test "a parameter in capitals is no constant" with scenarios {
+  app = """
+    --- views.py
+    def gate(NAME):
+        return is_enabled(NAME)
+    """
+
   stderr = """
     views.py:2: can't tell which switch this checks
     no file names the switch new_checkout
 
     """
 
-  expect_run(
-    "new_checkout = True\n",
-    [("views.py", "def gate(NAME):\n    return is_enabled(NAME)\n")],
-    CommandResult { stderr },
-  )
+  expect run_on("list app", "new_checkout = True\n", app) == CommandResult { stderr }
 }
 
-const sessions = """
-  class Session:
-      @property
-      def token(self):
-          return self.refresh()
-
-  """
-
 test "a read of another file's property stays if the property makes a call" with scenarios {
-  views = """
+  app = """
+    --- sessions.py
+    class Session:
+        @property
+        def token(self):
+            return self.refresh()
+    --- views.py
     def home(session):
         if session.token and is_enabled("holiday"):
             banner()
         return page()
-
     """
 
   stdout = """
@@ -190,14 +198,13 @@ test "a read of another file's property stays if the property makes a call" with
 
     """
 
-  expect_run("holiday = False\n", [("sessions.py", sessions), ("views.py", views)], CommandResult {
-    stdout,
-    stderr: "views.py:2: this is kept only in case it has side effects\n",
-  })
+  stderr = "views.py:2: this is kept only in case it has side effects\n"
+  expect run_on("list app", "holiday = False\n", app) == CommandResult { stdout, stderr }
 }
 
 test "so does one that reads such a property, while a harmless one goes" with scenarios {
-  accounts = """
+  app = """
+    --- accounts.py
     class Account:
         @property
         def key(self):
@@ -206,17 +213,18 @@ test "so does one that reads such a property, while a harmless one goes" with sc
         @property
         def title(self):
             return self.label
-
-    """
-
-  views = """
+    --- sessions.py
+    class Session:
+        @property
+        def token(self):
+            return self.refresh()
+    --- views.py
     def home(account):
         if account.title and is_enabled("holiday"):
             banner()
         if is_enabled("holiday", account.key):
             snow()
         return page()
-
     """
 
   stdout = """
@@ -233,15 +241,13 @@ test "so does one that reads such a property, while a harmless one goes" with sc
 
     """
 
-  expect_run(
-    "holiday = False\n",
-    [("accounts.py", accounts), ("sessions.py", sessions), ("views.py", views)],
-    CommandResult { stdout, stderr: "views.py:4: this is kept only in case it has side effects\n" },
-  )
+  stderr = "views.py:4: this is kept only in case it has side effects\n"
+  expect run_on("list app", "holiday = False\n", app) == CommandResult { stdout, stderr }
 }
 
 test "a read through a descriptor stays, while one of a plain attribute goes" with scenarios {
-  fields = """
+  app = """
+    --- fields.py
     class Lazy:
         def __get__(self, row, kind):
             return query(row)
@@ -251,26 +257,19 @@ test "a read through a descriptor stays, while one of a plain attribute goes" wi
 
     class Money:
         pass
-
-    """
-
-  models = """
+    --- models.py
     import fields
 
     class Order:
         customer = fields.Fetch()
         total = fields.Money()
-
-    """
-
-  views = """
+    --- views.py
     def home(order):
         if order.total and is_enabled("holiday"):
             snow()
         if order.customer and is_enabled("holiday"):
             banner()
         return page()
-
     """
 
   stdout = """
@@ -287,31 +286,25 @@ test "a read through a descriptor stays, while one of a plain attribute goes" wi
 
     """
 
-  expect_run(
-    "holiday = False\n",
-    [("fields.py", fields), ("models.py", models), ("views.py", views)],
-    CommandResult { stdout, stderr: "views.py:4: this is kept only in case it has side effects\n" },
-  )
+  stderr = "views.py:4: this is kept only in case it has side effects\n"
+  expect run_on("list app", "holiday = False\n", app) == CommandResult { stdout, stderr }
 }
 
 test "a read of a cached property stays, though it makes no call" with scenarios {
-  models = """
+  app = """
+    --- models.py
     from functools import cached_property
 
     class Cart:
         @cached_property
         def first_total(self):
             return self.total
-
-    """
-
-  views = """
+    --- views.py
     def add(cart):
         if cart.first_total and is_enabled("holiday"):
             banner()
         cart.total += 5
         return cart.first_total
-
     """
 
   stdout = """
@@ -327,14 +320,13 @@ test "a read of a cached property stays, though it makes no call" with scenarios
 
     """
 
-  expect_run("holiday = False\n", [("models.py", models), ("views.py", views)], CommandResult {
-    stdout,
-    stderr: "views.py:2: this is kept only in case it has side effects\n",
-  })
+  stderr = "views.py:2: this is kept only in case it has side effects\n"
+  expect run_on("list app", "holiday = False\n", app) == CommandResult { stdout, stderr }
 }
 
 test "a variable that may keep an object alive stays" with scenarios {
-  jobs = """
+  app = """
+    --- jobs.py
     def export(rows, path):
         lock = Lock(path)
         size = rows.size
@@ -342,7 +334,6 @@ test "a variable that may keep an object alive stays" with scenarios {
         if old:
             log(lock, size)
         write(rows, path)
-
     """
 
   stdout = """
@@ -366,18 +357,18 @@ test "a variable that may keep an object alive stays" with scenarios {
 
     """
 
-  expect_run("holiday = False\n", [("jobs.py", jobs)], CommandResult { stdout, stderr })
+  expect run_on("list app", "holiday = False\n", app) == CommandResult { stdout, stderr }
 }
 
 test "so does a private one at the top of a file" with scenarios {
-  jobs = """
+  app = """
+    --- jobs.py
     _watcher = Watcher()
 
     def run():
         if is_enabled("holiday"):
             log(_watcher)
         work()
-
     """
 
   stdout = """
@@ -393,41 +384,33 @@ test "so does a private one at the top of a file" with scenarios {
 
     """
 
-  expect_run("holiday = False\n", [("jobs.py", jobs)], CommandResult {
-    stdout,
-    stderr: "jobs.py:1: this is kept only in case it has side effects\n",
-  })
+  stderr = "jobs.py:1: this is kept only in case it has side effects\n"
+  expect run_on("list app", "holiday = False\n", app) == CommandResult { stdout, stderr }
 }
 
 test "a helper stays if another file looks its module's names up by data" with scenarios {
-  routes = """
+  app = """
+    --- routes.py
     import mail
     from store import shop as s
 
     def go(name):
         mail.send()
         return getattr(s, name)()
-
-    """
-
-  mail = """
+    --- mail.py
     def _card():
         return 1
     def send():
         if is_enabled("holiday"):
             _card()
         return 2
-
-    """
-
-  shop = """
+    --- store/shop.py
     def _old():
         return 1
     def pay():
         if is_enabled("holiday"):
             _old()
         return 2
-
     """
 
   stdout = """
@@ -452,25 +435,17 @@ test "a helper stays if another file looks its module's names up by data" with s
 
     """
 
-  stderr = """
-    store/shop.py:1: _old is no longer used here, but may be needed for another reason
-
-    """
-
-  expect_run(
-    "holiday = False\n",
-    [("routes.py", routes), ("mail.py", mail), ("store/shop.py", shop)],
-    CommandResult { stdout, stderr },
-  )
+  stderr = "store/shop.py:1: _old is no longer used here, but may be needed for another reason\n"
+  expect run_on("list app", "holiday = False\n", app) == CommandResult { stdout, stderr }
 }
 
 test "a string that's lifted doesn't become a docstring" with scenarios {
-  views = """
+  app = """
+    --- views.py
     def pay():
         if not is_enabled("holiday"):
             "Internal: ask billing first."
             charge()
-
     """
 
   stdout = """
@@ -487,11 +462,12 @@ test "a string that's lifted doesn't become a docstring" with scenarios {
 
     """
 
-  expect_run("holiday = False\n", [("views.py", views)], CommandResult { stdout })
+  expect run_on("list app", "holiday = False\n", app) == CommandResult { stdout }
 }
 
 test "nor does one when the code above it goes" with scenarios {
-  views = """
+  app = """
+    --- views.py
     class Page:
         if is_enabled("holiday"):
             snow = 1
@@ -504,7 +480,6 @@ test "nor does one when the code above it goes" with scenarios {
             banner()
         "Nor is this."
         return page()
-
     """
 
   stdout = """
@@ -527,30 +502,24 @@ test "nor does one when the code above it goes" with scenarios {
 
     """
 
-  expect_run("holiday = False\n", [("views.py", views)], CommandResult { stdout })
+  expect run_on("list app", "holiday = False\n", app) == CommandResult { stdout }
 }
 
 test "a check through a constant that's set to another is reported" with scenarios {
-  names = """
+  app = """
+    --- names.py
     class Flags:
         HOLIDAY = "holiday"
-
-    """
-
-  seasons = """
+    --- seasons.py
     import names
 
     WINTER = names.Flags.HOLIDAY
     SEASON = WINTER
-
-    """
-
-  views = """
+    --- views.py
     from seasons import SEASON
 
     if is_enabled(SEASON):
         banner()
-
     """
 
   stderr = """
@@ -559,22 +528,7 @@ test "a check through a constant that's set to another is reported" with scenari
 
     """
 
-  expect_run(
-    "holiday = False\n",
-    [("names.py", names), ("seasons.py", seasons), ("views.py", views)],
-    CommandResult { stderr },
-  )
-}
-
-// Runs on an app that's given as one text. The expected decision is one among any others.
-fn expect_listing(command: Str, list: Str, app: Str, expected: CommandResult) {
-  listed: [(Str, [u8]); 1] = [("list", list)]
-  scenarios.run(main, autostart: false, files: listed, () => {
-    for file in samples.files_of(app) { write_file("app/{file.name}", file.contents) }
-    result = run_command(command)
-    expect result.exit_code == expected.exit_code and result.stdout == expected.stdout
-    expect result.stderr.contains(expected.stderr)
-  })
+  expect run_on("list app", "holiday = False\n", app) == CommandResult { stderr }
 }
 
 test "a constant is followed and removed" with scenarios {
@@ -613,11 +567,9 @@ test "a constant is followed and removed" with scenarios {
 
     """
 
-  decision = "names.py:2: NEW_CHECKOUT was removed, as nothing in the folder uses it now"
-  expect_listing("--whole list app", "new_checkout = True\n", app, CommandResult {
-    stdout,
-    stderr: decision,
-  })
+  stderr = "names.py:2: NEW_CHECKOUT was removed, as nothing in the folder uses it now\n"
+  expect run_on("--whole list app", "new_checkout = True\n", app)
+    == CommandResult { stdout, stderr }
 }
 
 test "an enum's members are followed, and stay" with scenarios {
@@ -660,11 +612,14 @@ test "an enum's members are followed, and stay" with scenarios {
 
     """
 
-  decision = "shop/names.py:4: new_checkout is named here, but not in a check"
-  expect_listing("--whole list app", "new_checkout = True\nholiday = False\n", app, CommandResult {
-    stdout,
-    stderr: decision,
-  })
+  stderr = """
+    shop/names.py:4: new_checkout is named here, but not in a check
+    shop/names.py:5: holiday is named here, but not in a check
+
+    """
+
+  expect run_on("--whole list app", "new_checkout = True\nholiday = False\n", app)
+    == CommandResult { stdout, stderr }
 }
 
 test "a wrapper is followed, and all that only the dead branch used goes" with scenarios {
@@ -728,11 +683,15 @@ test "a wrapper is followed, and all that only the dead branch used goes" with s
 
     """
 
-  decision = "legacy.py:5: charge_v1 was removed, as nothing in the folder uses it now"
-  expect_listing("--whole list app", "new_checkout = True\n", app, CommandResult {
-    stdout,
-    stderr: decision,
-  })
+  stderr = """
+    gates.py:1: use_new was removed, as nothing in the folder uses it now
+    legacy.py:5: charge_v1 was removed, as nothing in the folder uses it now
+    views.py:6: this is kept only in case it has side effects
+
+    """
+
+  expect run_on("--whole list app", "new_checkout = True\n", app)
+    == CommandResult { stdout, stderr }
 }
 
 test "an import that loads a busy module stays" with scenarios {
@@ -773,11 +732,15 @@ test "an import that loads a busy module stays" with scenarios {
 
     """
 
-  decision = "views.py:1: this is kept only in case it has side effects"
-  expect_listing("--whole list app", "new_checkout = True\n", app, CommandResult {
-    stdout,
-    stderr: decision,
-  })
+  stderr = """
+    gates.py:3: user is no longer used here, but may be needed for another reason
+    gates.py:4: this is now always True, and the code around it may be simpler
+    views.py:1: this is kept only in case it has side effects
+
+    """
+
+  expect run_on("--whole list app", "new_checkout = True\n", app)
+    == CommandResult { stdout, stderr }
 }
 
 test "a constant that another file sets is reported" with scenarios {
@@ -801,10 +764,14 @@ test "a constant that another file sets is reported" with scenarios {
             tap()
     """
 
-  decision = "views.py:7: this may check new_checkout"
-  expect_listing("--whole list app", "new_checkout = True\n", app, CommandResult {
-    stderr: decision,
-  })
+  stderr = """
+    trial.py:1: new_checkout is named here, but not in a check
+    views.py:5: this may check new_checkout
+    views.py:7: this may check new_checkout
+
+    """
+
+  expect run_on("--whole list app", "new_checkout = True\n", app) == CommandResult { stderr }
 }
 
 test "a wrapper that a test mocks stays" with scenarios {
@@ -833,11 +800,14 @@ test "a wrapper that a test mocks stays" with scenarios {
 
     """
 
-  decision = "gates.py:2: this is now always True"
-  expect_listing("--whole list app", "new_checkout = True\n", app, CommandResult {
-    stdout,
-    stderr: decision,
-  })
+  stderr = """
+    gates.py:1: user is no longer used here, but may be needed for another reason
+    gates.py:2: this is now always True, and the code around it may be simpler
+
+    """
+
+  expect run_on("--whole list app", "new_checkout = True\n", app)
+    == CommandResult { stdout, stderr }
 }
 
 test "a file that can't be parsed keeps the names that it has" with scenarios {
@@ -881,12 +851,14 @@ test "a file that can't be parsed keeps the names that it has" with scenarios {
 
     """
 
-  decision = "cron.py:2: skipped"
-  expect_listing("--whole list app", "new_checkout = True\n", app, CommandResult {
-    exit_code: 1,
-    stdout,
-    stderr: decision,
-  })
+  stderr = """
+    cron.py:2: skipped, as it isn't valid Python: Missing parentheses in call to 'print'. Did you mean print(...)?
+    legacy.py:3: receipt_v1 was removed, as nothing in the folder uses it now
+
+    """
+
+  expect run_on("--whole list app", "new_checkout = True\n", app)
+    == CommandResult { exit_code: 1, stdout, stderr }
 }
 
 test "a constant that chooses is reported without the option" with scenarios {
@@ -904,8 +876,14 @@ test "a constant that chooses is reported without the option" with scenarios {
         pay()
     """
 
-  decision = "views.py:3: this may check new_checkout"
-  expect_listing("list app", "new_checkout = True\n", app, CommandResult { stderr: decision })
+  stderr = """
+    names.py:1: new_checkout is named here, but not in a check
+    views.py:3: this may check new_checkout
+    views.py:5: this may check new_checkout
+
+    """
+
+  expect run_on("list app", "new_checkout = True\n", app) == CommandResult { stderr }
 }
 
 const two_switches = "new_checkout = True\nprofiling = False\n"
@@ -948,8 +926,13 @@ test "a setting that a file reads through a library stays" with scenarios {
 
     """
 
-  stderr = "shop/settings.py:2: OLD_URL was removed, as nothing in the folder uses it now"
-  expect_listing("--whole list app", two_switches, app, CommandResult { stdout, stderr })
+  stderr = """
+    shop/settings.py:2: OLD_URL was removed, as nothing in the folder uses it now
+    no file names the switch profiling
+
+    """
+
+  expect run_on("--whole list app", two_switches, app) == CommandResult { stdout, stderr }
 }
 
 test "such a setting is still followed" with scenarios {
@@ -988,8 +971,13 @@ test "such a setting is still followed" with scenarios {
 
     """
 
-  stderr = "shop/settings.py:1: this is now always True"
-  expect_listing("--whole list app", two_switches, app, CommandResult { stdout, stderr })
+  stderr = """
+    shop/settings.py:1: this is now always True, and the code around it may be simpler
+    no file names the switch profiling
+
+    """
+
+  expect run_on("--whole list app", two_switches, app) == CommandResult { stdout, stderr }
 }
 
 test "a module that a string names keeps its settings" with scenarios {
@@ -1015,7 +1003,13 @@ test "a module that a string names keeps its settings" with scenarios {
 
     """
 
-  expect_listing("--whole list app", two_switches, app, CommandResult { stdout })
+  stderr = """
+    shop/settings.py:1: MIDDLEWARE is no longer used here, but may be needed for another reason
+    no file names the switch new_checkout
+
+    """
+
+  expect run_on("--whole list app", two_switches, app) == CommandResult { stdout, stderr }
 }
 
 test "it keeps those that it imports by `*` too, but no private one" with scenarios {
@@ -1048,7 +1042,8 @@ test "it keeps those that it imports by `*` too, but no private one" with scenar
 
     """
 
-  expect_listing("--whole list app", two_switches, app, CommandResult { stdout })
+  stderr = "no file names the switch new_checkout\n"
+  expect run_on("--whole list app", two_switches, app) == CommandResult { stdout, stderr }
 }
 
 test "a module that it imports whole still loses its old code" with scenarios {
@@ -1093,8 +1088,14 @@ test "a module that it imports whole still loses its old code" with scenarios {
 
     """
 
-  stderr = "shop/views.py:1: pay_v1 was removed, as nothing in the folder uses it now"
-  expect_listing("--whole list app", two_switches, app, CommandResult { stdout, stderr })
+  stderr = """
+    shop/urls.py:3: urlpatterns is no longer used here, but may be needed for another reason
+    shop/views.py:1: pay_v1 was removed, as nothing in the folder uses it now
+    no file names the switch profiling
+
+    """
+
+  expect run_on("--whole list app", two_switches, app) == CommandResult { stdout, stderr }
 }
 
 test "a switch's name, and a read in a dead branch, keep nothing" with scenarios {
@@ -1135,8 +1136,15 @@ test "a switch's name, and a read in a dead branch, keep nothing" with scenarios
 
     """
 
-  stderr = "profiling.py:1: RATE was removed, as nothing in the folder uses it now"
-  expect_listing("--whole list app", two_switches, app, CommandResult { stdout, stderr })
+  stderr = """
+    names.py:2: profiling is named here, but not in a check
+    names.py:3: profiling is named here, but not in a check
+    profiling.py:1: RATE was removed, as nothing in the folder uses it now
+    no file names the switch new_checkout
+
+    """
+
+  expect run_on("--whole list app", two_switches, app) == CommandResult { stdout, stderr }
 }
 
 test "a lookup that shields every module is reported" with scenarios {
@@ -1167,8 +1175,14 @@ test "a lookup that shields every module is reported" with scenarios {
 
     """
 
-  stderr = "plugins.py:4: this may look up any name, so --whole shields every module"
-  expect_listing("--whole list app", two_switches, app, CommandResult { stdout, stderr })
+  stderr = """
+    gates.py:2: this is now always True, and the code around it may be simpler
+    plugins.py:4: this may look up any name, so --whole shields every module
+    no file names the switch profiling
+
+    """
+
+  expect run_on("--whole list app", two_switches, app) == CommandResult { stdout, stderr }
 }
 
 test "--only matches whole names from the top of the folder" with scenarios {
@@ -1220,11 +1234,15 @@ test "--only matches whole names from the top of the folder" with scenarios {
 
     """
 
-  stderr = "payroll/views.py:2: new_checkout is still checked here, outside --only"
-  expect_listing("--only pay list app", "new_checkout = True", app, CommandResult {
-    stdout,
-    stderr,
-  })
+  stderr = """
+    pay.py:2: new_checkout is still checked here, outside --only
+    payroll/views.py:2: new_checkout is still checked here, outside --only
+    tests/pay/views.py:2: new_checkout is still checked here, outside --only
+
+    """
+
+  expect run_on("--only pay list app", "new_checkout = True", app)
+    == CommandResult { stdout, stderr }
 }
 
 test "--only may be repeated, and its paths may overlap" with scenarios {
@@ -1270,13 +1288,12 @@ test "--only may be repeated, and its paths may overlap" with scenarios {
 
     """
 
-  stderr = "tests/test_search.py:2: new_checkout is still checked here, outside --only"
-  expect_listing(
+  stderr = "tests/test_search.py:2: new_checkout is still checked here, outside --only\n"
+  expect run_on(
     "--only ./pay/ --only tests/test_pay.py --only pay/views.py list app",
     "new_checkout = True",
     app,
-    CommandResult { stdout, stderr },
-  )
+  ) == CommandResult { stdout, stderr }
 }
 
 test "a constant is followed into the covered files, and its other checks are reported"
@@ -1328,11 +1345,15 @@ test "a constant is followed into the covered files, and its other checks are re
 
     """
 
-  stderr = "search.py:4: new_checkout is still checked here, outside --only"
-  expect_listing("--whole --only pay list app", "new_checkout = True", app, CommandResult {
-    stdout,
-    stderr,
-  })
+  stderr = """
+    names.py:1: new_checkout is named here, but not in a check
+    pay/legacy.py:1: charge_v1 was removed, as nothing in the folder uses it now
+    search.py:4: new_checkout is still checked here, outside --only
+
+    """
+
+  expect run_on("--whole --only pay list app", "new_checkout = True", app)
+    == CommandResult { stdout, stderr }
 }
 
 test "a mention outside --only is reported as usual" with scenarios {
@@ -1348,8 +1369,13 @@ test "a mention outside --only is reported as usual" with scenarios {
     track("new_checkout")
     """
 
-  stderr = "search.py:5: new_checkout is named here, but not in a check"
-  expect_listing("--only pay list app", "new_checkout = True", app, CommandResult { stderr })
+  stderr = """
+    search.py:2: new_checkout is still checked here, outside --only
+    search.py:5: new_checkout is named here, but not in a check
+
+    """
+
+  expect run_on("--only pay list app", "new_checkout = True", app) == CommandResult { stderr }
 }
 
 test "a file that can't be parsed is skipped even outside --only" with scenarios {
@@ -1376,12 +1402,9 @@ test "a file that can't be parsed is skipped even outside --only" with scenarios
 
     """
 
-  stderr = "search.py:1: skipped"
-  expect_listing("--only pay list app", "new_checkout = True", app, CommandResult {
-    exit_code: 1,
-    stdout,
-    stderr,
-  })
+  stderr = "search.py:1: skipped, as it isn't valid Python: expected ':'\n"
+  expect run_on("--only pay list app", "new_checkout = True", app)
+    == CommandResult { exit_code: 1, stdout, stderr }
 }
 
 test "a path that covers no file stops the command" with scenarios {
@@ -1398,26 +1421,21 @@ test "a path that covers no file stops the command" with scenarios {
         return swipe()
     """
 
-  stderr = "serach covers no Python file"
-  expect_listing("--only pay --only serach list app", "new_checkout = True", app, CommandResult {
-    exit_code: 2,
-    stderr,
-  })
+  stderr = "retire: serach covers no Python file\n"
+  expect run_on("--only pay --only serach list app", "new_checkout = True", app)
+    == CommandResult { exit_code: 2, stderr }
 }
 
 test "so does one that only covers files that aren't read, and each is named as it was typed"
     with scenarios {
-  with_app(() => {
-    expect run_command("--only ./.venv/ --only shop --only notes.txt list app") == CommandResult {
-      exit_code: 2,
-      stderr: "retire: ./.venv/ covers no Python file\nretire: notes.txt covers no Python file\n",
-    }
-  })
+  stderr = "retire: ./.venv/ covers no Python file\nretire: notes.txt covers no Python file\n"
+  expect run_on("--only ./.venv/ --only shop --only notes.txt list app", "on = True\n", cart_app)
+    == CommandResult { exit_code: 2, stderr }
 }
 
 test "paths that cover every file make no difference" with scenarios {
   (options, paths) = (each("list app", "--whole list app"), each(".", "shop --only broken.py"))
-  with_app(() => {
+  with_folder("on = True\n", cart_app, () => {
     write_file("app/broken.py", "print 'on'\n")
     expect run_command("--only {paths} {options}") == run_command(options)
   })
@@ -1451,11 +1469,14 @@ test "a wrapper is followed from outside --only, and stays" with scenarios {
 
     """
 
-  stderr = "gates.py:2: new_checkout is still checked here, outside --only"
-  expect_listing("--whole --only pay list app", "new_checkout = True", app, CommandResult {
-    stdout,
-    stderr,
-  })
+  stderr = """
+    gates.py:1: use_new is left behind here, outside --only
+    gates.py:2: new_checkout is still checked here, outside --only
+
+    """
+
+  expect run_on("--whole --only pay list app", "new_checkout = True", app)
+    == CommandResult { stdout, stderr }
 }
 
 test "a call is no check unless it has the other arguments that its line shows" with scenarios {
@@ -1493,8 +1514,13 @@ test "a call is no check unless it has the other arguments that its line shows" 
 
     """
 
-  stderr = "views.py:1: new_pay is named here, but not in a check"
-  expect_listing("list app", list, app, CommandResult { stdout, stderr })
+  stderr = """
+    views.py:1: new_pay is named here, but not in a check
+    views.py:3: new_pay is named here, but not in a check
+
+    """
+
+  expect run_on("list app", list, app) == CommandResult { stdout, stderr }
 }
 
 test "a read of a property that has an index is kept" with scenarios {
@@ -1523,8 +1549,8 @@ test "a read of a property that has an index is kept" with scenarios {
 
     """
 
-  stderr = "views.py:2: this is kept only in case it has side effects"
-  expect_listing("list app", "new_pay = True", app, CommandResult { stdout, stderr })
+  stderr = "views.py:2: this is kept only in case it has side effects\n"
+  expect run_on("list app", "new_pay = True", app) == CommandResult { stdout, stderr }
 }
 
 test "a type comment keeps its import, and a copyright notice outlasts one" with scenarios {
@@ -1576,7 +1602,7 @@ test "a type comment keeps its import, and a copyright notice outlasts one" with
 
     """
 
-  expect_listing("--whole list app", "new_pay = True", app, CommandResult { stdout })
+  expect run_on("--whole list app", "new_pay = True", app) == CommandResult { stdout }
 }
 
 test "a private helper stays for a file that names its module in a string" with scenarios {
@@ -1621,7 +1647,13 @@ test "a private helper stays for a file that names its module in a string" with 
 
     """
 
-  expect_listing("--whole list app", "new_pay = True", app, CommandResult { stdout })
+  stderr = """
+    shop.py:1: _old is no longer used here, but may be needed for another reason
+    shop.py:3: _fee is no longer used here, but may be needed for another reason
+
+    """
+
+  expect run_on("--whole list app", "new_pay = True", app) == CommandResult { stdout, stderr }
 }
 
 test "a constant isn't taken for the switch of its name if it's set to another" with scenarios {
@@ -1664,8 +1696,19 @@ test "a constant isn't taken for the switch of its name if it's set to another" 
 
     """
 
-  stderr = "views.py:4: this may check NEW_PAY"
-  expect_listing("list app", list, app, CommandResult { stdout, stderr })
+  stderr = """
+    keys.py:2: ONE_TAP is named here, but not in a check
+    keys.py:2: new_pay is named here, but not in a check
+    views.py:1: Flags is no longer used here, but may be needed for another reason
+    views.py:2: NEW_PAY is named here, but not in a check
+    views.py:3: SNOW is named here, but not in a check
+    views.py:3: SNOW is no longer used here, but may be needed for another reason
+    views.py:3: SNOW_V2 is named here, but not in a check
+    views.py:4: this may check NEW_PAY
+
+    """
+
+  expect run_on("list app", list, app) == CommandResult { stdout, stderr }
 }
 
 test "a file's own constant isn't followed if another file sets it again" with scenarios {
@@ -1703,13 +1746,22 @@ test "a file's own constant isn't followed if another file sets it again" with s
 
     """
 
-  stderr = "views.py:4: this may check new_pay"
-  expect_listing("list app", "new_pay = True", app, CommandResult { stdout, stderr })
+  stderr = """
+    shop.py:1: new_pay is named here, but not in a check
+    shop.py:3: this may check new_pay
+    views.py:1: new_pay is named here, but not in a check
+    views.py:3: LATER is no longer used here, but may be needed for another reason
+    views.py:3: new_pay is named here, but not in a check
+    views.py:4: this may check new_pay
+
+    """
+
+  expect run_on("list app", "new_pay = True", app) == CommandResult { stdout, stderr }
 }
 
 test "a later `*` by the folder's own name isn't from outside it" with scenarios {
   (package, is_retired) = each(("app", true), ("vendor", false))
-  with_app(() => {
+  with_folder("on = True\n", cart_app, () => {
     write_file(
       "app/pay.py",
       "KEY = 'on'\nfrom {package}.shop.cart import *\nshow(is_enabled(KEY))\n",
@@ -1751,8 +1803,8 @@ test "a read that may come too early in a cycle of imports is kept" with scenari
 
     """
 
-  stderr = "views.py:2: this is kept only in case it has side effects"
-  expect_listing("list app", "new_pay = True", app, CommandResult { stdout, stderr })
+  stderr = "views.py:2: this is kept only in case it has side effects\n"
+  expect run_on("list app", "new_pay = True", app) == CommandResult { stdout, stderr }
 }
 
 test "a call of a wrapper that --only settles is reported in the other files" with scenarios {
@@ -1778,9 +1830,13 @@ test "a call of a wrapper that --only settles is reported in the other files" wi
 
     """
 
-  stderr = "search/views.py:4: use_new is left behind here, outside --only"
-  expect_listing("--whole --only core list app", "new_pay = True", app, CommandResult {
-    stdout,
-    stderr,
-  })
+  stderr = """
+    core/gates.py:1: user is no longer used here, but may be needed for another reason
+    core/gates.py:2: this is now always True, and the code around it may be simpler
+    search/views.py:4: use_new is left behind here, outside --only
+
+    """
+
+  expect run_on("--whole --only core list app", "new_pay = True", app)
+    == CommandResult { stdout, stderr }
 }
