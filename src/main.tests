@@ -83,6 +83,24 @@ test "bad input stops the command before it prints a patch" with scenarios {
   })
 }
 
+test "a list that gives one check two meanings stops the command" with scenarios {
+  list = """
+    check is_enabled(SWITCH)
+    check not is_enabled(SWITCH)
+    new_pay = True
+    snow = False
+    """
+
+  app = """
+    --- views.py
+    if is_enabled("new_pay"):
+        tap()
+    """
+
+  stderr = "retire: list:2: an earlier line gives this check the opposite meaning\n"
+  expect run_on("list app", list, app) == CommandResult { exit_code: 2, stderr }
+}
+
 test "a patch that can't be written is an error" with scenarios {
   with_folder("on = True\n", cart_app, () => {
     process = start_command("list app")

@@ -1,4 +1,4 @@
-// Which calls are checks, and what becomes of the code around them.
+// Which code is a check, and which checks have to stay.
 import server/scenarios { CommandResult }
 import ../main { run_on }
 
@@ -46,68 +46,56 @@ test "a call is no check unless it has the other arguments that its line shows" 
   expect run_on("list app", list, app) == CommandResult { stdout, stderr }
 }
 
-test "a string that's lifted doesn't become a docstring" with scenarios {
+test "a check may be negated, awaited or an index" with scenarios {
+  list = """
+    check not is_disabled(SWITCH)
+    check await fetch_flag(SWITCH)
+    check FEATURES[SWITCH]
+    new_pay = True
+    snow = False
+    """
+
   app = """
     --- views.py
-    def pay():
-        if not is_enabled("holiday"):
-            "Internal: ask billing first."
-            charge()
+    async def pay():
+        if is_disabled("new_pay"):
+            swipe()
+        if await fetch_flag("new_pay"):
+            tap()
+        if FEATURES["snow"]:
+            snow()
     """
 
   stdout = """
     --- a/views.py
     +++ b/views.py
-    @@ -1,4 +1,4 @@
-     def pay():
-    -    if not is_enabled("holiday"):
-    -        "Internal: ask billing first."
-    -        charge()
-    +    pass
-    +    "Internal: ask billing first."
-    +    charge()
+    @@ -1,7 +1,2 @@
+     async def pay():
+    -    if is_disabled("new_pay"):
+    -        swipe()
+    -    if await fetch_flag("new_pay"):
+    -        tap()
+    -    if FEATURES["snow"]:
+    -        snow()
+    +    tap()
 
     """
 
-  expect run_on("list app", "holiday = False\n", app) == CommandResult { stdout }
+  expect run_on("list app", list, app) == CommandResult { stdout }
 }
 
-test "a string doesn't become a docstring when the code above it goes" with scenarios {
+test "a check in an f-string stays, and is reported" with scenarios {
   app = """
     --- views.py
-    class Page:
-        if is_enabled("holiday"):
-            snow = 1
-        # An old note.
-        "Not for the help page."
-
-    def show():
-        "Shows the page."
-        if is_enabled("holiday"):
-            banner()
-        "Nor is this."
-        return page()
+    print(f"\{is_enabled('new_pay')}")
+    # Drop this with snow.
     """
 
-  stdout = """
-    --- a/views.py
-    +++ b/views.py
-    @@ -1,12 +1,9 @@
-     class Page:
-    -    if is_enabled("holiday"):
-    -        snow = 1
-    +    pass
-         # An old note.
-         "Not for the help page."
-    {" "}
-     def show():
-         "Shows the page."
-    -    if is_enabled("holiday"):
-    -        banner()
-         "Nor is this."
-         return page()
+  stderr = """
+    views.py:1: this check of new_pay can't be replaced safely
+    views.py:2: this comment names snow
 
     """
 
-  expect run_on("list app", "holiday = False\n", app) == CommandResult { stdout }
+  expect run_on("list app", "new_pay = True\nsnow = False\n", app) == CommandResult { stderr }
 }

@@ -2,6 +2,53 @@
 import server/scenarios { CommandResult }
 import ../main { run_on }
 
+test "a private method and a parameter go with their last use, but an unused one stays"
+    with scenarios {
+  app = """
+    --- cart.py
+    class Cart:
+        def _idle(self):
+            return 0
+
+        def _fee(self):
+            return 2
+
+        def _total(self, price, rate):
+            if not is_enabled("new_pay"):
+                return price * rate + self._fee()
+            return price
+
+        def pay(self, price):
+            return self._total(price, 3)
+    """
+
+  stdout = """
+    --- a/cart.py
+    +++ b/cart.py
+    @@ -2,13 +2,8 @@
+         def _idle(self):
+             return 0
+    {" "}
+    -    def _fee(self):
+    -        return 2
+    -
+    -    def _total(self, price, rate):
+    -        if not is_enabled("new_pay"):
+    -            return price * rate + self._fee()
+    +    def _total(self, price):
+             return price
+    {" "}
+         def pay(self, price):
+    -        return self._total(price, 3)
+    +        return self._total(price)
+
+    """
+
+  stderr = "no file names the switch snow\n"
+  expect run_on("list app", "new_pay = True\nsnow = False\n", app)
+    == CommandResult { stdout, stderr }
+}
+
 test "a helper stays if another file looks its module's names up by data" with scenarios {
   app = """
     --- routes.py
