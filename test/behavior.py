@@ -11,7 +11,7 @@ import warnings
 from pathlib import Path
 
 from author import Author
-from patching import all_files, listing, patched, retire
+from patching import all_files, expect_stable, listing, patched
 
 FORMS = "check is_enabled(SWITCH)\ncheck await fetch_flag(SWITCH)\n"
 SWITCHES = {"on": True, "off": False, "layout": "grid", "retries": 0}
@@ -159,7 +159,7 @@ def expect_same_behavior(programs):
         after = {path: texts[path] for path in before}
         if found := problem(before, after, decisions):
             sys.exit(f"{listing(before)}\n--- became ---\n{listing(after)}\nprogram {seed}: {found}")
-    assert (again := retire("app")[0]) == b"", f"a second run changed something:\n{again.decode()}"
+    expect_stable("app")
 
 
 def expect_old_code_left_alone(programs):

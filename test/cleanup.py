@@ -5,15 +5,13 @@ Usage: cleanup.py [PROGRAMS [SEED]]"""
 import ast
 import difflib
 import itertools
-import os
 import random
-import subprocess
 import sys
 import textwrap
-from pathlib import Path
 from typing import NamedTuple
 
-LIST = "on = True\noff = False\nlayout = 'grid'\nretries = 0\n"
+from patching import expect_stable, patched, write_list
+
 VALUES = ("variable", "property")
 CHECKS = {
     True: ["is_enabled('on')", "is_enabled('layout') == 'grid'", "is_enabled('retries') < 1"],
@@ -344,26 +342,16 @@ class Author:
         return others | {f"{self.file.name}.py": self.file.written(reachable(self.file, Definition.needs))}
 
 
-def retire():
-    result = subprocess.run([os.environ["PROGRAM"], "list", "app"], capture_output=True)
-    assert result.returncode == 0, [line for line in result.stderr.decode().splitlines() if "skipped" in line]
-    return result.stdout
-
-
 def main(count=300, first_seed=0):
-    Path("list").write_text(LIST)
-    Path("app").mkdir()
+    write_list("layout = 'grid'\nretries = 0\n")
     files = {name: text for seed in range(first_seed, first_seed + count) for name, text in Author(seed).program().items()}
-    for name, text in files.items():
-        Path("app", name).write_text(text.before)
-
-    subprocess.run(["patch", "-s", "-p1", "-d", "app"], input=retire(), check=True)
+    texts, _ = patched("app", {name: text.before for name, text in files.items()})
     for name, text in sorted(files.items(), key=lambda file: len(file[1].before)):
-        expected, found = (ast.unparse(ast.parse(source)).split("\n") for source in (text.after, Path("app", name).read_text()))
+        expected, found = (ast.unparse(ast.parse(source)).split("\n") for source in (text.after, texts[name]))
         if found != expected:
             changes = "\n".join(difflib.unified_diff(expected, found, "expected", "found", lineterm=""))
             sys.exit(f"{text.before}\n{changes}\n{name} isn't as expected")
-    assert (again := retire()) == b"", f"a second run changed something:\n{again.decode()}"
+    expect_stable("app")
 
 
 main(*map(int, sys.argv[1:]))

@@ -5,9 +5,8 @@ import ast
 import itertools
 import sys
 import textwrap
-from pathlib import Path
 
-from patching import all_files, numbered, patched, retire
+from patching import all_files, expect_stable, numbered, patched, write_list
 
 STRINGS = ["'text'", "''", "R'''te\nxt'''", "('te'\n 'xt')", "u'\\ud800'", "b'text'", "Rb'text'", "f'text'", "'text'.title", "..."]
 
@@ -57,10 +56,10 @@ def has_needless_pass(text):
                 return True
 
 
-Path("list").write_text("on = True\noff = False\nlayout = 'grid'\n")
+write_list("layout = 'grid'\n")
 before = all_files(numbered({"shopID.py": f"{text}\n"} for text in programs()))
 after, _ = patched("app", before)
 wrong = [path for path, text in after.items() if docstrings(ast.parse(text)) != docstrings(ast.parse(before[path])) or has_needless_pass(text)]
 if wrong:
     sys.exit(f"{before[wrong[0]]}\n--- became ---\n{after[wrong[0]]}\n{len(wrong)} of {len(before)} programs differ")
-assert (again := retire("app")[0]) == b"", f"a second run changed something:\n{again.decode()}"
+expect_stable("app")

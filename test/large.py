@@ -1,8 +1,8 @@
 #!/usr/bin/env python3
 """Runs the built program on a million lines, a few hundred switches, and some files of extreme shapes."""
-import os
-import subprocess
 from pathlib import Path
+
+from patching import patched
 
 SWITCHES = 300
 ORDINARY = "".join(f"def view_{n}(request):\n    items = load(request, {n})\n    return render(items)\n\n\n" for n in range(40))
@@ -63,12 +63,7 @@ ring = "OWN = 'switch_0'\nfrom ring_0 import *\nimport ring_0\n_old = ring_0.LIM
 files["ring_reader.py"] = (f"{ring}if is_enabled(OWN):\n    _old\n", ring)
 
 Path("list").write_text(lines(lambda n: f"switch_{n} = False\nSWITCH_{n} = False\n", SWITCHES))
-Path("app").mkdir()
-for name, (before, _) in files.items():
-    Path("app", name).write_text(before)
-
-result = subprocess.run([os.environ["PROGRAM"], "list", "app"], capture_output=True, check=True)
-assert result.stderr.count(b"this may check") == SWITCHES + 1000
-subprocess.run(["patch", "-s", "-p1", "-d", "app"], input=result.stdout, check=True)
+texts, decisions = patched("app", {name: before for name, (before, _) in files.items()})
+assert sum("this may check" in line for found in decisions.values() for line in found) == SWITCHES + 1000
 for name, (_, after) in files.items():
-    assert Path("app", name).read_text() == after, name
+    assert texts[name] == after, name

@@ -4,9 +4,8 @@ same before and after the patch, and the modules that nothing looks into have to
 import itertools
 import subprocess
 import sys
-from pathlib import Path
 
-from patching import all_files, listing, numbered, patched, retire, write
+from patching import all_files, expect_stable, listing, numbered, patched, write, write_list
 
 # Each module has private names of its own, so that none seems to use another's.
 SHOP = """\
@@ -93,7 +92,7 @@ def runs(folder, programs):
 
 
 programs = numbered(program(start, module, lookup) for (start, module), lookup in itertools.product(IMPORTS, LOOKUPS))
-Path("list").write_text("on = True\noff = False\n")
+write_list()
 write("old", all_files(programs))
 texts, _ = patched("new", all_files(programs))
 
@@ -105,4 +104,4 @@ for files, expected, found in zip(programs, runs("old", programs), runs("new", p
         wrong.append(f"{listing(after)}\n{expected}\n{found}")
 if wrong:
     sys.exit(f"{wrong[0]}\n{len(wrong)} of {len(programs)} programs differ")
-assert (again := retire("new")[0]) == b"", f"a second run changed something:\n{again.decode()}"
+expect_stable("new")

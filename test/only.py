@@ -7,7 +7,7 @@ from pathlib import Path
 
 import whole
 from frameworks import Service
-from patching import all_files, listing, patched, retire, write
+from patching import all_files, expect_stable, listing, patched, retire, write, write_list
 
 STILL_CHECKED = "(on|off) is still checked here, outside --only"
 POSSIBLE = "this may check|can't tell which switch"
@@ -68,12 +68,12 @@ def expect_partial_patch(authors, files, options):
         first = wrong[0][0].program()
         print(listing(first), "--- became ---", listing({path: texts[path] for path in first if path in covered}), sep="\n")
         sys.exit("\n".join(f"program {author.seed} {options}: {found}" for author, found in wrong))
-    assert (again := retire("new", options=only)[0]) == b"", f"a second run changed something:\n{again.decode()}"
+    expect_stable("new", options=only)
 
 
 def main(count=40, first_seed=0):
     sys.dont_write_bytecode = True
-    Path("list").write_text("on = True\noff = False\n")
+    write_list()
     for options, kinds in ([], [whole.Author]), (["--whole"], [whole.Author, Service]):
         authors = [kinds[seed % len(kinds)](seed) for seed in range(first_seed, first_seed + count)]
         files = all_files(author.program() for author in authors)

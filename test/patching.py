@@ -20,6 +20,11 @@ def retire(folder, exit_code=0, options=()):
     return result.stdout, decisions
 
 
+def write_list(more=""):
+    """Lists the switches on and off, and any more lines."""
+    Path("list").write_text(f"on = True\noff = False\n{more}")
+
+
 def write(folder, files):
     for path, text in files.items():
         Path(folder, path).parent.mkdir(parents=True, exist_ok=True)
@@ -32,6 +37,12 @@ def patched(folder, files, exit_code=0, options=()):
     patch, decisions = retire(folder, exit_code, options)
     subprocess.run(["patch", "-s", "-p1", "--binary", "-d", folder], input=patch, check=True)
     return {path: Path(folder, path).read_bytes().decode() for path in files}, decisions
+
+
+def expect_stable(folder, exit_code=0, options=()):
+    """For a folder that's already patched."""
+    again, _ = retire(folder, exit_code, options)
+    assert again == b"", f"a second run changed something:\n{again.decode()}"
 
 
 def all_files(programs):
@@ -80,7 +91,7 @@ def numbered(templates):
 
 def expect_same_logs(templates, folder="app", exit_code=0):
     programs = numbered(templates)
-    Path("list").write_text("on = True\noff = False\n")
+    write_list()
     texts, _ = patched(folder, all_files(programs), exit_code)
     wrong = []
     for before in programs:
@@ -91,4 +102,4 @@ def expect_same_logs(templates, folder="app", exit_code=0):
             wrong.append(f"{listing(before)}\n--- became ---\n{listing(after)}\n{expected}\n{found}")
     if wrong:
         sys.exit(f"{wrong[0]}\n{len(wrong)} of {len(programs)} programs differ")
-    assert (again := retire(folder, exit_code)[0]) == b"", f"a second run changed something:\n{again.decode()}"
+    expect_stable(folder, exit_code)

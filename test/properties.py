@@ -4,12 +4,11 @@ program is written twice: in one file, and with its classes moved to others. Pyt
 before and after the patch. Usage: properties.py [PROGRAMS [SEED]]"""
 import collections
 import functools
-import os
 import random
 import re
-import subprocess
 import sys
-from pathlib import Path
+
+from patching import all_files, expect_stable, patched, write_list
 
 CLASSES = 4
 
@@ -109,19 +108,11 @@ def run(sources):
     return traces
 
 
-def retire(folder):
-    return subprocess.run([os.environ["PROGRAM"], "list", folder], capture_output=True, check=True).stdout
-
-
-def patched(folder, programs):
+def patched_programs(folder, programs):
     """Gives each program's texts a file each, and returns them as the patch leaves them."""
-    Path(folder).mkdir()
-    paths = {seed: [Path(folder, f"m{seed}_{at}.py") for at in range(len(texts))] for seed, texts in programs.items()}
-    for seed, texts in programs.items():
-        for path, text in zip(paths[seed], texts):
-            path.write_text(text)
-    subprocess.run(["patch", "-s", "-p1", "-d", folder], input=retire(folder), check=True)
-    return {seed: [path.read_text() for path in paths[seed]] for seed in programs}
+    files = {seed: {f"m{seed}_{at}.py": text for at, text in enumerate(texts)} for seed, texts in programs.items()}
+    texts, _ = patched(folder, all_files(files.values()))
+    return {seed: [texts[path] for path in files[seed]] for seed in programs}
 
 
 def spread(seed, parts):
@@ -144,19 +135,19 @@ def problem(before, together, apart):
 
 
 def main(count=300, first_seed=0):
-    Path("list").write_text("on = True\noff = False\n")
+    write_list()
     programs = {seed: program(seed) for seed in range(first_seed, first_seed + count)}
 
     # Python can't run one whose properties read one another forever.
     programs = {seed: parts for seed, parts in programs.items() if run(parts)}
-    together = patched("together", {seed: ["".join(parts)] for seed, parts in programs.items()})
-    apart = patched("apart", {seed: spread(seed, parts) for seed, parts in programs.items()})
+    together = patched_programs("together", {seed: ["".join(parts)] for seed, parts in programs.items()})
+    apart = patched_programs("apart", {seed: spread(seed, parts) for seed, parts in programs.items()})
     for seed, parts in programs.items():
         if found := problem(parts, together[seed], apart[seed]):
             shown = ["".join(parts), together[seed][0], "# next file\n".join(apart[seed])]
             sys.exit("{}--- in one file ---\n{}--- in several ---\n{}".format(*shown) + f"program {seed}: {found}")
     for folder in "together", "apart":
-        assert (again := retire(folder)) == b"", f"a second run changed something:\n{again.decode()}"
+        expect_stable(folder)
 
 
 main(*map(int, sys.argv[1:]))

@@ -1,10 +1,31 @@
 """Has Python import small programs from their files, before and after the patch."""
+import builtins
+import importlib
+import os
 import sys
 import tempfile
-from pathlib import Path
 
-from patching import all_files, listing, numbered, patched, retire, write
-from whole import run
+from patching import all_files, expect_stable, listing, numbered, patched, write, write_list
+
+
+def run(folder, modules, first):
+    """Starts one module, and calls its entry points. Then does the same for the others. Stops at any error."""
+    trace = []
+    builtins.log = lambda value: trace.append(repr(value))
+    builtins.is_enabled = lambda name, *_: name == "on"
+    sys.path.insert(0, os.path.abspath(folder))
+    try:
+        for module in [first, *modules]:
+            for name, entry in list(vars(importlib.import_module(module)).items()):
+                if name.startswith("entry") and entry.__module__ == module:
+                    trace += [name, entry()]
+        return trace, None
+    except (ImportError, AttributeError, NameError) as error:
+        return trace, error
+    finally:
+        del sys.path[0]
+        for module in modules:
+            sys.modules.pop(module, None)
 
 
 def difference(program, old, new):
@@ -25,7 +46,7 @@ def expect_same_starts(cases, options=(), switches=""):
     old, new = tempfile.mkdtemp(dir="."), tempfile.mkdtemp(dir=".")
     programs = numbered(template for template, _ in cases)
     lists = numbered({"list": switches} for _ in cases)
-    Path("list").write_text("on = True\noff = False\n" + "".join(files["list"] for files in lists))
+    write_list("".join(files["list"] for files in lists))
     write(old, all_files(programs))
     texts, decisions = patched(new, all_files(programs), options=options)
     wrong = []
@@ -36,4 +57,4 @@ def expect_same_starts(cases, options=(), switches=""):
             wrong.append(f"{listing(program)}\n--- became ---\n{after}\n{said}\n{found}")
     if wrong:
         sys.exit(f"{wrong[0]}\n{len(wrong)} of {len(programs)} programs differ, with {options}")
-    assert (again := retire(new, options=options)[0]) == b"", f"a second run changed something:\n{again.decode()}"
+    expect_stable(new, options=options)

@@ -1,15 +1,12 @@
 #!/usr/bin/env python3
 """Generates programs whose constants, wrappers and old code are spread over modules and packages, and patches them
 with --whole. Python starts each module in turn, before and after. Usage: whole.py [PROGRAMS [SEED]]"""
-import builtins
-import importlib
-import os
 import random
 import re
 import sys
-from pathlib import Path
 
-from patching import all_files, listing, patched, retire, write
+from patching import all_files, expect_stable, listing, patched, write, write_list
+from starting import run
 
 MODULES = ["names", "shop", "shop.gates", "legacy", "shop.pay", "shop.pay.cards", "api", "views"]
 PACKAGES = ["shop", "shop.pay"]
@@ -160,26 +157,6 @@ class Author:
         ]))
 
 
-def run(folder, modules, first):
-    """Starts one module, and calls its entry points. Then does the same for the others. Stops at any error."""
-    trace = []
-    builtins.log = lambda value: trace.append(repr(value))
-    builtins.is_enabled = lambda name, *_: name == "on"
-    sys.path.insert(0, os.path.abspath(folder))
-    try:
-        for module in [first, *modules]:
-            for name, entry in list(vars(importlib.import_module(module)).items()):
-                if name.startswith("entry") and entry.__module__ == module:
-                    trace += [name, entry()]
-        return trace, None
-    except (ImportError, AttributeError, NameError) as error:
-        return trace, error
-    finally:
-        del sys.path[0]
-        for module in modules:
-            sys.modules.pop(module, None)
-
-
 def problem(author, before, after, is_partial=False):
     if re.findall(r"idle\w+", before) != re.findall(r"idle\w+", after):
         return "code that was already unused has gone"
@@ -198,7 +175,7 @@ def problem(author, before, after, is_partial=False):
 
 def main(count=60, first_seed=0, kind=Author):
     sys.dont_write_bytecode = True
-    Path("list").write_text("on = True\noff = False\n")
+    write_list()
     authors = [kind(seed) for seed in range(first_seed, first_seed + count)]
     files = all_files(author.program() for author in authors)
     write("old", files)
@@ -210,7 +187,7 @@ def main(count=60, first_seed=0, kind=Author):
             wrong.append((f"{before}\n--- became ---\n{after}", f"program {author.seed}: {found}"))
     if wrong:
         sys.exit("\n".join([wrong[0][0], *(found for _, found in wrong)]))
-    assert (again := retire("new", options=["--whole"])[0]) == b"", f"a second run changed something:\n{again.decode()}"
+    expect_stable("new", options=["--whole"])
 
 
 if __name__ == "__main__":
