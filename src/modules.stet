@@ -20,7 +20,7 @@ pub type Modules {
   pub readonly project: Frozen<Project>,
   pub readonly paths: Paths,
   patched: Map<Size, File> = Map(),
-  sources: Map<Size, Frozen<ParsedFile>?> = Map(),
+  parsed_files: Map<Size, Frozen<ParsedFile>?> = Map(),
 }
 
 pub fn Modules.new(take project: Frozen<Project>) -> Modules {
@@ -36,7 +36,7 @@ pub fn Modules.update(edit self, at: Size, text: Str) -> Change {
   if @file(at).contents == text.bytes { return :unchanged }
 
   @patched[at] = File { name: @project.files[at].name, contents: copy text.bytes }
-  @sources.swap_remove(at)
+  @parsed_files.swap_remove(at)
   if @paths.update(at, text) { :search_path } else { :text }
 }
 
@@ -53,6 +53,8 @@ pub fn Modules.looked_into(edit self, wanted: [Size]) -> Map<Size, Set<Pattern>>
     }
   }
 
+  // Trees are large, and few of these files are asked about again.
+  @parsed_files.clear()
   found
 }
 
@@ -95,11 +97,12 @@ pub fn Modules.named_by(self, at: Size) -> List<Size> {
 
 // Returns none for a file that isn't valid Python.
 pub fn Modules.parsed(edit self, at: Size) -> Frozen<ParsedFile>? {
-  if not @sources.has(at) {
-    @sources[at] = @file(at).parse().map(tree => Frozen.of(ParsedFile { names: Names(tree), tree }))
+  if not @parsed_files.has(at) {
+    @parsed_files[at] =
+      @file(at).parse().map(tree => Frozen.of(ParsedFile { names: Names(tree), tree }))
   }
 
-  @sources[at]
+  @parsed_files[at]
 }
 
 // Returns the modules that a value in this file may be.
