@@ -192,7 +192,7 @@ class Author:
         return Code(text, text, (definition,))
 
     def in_sight(self, truth):
-        """A cycle through a variable stays, as NOTES.md says, so this closes none."""
+        """A cycle through a variable stays, as README.md says, so this closes none."""
         def closes_cycle(definition):
             return any(other in self.open for other in reachable(definition, lambda other: other.named))
 
