@@ -217,6 +217,12 @@ test "a private variable stays too, even if its own file reads it through a libr
   expect changed(own.replace("if _NEW", "if not _NEW")) == "--- shop.py"
 }
 
+test "a private setting also keeps a name in its file that starts and ends with its own" {
+  (name, stays) = each(("_A_AND_A", true), ("_A_AND_B", false))
+  shop = "--- shop.py\nimport vendor\n_A = 1\n{name} = 1\n{name} = 2\nif OFF: {name}\nvendor._A"
+  expect changed(shop).contains(name) == stays
+}
+
 test "a read through a library keeps nothing if the patch takes it away" {
   code = each(
     "if OFF: vendor.LIMIT",
